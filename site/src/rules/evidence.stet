@@ -1,0 +1,69 @@
+// Boils the diary down to what it shows about one bird. The estimates are given this and never the
+// walks, so whatever is left out here can't sway them.
+import time { Date }
+import ./spring { Day, Spring }
+import ./walk { Minutes, Walk }
+
+// A complete list that plainly has the bird, or plainly lacks it.
+pub data Search { date: Date, minutes: Minutes, was_found: Bool }
+
+// `sightings` has the date of each accepted sighting, from any kind of list.
+pub data Evidence { sightings: List<Date>, searches: List<Search> }
+
+// An incomplete list is no search even when it has the bird. Counting its finds and never its
+// misses would make the bird seem easier to find than it is.
+fn search_on(walk: Walk, bird: Text) -> Search? {
+  outcome = walk.outcome(bird)
+  if not walk.is_complete or outcome == :unsure { return none }
+  Search { date: walk.date, minutes: walk.minutes, was_found: outcome == :found }
+}
+
+fn sighting_on(walk: Walk, bird: Text) -> Date? {
+  if walk.outcome(bird) == :found { walk.date } else { none }
+}
+
+pub fn gather(walks: [Walk], bird: Text) -> Evidence {
+  claim every walk in walks {
+    if walk.accepted.has(bird) { result.sightings.has(walk.date) }
+  }
+
+  Evidence {
+    sightings: walks.filter_map(walk => sighting_on(walk, bird)),
+    searches: walks.filter_map(walk => search_on(walk, bird)),
+  }
+}
+
+// The day of the spring's first accepted sighting.
+pub fn Evidence.first_seen(self, spring: Spring) -> Day? {
+  claim (result is none) == (every date in @sightings { spring.day_of(date) is none })
+  claim if result is some(first) {
+    every date in @sightings {
+      if spring.day_of(date) is some(day) { first <= day }
+    }
+  }
+
+  @sightings.filter_map(date => spring.day_of(date)).min()
+}
+
+// For each day of the spring, how long she searched without finding the bird.
+pub fn Evidence.minutes_missed(self, spring: Spring) -> List<Int> {
+  var minutes = List.filled(spring.last_day() + 1, 0)
+  for search in @searches {
+    if not search.was_found and spring.day_of(search.date) is some(day) {
+      minutes[day] += search.minutes
+    }
+  }
+
+  minutes
+}
+
+// Wherever an incomplete list stands in the diary, and however long the walk was, it adds no
+// search. Unless it has an accepted sighting of the bird, it adds nothing at all.
+pub proof fn incomplete_list_is_no_absence(walks: [Walk], at: Size, bird: Text) {
+  require at < walks.size and not walks[at].is_complete
+
+  spec with_it = gather(walks, bird)
+  spec without_it = gather(walks[..at] + walks[at + 1..], bird)
+  claim with_it.searches == without_it.searches
+  claim if not walks[at].accepted.has(bird) { identical(with_it, without_it) }
+}
