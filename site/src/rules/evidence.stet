@@ -1,7 +1,7 @@
 // Boils the diary down to what it shows about one bird. The estimates are given this and never the
 // walks, so whatever is left out here can't sway them.
 import time { Date }
-import ./spring { Day, Spring }
+import ./spring { Day, Hemisphere, Spring }
 import ./walk { Minutes, Walk }
 
 // A complete list that plainly has the bird, or plainly lacks it.
@@ -31,6 +31,17 @@ pub fn gather(walks: [Walk], bird: Text) -> Evidence {
     sightings: walks.filter_map(walk => sighting_on(walk, bird)),
     searches: walks.filter_map(walk => search_on(walk, bird)),
   }
+}
+
+// The springs that have an accepted sighting, oldest first.
+pub fn Evidence.springs_seen(self, hemisphere: Hemisphere) -> List<Spring> {
+  var seen = List<Spring>()
+  for date in @sightings {
+    season = Spring { year: date.year, hemisphere }
+    if season.day_of(date) is not none and not seen.has(season) { seen.push(season) }
+  }
+
+  seen.sorted_by(season => season.year)
 }
 
 // The day of the spring's first accepted sighting.
