@@ -1,0 +1,168 @@
+// A bird's habit over the years: about when it comes, how that date is shifting, and how much it
+// varies from spring to spring. Every plausible habit is tried, and weighted by how well it
+// explains the springs in the diary.
+import ./line { Line }
+import ./odds { Odds }
+import ./spring { Day, most_days }
+
+// What one spring's walks say. `fits` has a number for each day up to the first sighting, which is
+// the chance of her missing the bird as she did, had it arrived on that day.
+pub data Clue { year: Int, fits: List<F64> }
+
+// A habit's date in the middle year of the diary, and its places in `slopes` and `spreads`.
+data Habit { day: Day, slope: Int, spread: Int, weight: F64 }
+
+// These are days per year.
+const slopes = List.filled_by(61, step => F64(step - 30) / 10.0)
+const usual_slope_size = 1.0
+
+// How far a spring strays from the habit's date, in days.
+const spreads = [2.0, 4.0, 7.0]
+const strays = spreads.map(spread => List.filled_by(most_days, days => bell(F64(days), spread)))
+
+// With nothing else to go on, a bird is expected within a month or so of the middle of April, or of
+// October in the south. A date that she gives is trusted to within about a week.
+const midspring = 104
+const midspring_spread = 30.0
+const given_date_spread = 5.0
+
+// A habit that's this much less likely than the best makes no difference to any estimate.
+const negligible = 1e-7
+
+// A clue, with the logarithm of how well each spread and date explains it.
+data Scored { year: Int, scores: List<List<F64>> }
+
+pub type Pattern { middle_year: F64?, springs: List<Scored>, habits: List<Habit> }
+
+// Student's t curve. Its long tails keep one freak spring from dragging the others along.
+fn bell(distance: F64, spread: F64) -> F64 {
+  (1.0 + (distance / spread).powi(2) / 4.0).pow(-2.5) / spread
+}
+
+// Blurs weights for the days of a spring by one of the spreads.
+fn blur(weights: [F64], spread: Int) -> List<F64> {
+  curve = strays[spread]
+  var blurred = List.filled(most_days, 0.0)
+  for from, weight in weights {
+    if weight == 0.0 { continue }
+    for to in 0..most_days { blurred[to] += weight * curve[(to - from).abs()] }
+  }
+
+  blurred
+}
+
+fn score(clue: Clue) -> Scored {
+  Scored {
+    year: clue.year,
+    scores: List.filled_by(spreads.size, spread => blur(clue.fits, spread).map(fit => fit.ln())),
+  }
+}
+
+pub fn learn(clues: [Clue], usual_day: Day?) -> Pattern {
+  var pattern = Pattern { middle_year: middle_year(clues), springs: clues.map(score), habits: [] }
+  pattern.habits = pattern.weigh_habits(usual_day)
+  pattern
+}
+
+fn middle_year(clues: [Clue]) -> F64? {
+  if clues.is_empty() { return none }
+  F64(clues.sum(clue => clue.year)) / F64(clues.size)
+}
+
+fn Pattern.weigh_habits(self, usual_day: Day?) -> List<Habit> {
+  day_scores = List.filled_by(most_days, day => prior_for_day(day, usual_day).ln())
+  var rows = List<(Int, Int, List<F64>)>(), best = F64.min_value()
+  for slope in 0..slopes.size {
+    for spread in 0..spreads.size {
+      scores = @score_days(day_scores, slope, spread)
+      best = max(best, scores.max() else best)
+      rows.push((slope, spread, scores))
+    }
+  }
+
+  cutoff = best + negligible.ln()
+  var habits = List<Habit>()
+  for (slope, spread, scores) in rows {
+    for day, total in scores {
+      if total > cutoff {
+        habits.push(Habit { day, slope, spread, weight: (total - best).exp() })
+      }
+    }
+  }
+
+  habits
+}
+
+fn prior_for_day(day: Int, usual_day: Day?) -> F64 {
+  match usual_day {
+    some(given) => bell(F64(day - given), given_date_spread)
+    none => bell(F64(day - midspring), midspring_spread)
+  }
+}
+
+// The logarithm of the weight of each habit that has this slope and spread.
+fn Pattern.score_days(self, day_scores: [F64], slope: Int, spread: Int) -> List<F64> {
+  slope_score = -0.5 * (slopes[slope] / usual_slope_size).powi(2)
+  var totals = day_scores.map(day_score => day_score + slope_score)
+  for scored in @springs {
+    (scores, drift) = (scored.scores[spread][..], @drift(slope, scored.year))
+    for day in 0..most_days { totals[day] += scores[within_spring(day + drift)] }
+  }
+
+  totals
+}
+
+// How many days a slope has moved a habit's date by this year.
+fn Pattern.drift(self, slope: Int, year: Int) -> Int {
+  middle = @middle_year else return 0
+  (slopes[slope] * (F64(year) - middle)).round().to_int_clamped(-most_days, most_days)
+}
+
+fn within_spring(day: Int) -> Day { day.clamp(0, most_days - 1) }
+
+// When the other springs say that the bird should come in this one. The year's own clue is divided
+// out, so that it isn't counted twice when the caller applies it.
+pub fn Pattern.expectation(self, year: Int) -> List<F64> {
+  own = @springs.first_where(scored => scored.year == year)
+  drifts = List.filled_by(slopes.size, slope => @drift(slope, year))
+  var dates = List.filled(spreads.size, List.filled(most_days, 0.0))
+  for habit in @habits {
+    day = within_spring(habit.day + drifts[habit.slope])
+    own_fit = if own is some(scored) { scored.scores[habit.spread][day].exp() } else { 1.0 }
+    dates[habit.spread][day] += habit.weight / own_fit
+  }
+
+  blurred = List.filled_by(spreads.size, spread => blur(dates[spread], spread))
+  List.filled_by(most_days, day => blurred.sum(weights => weights[day]))
+}
+
+pub type Direction = earlier | later | unclear
+
+// `least` and `most` bound the middle four fifths of the odds for the line's slope.
+pub data Shift { line: Line, least: F64, most: F64, direction: Direction }
+
+pub const springs_for_a_shift = 3
+const sure_enough = 0.95
+
+pub fn Pattern.shift(self) -> Shift? {
+  if @springs.size < springs_for_a_shift { return none }
+  var weights = List.filled(slopes.size, 0.0)
+  for habit in @habits { weights[habit.slope] += habit.weight }
+  slope_odds = Odds(weights)
+  window = slope_odds.window()
+  day = @habits.sum(habit => F64(habit.day) * habit.weight) / weights.sum()
+  slope = @habits.sum(habit => slopes[habit.slope] * habit.weight) / weights.sum()
+  Shift {
+    line: Line { year: try @middle_year, day, slope },
+    least: slopes[window.first],
+    most: slopes[window.last],
+    direction: direction_of(slope_odds),
+  }
+}
+
+fn direction_of(slope_odds: Odds) -> Direction {
+  level = slopes.size / 2
+  if slope_odds.chance_before(level) >= sure_enough { return :earlier }
+  if 1.0 - slope_odds.chance_before(level + 1) >= sure_enough { return :later }
+  :unclear
+}
