@@ -33,6 +33,14 @@ pub fn gather(walks: [Walk], bird: Text) -> Evidence {
   }
 }
 
+// What was known by the end of a day.
+pub fn Evidence.through(self, last: Date) -> Evidence {
+  Evidence {
+    sightings: @sightings.filter(date => date <= last),
+    searches: @searches.filter(search => search.date <= last),
+  }
+}
+
 // The springs that have an accepted sighting, oldest first.
 pub fn Evidence.springs_seen(self, hemisphere: Hemisphere) -> List<Spring> {
   var seen = List<Spring>()
@@ -66,6 +74,14 @@ pub fn Evidence.minutes_missed(self, spring: Spring) -> List<Int> {
   }
 
   minutes
+}
+
+// How long she has searched without finding the bird, from a day of the spring to its end.
+pub fn Evidence.minutes_missed_since(self, spring: Spring, first: Int) -> Int {
+  @searches.sum(search => {
+    is_since = spring.day_of(search.date) is some(day) and day >= first
+    if is_since and not search.was_found { Int(search.minutes) } else { 0 }
+  })
 }
 
 // Wherever an incomplete list stands in the diary, and however long the walk was, it adds no

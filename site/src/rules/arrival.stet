@@ -1,0 +1,53 @@
+// When a bird really came, in a spring in which she saw it.
+import ./detection { Detection }
+import ./evidence { Evidence }
+import ./odds { Odds, Window }
+import ./pattern { Clue, Pattern }
+import ./spring { Day, Spring }
+
+// `odds` has a chance for each day up to the first sighting, and none for any day after it.
+pub data Arrival { spring: Spring, first_seen: Day, odds: Odds, window: Window }
+  where window.last <= first_seen
+
+// No miss is quite impossible, which keeps the odds from being zero on every day.
+const least_chance = 1e-100
+
+// Given the minutes that she searched in vain on each day, this is the chance that a bird that came
+// on that day would have escaped every search from then on. A day at home costs it nothing, and an
+// hour's search costs an easy bird more than a shy one.
+pub fn chances_of_escape(missed: [Int], detection: Detection) -> List<F64> {
+  claim result.size == missed.size
+
+  var chances = List.filled(missed.size, 1.0), minutes = 0
+  for day in reverse 0..missed.size {
+    minutes += missed[day]
+    chances[day] = max(detection.chance_of_missing(minutes), least_chance)
+  }
+
+  chances
+}
+
+// A miss on the day of the first sighting is left out, since the bird was there on that day anyway.
+pub fn clue(evidence: Evidence, detection: Detection, season: Spring) -> Clue? {
+  first_seen = try evidence.first_seen(season)
+  missed = evidence.minutes_missed(season)[..first_seen] + [0]
+  Clue { year: season.year, fits: chances_of_escape(missed, detection) }
+}
+
+pub fn estimate(
+  evidence: Evidence,
+  detection: Detection,
+  habits: Pattern,
+  season: Spring,
+) -> Arrival? {
+  claim (result is none) == (evidence.first_seen(season) is none)
+  claim if result is some(arrival) {
+    arrival.spring == season and evidence.first_seen(season) == arrival.first_seen
+  }
+
+  first_seen = try evidence.first_seen(season)
+  fits = (try clue(evidence, detection, season)).fits
+  expected = habits.expectation(season.year)
+  odds = Odds(List.filled_by(first_seen + 1, day => expected[day] * fits[day]))
+  Arrival { spring: season, first_seen, odds, window: odds.window() }
+}

@@ -1,0 +1,60 @@
+// Where a bird stands in a spring in which she hasn't yet seen it.
+import ./arrival
+import ./detection { Detection }
+import ./evidence { Evidence }
+import ./odds { Odds, Window }
+import ./pattern { Pattern }
+import ./spring { Day, Spring }
+
+// A bird is `unsettled` when its usual dates have passed, but she hasn't looked enough to know.
+pub type Stage = expected | due | unsettled | overdue
+
+// `odds` and `window` say when it usually comes. `minutes_searched` is the time that she has spent
+// on complete lists without it since the last day of that window, including that day.
+pub data Forecast {
+  odds: Odds,
+  window: Window,
+  stage: Stage,
+  minutes_searched: Int,
+  chance_here: F64,
+}
+
+pub fn make(
+  evidence: Evidence,
+  detection: Detection,
+  habits: Pattern,
+  season: Spring,
+  today: Day,
+) -> Forecast {
+  claim (result.stage == :expected) == (today < result.window.first)
+  claim (result.stage == :due) == (result.window.first <= today <= result.window.last)
+  claim (result.stage == :overdue)
+    == (today > result.window.last and detection.is_enough(result.minutes_searched))
+  claim result.minutes_searched == evidence.minutes_missed_since(season, result.window.last)
+
+  expected = habits.expectation(season.year)
+  odds = Odds(expected[..=season.last_day()])
+  window = odds.window()
+  minutes_searched = evidence.minutes_missed_since(season, window.last)
+  escapes = arrival.chances_of_escape(evidence.minutes_missed(season)[..=today], detection)
+  Forecast {
+    stage: stage_on(today, window, detection.is_enough(minutes_searched)),
+    chance_here: chance_here(odds, escapes),
+    odds,
+    window,
+    minutes_searched,
+  }
+}
+
+fn stage_on(today: Day, window: Window, has_looked_enough: Bool) -> Stage {
+  if today < window.first { return :expected }
+  if today <= window.last { return :due }
+  if has_looked_enough { :overdue } else { :unsettled }
+}
+
+// Weighs its having come and escaped her against its being still on the way.
+fn chance_here(odds: Odds, escapes: [F64]) -> F64 {
+  var here = 0.0
+  for day, escape in escapes { here += odds.chances[day] * escape }
+  here / (here + odds.chances[escapes.size..].sum())
+}

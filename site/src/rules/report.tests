@@ -1,0 +1,137 @@
+import ./helpers { complete, date, incomplete }
+import ./forecast { Stage }
+import ./walk { Minutes }
+
+fn ask(walks: [Walk], today: Str, usual_day: Day? = none) -> Report {
+  study(walks, Question { bird: "Swift", today: date(today), hemisphere: :north, usual_day })
+}
+
+// An hour's complete list on each day. The swift is on one in every `period`, or on none if it's 0.
+fn daily(first: Str, last: Str, period: Int = 0) -> List<Walk> {
+  days = date(first).through(date(last))
+  List.filled_by(days.size, at => {
+    complete("{days[at]}", 60, if period > 0 and at % period == 0 { ["Swift"] } else { [] })
+  })
+}
+
+// Three springs of daily walks, with the first sighting on 1 May.
+fn history(period: Int) -> List<Walk> {
+  [2021, 2022, 2023].flat_map(year => {
+    daily("{year}-04-01", "{year}-04-30") + daily("{year}-05-01", "{year}-06-12", period)
+  })
+}
+
+fn latest_dates(report: Report) -> (Text, Text) {
+  last = report.arrivals.last() else panic("it was never seen")
+  ("{last.spring.date_on(last.window.first)}", "{last.spring.date_on(last.window.last)}")
+}
+
+fn forecast_of(report: Report) -> Forecast {
+  :awaited(ahead) = report.outlook else panic("it isn't awaited")
+  ahead
+}
+
+fn stage(walks: [Walk], today: Str) -> Stage { forecast_of(ask(walks, today)).stage }
+
+test "an easy bird that she looked for daily came on the day that she saw it" {
+  expect latest_dates(ask(history(1), "2023-07-01")) == ("2023-05-01", "2023-05-01")
+}
+
+test "a shy bird may have been there for days" {
+  (first, last) = latest_dates(ask(history(6), "2023-07-01"))
+  expect "2023-04-18" <= first <= "2023-04-27" and last <= "2023-05-01"
+}
+
+test "a window covers the days that she stayed home, and not those that she searched" {
+  walks = daily("2023-03-01", "2023-04-10") + daily("2023-04-21", "2023-06-01", 1)
+
+  // Each of the eleven days from 11 to 21 April is about as likely, so one goes from each end.
+  expect latest_dates(ask(walks, "2023-07-01")) == ("2023-04-12", "2023-04-20")
+}
+
+test "after a long absence, the other springs say when it probably came" {
+  walks = history(1) + [complete("2025-06-01", 60, ["Swift"])]
+  (first, last) = latest_dates(ask(walks, "2025-07-01"))
+  expect "2025-04-22" <= first < "2025-05-01" < last <= "2025-05-12"
+}
+
+test "a sighting on the first or last day of spring has a window" {
+  expect latest_dates(ask([incomplete("2024-01-01", 1, ["Swift"])], "2024-01-01"))
+    == ("2024-01-01", "2024-01-01")
+  expect latest_dates(ask([incomplete("2024-06-30", 1, ["Swift"])], "2024-06-30")).1 < "2024-06-30"
+}
+
+test "a bird is expected, then due, and then unsettled for as long as she stays home" {
+  expect stage(history(1), "2024-04-10") == :expected
+  expect stage(history(1), "2024-04-30") == :due
+  expect stage(history(1), "2024-06-30") == :unsettled
+}
+
+test "one walk makes an easy bird overdue, and a shy one takes many" {
+  one = [complete("2024-05-20", 60)]
+  expect stage(history(1) + one, "2024-05-31") == :overdue
+  expect stage(history(6) + one, "2024-05-31") == :unsettled
+  expect stage(history(6) + daily("2024-05-12", "2024-05-31"), "2024-05-31") == :overdue
+}
+
+test "incomplete lists, doubtful records and early walks make nothing overdue" {
+  walk = each(
+    incomplete("2024-05-20", 1440),
+    Walk { ..complete("2024-05-20", 1440), unsure: ["Swift"] },
+    complete("2024-04-20", 1440),
+    complete("2024-06-01", 1440),
+  )
+
+  expect stage(history(1) + [walk], "2024-05-31") == :unsettled
+}
+
+test "searching in vain makes it less likely to be here" {
+  at_home = forecast_of(ask(history(1), "2024-04-30")).chance_here
+  searching = forecast_of(ask(history(1) + daily("2024-04-01", "2024-04-30"), "2024-04-30"))
+  expect at_home.is_near(0.55, 0.05) and searching.chance_here < 0.02
+}
+
+test "a bird with no past has no forecast, unless she gives a date" {
+  expect ask([], "2024-04-10").outlook is :unknown
+  expect forecast_of(ask([], "2024-04-10", usual_day: 100)).stage == :due
+  expect ask(history(1), "2024-07-01").outlook is :not_found
+}
+
+test "walks after the date asked about are left out" {
+  expect ask(history(1), "2023-04-30").arrivals.map(it => Int(it.spring.year)) == [2021, 2022]
+}
+
+type Years = Int where 0 <= it <= 2
+data Entry { years_ago: Years, day: Day, minutes: Minutes, is_complete: Bool, has_swift: Bool }
+
+fn Entry.walk(self) -> Walk {
+  Walk {
+    date: Spring { year: 2025 - @years_ago, hemisphere: :north }.date_on(@day),
+    minutes: @minutes,
+    is_complete: @is_complete,
+    accepted: if @has_swift { ["Swift"] } else { [] },
+  }
+}
+
+test "any diary gives real odds, and windows that end by the first sighting" (entries: [Entry]) {
+  set_time_limit(120s)
+  walks = entries.map(entry => entry.walk())
+  report = ask(walks, "2025-06-30")
+  if report.outlook is :awaited(ahead) { expect 0.0 <= ahead.chance_here <= 1.0 }
+  for found in report.arrivals {
+    expect found.odds.chances.sum().is_near(1.0, 0.000001)
+    for walk in walks {
+      if walk.accepted.is_empty() or walk.date.year != found.spring.year { continue }
+      expect found.spring.date_on(found.window.last) <= walk.date
+    }
+  }
+}
+
+test "a whole spring of day-long searches doesn't round the odds away" {
+  var walks = history(1) + daily("2024-01-01", "2024-06-30")
+  for edit walk in walks { walk.minutes = 1440 }
+  walks += List.filled(400, complete("2024-06-30", 1440))
+  expect 0.0 <= forecast_of(ask(walks, "2024-06-30")).chance_here <= 1.0
+  walks.push(incomplete("2024-06-30", 1, ["Swift"]))
+  expect latest_dates(ask(walks, "2024-06-30")) == ("2024-06-30", "2024-06-30")
+}
