@@ -43,6 +43,15 @@ pub fn Evidence.through(self, last: Date) -> Evidence {
 
 // The springs that have an accepted sighting, oldest first.
 pub fn Evidence.springs_seen(self, hemisphere: Hemisphere) -> List<Spring> {
+  claim every date in @sightings {
+    spec season = Spring { year: date.year, hemisphere }
+    if season.day_of(date) is not none { result.has(season) }
+  }
+
+  claim every season in result {
+    any date in @sightings { season.day_of(date) is not none }
+  }
+
   var seen = List<Spring>()
   for date in @sightings {
     season = Spring { year: date.year, hemisphere }

@@ -123,12 +123,12 @@ fn within_spring(day: Int) -> Day { day.clamp(0, most_days - 1) }
 // When the other springs say that the bird should come in this one. The year's own clue is divided
 // out, so that it isn't counted twice when the caller applies it.
 pub fn Pattern.expectation(self, year: Int) -> List<F64> {
-  own = @springs.first_where(scored => scored.year == year)
+  own = @springs.find_where(scored => scored.year == year)
   drifts = List.filled_by(slopes.size, slope => @drift(slope, year))
   var dates = List.filled(spreads.size, List.filled(most_days, 0.0))
   for habit in @habits {
     day = within_spring(habit.day + drifts[habit.slope])
-    own_fit = if own is some(scored) { scored.scores[habit.spread][day].exp() } else { 1.0 }
+    own_fit = if own is some(at) { @springs[at].scores[habit.spread][day].exp() } else { 1.0 }
     dates[habit.spread][day] += habit.weight / own_fit
   }
 

@@ -26,10 +26,52 @@ pub data Report {
 pub data Question { bird: Text, today: Date, hemisphere: Hemisphere, usual_day: Day? = none }
 
 pub fn study(walks: [Walk], question: Question) -> Report {
-  from_evidence(evidence.gather(walks, question.bird).through(question.today), question)
+  // No window ends after any accepted sighting of that spring.
+  claim every found in result.arrivals {
+    every walk in walks {
+      if walk.accepted.has(question.bird) and found.spring.day_of(walk.date) is some(day) {
+        found.window.last <= day
+      }
+    }
+  }
+
+  // Every spring with an accepted sighting has a window.
+  claim every walk in walks {
+    if walk.accepted.has(question.bird) and walk.date <= question.today {
+      spec season = Spring { year: walk.date.year, hemisphere: question.hemisphere }
+      if season.day_of(walk.date) is not none {
+        any found in result.arrivals { found.spring == season }
+      }
+    }
+  }
+
+  // A bird is overdue only if she has searched for it in vain since it should have come, for long
+  // enough that she'd have missed it at most one time in ten.
+  claim if result.outlook is :awaited(ahead) and ahead.stage == :overdue {
+    spec minutes = walks.sum(walk => minutes_in_vain(walk, question, ahead.window.last))
+    minutes > 0 and result.detection.chance_of_missing(minutes) <= 0.1
+  }
+
+  // A bird that she has seen this spring is never due or overdue, and is shown with that window.
+  spec this_spring = spring.latest(question.today, question.hemisphere)
+  claim (result.outlook is :arrived(_)) == result.arrivals.any(found => found.spring == this_spring)
+  claim if result.outlook is :arrived(shown) {
+    shown.spring == this_spring and (any found in result.arrivals { identical(found, shown) })
+  }
+
+  report = from_evidence(evidence.gather(walks, question.bird).through(question.today), question)
+  proof if report.outlook is :awaited(ahead) { searches_add_up(walks, question, ahead.window.last) }
+  report
 }
 
 fn from_evidence(known: Evidence, question: Question) -> Report {
+  claim every found in result.arrivals { known.first_seen(found.spring) == found.first_seen }
+  claim every season in known.springs_seen(question.hemisphere) {
+    any found in result.arrivals { found.spring == season }
+  }
+
+  claim is_fair(result.outlook, known, result.detection, question)
+
   springs = known.springs_seen(question.hemisphere)
   chances = detection.learn(known, question.hemisphere)
   clues = springs.filter_map(season => arrival.clue(known, chances, season))
@@ -51,6 +93,8 @@ fn outlook_for(
   arrivals: [Arrival],
   question: Question,
 ) -> Outlook {
+  claim is_fair(result, known, chances, question)
+
   season = spring.latest(question.today, question.hemisphere)
   if arrivals.first_where(it => it.spring == season) is some(found) { return :arrived(found) }
   today = season.day_of(question.today) else return :not_found
@@ -61,4 +105,42 @@ fn outlook_for(
 // The trend that she'd get from taking each first sighting for the arrival.
 pub fn Report.notebook_line(self) -> Line? {
   line.through(@arrivals.map(it => (Int(it.spring.year), Int(it.first_seen))))
+}
+
+spec fn is_fair(outlook: Outlook, known: Evidence, chances: Detection, question: Question) -> Bool {
+  season = spring.latest(question.today, question.hemisphere)
+  if outlook is :awaited(ahead) and ahead.stage == :overdue {
+    chances.is_enough(known.minutes_missed_since(season, ahead.window.last))
+  } else {
+    true
+  }
+}
+
+// How much of a walk was a search in vain this spring, between a day and today.
+spec fn minutes_in_vain(walk: Walk, question: Question, since: Int) -> Int {
+  day = spring.latest(question.today, question.hemisphere).day_of(walk.date) else return 0
+  is_listed = walk.accepted.has(question.bird) or walk.unsure.has(question.bird)
+  counts = walk.is_complete and not is_listed and day >= since and walk.date <= question.today
+  if counts { walk.minutes } else { 0 }
+}
+
+proof fn searches_add_up(walks: [Walk], question: Question, since: Int) {
+  spec known = evidence.gather(walks, question.bird).through(question.today)
+  claim known.minutes_missed_since(spring.latest(question.today, question.hemisphere), since)
+    == walks.sum(walk => minutes_in_vain(walk, question, since))
+
+  if walks.size > 0 { searches_add_up(walks[..walks.size - 1], question, since) }
+}
+
+// An incomplete list that lacks a bird changes nothing that's said about that bird.
+pub proof fn incomplete_list_changes_nothing(walks: [Walk], at: Size, question: Question) {
+  require at < walks.size and not walks[at].is_complete
+  require not walks[at].accepted.has(question.bird)
+  claim if study(walks, question) returns with_it {
+    if study(walks[..at] + walks[at + 1..], question) returns without_it {
+      identical(with_it, without_it)
+    }
+  }
+
+  evidence.incomplete_list_is_no_absence(walks, at, question.bird)
 }

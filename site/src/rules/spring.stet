@@ -17,7 +17,7 @@ pub data Spring { year: time.Year, hemisphere: Hemisphere }
 // The spring that a date is in, or else the last one before it.
 pub fn latest(date: Date, hemisphere: Hemisphere) -> Spring {
   has_begun = date.month >= hemisphere.first_month
-  Spring { year: if has_begun { date.year } else { date.year - 1 }, hemisphere }
+  Spring { year: if has_begun { date.year } else { max(date.year - 1, 0) }, hemisphere }
 }
 
 pub fn Spring.first_date(self) -> Date {
