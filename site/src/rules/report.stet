@@ -102,6 +102,12 @@ fn outlook_for(
   :awaited(forecast.make(known, chances, habits, season, today))
 }
 
+// The median, over the springs, of the day on which it probably came.
+pub fn Report.typical_day(self) -> Day? {
+  days = @arrivals.map(it => it.window.middle).sorted()
+  some(try days.get(days.size / 2))
+}
+
 // The trend that she'd get from taking each first sighting for the arrival.
 pub fn Report.notebook_line(self) -> Line? {
   line.through(@arrivals.map(it => (Int(it.spring.year), Int(it.first_seen))))

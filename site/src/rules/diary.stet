@@ -1,0 +1,67 @@
+// A whole diary: her walks, and what she has said about her birds.
+import json { Json }
+import text_search
+import time { Date }
+import ./report { Question, Report }
+import ./spring { Day, Hemisphere, Spring }
+import ./walk { Walk }
+
+// A bird that isn't followed, such as a resident, stays on her lists but gets no estimates. Only
+// the day and month of `usual_date` matter.
+pub data BirdNote { is_followed: Bool = true, usual_date: Date? = none }
+
+pub data Settings { hemisphere: Hemisphere = :north, notes: Map<Text, BirdNote> = Map() }
+
+pub Settings is Json
+
+// The walks are kept by their ids.
+pub data Diary { walks: Map<Text, Walk> = Map(), settings: Settings = Settings {} }
+
+pub fn Diary.note_on(self, bird: Str) -> BirdNote { @settings.notes.get(bird) else BirdNote {} }
+
+// Every bird that she has listed or has a note on, in alphabetical order.
+pub fn Diary.birds(self) -> List<Text> {
+  var birds = Set.of(@settings.notes.keys())
+  for _, walk in @walks {
+    for bird in walk.accepted { birds.add(bird) }
+    for bird in walk.unsure { birds.add(bird) }
+  }
+
+  var names = List<Text>()
+  for bird in birds { names.push(bird) }
+  names.sorted_by(name => text_search.fold(name))
+}
+
+pub fn Diary.usual_day(self, bird: Str) -> Day? {
+  date = try @note_on(bird).usual_date
+  Spring { year: date.year, hemisphere: @settings.hemisphere }.day_of(date)
+}
+
+// A report on each bird that she follows, in the order in which they usually come.
+pub fn Diary.reports(self, today: Date) -> List<Report> {
+  walks = @walks.values()
+  followed = @birds().filter(bird => @note_on(bird).is_followed)
+  hemisphere = @settings.hemisphere
+  reports = followed.map(bird => {
+    report.study(walks, Question { bird, today, hemisphere, usual_day: @usual_day(bird) })
+  })
+
+  reports.sorted_by(it => it.typical_day() else @usual_day(it.bird) else spring.most_days - 1)
+}
+
+// The walks of one spring, oldest first.
+pub fn Diary.walks_in(self, season: Spring) -> List<Walk> {
+  @walks.filter((_, walk) => season.day_of(walk.date) is not none).values().sorted_by(it => it.date)
+}
+
+// Every spring from the first that has a walk up to the latest, oldest first.
+pub fn Diary.springs(self, today: Date) -> List<Spring> {
+  latest = spring.latest(today, @settings.hemisphere)
+  var first = latest.year
+  for _, walk in @walks {
+    season = Spring { ..latest, year: walk.date.year }
+    if season.day_of(walk.date) is not none { first = min(first, season.year) }
+  }
+
+  List.filled_by(latest.year - first + 1, at => Spring { ..latest, year: first + at })
+}
