@@ -1,0 +1,79 @@
+// The parts of a timeline, each of whose rows is a track with the same axis.
+import ../rules/arrival { Arrival }
+import ../rules/odds { Odds, Window }
+import ../rules/walk { Walk }
+import ../words
+import ./axis { Axis }
+
+pub fn place(percent: F64) -> Text { "{percent.to_fixed(2)}%" }
+
+pub view Ruler(axis: Axis) {
+  <svg class="ruler" aria-hidden="true">
+    for tick in axis.ticks() {
+      <text x={place(axis.middle(tick.day))} y="14">{tick.label}</text>
+    }
+  </svg>
+}
+
+// The days after `today` are shaded, since they haven't happened yet.
+pub view Track(axis: Axis, today: Int? = none, children: view()) {
+  <svg class="track" aria-hidden="true">
+    if today is some(day) and day <= axis.last {
+      <rect class="future" x={place(max(axis.start(day + 1), 0.0))} width="100%" height="100%"/>
+    }
+    for tick in axis.ticks() {
+      x = place(axis.middle(tick.day))
+      <line class="grid" x1={x} x2={x} y2="100%"/>
+    }
+    children()
+  </svg>
+}
+
+// The odds for each day as a hill, with the window as a bar along its foot.
+pub view Estimate(axis: Axis, odds: Odds, window: Window) {
+  <svg y="6" height="28" viewBox="0 0 {axis.size()} 100" preserveAspectRatio="none">
+    <polygon class="hill" points={axis.hill(odds.chances)}/>
+  </svg>
+  <rect
+    class="window"
+    x={place(axis.start(window.first))}
+    width={place(axis.start(window.last + 1) - axis.start(window.first))}
+    y="32"
+    height="6"
+    rx="3"
+  />
+}
+
+pub view Arrived(axis: Axis, arrival: Arrival) {
+  <Estimate axis={axis} odds={arrival.odds} window={arrival.window}/>
+  <circle
+    class="first-seen"
+    cx={place(axis.middle(arrival.first_seen))}
+    cy="35"
+    r="4.5"
+    data-tip="First seen {words.day(arrival.spring, arrival.first_seen)}"
+  />
+}
+
+// A bar for each walk, as tall as it was long, up to three hours.
+pub view Effort(axis: Axis, walks: List<Walk>) {
+  for at, walk in walks key at {
+    day = axis.season.day_of(walk.date) else continue
+    if not axis.has(day) { continue }
+    height = 4 + min(walk.minutes, 180) / 6
+    <rect
+      class="effort"
+      class.incomplete={not walk.is_complete}
+      x={place(axis.start(day))}
+      width={place(70.0 / F64(axis.size()))}
+      y={38 - height}
+      height={height}
+      data-tip={describe(walk)}
+    />
+  }
+}
+
+pub fn describe(walk: Walk) -> Text {
+  kind = if walk.is_complete { "complete" } else { "incomplete" }
+  "{words.short_date(walk.date)}, {words.length(walk.minutes)}, {kind} list"
+}

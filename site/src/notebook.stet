@@ -1,0 +1,40 @@
+// The diary that's open, which is either her own, saved in this browser, or the sample. The sample
+// can be changed too, but only until the page is reloaded.
+import locale
+import storage
+import time { Date }
+import ./rules/diary { Diary, Settings }
+import ./rules/sample
+import ./rules/spring
+import ./rules/walk { Walk }
+
+live saved_walks = storage.records<Walk>("walks")
+live saved_settings = storage.slot("settings", Settings {})
+live sample_choice = storage.slot("shows-sample", true, area: :device)
+
+var example = sample.make(sample.usual_seed)
+var real_date = local_date()
+
+pub live is_sample = @sample_choice.value
+pub live is_loading = not @is_sample and @saved_walks.is_loading
+pub live own_walk_count = @saved_walks.all.size
+
+live own_diary = Diary { walks: @saved_walks.all, settings: @saved_settings.value }
+pub live current = if @is_sample { @example.diary } else { @own_diary }
+pub live today = if @is_sample { sample.today } else { @real_date }
+pub live season = spring.latest(@today, @current.settings.hemisphere)
+pub live reports = @current.reports(@today)
+
+fn local_date() -> Date {
+  locale.local_date(Clock.now()) else panic("the clock is out of range")
+}
+
+// A page that's left open overnight moves on to the new day.
+task follow_the_date {
+  loop {
+    await sleep(1m)
+    if local_date() != @real_date { @real_date = local_date() }
+  }
+}
+
+pub fn show_sample(is_shown: Bool) { @sample_choice.set(is_shown) }

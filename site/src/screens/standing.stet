@@ -1,0 +1,40 @@
+// Where a bird stands this spring, in words.
+import ../rules/report { Outlook }
+import ../rules/spring { Spring }
+import ../words
+
+pub table Standing | label: Str {
+  arrived          | "Here"
+  overdue          | "Overdue"
+  unsettled        | "Needs a look"
+  due              | "Due"
+  expected         | "On its way"
+  not_found        | "Not found"
+  unknown          | "No date yet"
+}
+
+pub fn of(outlook: Outlook) -> Standing {
+  match outlook {
+    :arrived(_) => :arrived
+    :not_found => :not_found
+    :unknown => :unknown
+    :awaited(ahead) => match ahead.stage {
+      :expected => :expected
+      :due => :due
+      :unsettled => :unsettled
+      :overdue => :overdue
+    }
+  }
+}
+
+pub fn dates(outlook: Outlook, season: Spring) -> Text {
+  match outlook {
+    :arrived(found) => "came {words.window(season, found.window)}"
+    :awaited(ahead) => "usually {words.window(season, ahead.window)}"
+    :not_found | :unknown => ""
+  }
+}
+
+pub view Badge(outlook: Outlook) {
+  <span class="standing" data-standing={of(outlook).name}>{of(outlook).label}</span>
+}

@@ -1,0 +1,48 @@
+// How dates, times and chances are written on the page.
+import time { Date }
+import ./rules/odds { Window }
+import ./rules/spring { Spring }
+
+const months: List<Text> = [
+  "January", "February", "March", "April", "May", "June", "July", "August", "September", "October",
+  "November", "December",
+]
+
+const weekdays: List<Text> = [
+  "Monday", "Tuesday", "Wednesday", "Thursday", "Friday", "Saturday", "Sunday",
+]
+
+pub fn month(date: Date) -> Text { months[date.month - 1].first_bytes(3) }
+
+pub fn short_date(date: Date) -> Text { "{date.day} {month(date)}" }
+
+pub fn long_date(date: Date) -> Text {
+  "{weekdays[date.weekday() - 1]} {date.day} {months[date.month - 1]} {date.year}"
+}
+
+pub fn day(season: Spring, number: Int) -> Text { short_date(season.date_on(number)) }
+
+pub fn window(season: Spring, days: Window) -> Text {
+  (first, last) = (season.date_on(days.first), season.date_on(days.last))
+  if first == last { return short_date(last) }
+  if first.month == last.month { return "{first.day}–{short_date(last)}" }
+  "{short_date(first)} – {short_date(last)}"
+}
+
+pub fn length(minutes: Int) -> Text {
+  if minutes < 60 { return "{minutes} min" }
+  if minutes % 60 == 0 { return "{minutes / 60} h" }
+  "{minutes / 60} h {minutes % 60} min"
+}
+
+// No estimate is rounded to a certainty.
+pub fn percent(chance: F64) -> Text {
+  if chance < 0.01 { return "under 1%" }
+  if chance > 0.99 { return "over 99%" }
+  "{(chance * 100.0).to_fixed(0)}%"
+}
+
+pub fn list(names: [Text]) -> Text {
+  last = names.last() else return ""
+  if names.size == 1 { last } else { "{names[..names.size - 1].join(", ")} and {last}" }
+}
