@@ -52,10 +52,24 @@ h2 { font-size: 1.3rem; font-weight: 600 }
   background: color-mix(in srgb, var(--amber) 13%, var(--paper));
 }
 
+.sample-notice p { margin: 0 }
+
+.portrait {
+  display: grid;
+  flex: none;
+  place-items: center;
+  width: var(--portrait-size, 2.4rem);
+  height: var(--portrait-size, 2.4rem);
+  border-radius: 50%;
+  background: light-dark(#dfe8dc, #b4c4b4);
+  color: #3c4a41;
+}
+
 /* Timelines */
 
 .timeline { display: block }
-.lane { display: grid; grid-template-columns: var(--label-width, 15.5rem) minmax(0, 1fr); align-items: center }
+.timeline > * { margin: 0 }
+.lane { display: grid; grid-template-columns: var(--label-width, 17.5rem) minmax(0, 1fr); align-items: center }
 .lane:not(.heading) { border-top: 1px solid var(--rule) }
 .lane .label { display: flex; gap: 0.6rem; align-items: center; min-width: 0; line-height: 1.25; overflow-wrap: anywhere }
 .lane .label small { display: block; color: var(--muted-foreground) }

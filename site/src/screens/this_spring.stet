@@ -1,6 +1,7 @@
 // The first screen: who is back, and who is still to come.
 import time { Date }
 import ../drawing/axis { Axis }
+import ../drawing/portrait { Portrait }
 import ../drawing/track { Arrived, Effort, Estimate, Ruler, Track }
 import ../notebook
 import ../rules/report { Report }
@@ -66,6 +67,7 @@ view Timeline(reports: List<Report>, axis: Axis, today: Date) {
 view BirdLane(found: Report, axis: Axis, today: Int?) {
   <div class="lane bird" data-bird={found.bird} data-standing={standing.of(found.outlook).name}>
     <div class="label">
+      <Portrait bird={found.bird}/>
       <div>
         <strong>{found.bird}</strong>
         <small>
