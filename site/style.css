@@ -16,6 +16,7 @@
   --violet: light-dark(#6f55a8, #b9a3ee);
   --blue: light-dark(#3d6f96, #8bbbe0);
   --gray: light-dark(#6f6d62, #a3a89f);
+  --sky: light-dark(#dfe8dc, #b4c4b4);
   --tone: var(--green);
 }
 
@@ -61,7 +62,7 @@ h2 { font-size: 1.3rem; font-weight: 600 }
   width: var(--portrait-size, 2.4rem);
   height: var(--portrait-size, 2.4rem);
   border-radius: 50%;
-  background: light-dark(#dfe8dc, #b4c4b4);
+  background: var(--sky);
   color: #3c4a41;
 }
 

@@ -1,0 +1,89 @@
+// A walk as it's being written down or read from a file, before it has been checked.
+import text_search
+import time { Date }
+import unicode
+import ./walk { Minutes, Walk }
+
+pub const earliest_year = 1900
+
+pub data Listed { key bird: Text, is_sure: Bool = true }
+
+// `is_complete` starts as none, since a list that's wrongly called complete says that birds were
+// absent. So she has to say which it is.
+pub data Entry {
+  date: Date? = none,
+  minutes: Int? = none,
+  is_complete: Bool? = none,
+  list: List<Listed> = [],
+  note: Text = "",
+}
+
+pub table Problem | message: Str {
+  no_date         | "Give the date of the walk."
+  too_old         | "Check the year, which has to be 1900 or later."
+  in_future       | "That date hasn't come yet."
+  bad_length      | "Give the walk's length as a whole number of minutes, from 1 to 1440."
+  kind_unsaid     | "Say whether the list is complete."
+}
+
+pub fn of(walk: Walk) -> Entry {
+  Entry {
+    date: walk.date,
+    minutes: Int(walk.minutes),
+    is_complete: walk.is_complete,
+    list: walk.accepted.map(bird => Listed { bird })
+      + walk.unsure.map(bird => Listed { bird, is_sure: false }),
+    note: walk.note,
+  }
+}
+
+pub fn Entry.to_walk(self, today: Date) -> Walk {
+  claim if succeeds { @is_complete == result.is_complete and result.date <= today }
+
+  date = @date else fail Problem.no_date
+  if date.year < earliest_year { fail Problem.too_old }
+  if date > today { fail Problem.in_future }
+  minutes = Minutes.of(@minutes else 0) else fail Problem.bad_length
+  is_complete = @is_complete else fail Problem.kind_unsaid
+  Walk {
+    date,
+    minutes,
+    is_complete,
+    accepted: @list.filter(it => it.is_sure).map(it => it.bird),
+    unsure: @list.filter(it => not it.is_sure).map(it => it.bird),
+    note: @note.trim(),
+  }
+}
+
+pub fn Entry.has(self, bird: Str) -> Bool { @list.any(it => it.bird == bird) }
+
+pub fn Entry.remove(edit self, bird: Str) { @list.retain(it => it.bird != bird) }
+
+// Adds a bird as she typed it, where a question mark at the end means that she isn't sure. If it's
+// given twice, once for sure is enough.
+pub fn Entry.add(edit self, typed: Str, known: [Text]) {
+  bird = spelling(typed, @list.map(it => it.bird) + known) else return
+  is_sure = not typed.trim().ends_with("?")
+  match @list.find_where(it => it.bird == bird) {
+    some(at) => if is_sure { @list[at].is_sure = true }
+    none => @list.push(Listed { bird, is_sure })
+  }
+}
+
+// Spells a name as it's already known, since "swallow" and "Swallow" as two birds would each look
+// absent from the other's walks. Semicolons and question marks have meanings in a list, so they're
+// dropped.
+pub fn spelling(typed: Str, known: [Text]) -> Text? {
+  name = unicode.trim(typed.replace(";", " ").replace("?", " ")).words().list().join(" ")
+  if name.is_empty() { return none }
+  if known.has(name) { return name }
+  folded = letters_of(name)
+  known.first_where(other => letters_of(other) == folded) else capitalized(name)
+}
+
+fn letters_of(name: Str) -> Text { text_search.fold(name).replace("-", " ") }
+
+fn capitalized(name: Str) -> Text {
+  initial = name.first_bytes(1)
+  initial.upper_ascii() + name[initial.size..]
+}
