@@ -111,3 +111,20 @@ h2 { font-size: 1.3rem; font-weight: 600 }
   .lane { grid-template-columns: minmax(0, 1fr) }
   .lane .label { padding-top: 0.5rem }
 }
+
+/* The walk form */
+
+dialog.walk-form { width: min(38rem, 100vw - 1rem); max-width: none }
+.pair, .list-kind { display: grid; grid-template-columns: 1fr 1fr; gap: 0.75rem }
+.bird-picker { display: grid; gap: 0.5rem }
+.regulars { display: flex; flex-wrap: wrap; gap: 0.3rem }
+.regulars button { min-height: 0; padding: 0.3rem 0.7rem; border-radius: 1rem; font-size: 0.85rem; font-weight: 400 }
+.regulars [aria-pressed="true"] { background: var(--primary); color: var(--primary-foreground) }
+.doubt { width: 1.4rem; height: 1.4rem; min-height: 0; padding: 0; border-radius: 50%; font-weight: 700 }
+.doubt[aria-pressed="true"] { background: var(--amber); color: var(--sheet) }
+.chip:has(.doubt[aria-pressed="true"]) { font-style: italic }
+.list-kind { padding: 0; border: 0 }
+.list-kind label { align-items: start; padding: 0.7rem; border: 1px solid var(--rule); border-radius: var(--radius) }
+.list-kind label:has(:checked) { border-color: var(--green); background: color-mix(in srgb, var(--green) 9%, transparent) }
+.list-kind small { display: block }
+.walk-form .alert { margin: 0 }

@@ -3,19 +3,24 @@
 import locale
 import storage
 import time { Date }
+import ./field_guide
 import ./rules/diary { Diary, Settings }
 import ./rules/sample
 import ./rules/spring
 import ./rules/walk { Walk }
 
+pub type Book = own | sample
+
 live saved_walks = storage.records<Walk>("walks")
 live saved_settings = storage.slot("settings", Settings {})
-live sample_choice = storage.slot("shows-sample", true, area: :device)
+
+// This is read only once, so that another tab can't swap the diary under a half-written walk.
+pub var book: Book = if Storage.get(:local, "book") == "own" { :own } else { :sample }
 
 var example = sample.make(sample.usual_seed)
 var real_date = local_date()
 
-pub live is_sample = @sample_choice.value
+pub live is_sample = @book == :sample
 pub live is_loading = not @is_sample and @saved_walks.is_loading
 pub live own_walk_count = @saved_walks.all.size
 
@@ -23,6 +28,8 @@ live own_diary = Diary { walks: @saved_walks.all, settings: @saved_settings.valu
 pub live current = if @is_sample { @example.diary } else { @own_diary }
 pub live today = if @is_sample { sample.today } else { @real_date }
 pub live season = spring.latest(@today, @current.settings.hemisphere)
+pub live birds = @current.birds()
+pub live known_names = @birds + field_guide.names().filter(name => not @birds.has(name))
 pub live reports = @current.reports(@today)
 
 fn local_date() -> Date {
@@ -37,4 +44,14 @@ task follow_the_date {
   }
 }
 
-pub fn show_sample(is_shown: Bool) { @sample_choice.set(is_shown) }
+pub fn open(chosen: Book) {
+  @book = chosen
+  _ = Storage.set(:local, "book", chosen.name)
+}
+
+pub fn save_walk(chosen: Book, id: Str, walk: Walk) {
+  match chosen {
+    :own => @saved_walks.set(id, walk)
+    :sample => @example.diary.walks[id] = walk
+  }
+}

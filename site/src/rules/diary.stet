@@ -65,3 +65,25 @@ pub fn Diary.springs(self, today: Date) -> List<Spring> {
 
   List.filled_by(latest.year - first + 1, at => Spring { ..latest, year: first + at })
 }
+
+// The birds that she lists most often, in alphabetical order.
+pub fn Diary.regulars(self, count: Size) -> List<Text> {
+  var times = Map<Text, Int>()
+  for _, walk in @walks {
+    for bird in walk.accepted { times.get_or_insert(bird, 0) += 1 }
+  }
+
+  var birds = @birds().sorted_by(bird => -(times.get(bird) else 0))
+  birds.truncate(count)
+  birds.sorted_by(name => text_search.fold(name))
+}
+
+// The birds that she follows for which a new walk would be the spring's first sighting.
+pub fn Diary.firsts_on(self, walk: Walk) -> List<Text> {
+  season = Spring { year: walk.date.year, hemisphere: @settings.hemisphere }
+  if season.day_of(walk.date) is none { return [] }
+  earlier = @walks_in(season).filter(other => other.date <= walk.date)
+  walk.accepted.filter(bird => {
+    @note_on(bird).is_followed and not earlier.any(other => other.accepted.has(bird))
+  })
+}

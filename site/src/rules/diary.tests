@@ -30,3 +30,25 @@ test "a usual date from the other hemisphere's spring is ignored" {
   diary.settings.hemisphere = :south
   expect diary.usual_day("Koel") == 2
 }
+
+test "her regulars are the birds on the most lists" {
+  diary = diary_of([
+    complete("2025-04-01", 60, ["Wren", "Avocet", "Swift"]),
+    complete("2025-04-02", 60, ["Wren", "Swift"]),
+    complete("2025-04-03", 60, ["Wren"]),
+  ])
+
+  expect diary.regulars(2) == ["Swift", "Wren"]
+}
+
+test "a first is a bird that no walk had by that day of that spring" {
+  diary = diary_of([
+    complete("2024-04-01", 60, ["Swift"]),
+    complete("2025-04-01", 60, ["Swallow"]),
+    complete("2025-04-09", 60, ["Cuckoo"]),
+  ])
+
+  expect diary.firsts_on(complete("2025-04-05", 60, ["Swift", "Swallow", "Cuckoo"]))
+    == ["Swift", "Cuckoo"]
+  expect diary.firsts_on(complete("2025-09-05", 60, ["Swift"])).is_empty()
+}

@@ -1,4 +1,5 @@
 // The first screen: who is back, and who is still to come.
+import icons { Icon }
 import time { Date }
 import ../drawing/axis { Axis }
 import ../drawing/portrait { Portrait }
@@ -44,6 +45,7 @@ view Timeline(reports: List<Report>, axis: Axis, today: Date) {
     <div class="lane heading"><span></span><Ruler axis={axis}/></div>
     <div class="lane walks">
       <div class="label">
+        <span class="portrait"><Icon name={icons.footprints}/></span>
         <div>
           <strong>"Your walks"</strong>
           <small>

@@ -1,0 +1,127 @@
+// The dialog for logging a walk, or correcting one.
+import page
+import time
+import widgets/dialog
+import widgets/toasts
+import ../notebook
+import ../rules/entry { Entry, Problem }
+import ../rules/walk { Walk }
+import ../words
+import ./bird_picker { BirdPicker }
+
+// `start` is the entry as the dialog opened, which tells whether there's anything to lose.
+data Editing { id: Text, is_new: Bool, start: Entry }
+
+var editing: Editing? = none
+
+pub fn begin() {
+  @editing = Editing { id: page.uuid(), is_new: true, start: Entry { date: notebook.today } }
+}
+
+fn save(target: Editing, walk: Walk) {
+  firsts = if target.is_new { notebook.current.firsts_on(walk) } else { [] }
+  notebook.save_walk(notebook.book, target.id, walk)
+  @editing = none
+  done = if notebook.is_sample { "Walk put in the sample." } else { "Walk saved." }
+  news = if firsts.is_empty() { "" } else { " First {words.list(firsts)} of the spring!" }
+  toasts.show("{done}{news}", kind: :success)
+}
+
+action give_up(has_changes: Bool) {
+  skip if running
+
+  if has_changes {
+    is_sure = await dialog.confirm(
+      "Discard what you've written?",
+      accept: "Discard",
+      decline: "Keep writing",
+      is_destructive: true,
+    )
+
+    if not is_sure { return }
+  }
+
+  @editing = none
+}
+
+pub view WalkDialog() {
+  if @editing is some(target) { <WalkForm key={target.id} target={target}/> }
+}
+
+view WalkForm(target: Editing) {
+  var draft = target.start
+  var has_tried = false
+
+  live title = if target.is_new { "Log a walk" } else { "Edit this walk" }
+  live problem = if @has_tried { problem_with(@draft, notebook.today) } else { none }
+
+  fn submit() {
+    @has_tried = true
+    save(target, @draft.to_walk(notebook.today) catch _ { return })
+  }
+
+  <dialog.AlertDialog
+    class="walk-form"
+    aria-label={@title}
+    on.close={give_up(@draft != target.start)}
+  >
+    <form novalidate on.submit={submit()}>
+      <h2>{@title}</h2>
+      if notebook.is_sample {
+        <p class="alert warning">
+          "This goes in the sample diary, which is forgotten on a reload."
+        </p>
+      }
+      <div class="pair">
+        <label>"Date" <input type="date" max="{notebook.today}" value={edit @draft.date}/></label>
+        <label>
+          "Minutes out"
+          <input inputmode="numeric" autofocus value={edit @draft.minutes}/>
+        </label>
+      </div>
+      <BirdPicker draft={edit @draft}/>
+      <ListKind is_complete={edit @draft.is_complete}/>
+      <label>"Note" <input placeholder="Where, and the weather" value={edit @draft.note}/></label>
+      if @problem is some(found) { <p class="alert danger" role="alert">{found.message}</p> }
+      <footer>
+        <button type="button" on.click={give_up(@draft != target.start)}>"Cancel"</button>
+        <button class="primary">"Save walk"</button>
+      </footer>
+    </form>
+  </dialog.AlertDialog>
+}
+
+fn problem_with(draft: Entry, today: time.Date) -> Problem? {
+  _ = draft.to_walk(today) catch problem { return problem }
+  none
+}
+
+view ListKind(edit is_complete: Bool?) {
+  <fieldset class="list-kind">
+    <legend>"Is this everything that you found?"</legend>
+    <label>
+      <input
+        type="radio"
+        name="kind"
+        aria-label="Complete list"
+        checked={@is_complete == true}
+        on.change={@is_complete = true}
+      />
+      <span>
+        "Complete list" <small>"A bird that isn't on it is one that I didn't find."</small>
+      </span>
+    </label>
+    <label>
+      <input
+        type="radio"
+        name="kind"
+        aria-label="Incomplete list"
+        checked={@is_complete == false}
+        on.change={@is_complete = false}
+      />
+      <span>
+        "Incomplete list" <small>"Only the highlights. It says nothing of the rest."</small>
+      </span>
+    </label>
+  </fieldset>
+}

@@ -1,0 +1,86 @@
+import test_tabs { css, open_tab, role }
+import ../helpers { lanes, log_walk, open_own_diary }
+
+with test_tabs
+
+test "a logged walk shows at once, and is still there after a reload" {
+  tab = open_own_diary("2027-05-10")
+  log_walk(tab, "2027-01-01", 90, "Complete", ["blackcap", "Hoopoe?"])
+  expect tab.is_visible("Walk saved. First Blackcap of the spring!")
+  tab.reload()
+  expect lanes(tab) == ["Blackcap: Here came 1 Jan", "Hoopoe: No date yet"]
+  expect tab.is_visible("1 walk, 1 h 30 min")
+}
+
+test "the form says what's missing, and never assumes that a list is complete" {
+  tab = open_own_diary("2027-05-10")
+  tab.click("Log a walk")
+  expect tab.value("Date") == "2027-05-10"
+  tab.click("Save walk")
+  expect tab.has_text(role(:alert), "from 1 to 1440")
+  tab.type("Minutes out", "45")
+  tab.click("Save walk")
+  expect tab.has_text(role(:alert), "Say whether the list is complete.")
+  tab.click("Incomplete list")
+  tab.type("Date", "2027-05-11")
+  tab.click("Save walk")
+  expect tab.has_text(role(:alert), "That date hasn't come yet.")
+  tab.type("Date", "2027-05-10")
+  tab.double_click("Save walk")
+  expect tab.is_visible("1 walk, 45 min")
+}
+
+test "a name that's still in the field is saved with the walk" {
+  tab = open_own_diary("2027-05-10")
+  tab.click("Log a walk")
+  tab.type("Minutes out", "45")
+  tab.click("Complete list")
+  tab.type("Birds found", "Wryneck")
+  tab.click("Save walk")
+  expect tab.texts(css(".lane.bird strong")) == ["Wryneck"]
+}
+
+test "a half-written walk isn't lost to a stray Escape" {
+  tab = open_own_diary("2027-05-10")
+  tab.click("Log a walk")
+  tab.type("Minutes out", "45")
+  tab.press("escape")
+  tab.click("Keep writing")
+  expect tab.value("Minutes out") == "45"
+  tab.click("Cancel")
+  tab.click("Discard")
+  tab.click("Log a walk")
+  expect tab.value("Minutes out") == ""
+  tab.press("escape")
+  expect tab.count(role(:dialog)) == 0
+}
+
+test "a regular is ticked with one press, and a doubtful one doesn't arrive" {
+  tab = open_tab("/")
+  tab.click("Log a walk")
+  tab.type("Minutes out", "30")
+  for bird in ["Swift", "Cuckoo", "Spotted Flycatcher", "Spotted Flycatcher"] {
+    tab.click(css(".regulars button", text: bird))
+  }
+
+  tab.click("Not sure of Cuckoo")
+  tab.click("Incomplete list")
+  tab.click("Save walk")
+  expect tab.is_visible("Walk put in the sample. First Swift of the spring!")
+  expect tab.texts(css(".lane .standing")).filter(it => it != "Here")
+    == ["Overdue", "Needs a look", "On its way"]
+
+  tab.click("Start my own diary")
+  expect lanes(tab).is_empty()
+}
+
+test "two tabs that log walks at the same time keep both" {
+  first = open_own_diary("2027-05-10")
+  second = open_tab("/")
+  first.click("Log a walk")
+  first.type("Minutes out", "20")
+  log_walk(second, "2027-05-09", 30, "Complete")
+  first.click("Complete list")
+  first.click("Save walk")
+  expect first.is_visible("2 walks, 50 min") and second.is_visible("2 walks, 50 min")
+}
