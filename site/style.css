@@ -31,7 +31,7 @@ body { background: var(--paper) }
 .brand { font-family: var(--font-heading); font-size: 1.2rem }
 main.flow { max-width: 76rem }
 h1 { font-size: clamp(1.6rem, 1.1rem + 2vw, 2.4rem); font-weight: 600; line-height: 1.15 }
-h2 { font-size: 1.3rem; font-weight: 600 }
+h2 { font-family: var(--font-heading); font-size: 1.3rem; font-weight: 600 }
 .standing { color: var(--tone); font-weight: 600 }
 
 .sheet {
@@ -110,6 +110,33 @@ h2 { font-size: 1.3rem; font-weight: 600 }
   .sheet { padding: 0.75rem }
   .lane { grid-template-columns: minmax(0, 1fr) }
   .lane .label { padding-top: 0.5rem }
+}
+
+/* This spring */
+
+.board { display: flex; flex-direction: row-reverse; gap: 1rem; align-items: start }
+.board .timeline { flex: 1 }
+.lookout { display: grid; flex: 0 0 20rem; gap: 0.6rem }
+.lookout article { display: block; padding: 0.8rem 1rem; margin: 0 }
+.lookout header { display: flex; margin: 0; gap: 0.6rem; align-items: center }
+.lookout h2 { flex: 1; margin: 0; font-size: 1.2rem; line-height: 1.1; overflow-wrap: anywhere }
+.lookout p { margin: 0.45rem 0; line-height: 1.4 }
+.lookout .standing { padding: 0.1rem 0.55rem; border-radius: 1rem; font-size: 0.8rem; background: color-mix(in srgb, var(--tone) 11%, transparent) }
+.chances { display: grid; gap: 0.1rem; margin: 0; font-size: 0.8rem }
+.chances div { display: flex; justify-content: space-between; gap: 0.5rem }
+.chances dt { margin: 0; font-size: inherit; font-weight: 400; color: var(--muted-foreground) }
+.chances dd { display: flex; align-items: center; justify-content: space-between; width: 7.6rem; margin: 0; font-weight: 600 }
+.meter { width: 3.6rem; height: 5px; border-radius: 3px; background: var(--rule); overflow: hidden }
+.meter span { display: block; height: 100%; background: var(--tone) }
+
+.welcome { display: grid; justify-items: center; gap: 1.25rem; padding: 4rem 1.25rem; text-align: center }
+.welcome > * { margin: 0; max-width: 36rem; justify-content: center }
+.welcome p { font-size: 1.05rem }
+.flock { display: flex; gap: 0.75rem; --portrait-size: 5rem }
+
+@media (max-width: 62rem) {
+  .board { flex-direction: column; align-items: stretch }
+  .lookout { flex: none; grid-template-columns: repeat(auto-fill, minmax(17rem, 1fr)) }
 }
 
 /* The walk form */

@@ -9,6 +9,10 @@ import ./spring { Day, Spring }
 // A bird is `unsettled` when its usual dates have passed, but she hasn't looked enough to know.
 pub type Stage = expected | due | unsettled | overdue
 
+// A bird is taken to stay away in one spring for every nine in which it comes. Otherwise a late
+// bird would seem sure to be here, however long she had looked for it.
+const odds_of_staying_away = 1.0 / 9.0
+
 // `odds` and `window` say when it usually comes. `minutes_searched` is the time that she has spent
 // on complete lists without it since the last day of that window, including that day.
 pub data Forecast {
@@ -52,9 +56,10 @@ fn stage_on(today: Day, window: Window, has_looked_enough: Bool) -> Stage {
   if has_looked_enough { :overdue } else { :unsettled }
 }
 
-// Weighs its having come and escaped her against its being still on the way.
+// Weighs its having come and escaped her against its being still on the way, or not coming at all.
 fn chance_here(odds: Odds, escapes: [F64]) -> F64 {
   var here = 0.0
   for day, escape in escapes { here += odds.chances[day] * escape }
-  here / (here + odds.chances[escapes.size..].sum())
+  elsewhere = odds.chances[escapes.size..].sum() + odds_of_staying_away
+  here / (here + elsewhere)
 }

@@ -88,7 +88,7 @@ test "incomplete lists, doubtful records and early walks make nothing overdue" {
 test "searching in vain makes it less likely to be here" {
   at_home = forecast_of(ask(history(1), "2024-04-30")).chance_here
   searching = forecast_of(ask(history(1) + daily("2024-04-01", "2024-04-30"), "2024-04-30"))
-  expect at_home.is_near(0.55, 0.05) and searching.chance_here < 0.02
+  expect at_home.is_near(0.5, 0.05) and searching.chance_here < 0.02
 }
 
 test "a bird with no past has no forecast, unless she gives a date" {

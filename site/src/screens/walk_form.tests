@@ -1,5 +1,5 @@
 import test_tabs { css, open_tab, role }
-import ../helpers { lanes, log_walk, open_own_diary }
+import ../steps { lanes, log_walk, open_own_diary }
 
 with test_tabs
 

@@ -1,7 +1,10 @@
 // Steps that several page tests share.
+import json
 import tasks
 import test_tabs { BrowserTab, css, open_tab }
 import time
+import ./rules/helpers { complete, date }
+import ./rules/walk { Walk }
 
 // Opens an empty diary of her own, at noon on a date that's after 1 March 2027.
 pub fn open_own_diary(today: Str) -> BrowserTab {
@@ -13,9 +16,9 @@ pub fn open_own_diary(today: Str) -> BrowserTab {
 }
 
 // `kind` is "Complete" or "Incomplete".
-pub fn log_walk(tab: BrowserTab, date: Str, minutes: Int, kind: Str, birds: [Str] = []) {
+pub fn log_walk(tab: BrowserTab, day: Str, minutes: Int, kind: Str, birds: [Str] = []) {
   tab.click("Log a walk")
-  tab.type("Date", date)
+  tab.type("Date", day)
   tab.type("Minutes out", "{minutes}")
   for bird in birds {
     tab.type("Birds found", bird)
@@ -32,4 +35,19 @@ pub fn lanes(tab: BrowserTab) -> List<Text> {
   names = tab.texts(css(".lane.bird strong"))
   details = tab.texts(css(".lane.bird small"))
   List.filled_by(names.size, at => "{names[at]}: {details[at]}")
+}
+
+// Saves walks straight into her own diary, as if she had logged them long ago.
+pub fn fill_diary(tab: BrowserTab, walks: [Walk]) {
+  for at, walk in walks { tab.store_file("walks/{at}", json.encode(walk).bytes) }
+  tab.reload()
+}
+
+// In each of three springs she is out for an hour a day, and sees a swift on every walk from 1 May.
+pub fn three_swift_springs() -> List<Walk> {
+  [2024, 2025, 2026].flat_map(year => {
+    date("{year}-04-20").through(date("{year}-05-10")).map(day => {
+      complete("{day}", 60, if day.month == 5 { ["Swift"] } else { [] })
+    })
+  })
 }

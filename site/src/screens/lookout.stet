@@ -1,0 +1,43 @@
+// The cards for the birds that she hasn't yet seen this spring.
+import ../drawing/portrait { Portrait }
+import ../rules/detection { Detection }
+import ../rules/forecast { Forecast }
+import ../rules/report { Report }
+import ../rules/spring { Day, Spring }
+import ../words
+import ./news
+import ./standing { Badge }
+
+pub view Lookout(reports: List<Report>, season: Spring, today: Day) {
+  <section class="lookout" aria-label="Birds to look out for">
+    for found in reports {
+      :awaited(ahead) = found.outlook else continue
+      <article class="sheet" data-bird={found.bird} data-standing={standing.of(found.outlook).name}>
+        <header>
+          <Portrait bird={found.bird}/>
+          <h2>{found.bird}</h2>
+          <Badge outlook={found.outlook}/>
+        </header>
+        <p>{news.advice(ahead, found.detection, season, today)}</p>
+        <Chances ahead={ahead} chances={found.detection}/>
+      </article>
+    }
+  </section>
+}
+
+pub view Chances(ahead: Forecast, chances: Detection) {
+  <dl class="chances">
+    <Chance label="Here already, unseen" chance={ahead.chance_here}/>
+    <Chance label="If here, found in an hour" chance={chances.chance_of_finding(60)}/>
+  </dl>
+}
+
+view Chance(label: Str, chance: F64) {
+  <div>
+    <dt>{label}</dt>
+    <dd>
+      <span class="meter"><span style.width="{(chance * 100.0).round()}%"></span></span>
+      {words.percent(chance)}
+    </dd>
+  </div>
+}

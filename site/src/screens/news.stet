@@ -1,0 +1,61 @@
+// The sentences that tell her which birds to look out for, and why.
+import ../rules/detection { Detection }
+import ../rules/forecast { Forecast }
+import ../rules/report { Report }
+import ../rules/spring { Day, Spring }
+import ../words
+import ./standing { Standing }
+
+const most_names = 3
+const most_still_to_come = 2
+
+fn birds_that_are(reports: [Report], wanted: Standing) -> List<Text> {
+  reports.filter(it => standing.of(it.outlook) == wanted).map(it => it.bird)
+}
+
+fn sentence(birds: [Text], state: Str) -> Text? {
+  if birds.is_empty() { return none }
+  subject = if birds.size > most_names { "{birds.size} birds" } else { words.list(birds) }
+  "{subject} {if birds.size == 1 { "is" } else { "are" }} {state}."
+}
+
+pub fn headline(reports: [Report]) -> Text {
+  overdue = sentence(birds_that_are(reports, :overdue), "overdue")
+  due = sentence(birds_that_are(reports, :due), "due")
+  urgent = [overdue, due].filter_map(it => it)
+  if not urgent.is_empty() { return urgent.join(" ") }
+  sentence(birds_that_are(reports, :unsettled), "worth a look")
+    else sentence(birds_that_are(reports, :arrived), "back")
+    else "No birds logged this spring."
+}
+
+// The birds that could be here, the most pressing first, and then the next few to come.
+pub fn to_look_for(reports: [Report]) -> List<Report> {
+  pressing = [Standing.overdue, :due, :unsettled].flat_map(wanted => {
+    reports.filter(it => standing.of(it.outlook) == wanted)
+  })
+
+  var coming = reports.filter(it => standing.of(it.outlook) == :expected)
+  coming.sort_by(it => if it.outlook is :awaited(ahead) { ahead.window.first } else { 0 })
+  coming.truncate(most_still_to_come)
+  pressing + coming
+}
+
+pub fn advice(ahead: Forecast, chances: Detection, season: Spring, today: Day) -> Text {
+  usually_by = "Usually here by {words.day(season, ahead.window.last)}"
+  usual_dates = "Usually comes {words.window(season, ahead.window)}"
+  match ahead.stage {
+    :expected =>
+      "{usual_dates}, so it's due in {(ahead.window.first - today).with_noun("day", "days")}."
+    :due => "{usual_dates}."
+    :unsettled => {
+      more = words.length(chances.minutes_needed() - ahead.minutes_searched)
+      "{usually_by}, but you may just have missed it. Another {more} of complete lists would tell."
+    }
+    :overdue => {
+      (searched, needed) =
+        (words.length(ahead.minutes_searched), words.length(chances.minutes_needed()))
+      "{usually_by}. You've searched {searched} since, and {needed} would find it nine times in ten."
+    }
+  }
+}

@@ -1,0 +1,86 @@
+import test_tabs { BrowserTab, css, open_tab, wait }
+import ../steps { fill_diary, lanes, log_walk, open_own_diary, three_swift_springs }
+import ../rules/helpers { complete, incomplete }
+
+with test_tabs
+
+// The figures for these swifts were worked out separately, by brute force over the same model.
+fn awaiting_swifts(today: Str) -> BrowserTab {
+  tab = open_own_diary(today)
+  fill_diary(tab, three_swift_springs())
+  tab
+}
+
+test "an empty diary says how to begin" {
+  tab = open_own_diary("2027-05-10")
+  expect tab.texts(css("h1")) == ["When did they really arrive?"]
+  tab.click("See the sample")
+  expect tab.texts(css("h1")) == ["Cuckoo is overdue. Swift is due."]
+  expect tab.texts(css(".lookout h2"))
+    == ["Cuckoo", "Swift", "Grasshopper Warbler", "Spotted Flycatcher"]
+}
+
+test "a bird becomes due overnight, in a page that's left open" {
+  tab = awaiting_swifts("2027-04-25")
+  expect tab.texts(css(".lookout p")) == ["Usually comes 26 Apr – 6 May, so it's due in 1 day."]
+  wait(13h)
+  expect tab.texts(css("h1")) == ["Swift is due."]
+}
+
+test "only enough time on complete lists makes a late bird overdue" {
+  set_time_limit(2m)
+  tab = awaiting_swifts("2027-05-25")
+  expect tab.texts(css("h1")) == ["Swift is worth a look."]
+  expect tab.has_text(css(".lookout p"), "Another 35 min of complete lists would tell.")
+  untouched = tab.texts(css(".lookout"))
+
+  log_walk(tab, "2027-05-20", 600, "Incomplete")
+  log_walk(tab, "2027-05-21", 600, "Complete", ["Swift?"])
+  expect tab.texts(css(".lookout")) == untouched
+
+  log_walk(tab, "2027-05-22", 20, "Complete")
+  expect tab.has_text(css(".lookout p"), "Another 15 min of complete lists would tell.")
+  log_walk(tab, "2027-05-23", 20, "Complete")
+  expect tab.texts(css("h1")) == ["Swift is overdue."]
+  expect tab.texts(css(".lookout p")) == [
+    "Usually here by 6 May. You've searched 40 min since, and 35 min would find it nine times in ten.",
+  ]
+
+  log_walk(tab, "2027-05-24", 5, "Incomplete", ["Swift"])
+  expect tab.texts(css("h1")) == ["Swift is back."] and tab.count(css(".lookout")) == 0
+}
+
+test "a card shows both of its chances" {
+  // It has come by now in 45% of the springs in which it comes, which is nine in ten.
+  tab = awaiting_swifts("2027-04-30")
+  expect tab.texts(css(".chances dd")) == ["40%", "98%"]
+}
+
+test "once spring is over, nothing is due" {
+  tab = awaiting_swifts("2027-08-01")
+  expect lanes(tab) == ["Swift: Not found"] and tab.count(css(".lookout")) == 0
+}
+
+test "the timeline draws the window over the days at home, up to the first sighting" {
+  tab = open_own_diary("2027-06-20")
+  days_after = List.filled_by(20, at => complete("2027-05-{(at + 1).zero_pad(2)}", 60, ["Swallow"]))
+  fill_diary(
+    tab,
+    days_after + [
+      complete("2027-04-10", 180),
+      incomplete("2027-04-15", 60),
+      incomplete("2027-04-21", 30, ["Swallow"]),
+    ],
+  )
+
+  // She was home from 11 April, and each of the eleven days to the sighting is about as likely.
+  expect lanes(tab) == ["Swallow: Here came 12–20 Apr"]
+
+  // The axis has the 42 days from 27 March, so 12 April starts at 16/42 and the window is 9/42.
+  expect tab.texts(css(".ruler text")) == ["1 Apr", "15 Apr", "1 May"]
+  expect tab.attribute(css(".track .window"), "x") == "38.10%"
+  expect tab.attribute(css(".track .window"), "width") == "21.43%"
+  expect tab.attribute(css(".track .first-seen"), "cx") == "60.71%"
+  expect tab.attribute(css(".track .incomplete[height='14']"), "x") == "45.24%"
+  expect tab.count(css(".track .effort")) == 10
+}

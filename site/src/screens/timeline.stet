@@ -1,0 +1,75 @@
+// One spring's walks and arrivals, with a lane for each bird.
+import icons { Icon }
+import time { Date }
+import ../drawing/axis { Axis }
+import ../drawing/portrait { Portrait }
+import ../drawing/track { Arrived, Effort, Estimate, Ruler, Track }
+import ../notebook
+import ../rules/report { Report }
+import ../rules/spring { Spring }
+import ../words
+import ./standing { Badge }
+
+// It has room for each bird's usual day too, so that it holds still while she looks back.
+pub fn axis_for(season: Spring, reports: [Report]) -> Axis {
+  var days = reports.filter_map(it => it.typical_day()).map(day => Int(day))
+  for found in reports {
+    match found.outlook {
+      :arrived(arrival) => days += [arrival.window.first, arrival.first_seen]
+      :awaited(ahead) => days += [ahead.window.first, ahead.window.last]
+      :not_found | :unknown => {}
+    }
+  }
+
+  axis.around(season, days)
+}
+
+pub view Timeline(reports: List<Report>, axis: Axis, today: Date) {
+  live day = axis.season.day_of(today).map(it => Int(it))
+  live walks = notebook.current.walks_in(axis.season).filter(walk => walk.date <= today)
+
+  <section class="timeline sheet" aria-label="Arrivals">
+    <div class="lane heading"><span></span><Ruler axis={axis}/></div>
+    <div class="lane walks">
+      <div class="label">
+        <span class="portrait"><Icon name={icons.footprints}/></span>
+        <div>
+          <strong>"Your walks"</strong>
+          <small>
+            "{@walks.size.with_noun("walk", "walks")}, {words.length(@walks.sum(it => Int(it.minutes)))}"
+          </small>
+        </div>
+      </div>
+      <Track axis={axis} today={@day}><Effort axis={axis} walks={@walks}/></Track>
+    </div>
+    for found in reports { <BirdLane found={found} axis={axis} today={@day}/> }
+    <ul class="legend">
+      <li><i class="key window"></i>"Likely arrival"</li>
+      <li><i class="key first-seen"></i>"First sighting"</li>
+      <li><i class="key forecast"></i>"Usual dates"</li>
+      <li><i class="key effort"></i>"Complete list"</li>
+      <li><i class="key effort incomplete"></i>"Incomplete list"</li>
+    </ul>
+  </section>
+}
+
+view BirdLane(found: Report, axis: Axis, today: Int?) {
+  <div class="lane bird" data-bird={found.bird} data-standing={standing.of(found.outlook).name}>
+    <div class="label">
+      <Portrait bird={found.bird}/>
+      <div>
+        <strong>{found.bird}</strong>
+        <small>
+          <Badge outlook={found.outlook}/>" {standing.dates(found.outlook, axis.season)}"
+        </small>
+      </div>
+    </div>
+    <Track axis={axis} today={today}>
+      match found.outlook {
+        :arrived(arrival) => <Arrived axis={axis} arrival={arrival}/>
+        :awaited(ahead) => <Estimate axis={axis} odds={ahead.odds} window={ahead.window}/>
+        :not_found | :unknown => {}
+      }
+    </Track>
+  </div>
+}
