@@ -114,6 +114,12 @@ h2 { font-family: var(--font-heading); font-size: 1.3rem; font-weight: 600 }
 
 /* This spring */
 
+.masthead { display: flex; flex-wrap: wrap; gap: 0.25rem 1rem; align-items: center; justify-content: space-between }
+.masthead p { width: 15rem; margin: 0; color: var(--muted-foreground); font-size: 1rem }
+.masthead h1 { flex-basis: 100%; margin: 0 }
+.rewind { display: flex; flex: 0 1 32rem; gap: 0.6rem; align-items: center; white-space: nowrap }
+.rewind input { flex: 1; min-width: 4rem }
+.rewind select { width: auto }
 .board { display: flex; flex-direction: row-reverse; gap: 1rem; align-items: start }
 .board .timeline { flex: 1 }
 .lookout { display: grid; flex: 0 0 20rem; gap: 0.6rem }

@@ -84,3 +84,15 @@ test "the timeline draws the window over the days at home, up to the first sight
   expect tab.attribute(css(".track .incomplete[height='14']"), "x") == "45.24%"
   expect tab.count(css(".track .effort")) == 10
 }
+
+test "looking back shows only what was known on that day" {
+  tab = awaiting_swifts("2027-05-25")
+  tab.type("Spring", "2026")
+  expect tab.is_visible("Tuesday 30 June 2026") and lanes(tab) == ["Swift: Here came 1 May"]
+
+  // Day 119 is 30 April, by when she had been on eleven of that spring's walks.
+  tab.type("Look back", "119")
+  expect tab.texts(css("h1")) == ["Swift is due."] and tab.is_visible("11 walks, 11 h")
+  tab.click("Today")
+  expect tab.is_visible("Tuesday 25 May 2027") and tab.is_disabled("Today")
+}

@@ -10,7 +10,7 @@ import ../rules/spring { Spring }
 import ../words
 import ./standing { Badge }
 
-// It has room for each bird's usual day too, so that it holds still while she looks back.
+// An axis with room for this spring's windows and sightings, and for each bird's usual day.
 pub fn axis_for(season: Spring, reports: [Report]) -> Axis {
   var days = reports.filter_map(it => it.typical_day()).map(day => Int(day))
   for found in reports {
