@@ -36,6 +36,7 @@ h2 { font-family: var(--font-heading); font-size: 1.3rem; font-weight: 600 }
 
 .sheet {
   background: var(--sheet);
+  --row-background: var(--sheet);
   border: 1px solid var(--rule);
   border-radius: 14px;
   padding: 1rem 1.25rem;
@@ -161,3 +162,8 @@ dialog.walk-form { width: min(38rem, 100vw - 1rem); max-width: none }
 .list-kind label:has(:checked) { border-color: var(--green); background: color-mix(in srgb, var(--green) 9%, transparent) }
 .list-kind small { display: block }
 .walk-form .alert { margin: 0 }
+
+/* Walks */
+
+.walk-note { display: block; font-style: italic; color: var(--muted-foreground) }
+.colophon { color: var(--muted-foreground); font-size: 0.85rem; text-align: center }

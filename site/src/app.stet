@@ -1,5 +1,7 @@
-// The frame around every screen.
+// The frame around every screen. Addresses are query strings, so the page works from any folder of
+// any host.
 import icons { Icon }
+import router
 import site
 import widgets/dialog
 import widgets/toasts
@@ -7,13 +9,22 @@ import widgets/tooltips
 import ./notebook
 import ./screens/this_spring { ThisSpring }
 import ./screens/walk_form
+import ./screens/walks { Walks }
 
 const config = site.Config { base: "./" }
+
+type Screen = spring | walks
+
+live screen = Screen.from_name(router.query("show") else "") else :spring
 
 view Page() {
   <div class="shell">
     <header>
-      <a class="brand" href="?"><Icon name={icons.bird}/>"Spring Arrival Diary"</a>
+      <a class="brand" href="?show=spring"><Icon name={icons.bird}/>"Spring Arrival Diary"</a>
+      <nav>
+        <NavLink to={:spring}><Icon name={icons.sprout}/>"This spring"</NavLink>
+        <NavLink to={:walks}><Icon name={icons.footprints}/>"Walks"</NavLink>
+      </nav>
       <div class="row">
         <button class="primary" on.click={walk_form.begin()}>
           <Icon name={icons.plus}/>"Log a walk"
@@ -22,13 +33,36 @@ view Page() {
     </header>
     <main class="flow">
       if notebook.is_sample { <SampleNotice/> }
-      if notebook.is_loading { <p class="muted">"Opening your diary…"</p> } else { <ThisSpring/> }
+      if notebook.is_loading {
+        <p class="muted">"Opening your diary…"</p>
+      } else {
+        <CurrentScreen/>
+      }
+      if not notebook.is_sample {
+        <footer class="colophon">
+          "Your diary is kept only in this browser. "
+          <button class="link" on.click={notebook.open(:sample)}>"See the sample diary"</button>
+        </footer>
+      }
     </main>
   </div>
   <walk_form.WalkDialog/>
   <dialog.ConfirmDialog/>
   <toasts.ToastList/>
   <tooltips.Tooltips/>
+}
+
+view NavLink(to: Screen, children: view()) {
+  <a href="?show={to.name}" aria-current={if to == @screen { "page" }}>
+    children()
+  </a>
+}
+
+view CurrentScreen() {
+  match @screen {
+    :spring => <ThisSpring/>
+    :walks => <Walks/>
+  }
 }
 
 view SampleNotice() {

@@ -6,3 +6,15 @@ test "a first visit shows the sample, with a bird in every stage" with test_tabs
   expect tab.texts(css(".lane .standing")).filter(it => it != "Here")
     == ["Overdue", "Needs a look", "Due", "On its way"]
 }
+
+test "moving between screens keeps what was changed in the sample, and a reload forgets it"
+    with test_tabs {
+  tab = open_tab("/?show=walks")
+  all_walks = tab.texts(css("hgroup p"))
+  tab.click("Delete the walk of 3 May 2026")
+  tab.click("This spring")
+  tab.back()
+  expect tab.texts(css("h1")) == ["Walks"] and tab.texts(css("hgroup p")) != all_walks
+  tab.reload()
+  expect tab.texts(css("hgroup p")) == all_walks
+}

@@ -55,3 +55,10 @@ pub fn save_walk(chosen: Book, id: Str, walk: Walk) {
     :sample => @example.diary.walks[id] = walk
   }
 }
+
+pub fn remove_walk(chosen: Book, id: Str) {
+  match chosen {
+    :own => @saved_walks.remove(id)
+    :sample => _ = @example.diary.walks.swap_remove(id)
+  }
+}

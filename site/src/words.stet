@@ -16,6 +16,8 @@ pub fn month(date: Date) -> Text { months[date.month - 1].first_bytes(3) }
 
 pub fn short_date(date: Date) -> Text { "{date.day} {month(date)}" }
 
+pub fn date_and_year(date: Date) -> Text { "{short_date(date)} {date.year}" }
+
 pub fn long_date(date: Date) -> Text {
   "{weekdays[date.weekday() - 1]} {date.day} {months[date.month - 1]} {date.year}"
 }

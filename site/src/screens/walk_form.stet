@@ -18,6 +18,11 @@ pub fn begin() {
   @editing = Editing { id: page.uuid(), is_new: true, start: Entry { date: notebook.today } }
 }
 
+pub fn correct(id: Str) {
+  walk = notebook.current.walks.get(id) else return
+  @editing = Editing { id, is_new: false, start: entry.of(walk) }
+}
+
 fn save(target: Editing, walk: Walk) {
   firsts = if target.is_new { notebook.current.firsts_on(walk) } else { [] }
   notebook.save_walk(notebook.book, target.id, walk)

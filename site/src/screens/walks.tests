@@ -1,0 +1,55 @@
+import test_tabs { BrowserTab, css }
+import ../rules/helpers { complete, incomplete }
+import ../steps { fill_diary, lanes, open_own_diary }
+
+with test_tabs
+
+fn with_three_walks() -> BrowserTab {
+  tab = open_own_diary("2027-05-10")
+  fill_diary(tab, [
+    complete("2027-04-02", 90),
+    Walk { ..incomplete("2027-05-01", 20, ["Swift"]), unsure: ["Hobby"], note: "At dusk" },
+    complete("2026-12-25", 60, ["Wren", "Robin"]),
+  ])
+
+  tab.click("Walks")
+  tab
+}
+
+fn column(tab: BrowserTab, number: Int) -> List<Text> {
+  tab.texts(css("tbody td:nth-child({number})"))
+}
+
+test "every walk is listed, the newest first" {
+  tab = with_three_walks()
+  expect tab.is_visible("3 walks, 2 h 50 min in all")
+  expect column(tab, 1) == ["1 May 2027", "2 Apr 2027", "25 Dec 2026"]
+  expect column(tab, 2) == ["20 min", "1 h 30 min", "1 h"]
+  expect column(tab, 3) == ["Incomplete", "Complete", "Complete"]
+  expect column(tab, 4) == ["Swift, Hobby? At dusk", "Nothing listed", "Wren, Robin"]
+}
+
+test "an edit replaces its walk, and accepting a doubtful bird gives it an arrival" {
+  tab = with_three_walks()
+  tab.click("Edit the walk of 1 May 2027")
+  expect tab.value("Note") == "At dusk" and tab.is_checked("Incomplete list")
+  tab.click("Not sure of Hobby")
+  tab.type("Minutes out", "30")
+  tab.click("Save walk")
+  expect tab.is_visible("3 walks, 3 h in all")
+  tab.click("This spring")
+  expect lanes(tab).any(lane => lane.starts_with("Hobby: Here"))
+}
+
+test "Undo puts a walk back in her own diary, even from the sample" {
+  tab = with_three_walks()
+  tab.click("Delete the walk of 2 Apr 2027")
+  expect column(tab, 1) == ["1 May 2027", "25 Dec 2026"]
+  tab.click("See the sample diary")
+  in_sample = tab.texts(css("hgroup p"))
+  tab.click("Undo")
+  expect tab.texts(css("hgroup p")) == in_sample
+  tab.click("Back to my diary")
+  tab.reload()
+  expect column(tab, 1) == ["1 May 2027", "2 Apr 2027", "25 Dec 2026"]
+}
