@@ -167,3 +167,36 @@ dialog.walk-form { width: min(38rem, 100vw - 1rem); max-width: none }
 
 .walk-note { display: block; font-style: italic; color: var(--muted-foreground) }
 .colophon { color: var(--muted-foreground); font-size: 0.85rem; text-align: center }
+
+/* Over the years */
+
+[data-direction="earlier"] { --tone: var(--rust) }
+[data-direction="later"] { --tone: var(--blue) }
+.time-out { display: flex; flex-flow: row wrap; gap: 0.75rem 2.5rem; align-items: center; margin-top: 0 }
+.time-out > * { flex: 1 1 20rem; min-width: 0; margin: 0 }
+.time-out p { margin: 0.25rem 0 0 }
+.time-out ol { display: flex; gap: 0.3rem; align-items: end; padding: 0; overflow-x: auto; list-style: none }
+.time-out li { display: grid; flex: 1 0 1.7rem; max-width: 4rem; margin: 0; text-align: center; font-size: 0.8rem }
+.time-out span { min-height: 1px; border-radius: 3px 3px 0 0; background: color-mix(in srgb, var(--gray) 55%, transparent) }
+.shifts { display: grid; margin-top: 0.75rem; grid-template-columns: repeat(auto-fill, minmax(min(19rem, 100%), 1fr)); gap: 1rem }
+.shifts article { display: block; margin: 0 }
+.shifts header { display: flex; gap: 0.6rem; align-items: center; margin: 0 0 0.4rem }
+.shifts h2 { margin: 0; overflow-wrap: anywhere }
+.verdict { margin: 0; color: var(--muted-foreground) }
+:is([data-direction="earlier"], [data-direction="later"]) .verdict { color: var(--tone); font-weight: 600 }
+.shift dl { display: grid; gap: 0.1rem; margin: 0; font-size: 0.8rem }
+.shift dl div { display: flex; justify-content: space-between; gap: 0.5rem }
+.shift dt { margin: 0; font-size: inherit; font-weight: 400; color: var(--muted-foreground) }
+.shift dd { margin: 0; text-align: end }
+.shift-chart { padding: 0.6rem 0 1.7rem 2.9rem }
+.shift-chart > svg { display: block; width: 100%; height: var(--chart-height, 8.5rem); overflow: visible }
+.shift-chart text { font-size: 0.75rem; fill: var(--muted-foreground) }
+.shift-chart .date { text-anchor: end; dominant-baseline: middle }
+.shift-chart .year { text-anchor: middle }
+.shift-chart .grid { stroke: var(--rule) }
+.shift-chart .window { stroke: var(--green); stroke-width: 9; opacity: 0.5 }
+.shift-chart .first-seen { fill: var(--ink) }
+.shift-chart .trend { stroke: var(--tone); stroke-width: 2 }
+.shift-chart .notebook { stroke: var(--gray); stroke-dasharray: 4 4 }
+.key.trend { width: 20px; border-top: 2px solid var(--green) }
+.key.notebook { width: 20px; border-top: 1px dashed var(--gray) }

@@ -10,10 +10,11 @@ import ./notebook
 import ./screens/this_spring { ThisSpring }
 import ./screens/walk_form
 import ./screens/walks { Walks }
+import ./screens/years { Years }
 
 const config = site.Config { base: "./" }
 
-type Screen = spring | walks
+type Screen = spring | years | walks
 
 live screen = Screen.from_name(router.query("show") else "") else :spring
 
@@ -23,6 +24,7 @@ view Page() {
       <a class="brand" href="?show=spring"><Icon name={icons.bird}/>"Spring Arrival Diary"</a>
       <nav>
         <NavLink to={:spring}><Icon name={icons.sprout}/>"This spring"</NavLink>
+        <NavLink to={:years}><Icon name={icons.trending_down}/>"Years"</NavLink>
         <NavLink to={:walks}><Icon name={icons.footprints}/>"Walks"</NavLink>
       </nav>
       <div class="row">
@@ -61,6 +63,7 @@ view NavLink(to: Screen, children: view()) {
 view CurrentScreen() {
   match @screen {
     :spring => <ThisSpring/>
+    :years => <Years/>
     :walks => <Walks/>
   }
 }

@@ -48,3 +48,9 @@ pub fn list(names: [Text]) -> Text {
   last = names.last() else return ""
   if names.size == 1 { last } else { "{names[..names.size - 1].join(", ")} and {last}" }
 }
+
+// A change in days per year.
+pub fn slope(days: F64) -> Text {
+  size = days.abs().to_fixed(1)
+  if size == "0.0" { "0" } else { "{size} {if days < 0.0 { "earlier" } else { "later" }}" }
+}

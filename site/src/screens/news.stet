@@ -1,6 +1,7 @@
 // The sentences that tell her which birds to look out for, and why.
 import ../rules/detection { Detection }
 import ../rules/forecast { Forecast }
+import ../rules/pattern { Direction }
 import ../rules/report { Report }
 import ../rules/spring { Day, Spring }
 import ../words
@@ -58,4 +59,14 @@ pub fn advice(ahead: Forecast, chances: Detection, season: Spring, today: Day) -
       "{usually_by}. You've searched {searched} since, and {needed} would find it nine times in ten."
     }
   }
+}
+
+pub fn shift_headline(reports: [Report]) -> Text {
+  if reports.all(it => it.shift is none) { return "It takes three springs to show a shift." }
+  sentences = [Direction.earlier, :later].filter_map(direction => {
+    birds = reports.filter(it => it.shift?.direction == direction).map(it => it.bird)
+    sentence(birds, "coming {direction.name}")
+  })
+
+  if sentences.is_empty() { "No bird has clearly shifted." } else { sentences.join(" ") }
 }

@@ -1,0 +1,82 @@
+// A bird's arrivals across the years, with the years running to the right and later dates upward.
+import ../rules/arrival { Arrival }
+import ../rules/line { Line }
+import ../rules/report { Report }
+import ../words
+import ./axis { Axis }
+import ./track { place }
+
+data Frame { first_year: Int, last_year: Int, dates: Axis }
+
+fn Frame.x(self, year: Int) -> Text {
+  place((F64(year - @first_year) + 0.5) * 100.0 / F64(@last_year - @first_year + 1))
+}
+
+// The height of the middle of a day, which needn't be a whole one.
+fn Frame.y(self, day: F64) -> Text {
+  place(100.0 - (day + 0.5 - F64(@dates.first)) * 100.0 / F64(@dates.size()))
+}
+
+fn frame_for(arrivals: [Arrival]) -> Frame? {
+  (oldest, newest) = (try arrivals.first(), try arrivals.last())
+  days = arrivals.flat_map(it => [Int(it.window.first), it.first_seen])
+  Frame {
+    first_year: oldest.spring.year,
+    last_year: newest.spring.year,
+    dates: axis.around(newest.spring, days),
+  }
+}
+
+pub view ShiftChart(found: Report) {
+  frame = frame_for(found.arrivals) else return
+
+  <div class="shift-chart">
+    <svg role="img" aria-label="Arrivals of {found.bird} from {frame.first_year} to {frame.last_year}">
+      for tick in frame.dates.ticks() {
+        y = frame.y(F64(tick.day))
+        <line class="grid" x2="100%" y1={y} y2={y}/>
+        <text class="date" x="-6" y={y}>{tick.label}</text>
+      }
+      for year in Set.of([frame.first_year, frame.last_year]) {
+          <text class="year" x={frame.x(year)} y="100%" dy="14">"{year}"</text>
+      }
+      if found.shift is some(shift) and found.notebook_line() is some(naive) {
+        // This inner drawing cuts off a line that runs out of the chart.
+        <svg>
+          <Trend frame={frame} line={naive} class="notebook"/>
+          <Trend frame={frame} line={shift.line} class="trend"/>
+        </svg>
+      }
+      for arrival in found.arrivals key arrival.spring.year { <Year frame={frame} arrival={arrival}/> }
+    </svg>
+  </div>
+}
+
+view Trend(frame: Frame, line: Line, ...line) {
+  <line
+    x1={frame.x(frame.first_year)}
+    y1={frame.y(line.day_in(frame.first_year))}
+    x2={frame.x(frame.last_year)}
+    y2={frame.y(line.day_in(frame.last_year))}
+    ...
+  />
+}
+
+view Year(frame: Frame, arrival: Arrival) {
+  (season, window) = (arrival.spring, arrival.window)
+  x = frame.x(season.year)
+
+  <g data-tip="{season.year}: came {words.window(season, window)}, first seen {words.day(season, arrival.first_seen)}">
+    <line class="window" x1={x} x2={x} y1={frame.y(F64(window.first) - 0.5)} y2={frame.y(F64(window.last) + 0.5)}/>
+    <circle class="first-seen" cx={x} cy={frame.y(F64(arrival.first_seen))} r="3"/>
+  </g>
+}
+
+pub view ShiftLegend() {
+  <ul class="legend">
+    <li><i class="key window"></i>"Likely arrival"</li>
+    <li><i class="key first-seen"></i>"First sighting"</li>
+    <li><i class="key trend"></i>"Trend in arrivals"</li>
+    <li><i class="key notebook"></i>"Trend in first sightings"</li>
+  </ul>
+}

@@ -1,0 +1,80 @@
+// How each bird's arrival has shifted over the years, beside how much she went out.
+import ../drawing/portrait { Portrait }
+import ../drawing/shift_chart { ShiftChart, ShiftLegend }
+import ../notebook
+import ../rules/pattern
+import ../rules/report { Report }
+import ../words
+import ./news
+
+pub view Years() {
+  live seen = notebook.reports.filter(it => not it.arrivals.is_empty())
+
+  <title>"Over the years · Spring Arrival Diary"</title>
+  <hgroup>
+    <p>"Over the years"</p>
+    <h1>{news.shift_headline(@seen)}</h1>
+  </hgroup>
+  if @seen.is_empty() {
+    <p class="empty">"Once you've logged a bird in spring, its arrivals are charted here."</p>
+  } else {
+    <TimeOut/>
+    <ShiftLegend/>
+    <div class="shifts">
+      for found in @seen {
+        <article class="sheet" data-bird={found.bird}>
+          <header><Portrait bird={found.bird}/><h2>{found.bird}</h2></header>
+          <Shift found={found}/>
+        </article>
+      }
+    </div>
+  }
+}
+
+view TimeOut() {
+  live springs = notebook.current.springs(notebook.today)
+  live minutes = @springs.map(it => notebook.current.walks_in(it).sum(walk => Int(walk.minutes)))
+  live most = max(@minutes.max() else 0, 1)
+
+  <section class="time-out sheet">
+    <div>
+      <h2>"Hours out each spring"</h2>
+      <p class="muted">
+        "The more you're out, the sooner you meet each bird, so first sightings can creep earlier while the birds stay the same. The arrival windows allow for that."
+      </p>
+    </div>
+    <ol>
+      for at, season in @springs key season.year {
+        <li>
+          <b>"{(@minutes[at] + 30) / 60}"</b>
+          <span style.height="{@minutes[at] * 48 / @most}px"></span>
+          <small>"{season.year}"</small>
+        </li>
+      }
+    </ol>
+  </section>
+}
+
+pub view Shift(found: Report) {
+  <div class="shift" data-direction={found.shift?.direction.name}>
+    <p class="verdict">{verdict(found)}</p>
+    <ShiftChart found={found}/>
+    if found.shift is some(shift) and found.notebook_line() is some(naive) {
+      <dl>
+        <div>
+          <dt>"Arrivals, days a year"</dt>
+          <dd>"{words.slope(shift.least)} to {words.slope(shift.most)}"</dd>
+        </div>
+        <div><dt>"First sightings alone"</dt><dd>{words.slope(naive.slope)}</dd></div>
+      </dl>
+    }
+  </div>
+}
+
+fn verdict(found: Report) -> Text {
+  missing = pattern.springs_for_a_shift - found.arrivals.size
+  shift = found.shift
+    else return "Needs {missing.with_noun("more spring", "more springs")} to show a shift"
+  if shift.direction == :unclear { return "No clear shift" }
+  "About {shift.line.slope.abs().to_fixed(1)} days {shift.direction.name} each year"
+}

@@ -1,0 +1,56 @@
+import test_tabs { BrowserTab, css }
+import ../rules/helpers { complete, date }
+import ../rules/walk { Walk }
+import ../steps { fill_diary, open_own_diary }
+
+with test_tabs
+
+// She is out for two hours on the given days of April, and then on the ten days that follow her
+// first swallow.
+fn april(year: Int, days_out: [Int], first_swallow: Int) -> List<Walk> {
+  days_out.map(day => complete("{year}-04-{day.zero_pad(2)}", 120))
+    + List.filled_by(11, at => complete("{year}-04-{(first_swallow + at).zero_pad(2)}", 120, [
+      "Swallow",
+    ]))
+}
+
+fn years_with(walks: [Walk]) -> BrowserTab {
+  tab = open_own_diary("2027-03-10")
+  fill_diary(tab, walks)
+  tab.click("Years")
+  tab
+}
+
+// Each year's first swallow is three days sooner, counting from 1 January.
+const firsts = [(2020, 19), (2021, 17), (2022, 14), (2023, 11), (2024, 7), (2025, 5)]
+
+test "a swallow that she missed the day before each sighting is really coming earlier" {
+  tab = years_with(firsts.flat_map(((year, day)) => april(year, [day - 1], day)))
+  expect tab.texts(css("h1")) == ["Swallow is coming earlier."]
+
+  // So steep a shift from so few springs is toned down. These were worked out by brute force.
+  expect tab.texts(css(".verdict")) == ["About 2.0 days earlier each year"]
+  expect tab.texts(css(".shift dd")) == ["2.8 earlier to 1.0 earlier", "3.0 earlier"]
+  expect tab.texts(css(".time-out b")) == ["24", "24", "24", "24", "24", "24", "0", "0"]
+
+  // The chart has the 42 days from day 81, so days 109 and 94 begin 28 and 13 days up it.
+  expect tab.attribute(css("g[data-tip^='2020'] .window"), "y1") == "33.33%"
+  expect tab.attribute(css("g[data-tip^='2025'] circle"), "cy") == "67.86%"
+  expect tab.attribute(css("g[data-tip^='2025'] circle"), "cx") == "91.67%"
+  expect tab.attribute(css("line.notebook"), "y1") == "32.14%"
+  expect tab.attribute(css("line.notebook"), "y2") == "67.86%"
+}
+
+test "the same sightings show no shift if she was simply at home before them" {
+  tab = years_with(firsts.flat_map(((year, day)) => april(year, [1], day)))
+  expect tab.texts(css("h1")) == ["No bird has clearly shifted."]
+  expect tab.texts(css(".verdict")) == ["No clear shift"]
+  expect tab.texts(css(".shift dd"))[1] == "3.0 earlier"
+}
+
+test "a young diary says what it's waiting for" {
+  tab = years_with([])
+  expect tab.texts(css("h1")) == ["It takes three springs to show a shift."]
+  fill_diary(tab, april(2026, [], 10))
+  expect tab.texts(css(".verdict")) == ["Needs 2 more springs to show a shift"]
+}
