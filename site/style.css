@@ -188,15 +188,42 @@ dialog.walk-form { width: min(38rem, 100vw - 1rem); max-width: none }
 .shift dl div { display: flex; justify-content: space-between; gap: 0.5rem }
 .shift dt { margin: 0; font-size: inherit; font-weight: 400; color: var(--muted-foreground) }
 .shift dd { margin: 0; text-align: end }
-.shift-chart { padding: 0.6rem 0 1.7rem 2.9rem }
-.shift-chart > svg { display: block; width: 100%; height: var(--chart-height, 8.5rem); overflow: visible }
-.shift-chart text { font-size: 0.75rem; fill: var(--muted-foreground) }
-.shift-chart .date { text-anchor: end; dominant-baseline: middle }
-.shift-chart .year { text-anchor: middle }
-.shift-chart .grid { stroke: var(--rule) }
-.shift-chart .window { stroke: var(--green); stroke-width: 9; opacity: 0.5 }
-.shift-chart .first-seen { fill: var(--ink) }
-.shift-chart .trend { stroke: var(--tone); stroke-width: 2 }
-.shift-chart .notebook { stroke: var(--gray); stroke-dasharray: 4 4 }
+.chart { padding: 0.6rem 0 1.7rem 2.9rem }
+.chart > svg { display: block; width: 100%; height: var(--chart-height, 8.5rem); overflow: visible }
+.chart text { font-size: 0.75rem; fill: var(--muted-foreground) }
+.chart .side { text-anchor: end; dominant-baseline: middle }
+.chart .foot { text-anchor: middle }
+.chart .grid { stroke: var(--rule) }
+.chart .window { stroke: var(--green); stroke-width: 9; opacity: 0.5 }
+.chart .first-seen { fill: var(--ink) }
+.chart .trend { stroke: var(--tone); stroke-width: 2 }
+.chart .notebook { stroke: var(--gray); stroke-dasharray: 4 4 }
 .key.trend { width: 20px; border-top: 2px solid var(--green) }
 .key.notebook { width: 20px; border-top: 1px dashed var(--gray) }
+
+/* One bird */
+
+.bird-link { color: inherit; font-weight: inherit; text-decoration: underline dotted var(--gray); text-underline-offset: 0.2em }
+.bird-link:hover { color: var(--green); text-decoration-style: solid }
+.introduction { display: flex; flex-wrap: wrap; gap: 0.75rem 1.25rem; align-items: center; --portrait-size: 5.5rem }
+.introduction > div { flex: 1 1 14rem; min-width: 0 }
+.introduction h1 { margin: 0; overflow-wrap: anywhere }
+.introduction p { margin: 0.25rem 0 0; max-width: 40rem; font-size: 1rem }
+.history { --label-width: 13rem }
+.history .track { height: 56px }
+.history .heading { padding-bottom: 0.4rem; align-items: end }
+.history .label b { width: 3rem; font: 600 1.2rem var(--font-heading) }
+.history h2 { margin: 0 }
+.history [data-standing] .window { fill: var(--sheet); stroke: var(--tone); stroke-width: 1.5 }
+.outcome { --fill: transparent; --edge: var(--gray); fill: var(--fill); stroke: var(--edge) }
+.outcome[data-outcome="found"] { --fill: var(--green); --edge: var(--green) }
+.outcome[data-outcome="unsure"] { --fill: var(--amber); --edge: var(--amber) }
+.outcome[data-outcome="unlisted"] { --fill: var(--rule); --edge: var(--rule) }
+.key.outcome { width: 8px; height: 8px; border: 1px solid var(--edge); border-radius: 50%; background: var(--fill) }
+.track .truth { fill: var(--rust); font-size: 10px; text-anchor: middle; cursor: default }
+.key.truth { border: solid transparent; border-width: 8px 4px 0; border-top-color: var(--rust) }
+.halves { display: grid; grid-template-columns: repeat(auto-fit, minmax(min(22rem, 100%), 1fr)); gap: 1rem; --chart-height: 11rem }
+.halves .sheet { display: block; margin: 0 }
+.halves h2 { margin: 0 0 0.3rem }
+.chart .area { fill: var(--green); opacity: 0.15 }
+.chart .curve { fill: none; stroke: var(--green); stroke-width: 2; vector-effect: non-scaling-stroke }

@@ -7,6 +7,7 @@ import widgets/dialog
 import widgets/toasts
 import widgets/tooltips
 import ./notebook
+import ./screens/bird { Bird }
 import ./screens/this_spring { ThisSpring }
 import ./screens/walk_form
 import ./screens/walks { Walks }
@@ -14,7 +15,7 @@ import ./screens/years { Years }
 
 const config = site.Config { base: "./" }
 
-type Screen = spring | years | walks
+type Screen = spring | years | walks | bird
 
 live screen = Screen.from_name(router.query("show") else "") else :spring
 
@@ -64,6 +65,7 @@ view CurrentScreen() {
   match @screen {
     :spring => <ThisSpring/>
     :years => <Years/>
+    :bird => <Bird name={router.query("name") else ""}/>
     :walks => <Walks/>
   }
 }

@@ -6,7 +6,7 @@ import time { Date }
 import ./field_guide
 import ./rules/diary { Diary, Settings }
 import ./rules/sample
-import ./rules/spring
+import ./rules/spring { Day, Spring }
 import ./rules/walk { Walk }
 
 pub type Book = own | sample
@@ -61,4 +61,11 @@ pub fn remove_walk(chosen: Book, id: Str) {
     :own => @saved_walks.remove(id)
     :sample => _ = @example.diary.walks.swap_remove(id)
   }
+}
+
+// Only the sample knows when its birds really came, and it doesn't tell what's still to come.
+pub fn true_arrival(bird: Text, year: Spring) -> Day? {
+  if not @is_sample or year.hemisphere != :north { return none }
+  day = try @example.arrivals.get((bird, year.year))
+  if year.date_on(day) <= sample.today { day } else { none }
 }

@@ -30,15 +30,15 @@ fn frame_for(arrivals: [Arrival]) -> Frame? {
 pub view ShiftChart(found: Report) {
   frame = frame_for(found.arrivals) else return
 
-  <div class="shift-chart">
+  <div class="chart">
     <svg role="img" aria-label="Arrivals of {found.bird} from {frame.first_year} to {frame.last_year}">
       for tick in frame.dates.ticks() {
         y = frame.y(F64(tick.day))
         <line class="grid" x2="100%" y1={y} y2={y}/>
-        <text class="date" x="-6" y={y}>{tick.label}</text>
+        <text class="side" x="-6" y={y}>{tick.label}</text>
       }
       for year in Set.of([frame.first_year, frame.last_year]) {
-          <text class="year" x={frame.x(year)} y="100%" dy="14">"{year}"</text>
+          <text class="foot" x={frame.x(year)} y="100%" dy="14">"{year}"</text>
       }
       if found.shift is some(shift) and found.notebook_line() is some(naive) {
         // This inner drawing cuts off a line that runs out of the chart.

@@ -5,6 +5,7 @@ import ../rules/forecast { Forecast }
 import ../rules/report { Report }
 import ../rules/spring { Day, Spring }
 import ../words
+import ./bird_link { BirdLink }
 import ./news
 import ./standing { Badge }
 
@@ -15,7 +16,7 @@ pub view Lookout(reports: List<Report>, season: Spring, today: Day) {
       <article class="sheet" data-bird={found.bird} data-standing={standing.of(found.outlook).name}>
         <header>
           <Portrait bird={found.bird}/>
-          <h2>{found.bird}</h2>
+          <h2><BirdLink bird={found.bird}/></h2>
           <Badge outlook={found.outlook}/>
         </header>
         <p>{news.advice(ahead, found.detection, season, today)}</p>

@@ -1,4 +1,5 @@
 // The sentences that tell her which birds to look out for, and why.
+import time { Date }
 import ../rules/detection { Detection }
 import ../rules/forecast { Forecast }
 import ../rules/pattern { Direction }
@@ -69,4 +70,18 @@ pub fn shift_headline(reports: [Report]) -> Text {
   })
 
   if sentences.is_empty() { "No bird has clearly shifted." } else { sentences.join(" ") }
+}
+
+pub fn summary(found: Report, season: Spring, today: Date) -> Text {
+  match found.outlook {
+    :arrived(came) => {
+      first_seen = words.day(season, came.first_seen)
+      "It probably came {words.window(season, came.window)}, and you first found it on {first_seen}."
+    }
+    :awaited(ahead) => {
+      advice(ahead, found.detection, season, season.day_of(today) else panic("it's still spring"))
+    }
+    :not_found => "You had no sure sighting in the spring of {season.year}."
+    :unknown => "It needs a past spring, or a usual date from you, before it can be due."
+  }
 }

@@ -8,6 +8,7 @@ import ../notebook
 import ../rules/report { Report }
 import ../rules/spring { Spring }
 import ../words
+import ./bird_link { BirdLink }
 import ./standing { Badge }
 
 // An axis with room for this spring's windows and sightings, and for each bird's usual day.
@@ -58,7 +59,7 @@ view BirdLane(found: Report, axis: Axis, today: Int?) {
     <div class="label">
       <Portrait bird={found.bird}/>
       <div>
-        <strong>{found.bird}</strong>
+        <strong><BirdLink bird={found.bird}/></strong>
         <small>
           <Badge outlook={found.outlook}/>" {standing.dates(found.outlook, axis.season)}"
         </small>

@@ -5,6 +5,7 @@ import ../notebook
 import ../rules/pattern
 import ../rules/report { Report }
 import ../words
+import ./bird_link { BirdLink }
 import ./news
 
 pub view Years() {
@@ -23,7 +24,7 @@ pub view Years() {
     <div class="shifts">
       for found in @seen {
         <article class="sheet" data-bird={found.bird}>
-          <header><Portrait bird={found.bird}/><h2>{found.bird}</h2></header>
+          <header><Portrait bird={found.bird}/><h2><BirdLink bird={found.bird}/></h2></header>
           <Shift found={found}/>
         </article>
       }

@@ -1,0 +1,69 @@
+// One bird: where it stands, how readily she finds it, and what each spring's walks say.
+import ../drawing/finding_chart { FindingChart }
+import ../drawing/portrait { Portrait }
+import ../drawing/shift_chart { ShiftLegend }
+import ../notebook
+import ../rules/detection { Detection }
+import ../rules/report { Report }
+import ../words
+import ./history { History }
+import ./lookout { Chances }
+import ./news
+import ./standing { Badge }
+import ./years { Shift }
+
+pub view Bird(name: Str) {
+  <title>"{name} · Spring Arrival Diary"</title>
+  if notebook.reports.first_where(it => it.bird == name) is some(found) {
+    <Introduction found={found}/>
+    <History found={found}/>
+    <div class="halves">
+      <Finding chances={found.detection}/>
+      <section class="sheet">
+        <h2>"Is it shifting?"</h2>
+        <Shift found={found}/>
+        if found.shift is not none { <ShiftLegend/> }
+      </section>
+    </div>
+  } else {
+    <h1>"This diary doesn't follow that bird."</h1>
+    <p><a href="?show=spring">"See this spring's birds"</a></p>
+  }
+}
+
+view Introduction(found: Report) {
+  <div class="introduction" data-standing={standing.of(found.outlook).name}>
+    <Portrait bird={found.bird}/>
+    <div>
+      <h1>{found.bird}</h1>
+      <p>
+        <Badge outlook={found.outlook}/>" · {news.summary(found, notebook.season, notebook.today)}"
+      </p>
+    </div>
+    if found.outlook is :awaited(ahead) { <Chances ahead={ahead} chances={found.detection}/> }
+  </div>
+}
+
+view Finding(chances: Detection) {
+  <section class="sheet finding">
+    <h2>"How readily you find it"</h2>
+    <p>
+      "Once it's here, an hour's walk has a chance of "
+      <strong>{words.percent(chances.chance_of_finding(60))}</strong>
+      ". It takes "
+      <strong>{words.length(chances.minutes_needed())}</strong>
+      " to find it nine times in ten."
+    </p>
+    <FindingChart chances={chances}/>
+    <small class="muted">{basis(chances)}</small>
+  </section>
+}
+
+fn basis(chances: Detection) -> Text {
+  if chances.searches == 0 {
+    return "This is only a starting guess. It's learned from complete lists in the six weeks after a first sighting."
+  }
+
+  lists = chances.searches.with_noun("complete list", "complete lists")
+  "It was on {chances.finds} of {lists} in the six weeks after a first sighting."
+}

@@ -1,0 +1,56 @@
+import test_tabs { css, open_tab }
+import ../rules/helpers { complete, incomplete }
+import ../rules/walk { Walk }
+import ../steps { fill_diary, open_own_diary, three_swift_springs }
+
+with test_tabs
+
+test "a bird's page shows each spring, and what its detection was learned from" {
+  tab = open_own_diary("2028-04-30")
+  fill_diary(
+    tab,
+    three_swift_springs() + [
+      complete("2027-05-02", 75),
+      incomplete("2027-05-03", 600),
+      Walk { ..complete("2027-05-04", 60), unsure: ["Swift"] },
+    ],
+  )
+
+  tab.click(css(".lane a", text: "Swift"))
+  expect tab.texts(css(".lane.year .label")) == [
+    "2028 Not seen yet searched 0 min",
+    "2027 No sighting searched 1 h 15 min",
+    "2026 1 May first seen 1 May",
+    "2025 1 May first seen 1 May",
+    "2024 1 May first seen 1 May",
+  ]
+
+  for (outcome, count) in [("missed", 1), ("unlisted", 1), ("unsure", 1), ("found", 0)] {
+    expect tab.count(css("[data-year='2027'] [data-outcome={outcome}]")) == count
+  }
+
+  expect tab.count(css("[data-year='2026'] [data-outcome=found]")) == 10
+  expect tab.texts(css(".finding strong")) == ["98%", "35 min"]
+  expect tab.has_text(css(".finding"), "It was on 27 of 27 complete lists")
+  expect (tab.attribute(css(".curve"), "points") else "").contains(" 30,11.4 35,8.4 ")
+  expect tab.count(css(".truth")) == 0
+}
+
+test "the sample marks the true arrivals that have happened" {
+  tab = open_tab("/?show=bird&name=Cuckoo")
+  expect tab.count(css(".track .truth")) == 9
+}
+
+test "a bird with an awkward name has a page, and an unknown one gets a sentence" {
+  tab = open_own_diary("2027-05-10")
+  fill_diary(tab, [incomplete("2027-01-01", 5, ["Rüppell's & co #1/2"])])
+  tab.click(css(".lane a"))
+  expect tab.texts(css("h1")) == ["Rüppell's & co #1/2"]
+  expect tab.has_text(
+    css(".introduction"),
+    "It probably came 1 Jan, and you first found it on 1 Jan.",
+  )
+  expect tab.has_text(css(".finding"), "only a starting guess")
+  tab.visit("/?show=bird&name=Dodo")
+  expect tab.texts(css("h1")) == ["This diary doesn't follow that bird."]
+}

@@ -1,0 +1,89 @@
+// A bird's springs, one above another, each with the walks that its window rests on.
+import ../drawing/axis { Axis }
+import ../drawing/track { Arrived, Estimate, Ruler, Track, place }
+import ../notebook
+import ../rules/report { Report }
+import ../rules/spring { Spring }
+import ../rules/walk { Outcome, Walk }
+import ../words
+
+table meaning(outcome: Outcome) -> Str {
+  :found    => "Found"
+  :missed   => "Missed"
+  :unsure   => "Not sure"
+  :unlisted => "Incomplete list"
+}
+
+fn axis_for(found: Report) -> Axis {
+  var days = found.arrivals.flat_map(it => [Int(it.window.first), it.first_seen])
+  if found.outlook is :awaited(ahead) { days += [ahead.window.first, ahead.window.last] }
+  axis.around(notebook.season, days)
+}
+
+pub view History(found: Report) {
+  live shared_axis = axis_for(found)
+
+  <section class="timeline history sheet">
+    <div class="lane heading"><h2>"Spring by spring"</h2><Ruler axis={@shared_axis}/></div>
+    for season in notebook.current.springs(notebook.today).reversed() key season.year {
+      <SpringLane found={found} axis={Axis { ..@shared_axis, season }}/>
+    }
+    <ul class="legend">
+      <li><i class="key window"></i>"Likely arrival"</li>
+      <li><i class="key first-seen"></i>"First sighting"</li>
+      for outcome in Outcome.all {
+        <li><i class="key outcome" data-outcome={outcome.name}></i>{meaning(outcome)}</li>
+      }
+      if notebook.is_sample { <li><i class="key truth"></i>"True arrival, known only in the sample"</li> }
+    </ul>
+  </section>
+}
+
+view SpringLane(found: Report, axis: Axis) {
+  live season = axis.season
+  live walks = notebook.current.walks_in(@season).filter(walk => walk.date <= notebook.today)
+  live arrival = found.arrivals.first_where(it => it.spring == @season)
+  live ahead = if @season == notebook.season and found.outlook is :awaited(it) { it } else { none }
+
+  <div class="lane year" data-year={@season.year} data-standing={if @ahead is some(it) { it.stage.name }}>
+    <div class="label">
+      <b>"{@season.year}"</b>
+      <div>
+        if @arrival is some(came) {
+          <strong>{words.window(@season, came.window)}</strong>
+          <small>"first seen {words.day(@season, came.first_seen)}"</small>
+        } else {
+          <strong>if @ahead is none { "No sighting" } else { "Not seen yet" }</strong>
+          <small>"searched {words.length(minutes_missed(@walks, found.bird))}"</small>
+        }
+      </div>
+    </div>
+    <Track axis={axis} today={@season.day_of(notebook.today).map(day => Int(day))}>
+      if @arrival is some(came) { <Arrived axis={axis} arrival={came}/> }
+      if @ahead is some(it) { <Estimate axis={axis} odds={it.odds} window={it.window}/> }
+      <Outcomes axis={axis} walks={@walks} bird={found.bird}/>
+      if notebook.true_arrival(found.bird, @season) is some(day) {
+        <text class="truth" x={place(axis.middle(day))} y="30" data-tip="Really came {words.day(@season, day)}">"▼"</text>
+      }
+    </Track>
+  </div>
+}
+
+fn minutes_missed(walks: [Walk], bird: Text) -> Int {
+  walks.filter(walk => walk.outcome(bird) == :missed).sum(walk => Int(walk.minutes))
+}
+
+view Outcomes(axis: Axis, walks: List<Walk>, bird: Text) {
+  for at, walk in walks key at {
+    day = axis.season.day_of(walk.date) else continue
+    if not axis.has(day) { continue }
+    <circle
+      class="outcome"
+      data-outcome={walk.outcome(bird).name}
+      cx={place(axis.middle(day))}
+      cy="48"
+      r="3"
+      data-tip="{meaning(walk.outcome(bird))}: {words.short_date(walk.date)}, {words.length(walk.minutes)}"
+    />
+  }
+}
