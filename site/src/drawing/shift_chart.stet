@@ -67,7 +67,7 @@ view Year(frame: Frame, arrival: Arrival) {
   x = frame.x(season.year)
 
   <g data-tip="{season.year}: came {words.window(season, window)}, first seen {words.day(season, arrival.first_seen)}">
-    <line class="window" x1={x} x2={x} y1={frame.y(F64(window.first) - 0.5)} y2={frame.y(F64(window.last) + 0.5)}/>
+    <line class="window" x1={x} x2={x} y1={frame.y(F64(window.first) - 0.5)} y2={frame.y(F64(window.last))}/>
     <circle class="first-seen" cx={x} cy={frame.y(F64(arrival.first_seen))} r="3"/>
   </g>
 }

@@ -29,7 +29,8 @@ pub view Track(axis: Axis, today: Int? = none, children: view()) {
   </svg>
 }
 
-// The odds for each day as a hill, with the window as a bar along its foot.
+// The odds for each day as a hill, with the window as a bar along its foot. The bar stops in the
+// middle of its last day, so that it never pokes out past the dot for a first sighting.
 pub view Estimate(axis: Axis, odds: Odds, window: Window) {
   <svg y="6" height="28" viewBox="0 0 {axis.size()} 100" preserveAspectRatio="none">
     <polygon class="hill" points={axis.hill(odds.chances)}/>
@@ -37,7 +38,7 @@ pub view Estimate(axis: Axis, odds: Odds, window: Window) {
   <rect
     class="window"
     x={place(axis.start(window.first))}
-    width={place(axis.start(window.last + 1) - axis.start(window.first))}
+    width={place(axis.middle(window.last) - axis.start(window.first))}
     y="32"
     height="6"
     rx="3"

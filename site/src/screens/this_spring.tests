@@ -76,10 +76,10 @@ test "the timeline draws the window over the days at home, up to the first sight
   // She was home from 11 April, and each of the eleven days to the sighting is about as likely.
   expect lanes(tab) == ["Swallow: Here came 12–20 Apr"]
 
-  // The axis has the 42 days from 27 March, so 12 April starts at 16/42 and the window is 9/42.
+  // The axis has the 42 days from 27 March, so 12 April starts at 16/42 and the bar is 8.5/42.
   expect tab.texts(css(".ruler text")) == ["1 Apr", "15 Apr", "1 May"]
   expect tab.attribute(css(".track .window"), "x") == "38.10%"
-  expect tab.attribute(css(".track .window"), "width") == "21.43%"
+  expect tab.attribute(css(".track .window"), "width") == "20.24%"
   expect tab.attribute(css(".track .first-seen"), "cx") == "60.71%"
   expect tab.attribute(css(".track .incomplete[height='14']"), "x") == "45.24%"
   expect tab.count(css(".track .effort")) == 10
