@@ -227,3 +227,10 @@ dialog.walk-form { width: min(38rem, 100vw - 1rem); max-width: none }
 .halves h2 { margin: 0 0 0.3rem }
 .chart .area { fill: var(--green); opacity: 0.15 }
 .chart .curve { fill: none; stroke: var(--green); stroke-width: 2; vector-effect: non-scaling-stroke }
+
+/* Birds */
+
+.bird-tools { display: flex; flex-wrap: wrap; gap: 0.75rem; justify-content: space-between }
+.bird-tools form { display: flex; flex: 0 1 22rem; flex-direction: row; gap: 0.5rem }
+.bird-tools select, td select { width: auto }
+.named { display: flex; gap: 0.6rem; align-items: center; font-weight: 600; --portrait-size: 2rem }

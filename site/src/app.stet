@@ -8,6 +8,7 @@ import widgets/toasts
 import widgets/tooltips
 import ./notebook
 import ./screens/bird { Bird }
+import ./screens/birds { Birds }
 import ./screens/this_spring { ThisSpring }
 import ./screens/walk_form
 import ./screens/walks { Walks }
@@ -15,7 +16,7 @@ import ./screens/years { Years }
 
 const config = site.Config { base: "./" }
 
-type Screen = spring | years | walks | bird
+type Screen = spring | years | walks | birds | bird
 
 live screen = Screen.from_name(router.query("show") else "") else :spring
 
@@ -27,6 +28,7 @@ view Page() {
         <NavLink to={:spring}><Icon name={icons.sprout}/>"This spring"</NavLink>
         <NavLink to={:years}><Icon name={icons.trending_down}/>"Years"</NavLink>
         <NavLink to={:walks}><Icon name={icons.footprints}/>"Walks"</NavLink>
+        <NavLink to={:birds}><Icon name={icons.feather}/>"Birds"</NavLink>
       </nav>
       <div class="row">
         <button class="primary" on.click={walk_form.begin()}>
@@ -65,6 +67,7 @@ view CurrentScreen() {
   match @screen {
     :spring => <ThisSpring/>
     :years => <Years/>
+    :birds => <Birds/>
     :bird => <Bird name={router.query("name") else ""}/>
     :walks => <Walks/>
   }

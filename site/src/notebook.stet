@@ -4,9 +4,9 @@ import locale
 import storage
 import time { Date }
 import ./field_guide
-import ./rules/diary { Diary, Settings }
+import ./rules/diary { BirdNote, Diary, Settings }
 import ./rules/sample
-import ./rules/spring { Day, Spring }
+import ./rules/spring { Day, Hemisphere, Spring }
 import ./rules/walk { Walk }
 
 pub type Book = own | sample
@@ -68,4 +68,18 @@ pub fn true_arrival(bird: Text, year: Spring) -> Day? {
   if not @is_sample or year.hemisphere != :north { return none }
   day = try @example.arrivals.get((bird, year.year))
   if year.date_on(day) <= sample.today { day } else { none }
+}
+
+pub fn set_note(bird: Str, note: BirdNote?) {
+  match @book {
+    :own => @saved_settings.change(it => it.set_note(bird, note))
+    :sample => @example.diary.settings.set_note(bird, note)
+  }
+}
+
+pub fn set_hemisphere(hemisphere: Hemisphere) {
+  match @book {
+    :own => @saved_settings.change(it => it.hemisphere = hemisphere)
+    :sample => @example.diary.settings.hemisphere = hemisphere
+  }
 }

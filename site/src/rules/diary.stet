@@ -14,6 +14,11 @@ pub data Settings { hemisphere: Hemisphere = :north, notes: Map<Text, BirdNote> 
 
 pub Settings is Json
 
+// With none, the bird is forgotten unless a walk lists it.
+pub fn Settings.set_note(edit self, bird: Str, note: BirdNote?) {
+  if note is some(kept) { @notes[bird] = kept } else { _ = @notes.swap_remove(bird) }
+}
+
 // The walks are kept by their ids.
 pub data Diary { walks: Map<Text, Walk> = Map(), settings: Settings = Settings {} }
 

@@ -1,0 +1,51 @@
+import test_tabs { css }
+import ../rules/helpers { complete }
+import ../steps { fill_diary, lanes, open_own_diary }
+
+with test_tabs
+
+test "a usual date makes a bird due in her first spring" {
+  tab = open_own_diary("2027-04-18")
+  tab.click("Birds")
+  tab.type("A bird to wait for", "cuckoo")
+  tab.press("enter")
+  tab.type("Cuckoo usually arrives", "About 20 Apr")
+  tab.reload()
+  expect tab.value("Cuckoo usually arrives") == "2001-04-20"
+  tab.click("This spring")
+  expect tab.texts(css("h1")) == ["Cuckoo is due."]
+
+  tab.click("Birds")
+  tab.type("Cuckoo usually arrives", "Learn from my walks")
+  tab.click("This spring")
+  expect lanes(tab) == ["Cuckoo: No date yet"]
+
+  tab.click("Birds")
+  tab.click("Remove Cuckoo")
+  expect tab.is_visible("No birds yet. Add one that you're waiting for.")
+}
+
+test "a resident stays on her lists, but leaves the timeline" {
+  tab = open_own_diary("2027-04-18")
+  fill_diary(tab, [
+    complete("2027-01-01", 60, ["Wren", "Blackcap"]),
+    complete("2027-01-02", 60, ["Wren"]),
+  ])
+  tab.click("Birds")
+  expect tab.texts(css("tbody td:nth-child(2)")) == ["1", "2"]
+  tab.click("Follow Wren")
+  tab.click("This spring")
+  expect lanes(tab) == ["Blackcap: Here came 1 Jan"]
+  tab.click("Walks")
+  expect tab.is_visible("Wren, Blackcap")
+}
+
+test "in the south, spring is the second half of the year" {
+  tab = open_own_diary("2027-10-01")
+  fill_diary(tab, [complete("2027-07-01", 60, ["Pacific Koel"])])
+  expect lanes(tab) == ["Pacific Koel: Not found"]
+  tab.click("Birds")
+  tab.type("Hemisphere", "Southern spring, July to December")
+  tab.click("This spring")
+  expect lanes(tab) == ["Pacific Koel: Here came 1 Jul"]
+}
