@@ -7,6 +7,7 @@ import widgets/toasts
 import ../notebook
 import ../rules/walk { Walk }
 import ../words
+import ./backup { Backup, FileFormat }
 import ./walk_form
 
 data Row { id: Text, date: Date, minutes: Int, kind: Text, birds: Text, note: Text }
@@ -59,6 +60,7 @@ pub view Walks() {
         "{@rows.size.with_noun("walk", "walks")}, {words.length(@rows.sum(row => row.minutes))} in all"
       </p>
     </hgroup>
+    <Backup/>
   </header>
   <div class="sheet stack">
     <data_table.Toolbar table={@table}/>
@@ -71,6 +73,7 @@ pub view Walks() {
     </data_table.Table>
     <data_table.Footer table={@table}/>
   </div>
+  <FileFormat/>
 }
 
 view Cell(row: Row, field: Str) {
