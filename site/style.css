@@ -166,7 +166,7 @@ dialog.walk-form { width: min(38rem, 100vw - 1rem); max-width: none }
 /* Walks */
 
 .walk-note { display: block; font-style: italic; color: var(--muted-foreground) }
-.colophon { color: var(--muted-foreground); font-size: 0.85rem; text-align: center }
+.colophon { display: flex; flex-wrap: wrap; gap: 0.25rem 1.25rem; align-items: baseline; justify-content: center; color: var(--muted-foreground); font-size: 0.85rem; text-align: center }
 
 /* Over the years */
 
@@ -234,3 +234,9 @@ dialog.walk-form { width: min(38rem, 100vw - 1rem); max-width: none }
 .bird-tools form { display: flex; flex: 0 1 22rem; flex-direction: row; gap: 0.5rem }
 .bird-tools select, td select { width: auto }
 .named { display: flex; gap: 0.6rem; align-items: center; font-weight: 600; --portrait-size: 2rem }
+
+/* How it works */
+
+.method { display: block; width: 100%; max-width: 44rem; margin-inline: auto; padding: clamp(1rem, 5vw, 2.5rem); font-size: 1rem }
+.method h2 { margin: 1.6rem 0 0 }
+.method p { margin: 0.5rem 0 0; line-height: 1.6 }

@@ -9,6 +9,7 @@ import widgets/tooltips
 import ./notebook
 import ./screens/bird { Bird }
 import ./screens/birds { Birds }
+import ./screens/method { Method }
 import ./screens/this_spring { ThisSpring }
 import ./screens/walk_form
 import ./screens/walks { Walks }
@@ -16,7 +17,7 @@ import ./screens/years { Years }
 
 const config = site.Config { base: "./" }
 
-type Screen = spring | years | walks | birds | bird
+type Screen = spring | years | walks | birds | bird | method
 
 live screen = Screen.from_name(router.query("show") else "") else :spring
 
@@ -43,12 +44,7 @@ view Page() {
       } else {
         <CurrentScreen/>
       }
-      if not notebook.is_sample {
-        <footer class="colophon">
-          "Your diary is kept only in this browser. "
-          <button class="link" on.click={notebook.open(:sample)}>"See the sample diary"</button>
-        </footer>
-      }
+      <Colophon/>
     </main>
   </div>
   <walk_form.WalkDialog/>
@@ -67,6 +63,7 @@ view CurrentScreen() {
   match @screen {
     :spring => <ThisSpring/>
     :years => <Years/>
+    :method => <Method/>
     :birds => <Birds/>
     :bird => <Bird name={router.query("name") else ""}/>
     :walks => <Walks/>
@@ -83,4 +80,14 @@ view SampleNotice() {
       if notebook.own_walk_count == 0 { "Start my own diary" } else { "Back to my diary" }
     </button>
   </aside>
+}
+
+view Colophon() {
+  <footer class="colophon">
+    <a href="?show=method">"How it works"</a>
+    if not notebook.is_sample {
+      <button class="link" on.click={notebook.open(:sample)}>"See the sample diary"</button>
+      <span>"Your diary is kept only in this browser, so export your walks now and then."</span>
+    }
+  </footer>
 }

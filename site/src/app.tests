@@ -18,3 +18,9 @@ test "moving between screens keeps what was changed in the sample, and a reload 
   tab.reload()
   expect tab.texts(css("hgroup p")) == all_walks
 }
+
+test "the method is a link away from any screen" with test_tabs {
+  tab = open_tab("/?show=years")
+  tab.click("How it works")
+  expect tab.texts(css("h1")) == ["A first sighting isn't an arrival"]
+}

@@ -3,7 +3,6 @@ import ../drawing/axis { Axis }
 import ../drawing/track { Arrived, Estimate, Ruler, Track, place }
 import ../notebook
 import ../rules/report { Report }
-import ../rules/spring { Spring }
 import ../rules/walk { Outcome, Walk }
 import ../words
 
@@ -34,7 +33,9 @@ pub view History(found: Report) {
       for outcome in Outcome.all {
         <li><i class="key outcome" data-outcome={outcome.name}></i>{meaning(outcome)}</li>
       }
-      if notebook.is_sample { <li><i class="key truth"></i>"True arrival, known only in the sample"</li> }
+      if notebook.is_sample {
+        <li><i class="key truth"></i>"True arrival, known only in the sample"</li>
+      }
     </ul>
   </section>
 }
@@ -45,7 +46,11 @@ view SpringLane(found: Report, axis: Axis) {
   live arrival = found.arrivals.first_where(it => it.spring == @season)
   live ahead = if @season == notebook.season and found.outlook is :awaited(it) { it } else { none }
 
-  <div class="lane year" data-year={@season.year} data-standing={if @ahead is some(it) { it.stage.name }}>
+  <div
+    class="lane year"
+    data-year={@season.year}
+    data-standing={if @ahead is some(it) { it.stage.name }}
+  >
     <div class="label">
       <b>"{@season.year}"</b>
       <div>
@@ -53,17 +58,28 @@ view SpringLane(found: Report, axis: Axis) {
           <strong>{words.window(@season, came.window)}</strong>
           <small>"first seen {words.day(@season, came.first_seen)}"</small>
         } else {
-          <strong>if @ahead is none { "No sighting" } else { "Not seen yet" }</strong>
+          <strong>
+            if @ahead is none { "No sighting" } else { "Not seen yet" }
+          </strong>
           <small>"searched {words.length(minutes_missed(@walks, found.bird))}"</small>
         }
       </div>
     </div>
     <Track axis={axis} today={@season.day_of(notebook.today).map(day => Int(day))}>
       if @arrival is some(came) { <Arrived axis={axis} arrival={came}/> }
-      if @ahead is some(it) { <Estimate axis={axis} odds={it.odds} window={it.window}/> }
+      if @ahead is some(it) {
+        <Estimate axis={axis} odds={it.odds} window={it.window}/>
+      }
       <Outcomes axis={axis} walks={@walks} bird={found.bird}/>
       if notebook.true_arrival(found.bird, @season) is some(day) {
-        <text class="truth" x={place(axis.middle(day))} y="30" data-tip="Really came {words.day(@season, day)}">"▼"</text>
+        <text
+          class="truth"
+          x={place(axis.middle(day))}
+          y="30"
+          data-tip="Really came {words.day(@season, day)}"
+        >
+          "▼"
+        </text>
       }
     </Track>
   </div>

@@ -1,0 +1,38 @@
+// How the estimates are made, for someone who wants to know how far to trust them.
+
+pub view Method() {
+  <title>"How it works · Spring Arrival Diary"</title>
+  <article class="method sheet">
+    <h1>"A first sighting isn't an arrival"</h1>
+    <p>
+      "It only says that the bird had come by then. How much sooner it came depends on when you were out, and on how easy the bird is to miss."
+    </p>
+    <h2>"First, how readily do you find it?"</h2>
+    <p>
+      "For six weeks after a first sighting, the bird is taken to be there. The complete lists from those weeks show how often an hour's walk finds it, and longer walks count for more."
+    </p>
+    <h2>"Then, when could it have come?"</h2>
+    <p>
+      "For each day up to the first sighting, the diary asks how likely you were to go on missing a bird that came that day. Days at home rule out nothing. One walk nearly rules out a loud bird, and hardly tells against a skulker. Your other springs fill in where the walks are thin."
+    </p>
+    <p>
+      "The hill on a chart shows each day's chance, and the window covers the middle four fifths of it. It never ends after the first accepted sighting. A spring with no such sighting has no window, since the bird may not have come."
+    </p>
+    <h2>"What counts as a miss?"</h2>
+    <p>
+      "Only a complete list without the bird. An incomplete list can show that a bird was here, and never that it wasn't. A bird with a question mark counts as neither found nor missed."
+    </p>
+    <h2>"Due, or overdue?"</h2>
+    <p>
+      "A bird is due during its usual dates. Once those have passed it needs a look, and it's overdue only when you've since searched for long enough to find it nine times in ten. Staying home never makes a bird overdue."
+    </p>
+    <h2>"Is it shifting?"</h2>
+    <p>
+      "A shift needs three springs, and is named only when the odds for its direction are 19 to 1. A steep shift from a few springs is toned down, since it's more often luck."
+    </p>
+    <h2>"What it can't know"</h2>
+    <p>
+      "It takes every hour to be alike, so it suits one local patch, walked in much the same way. It knows nothing of the weather, or of which path you took. A bird that only passes through looks harder to find than it is."
+    </p>
+  </article>
+}
