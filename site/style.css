@@ -117,7 +117,7 @@ h2 { font-family: var(--font-heading); font-size: 1.3rem; font-weight: 600 }
 
 .masthead { display: flex; flex-wrap: wrap; gap: 0.25rem 1rem; align-items: center; justify-content: space-between }
 .masthead p { width: 15rem; margin: 0; color: var(--muted-foreground); font-size: 1rem }
-.masthead h1 { flex-basis: 100%; margin: 0 }
+.masthead h1 { flex-basis: 100%; margin: 0.25rem 0 0 }
 .rewind { display: flex; flex: 0 1 32rem; gap: 0.6rem; align-items: center; white-space: nowrap }
 .rewind input { flex: 1; min-width: 4rem }
 .rewind select { width: auto }
@@ -149,7 +149,7 @@ h2 { font-family: var(--font-heading); font-size: 1.3rem; font-weight: 600 }
 /* The walk form */
 
 dialog.walk-form { width: min(38rem, 100vw - 1rem); max-width: none }
-.pair, .list-kind { display: grid; grid-template-columns: 1fr 1fr; gap: 0.75rem }
+.pair { display: grid; grid-template-columns: 1fr 1fr; gap: 0.75rem }
 .bird-picker { display: grid; gap: 0.5rem }
 .regulars { display: flex; flex-wrap: wrap; gap: 0.3rem }
 .regulars button { min-height: 0; padding: 0.3rem 0.7rem; border-radius: 1rem; font-size: 0.85rem; font-weight: 400 }
@@ -157,7 +157,7 @@ dialog.walk-form { width: min(38rem, 100vw - 1rem); max-width: none }
 .doubt { width: 1.4rem; height: 1.4rem; min-height: 0; padding: 0; border-radius: 50%; font-weight: 700 }
 .doubt[aria-pressed="true"] { background: var(--amber); color: var(--sheet) }
 .chip:has(.doubt[aria-pressed="true"]) { font-style: italic }
-.list-kind { padding: 0; border: 0 }
+.list-kind { display: grid; grid-template-columns: repeat(auto-fit, minmax(14rem, 1fr)); gap: 0.5rem; padding: 0; border: 0 }
 .list-kind label { align-items: start; padding: 0.7rem; border: 1px solid var(--rule); border-radius: var(--radius) }
 .list-kind label:has(:checked) { border-color: var(--green); background: color-mix(in srgb, var(--green) 9%, transparent) }
 .list-kind small { display: block }
@@ -165,6 +165,8 @@ dialog.walk-form { width: min(38rem, 100vw - 1rem); max-width: none }
 
 /* Walks */
 
+.walk-buttons { display: flex; justify-content: end }
+.walk-buttons button { margin: 0 }
 .walk-note { display: block; font-style: italic; color: var(--muted-foreground) }
 .colophon { display: flex; flex-wrap: wrap; gap: 0.25rem 1.25rem; align-items: baseline; justify-content: center; color: var(--muted-foreground); font-size: 0.85rem; text-align: center }
 
@@ -203,7 +205,7 @@ dialog.walk-form { width: min(38rem, 100vw - 1rem); max-width: none }
 
 /* One bird */
 
-.bird-link { color: inherit; font-weight: inherit; text-decoration: underline dotted var(--gray); text-underline-offset: 0.2em }
+.bird-link { color: inherit; font-weight: inherit; text-decoration: underline dotted 1px var(--gray); text-underline-offset: 0.2em }
 .bird-link:hover { color: var(--green); text-decoration-style: solid }
 .introduction { display: flex; flex-wrap: wrap; gap: 0.75rem 1.25rem; align-items: center; --portrait-size: 5.5rem }
 .introduction > div { flex: 1 1 14rem; min-width: 0 }

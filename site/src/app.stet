@@ -74,7 +74,8 @@ view SampleNotice() {
   <aside class="sample-notice">
     <p>
       <strong>"This is a sample diary. "</strong>
-      "It's made up, and what you change in it isn't saved."
+      "From a made-up birdwatcher's walks, it works out when each migrant really arrived. "
+      <a href="?show=method">"See how"</a>
     </p>
     <button class="small" on.click={notebook.open(:own)}>
       if notebook.own_walk_count == 0 { "Start my own diary" } else { "Back to my diary" }

@@ -31,14 +31,17 @@ pub view ShiftChart(found: Report) {
   frame = frame_for(found.arrivals) else return
 
   <div class="chart">
-    <svg role="img" aria-label="Arrivals of {found.bird} from {frame.first_year} to {frame.last_year}">
+    <svg
+      role="img"
+      aria-label="Arrivals of {found.bird} from {frame.first_year} to {frame.last_year}"
+    >
       for tick in frame.dates.ticks() {
         y = frame.y(F64(tick.day))
         <line class="grid" x2="100%" y1={y} y2={y}/>
         <text class="side" x="-6" y={y}>{tick.label}</text>
       }
       for year in Set.of([frame.first_year, frame.last_year]) {
-          <text class="foot" x={frame.x(year)} y="100%" dy="14">"{year}"</text>
+        <text class="foot" x={frame.x(year)} y="100%" dy="14">"{year}"</text>
       }
       if found.shift is some(shift) and found.notebook_line() is some(naive) {
         // This inner drawing cuts off a line that runs out of the chart.
@@ -47,7 +50,9 @@ pub view ShiftChart(found: Report) {
           <Trend frame={frame} line={shift.line} class="trend"/>
         </svg>
       }
-      for arrival in found.arrivals key arrival.spring.year { <Year frame={frame} arrival={arrival}/> }
+      for arrival in found.arrivals key arrival.spring.year {
+        <Year frame={frame} arrival={arrival}/>
+      }
     </svg>
   </div>
 }
@@ -67,7 +72,13 @@ view Year(frame: Frame, arrival: Arrival) {
   x = frame.x(season.year)
 
   <g data-tip="{season.year}: came {words.window(season, window)}, first seen {words.day(season, arrival.first_seen)}">
-    <line class="window" x1={x} x2={x} y1={frame.y(F64(window.first) - 0.5)} y2={frame.y(F64(window.last))}/>
+    <line
+      class="window"
+      x1={x}
+      x2={x}
+      y1={frame.y(F64(window.first) - 0.5)}
+      y2={frame.y(F64(window.last))}
+    />
     <circle class="first-seen" cx={x} cy={frame.y(F64(arrival.first_seen))} r="3"/>
   </g>
 }

@@ -1,1 +1,3 @@
-pub view BirdLink(bird: Str) { <a class="bird-link" href="?show=bird&name={bird}">{bird}</a> }
+pub view BirdLink(bird: Str) {
+  <a class="bird-link" href="?show=bird&name={bird}">{bird}</a>
+}

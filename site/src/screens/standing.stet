@@ -4,7 +4,7 @@ import ../rules/spring { Spring }
 import ../words
 
 pub table Standing | label: Str {
-  arrived          | "Here"
+  arrived          | "Arrived"
   overdue          | "Overdue"
   unsettled        | "Needs a look"
   due              | "Due"
@@ -29,8 +29,8 @@ pub fn of(outlook: Outlook) -> Standing {
 
 pub fn dates(outlook: Outlook, season: Spring) -> Text {
   match outlook {
-    :arrived(found) => "came {words.window(season, found.window)}"
-    :awaited(ahead) => "usually {words.window(season, ahead.window)}"
+    :arrived(found) => words.window(season, found.window)
+    :awaited(ahead) => "· usually {words.window(season, ahead.window)}"
     :not_found | :unknown => ""
   }
 }

@@ -74,7 +74,7 @@ test "the timeline draws the window over the days at home, up to the first sight
   )
 
   // She was home from 11 April, and each of the eleven days to the sighting is about as likely.
-  expect lanes(tab) == ["Swallow: Here came 12–20 Apr"]
+  expect lanes(tab) == ["Swallow: Arrived 12–20 Apr"]
 
   // The axis has the 42 days from 27 March, so 12 April starts at 16/42 and the bar is 8.5/42.
   expect tab.texts(css(".ruler text")) == ["1 Apr", "15 Apr", "1 May"]
@@ -88,7 +88,7 @@ test "the timeline draws the window over the days at home, up to the first sight
 test "looking back shows only what was known on that day" {
   tab = awaiting_swifts("2027-05-25")
   tab.type("Spring", "2026")
-  expect tab.is_visible("Tuesday 30 June 2026") and lanes(tab) == ["Swift: Here came 1 May"]
+  expect tab.is_visible("Tuesday 30 June 2026") and lanes(tab) == ["Swift: Arrived 1 May"]
 
   // Day 119 is 30 April, by when she had been on eleven of that spring's walks.
   tab.type("Look back", "119")

@@ -8,7 +8,7 @@ test "a logged walk shows at once, and is still there after a reload" {
   log_walk(tab, "2027-01-01", 90, "Complete", ["blackcap", "Hoopoe?"])
   expect tab.is_visible("Walk saved. First Blackcap of the spring!")
   tab.reload()
-  expect lanes(tab) == ["Blackcap: Here came 1 Jan", "Hoopoe: No date yet"]
+  expect lanes(tab) == ["Blackcap: Arrived 1 Jan", "Hoopoe: No date yet"]
   expect tab.is_visible("1 walk, 1 h 30 min")
 }
 
@@ -67,7 +67,7 @@ test "a regular is ticked with one press, and a doubtful one doesn't arrive" {
   tab.click("Incomplete list")
   tab.click("Save walk")
   expect tab.is_visible("Walk put in the sample. First Swift of the spring!")
-  expect tab.texts(css(".lane .standing")).filter(it => it != "Here")
+  expect tab.texts(css(".lane .standing")).filter(it => it != "Arrived")
     == ["Overdue", "Needs a look", "On its way"]
 
   tab.click("Start my own diary")

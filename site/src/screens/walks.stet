@@ -85,7 +85,7 @@ view Cell(row: Row, field: Str) {
       if row.birds.is_empty() { <span class="muted">"Nothing listed"</span> } else { {row.birds} }
       if not row.note.is_empty() { <small class="walk-note">{row.note}</small> }
     </div>
-    else => <Buttons row={row}/>
+    else => <div class="walk-buttons"><Buttons row={row}/></div>
   }
 }
 

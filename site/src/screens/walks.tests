@@ -38,7 +38,7 @@ test "an edit replaces its walk, and accepting a doubtful bird gives it an arriv
   tab.click("Save walk")
   expect tab.is_visible("3 walks, 3 h in all")
   tab.click("This spring")
-  expect lanes(tab).any(lane => lane.starts_with("Hobby: Here"))
+  expect lanes(tab).any(lane => lane.starts_with("Hobby: Arrived"))
 }
 
 test "Undo puts a walk back in her own diary, even from the sample" {
