@@ -18,10 +18,14 @@ const least_chance = 1e-100
 pub fn chances_of_escape(missed: [Int], detection: Detection) -> List<F64> {
   claim result.size == missed.size
 
-  var chances = List.filled(missed.size, 1.0), minutes = 0
+  var chances = List.filled(missed.size, 1.0), minutes = 0, chance = 1.0
   for day in reverse 0..missed.size {
-    minutes += missed[day]
-    chances[day] = max(detection.chance_of_missing(minutes), least_chance)
+    if missed[day] > 0 {
+      minutes += missed[day]
+      chance = max(detection.chance_of_missing(minutes), least_chance)
+    }
+
+    chances[day] = chance
   }
 
   chances
