@@ -39,6 +39,7 @@ view Page() {
     </header>
     <main class="flow">
       if notebook.is_sample { <SampleNotice/> }
+      if notebook.trouble is some(message) { <p class="alert danger" role="alert">{message}</p> }
       if notebook.is_loading {
         <p class="muted">"Opening your diary…"</p>
       } else {

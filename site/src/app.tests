@@ -1,14 +1,16 @@
 import test_tabs { css, open_tab }
+import ./steps { fill_diary, log_walk, open_own_diary, three_swift_springs }
 
-test "a first visit shows the sample, with a bird in every stage" with test_tabs {
+with test_tabs
+
+test "a first visit shows the sample, with a bird in every stage" {
   tab = open_tab("/")
   expect tab.is_visible("Monday 4 May 2026")
   expect tab.texts(css(".lane .standing")).filter(it => it != "Arrived")
     == ["Overdue", "Needs a look", "Due", "On its way"]
 }
 
-test "moving between screens keeps what was changed in the sample, and a reload forgets it"
-    with test_tabs {
+test "moving between screens keeps what was changed in the sample, and a reload forgets it" {
   tab = open_tab("/?show=walks")
   all_walks = tab.texts(css("hgroup p"))
   tab.click("Delete the walk of 3 May 2026")
@@ -19,13 +21,13 @@ test "moving between screens keeps what was changed in the sample, and a reload 
   expect tab.texts(css("hgroup p")) == all_walks
 }
 
-test "the method is a link away from any screen" with test_tabs {
+test "the method is a link away from any screen" {
   tab = open_tab("/?show=years")
   tab.click("How it works")
   expect tab.texts(css("h1")) == ["A first sighting isn't an arrival"]
 }
 
-test "every screen fits a phone" with test_tabs {
+test "every screen fits a phone" {
   set_time_limit(2m)
   tab = open_tab("/")
   tab.resize(360, 740)
@@ -33,4 +35,30 @@ test "every screen fits a phone" with test_tabs {
     tab.visit("/?show={shown.name}&name=Grasshopper%20Warbler")
     expect not tab.overflows_horizontally(css("html"))
   }
+}
+
+test "a damaged walk is owned up to, and the rest still show" {
+  tab = open_own_diary("2027-05-01")
+  tab.store_file("walks/damaged", `{"date":"2027-04-01","minutes":0,"is_complete":true}`)
+  fill_diary(tab, three_swift_springs())
+  expect tab.is_visible("1 saved walk couldn't be read, and the estimates do without.")
+  expect tab.texts(css("h1")) == ["Swift is due."]
+}
+
+test "a walk that can't be saved says so, and can still be exported" {
+  tab = open_own_diary("2027-05-01")
+  tab.set_storage_full(true)
+  log_walk(tab, "2027-04-30", 45, "Complete")
+  expect tab.has_text(css("main .alert"), "couldn't be saved")
+  tab.click("Walks")
+  tab.click("Export CSV")
+  expect tab.downloads()[0].text().contains("2027-04-30,45,yes")
+}
+
+test "pressing things at random breaks nothing" {
+  set_time_limit(3m)
+  tab = open_own_diary("2027-05-01")
+  fill_diary(tab, three_swift_springs())
+  tab.visit("/?show={each("spring", "walks", "birds")}")
+  tab.run_random_steps(25)
 }

@@ -24,6 +24,19 @@ pub live is_sample = @book == :sample
 pub live is_loading = not @is_sample and @saved_walks.is_loading
 pub live own_walk_count = @saved_walks.all.size
 
+// Walks that can't be read would otherwise pass for days at home.
+pub live trouble: Text? = if @is_sample {
+  none
+} else if @saved_walks.is_unavailable {
+  "This browser wouldn't open your saved walks, so some may be missing."
+} else if @saved_walks.has_failed {
+  "Your latest change couldn't be saved in this browser. Export your walks to keep them."
+} else if not @saved_walks.unreadable.is_empty() {
+  "{@saved_walks.unreadable.size.with_noun("saved walk", "saved walks")} couldn't be read, and the estimates do without."
+} else {
+  none
+}
+
 live own_diary = Diary { walks: @saved_walks.all, settings: @saved_settings.value }
 pub live current = if @is_sample { @example.diary } else { @own_diary }
 pub live today = if @is_sample { sample.today } else { @real_date }
