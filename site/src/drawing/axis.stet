@@ -46,7 +46,7 @@ pub fn Axis.hill(self, chances: [F64]) -> Text {
   last = min(@last, chances.size - 1)
   var points = "0,100"
   for day in @first..=last {
-    points.add(" {day - @first}.5,{(100.0 - 100.0 * chances[day] / peak).to_fixed(0)}")
+    points.add(" {day - @first}.5,{(100.0 * (1.0 - chances[day] / peak)).to_fixed(0)}")
   }
 
   "{points} {max(last - @first, 0)}.5,100"

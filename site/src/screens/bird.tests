@@ -54,3 +54,16 @@ test "a bird with an awkward name has a page, and an unknown one gets a sentence
   tab.visit("/?show=bird&name=Dodo")
   expect tab.texts(css("h1")) == ["This diary doesn't follow that bird."]
 }
+
+test "each walk's dot is on its own day, and misses are counted with the finds" {
+  tab = open_own_diary("2027-05-10")
+  fill_diary(tab, [
+    complete("2027-04-01", 60, ["Hobby"]),
+    complete("2027-04-02", 60),
+    complete("2027-04-03", 60),
+  ])
+  tab.visit("/?show=bird&name=Hobby")
+  expect tab.attribute(css(".track [data-outcome=found]"), "cx")
+    == tab.attribute(css(".track .first-seen"), "cx")
+  expect tab.has_text(css(".finding"), "It was on 0 of 2 complete lists")
+}

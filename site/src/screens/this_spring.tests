@@ -54,6 +54,13 @@ test "a card shows both of its chances" {
   // It has come by now in 45% of the springs in which it comes, which is nine in ten.
   tab = awaiting_swifts("2027-04-30")
   expect tab.texts(css(".chances dd")) == ["40%", "98%"]
+  expect (tab.attribute(css(".chances div:first-child .meter span"), "style") else "").contains(
+    "40%"
+  )
+
+  // The axis has the 43 days from 10 April. The hill peaks on 1 May, where the future begins.
+  expect tab.attribute(css(".lane.bird .future"), "x") == "48.84%"
+  expect (tab.attribute(css(".hill"), "points") else "").contains(" 21.5,0 ")
 }
 
 test "once spring is over, nothing is due" {
@@ -95,4 +102,12 @@ test "looking back shows only what was known on that day" {
   expect tab.texts(css("h1")) == ["Swift is due."] and tab.is_visible("11 walks, 11 h")
   tab.click("Today")
   expect tab.is_visible("Tuesday 25 May 2027") and tab.is_disabled("Today")
+}
+
+test "a headline counts the birds when there are too many to name" {
+  tab = open_own_diary("2027-05-01")
+  fill_diary(tab, [incomplete("2027-04-01", 10, ["Swift", "Hobby", "Osprey"])])
+  expect tab.texts(css("h1")) == ["Hobby, Osprey and Swift are back."]
+  fill_diary(tab, [incomplete("2027-04-01", 10, ["Swift", "Hobby", "Osprey", "Cuckoo"])])
+  expect tab.texts(css("h1")) == ["4 birds are back."]
 }

@@ -21,6 +21,12 @@ fn years_with(walks: [Walk]) -> BrowserTab {
   tab
 }
 
+// How far down the chart a part of it is, as a percentage.
+fn depth(tab: BrowserTab, selector: Str, attribute: Str) -> F64 {
+  place = tab.attribute(css(selector), attribute) else panic("it isn't drawn")
+  place.replace("%", "").to_float() else panic("that isn't a number")
+}
+
 // Each year's first swallow is three days sooner, counting from 1 January.
 const firsts = [(2020, 19), (2021, 17), (2022, 14), (2023, 11), (2024, 7), (2025, 5)]
 
@@ -39,12 +45,18 @@ test "a swallow that she missed the day before each sighting is really coming ea
   expect tab.attribute(css("g[data-tip^='2025'] circle"), "cx") == "91.67%"
   expect tab.attribute(css("line.notebook"), "y1") == "32.14%"
   expect tab.attribute(css("line.notebook"), "y2") == "67.86%"
+
+  // Two days a year, for five years, is ten of the 42 days.
+  fall = depth(tab, "line.trend", "y2") - depth(tab, "line.trend", "y1")
+  expect fall.is_near(100.0 * 10.0 / 42.0, 0.2)
 }
 
 test "the same sightings show no shift if she was simply at home before them" {
   tab = years_with(firsts.flat_map(((year, day)) => april(year, [1], day)))
   expect tab.texts(css("h1")) == ["No bird has clearly shifted."]
   expect tab.texts(css(".verdict")) == ["No clear shift"]
+  expect depth(tab, "g[data-tip^='2020'] .window", "y2")
+    > depth(tab, "g[data-tip^='2020'] circle", "cy")
   expect tab.texts(css(".shift dd"))[1] == "3.0 earlier"
 }
 
