@@ -81,6 +81,19 @@ pub fn spelling(typed: Str, known: [Text]) -> Text? {
   known.first_where(other => letters_of(other) == folded) else capitalized(name)
 }
 
+// The known names that have what she has typed. Enter picks the first, so that's never one that
+// merely ends with her words, or "Whitethroat" would be logged as "Lesser Whitethroat".
+pub fn suggestions(typed: Str, known: [Text]) -> List<Text> {
+  letters = letters_of(typed.trim())
+  var matches = known.filter(name => letters_of(name).contains(letters))
+  matches.sort_by(name => (letters_of(name) != letters, not letters_of(name).starts_with(letters)))
+  if matches.first() is some(best) and not letters_of(best).starts_with(letters) {
+    matches.insert(0, capitalized(typed.trim()))
+  }
+
+  matches
+}
+
 fn letters_of(name: Str) -> Text { text_search.fold(name).replace("-", " ") }
 
 fn capitalized(name: Str) -> Text {

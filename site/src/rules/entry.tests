@@ -32,3 +32,11 @@ test "a walk comes back unchanged from its entry" (walk: Walk) {
   if walk.date.year < earliest_year { return }
   expect of(walk).to_walk(walk.date) == Walk { ..walk, note: walk.note.trim() }
 }
+
+test "the first suggestion is never another bird whose name ends with what she typed" {
+  known: List<Text> = ["Lesser Whitethroat", "Sacred Kingfisher", "Whitethroat"]
+  expect suggestions("whitethroat", known) == ["Whitethroat", "Lesser Whitethroat"]
+  expect suggestions("whi", known) == ["Whitethroat", "Lesser Whitethroat"]
+  expect suggestions("kingfisher", known) == ["Kingfisher", "Sacred Kingfisher"]
+  expect suggestions("", known) == known and suggestions("hoopoe", known).is_empty()
+}

@@ -13,7 +13,7 @@ pub view BirdPicker(edit draft: Entry) {
   var search = ""
 
   live regulars = notebook.current.regulars(most_regulars)
-  live matches = notebook.known_names.filter(name => text_search.contains(name, @search))
+  live matches = entry.suggestions(@search, notebook.known_names)
 
   fn choose(chosen: [Option]) {
     @draft.list.retain(listed => chosen.any(it => it.value == listed.bird))

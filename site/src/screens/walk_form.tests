@@ -84,3 +84,10 @@ test "two tabs that log walks at the same time keep both" {
   first.click("Save walk")
   expect first.is_visible("2 walks, 50 min") and second.is_visible("2 walks, 50 min")
 }
+
+test "Enter logs the bird that she typed, and not one with a longer name" {
+  set_time_limit(2m)
+  tab = open_own_diary("2027-05-10")
+  log_walk(tab, "2027-01-01", 30, "Complete", ["whitethroat", "kingfisher"])
+  expect tab.texts(css(".lane.bird strong")) == ["Kingfisher", "Whitethroat"]
+}
