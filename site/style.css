@@ -54,7 +54,7 @@ h2 { font-family: var(--font-heading); font-size: 1.3rem; font-weight: 600 }
   background: color-mix(in srgb, var(--amber) 13%, var(--paper));
 }
 
-.sample-notice p { margin: 0 }
+.sample-notice p { margin: 0; max-width: none }
 
 .portrait {
   display: grid;

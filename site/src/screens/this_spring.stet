@@ -48,6 +48,7 @@ view Board() {
     }
     <Timeline reports={@reports} axis={@axis} today={@date}/>
   </div>
+  if notebook.current.springs(notebook.today).size == 1 { <FirstSpringHint/> }
 }
 
 fn reports_on(date: Date) -> List<Report> {
@@ -82,6 +83,14 @@ view Rewind(date: Date, axis: Axis, on.move: Date) {
     </select>
     <button disabled={date == notebook.today} on.click={on.move(notebook.today)}>"Today"</button>
   </div>
+}
+
+view FirstSpringHint() {
+  <p class="muted">
+    "In a first spring the windows are wide, and they narrow as you log more walks. Under "
+    <a href="?show=birds">"your birds"</a>
+    " you can leave out residents, and say when you expect the rest."
+  </p>
 }
 
 view Welcome() {

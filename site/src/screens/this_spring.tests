@@ -111,3 +111,11 @@ test "a headline counts the birds when there are too many to name" {
   fill_diary(tab, [incomplete("2027-04-01", 10, ["Swift", "Hobby", "Osprey", "Cuckoo"])])
   expect tab.texts(css("h1")) == ["4 birds are back."]
 }
+
+test "only a first spring gets the hint about residents and usual dates" {
+  tab = open_own_diary("2027-05-01")
+  fill_diary(tab, [complete("2027-04-01", 10, ["Wren"])])
+  expect tab.is_visible("your birds")
+  fill_diary(tab, three_swift_springs())
+  expect not tab.is_visible("your birds")
+}
