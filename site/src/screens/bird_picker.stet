@@ -1,5 +1,4 @@
 // The part of the walk form that lists the birds.
-import text_search
 import widgets/combobox { MultiSelect, Option }
 import ../notebook
 import ../rules/entry { Entry }
