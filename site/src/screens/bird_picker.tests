@@ -40,3 +40,43 @@ test "a regular that's tapped and then typed is saved alone" {
   tab.click("Save walk")
   expect tab.texts(css("tbody td:nth-child(4)")) == ["Swallow", "Swallow"]
 }
+
+// Each of these names is part of another, or has another in it. Kingfisher and Curlew are new to
+// the page, and only her diary knows Curlew Sandpiper.
+table Name           | label: Str {
+  whitethroat        | "Whitethroat"
+  lesser_whitethroat | "Lesser Whitethroat"
+  swift              | "Swift"
+  kingfisher         | "Kingfisher"
+  curlew             | "Curlew"
+  curlew_sandpiper   | "Curlew Sandpiper"
+}
+
+type Way = plain | lower_case | spaced | unsure | comma | leaving
+
+fn give(tab: BrowserTab, bird: Str, way: Way) {
+  match way {
+    :plain => enter(tab, bird)
+    :lower_case => enter(tab, bird.lower_ascii())
+    :spaced => enter(tab, " {bird} ")
+    :unsure => enter(tab, "{bird}?")
+    :comma => enter(tab, "{bird},")
+    :leaving => {
+      tab.type("Birds found", bird)
+      tab.focus("Note")
+    }
+  }
+}
+
+type Typing = List<(Name, Way)> where it.size <= 8
+
+test "however she types full names, the list has just those birds" (typing: Typing) {
+  set_time_limit(5m)
+  tab = new_walk(["Curlew Sandpiper"])
+  var named = List<Text>()
+  for (name, way) in typing + typing {
+    give(tab, name.label, way)
+    if not named.has(name.label) { named.push(name.label) }
+    expect listed(tab) == named
+  }
+}
