@@ -2,6 +2,7 @@
 import text_search
 import time { Date }
 import unicode
+import ../field_guide
 import ./walk { Minutes, Walk }
 
 pub const earliest_year = 1900
@@ -81,17 +82,30 @@ pub fn spelling(typed: Str, known: [Text]) -> Text? {
   known.first_where(other => letters_of(other) == folded) else capitalized(name)
 }
 
-// The known names that have what she has typed. Enter picks the first, so that's never one that
-// merely ends with her words, or "Whitethroat" would be logged as "Lesser Whitethroat".
-pub fn suggestions(typed: Str, known: [Text]) -> List<Text> {
+// The known names that have what she has typed. Enter picks the first, so her own words go there
+// unless they stand for the best match. That may be a bird that's already listed.
+pub fn Entry.suggestions(self, typed: Str, known: [Text]) -> List<Text> {
   letters = letters_of(typed.trim())
-  var matches = known.filter(name => letters_of(name).contains(letters))
-  matches.sort_by(name => (letters_of(name) != letters, not letters_of(name).starts_with(letters)))
-  if matches.first() is some(best) and not letters_of(best).starts_with(letters) {
+  repeated = @list.map(it => it.bird).filter(name => letters_of(name) == letters)
+  var matches =
+    repeated + known.filter(name => letters_of(name).contains(letters) and not repeated.has(name))
+  matches.sort_by(name => {
+    (letters_of(name) != letters, not letters_of(name).starts_with(letters), @has(name))
+  })
+
+  if matches.first() is some(best) and not stands_for(letters, best) {
     matches.insert(0, capitalized(typed.trim()))
   }
 
   matches
+}
+
+// The start of a name stands for it, but whole words can be another bird's, as in "Curlew" and
+// "Curlew Sandpiper". No name in the field guide starts with another bird's.
+fn stands_for(letters: Str, name: Text) -> Bool {
+  whole = letters_of(name)
+  rest = whole.strip_prefix(letters) else return false
+  not rest.starts_with(" ") or field_guide.names().has(name)
 }
 
 fn letters_of(name: Str) -> Text { text_search.fold(name).replace("-", " ") }

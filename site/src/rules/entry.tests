@@ -35,8 +35,31 @@ test "a walk comes back unchanged from its entry" (walk: Walk) {
 
 test "the first suggestion is never another bird whose name ends with what she typed" {
   known: List<Text> = ["Lesser Whitethroat", "Sacred Kingfisher", "Whitethroat"]
-  expect suggestions("whitethroat", known) == ["Whitethroat", "Lesser Whitethroat"]
-  expect suggestions("whi", known) == ["Whitethroat", "Lesser Whitethroat"]
-  expect suggestions("kingfisher", known) == ["Kingfisher", "Sacred Kingfisher"]
-  expect suggestions("", known) == known and suggestions("hoopoe", known).is_empty()
+  expect filled.suggestions("whitethroat", known) == ["Whitethroat", "Lesser Whitethroat"]
+  expect filled.suggestions("whi", known) == ["Whitethroat", "Lesser Whitethroat"]
+  expect filled.suggestions("kingfisher", known) == ["Kingfisher", "Sacred Kingfisher"]
+  expect filled.suggestions("", known) == known and filled.suggestions("hoopoe", known).is_empty()
+}
+
+test "the start of a name is finished, unless it may be another bird's whole name" {
+  known: List<Text> = ["Curlew Sandpiper", "Willow Warbler"]
+  expect filled.suggestions("curlew", known) == ["Curlew", "Curlew Sandpiper"]
+  expect filled.suggestions(each("curl", "curlew s"), known) == ["Curlew Sandpiper"]
+  expect filled.suggestions("willow", known) == ["Willow Warbler"]
+}
+
+test "a listed bird comes first for its whole name, and makes way for the start of another's" {
+  known: List<Text> = ["Whinchat", "Whitethroat", "Wrentit"]
+  entry = Entry { list: [Listed { bird: "Whinchat" }, Listed { bird: "Wren" }] }
+  expect entry.suggestions("wren", known) == ["Wren", "Wrentit"]
+  expect entry.suggestions("whi", known) == ["Whitethroat", "Whinchat"]
+}
+
+test "each name in the field guide comes first for itself, listed or not" {
+  known = field_guide.names()
+  for name in known {
+    for entry in [filled, Entry { list: [Listed { bird: name }] }] {
+      expect entry.suggestions(name.lower_ascii(), known)[0] == name
+    }
+  }
 }

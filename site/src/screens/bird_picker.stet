@@ -8,16 +8,33 @@ const most_suggestions = 30
 
 fn option(bird: Str) -> Option { Option { value: bird, label: bird } }
 
+// No bird's name has this in it.
+const notice_mark = ";"
+
+// Enter picks the first option, and the field hides those that are chosen. So where Enter should
+// add no bird, the first is a notice, which is marked to keep it from being hidden.
+fn options_for(typed: Str, draft: Entry) -> List<Option> {
+  var options = draft.suggestions(typed, notebook.known_names).map(option)
+  options.truncate(most_suggestions)
+  if typed.is_blank() {
+    options.insert(0, Option { value: notice_mark, label: "Type a name, or choose one below" })
+  } else if edit options.first() is some(best) and draft.has(best.value) {
+    best = Option { value: "{notice_mark}{best.value}", label: "{best.label} is already listed" }
+  }
+
+  options
+}
+
 pub view BirdPicker(edit draft: Entry) {
   var search = ""
 
   live regulars = notebook.current.regulars(most_regulars)
-  live matches = entry.suggestions(@search, notebook.known_names)
 
   fn choose(chosen: [Option]) {
-    @draft.list.retain(listed => chosen.any(it => it.value == listed.bird))
-    for it in chosen {
-      if not @draft.has(it.value) { @draft.add(it.value, notebook.known_names) }
+    names = chosen.map(it => Text(it.value.strip_prefix(notice_mark) else it.value))
+    @draft.list.retain(listed => names.has(listed.bird))
+    for name in names {
+      if not @draft.has(name) { @draft.add(name, notebook.known_names) }
     }
   }
 
@@ -48,7 +65,7 @@ pub view BirdPicker(edit draft: Entry) {
       allows_custom={true}
       no_options="Press Enter to add this bird."
       chosen={@draft.list.map(listed => option(listed.bird))}
-      options={@matches[..min(@matches.size, most_suggestions)].map(option)}
+      options={options_for(@search, @draft)}
       on.search={@search = value}
       on.change={choose(value)}
     >

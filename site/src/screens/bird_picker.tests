@@ -41,11 +41,45 @@ test "a regular that's tapped and then typed is saved alone" {
   expect tab.texts(css("tbody td:nth-child(4)")) == ["Swallow", "Swallow"]
 }
 
+test "a listed bird's namesake can be picked on purpose" {
+  tab = new_walk([])
+  for bird in ["Whitethroat", "Swift"] { enter(tab, bird) }
+  tab.type("Birds found", "Whitethroat")
+  expect tab.texts(css("[role=option]")) == ["Whitethroat is already listed", "Lesser Whitethroat"]
+  tab.press("down")
+  tab.press("enter")
+  tab.type("Birds found", "Swift")
+  tab.click(css("[role=option]", text: "Chimney Swift"))
+  expect listed(tab) == ["Whitethroat", "Swift", "Lesser Whitethroat", "Chimney Swift"]
+}
+
+test "Enter finishes the start of a name, and never takes it for the middle of another" {
+  tab = new_walk(["Robin"])
+  for typed in ["rob", "willow", "swal", "swal"] { enter(tab, typed) }
+  expect listed(tab) == ["Robin", "Willow Warbler", "Swallow"]
+}
+
+test "Enter after a comma adds no bird" {
+  tab = new_walk([])
+  enter(tab, "Swift,")
+  expect listed(tab) == ["Swift"]
+}
+
+test "a doubtful bird that's entered again, or corrected to itself, stays as it was" {
+  tab = new_walk([])
+  for typed in ["Swift?", "Swift", "swift"] { enter(tab, typed) }
+  tab.press("backspace")
+  expect tab.value("Birds found") == "Swift"
+  tab.press("enter")
+  expect listed(tab) == ["Swift"] and tab.count(css(".doubt[aria-pressed=true]")) == 1
+}
+
 // Each of these names is part of another, or has another in it. Kingfisher and Curlew are new to
 // the page, and only her diary knows Curlew Sandpiper.
 table Name           | label: Str {
   whitethroat        | "Whitethroat"
   lesser_whitethroat | "Lesser Whitethroat"
+  chimney_swift      | "Chimney Swift"
   swift              | "Swift"
   kingfisher         | "Kingfisher"
   curlew             | "Curlew"
@@ -68,15 +102,15 @@ fn give(tab: BrowserTab, bird: Str, way: Way) {
   }
 }
 
-type Typing = List<(Name, Way)> where it.size <= 8
-
-test "however she types full names, the list has just those birds" (typing: Typing) {
+test "however she types full names, the list has just those birds" {
   set_time_limit(5m)
+  first_way = Way.all[each(0..Way.all.size)]
+  names = Name.all.map(it => Text(it.label))
   tab = new_walk(["Curlew Sandpiper"])
-  var named = List<Text>()
-  for (name, way) in typing + typing {
-    give(tab, name.label, way)
-    if not named.has(name.label) { named.push(name.label) }
-    expect listed(tab) == named
+  for at, name in names {
+    give(tab, name, first_way)
+    expect listed(tab) == names[..=at]
+    for way in Way.all { give(tab, name, way) }
+    expect listed(tab) == names[..=at]
   }
 }
