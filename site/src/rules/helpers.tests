@@ -14,3 +14,9 @@ pub fn complete(day: Str, minutes: Minutes, accepted: List<Text> = []) -> Walk {
 pub fn incomplete(day: Str, minutes: Minutes, accepted: List<Text> = []) -> Walk {
   Walk { date: date(day), minutes, is_complete: false, accepted }
 }
+
+// An old notebook's first swifts, as one incomplete list a year for ten years.
+pub fn swift_notebook(first_year: Int) -> List<Walk> {
+  days = [3, 1, 6, 4, 2, 8, 5, 3, 7, 4]
+  List.filled_by(days.size, at => incomplete("{first_year + at}-05-0{days[at]}", 60, ["Swift"]))
+}

@@ -1,5 +1,5 @@
 import test_tabs { BrowserTab, css }
-import ../rules/helpers { complete, date }
+import ../rules/helpers { complete, date, swift_notebook }
 import ../rules/walk { Walk }
 import ../steps { fill_diary, open_own_diary }
 
@@ -65,4 +65,18 @@ test "a young diary says what it's waiting for" {
   expect tab.texts(css("h1")) == ["It takes three springs to show a shift."]
   fill_diary(tab, april(2026, [], 10))
   expect tab.texts(css(".verdict")) == ["Needs 2 more springs to show a shift"]
+}
+
+test "three steady springs after a notebook of first dates show no shift" {
+  walked = [(2025, 4), (2026, 3), (2027, 4)].flat_map(((year, first)) => {
+    date("{year}-04-01").through(date("{year}-05-30")).map(day => {
+      complete("{day}", 60, if day.month == 5 and day.day >= first { ["Swift"] } else { [] })
+    })
+  })
+
+  tab = open_own_diary("2027-06-20")
+  fill_diary(tab, swift_notebook(2015) + walked)
+  tab.click("Years")
+  expect tab.texts(css(".verdict")) == ["No clear shift"]
+  expect tab.texts(css("h1")) == ["No bird has clearly shifted."]
 }
