@@ -43,13 +43,16 @@ pub view ShiftChart(found: Report) {
       for year in Set.of([frame.first_year, frame.last_year]) {
         <text class="foot" x={frame.x(year)} y="100%" dy="14">"{year}"</text>
       }
-      if found.shift is some(shift) and found.notebook_line() is some(naive) {
-        // This inner drawing cuts off a line that runs out of the chart.
-        <svg>
-          <Trend frame={frame} line={naive} class="notebook"/>
-          <Trend frame={frame} line={shift.line} class="trend"/>
-        </svg>
-      }
+      // This inner drawing cuts off a line that runs out of the chart.
+      <svg>
+        if found.notebook_line() is some(naive) {
+          <Trend frame={frame} line={naive} over={found.arrivals} class="notebook"/>
+        }
+        if found.shift is some(shift) {
+          watched = found.arrivals.filter(it => it.was_watched)
+          <Trend frame={frame} line={shift.line} over={watched} class="trend"/>
+        }
+      </svg>
       for arrival in found.arrivals key arrival.spring.year {
         <Year frame={frame} arrival={arrival}/>
       }
@@ -57,12 +60,15 @@ pub view ShiftChart(found: Report) {
   </div>
 }
 
-view Trend(frame: Frame, line: Line, ...line) {
+// A trend is drawn only over the springs that it rests on.
+view Trend(frame: Frame, line: Line, over: List<Arrival>, ...line) {
+  (first, last) = (over[0].spring.year, over[over.size - 1].spring.year)
+
   <line
-    x1={frame.x(frame.first_year)}
-    y1={frame.y(line.day_in(frame.first_year))}
-    x2={frame.x(frame.last_year)}
-    y2={frame.y(line.day_in(frame.last_year))}
+    x1={frame.x(first)}
+    y1={frame.y(line.day_in(first))}
+    x2={frame.x(last)}
+    y2={frame.y(line.day_in(last))}
     ...
   />
 }

@@ -6,7 +6,7 @@ import ./pattern { Clue, Pattern }
 import ./spring { Day, Spring }
 
 // `odds` has a chance for each day up to the first sighting, and none for any day after it.
-pub data Arrival { spring: Spring, first_seen: Day, odds: Odds, window: Window }
+pub data Arrival { spring: Spring, first_seen: Day, was_watched: Bool, odds: Odds, window: Window }
   where window.last <= first_seen
 
 // No miss is quite impossible, which keeps the odds from being zero on every day.
@@ -53,5 +53,5 @@ pub fn estimate(
   fits = (try clue(evidence, detection, season)).fits
   expected = habits.expectation(season.year)
   odds = Odds(List.filled_by(first_seen + 1, day => expected[day] * fits[day]))
-  Arrival { spring: season, first_seen, odds, window: odds.window() }
+  Arrival { spring: season, first_seen, was_watched: evidence.was_watched(season), odds, window: odds.window() }
 }

@@ -3,7 +3,7 @@
 // She is taken to run into the bird at some steady rate for each hour that she is out. That rate
 // isn't known, so a range of rates is kept, each weighted by how well it fits her walks.
 import ./evidence { Evidence, Search }
-import ./spring { Hemisphere }
+import ./spring { Spring }
 
 // Birds sing less as the season goes on, and some move on, so only these days after the first
 // sighting say how easy a newly arrived bird is to find.
@@ -19,8 +19,9 @@ const usual_log_spread = 1.1
 // `weights` has one for each of `rates`, and they add up to 1.
 pub type Detection { weights: List<F64>, pub readonly searches: Int, pub readonly finds: Int }
 
-pub fn learn(evidence: Evidence, hemisphere: Hemisphere) -> Detection {
-  searches = searches_once_here(evidence, hemisphere)
+// Learns from just these springs, each of which has a sighting.
+pub fn learn(evidence: Evidence, springs: [Spring]) -> Detection {
+  searches = searches_once_here(evidence, springs)
   scores = rates.map(rate => log_prior(rate) + searches.sum(search => log_chance(search, rate)))
   best = scores.max() else panic("there are rates")
   weights = scores.map(score => (score - best).exp())
@@ -33,9 +34,9 @@ pub fn learn(evidence: Evidence, hemisphere: Hemisphere) -> Detection {
 }
 
 // The day of the first sighting is left out, since it was picked for being a find.
-fn searches_once_here(evidence: Evidence, hemisphere: Hemisphere) -> List<Search> {
+fn searches_once_here(evidence: Evidence, springs: [Spring]) -> List<Search> {
   var chosen = List<Search>()
-  for season in evidence.springs_seen(hemisphere) {
+  for season in springs {
     first = evidence.first_seen(season) else panic("it was seen in this spring")
     for search in evidence.searches {
       day = season.day_of(search.date) else continue

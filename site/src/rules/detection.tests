@@ -1,7 +1,10 @@
 import ./helpers { complete, date, incomplete }
 import ./walk { Minutes, Walk }
 
-fn learned_from(walks: [Walk]) -> Detection { learn(evidence.gather(walks, "Cuckoo"), :north) }
+fn learned_from(walks: [Walk]) -> Detection {
+  known = evidence.gather(walks, "Cuckoo")
+  learn(known, known.springs_seen(:north))
+}
 
 // After a first sighting each April, forty daily walks find the bird on one in every `period`.
 fn steady_diary(minutes: Minutes, period: Int) -> List<Walk> {

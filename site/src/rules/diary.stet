@@ -43,12 +43,12 @@ pub fn Diary.usual_day(self, bird: Str) -> Day? {
 }
 
 // A report on each bird that she follows, in the order in which they usually come.
-pub fn Diary.reports(self, today: Date) -> List<Report> {
+pub fn Diary.reports(self, today: Date, wants_shift: Bool = true) -> List<Report> {
   walks = @walks.values()
   followed = @birds().filter(bird => @note_on(bird).is_followed)
   hemisphere = @settings.hemisphere
   reports = followed.map(bird => {
-    report.study(walks, Question { bird, today, hemisphere, usual_day: @usual_day(bird) })
+    report.study(walks, Question { bird, today, hemisphere, usual_day: @usual_day(bird), wants_shift })
   })
 
   reports.sorted_by(it => it.typical_day() else @usual_day(it.bird) else spring.most_days - 1)

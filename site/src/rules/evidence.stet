@@ -93,6 +93,20 @@ pub fn Evidence.minutes_missed_since(self, spring: Spring, first: Int) -> Int {
   })
 }
 
+pub const watch_days = 21
+
+// How long she searched without finding the bird in the days before the spring's first sighting.
+pub fn Evidence.minutes_watched(self, spring: Spring) -> Int {
+  first = @first_seen(spring) else return 0
+  @searches.sum(search => {
+    is_before = spring.day_of(search.date) is some(day) and first - watch_days <= day < first
+    if is_before and not search.was_found { Int(search.minutes) } else { 0 }
+  })
+}
+
+// A spring that wasn't watched says when the bird had come by, but not how much sooner it came.
+pub fn Evidence.was_watched(self, spring: Spring) -> Bool { @minutes_watched(spring) > 0 }
+
 // Wherever an incomplete list stands in the diary, and however long the walk was, it adds no
 // search. Unless it has an accepted sighting of the bird, it adds nothing at all.
 pub proof fn incomplete_list_is_no_absence(walks: [Walk], at: Size, bird: Text) {

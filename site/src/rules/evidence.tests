@@ -14,6 +14,22 @@ test "only a complete list without the bird is a miss" {
   expect missed[..5] == [0, 75, 0, 0, 0] and missed.sum() == 75
 }
 
+test "a spring is watched only by a miss in the 21 days before its first sighting" {
+  (walk, minutes) = each(
+    (complete("2025-04-09", 30), 0),
+    (complete("2025-04-10", 30), 30),
+    (complete("2025-04-30", 1), 1),
+    (complete("2025-05-01", 30), 0),
+    (complete("2024-04-30", 30), 0),
+    (incomplete("2025-04-30", 30), 0),
+    (Walk { ..complete("2025-04-30", 30), unsure: ["Swift"] }, 0),
+  )
+
+  evidence = gather([incomplete("2025-05-01", 60, ["Swift"]), walk], "Swift")
+  expect evidence.minutes_watched(northern(2025)) == minutes
+  expect evidence.was_watched(northern(2025)) == (minutes > 0)
+}
+
 test "the first sighting is the earliest accepted one, on any kind of list" {
   walks = [
     complete("2025-01-20", 60, ["Swallow"]),

@@ -22,8 +22,15 @@ pub data Report {
   outlook: Outlook,
 }
 
-// `usual_day` is when she says that the bird usually comes, if she has said.
-pub data Question { bird: Text, today: Date, hemisphere: Hemisphere, usual_day: Day? = none }
+// `usual_day` is when she says that the bird usually comes, if she has said. A shift can double
+// the work, so a screen that shows none can do without.
+pub data Question {
+  bird: Text,
+  today: Date,
+  hemisphere: Hemisphere,
+  usual_day: Day? = none,
+  wants_shift: Bool = true,
+}
 
 pub fn study(walks: [Walk], question: Question) -> Report {
   // No window ends after any accepted sighting of that spring.
@@ -73,17 +80,31 @@ fn from_evidence(known: Evidence, question: Question) -> Report {
   claim is_fair(result.outlook, known, result.detection, question)
 
   springs = known.springs_seen(question.hemisphere)
-  chances = detection.learn(known, question.hemisphere)
-  clues = springs.filter_map(season => arrival.clue(known, chances, season))
-  habits = pattern.learn(clues, question.usual_day)
+  (chances, habits) = learn(known, springs, question.usual_day)
   arrivals = springs.filter_map(season => arrival.estimate(known, chances, habits, season))
   Report {
     bird: question.bird,
-    shift: habits.shift(),
+    shift: shift_for(known, habits, arrivals, question),
     outlook: outlook_for(known, chances, habits, arrivals, question),
     detection: chances,
     arrivals,
   }
+}
+
+fn learn(known: Evidence, springs: [Spring], usual_day: Day?) -> (Detection, Pattern) {
+  chances = detection.learn(known, springs)
+  clues = springs.filter_map(season => arrival.clue(known, chances, season))
+  (chances, pattern.learn(clues, usual_day))
+}
+
+// `habits` was learned from every spring. If any wasn't watched, all is learned again without it,
+// since even how readily she found the bird that year would sway the shift.
+fn shift_for(known: Evidence, habits: Pattern, arrivals: [Arrival], question: Question) -> Shift? {
+  if not question.wants_shift { return none }
+  watched = arrivals.filter(it => it.was_watched).map(it => it.spring)
+  if watched.size == arrivals.size { return habits.shift() }
+  (_, watched_habits) = learn(known, watched, question.usual_day)
+  watched_habits.shift()
 }
 
 fn outlook_for(
@@ -110,6 +131,7 @@ pub fn Report.typical_day(self) -> Day? {
 
 // The trend that she'd get from taking each first sighting for the arrival.
 pub fn Report.notebook_line(self) -> Line? {
+  if @arrivals.size < pattern.springs_for_a_shift { return none }
   line.through(@arrivals.map(it => (Int(it.spring.year), Int(it.first_seen))))
 }
 

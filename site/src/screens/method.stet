@@ -28,7 +28,10 @@ pub view Method() {
     </p>
     <h2>"Is it shifting?"</h2>
     <p>
-      "A shift needs three springs, and is named only when the odds for its direction are 19 to 1. A steep shift from a few springs is toned down, since it's more often luck."
+      "A spring is watched if a complete list missed the bird in the 21 days before its first accepted sighting. A shift is worked out from watched springs alone. The others are still drawn, and count toward the trend in first sightings."
+    </p>
+    <p>
+      "A shift needs three watched springs, and is named only when the odds for its direction are 19 to 1. A steep shift from a few springs is toned down, since it's more often luck."
     </p>
     <h2>"What it can't know"</h2>
     <p>

@@ -63,7 +63,7 @@ pub fn advice(ahead: Forecast, chances: Detection, season: Spring, today: Day) -
 }
 
 pub fn shift_headline(reports: [Report]) -> Text {
-  if reports.all(it => it.shift is none) { return "It takes three springs to show a shift." }
+  if reports.all(it => it.shift is none) { return "It takes three watched springs to show a shift." }
   sentences = [Direction.earlier, :later].filter_map(direction => {
     birds = reports.filter(it => it.shift?.direction == direction).map(it => it.bird)
     sentence(birds, "coming {direction.name}")

@@ -2,6 +2,7 @@
 import ../drawing/portrait { Portrait }
 import ../drawing/shift_chart { ShiftChart, ShiftLegend }
 import ../notebook
+import ../rules/evidence
 import ../rules/pattern
 import ../rules/report { Report }
 import ../words
@@ -59,13 +60,20 @@ view TimeOut() {
 pub view Shift(found: Report) {
   <div class="shift" data-direction={found.shift?.direction.name}>
     <p class="verdict">{verdict(found)}</p>
+    if found.shift is none {
+      <small class="muted">
+        "A spring is watched if a complete list missed the bird in the {evidence.watch_days} days before you first saw it."
+      </small>
+    }
     <ShiftChart found={found}/>
-    if found.shift is some(shift) and found.notebook_line() is some(naive) {
+    if found.notebook_line() is some(naive) {
       <dl>
-        <div>
-          <dt>"Arrivals, days a year"</dt>
-          <dd>"{words.slope(shift.least)} to {words.slope(shift.most)}"</dd>
-        </div>
+        if found.shift is some(shift) {
+          <div>
+            <dt>"Arrivals, days a year"</dt>
+            <dd>"{words.slope(shift.least)} to {words.slope(shift.most)}"</dd>
+          </div>
+        }
         <div><dt>"First sightings alone"</dt><dd>{words.slope(naive.slope)}</dd></div>
       </dl>
     }
@@ -73,9 +81,9 @@ pub view Shift(found: Report) {
 }
 
 fn verdict(found: Report) -> Text {
-  missing = pattern.springs_for_a_shift - found.arrivals.size
+  missing = pattern.springs_for_a_shift - found.arrivals.count(it => it.was_watched)
   shift = found.shift
-    else return "Needs {missing.with_noun("more spring", "more springs")} to show a shift"
+    else return "Needs {missing.with_noun("more watched spring", "more watched springs")} to show a shift"
   if shift.direction == :unclear { return "No clear shift" }
   "About {shift.line.slope.abs().to_fixed(1)} days {shift.direction.name} each year"
 }

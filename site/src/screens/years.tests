@@ -62,9 +62,22 @@ test "the same sightings show no shift if she was simply at home before them" {
 
 test "a young diary says what it's waiting for" {
   tab = years_with([])
-  expect tab.texts(css("h1")) == ["It takes three springs to show a shift."]
+  expect tab.texts(css("h1")) == ["It takes three watched springs to show a shift."]
   fill_diary(tab, april(2026, [], 10))
-  expect tab.texts(css(".verdict")) == ["Needs 2 more springs to show a shift"]
+  expect tab.texts(css(".verdict")) == ["Needs 3 more watched springs to show a shift"]
+  fill_diary(tab, april(2025, [9], 10) + april(2026, [9], 10))
+  expect tab.texts(css(".verdict")) == ["Needs 1 more watched spring to show a shift"]
+  expect tab.count(css(".shift dd")) == 0
+}
+
+test "a notebook of first dates has its own trend, but no shift" {
+  tab = years_with(swift_notebook(2017))
+  expect tab.texts(css("h1")) == ["It takes three watched springs to show a shift."]
+  expect tab.texts(css(".verdict")) == ["Needs 3 more watched springs to show a shift"]
+  expect tab.has_text(css(".shift"), "if a complete list missed the bird in the 21 days before")
+  expect tab.texts(css(".shift dd")) == ["0.3 later"]
+  expect tab.count(css(".chart .first-seen")) == 10
+  expect tab.count(css("line.notebook")) == 1 and tab.count(css("line.trend")) == 0
 }
 
 test "three steady springs after a notebook of first dates show no shift" {
@@ -79,4 +92,8 @@ test "three steady springs after a notebook of first dates show no shift" {
   tab.click("Years")
   expect tab.texts(css(".verdict")) == ["No clear shift"]
   expect tab.texts(css("h1")) == ["No bird has clearly shifted."]
+
+  // Of the thirteen springs, one trend starts in the first and the other in the eleventh.
+  expect tab.attribute(css("line.notebook"), "x1") == "3.85%"
+  expect tab.attribute(css("line.trend"), "x1") == "80.77%"
 }
