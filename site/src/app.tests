@@ -1,5 +1,5 @@
 import test_tabs { css, open_tab }
-import ./steps { fill_diary, log_walk, open_own_diary, three_swift_springs }
+import ./steps { fill_diary, lanes, log_walk, open_own_diary, three_swift_springs }
 
 with test_tabs
 
@@ -8,6 +8,23 @@ test "a first visit shows the sample, with a bird in every stage" {
   expect tab.is_visible("Monday 4 May 2026")
   expect tab.texts(css(".lane .standing")).filter(it => it != "Arrived")
     == ["Overdue", "Needs a look", "Due", "On its way"]
+}
+
+test "the sample has dates for all twelve of its birds" {
+  expect lanes(open_tab("/")) == [
+    "Chiffchaff: Arrived 7–10 Mar",
+    "Sand Martin: Arrived 22–24 Mar",
+    "Wheatear: Arrived 30 Mar – 20 Apr",
+    "Blackcap: Arrived 23–24 Mar",
+    "Willow Warbler: Arrived 13–17 Apr",
+    "Swallow: Arrived 7–11 Apr",
+    "Cuckoo: Overdue · usually 10–22 Apr",
+    "Grasshopper Warbler: Needs a look · usually 10–26 Apr",
+    "Sedge Warbler: Arrived 16–20 Apr",
+    "Whitethroat: Arrived 26–29 Apr",
+    "Swift: Due · usually 24 Apr – 12 May",
+    "Spotted Flycatcher: On its way · usually 13–25 May",
+  ]
 }
 
 test "moving between screens keeps what was changed in the sample, and a reload forgets it" {
