@@ -1,7 +1,7 @@
 // These draw diaries in which some springs were watched and some weren't, and compare the reports
 // with the rules as README.md words them.
 import time { Date }
-import ./helpers { complete, date }
+import ./helpers { complete, date, northern }
 import ./report { Question, Report }
 import ./walk { Walk }
 
@@ -49,4 +49,34 @@ test "a shift takes three watched springs, and is the same without the rest" (ou
   shift = ask(walks, date("2025-01-01")).shift
   expect (shift is none) == (Set.of(watched.map(it => Int(it.date.year))).size < 3)
   expect shift == ask(watched, date("2025-01-01")).shift
+}
+
+const years = List.filled_by(6, at => 2019 + at)
+
+fn is_known_only_by_first_dates(walks: [Walk], found: Report) -> Bool {
+  minutes = years.sum(year => minutes_watched(walks, year))
+  walks.any(it => not it.accepted.is_empty()) and found.detection.chance_of_missing(minutes) > 0.1
+}
+
+test "a bird known only by first dates is due from a week before them to the last" (
+  outings: [Outing],
+  offset: Offset,
+  is_leap_year: Bool,
+) {
+  set_time_limit(120s)
+  season = northern(if is_leap_year { 2028 } else { 2027 })
+  days = season.first_date().through(season.last_date())
+  walks = outings.map(it => it.walk()) + days.map(day => complete("{day}", 1440))
+  today = 35 + offset
+  found = ask(walks, days[today])
+  if not is_known_only_by_first_dates(walks, found) { return }
+
+  // Each first date's place in this spring is the number of days that come before it.
+  places = years.filter_map(year => first_date(walks, year)).map(first => {
+    days.count(day => (day.month, day.day) < (first.month, first.day))
+  })
+
+  :awaited(ahead) = found.outlook else panic("it isn't awaited")
+  expect places.min() == ahead.window.first + 7 and places.max() == ahead.window.last
+  if places.any(place => today <= place) { expect ahead.stage is :expected | :due }
 }
