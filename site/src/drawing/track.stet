@@ -1,5 +1,6 @@
 // The parts of a timeline, each of whose rows is a track with the same axis.
 import ../rules/arrival { Arrival }
+import ../rules/forecast { Forecast }
 import ../rules/odds { Odds, Window }
 import ../rules/walk { Walk }
 import ../words
@@ -29,12 +30,16 @@ pub view Track(axis: Axis, today: Int? = none, children: view()) {
   </svg>
 }
 
-// The odds for each day as a hill, with the window as a bar along its foot. The bar stops in the
-// middle of its last day, so that it never pokes out past the dot for a first sighting.
-pub view Estimate(axis: Axis, odds: Odds, window: Window) {
+// The odds for each day.
+view Hill(axis: Axis, odds: Odds) {
   <svg y="6" height="28" viewBox="0 0 {axis.size()} 100" preserveAspectRatio="none">
     <polygon class="hill" points={axis.hill(odds.chances)}/>
   </svg>
+}
+
+// A window's bar stops in the middle of its last day, so that it never pokes out past the dot for a
+// first sighting.
+view Bar(axis: Axis, window: Window) {
   <rect
     class="window"
     x={place(axis.start(window.first))}
@@ -45,8 +50,14 @@ pub view Estimate(axis: Axis, odds: Odds, window: Window) {
   />
 }
 
+pub view Awaited(axis: Axis, ahead: Forecast) {
+  if ahead.basis is :learned(odds, _) { <Hill axis={axis} odds={odds}/> }
+  <Bar axis={axis} window={ahead.window}/>
+}
+
 pub view Arrived(axis: Axis, arrival: Arrival) {
-  <Estimate axis={axis} odds={arrival.odds} window={arrival.window}/>
+  <Hill axis={axis} odds={arrival.odds}/>
+  <Bar axis={axis} window={arrival.window}/>
   <circle
     class="first-seen"
     cx={place(axis.middle(arrival.first_seen))}

@@ -1,5 +1,5 @@
 // Where a bird stands in a spring in which she hasn't yet seen it.
-import ./arrival
+import ./arrival { Arrival }
 import ./detection { Detection }
 import ./evidence { Evidence }
 import ./odds { Odds, Window }
@@ -13,20 +13,48 @@ pub type Stage = expected | due | unsettled | overdue
 // bird would seem sure to be here, however long she had looked for it.
 const odds_of_staying_away = 1.0 / 9.0
 
-// `odds` and `window` say when it usually comes. `minutes_searched` is the time that she has spent
-// on complete lists without it since the last day of that window, including that day.
-pub data Forecast {
-  odds: Odds,
-  window: Window,
-  stage: Stage,
-  minutes_searched: Int,
-  chance_here: F64,
-}
+const days_before_first_dates = 7
+
+// What the usual dates rest on. First dates alone give no odds for each day.
+pub type Basis = first_dates | learned(odds: Odds, chance_here: F64)
+
+// `window` says when it usually comes. `minutes_searched` is the time that she has spent on
+// complete lists without it since the last day of that window, including that day.
+pub data Forecast { window: Window, basis: Basis, stage: Stage, minutes_searched: Int }
 
 pub fn make(
   evidence: Evidence,
   detection: Detection,
   habits: Pattern,
+  season: Spring,
+  today: Day,
+) -> Forecast {
+  expected = habits.expectation(season.year)
+  odds = Odds(expected[..=season.last_day()])
+  escapes = arrival.chances_of_escape(evidence.minutes_missed(season)[..=today], detection)
+  basis = Basis.learned(odds, chance_here(odds, escapes))
+  judge(evidence, detection, odds.window(), basis, season, today)
+}
+
+pub fn from_first_dates(
+  evidence: Evidence,
+  detection: Detection,
+  arrivals: [Arrival],
+  season: Spring,
+  today: Day,
+) -> Forecast {
+  days = arrivals.map(it => season.anniversary_of(it.spring.date_on(it.first_seen)))
+  (some(earliest), some(last)) = (days.min(), days.max()) else panic("it has been seen")
+  first = max(earliest - days_before_first_dates, 0)
+  window = Window { first, middle: (first + last) / 2, last }
+  judge(evidence, detection, window, :first_dates, season, today)
+}
+
+fn judge(
+  evidence: Evidence,
+  detection: Detection,
+  window: Window,
+  basis: Basis,
   season: Spring,
   today: Day,
 ) -> Forecast {
@@ -36,18 +64,9 @@ pub fn make(
     == (today > result.window.last and detection.is_enough(result.minutes_searched))
   claim result.minutes_searched == evidence.minutes_missed_since(season, result.window.last)
 
-  expected = habits.expectation(season.year)
-  odds = Odds(expected[..=season.last_day()])
-  window = odds.window()
   minutes_searched = evidence.minutes_missed_since(season, window.last)
-  escapes = arrival.chances_of_escape(evidence.minutes_missed(season)[..=today], detection)
-  Forecast {
-    stage: stage_on(today, window, detection.is_enough(minutes_searched)),
-    chance_here: chance_here(odds, escapes),
-    odds,
-    window,
-    minutes_searched,
-  }
+  stage = stage_on(today, window, detection.is_enough(minutes_searched))
+  Forecast { window, basis, stage, minutes_searched }
 }
 
 fn stage_on(today: Day, window: Window, has_looked_enough: Bool) -> Stage {

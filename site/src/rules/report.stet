@@ -107,6 +107,13 @@ fn shift_for(known: Evidence, habits: Pattern, arrivals: [Arrival], question: Qu
   watched_habits.shift()
 }
 
+// Whether she has looked too little before her first sightings to tell how early the bird comes.
+fn has_only_first_dates(known: Evidence, chances: Detection, question: Question) -> Bool {
+  springs = known.springs_seen(question.hemisphere)
+  if springs.is_empty() or question.usual_day is not none { return false }
+  not chances.is_enough(springs.sum(season => known.minutes_watched(season)))
+}
+
 fn outlook_for(
   known: Evidence,
   chances: Detection,
@@ -120,6 +127,10 @@ fn outlook_for(
   if arrivals.first_where(it => it.spring == season) is some(found) { return :arrived(found) }
   today = season.day_of(question.today) else return :not_found
   if arrivals.is_empty() and question.usual_day is none { return :unknown }
+  if has_only_first_dates(known, chances, question) {
+    return :awaited(forecast.from_first_dates(known, chances, arrivals, season, today))
+  }
+
   :awaited(forecast.make(known, chances, habits, season, today))
 }
 

@@ -31,6 +31,11 @@ fn forecast_of(report: Report) -> Forecast {
   ahead
 }
 
+fn chance_here(report: Report) -> F64 {
+  :learned(_, chance) = forecast_of(report).basis else panic("it has only first dates")
+  chance
+}
+
 fn stage(walks: [Walk], today: Str) -> Stage { forecast_of(ask(walks, today)).stage }
 
 test "an easy bird that she looked for daily came on the day that she saw it" {
@@ -86,9 +91,9 @@ test "incomplete lists, doubtful records and early walks make nothing overdue" {
 }
 
 test "searching in vain makes it less likely to be here" {
-  at_home = forecast_of(ask(history(1), "2024-04-30")).chance_here
-  searching = forecast_of(ask(history(1) + daily("2024-04-01", "2024-04-30"), "2024-04-30"))
-  expect at_home.is_near(0.5, 0.05) and searching.chance_here < 0.02
+  at_home = chance_here(ask(history(1), "2024-04-30"))
+  searching = chance_here(ask(history(1) + daily("2024-04-01", "2024-04-30"), "2024-04-30"))
+  expect at_home.is_near(0.5, 0.05) and searching < 0.02
 }
 
 test "a bird with no past has no forecast, unless she gives a date" {
@@ -99,6 +104,37 @@ test "a bird with no past has no forecast, unless she gives a date" {
 
 test "walks after the date asked about are left out" {
   expect ask(history(1), "2023-04-30").arrivals.map(it => Int(it.spring.year)) == [2021, 2022]
+}
+
+test "first dates give way to a date of hers, or to enough misses over all the springs" {
+  firsts: List<Walk> = [
+    incomplete("2022-05-01", 60, ["Swift"]),
+    incomplete("2023-05-01", 60, ["Swift"]),
+  ]
+  expect forecast_of(ask(firsts, "2024-04-01", usual_day: 120)).basis is :learned(_, _)
+
+  // A bird that she knows nothing about takes 435 minutes.
+  walks = firsts + [complete("2022-04-20", 215), complete("2023-04-20", 215)]
+  expect forecast_of(ask(walks, "2024-04-01")).basis is :first_dates
+  expect forecast_of(ask(walks + [complete("2023-04-21", 5)], "2024-04-01")).basis is :learned(_, _)
+}
+
+test "usual dates from first dates go by day and month, and stay within the spring" {
+  (seen, hemisphere, first, last) = each(
+    ("2024-05-08", Hemisphere.north, "2025-05-01", "2025-05-08"),
+    ("2023-03-03", :north, "2024-02-25", "2024-03-03"),
+    ("2024-02-29", :north, "2025-02-22", "2025-03-01"),
+    ("2024-01-03", :north, "2025-01-01", "2025-01-03"),
+    ("2024-06-30", :north, "2025-06-23", "2025-06-30"),
+    ("2024-07-02", :south, "2025-07-01", "2025-07-02"),
+    ("2024-12-31", :south, "2025-12-24", "2025-12-31"),
+  )
+
+  question = Question { bird: "Swift", today: date(last), hemisphere }
+  ahead = forecast_of(study([incomplete(seen, 60, ["Swift"]), complete(last, 1440)], question))
+  season = spring.latest(question.today, hemisphere)
+  expect season.date_on(ahead.window.first) == date(first)
+  expect season.date_on(ahead.window.last) == date(last) and ahead.stage == :due
 }
 
 type Years = Int where 0 <= it <= 2
@@ -117,7 +153,10 @@ test "any diary gives real odds, and windows that end by the first sighting" (en
   set_time_limit(120s)
   walks = entries.map(entry => entry.walk())
   report = ask(walks, "2025-06-30")
-  if report.outlook is :awaited(ahead) { expect 0.0 <= ahead.chance_here <= 1.0 }
+  if report.outlook is :awaited(ahead) and ahead.basis is :learned(_, chance) {
+    expect 0.0 <= chance <= 1.0
+  }
+
   for found in report.arrivals {
     expect found.odds.chances.sum().is_near(1.0, 0.000001)
     for walk in walks {
@@ -131,7 +170,7 @@ test "a whole spring of day-long searches doesn't round the odds away" {
   var walks = history(1) + daily("2024-01-01", "2024-06-30")
   for edit walk in walks { walk.minutes = 1440 }
   walks += List.filled(400, complete("2024-06-30", 1440))
-  expect 0.0 <= forecast_of(ask(walks, "2024-06-30")).chance_here <= 1.0
+  expect 0.0 <= chance_here(ask(walks, "2024-06-30")) <= 1.0
   walks.push(incomplete("2024-06-30", 1, ["Swift"]))
   expect latest_dates(ask(walks, "2024-06-30")) == ("2024-06-30", "2024-06-30")
 }

@@ -42,3 +42,9 @@ pub fn Spring.day_of(self, date: Date) -> Day? {
 pub fn Spring.date_on(self, day: Day) -> Date {
   Date.from_day_number(@first_date().day_number() + day)
 }
+
+// The day of this spring that has the same day and month as a date in another. In a year with no
+// 29 February, that stands for 1 March.
+pub fn Spring.anniversary_of(self, date: Date) -> Day {
+  time.days_between(@first_date(), Date { year: @year, month: date.month, day: 1 }) + date.day - 1
+}

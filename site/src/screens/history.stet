@@ -1,6 +1,6 @@
 // A bird's springs, one above another, each with the walks that its window rests on.
 import ../drawing/axis { Axis }
-import ../drawing/track { Arrived, Estimate, Ruler, Track, place }
+import ../drawing/track { Arrived, Awaited, Ruler, Track, place }
 import ../notebook
 import ../rules/report { Report }
 import ../rules/walk { Outcome, Walk }
@@ -67,9 +67,7 @@ view SpringLane(found: Report, axis: Axis) {
     </div>
     <Track axis={axis} today={@season.day_of(notebook.today).map(day => Int(day))}>
       if @arrival is some(came) { <Arrived axis={axis} arrival={came}/> }
-      if @ahead is some(it) {
-        <Estimate axis={axis} odds={it.odds} window={it.window}/>
-      }
+      if @ahead is some(it) { <Awaited axis={axis} ahead={it}/> }
       <Outcomes axis={axis} walks={@walks} bird={found.bird}/>
       if notebook.true_arrival(found.bird, @season) is some(day) {
         <text

@@ -28,7 +28,9 @@ pub view Lookout(reports: List<Report>, season: Spring, today: Day) {
 
 pub view Chances(ahead: Forecast, chances: Detection) {
   <dl class="chances">
-    <Chance label="Here already, unseen" chance={ahead.chance_here}/>
+    if ahead.basis is :learned(_, chance_here) {
+      <Chance label="Here already, unseen" chance={chance_here}/>
+    }
     <Chance label="If here, found in an hour" chance={chances.chance_of_finding(60)}/>
   </dl>
 }

@@ -46,7 +46,7 @@ pub fn to_look_for(reports: [Report]) -> List<Report> {
 pub fn advice(ahead: Forecast, chances: Detection, season: Spring, today: Day) -> Text {
   usually_by = "Usually here by {words.day(season, ahead.window.last)}"
   usual_dates = "Usually comes {words.window(season, ahead.window)}"
-  match ahead.stage {
+  news = match ahead.stage {
     :expected =>
       "{usual_dates}, so it's due in {(ahead.window.first - today).with_noun("day", "days")}."
     :due => "{usual_dates}."
@@ -60,6 +60,8 @@ pub fn advice(ahead: Forecast, chances: Detection, season: Spring, today: Day) -
       "{usually_by}. You've searched {searched} since, and {needed} would find it nine times in ten."
     }
   }
+
+  if ahead.basis is :first_dates { "{news} Its usual dates come from first dates alone." } else { news }
 }
 
 pub fn shift_headline(reports: [Report]) -> Text {

@@ -30,7 +30,10 @@ pub fn of(outlook: Outlook) -> Standing {
 pub fn dates(outlook: Outlook, season: Spring) -> Text {
   match outlook {
     :arrived(found) => words.window(season, found.window)
-    :awaited(ahead) => "· usually {words.window(season, ahead.window)}"
+    :awaited(ahead) => {
+      source = if ahead.basis is :first_dates { ", from first dates" } else { "" }
+      "· usually {words.window(season, ahead.window)}{source}"
+    }
     :not_found | :unknown => ""
   }
 }

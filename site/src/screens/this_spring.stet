@@ -52,7 +52,11 @@ view Board() {
 }
 
 fn reports_on(date: Date) -> List<Report> {
-  if date == notebook.today { notebook.reports } else { notebook.current.reports(date, wants_shift: false) }
+  if date == notebook.today {
+    notebook.reports
+  } else {
+    notebook.current.reports(date, wants_shift: false)
+  }
 }
 
 view Rewind(date: Date, axis: Axis, on.move: Date) {

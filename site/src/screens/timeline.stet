@@ -3,7 +3,7 @@ import icons { Icon }
 import time { Date }
 import ../drawing/axis { Axis }
 import ../drawing/portrait { Portrait }
-import ../drawing/track { Arrived, Effort, Estimate, Ruler, Track }
+import ../drawing/track { Arrived, Awaited, Effort, Ruler, Track }
 import ../notebook
 import ../rules/report { Report }
 import ../rules/spring { Spring }
@@ -68,7 +68,7 @@ view BirdLane(found: Report, axis: Axis, today: Int?) {
     <Track axis={axis} today={today}>
       match found.outlook {
         :arrived(arrival) => <Arrived axis={axis} arrival={arrival}/>
-        :awaited(ahead) => <Estimate axis={axis} odds={ahead.odds} window={ahead.window}/>
+        :awaited(ahead) => <Awaited axis={axis} ahead={ahead}/>
         :not_found | :unknown => {}
       }
     </Track>
