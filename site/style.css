@@ -82,6 +82,7 @@ h2 { font-family: var(--font-heading); font-size: 1.3rem; font-weight: 600 }
 .track .future { fill: var(--gray); opacity: 0.09 }
 .track .hill { fill: var(--tone); opacity: 0.27 }
 .track .window { fill: var(--tone) }
+.track .no-start, .chart .no-start { stroke: var(--green); stroke-width: 2; stroke-dasharray: 2 3 }
 .track .first-seen { fill: var(--ink); stroke: var(--sheet); stroke-width: 1.5 }
 .track .effort { fill: var(--gray); stroke: var(--gray) }
 .track .effort.incomplete { fill: transparent }
@@ -102,6 +103,7 @@ h2 { font-family: var(--font-heading); font-size: 1.3rem; font-weight: 600 }
 .key { display: inline-block; box-sizing: border-box }
 .key.window, .key.forecast { width: 20px; height: 7px; border-radius: 4px }
 .key.window { background: var(--green) }
+.key.no-start { width: 20px; border-top: 2px dotted var(--green) }
 .key.forecast { border: 1.5px solid var(--blue) }
 .key.first-seen { width: 8px; height: 8px; border-radius: 50%; background: var(--ink) }
 .key.effort { width: 6px; height: 13px; border: 1px solid var(--gray); background: var(--gray) }

@@ -1,5 +1,6 @@
 // How dates, times and chances are written on the page.
 import time { Date }
+import ./rules/arrival { Arrival }
 import ./rules/odds { Window }
 import ./rules/spring { Spring }
 
@@ -29,6 +30,13 @@ pub fn window(season: Spring, days: Window) -> Text {
   if first == last { return short_date(last) }
   if first.month == last.month { return "{first.day}–{short_date(last)}" }
   "{short_date(first)} – {short_date(last)}"
+}
+
+pub fn when_it_came(came: Arrival) -> Text {
+  match came.estimate {
+    some(it) => window(came.spring, it.window)
+    none => "by {day(came.spring, came.first_seen)}"
+  }
 }
 
 pub fn length(minutes: Int) -> Text {

@@ -4,7 +4,7 @@ import ../rules/line { Line }
 import ../rules/report { Report }
 import ../words
 import ./axis { Axis }
-import ./track { place }
+import ./track { ArrivalKeys, place }
 
 data Frame { first_year: Int, last_year: Int, dates: Axis }
 
@@ -19,7 +19,7 @@ fn Frame.y(self, day: F64) -> Text {
 
 fn frame_for(arrivals: [Arrival]) -> Frame? {
   (oldest, newest) = (try arrivals.first(), try arrivals.last())
-  days = arrivals.flat_map(it => [Int(it.window.first), it.first_seen])
+  days = arrivals.flat_map(it => it.extent())
   Frame {
     first_year: oldest.spring.year,
     last_year: newest.spring.year,
@@ -54,7 +54,7 @@ pub view ShiftChart(found: Report) {
         }
       </svg>
       for arrival in found.arrivals key arrival.spring.year {
-        <Year frame={frame} arrival={arrival}/>
+        <Year frame={frame} came={arrival}/>
       }
     </svg>
   </div>
@@ -73,26 +73,29 @@ view Trend(frame: Frame, line: Line, over: List<Arrival>, ...line) {
   />
 }
 
-view Year(frame: Frame, arrival: Arrival) {
-  (season, window) = (arrival.spring, arrival.window)
-  x = frame.x(season.year)
+view Year(frame: Frame, came: Arrival) {
+  season = came.spring
+  (x, y) = (frame.x(season.year), frame.y(F64(came.first_seen)))
 
-  <g data-tip="{season.year}: came {words.window(season, window)}, first seen {words.day(season, arrival.first_seen)}">
-    <line
-      class="window"
-      x1={x}
-      x2={x}
-      y1={frame.y(F64(window.first) - 0.5)}
-      y2={frame.y(F64(window.last))}
-    />
-    <circle class="first-seen" cx={x} cy={frame.y(F64(arrival.first_seen))} r="3"/>
+  <g data-tip="{season.year}: came {words.when_it_came(came)}, first seen {words.day(season, came.first_seen)}">
+    if came.estimate is some(it) {
+      <line
+        class="window"
+        x1={x}
+        x2={x}
+        y1={frame.y(F64(it.window.first) - 0.5)}
+        y2={frame.y(F64(it.window.last))}
+      />
+    } else {
+      <line class="no-start" x1={x} x2={x} y1={y} y2="100%"/>
+    }
+    <circle class="first-seen" cx={x} cy={y} r="3"/>
   </g>
 }
 
-pub view ShiftLegend() {
+pub view ShiftLegend(arrivals: List<Arrival>) {
   <ul class="legend">
-    <li><i class="key window"></i>"Likely arrival"</li>
-    <li><i class="key first-seen"></i>"First sighting"</li>
+    <ArrivalKeys arrivals={arrivals}/>
     <li><i class="key trend"></i>"Trend in arrivals"</li>
     <li><i class="key notebook"></i>"Trend in first sightings"</li>
   </ul>

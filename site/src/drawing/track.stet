@@ -55,16 +55,31 @@ pub view Awaited(axis: Axis, ahead: Forecast) {
   <Bar axis={axis} window={ahead.window}/>
 }
 
-pub view Arrived(axis: Axis, arrival: Arrival) {
-  <Hill axis={axis} odds={arrival.odds}/>
-  <Bar axis={axis} window={arrival.window}/>
+pub view Arrived(axis: Axis, came: Arrival) {
+  seen_at = place(axis.middle(came.first_seen))
+
+  if came.estimate is some(it) {
+    <Hill axis={axis} odds={it.odds}/>
+    <Bar axis={axis} window={it.window}/>
+  } else {
+    <line class="no-start" x2={seen_at} y1="35" y2="35"/>
+  }
   <circle
     class="first-seen"
-    cx={place(axis.middle(arrival.first_seen))}
+    cx={seen_at}
     cy="35"
     r="4.5"
-    data-tip="First seen {words.day(arrival.spring, arrival.first_seen)}"
+    data-tip="First seen {words.day(came.spring, came.first_seen)}"
   />
+}
+
+// The entries in a legend that explain how these arrivals are drawn.
+pub view ArrivalKeys(arrivals: List<Arrival>) {
+  <li><i class="key window"></i>"Likely arrival"</li>
+  if arrivals.any(it => it.estimate is none) {
+    <li><i class="key no-start"></i>"Came by then, start unknown"</li>
+  }
+  <li><i class="key first-seen"></i>"First sighting"</li>
 }
 
 // A bar for each walk, as tall as it was long, up to three hours.

@@ -6,8 +6,14 @@ import ./pattern { Clue, Pattern }
 import ./spring { Day, Spring }
 
 // `odds` has a chance for each day up to the first sighting, and none for any day after it.
-pub data Arrival { spring: Spring, first_seen: Day, was_watched: Bool, odds: Odds, window: Window }
-  where window.last <= first_seen
+pub data Estimate { odds: Odds, window: Window }
+
+// With no estimate, all that's known is that the bird had come by its first sighting.
+pub data Arrival { spring: Spring, first_seen: Day, was_watched: Bool, estimate: Estimate? }
+  where (estimate?.window.last else first_seen) <= first_seen
+
+// The first and last days that a drawing needs room for.
+pub fn Arrival.extent(self) -> List<Int> { [@estimate?.window.first else @first_seen, @first_seen] }
 
 // No miss is quite impossible, which keeps the odds from being zero on every day.
 const least_chance = 1e-100
@@ -43,6 +49,7 @@ pub fn estimate(
   detection: Detection,
   habits: Pattern,
   season: Spring,
+  has_only_first_dates: Bool,
 ) -> Arrival? {
   claim (result is none) == (evidence.first_seen(season) is none)
   claim if result is some(arrival) {
@@ -50,8 +57,18 @@ pub fn estimate(
   }
 
   first_seen = try evidence.first_seen(season)
+  was_watched = evidence.was_watched(season)
+  if has_only_first_dates and not was_watched {
+    return Arrival { spring: season, first_seen, was_watched, estimate: none }
+  }
+
   fits = (try clue(evidence, detection, season)).fits
   expected = habits.expectation(season.year)
   odds = Odds(List.filled_by(first_seen + 1, day => expected[day] * fits[day]))
-  Arrival { spring: season, first_seen, was_watched: evidence.was_watched(season), odds, window: odds.window() }
+  Arrival {
+    spring: season,
+    first_seen,
+    was_watched,
+    estimate: Estimate { odds, window: odds.window() },
+  }
 }

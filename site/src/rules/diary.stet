@@ -48,7 +48,13 @@ pub fn Diary.reports(self, today: Date, wants_shift: Bool = true) -> List<Report
   followed = @birds().filter(bird => @note_on(bird).is_followed)
   hemisphere = @settings.hemisphere
   reports = followed.map(bird => {
-    report.study(walks, Question { bird, today, hemisphere, usual_day: @usual_day(bird), wants_shift })
+    report.study(walks, Question {
+      bird,
+      today,
+      hemisphere,
+      usual_day: @usual_day(bird),
+      wants_shift,
+    })
   })
 
   reports.sorted_by(it => it.typical_day() else @usual_day(it.bird) else spring.most_days - 1)

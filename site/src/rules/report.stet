@@ -37,7 +37,7 @@ pub fn study(walks: [Walk], question: Question) -> Report {
   claim every found in result.arrivals {
     every walk in walks {
       if walk.accepted.has(question.bird) and found.spring.day_of(walk.date) is some(day) {
-        found.window.last <= day
+        found.first_seen <= day and (if found.estimate is some(it) { it.window.last <= day })
       }
     }
   }
@@ -81,7 +81,9 @@ fn from_evidence(known: Evidence, question: Question) -> Report {
 
   springs = known.springs_seen(question.hemisphere)
   (chances, habits) = learn(known, springs, question.usual_day)
-  arrivals = springs.filter_map(season => arrival.estimate(known, chances, habits, season))
+  only_first_dates = has_only_first_dates(known, chances, question)
+  arrivals =
+    springs.filter_map(it => arrival.estimate(known, chances, habits, it, only_first_dates))
   Report {
     bird: question.bird,
     shift: shift_for(known, habits, arrivals, question),
@@ -134,9 +136,9 @@ fn outlook_for(
   :awaited(forecast.make(known, chances, habits, season, today))
 }
 
-// The median, over the springs, of the day on which it probably came.
+// The median, over the springs, of the day on which it probably came, or else was first seen.
 pub fn Report.typical_day(self) -> Day? {
-  days = @arrivals.map(it => it.window.middle).sorted()
+  days = @arrivals.map(it => it.estimate?.window.middle else it.first_seen).sorted()
   some(try days.get(days.size / 2))
 }
 

@@ -23,7 +23,8 @@ fn history(period: Int) -> List<Walk> {
 
 fn latest_dates(report: Report) -> (Text, Text) {
   last = report.arrivals.last() else panic("it was never seen")
-  ("{last.spring.date_on(last.window.first)}", "{last.spring.date_on(last.window.last)}")
+  window = last.estimate?.window else panic("it has no window")
+  ("{last.spring.date_on(window.first)}", "{last.spring.date_on(window.last)}")
 }
 
 fn forecast_of(report: Report) -> Forecast {
@@ -60,10 +61,11 @@ test "after a long absence, the other springs say when it probably came" {
   expect "2025-04-22" <= first < "2025-05-01" < last <= "2025-05-12"
 }
 
-test "a sighting on the first or last day of spring has a window" {
-  expect latest_dates(ask([incomplete("2024-01-01", 1, ["Swift"])], "2024-01-01"))
+test "a sighting on the first or last day of spring has a window, given a usual date" {
+  expect latest_dates(ask([incomplete("2024-01-01", 1, ["Swift"])], "2024-01-01", usual_day: 104))
     == ("2024-01-01", "2024-01-01")
-  expect latest_dates(ask([incomplete("2024-06-30", 1, ["Swift"])], "2024-06-30")).1 < "2024-06-30"
+  expect latest_dates(ask([incomplete("2024-06-30", 1, ["Swift"])], "2024-06-30", usual_day: 104)).1
+    < "2024-06-30"
 }
 
 test "a bird is expected, then due, and then unsettled for as long as she stays home" {
@@ -158,10 +160,11 @@ test "any diary gives real odds, and windows that end by the first sighting" (en
   }
 
   for found in report.arrivals {
-    expect found.odds.chances.sum().is_near(1.0, 0.000001)
+    if found.estimate is some(it) { expect it.odds.chances.sum().is_near(1.0, 0.000001) }
+    last = found.estimate?.window.last else found.first_seen
     for walk in walks {
       if walk.accepted.is_empty() or walk.date.year != found.spring.year { continue }
-      expect found.spring.date_on(found.window.last) <= walk.date
+      expect found.spring.date_on(last) <= walk.date
     }
   }
 }

@@ -15,9 +15,10 @@ test "at least four windows in five hold the true day, and they beat the first s
   for_each_report((sample, found) => {
     for arrival in found.arrivals {
       truth = sample.arrivals.get((found.bird, arrival.spring.year)) else panic("it has no truth")
+      window = arrival.estimate?.window else panic("it has no window")
       springs += 1
-      if arrival.window.first <= truth <= arrival.window.last { held += 1 }
-      estimate_error += (arrival.window.middle - truth).abs()
+      if window.first <= truth <= window.last { held += 1 }
+      estimate_error += (window.middle - truth).abs()
       sighting_error += arrival.first_seen - truth
     }
   })

@@ -80,3 +80,18 @@ test "a bird known only by first dates is due from a week before them to the las
   expect places.min() == ahead.window.first + 7 and places.max() == ahead.window.last
   if places.any(place => today <= place) { expect ahead.stage is :expected | :due }
 }
+
+test "only the unwatched springs of a bird known only by first dates lack a window" (
+  outings: [Outing],
+  last: Outing,
+) {
+  set_time_limit(120s)
+  today = last.walk().date
+  found = ask(outings.map(it => it.walk()), today)
+  so_far = outings.map(it => it.walk()).filter(it => it.date <= today)
+  for came in found.arrivals {
+    is_unwatched = minutes_watched(so_far, came.spring.year) == 0
+    expect (came.estimate is none) == (is_unwatched and is_known_only_by_first_dates(so_far, found))
+    expect first_date(so_far, came.spring.year) == came.spring.date_on(came.first_seen)
+  }
+}

@@ -22,7 +22,7 @@ pub view Bird(name: Str) {
       <section class="sheet">
         <h2>"Is it shifting?"</h2>
         <Shift found={found}/>
-        if found.notebook_line() is not none { <ShiftLegend/> }
+        if found.notebook_line() is not none { <ShiftLegend arrivals={found.arrivals}/> }
       </section>
     </div>
   } else {

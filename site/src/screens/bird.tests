@@ -46,10 +46,7 @@ test "a bird with an awkward name has a page, and an unknown one gets a sentence
   fill_diary(tab, [incomplete("2027-01-01", 5, ["Rüppell's & co #1/2"])])
   tab.click(css(".lane a"))
   expect tab.texts(css("h1")) == ["Rüppell's & co #1/2"]
-  expect tab.has_text(
-    css(".introduction"),
-    "It probably came 1 Jan, and you first found it on 1 Jan.",
-  )
+  expect tab.has_text(css(".introduction"), "It came by 1 Jan, when you first found it.")
   expect tab.has_text(css(".finding"), "only a starting guess")
   tab.visit("/?show=bird&name=Dodo")
   expect tab.texts(css("h1")) == ["This diary doesn't follow that bird."]
@@ -66,4 +63,16 @@ test "each walk's dot is on its own day, and misses are counted with the finds" 
   expect tab.attribute(css(".track [data-outcome=found]"), "cx")
     == tab.attribute(css(".track .first-seen"), "cx")
   expect tab.has_text(css(".finding"), "It was on 0 of 2 complete lists")
+}
+
+test "a bird that has arrived is introduced with its window" {
+  tab = open_own_diary("2027-05-10")
+  fill_diary(
+    tab,
+    three_swift_springs() + [complete("2027-04-30", 120), complete("2027-05-01", 60, ["Swift"])],
+  )
+  tab.visit("/?show=bird&name=Swift")
+  expect tab.texts(css(".introduction p"))
+    == ["Arrived · It probably came 1 May, and you first found it on 1 May."]
+  expect tab.count(css(".no-start")) == 0
 }

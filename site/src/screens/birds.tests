@@ -35,7 +35,7 @@ test "a resident stays on her lists, but leaves the timeline" {
   expect tab.texts(css("tbody td:nth-child(2)")) == ["1", "2"]
   tab.click("Follow Wren")
   tab.click("This spring")
-  expect lanes(tab) == ["Blackcap: Arrived 1 Jan"]
+  expect lanes(tab) == ["Blackcap: Arrived by 1 Jan"]
   tab.click("Walks")
   expect tab.is_visible("Wren, Blackcap")
 }
@@ -47,5 +47,5 @@ test "in the south, spring is the second half of the year" {
   tab.click("Birds")
   tab.type("Hemisphere", "Southern spring, July to December")
   tab.click("This spring")
-  expect lanes(tab) == ["Pacific Koel: Arrived 1 Jul"]
+  expect lanes(tab) == ["Pacific Koel: Arrived by 1 Jul"]
 }

@@ -1,6 +1,6 @@
 // A bird's springs, one above another, each with the walks that its window rests on.
 import ../drawing/axis { Axis }
-import ../drawing/track { Arrived, Awaited, Ruler, Track, place }
+import ../drawing/track { ArrivalKeys, Arrived, Awaited, Ruler, Track, place }
 import ../notebook
 import ../rules/report { Report }
 import ../rules/walk { Outcome, Walk }
@@ -14,7 +14,7 @@ table meaning(outcome: Outcome) -> Str {
 }
 
 fn axis_for(found: Report) -> Axis {
-  var days = found.arrivals.flat_map(it => [Int(it.window.first), it.first_seen])
+  var days = found.arrivals.flat_map(it => it.extent())
   if found.outlook is :awaited(ahead) { days += [ahead.window.first, ahead.window.last] }
   axis.around(notebook.season, days)
 }
@@ -28,8 +28,7 @@ pub view History(found: Report) {
       <SpringLane found={found} axis={Axis { ..@shared_axis, season }}/>
     }
     <ul class="legend">
-      <li><i class="key window"></i>"Likely arrival"</li>
-      <li><i class="key first-seen"></i>"First sighting"</li>
+      <ArrivalKeys arrivals={found.arrivals}/>
       for outcome in Outcome.all {
         <li><i class="key outcome" data-outcome={outcome.name}></i>{meaning(outcome)}</li>
       }
@@ -55,7 +54,7 @@ view SpringLane(found: Report, axis: Axis) {
       <b>"{@season.year}"</b>
       <div>
         if @arrival is some(came) {
-          <strong>{words.window(@season, came.window)}</strong>
+          <strong>{words.when_it_came(came)}</strong>
           <small>"first seen {words.day(@season, came.first_seen)}"</small>
         } else {
           <strong>
@@ -66,7 +65,7 @@ view SpringLane(found: Report, axis: Axis) {
       </div>
     </div>
     <Track axis={axis} today={@season.day_of(notebook.today).map(day => Int(day))}>
-      if @arrival is some(came) { <Arrived axis={axis} arrival={came}/> }
+      if @arrival is some(came) { <Arrived axis={axis} came={came}/> }
       if @ahead is some(it) { <Awaited axis={axis} ahead={it}/> }
       <Outcomes axis={axis} walks={@walks} bird={found.bird}/>
       if notebook.true_arrival(found.bird, @season) is some(day) {

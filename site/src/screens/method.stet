@@ -33,6 +33,16 @@ pub view Method() {
     <p>
       "A shift needs three watched springs, and is named only when the odds for its direction are 19 to 1. A steep shift from a few springs is toned down, since it's more often luck."
     </p>
+    <h2>"Only first dates?"</h2>
+    <p>
+      "First dates alone can't settle how early a bird came. So the diary adds up your misses in those 21 days, over all the bird's springs. If they aren't enough to find it nine times in ten, and you've given it no usual date, it's known only by first dates."
+    </p>
+    <p>
+      "Its usual dates then run from seven days before the earliest first date to the latest, by day and month. A spring that wasn't watched gets no window, and reads “by 3 May” if that was its first sighting."
+    </p>
+    <p>
+      "That's a plain rule and not an estimate. It tells when you've met the bird, which may be well after it came, and one odd date stretches it. Once you have enough misses or give a usual date, every spring gets a window again, and those that weren't watched are rough guesses, which can be weeks too early."
+    </p>
     <h2>"What it can't know"</h2>
     <p>
       "It takes every hour to be alike, so it suits one local patch, walked in much the same way. It knows nothing of the weather, or of which path you took. A bird that only passes through looks harder to find than it is."

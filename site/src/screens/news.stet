@@ -61,11 +61,18 @@ pub fn advice(ahead: Forecast, chances: Detection, season: Spring, today: Day) -
     }
   }
 
-  if ahead.basis is :first_dates { "{news} Its usual dates come from first dates alone." } else { news }
+  if ahead.basis is :first_dates {
+    "{news} Its usual dates come from first dates alone."
+  } else {
+    news
+  }
 }
 
 pub fn shift_headline(reports: [Report]) -> Text {
-  if reports.all(it => it.shift is none) { return "It takes three watched springs to show a shift." }
+  if reports.all(it => it.shift is none) {
+    return "It takes three watched springs to show a shift."
+  }
+
   sentences = [Direction.earlier, :later].filter_map(direction => {
     birds = reports.filter(it => it.shift?.direction == direction).map(it => it.bird)
     sentence(birds, "coming {direction.name}")
@@ -78,7 +85,11 @@ pub fn summary(found: Report, season: Spring, today: Date) -> Text {
   match found.outlook {
     :arrived(came) => {
       first_seen = words.day(season, came.first_seen)
-      "It probably came {words.window(season, came.window)}, and you first found it on {first_seen}."
+      if came.estimate is none {
+        return "It came by {first_seen}, when you first found it. Your walks can't say how much sooner."
+      }
+
+      "It probably came {words.when_it_came(came)}, and you first found it on {first_seen}."
     }
     :awaited(ahead) => {
       advice(ahead, found.detection, season, season.day_of(today) else panic("it's still spring"))

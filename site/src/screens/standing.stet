@@ -29,7 +29,7 @@ pub fn of(outlook: Outlook) -> Standing {
 
 pub fn dates(outlook: Outlook, season: Spring) -> Text {
   match outlook {
-    :arrived(found) => words.window(season, found.window)
+    :arrived(found) => words.when_it_came(found)
     :awaited(ahead) => {
       source = if ahead.basis is :first_dates { ", from first dates" } else { "" }
       "· usually {words.window(season, ahead.window)}{source}"

@@ -3,7 +3,7 @@ import icons { Icon }
 import time { Date }
 import ../drawing/axis { Axis }
 import ../drawing/portrait { Portrait }
-import ../drawing/track { Arrived, Awaited, Effort, Ruler, Track }
+import ../drawing/track { ArrivalKeys, Arrived, Awaited, Effort, Ruler, Track }
 import ../notebook
 import ../rules/report { Report }
 import ../rules/spring { Spring }
@@ -16,7 +16,7 @@ pub fn axis_for(season: Spring, reports: [Report]) -> Axis {
   var days = reports.filter_map(it => it.typical_day()).map(day => Int(day))
   for found in reports {
     match found.outlook {
-      :arrived(arrival) => days += [arrival.window.first, arrival.first_seen]
+      :arrived(arrival) => days += arrival.extent()
       :awaited(ahead) => days += [ahead.window.first, ahead.window.last]
       :not_found | :unknown => {}
     }
@@ -28,6 +28,7 @@ pub fn axis_for(season: Spring, reports: [Report]) -> Axis {
 pub view Timeline(reports: List<Report>, axis: Axis, today: Date) {
   live day = axis.season.day_of(today).map(it => Int(it))
   live walks = notebook.current.walks_in(axis.season).filter(walk => walk.date <= today)
+  live arrivals = reports.filter_map(it => if it.outlook is :arrived(came) { came } else { none })
 
   <section class="timeline sheet" aria-label="Arrivals">
     <div class="lane heading"><span></span><Ruler axis={axis}/></div>
@@ -45,8 +46,7 @@ pub view Timeline(reports: List<Report>, axis: Axis, today: Date) {
     </div>
     for found in reports { <BirdLane found={found} axis={axis} today={@day}/> }
     <ul class="legend">
-      <li><i class="key window"></i>"Likely arrival"</li>
-      <li><i class="key first-seen"></i>"First sighting"</li>
+      <ArrivalKeys arrivals={@arrivals}/>
       <li><i class="key forecast"></i>"Usual dates"</li>
       <li><i class="key effort"></i>"Complete list"</li>
       <li><i class="key effort incomplete"></i>"Incomplete list"</li>
@@ -67,7 +67,7 @@ view BirdLane(found: Report, axis: Axis, today: Int?) {
     </div>
     <Track axis={axis} today={today}>
       match found.outlook {
-        :arrived(arrival) => <Arrived axis={axis} arrival={arrival}/>
+        :arrived(arrival) => <Arrived axis={axis} came={arrival}/>
         :awaited(ahead) => <Awaited axis={axis} ahead={ahead}/>
         :not_found | :unknown => {}
       }

@@ -8,7 +8,7 @@ test "a logged walk shows at once, and is still there after a reload" {
   log_walk(tab, "2027-01-01", 90, "Complete", ["blackcap", "Hoopoe?"])
   expect tab.is_visible("Walk saved. First Blackcap of the spring!")
   tab.reload()
-  expect lanes(tab) == ["Blackcap: Arrived 1 Jan", "Hoopoe: No date yet"]
+  expect lanes(tab) == ["Blackcap: Arrived by 1 Jan", "Hoopoe: No date yet"]
   expect tab.is_visible("1 walk, 1 h 30 min")
 }
 

@@ -21,7 +21,7 @@ pub view Years() {
     <p class="empty">"Once you've logged a bird in spring, its arrivals are charted here."</p>
   } else {
     <TimeOut/>
-    <ShiftLegend/>
+    <ShiftLegend arrivals={@seen.flat_map(it => it.arrivals)}/>
     <div class="shifts">
       for found in @seen {
         <article class="sheet" data-bird={found.bird}>
