@@ -1,4 +1,5 @@
 // When a bird really came, in a spring in which she saw it.
+import time { Date }
 import ./detection { Detection }
 import ./evidence { Evidence }
 import ./odds { Odds, Window }
@@ -11,6 +12,8 @@ pub data Estimate { odds: Odds, window: Window }
 // With no estimate, all that's known is that the bird had come by its first sighting.
 pub data Arrival { spring: Spring, first_seen: Day, was_watched: Bool, estimate: Estimate? }
   where (estimate?.window.last else first_seen) <= first_seen
+
+pub fn Arrival.first_date(self) -> Date { @spring.date_on(@first_seen) }
 
 // The first and last days that a drawing needs room for.
 pub fn Arrival.extent(self) -> List<Int> { [@estimate?.window.first else @first_seen, @first_seen] }
@@ -53,7 +56,10 @@ pub fn estimate(
 ) -> Arrival? {
   claim (result is none) == (evidence.first_seen(season) is none)
   claim if result is some(arrival) {
-    arrival.spring == season and evidence.first_seen(season) == arrival.first_seen
+    arrival.spring == season
+      and evidence.first_seen(season) == arrival.first_seen
+      and arrival.was_watched == evidence.was_watched(season)
+      and (arrival.estimate is none) == (has_only_first_dates and not arrival.was_watched)
   }
 
   first_seen = try evidence.first_seen(season)

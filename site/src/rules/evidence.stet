@@ -105,7 +105,16 @@ pub fn Evidence.minutes_watched(self, spring: Spring) -> Int {
 }
 
 // A spring that wasn't watched says when the bird had come by, but not how much sooner it came.
-pub fn Evidence.was_watched(self, spring: Spring) -> Bool { @minutes_watched(spring) > 0 }
+pub fn Evidence.was_watched(self, spring: Spring) -> Bool {
+  claim result == (any search in @searches {
+    not search.was_found
+      and @first_seen(spring) is some(first)
+      and spring.day_of(search.date) is some(day)
+      and 1 <= first - day <= 21
+  })
+
+  @minutes_watched(spring) > 0
+}
 
 // Wherever an incomplete list stands in the diary, and however long the walk was, it adds no
 // search. Unless it has an accepted sighting of the bird, it adds nothing at all.

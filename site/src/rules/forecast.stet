@@ -43,7 +43,11 @@ pub fn from_first_dates(
   season: Spring,
   today: Day,
 ) -> Forecast {
-  days = arrivals.map(it => season.anniversary_of(it.spring.date_on(it.first_seen)))
+  claim every came in arrivals {
+    season.anniversary_of(came.first_date()) <= result.window.last
+  }
+
+  days = arrivals.map(it => season.anniversary_of(it.first_date()))
   (some(earliest), some(last)) = (days.min(), days.max()) else panic("it has been seen")
   first = max(earliest - days_before_first_dates, 0)
   window = Window { first, middle: (first + last) / 2, last }

@@ -42,7 +42,7 @@ pub fn study(walks: [Walk], question: Question) -> Report {
     }
   }
 
-  // Every spring with an accepted sighting has a window.
+  // Every spring with an accepted sighting has an arrival.
   claim every walk in walks {
     if walk.accepted.has(question.bird) and walk.date <= question.today {
       spec season = Spring { year: walk.date.year, hemisphere: question.hemisphere }
@@ -60,11 +60,7 @@ pub fn study(walks: [Walk], question: Question) -> Report {
   }
 
   // A bird that she has seen this spring is never due or overdue, and is shown with that window.
-  spec this_spring = spring.latest(question.today, question.hemisphere)
-  claim (result.outlook is :arrived(_)) == result.arrivals.any(found => found.spring == this_spring)
-  claim if result.outlook is :arrived(shown) {
-    shown.spring == this_spring and (any found in result.arrivals { identical(found, shown) })
-  }
+  claim shows_this_spring(result.outlook, result.arrivals, question)
 
   report = from_evidence(evidence.gather(walks, question.bird).through(question.today), question)
   proof if report.outlook is :awaited(ahead) { searches_add_up(walks, question, ahead.window.last) }
@@ -78,6 +74,22 @@ fn from_evidence(known: Evidence, question: Question) -> Report {
   }
 
   claim is_fair(result.outlook, known, result.detection, question)
+  claim shows_this_spring(result.outlook, result.arrivals, question)
+
+  // Only the unwatched springs of a bird that's known only by first dates lack a window.
+  spec only_first_dates = has_only_first_dates(known, result.detection, question)
+  claim every found in result.arrivals {
+    (found.estimate is none) == (only_first_dates and not known.was_watched(found.spring))
+  }
+
+  // A shift takes three watched springs.
+  claim every found in result.arrivals { found.was_watched == known.was_watched(found.spring) }
+  claim if result.shift is not none { result.arrivals.count(found => found.was_watched) >= 3 }
+
+  // A bird that's known only by first dates is never overdue on or before any of them.
+  claim if only_first_dates {
+    waits_for_first_dates(result.outlook, result.arrivals, question.today)
+  }
 
   springs = known.springs_seen(question.hemisphere)
   (chances, habits) = learn(known, springs, question.usual_day)
@@ -87,7 +99,7 @@ fn from_evidence(known: Evidence, question: Question) -> Report {
   Report {
     bird: question.bird,
     shift: shift_for(known, habits, arrivals, question),
-    outlook: outlook_for(known, chances, habits, arrivals, question),
+    outlook: outlook_for(known, chances, habits, arrivals, only_first_dates, question),
     detection: chances,
     arrivals,
   }
@@ -102,8 +114,10 @@ fn learn(known: Evidence, springs: [Spring], usual_day: Day?) -> (Detection, Pat
 // `habits` was learned from every spring. If any wasn't watched, all is learned again without it,
 // since even how readily she found the bird that year would sway the shift.
 fn shift_for(known: Evidence, habits: Pattern, arrivals: [Arrival], question: Question) -> Shift? {
-  if not question.wants_shift { return none }
+  claim if result is not none { arrivals.count(found => found.was_watched) >= 3 }
+
   watched = arrivals.filter(it => it.was_watched).map(it => it.spring)
+  if not question.wants_shift or watched.size < pattern.springs_for_a_shift { return none }
   if watched.size == arrivals.size { return habits.shift() }
   (_, watched_habits) = learn(known, watched, question.usual_day)
   watched_habits.shift()
@@ -121,15 +135,18 @@ fn outlook_for(
   chances: Detection,
   habits: Pattern,
   arrivals: [Arrival],
+  only_first_dates: Bool,
   question: Question,
 ) -> Outlook {
   claim is_fair(result, known, chances, question)
+  claim shows_this_spring(result, arrivals, question)
+  claim if only_first_dates { waits_for_first_dates(result, arrivals, question.today) }
 
   season = spring.latest(question.today, question.hemisphere)
   if arrivals.first_where(it => it.spring == season) is some(found) { return :arrived(found) }
   today = season.day_of(question.today) else return :not_found
   if arrivals.is_empty() and question.usual_day is none { return :unknown }
-  if has_only_first_dates(known, chances, question) {
+  if only_first_dates {
     return :awaited(forecast.from_first_dates(known, chances, arrivals, season, today))
   }
 
@@ -146,6 +163,23 @@ pub fn Report.typical_day(self) -> Day? {
 pub fn Report.notebook_line(self) -> Line? {
   if @arrivals.size < pattern.springs_for_a_shift { return none }
   line.through(@arrivals.map(it => (Int(it.spring.year), Int(it.first_seen))))
+}
+
+spec fn shows_this_spring(outlook: Outlook, arrivals: [Arrival], question: Question) -> Bool {
+  this_spring = spring.latest(question.today, question.hemisphere)
+  if outlook is :arrived(shown) {
+    shown.spring == this_spring and (any found in arrivals { identical(found, shown) })
+  } else {
+    every found in arrivals { found.spring != this_spring }
+  }
+}
+
+spec fn waits_for_first_dates(outlook: Outlook, arrivals: [Arrival], today: Date) -> Bool {
+  if outlook is :awaited(ahead) and ahead.stage == :overdue {
+    arrivals.all(found => spring.is_later_in_year(today, found.first_date()))
+  } else {
+    true
+  }
 }
 
 spec fn is_fair(outlook: Outlook, known: Evidence, chances: Detection, question: Question) -> Bool {

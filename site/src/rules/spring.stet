@@ -46,5 +46,13 @@ pub fn Spring.date_on(self, day: Day) -> Date {
 // The day of this spring that has the same day and month as a date in another. In a year with no
 // 29 February, that stands for 1 March.
 pub fn Spring.anniversary_of(self, date: Date) -> Day {
+  claim every later: Date {
+    if @day_of(later) is some(day) and day > result { is_later_in_year(later, date) }
+  }
+
   time.days_between(@first_date(), Date { year: @year, month: date.month, day: 1 }) + date.day - 1
+}
+
+pub spec fn is_later_in_year(date: Date, other: Date) -> Bool {
+  date.month > other.month or (date.month == other.month and date.day > other.day)
 }
