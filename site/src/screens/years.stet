@@ -74,7 +74,12 @@ pub view Shift(found: Report) {
             <dd>"{words.slope(shift.least)} to {words.slope(shift.most)}"</dd>
           </div>
         }
-        <div><dt>"First sightings alone"</dt><dd>{words.slope(naive.slope)}</dd></div>
+        <div>
+          <dt>
+            "First sightings alone" if found.shift is none { ", days a year" }
+          </dt>
+          <dd>{words.slope(naive.slope)}</dd>
+        </div>
       </dl>
     }
   </div>

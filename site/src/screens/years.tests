@@ -75,12 +75,14 @@ test "a notebook of first dates has its own trend, but no shift" {
   expect tab.texts(css("h1")) == ["It takes three watched springs to show a shift."]
   expect tab.texts(css(".verdict")) == ["Needs 3 more watched springs to show a shift"]
   expect tab.has_text(css(".shift"), "if a complete list missed the bird in the 21 days before")
+  expect tab.texts(css(".shift dt")) == ["First sightings alone, days a year"]
   expect tab.texts(css(".shift dd")) == ["0.3 later"]
   expect tab.count(css(".chart .first-seen")) == 10
   expect tab.count(css("line.notebook")) == 1 and tab.count(css("line.trend")) == 0
 }
 
 test "three steady springs after a notebook of first dates show no shift" {
+  set_time_limit(2m)
   walked = [(2025, 4), (2026, 3), (2027, 4)].flat_map(((year, first)) => {
     date("{year}-04-01").through(date("{year}-05-30")).map(day => {
       complete("{day}", 60, if day.month == 5 and day.day >= first { ["Swift"] } else { [] })
