@@ -11,9 +11,14 @@ pub data Estimate { odds: Odds, window: Window }
 
 // With no estimate, all that's known is that the bird had come by its first sighting.
 pub data Arrival { spring: Spring, first_seen: Day, was_watched: Bool, estimate: Estimate? }
-  where (estimate?.window.last else first_seen) <= first_seen
+  where (estimate?.window.last else first_seen) <= first_seen <= spring.last_day()
 
 pub fn Arrival.first_date(self) -> Date { @spring.date_on(@first_seen) }
+
+// The date by which it's said to have come.
+pub spec fn Arrival.last_date(self) -> Date {
+  @spring.date_on(@estimate?.window.last else @first_seen)
+}
 
 // The first and last days that a drawing needs room for.
 pub fn Arrival.extent(self) -> List<Int> { [@estimate?.window.first else @first_seen, @first_seen] }
@@ -41,8 +46,8 @@ pub fn chances_of_escape(missed: [Int], detection: Detection) -> List<F64> {
 }
 
 // A miss on the day of the first sighting is left out, since the bird was there on that day anyway.
-pub fn clue(evidence: Evidence, detection: Detection, season: Spring) -> Clue? {
-  first_seen = try evidence.first_seen(season)
+pub fn clue(evidence: Evidence, detection: Detection, season: Spring) -> Clue {
+  first_seen = evidence.first_seen(season) else panic("it was seen in this spring")
   missed = evidence.minutes_missed(season)[..first_seen] + [0]
   Clue { year: season.year, fits: chances_of_escape(missed, detection) }
 }
@@ -53,22 +58,18 @@ pub fn estimate(
   habits: Pattern,
   season: Spring,
   has_only_first_dates: Bool,
-) -> Arrival? {
-  claim (result is none) == (evidence.first_seen(season) is none)
-  claim if result is some(arrival) {
-    arrival.spring == season
-      and evidence.first_seen(season) == arrival.first_seen
-      and arrival.was_watched == evidence.was_watched(season)
-      and (arrival.estimate is none) == (has_only_first_dates and not arrival.was_watched)
-  }
+) -> Arrival {
+  claim result.spring == season and evidence.first_seen(season) == result.first_seen
+  claim result.was_watched == evidence.was_watched(season)
+  claim (result.estimate is none) == (has_only_first_dates and not result.was_watched)
 
-  first_seen = try evidence.first_seen(season)
+  first_seen = evidence.first_seen(season) else panic("it was seen in this spring")
   was_watched = evidence.was_watched(season)
   if has_only_first_dates and not was_watched {
     return Arrival { spring: season, first_seen, was_watched, estimate: none }
   }
 
-  fits = (try clue(evidence, detection, season)).fits
+  fits = clue(evidence, detection, season).fits
   expected = habits.expectation(season.year)
   odds = Odds(List.filled_by(first_seen + 1, day => expected[day] * fits[day]))
   Arrival {

@@ -27,6 +27,10 @@ pub fn gather(walks: [Walk], bird: Text) -> Evidence {
     if walk.accepted.has(bird) { result.sightings.has(walk.date) }
   }
 
+  claim every date in result.sightings {
+    any walk in walks { walk.accepted.has(bird) and walk.date == date }
+  }
+
   Evidence {
     sightings: walks.filter_map(walk => sighting_on(walk, bird)),
     searches: walks.filter_map(walk => search_on(walk, bird)),
@@ -49,7 +53,7 @@ pub fn Evidence.springs_seen(self, hemisphere: Hemisphere) -> List<Spring> {
   }
 
   claim every season in result {
-    any date in @sightings { season.day_of(date) is not none }
+    season.hemisphere == hemisphere and (any date in @sightings { season.has(date) })
   }
 
   var seen = List<Spring>()
@@ -65,8 +69,12 @@ pub fn Evidence.springs_seen(self, hemisphere: Hemisphere) -> List<Spring> {
 pub fn Evidence.first_seen(self, spring: Spring) -> Day? {
   claim (result is none) == (every date in @sightings { spring.day_of(date) is none })
   claim if result is some(first) {
+    first <= spring.last_day() and @sightings.has(spring.date_on(first))
+  }
+
+  claim if result is some(first) {
     every date in @sightings {
-      if spring.day_of(date) is some(day) { first <= day }
+      if spring.day_of(date) is some(day) { first <= day and spring.date_on(first) <= date }
     }
   }
 

@@ -43,6 +43,7 @@ pub fn from_first_dates(
   season: Spring,
   today: Day,
 ) -> Forecast {
+  proved require every came in arrivals { came.spring.hemisphere == season.hemisphere }
   claim every came in arrivals {
     season.anniversary_of(came.first_date()) <= result.window.last
   }

@@ -9,6 +9,8 @@ import ./pattern { Pattern, Shift }
 import ./spring { Day, Hemisphere, Spring }
 import ./walk { Walk }
 
+part proofs/report
+
 // Where the bird stands in the latest spring. It's `not_found` once that spring is over, and
 // `unknown` if there's neither a past spring nor a date of hers to expect it by.
 pub type Outlook = arrived(Arrival) | awaited(Forecast) | not_found | unknown
@@ -34,23 +36,13 @@ pub data Question {
 
 pub fn study(walks: [Walk], question: Question) -> Report {
   // No window ends after any accepted sighting of that spring.
-  claim every found in result.arrivals {
-    every walk in walks {
-      if walk.accepted.has(question.bird) and found.spring.day_of(walk.date) is some(day) {
-        found.first_seen <= day and (if found.estimate is some(it) { it.window.last <= day })
-      }
-    }
-  }
+  claim every found in result.arrivals { ends_by_every_sighting(found, walks, question.bird) }
+
+  // Each first sighting is one that she really logged, by today.
+  claim every found in result.arrivals { was_logged(found, walks, question) }
 
   // Every spring with an accepted sighting has an arrival.
-  claim every walk in walks {
-    if walk.accepted.has(question.bird) and walk.date <= question.today {
-      spec season = Spring { year: walk.date.year, hemisphere: question.hemisphere }
-      if season.day_of(walk.date) is not none {
-        any found in result.arrivals { found.spring == season }
-      }
-    }
-  }
+  claim has_every_spring(result.arrivals, walks, question)
 
   // A bird is overdue only if she has searched for it in vain since it should have come, for long
   // enough that she'd have missed it at most one time in ten.
@@ -63,16 +55,13 @@ pub fn study(walks: [Walk], question: Question) -> Report {
   claim shows_this_spring(result.outlook, result.arrivals, question)
 
   report = from_evidence(evidence.gather(walks, question.bird).through(question.today), question)
+  proof arrivals_follow_walks(walks, question, report.arrivals)
   proof if report.outlook is :awaited(ahead) { searches_add_up(walks, question, ahead.window.last) }
   report
 }
 
 fn from_evidence(known: Evidence, question: Question) -> Report {
-  claim every found in result.arrivals { known.first_seen(found.spring) == found.first_seen }
-  claim every season in known.springs_seen(question.hemisphere) {
-    any found in result.arrivals { found.spring == season }
-  }
-
+  claim are_springs_seen(result.arrivals, known, question.hemisphere)
   claim is_fair(result.outlook, known, result.detection, question)
   claim shows_this_spring(result.outlook, result.arrivals, question)
 
@@ -94,8 +83,7 @@ fn from_evidence(known: Evidence, question: Question) -> Report {
   springs = known.springs_seen(question.hemisphere)
   (chances, habits) = learn(known, springs, question.usual_day)
   only_first_dates = has_only_first_dates(known, chances, question)
-  arrivals =
-    springs.filter_map(it => arrival.estimate(known, chances, habits, it, only_first_dates))
+  arrivals = springs.map(it => arrival.estimate(known, chances, habits, it, only_first_dates))
   Report {
     bird: question.bird,
     shift: shift_for(known, habits, arrivals, question),
@@ -107,7 +95,7 @@ fn from_evidence(known: Evidence, question: Question) -> Report {
 
 fn learn(known: Evidence, springs: [Spring], usual_day: Day?) -> (Detection, Pattern) {
   chances = detection.learn(known, springs)
-  clues = springs.filter_map(season => arrival.clue(known, chances, season))
+  clues = springs.map(season => arrival.clue(known, chances, season))
   (chances, pattern.learn(clues, usual_day))
 }
 
@@ -138,6 +126,7 @@ fn outlook_for(
   only_first_dates: Bool,
   question: Question,
 ) -> Outlook {
+  proved require every found in arrivals { found.spring.hemisphere == question.hemisphere }
   claim is_fair(result, known, chances, question)
   claim shows_this_spring(result, arrivals, question)
   claim if only_first_dates { waits_for_first_dates(result, arrivals, question.today) }
@@ -163,6 +152,40 @@ pub fn Report.typical_day(self) -> Day? {
 pub fn Report.notebook_line(self) -> Line? {
   if @arrivals.size < pattern.springs_for_a_shift { return none }
   line.through(@arrivals.map(it => (Int(it.spring.year), Int(it.first_seen))))
+}
+
+pub spec fn ends_by_every_sighting(found: Arrival, walks: [Walk], bird: Text) -> Bool {
+  opaque
+  every walk in walks {
+    if walk.accepted.has(bird) and found.spring.has(walk.date) {
+      found.last_date() <= found.first_date() <= walk.date
+    }
+  }
+}
+
+spec fn was_logged(found: Arrival, walks: [Walk], question: Question) -> Bool {
+  opaque
+  found.spring.hemisphere == question.hemisphere
+    and found.spring.has(found.first_date())
+    and found.first_date() <= question.today
+    and (any walk in walks {
+      walk.accepted.has(question.bird) and walk.date == found.first_date()
+    })
+}
+
+spec fn has_every_spring(arrivals: [Arrival], walks: [Walk], question: Question) -> Bool {
+  opaque
+  every walk in walks {
+    spec season = Spring { year: walk.date.year, hemisphere: question.hemisphere }
+    if walk.accepted.has(question.bird) and walk.date <= question.today and season.has(walk.date) {
+      any found in arrivals { found.spring == season }
+    }
+  }
+}
+
+spec fn are_springs_seen(arrivals: [Arrival], known: Evidence, hemisphere: Hemisphere) -> Bool {
+  arrivals.map(found => found.spring) == known.springs_seen(hemisphere)
+    and every found in arrivals { known.first_seen(found.spring) == found.first_seen }
 }
 
 spec fn shows_this_spring(outlook: Outlook, arrivals: [Arrival], question: Question) -> Bool {
@@ -197,14 +220,6 @@ spec fn minutes_in_vain(walk: Walk, question: Question, since: Int) -> Int {
   is_listed = walk.accepted.has(question.bird) or walk.unsure.has(question.bird)
   counts = walk.is_complete and not is_listed and day >= since and walk.date <= question.today
   if counts { walk.minutes } else { 0 }
-}
-
-proof fn searches_add_up(walks: [Walk], question: Question, since: Int) {
-  spec known = evidence.gather(walks, question.bird).through(question.today)
-  claim known.minutes_missed_since(spring.latest(question.today, question.hemisphere), since)
-    == walks.sum(walk => minutes_in_vain(walk, question, since))
-
-  if walks.size > 0 { searches_add_up(walks[..walks.size - 1], question, since) }
 }
 
 // An incomplete list that lacks a bird changes nothing that's said about that bird.
