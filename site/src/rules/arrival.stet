@@ -30,10 +30,14 @@ const least_chance = 1e-100
 // on that day would have escaped every search from then on. A day at home costs it nothing, and an
 // hour's search costs an easy bird more than a shy one.
 pub fn chances_of_escape(missed: [Int], detection: Detection) -> List<F64> {
+  proved require missed.all(minutes => minutes >= 0) and missed.sum() <= evidence.most_minutes
+  claim never panics
   claim result.size == missed.size
 
   var chances = List.filled(missed.size, 1.0), minutes = 0, chance = 1.0
   for day in reverse 0..missed.size {
+    invariant minutes == missed[day..].sum()
+
     if missed[day] > 0 {
       minutes += missed[day]
       chance = max(detection.chance_of_missing(minutes), least_chance)
@@ -47,6 +51,10 @@ pub fn chances_of_escape(missed: [Int], detection: Detection) -> List<F64> {
 
 // A miss on the day of the first sighting is left out, since the bird was there on that day anyway.
 pub fn clue(evidence: Evidence, detection: Detection, season: Spring) -> Clue {
+  proved require evidence.first_seen(season) is not none
+  claim never panics
+  claim evidence.first_seen(season) == result.fits.size - 1
+
   first_seen = evidence.first_seen(season) else panic("it was seen in this spring")
   missed = evidence.minutes_missed(season)[..first_seen] + [0]
   Clue { year: season.year, fits: chances_of_escape(missed, detection) }
@@ -59,6 +67,8 @@ pub fn estimate(
   season: Spring,
   has_only_first_dates: Bool,
 ) -> Arrival {
+  proved require evidence.first_seen(season) is not none
+  claim never panics
   claim result.spring == season and evidence.first_seen(season) == result.first_seen
   claim result.was_watched == evidence.was_watched(season)
   claim (result.estimate is none) == (has_only_first_dates and not result.was_watched)

@@ -18,9 +18,13 @@ const usual_log_spread = 1.1
 
 // `weights` has one for each of `rates`, and they add up to 1.
 pub type Detection { weights: List<F64>, pub readonly searches: Int, pub readonly finds: Int }
+  claim @weights.size == rates.size
 
 // Learns from just these springs, each of which has a sighting.
 pub fn learn(evidence: Evidence, springs: [Spring]) -> Detection {
+  proved require evidence.has_sightings_in(springs)
+  claim never panics
+
   searches = searches_once_here(evidence, springs)
   scores = rates.map(rate => log_prior(rate) + searches.sum(search => log_chance(search, rate)))
   best = scores.max() else panic("there are rates")
@@ -35,6 +39,9 @@ pub fn learn(evidence: Evidence, springs: [Spring]) -> Detection {
 
 // The day of the first sighting is left out, since it was picked for being a find.
 fn searches_once_here(evidence: Evidence, springs: [Spring]) -> List<Search> {
+  proved require evidence.has_sightings_in(springs)
+  claim never panics
+
   var chosen = List<Search>()
   for season in springs {
     first = evidence.first_seen(season) else panic("it was seen in this spring")
@@ -56,6 +63,8 @@ fn log_chance(search: Search, rate: F64) -> F64 {
 
 // The chance of searching for this long, with the bird here all along, and never finding it.
 pub fn Detection.chance_of_missing(self, minutes: Int) -> F64 {
+  claim never panics
+
   if minutes <= 0 { return 1.0 }
   var chance = 0.0
   for step, rate in rates {

@@ -4,6 +4,11 @@ import time { Date }
 import ./spring { Day, Hemisphere, Spring }
 import ./walk { Minutes, Walk }
 
+part proofs/evidence
+
+// No list of walks can add up to more minutes than this, so their sums never overflow.
+pub const most_minutes = walk.minutes_in_a_day * Size.max_items()
+
 // A complete list that plainly has the bird, or plainly lacks it.
 pub data Search { date: Date, minutes: Minutes, was_found: Bool }
 
@@ -47,6 +52,8 @@ pub fn Evidence.through(self, last: Date) -> Evidence {
 
 // The springs that have an accepted sighting, oldest first.
 pub fn Evidence.springs_seen(self, hemisphere: Hemisphere) -> List<Spring> {
+  claim never panics
+  claim result.strictly_sorted((a, b) => a.year < b.year)
   claim every date in @sightings {
     spec season = Spring { year: date.year, hemisphere }
     if season.day_of(date) is not none { result.has(season) }
@@ -58,6 +65,8 @@ pub fn Evidence.springs_seen(self, hemisphere: Hemisphere) -> List<Spring> {
 
   var seen = List<Spring>()
   for date in @sightings {
+    invariant seen.all_distinct(it => it.year)
+
     season = Spring { year: date.year, hemisphere }
     if season.day_of(date) is not none and not seen.has(season) { seen.push(season) }
   }
@@ -81,10 +90,20 @@ pub fn Evidence.first_seen(self, spring: Spring) -> Day? {
   @sightings.filter_map(date => spring.day_of(date)).min()
 }
 
+pub spec fn Evidence.has_sightings_in(self, springs: [Spring]) -> Bool {
+  every season in springs { @first_seen(season) is not none }
+}
+
 // For each day of the spring, how long she searched without finding the bird.
 pub fn Evidence.minutes_missed(self, spring: Spring) -> List<Int> {
+  claim never panics
+  claim result.size == spring.last_day() + 1
+  claim result.all(minutes => minutes >= 0) and result.sum() <= most_minutes
+
   var minutes = List.filled(spring.last_day() + 1, 0)
-  for search in @searches {
+  for at, search in @searches {
+    invariant minutes.all(it => 0 <= it <= 1440 * at) and minutes.sum() <= 1440 * at
+
     if not search.was_found and spring.day_of(search.date) is some(day) {
       minutes[day] += search.minutes
     }
@@ -95,6 +114,8 @@ pub fn Evidence.minutes_missed(self, spring: Spring) -> List<Int> {
 
 // How long she has searched without finding the bird, from a day of the spring to its end.
 pub fn Evidence.minutes_missed_since(self, spring: Spring, first: Int) -> Int {
+  claim never panics
+
   @searches.sum(search => {
     is_since = spring.day_of(search.date) is some(day) and day >= first
     if is_since and not search.was_found { Int(search.minutes) } else { 0 }
@@ -105,11 +126,30 @@ pub const watch_days = 21
 
 // How long she searched without finding the bird in the days before the spring's first sighting.
 pub fn Evidence.minutes_watched(self, spring: Spring) -> Int {
+  claim never panics
+  claim 0 <= result <= @minutes_before(spring.year + 1) - @minutes_before(spring.year)
+
   first = @first_seen(spring) else return 0
   @searches.sum(search => {
     is_before = spring.day_of(search.date) is some(day) and first - watch_days <= day < first
     if is_before and not search.was_found { Int(search.minutes) } else { 0 }
   })
+}
+
+pub fn Evidence.minutes_watched_over(self, springs: [Spring]) -> Int {
+  proved require springs.strictly_sorted((a, b) => a.year < b.year)
+  claim never panics
+  claim result == springs.sum(season => @minutes_watched(season))
+
+  var minutes = 0
+  for at, season in springs {
+    invariant minutes == springs[..at].sum(it => @minutes_watched(it))
+
+    proof watches_never_overlap(self, springs[..=at])
+    minutes += @minutes_watched(season)
+  }
+
+  minutes
 }
 
 // A spring that wasn't watched says when the bird had come by, but not how much sooner it came.

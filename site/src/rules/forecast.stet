@@ -29,6 +29,9 @@ pub fn make(
   season: Spring,
   today: Day,
 ) -> Forecast {
+  proved require today <= season.last_day()
+  claim never panics
+
   expected = habits.expectation(season.year)
   odds = Odds(expected[..=season.last_day()])
   escapes = arrival.chances_of_escape(evidence.minutes_missed(season)[..=today], detection)
@@ -44,6 +47,8 @@ pub fn from_first_dates(
   today: Day,
 ) -> Forecast {
   proved require every came in arrivals { came.spring.hemisphere == season.hemisphere }
+  proved require not arrivals.is_empty()
+  claim never panics
   claim every came in arrivals {
     season.anniversary_of(came.first_date()) <= result.window.last
   }
@@ -82,6 +87,8 @@ fn stage_on(today: Day, window: Window, has_looked_enough: Bool) -> Stage {
 
 // Weighs its having come and escaped her against its being still on the way, or not coming at all.
 fn chance_here(odds: Odds, escapes: [F64]) -> F64 {
+  require escapes.size <= odds.chances.size
+
   var here = 0.0
   for day, escape in escapes { here += odds.chances[day] * escape }
   elsewhere = odds.chances[escapes.size..].sum() + odds_of_staying_away

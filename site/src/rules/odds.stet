@@ -36,4 +36,8 @@ fn Odds.position_reaching(self, share: F64) -> Size {
   @chances.size - 1
 }
 
-pub fn Odds.chance_before(self, position: Size) -> F64 { @chances[..position].sum() }
+pub fn Odds.chance_before(self, position: Size) -> F64 {
+  require position <= @chances.size
+
+  @chances[..position].sum()
+}

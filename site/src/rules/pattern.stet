@@ -1,16 +1,20 @@
 // A bird's habit over the years: about when it comes, how that date is shifting, and how much it
 // varies from spring to spring. Every plausible habit is tried, and weighted by how well it
 // explains the springs in the diary.
+import time { Year }
 import ./line { Line }
 import ./odds { Odds }
 import ./spring { Day, most_days }
 
 // What one spring's walks say. `fits` has a number for each day up to the first sighting, which is
 // the chance of her missing the bird as she did, had it arrived on that day.
-pub data Clue { year: Int, fits: List<F64> }
+pub data Clue { year: Year, fits: List<F64> } where fits.size <= most_days
 
 // A habit's date in the middle year of the diary, and its places in `slopes` and `spreads`.
-data Habit { day: Day, slope: Int, spread: Int, weight: F64 }
+data Habit { day: Day, slope: Slope, spread: Spread, weight: F64 }
+
+type Slope = Int where 0 <= it < slopes.size
+type Spread = Int where 0 <= it < spreads.size
 
 // These are days per year.
 const slopes = List.filled_by(61, step => F64(step - 30) / 10.0)
@@ -30,7 +34,8 @@ const given_date_spread = 5.0
 const negligible = 1e-7
 
 // A clue, with the logarithm of how well each spread and date explains it.
-data Scored { year: Int, scores: List<List<F64>> }
+type Scored { year: Int, scores: List<List<F64>> }
+  claim @scores.size == spreads.size and @scores.all(row => row.size == most_days)
 
 pub type Pattern { middle_year: F64?, springs: List<Scored>, habits: List<Habit> }
 
@@ -40,7 +45,11 @@ fn bell(distance: F64, spread: F64) -> F64 {
 }
 
 // Blurs weights for the days of a spring by one of the spreads.
-fn blur(weights: [F64], spread: Int) -> List<F64> {
+fn blur(weights: [F64], spread: Spread) -> List<F64> {
+  proved require weights.size <= most_days
+  claim never panics
+  claim result.size == most_days
+
   curve = strays[spread]
   var blurred = List.filled(most_days, 0.0)
   for from, weight in weights {
@@ -59,6 +68,8 @@ fn score(clue: Clue) -> Scored {
 }
 
 pub fn learn(clues: [Clue], usual_day: Day?) -> Pattern {
+  claim never panics
+
   var pattern = Pattern { middle_year: middle_year(clues), springs: clues.map(score), habits: [] }
   pattern.habits = pattern.weigh_habits(usual_day)
   pattern
@@ -70,10 +81,16 @@ fn middle_year(clues: [Clue]) -> F64? {
 }
 
 fn Pattern.weigh_habits(self, usual_day: Day?) -> List<Habit> {
+  claim never panics
+
   day_scores = List.filled_by(most_days, day => prior_for_day(day, usual_day).ln())
-  var rows = List<(Int, Int, List<F64>)>(), best = F64.min_value()
+  var rows = List<(Slope, Spread, List<F64>)>(), best = F64.min_value()
   for slope in 0..slopes.size {
+    invariant rows.all(row => row.2.size == most_days)
+
     for spread in 0..spreads.size {
+      invariant rows.all(row => row.2.size == most_days)
+
       scores = @score_days(day_scores, slope, spread)
       best = max(best, scores.max() else best)
       rows.push((slope, spread, scores))
@@ -93,7 +110,7 @@ fn Pattern.weigh_habits(self, usual_day: Day?) -> List<Habit> {
   habits
 }
 
-fn prior_for_day(day: Int, usual_day: Day?) -> F64 {
+fn prior_for_day(day: Day, usual_day: Day?) -> F64 {
   match usual_day {
     some(given) => bell(F64(day - given), given_date_spread)
     none => bell(F64(day - midspring), midspring_spread)
@@ -101,7 +118,11 @@ fn prior_for_day(day: Int, usual_day: Day?) -> F64 {
 }
 
 // The logarithm of the weight of each habit that has this slope and spread.
-fn Pattern.score_days(self, day_scores: [F64], slope: Int, spread: Int) -> List<F64> {
+fn Pattern.score_days(self, day_scores: [F64], slope: Slope, spread: Spread) -> List<F64> {
+  proved require day_scores.size == most_days
+  claim never panics
+  claim result.size == most_days
+
   slope_score = -0.5 * (slopes[slope] / usual_slope_size).powi(2)
   var totals = day_scores.map(day_score => day_score + slope_score)
   for scored in @springs {
@@ -113,7 +134,9 @@ fn Pattern.score_days(self, day_scores: [F64], slope: Int, spread: Int) -> List<
 }
 
 // How many days a slope has moved a habit's date by this year.
-fn Pattern.drift(self, slope: Int, year: Int) -> Int {
+fn Pattern.drift(self, slope: Slope, year: Int) -> Int {
+  claim -most_days <= result <= most_days
+
   middle = @middle_year else return 0
   (slopes[slope] * (F64(year) - middle)).round().to_int_clamped(-most_days, most_days)
 }
@@ -123,6 +146,9 @@ fn within_spring(day: Int) -> Day { day.clamp(0, most_days - 1) }
 // When the other springs say that the bird should come in this one. The year's own clue is divided
 // out, so that it isn't counted twice when the caller applies it.
 pub fn Pattern.expectation(self, year: Int) -> List<F64> {
+  claim never panics
+  claim result.size == most_days
+
   own = @springs.find_where(scored => scored.year == year)
   drifts = List.filled_by(slopes.size, slope => @drift(slope, year))
   var dates = List.filled(spreads.size, List.filled(most_days, 0.0))
@@ -145,6 +171,8 @@ pub const springs_for_a_shift = 3
 const sure_enough = 0.95
 
 pub fn Pattern.shift(self) -> Shift? {
+  claim never panics
+
   if @springs.size < springs_for_a_shift { return none }
   var weights = List.filled(slopes.size, 0.0)
   for habit in @habits { weights[habit.slope] += habit.weight }

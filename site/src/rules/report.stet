@@ -35,6 +35,10 @@ pub data Question {
 }
 
 pub fn study(walks: [Walk], question: Question) -> Report {
+  // There's always a report.
+  claim never panics
+  claim terminates
+
   // No window ends after any accepted sighting of that spring.
   claim every found in result.arrivals { ends_by_every_sighting(found, walks, question.bird) }
 
@@ -61,6 +65,7 @@ pub fn study(walks: [Walk], question: Question) -> Report {
 }
 
 fn from_evidence(known: Evidence, question: Question) -> Report {
+  claim never panics
   claim are_springs_seen(result.arrivals, known, question.hemisphere)
   claim is_fair(result.outlook, known, result.detection, question)
   claim shows_this_spring(result.outlook, result.arrivals, question)
@@ -94,6 +99,9 @@ fn from_evidence(known: Evidence, question: Question) -> Report {
 }
 
 fn learn(known: Evidence, springs: [Spring], usual_day: Day?) -> (Detection, Pattern) {
+  proved require known.has_sightings_in(springs)
+  claim never panics
+
   chances = detection.learn(known, springs)
   clues = springs.map(season => arrival.clue(known, chances, season))
   (chances, pattern.learn(clues, usual_day))
@@ -102,6 +110,8 @@ fn learn(known: Evidence, springs: [Spring], usual_day: Day?) -> (Detection, Pat
 // `habits` was learned from every spring. If any wasn't watched, all is learned again without it,
 // since even how readily she found the bird that year would sway the shift.
 fn shift_for(known: Evidence, habits: Pattern, arrivals: [Arrival], question: Question) -> Shift? {
+  proved require are_springs_seen(arrivals, known, question.hemisphere)
+  claim never panics
   claim if result is not none { arrivals.count(found => found.was_watched) >= 3 }
 
   watched = arrivals.filter(it => it.was_watched).map(it => it.spring)
@@ -113,9 +123,11 @@ fn shift_for(known: Evidence, habits: Pattern, arrivals: [Arrival], question: Qu
 
 // Whether she has looked too little before her first sightings to tell how early the bird comes.
 fn has_only_first_dates(known: Evidence, chances: Detection, question: Question) -> Bool {
+  claim never panics
+
   springs = known.springs_seen(question.hemisphere)
   if springs.is_empty() or question.usual_day is not none { return false }
-  not chances.is_enough(springs.sum(season => known.minutes_watched(season)))
+  not chances.is_enough(known.minutes_watched_over(springs))
 }
 
 fn outlook_for(
@@ -127,6 +139,8 @@ fn outlook_for(
   question: Question,
 ) -> Outlook {
   proved require every found in arrivals { found.spring.hemisphere == question.hemisphere }
+  proved require if only_first_dates { not arrivals.is_empty() }
+  claim never panics
   claim is_fair(result, known, chances, question)
   claim shows_this_spring(result, arrivals, question)
   claim if only_first_dates { waits_for_first_dates(result, arrivals, question.today) }
