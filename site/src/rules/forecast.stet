@@ -1,4 +1,5 @@
 // Where a bird stands in a spring in which she hasn't yet seen it.
+import time { Date }
 import ./arrival { Arrival }
 import ./detection { Detection }
 import ./evidence { Evidence }
@@ -21,6 +22,24 @@ pub type Basis = first_dates | learned(odds: Odds, chance_here: F64)
 // `window` says when it usually comes. `minutes_searched` is the time that she has spent on
 // complete lists without it since the last day of that window, including that day.
 pub data Forecast { window: Window, basis: Basis, stage: Stage, minutes_searched: Int }
+
+pub spec fn Forecast.has_right_stage(
+  self,
+  chances: Detection,
+  season: Spring,
+  today: Date,
+) -> Bool {
+  opaque
+  if @window.last > season.last_day() { return false }
+  (first, last) = (season.date_on(@window.first), season.date_on(@window.last))
+  has_looked_enough = chances.chance_of_missing(@minutes_searched) <= 0.1
+  match @stage {
+    :expected => today < first
+    :due => first <= today <= last
+    :unsettled => today > last and not has_looked_enough
+    :overdue => today > last and has_looked_enough and @minutes_searched > 0
+  }
+}
 
 pub fn make(
   evidence: Evidence,
@@ -68,6 +87,8 @@ fn judge(
   season: Spring,
   today: Day,
 ) -> Forecast {
+  proved require window.last <= season.last_day()
+  claim result.has_right_stage(detection, season, season.date_on(today))
   claim (result.stage == :expected) == (today < result.window.first)
   claim (result.stage == :due) == (result.window.first <= today <= result.window.last)
   claim (result.stage == :overdue)

@@ -55,6 +55,17 @@ pub fn study(walks: [Walk], question: Question) -> Report {
     minutes > 0 and result.detection.chance_of_missing(minutes) <= 0.1
   }
 
+  // Until she sees it, a bird with a past spring or a usual date is awaited all spring.
+  claim has_right_kind(result.outlook, result.arrivals, question)
+
+  // It's then due on just its usual dates, and after them overdue as soon as she has looked enough.
+  claim if result.outlook is :awaited(ahead) {
+    spec season = spring.latest(question.today, question.hemisphere)
+    ahead.has_right_stage(result.detection, season, question.today)
+      and ahead.minutes_searched
+        == walks.sum(walk => minutes_in_vain(walk, question, ahead.window.last))
+  }
+
   // A bird that she has seen this spring is never due or overdue, and is shown with that window.
   claim shows_this_spring(result.outlook, result.arrivals, question)
 
@@ -69,6 +80,7 @@ fn from_evidence(known: Evidence, question: Question) -> Report {
   claim are_springs_seen(result.arrivals, known, question.hemisphere)
   claim is_fair(result.outlook, known, result.detection, question)
   claim shows_this_spring(result.outlook, result.arrivals, question)
+  claim has_right_kind(result.outlook, result.arrivals, question)
 
   // Only the unwatched springs of a bird that's known only by first dates lack a window.
   spec only_first_dates = has_only_first_dates(known, result.detection, question)
@@ -143,6 +155,7 @@ fn outlook_for(
   claim never panics
   claim is_fair(result, known, chances, question)
   claim shows_this_spring(result, arrivals, question)
+  claim has_right_kind(result, arrivals, question)
   claim if only_first_dates { waits_for_first_dates(result, arrivals, question.today) }
 
   season = spring.latest(question.today, question.hemisphere)
@@ -219,13 +232,23 @@ spec fn waits_for_first_dates(outlook: Outlook, arrivals: [Arrival], today: Date
   }
 }
 
-spec fn is_fair(outlook: Outlook, known: Evidence, chances: Detection, question: Question) -> Bool {
-  season = spring.latest(question.today, question.hemisphere)
-  if outlook is :awaited(ahead) and ahead.stage == :overdue {
-    chances.is_enough(known.minutes_missed_since(season, ahead.window.last))
-  } else {
-    true
+spec fn has_right_kind(outlook: Outlook, arrivals: [Arrival], question: Question) -> Bool {
+  is_spring =
+    Spring { year: question.today.year, hemisphere: question.hemisphere }.has(question.today)
+  is_expected = not arrivals.is_empty() or question.usual_day is not none
+  match outlook {
+    :arrived(_) => true
+    :awaited(_) => is_spring and is_expected
+    :unknown => is_spring and not is_expected
+    :not_found => not is_spring
   }
+}
+
+spec fn is_fair(outlook: Outlook, known: Evidence, chances: Detection, question: Question) -> Bool {
+  :awaited(ahead) = outlook else return true
+  season = spring.latest(question.today, question.hemisphere)
+  ahead.has_right_stage(chances, season, question.today)
+    and ahead.minutes_searched == known.minutes_missed_since(season, ahead.window.last)
 }
 
 // How much of a walk was a search in vain this spring, between a day and today.

@@ -169,6 +169,21 @@ test "any diary gives real odds, and windows that end by the first sighting" (en
   }
 }
 
+// The proofs take the usual dates and the chance of a miss as they come, so this shows that neither
+// puts being overdue out of reach. The shyest bird is met once in 100 hours, and takes 231.
+test "any bird can be made overdue by looking for it" (entries: [Entry]) {
+  set_time_limit(120s)
+  past = [incomplete("2025-03-01", 60, ["Swift"])] + entries.map(entry => entry.walk())
+  at_home = forecast_of(ask(past, "2026-06-30"))
+  season = spring.latest(date("2026-06-30"), :north)
+  last = season.date_on(at_home.window.last)
+  expect stage(past, "{last}") == :due
+  if last == season.last_date() { return }
+
+  searches = List.filled(10, complete("{last}", 1440))
+  expect at_home.stage == :unsettled and stage(past + searches, "2026-06-30") == :overdue
+}
+
 test "a whole spring of day-long searches doesn't round the odds away" {
   var walks = history(1) + daily("2024-01-01", "2024-06-30")
   for edit walk in walks { walk.minutes = 1440 }
