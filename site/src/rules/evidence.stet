@@ -128,22 +128,32 @@ pub const watch_days = 21
 pub fn Evidence.minutes_watched(self, spring: Spring) -> Int {
   claim never panics
   claim 0 <= result <= @minutes_before(spring.year + 1) - @minutes_before(spring.year)
+  claim (result > 0)
+    == (@first_seen(spring) is some(first) and has_miss_before(@searches, spring, first))
 
   first = @first_seen(spring) else return 0
-  @searches.sum(search => {
-    is_before = spring.day_of(search.date) is some(day) and first - watch_days <= day < first
-    if is_before and not search.was_found { Int(search.minutes) } else { 0 }
-  })
+  proof any_miss_is_a_watch(@searches, spring, first)
+  @searches.sum(search => search.minutes_watching(spring, first))
+}
+
+pub fn Search.minutes_watching(self, spring: Spring, first: Day) -> Int {
+  claim never panics
+  claim 0 <= result <= @minutes
+
+  is_before = spring.day_of(@date) is some(day) and first - watch_days <= day < first
+  if is_before and not @was_found { @minutes } else { 0 }
 }
 
 pub fn Evidence.minutes_watched_over(self, springs: [Spring]) -> Int {
   proved require springs.strictly_sorted((a, b) => a.year < b.year)
   claim never panics
   claim result == springs.sum(season => @minutes_watched(season))
+  claim 0 <= result <= most_minutes
 
   var minutes = 0
   for at, season in springs {
     invariant minutes == springs[..at].sum(it => @minutes_watched(it))
+      and 0 <= minutes <= most_minutes
 
     proof watches_never_overlap(self, springs[..=at])
     minutes += @minutes_watched(season)
@@ -154,14 +164,16 @@ pub fn Evidence.minutes_watched_over(self, springs: [Spring]) -> Int {
 
 // A spring that wasn't watched says when the bird had come by, but not how much sooner it came.
 pub fn Evidence.was_watched(self, spring: Spring) -> Bool {
-  claim result == (any search in @searches {
-    not search.was_found
-      and @first_seen(spring) is some(first)
-      and spring.day_of(search.date) is some(day)
-      and 1 <= first - day <= 21
-  })
+  claim result == (@first_seen(spring) is some(first) and has_miss_before(@searches, spring, first))
 
   @minutes_watched(spring) > 0
+}
+
+spec fn has_miss_before(searches: [Search], spring: Spring, first: Day) -> Bool {
+  opaque
+  any search in searches {
+    not search.was_found and spring.day_of(search.date) is some(day) and 1 <= first - day <= 21
+  }
 }
 
 // Wherever an incomplete list stands in the diary, and however long the walk was, it adds no

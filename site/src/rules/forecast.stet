@@ -41,6 +41,19 @@ pub spec fn Forecast.has_right_stage(
   }
 }
 
+// The usual dates run from a week before the earliest first date, or the start of spring, to the
+// latest, by day and month.
+pub spec fn Forecast.spans_first_dates(self, arrivals: [Arrival], season: Spring) -> Bool {
+  opaque
+  if not arrivals.all(came => came.spring.hemisphere == season.hemisphere) { return false }
+  days = arrivals.map(came => season.anniversary_of(came.first_date()))
+  @basis is :first_dates
+    and days.min() is some(earliest)
+    and @window.first == max(earliest - 7, 0)
+    and days.max() is some(latest)
+    and @window.last == latest
+}
+
 pub fn make(
   evidence: Evidence,
   detection: Detection,
@@ -68,6 +81,7 @@ pub fn from_first_dates(
   proved require every came in arrivals { came.spring.hemisphere == season.hemisphere }
   proved require not arrivals.is_empty()
   claim never panics
+  claim result.spans_first_dates(arrivals, season)
   claim every came in arrivals {
     season.anniversary_of(came.first_date()) <= result.window.last
   }

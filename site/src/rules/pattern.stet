@@ -38,6 +38,9 @@ type Scored { year: Int, scores: List<List<F64>> }
   claim @scores.size == spreads.size and @scores.all(row => row.size == most_days)
 
 pub type Pattern { middle_year: F64?, springs: List<Scored>, habits: List<Habit> }
+  claim (@middle_year is none) == @springs.is_empty()
+
+pub spec fn Pattern.spring_count(self) -> Int { @springs.size }
 
 // Student's t curve. Its long tails keep one freak spring from dragging the others along.
 fn bell(distance: F64, spread: F64) -> F64 {
@@ -69,6 +72,7 @@ fn score(clue: Clue) -> Scored {
 
 pub fn learn(clues: [Clue], usual_day: Day?) -> Pattern {
   claim never panics
+  claim result.spring_count() == clues.size
 
   var pattern = Pattern { middle_year: middle_year(clues), springs: clues.map(score), habits: [] }
   pattern.habits = pattern.weigh_habits(usual_day)
@@ -172,6 +176,7 @@ const sure_enough = 0.95
 
 pub fn Pattern.shift(self) -> Shift? {
   claim never panics
+  claim (result is not none) == (@spring_count() >= 3)
 
   if @springs.size < springs_for_a_shift { return none }
   var weights = List.filled(slopes.size, 0.0)

@@ -2,7 +2,7 @@
 import time { Date }
 import ./arrival { Arrival }
 import ./detection { Detection }
-import ./evidence { Evidence }
+import ./evidence { Evidence, Search }
 import ./forecast { Forecast }
 import ./line { Line }
 import ./pattern { Pattern, Shift }
@@ -45,8 +45,9 @@ pub fn study(walks: [Walk], question: Question) -> Report {
   // Each first sighting is one that she really logged, by today.
   claim every found in result.arrivals { was_logged(found, walks, question) }
 
-  // Every spring with an accepted sighting has an arrival.
+  // Every spring with an accepted sighting has one arrival.
   claim has_every_spring(result.arrivals, walks, question)
+  claim result.arrivals.strictly_sorted((a, b) => a.spring.year < b.spring.year)
 
   // A bird is overdue only if she has searched for it in vain since it should have come, for long
   // enough that she'd have missed it at most one time in ten.
@@ -69,8 +70,21 @@ pub fn study(walks: [Walk], question: Question) -> Report {
   // A bird that she has seen this spring is never due or overdue, and is shown with that window.
   claim shows_this_spring(result.outlook, result.arrivals, question)
 
+  // A spring is watched just when the walks say so, and a shift takes three such.
+  claim every found in result.arrivals {
+    found.was_watched == (minutes_watched(walks, question, found) > 0)
+  }
+
+  claim (result.shift is not none)
+    == (question.wants_shift and result.arrivals.count(found => found.was_watched) >= 3)
+
+  // Only the unwatched springs of a bird that's known only by first dates lack a window, and only
+  // such a bird's usual dates are its first dates.
+  claim follows_first_dates(result, question, is_known_only_by_first_dates(result, walks, question))
+
   report = from_evidence(evidence.gather(walks, question.bird).through(question.today), question)
   proof arrivals_follow_walks(walks, question, report.arrivals)
+  proof first_dates_follow_walks(walks, question, report)
   proof if report.outlook is :awaited(ahead) { searches_add_up(walks, question, ahead.window.last) }
   report
 }
@@ -82,20 +96,14 @@ fn from_evidence(known: Evidence, question: Question) -> Report {
   claim shows_this_spring(result.outlook, result.arrivals, question)
   claim has_right_kind(result.outlook, result.arrivals, question)
 
-  // Only the unwatched springs of a bird that's known only by first dates lack a window.
-  spec only_first_dates = has_only_first_dates(known, result.detection, question)
-  claim every found in result.arrivals {
-    (found.estimate is none) == (only_first_dates and not known.was_watched(found.spring))
-  }
-
-  // A shift takes three watched springs.
   claim every found in result.arrivals { found.was_watched == known.was_watched(found.spring) }
-  claim if result.shift is not none { result.arrivals.count(found => found.was_watched) >= 3 }
-
-  // A bird that's known only by first dates is never overdue on or before any of them.
-  claim if only_first_dates {
-    waits_for_first_dates(result.outlook, result.arrivals, question.today)
-  }
+  claim (result.shift is not none)
+    == (question.wants_shift and result.arrivals.count(found => found.was_watched) >= 3)
+  claim follows_first_dates(
+    result,
+    question,
+    has_only_first_dates(known, result.detection, question),
+  )
 
   springs = known.springs_seen(question.hemisphere)
   (chances, habits) = learn(known, springs, question.usual_day)
@@ -113,6 +121,7 @@ fn from_evidence(known: Evidence, question: Question) -> Report {
 fn learn(known: Evidence, springs: [Spring], usual_day: Day?) -> (Detection, Pattern) {
   proved require known.has_sightings_in(springs)
   claim never panics
+  claim result.1.spring_count() == springs.size
 
   chances = detection.learn(known, springs)
   clues = springs.map(season => arrival.clue(known, chances, season))
@@ -124,7 +133,9 @@ fn learn(known: Evidence, springs: [Spring], usual_day: Day?) -> (Detection, Pat
 fn shift_for(known: Evidence, habits: Pattern, arrivals: [Arrival], question: Question) -> Shift? {
   proved require are_springs_seen(arrivals, known, question.hemisphere)
   claim never panics
-  claim if result is not none { arrivals.count(found => found.was_watched) >= 3 }
+  proved require habits.spring_count() == arrivals.size
+  claim (result is not none)
+    == (question.wants_shift and arrivals.count(found => found.was_watched) >= 3)
 
   watched = arrivals.filter(it => it.was_watched).map(it => it.spring)
   if not question.wants_shift or watched.size < pattern.springs_for_a_shift { return none }
@@ -156,6 +167,14 @@ fn outlook_for(
   claim is_fair(result, known, chances, question)
   claim shows_this_spring(result, arrivals, question)
   claim has_right_kind(result, arrivals, question)
+  claim if result is :awaited(ahead) {
+    if only_first_dates {
+      ahead.spans_first_dates(arrivals, spring.latest(question.today, question.hemisphere))
+    } else {
+      ahead.basis is :learned(_, _)
+    }
+  }
+
   claim if only_first_dates { waits_for_first_dates(result, arrivals, question.today) }
 
   season = spring.latest(question.today, question.hemisphere)
@@ -222,6 +241,45 @@ spec fn shows_this_spring(outlook: Outlook, arrivals: [Arrival], question: Quest
   } else {
     every found in arrivals { found.spring != this_spring }
   }
+}
+
+// The time on complete lists without the bird in the 21 days before a first sighting.
+spec fn minutes_watched(walks: [Walk], question: Question, found: Arrival) -> Int {
+  opaque
+  walks.sum(walk => minutes_on_watch(walk, question.bird, found))
+}
+
+spec fn minutes_on_watch(walk: Walk, bird: Text, found: Arrival) -> Int {
+  is_listed = walk.accepted.has(bird) or walk.unsure.has(bird)
+  is_before =
+    found.spring.has(walk.date) and 1 <= time.days_between(walk.date, found.first_date()) <= 21
+  if walk.is_complete and not is_listed and is_before { walk.minutes } else { 0 }
+}
+
+spec fn is_known_only_by_first_dates(report: Report, walks: [Walk], question: Question) -> Bool {
+  opaque
+  minutes = report.arrivals.sum(found => minutes_watched(walks, question, found))
+  not report.arrivals.is_empty()
+    and question.usual_day is none
+    and not (0 <= minutes <= evidence.most_minutes
+      and report.detection.chance_of_missing(minutes) <= 0.1)
+}
+
+spec fn follows_first_dates(report: Report, question: Question, only_first_dates: Bool) -> Bool {
+  season = spring.latest(question.today, question.hemisphere)
+  (every found in report.arrivals {
+    (found.estimate is none) == (only_first_dates and not found.was_watched)
+  })
+    and (if report.outlook is :awaited(ahead) {
+      if only_first_dates {
+        ahead.spans_first_dates(report.arrivals, season)
+      } else {
+        ahead.basis is :learned(_, _)
+      }
+    })
+    and (if only_first_dates {
+      waits_for_first_dates(report.outlook, report.arrivals, question.today)
+    })
 }
 
 spec fn waits_for_first_dates(outlook: Outlook, arrivals: [Arrival], today: Date) -> Bool {

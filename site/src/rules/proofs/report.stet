@@ -43,6 +43,79 @@ proof fn arrivals_follow_walks(walks: [Walk], question: Question, arrivals: [Arr
   claim has_every_spring(arrivals, walks, question) by { sightings_follow_walks(walks, question) }
 }
 
+proof fn watch_follows_walks(walks: [Walk], question: Question, found: Arrival) {
+  require known_from(walks, question).first_seen(found.spring) == found.first_seen
+  claim known_from(walks, question).minutes_watched(found.spring)
+    == minutes_watched(walks, question, found)
+
+  sightings_follow_walks(walks, question)
+  prove found.first_date() <= question.today
+  prove every walk in walks {
+    minutes_on_watch(walk, question.bird, found)
+      == if walk.outcome(question.bird) == :missed and walk.date <= question.today {
+        Search { date: walk.date, minutes: walk.minutes, was_found: false }.minutes_watching(
+          found.spring, found.first_seen,
+        )
+      } else {
+        0
+      }
+  } by {
+    one_watch_follows_its_walk(walk, question, found)
+  }
+
+  evidence.misses_add_up(
+    walks,
+    question.bird,
+    question.today,
+    search => search.minutes_watching(found.spring, found.first_seen),
+    walk => minutes_on_watch(walk, question.bird, found),
+  )
+  unfold minutes_watched(walks, question, found)
+}
+
+proof fn one_watch_follows_its_walk(walk: Walk, question: Question, found: Arrival) {
+  require found.first_date() <= question.today
+  claim minutes_on_watch(walk, question.bird, found)
+    == if walk.outcome(question.bird) == :missed and walk.date <= question.today {
+      Search { date: walk.date, minutes: walk.minutes, was_found: false }.minutes_watching(
+        found.spring, found.first_seen,
+      )
+    } else {
+      0
+    }
+
+  time.epoch_day_is_monotonic(walk.date, found.first_date())
+}
+
+proof fn first_dates_follow_walks(walks: [Walk], question: Question, report: Report) {
+  spec known = known_from(walks, question)
+
+  require are_springs_seen(report.arrivals, known, question.hemisphere)
+
+  claim every found in report.arrivals {
+    known.minutes_watched(found.spring) == minutes_watched(walks, question, found)
+  } by {
+    watch_follows_walks(walks, question, found)
+  }
+
+  claim has_only_first_dates(known, report.detection, question)
+      == is_known_only_by_first_dates(report, walks, question) by {
+    prove every found in report.arrivals {
+      known.minutes_watched(found.spring) == minutes_watched(walks, question, found)
+    } by {
+      watch_follows_walks(walks, question, found)
+    }
+
+    sum_same(
+      report.arrivals,
+      found => known.minutes_watched(found.spring),
+      found => minutes_watched(walks, question, found),
+    )
+    prove known.springs_seen(question.hemisphere).sum(season => known.minutes_watched(season))
+      == report.arrivals.sum(found => known.minutes_watched(found.spring))
+  }
+}
+
 proof fn searches_add_up(walks: [Walk], question: Question, since: Int) {
   spec known = evidence.gather(walks, question.bird).through(question.today)
   claim known.minutes_missed_since(spring.latest(question.today, question.hemisphere), since)
