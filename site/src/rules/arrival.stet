@@ -51,7 +51,7 @@ pub fn chances_of_escape(missed: [Int], detection: Detection) -> List<F64> {
 
 // A miss on the day of the first sighting is left out, since the bird was there on that day anyway.
 pub fn clue(evidence: Evidence, detection: Detection, season: Spring) -> Clue {
-  proved require evidence.first_seen(season) is not none
+  require evidence.first_seen(season) is not none
   claim never panics
   claim evidence.first_seen(season) == result.fits.size - 1
 
@@ -88,4 +88,18 @@ pub fn estimate(
     was_watched,
     estimate: Estimate { odds, window: odds.window() },
   }
+}
+
+pub proof fn clue_comes_from_its_spring(
+  one: Evidence,
+  other: Evidence,
+  chances: Detection,
+  season: Spring,
+) {
+  require one.agrees_in(other, season) and one.first_seen(season) is not none
+  claim if clue(one, chances, season) returns first {
+    if clue(other, chances, season) returns second { identical(first, second) }
+  }
+
+  evidence.same_misses(one, other, season)
 }

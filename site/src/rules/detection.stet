@@ -5,6 +5,8 @@
 import ./evidence { Evidence, Search }
 import ./spring { Spring }
 
+part proofs/detection
+
 // Birds sing less as the season goes on, and some move on, so only these days after the first
 // sighting say how easy a newly arrived bird is to find.
 pub const learning_days = 42
@@ -25,7 +27,12 @@ pub fn learn(evidence: Evidence, springs: [Spring]) -> Detection {
   proved require evidence.has_sightings_in(springs)
   claim never panics
 
-  searches = searches_once_here(evidence, springs)
+  fit(searches_once_here(evidence, springs))
+}
+
+fn fit(searches: [Search]) -> Detection {
+  claim never panics
+
   scores = rates.map(rate => log_prior(rate) + searches.sum(search => log_chance(search, rate)))
   best = scores.max() else panic("there are rates")
   weights = scores.map(score => (score - best).exp())
@@ -41,17 +48,27 @@ pub fn learn(evidence: Evidence, springs: [Spring]) -> Detection {
 fn searches_once_here(evidence: Evidence, springs: [Spring]) -> List<Search> {
   proved require evidence.has_sightings_in(springs)
   claim never panics
+  claim result == all_once_here(evidence, springs)
 
   var chosen = List<Search>()
-  for season in springs {
-    first = evidence.first_seen(season) else panic("it was seen in this spring")
-    for search in evidence.searches {
-      day = season.day_of(search.date) else continue
-      if first < day <= first + learning_days { chosen.push(search) }
-    }
+  for at, season in springs {
+    invariant chosen == all_once_here(evidence, springs[..at])
+
+    chosen += searches_after_first(evidence, season)
   }
 
   chosen
+}
+
+fn searches_after_first(evidence: Evidence, season: Spring) -> List<Search> {
+  proved require evidence.first_seen(season) is not none
+  claim never panics
+  claim result == once_here(evidence, season)
+
+  first = evidence.first_seen(season) else panic("it was seen in this spring")
+  evidence.searches_in(season).filter(
+    search => season.day_of(search.date) is some(day) and first < day <= first + learning_days
+  )
 }
 
 fn log_prior(rate: F64) -> F64 { -0.5 * ((rate / usual_rate).ln() / usual_log_spread).powi(2) }

@@ -94,15 +94,32 @@ pub spec fn Evidence.has_sightings_in(self, springs: [Spring]) -> Bool {
   every season in springs { @first_seen(season) is not none }
 }
 
+pub fn Evidence.searches_in(self, season: Spring) -> List<Search> {
+  claim result == @searches.filter(search => season.has(search.date))
+
+  @searches.filter(search => season.day_of(search.date) is not none)
+}
+
+pub spec fn Evidence.agrees_in(self, other: Evidence, season: Spring) -> Bool {
+  @first_seen(season) == other.first_seen(season)
+    and @searches_in(season) == other.searches_in(season)
+}
+
 // For each day of the spring, how long she searched without finding the bird.
 pub fn Evidence.minutes_missed(self, spring: Spring) -> List<Int> {
   claim never panics
   claim result.size == spring.last_day() + 1
   claim result.all(minutes => minutes >= 0) and result.sum() <= most_minutes
+  claim every day, total in result {
+    total == @searches.sum(it => it.minutes_missed_on(spring, day))
+  }
 
   var minutes = List.filled(spring.last_day() + 1, 0)
   for at, search in @searches {
     invariant minutes.all(it => 0 <= it <= 1440 * at) and minutes.sum() <= 1440 * at
+    invariant every day, total in minutes {
+      total == @searches[..at].sum(it => it.minutes_missed_on(spring, day))
+    }
 
     if not search.was_found and spring.day_of(search.date) is some(day) {
       minutes[day] += search.minutes
@@ -110,6 +127,10 @@ pub fn Evidence.minutes_missed(self, spring: Spring) -> List<Int> {
   }
 
   minutes
+}
+
+spec fn Search.minutes_missed_on(self, spring: Spring, day: Int) -> Int {
+  if not @was_found and spring.day_of(@date) == day { @minutes } else { 0 }
 }
 
 // How long she has searched without finding the bird, from a day of the spring to its end.

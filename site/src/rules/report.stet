@@ -137,11 +137,15 @@ fn shift_for(known: Evidence, habits: Pattern, arrivals: [Arrival], question: Qu
   claim (result is not none)
     == (question.wants_shift and arrivals.count(found => found.was_watched) >= 3)
 
-  watched = arrivals.filter(it => it.was_watched).map(it => it.spring)
+  watched = watched_springs(arrivals)
   if not question.wants_shift or watched.size < pattern.springs_for_a_shift { return none }
   if watched.size == arrivals.size { return habits.shift() }
   (_, watched_habits) = learn(known, watched, question.usual_day)
   watched_habits.shift()
+}
+
+fn watched_springs(arrivals: [Arrival]) -> List<Spring> {
+  arrivals.filter(it => it.was_watched).map(it => it.spring)
 }
 
 // Whether she has looked too little before her first sightings to tell how early the bird comes.
@@ -328,4 +332,29 @@ pub proof fn incomplete_list_changes_nothing(walks: [Walk], at: Size, question: 
   }
 
   evidence.incomplete_list_is_no_absence(walks, at, question.bird)
+}
+
+// A spring that wasn't watched never sways a shift. Two diaries have the same one if they have the
+// same watched springs, with the same walks in them, whatever else is in either.
+pub proof fn only_watched_springs_sway_a_shift(walks: [Walk], others: [Walk], question: Question) {
+  claim if study(walks, question) returns one {
+    if study(others, question) returns other {
+      spec watched = watched_springs(one.arrivals)
+      if watched == watched_springs(other.arrivals) and have_same_walks(walks, others, watched) {
+        identical(one.shift, other.shift)
+      }
+    }
+  }
+
+  shift_comes_from_watched(walks, question)
+  shift_comes_from_watched(others, question)
+  if study(walks, question) returns one {
+    same_walks_teach_the_same(walks, others, watched_springs(one.arrivals), question)
+  }
+}
+
+spec fn have_same_walks(walks: [Walk], others: [Walk], springs: [Spring]) -> Bool {
+  every season in springs {
+    walks.filter(walk => season.has(walk.date)) == others.filter(walk => season.has(walk.date))
+  }
 }

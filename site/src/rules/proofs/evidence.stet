@@ -55,3 +55,91 @@ proof fn any_miss_is_a_watch(searches: [Search], spring: Spring, first: Day) {
     any_miss_is_a_watch(searches[..searches.size - 1], spring, first)
   }
 }
+
+pub proof fn same_misses(one: Evidence, other: Evidence, season: Spring) {
+  require one.agrees_in(other, season)
+  claim one.minutes_missed(season) == other.minutes_missed(season)
+
+  prove every day in 0..=season.last_day() {
+    one.searches.sum(it => it.minutes_missed_on(season, day))
+      == other.searches.sum(it => it.minutes_missed_on(season, day))
+  } by {
+    misses_are_in_spring(one.searches, season, day)
+    misses_are_in_spring(other.searches, season, day)
+  }
+}
+
+proof fn misses_are_in_spring(searches: [Search], season: Spring, day: Int) {
+  claim searches.sum(it => it.minutes_missed_on(season, day))
+    == searches.filter(it => season.has(it.date)).sum(it => it.minutes_missed_on(season, day))
+}
+
+proof fn searches_join(walks: [Walk], bird: Text, today: Date) {
+  require walks.size > 0
+
+  spec last = walks[walks.size - 1]
+  claim gather(walks, bird).through(today).searches
+    == gather(walks[..walks.size - 1], bird).through(today).searches
+      + if last.date <= today and search_on(last, bird) is some(search) { [search] } else { [] }
+}
+
+proof fn searches_come_from_their_spring(walks: [Walk], bird: Text, today: Date, season: Spring) {
+  spec own = walks.filter(it => season.has(it.date))
+  claim gather(walks, bird).through(today).searches.filter(it => season.has(it.date))
+    == gather(own, bird).through(today).searches
+
+  if walks.last() is some(last) {
+    spec earlier = walks[..walks.size - 1]
+    searches_come_from_their_spring(earlier, bird, today, season)
+    searches_join(walks, bird, today)
+    if season.has(last.date) {
+      prove own == earlier.filter(it => season.has(it.date)) + [last]
+      prove own[..own.size - 1] == earlier.filter(it => season.has(it.date))
+      searches_join(own, bird, today)
+    } else {
+      prove own == earlier.filter(it => season.has(it.date))
+    }
+  }
+}
+
+// What's known of a spring comes from that spring's walks alone.
+pub proof fn same_walks_agree(
+  walks: [Walk],
+  others: [Walk],
+  bird: Text,
+  today: Date,
+  season: Spring,
+) {
+  require walks.filter(it => season.has(it.date)) == others.filter(it => season.has(it.date))
+  claim gather(walks, bird).through(today).agrees_in(gather(others, bird).through(today), season)
+
+  searches_come_from_their_spring(walks, bird, today, season)
+  searches_come_from_their_spring(others, bird, today, season)
+  first_sighting_is_shared(walks, others, bird, today, season)
+  first_sighting_is_shared(others, walks, bird, today, season)
+}
+
+proof fn first_sighting_is_shared(
+  walks: [Walk],
+  others: [Walk],
+  bird: Text,
+  today: Date,
+  season: Spring,
+) {
+  require walks.filter(it => season.has(it.date)) == others.filter(it => season.has(it.date))
+  claim if gather(walks, bird).through(today).first_seen(season) is some(first) {
+    gather(others, bird).through(today).first_seen(season) is some(other) and other <= first
+  }
+
+  if gather(walks, bird).through(today).first_seen(season) is some(first) {
+    spec date = season.date_on(first)
+    prove gather(walks, bird).sightings.has(date) and date <= today
+    prove any walk in walks.filter(it => season.has(it.date)) {
+      walk.accepted.has(bird) and walk.date == date
+    }
+
+    prove any walk in others { walk.accepted.has(bird) and walk.date == date }
+    prove gather(others, bird).through(today).sightings.has(date)
+    spring.days_follow_dates(season, first, first)
+  }
+}

@@ -123,3 +123,118 @@ proof fn searches_add_up(walks: [Walk], question: Question, since: Int) {
 
   if walks.size > 0 { searches_add_up(walks[..walks.size - 1], question, since) }
 }
+
+spec fn is_shift_of_watched(
+  shift: Shift?,
+  arrivals: [Arrival],
+  known: Evidence,
+  question: Question,
+) -> Bool {
+  opaque
+  watched = watched_springs(arrivals)
+  known.has_sightings_in(watched)
+    and if question.wants_shift and watched.size >= 3 {
+      learn(known, watched, question.usual_day) returns _
+        and identical(shift, learn(known, watched, question.usual_day).1.shift())
+    } else {
+      shift is none
+    }
+}
+
+proof fn habits_come_from_their_springs(
+  one: Evidence,
+  other: Evidence,
+  springs: [Spring],
+  usual_day: Day?,
+) {
+  require one.has_sightings_in(springs) and other.has_sightings_in(springs)
+  require every season in springs { one.agrees_in(other, season) }
+  claim if learn(one, springs, usual_day) returns first {
+    if learn(other, springs, usual_day) returns second { identical(first.1, second.1) }
+  }
+
+  detection.learns_from_springs_alone(one, other, springs)
+  if detection.learn(one, springs) returns chances {
+    prove every season in springs {
+      if arrival.clue(one, chances, season) returns first {
+        if arrival.clue(other, chances, season) returns second { identical(first, second) }
+      }
+    } by {
+      arrival.clue_comes_from_its_spring(one, other, chances, season)
+    }
+  }
+}
+
+spec fn is_learned_from(
+  habits: Pattern,
+  known: Evidence,
+  springs: [Spring],
+  question: Question,
+) -> Bool {
+  known.has_sightings_in(springs)
+    and learn(known, springs, question.usual_day) returns _
+    and identical(habits, learn(known, springs, question.usual_day).1)
+}
+
+proof fn shift_for_uses_watched(
+  known: Evidence,
+  habits: Pattern,
+  arrivals: [Arrival],
+  question: Question,
+) {
+  require are_springs_seen(arrivals, known, question.hemisphere)
+  require is_learned_from(habits, known, known.springs_seen(question.hemisphere), question)
+  claim if shift_for(known, habits, arrivals, question) returns shift {
+    is_shift_of_watched(shift, arrivals, known, question)
+  }
+
+  unfold shift_for
+}
+
+proof fn from_evidence_uses_watched(known: Evidence, question: Question) {
+  claim if from_evidence(known, question) returns report {
+    is_shift_of_watched(report.shift, report.arrivals, known, question)
+  }
+
+  unfold from_evidence
+  if from_evidence(known, question) returns report {
+    if learn(known, known.springs_seen(question.hemisphere), question.usual_day) returns learned {
+      shift_for_uses_watched(known, learned.1, report.arrivals, question)
+    }
+  }
+}
+
+proof fn shift_comes_from_watched(walks: [Walk], question: Question) {
+  claim if study(walks, question) returns report {
+    is_shift_of_watched(report.shift, report.arrivals, known_from(walks, question), question)
+  }
+
+  unfold study
+  from_evidence_uses_watched(known_from(walks, question), question)
+}
+
+proof fn same_walks_teach_the_same(
+  walks: [Walk],
+  others: [Walk],
+  springs: [Spring],
+  question: Question,
+) {
+  spec one = known_from(walks, question)
+  spec other = known_from(others, question)
+  spec applies = have_same_walks(walks, others, springs)
+    and one.has_sightings_in(springs)
+    and other.has_sightings_in(springs)
+  claim if applies {
+    if learn(one, springs, question.usual_day) returns first {
+      if learn(other, springs, question.usual_day) returns second { identical(first.1, second.1) }
+    }
+  }
+
+  if applies {
+    prove every season in springs { one.agrees_in(other, season) } by {
+      evidence.same_walks_agree(walks, others, question.bird, question.today, season)
+    }
+
+    habits_come_from_their_springs(one, other, springs, question.usual_day)
+  }
+}
