@@ -26,15 +26,43 @@ pub fn Diary.note_on(self, bird: Str) -> BirdNote { @settings.notes.get(bird) el
 
 // Every bird that she has listed or has a note on, in alphabetical order.
 pub fn Diary.birds(self) -> List<Text> {
+  claim never panics
+  claim every bird: Text { result.has(bird) == @mentions(bird) }
+
   var birds = Set.of(@settings.notes.keys())
   for _, walk in @walks {
-    for bird in walk.accepted { birds.add(bird) }
-    for bird in walk.unsure { birds.add(bird) }
+    invariant every bird: Text {
+      birds.has(bird)
+        == (@settings.notes.has(bird)
+          or (any id, done in @walks { not _rest.has(id) and lists(done, bird) }))
+    }
+
+    add_all(edit birds, walk.accepted)
+    add_all(edit birds, walk.unsure)
   }
 
   var names = List<Text>()
-  for bird in birds { names.push(bird) }
+  for bird in birds {
+    invariant every name: Text { names.has(name) == (birds.has(name) and not _rest.has(name)) }
+
+    names.push(bird)
+  }
+
   names.sorted_by(name => text_search.fold(name))
+}
+
+fn add_all(edit birds: Set<Text>, names: [Text]) {
+  claim every bird: Text {
+    birds.has(bird) == ((old birds).has(bird) or names.has(bird))
+  }
+
+  for name in names { birds.add(name) }
+}
+
+spec fn lists(walk: Walk, bird: Text) -> Bool { walk.accepted.has(bird) or walk.unsure.has(bird) }
+
+spec fn Diary.mentions(self, bird: Text) -> Bool {
+  @settings.notes.has(bird) or (any _, walk in @walks { lists(walk, bird) })
 }
 
 pub fn Diary.usual_day(self, bird: Str) -> Day? {
@@ -44,24 +72,49 @@ pub fn Diary.usual_day(self, bird: Str) -> Day? {
 
 // A report on each bird that she follows, in the order in which they usually come.
 pub fn Diary.reports(self, today: Date, wants_shift: Bool = true) -> List<Report> {
+  claim never panics
+
+  claim every found in result { @gives(found, today, wants_shift) }
+
+  // There's a report on each bird that she follows, and on no other.
+  claim every bird: Text {
+    (any found in result { found.bird == bird }) == (@mentions(bird) and @note_on(bird).is_followed)
+  }
+
   walks = @walks.values()
   followed = @birds().filter(bird => @note_on(bird).is_followed)
   hemisphere = @settings.hemisphere
-  reports = followed.map(bird => {
-    report.study(walks, Question {
-      bird,
-      today,
-      hemisphere,
-      usual_day: @usual_day(bird),
-      wants_shift,
-    })
-  })
+  var reports = List<Report>()
+  for at, bird in followed {
+    invariant reports.map(found => found.bird) == followed[..at]
+    invariant every found in reports { @gives(found, today, wants_shift) }
+
+    question = Question { bird, today, hemisphere, usual_day: @usual_day(bird), wants_shift }
+    reports.push(report.study(walks, question))
+  }
 
   reports.sorted_by(it => it.typical_day() else @usual_day(it.bird) else spring.most_days - 1)
 }
 
+// A report is made from all her walks, the date that's asked about, and her own choices.
+spec fn Diary.gives(self, found: Report, today: Date, wants_shift: Bool) -> Bool {
+  opaque
+  question = Question {
+    bird: found.bird,
+    today,
+    hemisphere: @settings.hemisphere,
+    usual_day: @usual_day(found.bird),
+    wants_shift,
+  }
+
+  report.study(@walks.values(), question) returns _
+    and identical(found, report.study(@walks.values(), question))
+}
+
 // The walks of one spring, oldest first.
 pub fn Diary.walks_in(self, season: Spring) -> List<Walk> {
+  claim is_permutation(result, @walks.values().filter(walk => season.has(walk.date)))
+
   @walks.filter((_, walk) => season.day_of(walk.date) is not none).values().sorted_by(it => it.date)
 }
 

@@ -38,6 +38,7 @@ pub fn study(walks: [Walk], question: Question) -> Report {
   // There's always a report.
   claim never panics
   claim terminates
+  claim result.bird == question.bird
 
   // No window ends after any accepted sighting of that spring.
   claim every found in result.arrivals { ends_by_every_sighting(found, walks, question.bird) }
@@ -91,6 +92,7 @@ pub fn study(walks: [Walk], question: Question) -> Report {
 
 fn from_evidence(known: Evidence, question: Question) -> Report {
   claim never panics
+  claim result.bird == question.bird
   claim are_springs_seen(result.arrivals, known, question.hemisphere)
   claim is_fair(result.outlook, known, result.detection, question)
   claim shows_this_spring(result.outlook, result.arrivals, question)
@@ -332,6 +334,39 @@ pub proof fn incomplete_list_changes_nothing(walks: [Walk], at: Size, question: 
   }
 
   evidence.incomplete_list_is_no_absence(walks, at, question.bird)
+}
+
+// Nor does a walk on which she wasn't sure of it, even with a complete list.
+pub proof fn unsure_sighting_changes_nothing(walks: [Walk], at: Size, question: Question) {
+  require at < walks.size and walks[at].unsure.has(question.bird)
+  require not walks[at].accepted.has(question.bird)
+  claim if study(walks, question) returns with_it {
+    if study(walks[..at] + walks[at + 1..], question) returns without_it {
+      identical(with_it, without_it)
+    }
+  }
+
+  evidence.unsure_sighting_is_no_evidence(walks, at, question.bird)
+}
+
+// Looking back gives the report that the diary would have given with just the walks up to that day.
+pub proof fn later_walks_change_nothing(walks: [Walk], question: Question) {
+  claim if study(walks, question) returns with_them {
+    if study(walks.filter(walk => walk.date <= question.today), question) returns without_them {
+      identical(with_them, without_them)
+    }
+  }
+
+  evidence.later_walks_are_unknown(walks, question.bird, question.today)
+}
+
+// Looking back skips the shift, and that changes nothing else.
+pub proof fn skipping_the_shift_changes_nothing(walks: [Walk], question: Question) {
+  claim if study(walks, question) returns whole {
+    if study(walks, Question { ..question, wants_shift: false }) returns quick {
+      identical(quick, Report { ..whole, shift: none })
+    }
+  }
 }
 
 // A spring that wasn't watched never sways a shift. Two diaries have the same one if they have the

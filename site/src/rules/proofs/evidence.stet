@@ -83,6 +83,15 @@ proof fn searches_join(walks: [Walk], bird: Text, today: Date) {
       + if last.date <= today and search_on(last, bird) is some(search) { [search] } else { [] }
 }
 
+proof fn sightings_join(walks: [Walk], bird: Text, today: Date) {
+  require walks.size > 0
+
+  spec last = walks[walks.size - 1]
+  claim gather(walks, bird).through(today).sightings
+    == gather(walks[..walks.size - 1], bird).through(today).sightings
+      + if last.date <= today and last.accepted.has(bird) { [last.date] } else { [] }
+}
+
 proof fn searches_come_from_their_spring(walks: [Walk], bird: Text, today: Date, season: Spring) {
   spec own = walks.filter(it => season.has(it.date))
   claim gather(walks, bird).through(today).searches.filter(it => season.has(it.date))
