@@ -102,7 +102,17 @@ pub fn Detection.is_enough(self, minutes: Int) -> Bool {
 
 // The shortest time that is enough, to the next five minutes.
 pub fn Detection.minutes_needed(self) -> Int {
+  claim result > 0 and @chance_of_missing(result) <= 0.1
+
   var minutes = 5
   while not @is_enough(minutes) { minutes += 5 }
   minutes
+}
+
+// How much of a search that was enough was needed. Rounding up never makes it seem to fall short.
+pub fn Detection.minutes_needed_of(self, searched: Int) -> Int {
+  claim result <= searched
+  claim if @is_enough(searched) { @chance_of_missing(result) <= 0.1 }
+
+  min(@minutes_needed(), searched)
 }

@@ -54,6 +54,15 @@ test "a bird that she knows nothing about takes longer to rule out than a proven
   expect learned_from(steady_diary(60, 1)).minutes_needed() <= 30
 }
 
+test "more searching never makes a miss likelier, so the time still needed is always above zero" {
+  detection = learned_from(steady_diary(each(5, 60, 1440), each(1, 3, 99)))
+  needed = detection.minutes_needed()
+  for minutes in 0..needed + 60 {
+    expect detection.chance_of_missing(minutes + 1) <= detection.chance_of_missing(minutes)
+    if not detection.is_enough(minutes) { expect needed > minutes }
+  }
+}
+
 test "even a bird that was never found again has a time that's enough" {
   detection = learned_from(steady_diary(1440, 99))
   needed = detection.minutes_needed()

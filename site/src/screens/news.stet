@@ -55,8 +55,8 @@ pub fn advice(ahead: Forecast, chances: Detection, season: Spring, today: Day) -
       "{usually_by}, but you may just have missed it. Another {more} of complete lists would tell."
     }
     :overdue => {
-      (searched, needed) =
-        (words.length(ahead.minutes_searched), words.length(chances.minutes_needed()))
+      searched = words.length(ahead.minutes_searched)
+      needed = words.length(chances.minutes_needed_of(ahead.minutes_searched))
       "{usually_by}. You've searched {searched} since, and {needed} would find it nine times in ten."
     }
   }

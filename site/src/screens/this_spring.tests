@@ -50,6 +50,14 @@ test "only enough time on complete lists makes a late bird overdue" {
   expect tab.texts(css("h1")) == ["Swift is back."] and tab.count(css(".lookout")) == 0
 }
 
+test "an overdue bird's card never says that it takes longer to find than she has searched" {
+  tab = open_own_diary("2027-05-25")
+  fill_diary(tab, three_swift_springs() + [complete("2027-05-22", 33)])
+  expect tab.texts(css(".lookout p")) == [
+    "Usually here by 6 May. You've searched 33 min since, and 33 min would find it nine times in ten.",
+  ]
+}
+
 test "a card shows both of its chances" {
   // It has come by now in 45% of the springs in which it comes, which is nine in ten.
   tab = awaiting_swifts("2027-04-30")
