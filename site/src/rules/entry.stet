@@ -60,11 +60,21 @@ pub fn Entry.has(self, bird: Str) -> Bool { @list.any(it => it.bird == bird) }
 
 pub fn Entry.remove(edit self, bird: Str) { @list.retain(it => it.bird != bird) }
 
+// Adds a bird as she typed it, unless it's listed already. That leaves a doubtful one doubtful.
+pub fn Entry.add_if_new(edit self, typed: Str, known: [Text]) {
+  claim (old @list).is_prefix_of(@list)
+
+  bird = spelling(typed, @list.map(it => it.bird) + known) else return
+  if not @has(bird) { @list.push(Listed { bird, is_sure: is_sure_of(typed) }) }
+}
+
+fn is_sure_of(typed: Str) -> Bool { not typed.trim().ends_with("?") }
+
 // Adds a bird as she typed it, where a question mark at the end means that she isn't sure. If it's
 // given twice, once for sure is enough.
 pub fn Entry.add(edit self, typed: Str, known: [Text]) {
   bird = spelling(typed, @list.map(it => it.bird) + known) else return
-  is_sure = not typed.trim().ends_with("?")
+  is_sure = is_sure_of(typed)
   match @list.find_where(it => it.bird == bird) {
     some(at) => if is_sure { @list[at].is_sure = true }
     none => @list.push(Listed { bird, is_sure })

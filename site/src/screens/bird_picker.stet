@@ -34,12 +34,16 @@ pub view BirdPicker(edit draft: Entry) {
     names = chosen.map(it => Text(it.value.strip_prefix(notice_mark) else it.value))
     @draft.list.retain(listed => names.has(listed.bird))
     for name in names {
-      if not @draft.has(name) { @draft.add(name, notebook.known_names) }
+      if not @draft.has(name) { @draft.add_if_new(name, notebook.known_names) }
     }
   }
 
   fn toggle(bird: Str) {
-    if @draft.has(bird) { @draft.remove(bird) } else { @draft.add(bird, notebook.known_names) }
+    if @draft.has(bird) {
+      @draft.remove(bird)
+    } else {
+      @draft.add_if_new(bird, notebook.known_names)
+    }
   }
 
   fn toggle_doubt(bird: Str) {

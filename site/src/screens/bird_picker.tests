@@ -74,6 +74,18 @@ test "a doubtful bird that's entered again, or corrected to itself, stays as it 
   expect listed(tab) == ["Swift"] and tab.count(css(".doubt[aria-pressed=true]")) == 1
 }
 
+test "a doubtful bird stays doubtful, however its name is typed again" {
+  set_time_limit(2m)
+  tab = new_walk([])
+  enter(tab, "Swift?")
+  for way in Way.all {
+    for typed in ["Swift", "swift", "SWIFT "] {
+      give(tab, typed, way)
+      expect listed(tab) == ["Swift"] and tab.count(css(".doubt[aria-pressed=true]")) == 1
+    }
+  }
+}
+
 // Each of these names is part of another, or has another in it. Kingfisher and Curlew are new to
 // the page, and only her diary knows Curlew Sandpiper.
 table Name           | label: Str {
