@@ -63,16 +63,24 @@ pub fn Entry.remove(edit self, bird: Str) { @list.retain(it => it.bird != bird) 
 // Adds a bird as she typed it, unless it's listed already. That leaves a doubtful one doubtful.
 pub fn Entry.add_if_new(edit self, typed: Str, known: [Text]) {
   claim (old @list).is_prefix_of(@list)
+  claim if typed.has('?') {
+    @list.filter(it => it.is_sure) == (old @list).filter(it => it.is_sure)
+  }
 
   bird = spelling(typed, @list.map(it => it.bird) + known) else return
   if not @has(bird) { @list.push(Listed { bird, is_sure: is_sure_of(typed) }) }
 }
 
-fn is_sure_of(typed: Str) -> Bool { not typed.trim().ends_with("?") }
+// The mark is dropped from the name wherever it stands, so it has to count wherever it stands.
+fn is_sure_of(typed: Str) -> Bool { not typed.has('?') }
 
-// Adds a bird as she typed it, where a question mark at the end means that she isn't sure. If it's
-// given twice, once for sure is enough.
+// Adds a bird as she typed it, where a question mark means that she isn't sure. If it's given
+// twice, once for sure is enough.
 pub fn Entry.add(edit self, typed: Str, known: [Text]) {
+  claim if typed.has('?') {
+    @list.filter(it => it.is_sure) == (old @list).filter(it => it.is_sure)
+  }
+
   bird = spelling(typed, @list.map(it => it.bird) + known) else return
   is_sure = is_sure_of(typed)
   match @list.find_where(it => it.bird == bird) {

@@ -28,6 +28,12 @@ test "a file that's typed by hand is read kindly" {
   ]
 }
 
+test "a bird with a question mark is never accepted, wherever the mark is" {
+  typed = each("Swift?\u{a0}", "Swift? \u{feff}", "?Swift", "? Swift", "Swift??", "Swift ?")
+  expect read("{header}2026-05-01,60,yes,{typed}\n", sample.today, [])
+    == [Walk { ..complete("2026-05-01", 60), unsure: ["Swift"] }]
+}
+
 test "a bad file is refused with its line, and a blank is never taken for a complete list" {
   expect refusal("{header}2026-05-01,60,yes,\n2026-05-02,60,,\n")
     == "Line 3: Say yes or no under “complete”."
