@@ -28,6 +28,9 @@ pub table Problem | message: Str {
 }
 
 pub fn of(walk: Walk) -> Entry {
+  claim result.is_complete == walk.is_complete
+  claim has_birds_of(walk, result.list)
+
   Entry {
     date: walk.date,
     minutes: Int(walk.minutes),
@@ -40,6 +43,8 @@ pub fn of(walk: Walk) -> Entry {
 
 pub fn Entry.to_walk(self, today: Date) -> Walk {
   claim if succeeds { @is_complete == result.is_complete and result.date <= today }
+  claim if succeeds { @date == result.date and @minutes == result.minutes }
+  claim if succeeds { has_birds_of(result, @list) }
 
   date = @date else fail Problem.no_date
   if date.year < earliest_year { fail Problem.too_old }
@@ -53,6 +58,14 @@ pub fn Entry.to_walk(self, today: Date) -> Walk {
     accepted: @list.filter(it => it.is_sure).map(it => it.bird),
     unsure: @list.filter(it => not it.is_sure).map(it => it.bird),
     note: @note.trim(),
+  }
+}
+
+// The walk's birds are the list's, each as sure as it is there.
+pub spec fn has_birds_of(walk: Walk, list: [Listed]) -> Bool {
+  every bird: Text {
+    walk.accepted.has(bird) == list.has(Listed { bird, is_sure: true })
+      and walk.unsure.has(bird) == list.has(Listed { bird, is_sure: false })
   }
 }
 
@@ -77,9 +90,12 @@ fn is_sure_of(typed: Str) -> Bool { not typed.has('?') }
 // Adds a bird as she typed it, where a question mark means that she isn't sure. If it's given
 // twice, once for sure is enough.
 pub fn Entry.add(edit self, typed: Str, known: [Text]) {
-  claim if typed.has('?') {
-    @list.filter(it => it.is_sure) == (old @list).filter(it => it.is_sure)
+  claim every listed in @list { (old @list).has(listed) or comes_from(listed, typed) }
+  claim every listed in old @list {
+    @list.has(listed) or @list.has(Listed { ..listed, is_sure: true })
   }
+
+  claim is_kept_in(@list, typed)
 
   bird = spelling(typed, @list.map(it => it.bird) + known) else return
   is_sure = is_sure_of(typed)
@@ -89,15 +105,69 @@ pub fn Entry.add(edit self, typed: Str, known: [Text]) {
   }
 }
 
+// The list that she gets by writing down each of these birds in turn.
+pub fn list_of(written: [Text], known: [Text]) -> List<Listed> {
+  claim is_list_of(result, written)
+
+  var draft = Entry {}
+  for at, typed in written {
+    invariant is_list_of(draft.list, written[..at])
+
+    draft.add(typed, known)
+  }
+
+  draft.list
+}
+
+// A bird is listed as sure only if it was written with no question mark, and none is lost.
+pub spec fn is_list_of(list: [Listed], written: [Text]) -> Bool {
+  (every listed in list {
+    any typed in written { comes_from(listed, typed) }
+  }) and (every typed in written { is_kept_in(list, typed) })
+}
+
+pub spec fn comes_from(listed: Listed, typed: Text) -> Bool {
+  not is_nameless(typed)
+    and is_spelling_of(listed.bird, typed)
+    and not (listed.is_sure and typed.has('?'))
+}
+
+pub spec fn is_kept_in(list: [Listed], typed: Text) -> Bool {
+  opaque
+  is_nameless(typed)
+    or (any listed in list {
+      is_spelling_of(listed.bird, typed) and (listed.is_sure or typed.has('?'))
+    })
+}
+
+pub spec fn is_nameless(typed: Text) -> Bool {
+  opaque
+  name_in(typed).is_empty()
+}
+
+// The same name, but for its capitals, accents and hyphens.
+pub spec fn is_spelling_of(bird: Text, typed: Text) -> Bool {
+  opaque
+  name = name_in(typed)
+  bird == name or bird == capitalized(name) or letters_of(bird) == letters_of(name)
+}
+
 // Spells a name as it's already known, since "swallow" and "Swallow" as two birds would each look
 // absent from the other's walks. Semicolons and question marks have meanings in a list, so they're
 // dropped.
 pub fn spelling(typed: Str, known: [Text]) -> Text? {
-  name = unicode.trim(typed.replace(";", " ").replace("?", " ")).words().list().join(" ")
+  claim (result is none) == is_nameless(typed)
+  claim if result is some(bird) { is_spelling_of(bird, typed) }
+
+  name = name_in(typed)
   if name.is_empty() { return none }
   if known.has(name) { return name }
   folded = letters_of(name)
   known.first_where(other => letters_of(other) == folded) else capitalized(name)
+}
+
+fn name_in(typed: Str) -> Text {
+  unicode.trim(typed.replace(";", " ").replace("?", " ")).words().list().join(" ")
 }
 
 // The known names that have what she has typed. Enter picks the first, so her own words go there

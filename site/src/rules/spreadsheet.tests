@@ -1,5 +1,6 @@
 import ./helpers { complete, date, incomplete }
 import ./sample
+import ./walk { Minutes }
 
 const header = "date,minutes,complete,birds\n"
 
@@ -17,6 +18,55 @@ test "any note reads back, and none can run as a formula" (note: Text) {
   walks = [Walk { ..complete("2026-04-01", 60), note: note.trim() }]
   expect read(write(walks), sample.today, []) == walks
   expect write([Walk { ..walks[0], note: "=1+1" }]).contains("'=1+1")
+}
+
+// Names and notes are built from these, which mean something to a list, a CSV file or a
+// spreadsheet.
+const pieces: List<Text> = [
+  "Swift", "swift", "bee-eater", "é", "no", "1", " ", "\u{a0}", "\u{feff}", "\t", "\n", "\r", ";",
+  "?", ",", "|", "\"", "'", "=", "-", "+", "@",
+]
+
+type Piece = Int where 0 <= it < pieces.size
+type Days = Int where 0 <= it <= 3
+
+data Outing {
+  days: Days,
+  minutes: Minutes,
+  is_complete: Bool,
+  birds: List<List<Piece>>,
+  note: List<Piece>,
+}
+
+fn text_of(chosen: [Piece]) -> Text { chosen.map(at => pieces[at]).join("") }
+
+// Writes the walks down as the form does, where each is spelled like those before it.
+fn logged(outings: [Outing]) -> List<Walk> {
+  var walks = List<Walk>()
+  for outing in outings.sorted_by(it => it.days) {
+    known = walks.flat_map(walk => walk.accepted + walk.unsure)
+    var draft = Entry {
+      date: date("2026-04-01").plus_days(outing.days),
+      minutes: Int(outing.minutes),
+      is_complete: outing.is_complete,
+      note: text_of(outing.note),
+    }
+
+    for bird in outing.birds { draft.add_if_new(text_of(bird), known) }
+    walks.push(draft.to_walk(sample.today) catch _ { panic("it's filled in") })
+  }
+
+  walks
+}
+
+test "whatever she typed, a file reads back exactly, in her own diary or a new one" (
+  outings: [Outing],
+) {
+  walks = logged(outings)
+  names = walks.flat_map(walk => walk.accepted + walk.unsure)
+  expect names.all(name => not name.has(';') and not name.has('?') and name.trim() == name)
+  expect read(write(walks), sample.today, []) == walks
+  expect unseen(read(write(walks), sample.today, names), walks).is_empty()
 }
 
 test "a file that's typed by hand is read kindly" {
