@@ -7,6 +7,7 @@ import ./walk { Walk }
 part proofs/spreadsheet
 
 const columns: List<Text> = ["date", "minutes", "complete", "birds", "note"]
+const separators: List<csv.Separator> = [',', ';', '\t', '|']
 
 pub data Unreadable { reason: Text }
 
@@ -43,8 +44,7 @@ fn doubted(bird: Text) -> Text { "{bird}?" }
 pub fn read(text: Str, today: Date, take known: List<Text>) -> List<Walk> fails Unreadable {
   var walks = List<Walk>()
   {
-    var rows = csv.named_reader(text, csv.guess_separator(text))
-    rows.rename_columns(name => name.trim().lower_ascii())
+    var rows = reader_for(text, separator_of(text))
     for name in columns[..4] {
       if not rows.names.has(name) {
         fail Unreadable { reason: "It has no column called “{name}”." }
@@ -64,6 +64,23 @@ pub fn read(text: Str, today: Date, take known: List<Text>) -> List<Walk> fails 
   }
 
   walks
+}
+
+fn reader_for(text: Str, separator: csv.Separator) -> csv.Reader {
+  var rows = csv.named_reader(text, separator)
+  rows.rename_columns(name => name.trim().lower_ascii())
+  rows
+}
+
+// The heading decides, since tabs or bars in her notes can mislead a guess from the rows. The guess
+// is only used to say what a bad file lacks.
+fn separator_of(text: Str) -> csv.Separator {
+  separators.first_where(separator => has_heading(text, separator)) else csv.guess_separator(text)
+}
+
+fn has_heading(text: Str, separator: csv.Separator) -> Bool {
+  rows = reader_for(text, separator) catch _ { return false }
+  columns[..4].all(name => rows.names.has(name))
 }
 
 fn current_row(rows: csv.Reader) -> Row {

@@ -20,6 +20,18 @@ test "any note reads back, and none can run as a formula" (note: Text) {
   expect write([Walk { ..walks[0], note: "=1+1" }]).contains("'=1+1")
 }
 
+test "a note with tabs on several lines isn't taken for the file's columns" {
+  walks = [Walk { ..complete("2026-04-01", 60), note: "a\t\n\t\n\ta" }]
+  expect read(write(walks), sample.today, []) == walks
+}
+
+test "a file can be separated by semicolons, tabs or bars" {
+  text = "Date,minutes,complete,birds\n2026-05-01,45,no,Swift?\n".replace(",", each(";", "\t", "|"))
+  expect read(text, sample.today, [])
+    == [Walk { ..incomplete("2026-05-01", 45), unsure: ["Swift"] }]
+  expect refusal(text.replace("minutes", "length")) == "It has no column called “minutes”."
+}
+
 // Names and notes are built from these, which mean something to a list, a CSV file or a
 // spreadsheet.
 const pieces: List<Text> = [
