@@ -14,13 +14,50 @@ pub data Unreadable { reason: Text }
 // A walk as the text in its cells.
 data Row { date: Text, minutes: Text, complete: Text, birds: Text, note: Text }
 
+// A file's lines, under the names of its columns.
+data Sheet { names: List<Text>, lines: List<Line> }
+data Line { number: Int, cells: List<Text> }
+
 pub fn write(walks: [Walk]) -> Text {
+  claim holds_table(result, table_for(oldest_first(walks)))
+
+  file_with(table_for(oldest_first(walks)))
+}
+
+fn oldest_first(walks: [Walk]) -> List<Walk> {
+  claim is_permutation(result, walks)
+
+  walks.sorted_by(it => it.date)
+}
+
+fn table_for(walks: [Walk]) -> List<List<Text>> {
+  claim result.size == walks.size + 1 and result[0] == columns
+  claim every at, walk in walks { result[at + 1] == cells_for(walk) }
+  claim every cells in result { cells.size == 5 }
+
+  [columns] + walks.map(cells_for)
+}
+
+fn cells_for(walk: Walk) -> List<Text> {
+  row = row_for(walk)
+  [row.date, row.minutes, row.complete, row.birds, row.note]
+}
+
+fn file_with(table: [List<Text>]) -> Text {
+  proved require every cells in table { cells.size == 5 }
+  claim holds_table(result, table)
+
   var out = csv.Writer.for_people(',')
-  out.write_row(columns)
-  for walk in walks.sorted_by(it => it.date) {
-    row = row_for(walk)
-    out.write_row([row.date, row.minutes, row.complete, row.birds, row.note])
+  for at, cells in table {
+    invariant out.escapes_formulas() and out.separator_byte() == ','
+    invariant csv.is_written_table(out.pending_text(), table[..at], ',', true)
+
+    spec before = out.pending_text()
+    out.write_row(cells)
+    proof csv.written_table_grows(out.pending_text(), before, table, at, out)
   }
+
+  proof csv.written_table_reads_back(out.pending_text(), table, ',', true)
 
   // Excel needs this mark to read accents.
   "\u{feff}{out.take_text()}"
@@ -42,58 +79,143 @@ fn doubted(bird: Text) -> Text { "{bird}?" }
 
 // One bad row refuses the whole file. Names are spelled as in `known`, or as on an earlier row.
 pub fn read(text: Str, today: Date, take known: List<Text>) -> List<Walk> fails Unreadable {
+  sheet = sheet_in(text, separator_of(text)) catch csv.ParseError(error) {
+    fail Unreadable { reason: "It isn't a CSV file: {error}." }
+  }
+
+  if missing_column(sheet.names) is some(name) {
+    fail Unreadable { reason: "It has no column called “{name}”." }
+  }
+
+  walks_on(sheet.names, sheet.written_lines(), today, known)
+}
+
+fn Sheet.written_lines(self) -> List<Line> { @lines.filter(line => not line.is_blank()) }
+
+fn Line.is_blank(self) -> Bool { @cells.all(cell => cell.is_blank()) }
+
+fn missing_column(names: [Text]) -> Text? { columns[..4].first_where(name => not names.has(name)) }
+
+fn walks_on(names: [Text], lines: [Line], today: Date, take known: List<Text>) -> List<Walk>
+    fails Unreadable {
+  claim if succeeds {
+    result.size == lines.size
+      and every at, back in result { is_reading_of(back, row_on(lines[at], names)) }
+  }
+
   var walks = List<Walk>()
-  {
-    var rows = reader_for(text, separator_of(text))
-    for name in columns[..4] {
-      if not rows.names.has(name) {
-        fail Unreadable { reason: "It has no column called “{name}”." }
-      }
+  for at, line in lines {
+    invariant walks.size == at
+      and every done, back in walks { is_reading_of(back, row_on(lines[done], names)) }
+
+    row = row_on(line, names)
+    written = entry_on(row, known)
+    walk = written.to_walk(today) catch problem {
+      fail Unreadable { reason: "Line {line.number}: {explain(problem)}" }
     }
 
-    while rows.next() {
-      if rows.row.all(cell => cell.is_blank()) { continue }
-      written = entry_on(current_row(rows), known)
-      known += written.list.map(it => it.bird).filter(bird => not known.has(bird))
-      walks.push(written.to_walk(today) catch problem {
-        fail Unreadable { reason: "Line {rows.line}: {explain(problem)}" }
-      })
-    }
-  } catch csv.ParseError(error) {
-    fail Unreadable { reason: "It isn't a CSV file: {error}." }
+    proof a_row_is_read(row, today, known)
+    known += written.list.map(it => it.bird).filter(bird => not known.has(bird))
+    walks.push(walk)
   }
 
   walks
 }
 
+fn sheet_in(text: Str, separator: csv.Separator) -> Sheet {
+  spec table = csv.table_of(csv.without_bom(text, true), separator)
+  claim if succeeds { is_sheet_of(result, table) }
+
+  var rows = reader_for(text, separator), lines = List<Line>()
+  spec names = rows.names
+  loop {
+    invariant not rows.is_exact() and rows.separator_byte() == separator and rows.names == names
+    invariant if table.size > 0 {
+      lines.size < table.size
+        and csv.table_of(rows.remaining(), separator) == table[lines.size + 1..]
+    }
+
+    invariant if table.size > 0 {
+      every at, line in lines { is_unescaped(line.cells, table[at + 1]) }
+    }
+
+    if not rows.next() { break }
+    lines.push(Line { number: rows.line, cells: unescaped(rows.row) })
+  }
+
+  Sheet { names: rows.names, lines }
+}
+
 fn reader_for(text: Str, separator: csv.Separator) -> csv.Reader {
+  spec table = csv.table_of(csv.without_bom(text, true), separator)
+  claim if has_own_heading(text, separator) { succeeds }
+  claim if succeeds {
+    not result.is_exact() and result.separator_byte() == separator
+  }
+
+  claim if succeeds and table.size > 0 {
+    is_heading(result.names, table[0]) and csv.table_of(result.remaining(), separator) == table[1..]
+  }
+
   var rows = csv.named_reader(text, separator)
-  rows.rename_columns(name => name.trim().lower_ascii())
+  proof csv.table_splits_at_first_record(rows.names, csv.without_bom(text, true), separator)
+  rows.rename_columns(name => column_name(name))
   rows
+}
+
+fn column_name(cell: Str) -> Text {
+  claim every name in columns {
+    if csv.reads_back_as(cell, name, true) { result == name }
+  }
+
+  without_marks(cell).trim().lower_ascii()
+}
+
+fn unescaped(cells: [Text]) -> List<Text> {
+  claim is_unescaped(result, cells)
+
+  cells.map(cell => without_marks(cell))
+}
+
+// Takes out the marks that keep a spreadsheet from running a cell as a formula.
+fn without_marks(cell: Str) -> Text {
+  claim every written: Text {
+    if csv.reads_back_as(cell, written, true) { result == written }
+  } by {
+    if csv.reads_back_as(cell, written, true) { csv.unescaping_gives_cell(cell, written) }
+  }
+
+  csv.unescape_formula(cell)
 }
 
 // The heading decides, since tabs or bars in her notes can mislead a guess from the rows. The guess
 // is only used to say what a bad file lacks.
 fn separator_of(text: Str) -> csv.Separator {
+  claim if has_own_heading(text, ',') { result == ',' }
+
   separators.first_where(separator => has_heading(text, separator)) else csv.guess_separator(text)
 }
 
 fn has_heading(text: Str, separator: csv.Separator) -> Bool {
+  claim if has_own_heading(text, separator) { result }
+
   rows = reader_for(text, separator) catch _ { return false }
-  columns[..4].all(name => rows.names.has(name))
+  missing_column(rows.names) is none
 }
 
-fn current_row(rows: csv.Reader) -> Row {
+fn row_on(line: Line, names: [Text]) -> Row {
   Row {
-    date: cell(rows, "date"),
-    minutes: cell(rows, "minutes"),
-    complete: cell(rows, "complete"),
-    birds: cell(rows, "birds"),
-    note: cell(rows, "note"),
+    date: cell(line, names, "date"),
+    minutes: cell(line, names, "minutes"),
+    complete: cell(line, names, "complete"),
+    birds: cell(line, names, "birds"),
+    note: cell(line, names, "note"),
   }
 }
 
-fn cell(rows: csv.Reader, column: Str) -> Text { csv.unescape_formula(rows.get(column) else "") }
+fn cell(line: Line, names: [Text], column: Text) -> Text {
+  line.cells.get(names.find(column) else return "") else ""
+}
 
 fn entry_on(row: Row, known: [Text]) -> Entry {
   // In any file, a list is complete only if its row says so.
@@ -192,4 +314,18 @@ pub proof fn a_row_reads_back(walk: Walk, today: Date, known: [Text]) {
       )
     }
   }
+}
+
+pub spec fn are_same_walks(back: [Walk], walks: [Walk]) -> Bool {
+  opaque
+  back.size == walks.size and every at, walk in walks { is_same_walk(back[at], walk) }
+}
+
+// If an exported file is imported, each of its walks comes back the same, oldest first.
+pub proof fn a_file_reads_back(walks: [Walk], today: Date, known: List<Text>) {
+  claim if write(walks) returns text {
+    if read(text, today, known) returns back { are_same_walks(back, oldest_first(walks)) }
+  }
+
+  if write(walks) returns text { a_table_reads_back(text, oldest_first(walks), today, known) }
 }

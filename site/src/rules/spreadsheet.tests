@@ -103,6 +103,8 @@ test "a bad file is refused with its line, and a blank is never taken for a comp
   expect refusal("{header}2026-05-05,60,yes,\n") == "Line 2: That date hasn't come yet."
   expect refusal("date,birds\n") == "It has no column called “minutes”."
   expect refusal("") == "It has no column called “date”."
+  expect refusal("{header}2026-05-01,60,yes\n").starts_with("It isn't a CSV file")
+  expect refusal("{header}\n,,,\n2026-05-01,0,yes,\n").starts_with("Line 4: Give the walk's length")
   expect refusal("{header}\"oops").starts_with("It isn't a CSV file")
 }
 

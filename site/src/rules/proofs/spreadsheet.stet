@@ -79,3 +79,116 @@ proof fn kept_is_listed(list: [Listed], back: Walk, typed: Text) {
     prove (back.accepted + back.unsure).has(listed.bird)
   }
 }
+
+spec fn holds_table(text: Str, table: [List<Text>]) -> Bool {
+  opaque
+  found = csv.table_of(csv.without_bom(text, true), ',')
+  csv.is_table(csv.without_bom(text, true), ',', Size.largest())
+    and found.size == table.size
+    and every at, cells in table { holds_cells(found[at], cells) }
+}
+
+spec fn holds_cells(found: [[u8]], cells: [Text]) -> Bool {
+  found.size == cells.size and every at, cell in cells { csv.reads_back_as(found[at], cell, true) }
+}
+
+spec fn is_heading(names: [Text], found: [[u8]]) -> Bool {
+  opaque
+  if holds_cells(found, columns) { names == columns } else { true }
+}
+
+spec fn is_unescaped(cells: [Text], found: [[u8]]) -> Bool {
+  opaque
+  every written: List<Text> {
+    if holds_cells(found, written) { cells == written }
+  }
+}
+
+spec fn is_reading_of(back: Walk, row: Row) -> Bool {
+  opaque
+  every walk: Walk {
+    if row_for(walk) returns written {
+      if written == row { is_same_walk(back, walk) }
+    }
+  }
+}
+
+proof fn a_row_is_read(row: Row, today: Date, known: [Text]) {
+  claim if entry_on(row, known).to_walk(today) returns back { is_reading_of(back, row) }
+
+  if entry_on(row, known).to_walk(today) returns back {
+    prove every walk: Walk {
+      if row_for(walk) returns written {
+        if written == row { is_same_walk(back, walk) }
+      }
+    } by {
+      a_row_reads_back(walk, today, known)
+    }
+  }
+}
+
+spec fn has_own_heading(text: Str, separator: u8) -> Bool {
+  opaque
+  found = csv.table_of(csv.without_bom(text, true), separator)
+  separator == ','
+    and csv.is_table(csv.without_bom(text, true), separator, Size.largest())
+    and found.size > 0
+    and holds_cells(found[0], columns)
+}
+
+spec fn is_sheet_of(sheet: Sheet, found: [[[u8]]]) -> Bool {
+  opaque
+  if found.size == 0 { return true }
+  is_heading(sheet.names, found[0])
+    and sheet.lines.size == found.size - 1
+    and every at, line in sheet.lines { is_unescaped(line.cells, found[at + 1]) }
+}
+
+proof fn sheet_has_the_table(text: Str, sheet: Sheet, table: List<List<Text>>) {
+  require holds_table(text, table) and table.size > 0 and table[0] == columns
+  require is_sheet_of(sheet, csv.table_of(csv.without_bom(text, true), ','))
+  claim sheet.names == columns and sheet.lines.size == table.size - 1
+  claim every at, line in sheet.lines { line.cells == table[at + 1] }
+}
+
+proof fn line_gives_the_walk(line: Line, walk: Walk) {
+  require cells_for(walk) returns _ and line.cells == cells_for(walk)
+  claim not line.is_blank()
+  claim row_on(line, columns) == row_for(walk)
+}
+
+proof fn lines_give_the_walks(sheet: Sheet, walks: [Walk], back: [Walk]) {
+  require sheet.names == columns and sheet.lines.size == walks.size
+  require every at, line in sheet.lines {
+    cells_for(walks[at]) returns _ and line.cells == cells_for(walks[at])
+  }
+
+  require back.size == sheet.written_lines().size
+  require every at, walk in back {
+    is_reading_of(walk, row_on(sheet.written_lines()[at], sheet.names))
+  }
+
+  claim are_same_walks(back, walks)
+
+  prove every at, line in sheet.lines {
+    not line.is_blank() and row_on(line, columns) == row_for(walks[at])
+  } by {
+    line_gives_the_walk(line, walks[at])
+  }
+
+  prove sheet.written_lines() == sheet.lines
+}
+
+proof fn a_table_reads_back(text: Str, walks: [Walk], today: Date, known: List<Text>) {
+  require table_for(walks) returns _ and holds_table(text, table_for(walks))
+  claim if read(text, today, known) returns back { are_same_walks(back, walks) }
+
+  unfold read
+  prove has_own_heading(text, ',')
+  if read(text, today, known) returns back {
+    if sheet_in(text, ',') returns sheet {
+      sheet_has_the_table(text, sheet, table_for(walks))
+      lines_give_the_walks(sheet, walks, back)
+    }
+  }
+}
