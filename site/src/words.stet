@@ -15,7 +15,17 @@ const weekdays: List<Text> = [
 
 pub fn month(date: Date) -> Text { months[date.month - 1].first_bytes(3) }
 
-pub fn short_date(date: Date) -> Text { "{date.day} {month(date)}" }
+pub fn short_date(date: Date) -> Text {
+  claim result == written(date)
+
+  "{date.day} {month(date)}"
+}
+
+// A date as in "3 May".
+pub spec fn written(date: Date) -> [u8] {
+  opaque
+  "{date.day} " + "JanFebMarAprMayJunJulAugSepOctNovDec"[date.month * 3 - 3..date.month * 3]
+}
 
 pub fn date_and_year(date: Date) -> Text { "{short_date(date)} {date.year}" }
 
@@ -26,13 +36,27 @@ pub fn long_date(date: Date) -> Text {
 pub fn day(season: Spring, number: Int) -> Text { short_date(season.date_on(number)) }
 
 pub fn window(season: Spring, days: Window) -> Text {
+  claim is_span(result, season.date_on(days.first), season.date_on(days.last))
+
   (first, last) = (season.date_on(days.first), season.date_on(days.last))
   if first == last { return short_date(last) }
   if first.month == last.month { return "{first.day}–{short_date(last)}" }
   "{short_date(first)} – {short_date(last)}"
 }
 
+pub spec fn is_span(text: Str, first: Date, last: Date) -> Bool {
+  if first == last { return text == written(last) }
+  text == written(first) + " – " + written(last)
+    or (first.month == last.month and text == "{first.day}–" + written(last))
+}
+
 pub fn when_it_came(came: Arrival) -> Text {
+  // It ends on the very date that's proved to be no later than the first sighting.
+  claim match came.estimate {
+    some(it) => is_span(result, came.spring.date_on(it.window.first), came.last_date())
+    none => result == "by " + written(came.last_date())
+  }
+
   match came.estimate {
     some(it) => window(came.spring, it.window)
     none => "by {day(came.spring, came.first_seen)}"

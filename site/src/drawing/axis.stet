@@ -1,8 +1,10 @@
 // A stretch of a spring's days, laid across a chart. Places on it are percentages of its width.
+import ../rules/odds { Window }
 import ../rules/spring { Day, Spring }
 import ../words
 
 pub data Axis { season: Spring, first: Day, last: Day }
+pub data Bar { start: F64, width: F64 }
 pub data Tick { key day: Day, label: Text }
 
 const margin = 4
@@ -23,6 +25,18 @@ pub fn Axis.has(self, day: Int) -> Bool { @first <= day <= @last }
 pub fn Axis.start(self, day: Int) -> F64 { F64(day - @first) * 100.0 / F64(@size()) }
 
 pub fn Axis.middle(self, day: Int) -> F64 { (@start(day) + @start(day + 1)) / 2.0 }
+
+// A window's bar stops in the middle of its last day, so that it never pokes out past the dot for a
+// first sighting.
+pub fn Axis.bar(self, window: Window) -> Bar {
+  claim if @first <= @last {
+    every seen: Day {
+      if window.last <= seen { result.start + result.width <= @middle(seen) + 1e-6 }
+    }
+  }
+
+  Bar { start: @start(window.first), width: @middle(window.last) - @start(window.first) }
+}
 
 // The first of each month, and on a short axis the 15th too. Those at the very ends are left out,
 // since their labels would be cut off.

@@ -37,17 +37,10 @@ view Hill(axis: Axis, odds: Odds) {
   </svg>
 }
 
-// A window's bar stops in the middle of its last day, so that it never pokes out past the dot for a
-// first sighting.
 view Bar(axis: Axis, window: Window) {
-  <rect
-    class="window"
-    x={place(axis.start(window.first))}
-    width={place(axis.middle(window.last) - axis.start(window.first))}
-    y="32"
-    height="6"
-    rx="3"
-  />
+  bar = axis.bar(window)
+
+  <rect class="window" x={place(bar.start)} width={place(bar.width)} y="32" height="6" rx="3"/>
 }
 
 pub view Awaited(axis: Axis, ahead: Forecast) {

@@ -1,7 +1,7 @@
 // The sentences that tell her which birds to look out for, and why.
 import time { Date }
 import ../rules/detection { Detection }
-import ../rules/forecast { Forecast }
+import ../rules/forecast { Forecast, Stage }
 import ../rules/pattern { Direction }
 import ../rules/report { Report }
 import ../rules/spring { Day, Spring }
@@ -21,7 +21,24 @@ fn sentence(birds: [Text], state: Str) -> Text? {
   "{subject} {if birds.size == 1 { "is" } else { "are" }} {state}."
 }
 
+spec fn birds_at(reports: [Report], stage: Stage) -> [Text] {
+  reports.filter(it => it.outlook is :awaited(ahead) and ahead.stage == stage).map(it => it.bird)
+}
+
 pub fn headline(reports: [Report]) -> Text {
+  // It begins with just the birds that are overdue, if any are, and otherwise with those that are
+  // due.
+  claim match (
+    sentence(birds_at(reports, :overdue), "overdue"),
+    sentence(birds_at(reports, :due), "due"),
+  ) {
+    (some(overdue), some(due)) => result == "{overdue} {due}"
+    (some(only), none) | (none, some(only)) => result == only
+    (none, none) => result.ends_with(" worth a look.")
+      or result.ends_with(" back.")
+      or result == "No birds logged this spring."
+  }
+
   overdue = sentence(birds_that_are(reports, :overdue), "overdue")
   due = sentence(birds_that_are(reports, :due), "due")
   urgent = [overdue, due].filter_map(it => it)
@@ -33,6 +50,15 @@ pub fn headline(reports: [Report]) -> Text {
 
 // The birds that could be here, the most pressing first, and then the next few to come.
 pub fn to_look_for(reports: [Report]) -> List<Report> {
+  // Every bird that may be here gets a card, and none that she has seen does.
+  claim every found in reports {
+    if found.outlook is :awaited(ahead) and ahead.stage != :expected {
+      result.any(it => identical(it, found))
+    }
+  }
+
+  claim every found in result { found.outlook is :awaited(_) }
+
   pressing = [Standing.overdue, :due, :unsettled].flat_map(wanted => {
     reports.filter(it => standing.of(it.outlook) == wanted)
   })

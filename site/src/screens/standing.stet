@@ -14,6 +14,10 @@ pub table Standing | label: Str {
 }
 
 pub fn of(outlook: Outlook) -> Standing {
+  claim (result.label == "Overdue") == (outlook is :awaited(ahead) and ahead.stage == :overdue)
+  claim (result.label == "Due") == (outlook is :awaited(ahead) and ahead.stage == :due)
+  claim (result.label == "Arrived") == (outlook is :arrived(_))
+
   match outlook {
     :arrived(_) => :arrived
     :not_found => :not_found
