@@ -1,6 +1,5 @@
 // The first screen: who is back, and who is still to come.
 import time { Date }
-import ../drawing/axis { Axis }
 import ../drawing/portrait { Portrait }
 import ../notebook
 import ../rules/report { Report }
@@ -37,7 +36,7 @@ view Board() {
     <p>{words.long_date(@date)}</p>
     <Rewind
       date={@date}
-      axis={@axis}
+      season={@season}
       on.move={@earlier = if value < notebook.today { value } else { none }}
     />
     <h1>{news.headline(@reports)}</h1>
@@ -59,13 +58,12 @@ fn reports_on(date: Date) -> List<Report> {
   }
 }
 
-view Rewind(date: Date, axis: Axis, on.move: Date) {
-  live season = axis.season
-  live last = @season.day_of(notebook.today) else @season.last_day()
-  live day = Int(@season.day_of(date) else @last)
+view Rewind(date: Date, season: Spring, on.move: Date) {
+  live last = season.day_of(notebook.today) else season.last_day()
+  live day = Int(season.day_of(date) else @last)
 
   fn choose_year(year: Int) {
-    chosen = Spring { ..@season, year }
+    chosen = Spring { ..season, year }
     on.move(if chosen == notebook.season { notebook.today } else { chosen.last_date() })
   }
 
@@ -74,13 +72,13 @@ view Rewind(date: Date, axis: Axis, on.move: Date) {
     <input
       id="rewind"
       type="range"
-      min={if axis.first < @last { min(axis.first, @day) } else { 0 }}
+      min="0"
       max={@last}
       aria-valuetext={words.long_date(date)}
       value={@day}
-      on.input={on.move(@season.date_on(value))}
+      on.input={on.move(season.date_on(value))}
     />
-    <select aria-label="Spring" value={Int(@season.year)} on.change={choose_year(value)}>
+    <select aria-label="Spring" value={Int(season.year)} on.change={choose_year(value)}>
       for other in notebook.current.springs(notebook.today).reversed() key other.year {
         <option value="{other.year}">"{other.year}"</option>
       }

@@ -108,6 +108,8 @@ test "looking back shows only what was known on that day" {
   // Day 119 is 30 April, by when she had been on eleven of that spring's walks.
   tab.type("Look back", "119")
   expect tab.texts(css("h1")) == ["Swift is due."] and tab.is_visible("11 walks, 11 h")
+  tab.type("Look back", "0")
+  expect tab.is_visible("Thursday 1 January 2026") and tab.is_visible("0 walks, 0 min")
   tab.click("Today")
   expect tab.is_visible("Tuesday 25 May 2027") and tab.is_disabled("Today")
 }
