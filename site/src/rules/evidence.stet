@@ -151,13 +151,16 @@ pub fn Evidence.minutes_watched(self, spring: Spring) -> Int {
   claim 0 <= result <= @minutes_before(spring.year + 1) - @minutes_before(spring.year)
   claim (result > 0)
     == (@first_seen(spring) is some(first) and has_miss_before(@searches, spring, first))
+  claim if @first_seen(spring) is some(first) { result == watch_before(@searches, spring, first) }
 
   first = @first_seen(spring) else return 0
   proof any_miss_is_a_watch(@searches, spring, first)
-  @searches.sum(search => search.minutes_watching(spring, first))
+  minutes = @searches.sum(search => search.minutes_watching(spring, first))
+  prove minutes == watch_before(@searches, spring, first)  // This makes the proof much quicker.
+  minutes
 }
 
-pub fn Search.minutes_watching(self, spring: Spring, first: Day) -> Int {
+fn Search.minutes_watching(self, spring: Spring, first: Day) -> Int {
   claim never panics
   claim 0 <= result <= @minutes
 

@@ -46,12 +46,14 @@ pub spec fn Forecast.has_right_stage(
 pub spec fn Forecast.spans_first_dates(self, arrivals: [Arrival], season: Spring) -> Bool {
   opaque
   if not arrivals.all(came => came.spring.hemisphere == season.hemisphere) { return false }
-  days = arrivals.map(came => season.anniversary_of(came.first_date()))
-  @basis is :first_dates
-    and days.min() is some(earliest)
-    and @window.first == max(earliest - 7, 0)
+  @basis is :first_dates and spans(@window, anniversaries(arrivals, season))
+}
+
+spec fn spans(window: Window, days: [Day]) -> Bool {
+  days.min() is some(earliest)
+    and window.first == max(earliest - 7, 0)
     and days.max() is some(latest)
-    and @window.last == latest
+    and window.last == latest
 }
 
 pub fn make(
@@ -86,11 +88,35 @@ pub fn from_first_dates(
     season.anniversary_of(came.first_date()) <= result.window.last
   }
 
-  days = arrivals.map(it => season.anniversary_of(it.first_date()))
+  judge(
+    evidence,
+    detection,
+    window_over(anniversaries(arrivals, season)),
+    :first_dates,
+    season,
+    today,
+  )
+}
+
+// The days of this spring that have the same day and month as the first sightings.
+fn anniversaries(arrivals: [Arrival], season: Spring) -> List<Day> {
+  proved require every came in arrivals { came.spring.hemisphere == season.hemisphere }
+  claim never panics
+  claim result.size == arrivals.size
+  claim every at, came in arrivals { result[at] == season.anniversary_of(came.first_date()) }
+  claim every day in result { day <= season.last_day() }
+
+  arrivals.map(it => season.anniversary_of(it.first_date()))
+}
+
+fn window_over(days: [Day]) -> Window {
+  proved require not days.is_empty()
+  claim never panics
+  claim spans(result, days)
+
   (some(earliest), some(last)) = (days.min(), days.max()) else panic("it has been seen")
   first = max(earliest - days_before_first_dates, 0)
-  window = Window { first, middle: (first + last) / 2, last }
-  judge(evidence, detection, window, :first_dates, season, today)
+  Window { first, middle: (first + last) / 2, last }
 }
 
 fn judge(
@@ -102,6 +128,7 @@ fn judge(
   today: Day,
 ) -> Forecast {
   proved require window.last <= season.last_day()
+  claim result.window == window and identical(result.basis, basis)
   claim result.has_right_stage(detection, season, season.date_on(today))
   claim (result.stage == :expected) == (today < result.window.first)
   claim (result.stage == :due) == (result.window.first <= today <= result.window.last)

@@ -2,7 +2,7 @@
 import time { Date }
 import ./arrival { Arrival }
 import ./detection { Detection }
-import ./evidence { Evidence, Search }
+import ./evidence { Evidence }
 import ./forecast { Forecast }
 import ./line { Line }
 import ./pattern { Pattern, Shift }

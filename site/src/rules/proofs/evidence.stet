@@ -19,37 +19,8 @@ proof fn watches_never_overlap(known: Evidence, springs: [Spring]) {
   }
 }
 
-// A total over her misses can be taken over the walks that they came from.
-pub proof fn misses_add_up(
-  walks: [Walk],
-  bird: Text,
-  today: Date,
-  of_search: fn(Search) -> Int,
-  of_walk: fn(Walk) -> Int,
-) {
-  require every search: Search {
-    if search.was_found { of_search(search) == 0 }
-  }
-
-  require every walk in walks {
-    of_walk(walk)
-      == if walk.outcome(bird) == :missed and walk.date <= today {
-        of_search(Search { date: walk.date, minutes: walk.minutes, was_found: false })
-      } else {
-        0
-      }
-  }
-
-  claim gather(walks, bird).through(today).searches.sum(of_search) == walks.sum(of_walk)
-
-  if walks.size > 0 {
-    misses_add_up(walks[..walks.size - 1], bird, today, of_search, of_walk)
-  }
-}
-
 proof fn any_miss_is_a_watch(searches: [Search], spring: Spring, first: Day) {
-  claim (searches.sum(search => search.minutes_watching(spring, first)) > 0)
-    == has_miss_before(searches, spring, first)
+  claim (watch_before(searches, spring, first) > 0) == has_miss_before(searches, spring, first)
 
   if searches.size > 0 {
     any_miss_is_a_watch(searches[..searches.size - 1], spring, first)
@@ -81,6 +52,41 @@ proof fn searches_join(walks: [Walk], bird: Text, today: Date) {
   claim gather(walks, bird).through(today).searches
     == gather(walks[..walks.size - 1], bird).through(today).searches
       + if last.date <= today and search_on(last, bird) is some(search) { [search] } else { [] }
+}
+
+pub spec fn watch_before(searches: [Search], season: Spring, first: Day) -> Int {
+  opaque
+  searches.sum(search => search.minutes_watching(season, first))
+}
+
+pub spec fn watch_on(walk: Walk, bird: Text, today: Date, season: Spring, first: Day) -> Int {
+  search = search_on(walk, bird) else return 0
+  if walk.date <= today { search.minutes_watching(season, first) } else { 0 }
+}
+
+// This and the next say what the last walk adds to a total, for a proof that goes walk by walk.
+pub proof fn watch_grows(walks: [Walk], bird: Text, today: Date, season: Spring, first: Day) {
+  require walks.size > 0
+  claim watch_before(gather(walks, bird).through(today).searches, season, first)
+    == watch_before(gather(walks[..walks.size - 1], bird).through(today).searches, season, first)
+      + watch_on(walks[walks.size - 1], bird, today, season, first)
+
+  searches_join(walks, bird, today)
+}
+
+pub proof fn misses_grow(walks: [Walk], bird: Text, today: Date, season: Spring, since: Int) {
+  require walks.size > 0
+
+  spec last = walks[walks.size - 1]
+  spec counts = last.outcome(bird) == :missed
+    and last.date <= today
+    and season.day_of(last.date) is some(day)
+    and day >= since
+  claim gather(walks, bird).through(today).minutes_missed_since(season, since)
+    == gather(walks[..walks.size - 1], bird).through(today).minutes_missed_since(season, since)
+      + if counts { Int(last.minutes) } else { 0 }
+
+  searches_join(walks, bird, today)
 }
 
 proof fn sightings_join(walks: [Walk], bird: Text, today: Date) {

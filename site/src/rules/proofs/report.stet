@@ -50,39 +50,28 @@ proof fn watch_follows_walks(walks: [Walk], question: Question, found: Arrival) 
 
   sightings_follow_walks(walks, question)
   prove found.first_date() <= question.today
-  prove every walk in walks {
-    minutes_on_watch(walk, question.bird, found)
-      == if walk.outcome(question.bird) == :missed and walk.date <= question.today {
-        Search { date: walk.date, minutes: walk.minutes, was_found: false }.minutes_watching(
-          found.spring, found.first_seen,
-        )
-      } else {
-        0
-      }
-  } by {
-    one_watch_follows_its_walk(walk, question, found)
-  }
+  watch_adds_up(walks, question, found)
+}
 
-  evidence.misses_add_up(
-    walks,
-    question.bird,
-    question.today,
-    search => search.minutes_watching(found.spring, found.first_seen),
-    walk => minutes_on_watch(walk, question.bird, found),
-  )
-  unfold minutes_watched(walks, question, found)
+proof fn watch_adds_up(walks: [Walk], question: Question, found: Arrival) {
+  require found.first_date() <= question.today
+  claim evidence.watch_before(known_from(walks, question).searches, found.spring, found.first_seen)
+    == minutes_watched(walks, question, found)
+
+  if walks.last() is some(last) {
+    spec earlier = walks[..walks.size - 1]
+    watch_adds_up(earlier, question, found)
+    evidence.watch_grows(walks, question.bird, question.today, found.spring, found.first_seen)
+    one_watch_follows_its_walk(last, question, found)
+    prove minutes_watched(walks, question, found)
+      == minutes_watched(earlier, question, found) + minutes_on_watch(last, question.bird, found)
+  }
 }
 
 proof fn one_watch_follows_its_walk(walk: Walk, question: Question, found: Arrival) {
   require found.first_date() <= question.today
   claim minutes_on_watch(walk, question.bird, found)
-    == if walk.outcome(question.bird) == :missed and walk.date <= question.today {
-      Search { date: walk.date, minutes: walk.minutes, was_found: false }.minutes_watching(
-        found.spring, found.first_seen,
-      )
-    } else {
-      0
-    }
+    == evidence.watch_on(walk, question.bird, question.today, found.spring, found.first_seen)
 
   time.epoch_day_is_monotonic(walk.date, found.first_date())
 }
@@ -121,7 +110,20 @@ proof fn searches_add_up(walks: [Walk], question: Question, since: Int) {
   claim known.minutes_missed_since(spring.latest(question.today, question.hemisphere), since)
     == walks.sum(walk => minutes_in_vain(walk, question, since))
 
-  if walks.size > 0 { searches_add_up(walks[..walks.size - 1], question, since) }
+  if walks.last() is some(last) {
+    spec earlier = walks[..walks.size - 1]
+    searches_add_up(earlier, question, since)
+    evidence.misses_grow(
+      walks,
+      question.bird,
+      question.today,
+      spring.latest(question.today, question.hemisphere),
+      since,
+    )
+    prove walks.sum(walk => minutes_in_vain(walk, question, since))
+      == earlier.sum(walk => minutes_in_vain(walk, question, since))
+        + minutes_in_vain(last, question, since)
+  }
 }
 
 spec fn is_shift_of_watched(

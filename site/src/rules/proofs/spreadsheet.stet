@@ -148,7 +148,10 @@ proof fn sheet_has_the_table(text: Str, sheet: Sheet, table: List<List<Text>>) {
   require holds_table(text, table) and table.size > 0 and table[0] == columns
   require is_sheet_of(sheet, csv.table_of(csv.without_bom(text, true), ','))
   claim sheet.names == columns and sheet.lines.size == table.size - 1
-  claim every at, line in sheet.lines { line.cells == table[at + 1] }
+  claim every at, line in sheet.lines { line.cells == table[at + 1] } by {
+    spec found = csv.table_of(csv.without_bom(text, true), ',')
+    prove holds_cells(found[at + 1], table[at + 1]) and is_unescaped(line.cells, found[at + 1])
+  }
 }
 
 proof fn line_gives_the_walk(line: Line, walk: Walk) {
