@@ -215,26 +215,3 @@ pub proof fn unsure_sighting_is_no_evidence(walks: [Walk], at: Size, bird: Text)
   require at < walks.size and walks[at].unsure.has(bird) and not walks[at].accepted.has(bird)
   claim identical(gather(walks, bird), gather(walks[..at] + walks[at + 1..], bird))
 }
-
-pub proof fn later_walks_are_unknown(walks: [Walk], bird: Text, today: Date) {
-  claim identical(
-    gather(walks, bird).through(today),
-    gather(walks.filter(walk => walk.date <= today), bird).through(today),
-  )
-
-  if walks.last() is some(last) {
-    spec earlier = walks[..walks.size - 1]
-    spec kept = walks.filter(walk => walk.date <= today)
-    later_walks_are_unknown(earlier, bird, today)
-    searches_join(walks, bird, today)
-    sightings_join(walks, bird, today)
-    if last.date <= today {
-      prove kept == earlier.filter(walk => walk.date <= today) + [last]
-      prove kept[..kept.size - 1] == earlier.filter(walk => walk.date <= today)
-      searches_join(kept, bird, today)
-      sightings_join(kept, bird, today)
-    } else {
-      prove kept == earlier.filter(walk => walk.date <= today)
-    }
-  }
-}

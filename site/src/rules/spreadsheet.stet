@@ -4,6 +4,7 @@ import time { Date }
 import ./entry { Entry, Listed }
 import ./walk { Walk }
 
+part claims/spreadsheet
 part proofs/spreadsheet
 
 const columns: List<Text> = ["date", "minutes", "complete", "birds", "note"]
@@ -75,7 +76,11 @@ fn row_for(walk: Walk) -> Row {
 
 fn marked_names(walk: Walk) -> List<Text> { walk.accepted + walk.unsure.map(doubted) }
 
-fn doubted(bird: Text) -> Text { "{bird}?" }
+fn doubted(bird: Text) -> Text {
+  claim result.starts_with(bird) and result[bird.size..] == "?"
+
+  "{bird}?"
+}
 
 // One bad row refuses the whole file. Names are spelled as in `known`, or as on an earlier row.
 pub fn read(text: Str, today: Date, take known: List<Text>) -> List<Walk> fails Unreadable {
@@ -260,72 +265,26 @@ fn explain(problem: entry.Problem) -> Str {
 // Leaves out the walks that the diary has already, so that reading a file twice doesn't double her
 // hours. Each of the diary's walks stands for just one of the file's.
 pub fn unseen(incoming: [Walk], existing: [Walk]) -> List<Walk> {
+  claim every walk: Walk {
+    result.count_of(walk) == max(incoming.count_of(walk) - existing.count_of(walk), 0)
+  }
+
   var spare = Map<Walk, Int>(), fresh = List<Walk>()
-  for walk in existing { spare.get_or_insert(walk, 0) += 1 }
-  for walk in incoming {
+  for at, walk in existing {
+    invariant every it: Walk { (spare.get(it) else 0) == existing[..at].count_of(it) }
+
+    spare.get_or_insert(walk, 0) += 1
+  }
+
+  for at, walk in incoming {
+    invariant every it: Walk {
+      spec surplus = incoming[..at].count_of(it) - existing.count_of(it)
+      fresh.count_of(it) == max(surplus, 0) and (spare.get(it) else 0) == max(-surplus, 0)
+    }
+
     edit copies = spare.get_or_insert(walk, 0)
     if copies > 0 { copies -= 1 } else { fresh.push(walk) }
   }
 
   fresh
-}
-
-// The form and the import give only such names, since a list has meanings for ";" and "?".
-pub spec fn has_plain_names(walk: Walk) -> Bool {
-  (walk.accepted + walk.unsure).all(
-    name => not name.has(';') and not name.has('?') and name.trim() == name
-  )
-}
-
-// No bird has become accepted, and none has dropped off the list and so become a miss.
-pub spec fn has_same_birds(back: Walk, walk: Walk) -> Bool {
-  opaque
-  (every bird in back.accepted {
-    any name in walk.accepted { entry.is_spelling_of(bird, name) }
-  })
-    and (every name in walk.accepted { has_spelling(back.accepted, name) })
-    and (every name in walk.unsure { has_spelling(back.accepted + back.unsure, doubted(name)) })
-}
-
-spec fn has_spelling(birds: [Text], name: Text) -> Bool {
-  entry.is_nameless(name) or (any bird in birds { entry.is_spelling_of(bird, name) })
-}
-
-pub spec fn is_same_walk(back: Walk, walk: Walk) -> Bool {
-  back.date == walk.date
-    and back.minutes == walk.minutes
-    and back.is_complete == walk.is_complete
-    and (if has_plain_names(walk) { has_same_birds(back, walk) })
-}
-
-// A walk that's written as a row is read back on its day, at its length, as complete as it was,
-// and with its birds as sure as they were.
-pub proof fn a_row_reads_back(walk: Walk, today: Date, known: [Text]) {
-  claim if entry_on(row_for(walk), known).to_walk(today) returns back { is_same_walk(back, walk) }
-
-  if entry_on(row_for(walk), known).to_walk(today) returns back {
-    if has_plain_names(walk) {
-      names_read_back(walk)
-      birds_read_back(
-        walk,
-        names_in(row_for(walk).birds),
-        entry_on(row_for(walk), known).list,
-        back,
-      )
-    }
-  }
-}
-
-pub spec fn are_same_walks(back: [Walk], walks: [Walk]) -> Bool {
-  opaque
-  back.size == walks.size and every at, walk in walks { is_same_walk(back[at], walk) }
-}
-
-// If an exported file is imported, each of its walks comes back the same, oldest first.
-pub proof fn a_file_reads_back(walks: [Walk], today: Date, known: List<Text>) {
-  claim if write(walks) returns text {
-    if read(text, today, known) returns back { are_same_walks(back, oldest_first(walks)) }
-  }
-
-  if write(walks) returns text { a_table_reads_back(text, oldest_first(walks), today, known) }
 }

@@ -158,3 +158,26 @@ proof fn first_sighting_is_shared(
     spring.days_follow_dates(season, first, first)
   }
 }
+
+pub proof fn later_walks_are_unknown(walks: [Walk], bird: Text, today: Date) {
+  claim identical(
+    gather(walks, bird).through(today),
+    gather(walks.filter(walk => walk.date <= today), bird).through(today),
+  )
+
+  if walks.last() is some(last) {
+    spec earlier = walks[..walks.size - 1]
+    spec kept = walks.filter(walk => walk.date <= today)
+    later_walks_are_unknown(earlier, bird, today)
+    searches_join(walks, bird, today)
+    sightings_join(walks, bird, today)
+    if last.date <= today {
+      prove kept == earlier.filter(walk => walk.date <= today) + [last]
+      prove kept[..kept.size - 1] == earlier.filter(walk => walk.date <= today)
+      searches_join(kept, bird, today)
+      sightings_join(kept, bird, today)
+    } else {
+      prove kept == earlier.filter(walk => walk.date <= today)
+    }
+  }
+}

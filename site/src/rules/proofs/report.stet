@@ -133,7 +133,7 @@ spec fn is_shift_of_watched(
   question: Question,
 ) -> Bool {
   opaque
-  watched = watched_springs(arrivals)
+  watched = springs_watched(arrivals)
   known.has_sightings_in(watched)
     and if question.wants_shift and watched.size >= 3 {
       learn(known, watched, question.usual_day) returns _

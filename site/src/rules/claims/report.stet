@@ -1,0 +1,197 @@
+// The words that the claims on a report use, and the rules that compare two reports.
+part of report
+
+spec fn ends_by_every_sighting(found: Arrival, walks: [Walk], bird: Text) -> Bool {
+  opaque
+  every walk in walks {
+    if walk.accepted.has(bird) and found.spring.has(walk.date) {
+      found.last_date() <= found.first_date() <= walk.date
+    }
+  }
+}
+
+spec fn was_logged(found: Arrival, walks: [Walk], question: Question) -> Bool {
+  opaque
+  found.spring.hemisphere == question.hemisphere
+    and found.spring.has(found.first_date())
+    and found.first_date() <= question.today
+    and (any walk in walks {
+      walk.accepted.has(question.bird) and walk.date == found.first_date()
+    })
+}
+
+spec fn has_every_spring(arrivals: [Arrival], walks: [Walk], question: Question) -> Bool {
+  opaque
+  every walk in walks {
+    spec season = Spring { year: walk.date.year, hemisphere: question.hemisphere }
+    if walk.accepted.has(question.bird) and walk.date <= question.today and season.has(walk.date) {
+      any found in arrivals { found.spring == season }
+    }
+  }
+}
+
+spec fn are_springs_seen(arrivals: [Arrival], known: Evidence, hemisphere: Hemisphere) -> Bool {
+  arrivals.map(found => found.spring) == known.springs_seen(hemisphere)
+    and every found in arrivals { known.first_seen(found.spring) == found.first_seen }
+}
+
+spec fn shows_this_spring(outlook: Outlook, arrivals: [Arrival], question: Question) -> Bool {
+  this_spring = spring.latest(question.today, question.hemisphere)
+  if outlook is :arrived(shown) {
+    shown.spring == this_spring and (any found in arrivals { identical(found, shown) })
+  } else {
+    every found in arrivals { found.spring != this_spring }
+  }
+}
+
+// The time on complete lists without the bird in the 21 days before a first sighting.
+spec fn minutes_watched(walks: [Walk], question: Question, found: Arrival) -> Int {
+  opaque
+  walks.sum(walk => minutes_on_watch(walk, question.bird, found))
+}
+
+spec fn minutes_on_watch(walk: Walk, bird: Text, found: Arrival) -> Int {
+  is_listed = walk.accepted.has(bird) or walk.unsure.has(bird)
+  is_before =
+    found.spring.has(walk.date) and 1 <= time.days_between(walk.date, found.first_date()) <= 21
+  if walk.is_complete and not is_listed and is_before { walk.minutes } else { 0 }
+}
+
+spec fn is_known_only_by_first_dates(report: Report, walks: [Walk], question: Question) -> Bool {
+  opaque
+
+  // The sum is always within these bounds, which only let it be passed to code.
+  minutes = report.arrivals.sum(found => minutes_watched(walks, question, found))
+  not report.arrivals.is_empty()
+    and question.usual_day is none
+    and not (0 <= minutes <= evidence.most_minutes
+      and report.detection.chance_of_missing(minutes) <= 0.1)
+}
+
+spec fn follows_first_dates(report: Report, question: Question, only_first_dates: Bool) -> Bool {
+  season = spring.latest(question.today, question.hemisphere)
+  (every found in report.arrivals {
+    (found.estimate is none) == (only_first_dates and not found.was_watched)
+  })
+    and (if report.outlook is :awaited(ahead) {
+      if only_first_dates {
+        ahead.spans_first_dates(report.arrivals, season)
+      } else {
+        ahead.basis is :learned(_, _)
+      }
+    })
+    and (if only_first_dates {
+      waits_for_first_dates(report.outlook, report.arrivals, question.today)
+    })
+}
+
+spec fn waits_for_first_dates(outlook: Outlook, arrivals: [Arrival], today: Date) -> Bool {
+  if outlook is :awaited(ahead) and ahead.stage == :overdue {
+    arrivals.all(found => spring.is_later_in_year(today, found.first_date()))
+  } else {
+    true
+  }
+}
+
+spec fn has_right_kind(outlook: Outlook, arrivals: [Arrival], question: Question) -> Bool {
+  is_spring =
+    Spring { year: question.today.year, hemisphere: question.hemisphere }.has(question.today)
+  is_expected = not arrivals.is_empty() or question.usual_day is not none
+  match outlook {
+    :arrived(_) => true
+    :awaited(_) => is_spring and is_expected
+    :unknown => is_spring and not is_expected
+    :not_found => not is_spring
+  }
+}
+
+spec fn is_fair(outlook: Outlook, known: Evidence, chances: Detection, question: Question) -> Bool {
+  :awaited(ahead) = outlook else return true
+  season = spring.latest(question.today, question.hemisphere)
+  ahead.has_right_stage(chances, season, question.today)
+    and ahead.minutes_searched == known.minutes_missed_since(season, ahead.window.last)
+}
+
+// How much of a walk was a search in vain this spring, between a day and today.
+spec fn minutes_in_vain(walk: Walk, question: Question, since: Int) -> Int {
+  day = spring.latest(question.today, question.hemisphere).day_of(walk.date) else return 0
+  is_listed = walk.accepted.has(question.bird) or walk.unsure.has(question.bird)
+  counts = walk.is_complete and not is_listed and day >= since and walk.date <= question.today
+  if counts { walk.minutes } else { 0 }
+}
+
+// An incomplete list that lacks a bird changes nothing that's said about that bird.
+pub proof fn incomplete_list_changes_nothing(walks: [Walk], at: Size, question: Question) {
+  require at < walks.size and not walks[at].is_complete
+  require not walks[at].accepted.has(question.bird)
+  claim if study(walks, question) returns with_it {
+    if study(walks[..at] + walks[at + 1..], question) returns without_it {
+      identical(with_it, without_it)
+    }
+  }
+
+  evidence.incomplete_list_is_no_absence(walks, at, question.bird)
+}
+
+// Nor does a walk on which she wasn't sure of it, even with a complete list.
+pub proof fn unsure_sighting_changes_nothing(walks: [Walk], at: Size, question: Question) {
+  require at < walks.size and walks[at].unsure.has(question.bird)
+  require not walks[at].accepted.has(question.bird)
+  claim if study(walks, question) returns with_it {
+    if study(walks[..at] + walks[at + 1..], question) returns without_it {
+      identical(with_it, without_it)
+    }
+  }
+
+  evidence.unsure_sighting_is_no_evidence(walks, at, question.bird)
+}
+
+// Looking back gives the report that the diary would have given with just the walks up to that day.
+pub proof fn later_walks_change_nothing(walks: [Walk], question: Question) {
+  claim if study(walks, question) returns with_them {
+    if study(walks.filter(walk => walk.date <= question.today), question) returns without_them {
+      identical(with_them, without_them)
+    }
+  }
+
+  evidence.later_walks_are_unknown(walks, question.bird, question.today)
+}
+
+// Looking back skips the shift, and that changes nothing else.
+pub proof fn skipping_the_shift_changes_nothing(walks: [Walk], question: Question) {
+  claim if study(walks, question) returns whole {
+    if study(walks, Question { ..question, wants_shift: false }) returns quick {
+      identical(quick, Report { ..whole, shift: none })
+    }
+  }
+}
+
+// A spring that wasn't watched never sways a shift. Two diaries have the same one if they have the
+// same watched springs, with the same walks in them, whatever else is in either.
+pub proof fn only_watched_springs_sway_a_shift(walks: [Walk], others: [Walk], question: Question) {
+  claim if study(walks, question) returns one {
+    if study(others, question) returns other {
+      spec watched = springs_watched(one.arrivals)
+      if watched == springs_watched(other.arrivals) and have_same_walks(walks, others, watched) {
+        identical(one.shift, other.shift)
+      }
+    }
+  }
+
+  shift_comes_from_watched(walks, question)
+  shift_comes_from_watched(others, question)
+  if study(walks, question) returns one {
+    same_walks_teach_the_same(walks, others, springs_watched(one.arrivals), question)
+  }
+}
+
+spec fn springs_watched(arrivals: [Arrival]) -> [Spring] {
+  opaque
+  arrivals.filter(found => found.was_watched).map(found => found.spring)
+}
+
+spec fn have_same_walks(walks: [Walk], others: [Walk], springs: [Spring]) -> Bool {
+  every season in springs {
+    walks.filter(walk => season.has(walk.date)) == others.filter(walk => season.has(walk.date))
+  }
+}
