@@ -45,6 +45,12 @@ pub fn Entry.to_walk(self, today: Date) -> Walk {
   claim if succeeds { @is_complete == result.is_complete and result.date <= today }
   claim if succeeds { @date == result.date and @minutes == result.minutes }
   claim if succeeds { has_birds_of(result, @list) }
+  claim succeeds
+    == (@date is some(day)
+      and day.year >= 1900
+      and day <= today
+      and 1 <= (@minutes else 0) <= 1440
+      and @is_complete is not none)
 
   date = @date else fail Problem.no_date
   if date.year < earliest_year { fail Problem.too_old }

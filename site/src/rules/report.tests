@@ -169,6 +169,19 @@ test "any diary gives real odds, and windows that end by the first sighting" (en
   }
 }
 
+test "walks in the other half of the year count for nothing" (entries: [Entry], others: [Entry]) {
+  set_time_limit(120s)
+  walks = entries.map(entry => entry.walk())
+  (spring_walks, today) =
+    (walks.filter(walk => walk.date.month <= 6), each("2025-06-30", "2025-12-31"))
+  autumn = others.map(entry => Walk {
+    ..entry.walk(),
+    date: Spring { year: 2025 - entry.years_ago, hemisphere: :south }.date_on(entry.day),
+  })
+
+  expect ask(autumn + walks, today) == ask(spring_walks, today)
+}
+
 // The proofs take the usual dates and the chance of a miss as they come, so this shows that neither
 // puts being overdue out of reach. The shyest bird is met once in 100 hours, and takes 231.
 test "any bird can be made overdue by looking for it" (entries: [Entry]) {
