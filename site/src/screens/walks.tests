@@ -41,6 +41,15 @@ test "an edit replaces its walk, and accepting a doubtful bird gives it an arriv
   expect lanes(tab).any(lane => lane.starts_with("Hobby: Arrived"))
 }
 
+test "an edit leaves an incomplete list incomplete, and a doubtful bird doubtful" {
+  tab = with_three_walks()
+  tab.click("Edit the walk of 1 May 2027")
+  tab.type("Note", "At dawn")
+  tab.click("Save walk")
+  tab.reload()
+  expect column(tab, 3)[0] == "Incomplete" and column(tab, 4)[0] == "Swift, Hobby? At dawn"
+}
+
 test "Undo puts a walk back in her own diary, even from the sample" {
   tab = with_three_walks()
   tab.click("Delete the walk of 2 Apr 2027")
