@@ -51,12 +51,7 @@ fn searches_once_here(evidence: Evidence, springs: [Spring]) -> List<Search> {
   claim result == all_once_here(evidence, springs)
 
   var chosen = List<Search>()
-  for at, season in springs {
-    invariant chosen == all_once_here(evidence, springs[..at])
-
-    chosen += searches_after_first(evidence, season)
-  }
-
+  for season in springs { chosen += searches_after_first(evidence, season) }
   chosen
 }
 

@@ -87,7 +87,6 @@ pub fn Diary.reports(self, today: Date, wants_shift: Bool = true) -> List<Report
   var reports = List<Report>()
   for at, bird in followed {
     invariant reports.map(found => found.bird) == followed[..at]
-    invariant every found in reports { @gives(found, today, wants_shift) }
 
     question = Question { bird, today, hemisphere, usual_day: @usual_day(bird), wants_shift }
     reports.push(report.study(walks, question))

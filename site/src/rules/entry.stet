@@ -116,12 +116,7 @@ pub fn list_of(written: [Text], known: [Text]) -> List<Listed> {
   claim is_list_of(result, written)
 
   var draft = Entry {}
-  for at, typed in written {
-    invariant is_list_of(draft.list, written[..at])
-
-    draft.add(typed, known)
-  }
-
+  for typed in written { draft.add(typed, known) }
   draft.list
 }
 

@@ -93,8 +93,6 @@ fn Pattern.weigh_habits(self, usual_day: Day?) -> List<Habit> {
     invariant rows.all(row => row.2.size == most_days)
 
     for spread in 0..spreads.size {
-      invariant rows.all(row => row.2.size == most_days)
-
       scores = @score_days(day_scores, slope, spread)
       best = max(best, scores.max() else best)
       rows.push((slope, spread, scores))

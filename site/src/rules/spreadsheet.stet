@@ -50,7 +50,7 @@ fn file_with(table: [List<Text>]) -> Text {
 
   var out = csv.Writer.for_people(',')
   for at, cells in table {
-    invariant out.escapes_formulas() and out.separator_byte() == ','
+    // What's written so far reads back as the rows so far.
     invariant csv.is_written_table(out.pending_text(), table[..at], ',', true)
 
     spec before = out.pending_text()
@@ -109,10 +109,7 @@ fn walks_on(names: [Text], lines: [Line], today: Date, take known: List<Text>) -
   }
 
   var walks = List<Walk>()
-  for at, line in lines {
-    invariant walks.size == at
-      and every done, back in walks { is_reading_of(back, row_on(lines[done], names)) }
-
+  for line in lines {
     row = row_on(line, names)
     written = entry_on(row, known)
     walk = written.to_walk(today) catch problem {
@@ -163,7 +160,6 @@ fn reader_for(text: Str, separator: csv.Separator) -> csv.Reader {
   }
 
   var rows = csv.named_reader(text, separator)
-  proof csv.table_splits_at_first_record(rows.names, csv.without_bom(text, true), separator)
   rows.rename_columns(name => column_name(name))
   rows
 }
@@ -186,8 +182,6 @@ fn unescaped(cells: [Text]) -> List<Text> {
 fn without_marks(cell: Str) -> Text {
   claim every written: Text {
     if csv.reads_back_as(cell, written, true) { result == written }
-  } by {
-    if csv.reads_back_as(cell, written, true) { csv.unescaping_gives_cell(cell, written) }
   }
 
   csv.unescape_formula(cell)

@@ -35,6 +35,7 @@ pub proof fn same_misses(one: Evidence, other: Evidence, season: Spring) {
     one.searches.sum(it => it.minutes_missed_on(season, day))
       == other.searches.sum(it => it.minutes_missed_on(season, day))
   } by {
+    // Each total can be taken over the spring's own searches, which the two share.
     misses_are_in_spring(one.searches, season, day)
     misses_are_in_spring(other.searches, season, day)
   }
@@ -70,8 +71,6 @@ pub proof fn watch_grows(walks: [Walk], bird: Text, today: Date, season: Spring,
   claim watch_before(gather(walks, bird).through(today).searches, season, first)
     == watch_before(gather(walks[..walks.size - 1], bird).through(today).searches, season, first)
       + watch_on(walks[walks.size - 1], bird, today, season, first)
-
-  searches_join(walks, bird, today)
 }
 
 pub proof fn misses_grow(walks: [Walk], bird: Text, today: Date, season: Spring, since: Int) {
@@ -107,13 +106,7 @@ proof fn searches_come_from_their_spring(walks: [Walk], bird: Text, today: Date,
     spec earlier = walks[..walks.size - 1]
     searches_come_from_their_spring(earlier, bird, today, season)
     searches_join(walks, bird, today)
-    if season.has(last.date) {
-      prove own == earlier.filter(it => season.has(it.date)) + [last]
-      prove own[..own.size - 1] == earlier.filter(it => season.has(it.date))
-      searches_join(own, bird, today)
-    } else {
-      prove own == earlier.filter(it => season.has(it.date))
-    }
+    if season.has(last.date) { searches_join(own, bird, today) }
   }
 }
 
@@ -155,7 +148,6 @@ proof fn first_sighting_is_shared(
 
     prove any walk in others { walk.accepted.has(bird) and walk.date == date }
     prove gather(others, bird).through(today).sightings.has(date)
-    spring.days_follow_dates(season, first, first)
   }
 }
 
@@ -172,12 +164,8 @@ pub proof fn later_walks_are_unknown(walks: [Walk], bird: Text, today: Date) {
     searches_join(walks, bird, today)
     sightings_join(walks, bird, today)
     if last.date <= today {
-      prove kept == earlier.filter(walk => walk.date <= today) + [last]
-      prove kept[..kept.size - 1] == earlier.filter(walk => walk.date <= today)
       searches_join(kept, bird, today)
       sightings_join(kept, bird, today)
-    } else {
-      prove kept == earlier.filter(walk => walk.date <= today)
     }
   }
 }

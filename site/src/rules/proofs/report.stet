@@ -48,8 +48,6 @@ proof fn watch_follows_walks(walks: [Walk], question: Question, found: Arrival) 
   claim known_from(walks, question).minutes_watched(found.spring)
     == minutes_watched(walks, question, found)
 
-  sightings_follow_walks(walks, question)
-  prove found.first_date() <= question.today
   watch_adds_up(walks, question, found)
 }
 
@@ -63,8 +61,6 @@ proof fn watch_adds_up(walks: [Walk], question: Question, found: Arrival) {
     watch_adds_up(earlier, question, found)
     evidence.watch_grows(walks, question.bird, question.today, found.spring, found.first_seen)
     one_watch_follows_its_walk(last, question, found)
-    prove minutes_watched(walks, question, found)
-      == minutes_watched(earlier, question, found) + minutes_on_watch(last, question.bird, found)
   }
 }
 
@@ -72,8 +68,6 @@ proof fn one_watch_follows_its_walk(walk: Walk, question: Question, found: Arriv
   require found.first_date() <= question.today
   claim minutes_on_watch(walk, question.bird, found)
     == evidence.watch_on(walk, question.bird, question.today, found.spring, found.first_seen)
-
-  time.epoch_day_is_monotonic(walk.date, found.first_date())
 }
 
 proof fn first_dates_follow_walks(walks: [Walk], question: Question, report: Report) {
@@ -89,17 +83,6 @@ proof fn first_dates_follow_walks(walks: [Walk], question: Question, report: Rep
 
   claim has_only_first_dates(known, report.detection, question)
       == is_known_only_by_first_dates(report, walks, question) by {
-    prove every found in report.arrivals {
-      known.minutes_watched(found.spring) == minutes_watched(walks, question, found)
-    } by {
-      watch_follows_walks(walks, question, found)
-    }
-
-    sum_same(
-      report.arrivals,
-      found => known.minutes_watched(found.spring),
-      found => minutes_watched(walks, question, found),
-    )
     prove known.springs_seen(question.hemisphere).sum(season => known.minutes_watched(season))
       == report.arrivals.sum(found => known.minutes_watched(found.spring))
   }
@@ -120,9 +103,6 @@ proof fn searches_add_up(walks: [Walk], question: Question, since: Int) {
       spring.latest(question.today, question.hemisphere),
       since,
     )
-    prove walks.sum(walk => minutes_in_vain(walk, question, since))
-      == earlier.sum(walk => minutes_in_vain(walk, question, since))
-        + minutes_in_vain(last, question, since)
   }
 }
 

@@ -12,18 +12,8 @@ proof fn names_split_again(names: [Text]) {
   spec last = names[names.size - 1]
   if names.size > 1 {
     names_split_again(names[..names.size - 1])
-    prove names.join("; ") == names[..names.size - 1].join("; ") + [';'] + (" " + last)
     parts_join(names[..names.size - 1].join("; "), ';', " " + last)
-  } else {
-    parts_join(last, ';', last)
   }
-}
-
-proof fn space_is_trimmed(name: [u8]) { claim (" " + name).trim() == name.trim() }
-
-proof fn mark_needs_no_trimming(name: [u8]) {
-  require name.trim() == name
-  claim (name + "?").trim() == name + "?"
 }
 
 // An empty cell is read as one name that's blank.
@@ -36,15 +26,9 @@ proof fn names_read_back(walk: Walk) {
   claim names_in(row_for(walk).birds) == names_read(walk)
 
   spec names = marked_names(walk)
-  prove every name in walk.unsure { "{name}?".trim() == "{name}?" } by {
-    mark_needs_no_trimming(name)
-  }
 
   prove every name in names { name.trim() == name and not name.has(';') }
-  if names.size > 0 {
-    names_split_again(names)
-    prove every name in names { (" " + name).trim() == name } by { space_is_trimmed(name) }
-  }
+  if names.size > 0 { names_split_again(names) }
 }
 
 proof fn birds_read_back(walk: Walk, written: [Text], list: [Listed], back: Walk) {
@@ -55,9 +39,6 @@ proof fn birds_read_back(walk: Walk, written: [Text], list: [Listed], back: Walk
   claim has_same_birds(back, walk)
 
   prove entry.is_nameless("")
-  prove every bird in back.accepted {
-    any name in walk.accepted { entry.is_spelling_of(bird, name) }
-  }
 
   prove every name in walk.accepted { has_spelling(back.accepted, name) } by {
     kept_is_listed(list, back, name)
@@ -76,7 +57,6 @@ proof fn kept_is_listed(list: [Listed], back: Walk, typed: Text) {
   if list.first_where(it => entry.is_spelling_of(it.bird, typed) and (it.is_sure or typed.has('?')))
       is some(listed) {
     prove if listed.is_sure { back.accepted.has(listed.bird) } else { back.unsure.has(listed.bird) }
-    prove (back.accepted + back.unsure).has(listed.bird)
   }
 }
 
@@ -148,10 +128,7 @@ proof fn sheet_has_the_table(text: Str, sheet: Sheet, table: List<List<Text>>) {
   require holds_table(text, table) and table.size > 0 and table[0] == columns
   require is_sheet_of(sheet, csv.table_of(csv.without_bom(text, true), ','))
   claim sheet.names == columns and sheet.lines.size == table.size - 1
-  claim every at, line in sheet.lines { line.cells == table[at + 1] } by {
-    spec found = csv.table_of(csv.without_bom(text, true), ',')
-    prove holds_cells(found[at + 1], table[at + 1]) and is_unescaped(line.cells, found[at + 1])
-  }
+  claim every at, line in sheet.lines { line.cells == table[at + 1] }
 }
 
 proof fn line_gives_the_walk(line: Line, walk: Walk) {
@@ -178,8 +155,6 @@ proof fn lines_give_the_walks(sheet: Sheet, walks: [Walk], back: [Walk]) {
   } by {
     line_gives_the_walk(line, walks[at])
   }
-
-  prove sheet.written_lines() == sheet.lines
 }
 
 proof fn a_table_reads_back(text: Str, walks: [Walk], today: Date, known: List<Text>) {
