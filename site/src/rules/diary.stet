@@ -66,6 +66,14 @@ spec fn Diary.mentions(self, bird: Text) -> Bool {
 }
 
 pub fn Diary.usual_day(self, bird: Str) -> Day? {
+  claim match @note_on(bird).usual_date {
+    some(given) => {
+      spec season = Spring { year: given.year, hemisphere: @settings.hemisphere }
+      if result is some(day) { season.date_on(day) == given } else { not season.has(given) }
+    }
+    none => result is none
+  }
+
   date = try @note_on(bird).usual_date
   Spring { year: date.year, hemisphere: @settings.hemisphere }.day_of(date)
 }
