@@ -114,3 +114,13 @@ test "walks that the diary has are left out, but a second one just like it is ke
   (first, second) = (complete("2026-04-01", 60), complete("2026-04-02", 60))
   expect unseen([first, first, second], [first]) == [first, second]
 }
+
+test "“Swift (?)” is a doubtful swift, and not a list without one" {
+  expect read("{header}2026-05-01,60,yes,Swift (?); Hoopoe [?]\n", sample.today, ["Swift"])
+    == [Walk { ..complete("2026-05-01", 60), unsure: ["Swift", "Hoopoe"] }]
+}
+
+test "a full stop at the end of a list doesn't make another bird" {
+  expect read("{header}2026-05-01,60,yes,Swallow; Swift.\n", sample.today, ["Swift"])
+    == [complete("2026-05-01", 60, ["Swallow", "Swift"])]
+}
