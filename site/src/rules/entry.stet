@@ -82,7 +82,7 @@ pub fn Entry.remove(edit self, bird: Str) { @list.retain(it => it.bird != bird) 
 // Adds a bird as she typed it, unless it's listed already. That leaves a doubtful one doubtful.
 pub fn Entry.add_if_new(edit self, typed: Str, known: [Text]) {
   claim (old @list).is_prefix_of(@list)
-  claim if typed.has('?') {
+  claim if has_question_mark(typed) {
     @list.filter(it => it.is_sure) == (old @list).filter(it => it.is_sure)
   }
 
@@ -91,7 +91,10 @@ pub fn Entry.add_if_new(edit self, typed: Str, known: [Text]) {
 }
 
 // The mark is dropped from the name wherever it stands, so it has to count wherever it stands.
-fn is_sure_of(typed: Str) -> Bool { not typed.has('?') }
+fn is_sure_of(typed: Str) -> Bool { not typed.has('?') and not typed.contains("？") }
+
+// A Chinese or Japanese keyboard types the wide one.
+pub spec fn has_question_mark(typed: Str) -> Bool { typed.has('?') or typed.contains("？") }
 
 // Adds a bird as she typed it, where a question mark means that she isn't sure. If it's given
 // twice, once for sure is enough.
@@ -130,14 +133,14 @@ pub spec fn is_list_of(list: [Listed], written: [Text]) -> Bool {
 pub spec fn comes_from(listed: Listed, typed: Text) -> Bool {
   not is_nameless(typed)
     and is_spelling_of(listed.bird, typed)
-    and not (listed.is_sure and typed.has('?'))
+    and not (listed.is_sure and has_question_mark(typed))
 }
 
 pub spec fn is_kept_in(list: [Listed], typed: Text) -> Bool {
   opaque
   is_nameless(typed)
     or (any listed in list {
-      is_spelling_of(listed.bird, typed) and (listed.is_sure or typed.has('?'))
+      is_spelling_of(listed.bird, typed) and (listed.is_sure or has_question_mark(typed))
     })
 }
 
@@ -146,7 +149,7 @@ pub spec fn is_nameless(typed: Text) -> Bool {
   name_in(typed).is_empty()
 }
 
-// The same name, but for its capitals, accents and hyphens.
+// The same name, but for its capitals, accents and punctuation.
 pub spec fn is_spelling_of(bird: Text, typed: Text) -> Bool {
   opaque
   name = name_in(typed)
@@ -168,13 +171,15 @@ pub fn spelling(typed: Str, known: [Text]) -> Text? {
 }
 
 fn name_in(typed: Str) -> Text {
-  unicode.trim(typed.replace(";", " ").replace("?", " ")).words().list().join(" ")
+  unmarked = typed.replace("？", "?").replace("(?)", " ").replace("[?]", " ").replace("?", " ")
+  unicode.trim(unmarked.replace(";", " ")).words().list().join(" ")
 }
 
 // The known names that have what she has typed. Enter picks the first, so her own words go there
 // unless they stand for the best match. That may be a bird that's already listed.
 pub fn Entry.suggestions(self, typed: Str, known: [Text]) -> List<Text> {
-  letters = letters_of(typed.trim())
+  letters = letters_of(typed)
+  if letters.is_empty() and not typed.is_blank() { return [] }
   repeated = @list.map(it => it.bird).filter(name => letters_of(name) == letters)
   var matches =
     repeated + known.filter(name => letters_of(name).contains(letters) and not repeated.has(name))
@@ -197,7 +202,18 @@ fn stands_for(letters: Str, name: Text) -> Bool {
   not rest.starts_with(" ") or field_guide.names().has(name)
 }
 
-fn letters_of(name: Str) -> Text { text_search.fold(name).replace("-", " ") }
+// A question mark isn't among these, so that Enter never takes "Swift?" for the suggestion "Swift".
+const punctuation = ascii_set(" \t\r\n-.,:!*()[]\"")
+
+// What two spellings of a name have in common.
+fn letters_of(name: Str) -> Text {
+  var letters = ""
+  for letter in text_search.fold(name).chars {
+    if letter != '\'' and not unicode.is_default_ignorable(letter) { letters.push_char(letter) }
+  }
+
+  letters.split_in(punctuation).filter(word => not word.is_empty()).join(" ")
+}
 
 fn capitalized(name: Str) -> Text {
   initial = name.first_bytes(1)

@@ -90,3 +90,7 @@ test "names that differ by more than their marks stay apart" {
   ]
   expect list_of(names, []).map(it => it.bird) == names
 }
+
+test "a doubt or a stray mark brings up no suggestion for Enter to accept" {
+  expect filled.suggestions(each("Swift?", "Swift (?)", "Swift？", ".", "-"), ["Swift"]).is_empty()
+}

@@ -36,7 +36,7 @@ test "a file can be separated by semicolons, tabs or bars" {
 // spreadsheet.
 const pieces: List<Text> = [
   "Swift", "swift", "bee-eater", "é", "no", "1", " ", "\u{a0}", "\u{feff}", "\t", "\n", "\r", ";",
-  "?", ",", "|", "\"", "'", "=", "-", "+", "@",
+  "?", ",", "|", "\"", "'", "=", "-", "+", "@", "？", "(", ")", ".",
 ]
 
 type Piece = Int where 0 <= it < pieces.size
@@ -76,7 +76,12 @@ test "whatever she typed, a file reads back exactly, in her own diary or a new o
 ) {
   walks = logged(outings)
   names = walks.flat_map(walk => walk.accepted + walk.unsure)
-  expect names.all(name => not name.has(';') and not name.has('?') and name.trim() == name)
+  expect names.all(
+    name => not name.has(';')
+      and not name.has('?')
+      and not name.contains("？")
+      and name.trim() == name
+  )
   expect read(write(walks), sample.today, []) == walks
   expect unseen(read(write(walks), sample.today, names), walks).is_empty()
 }

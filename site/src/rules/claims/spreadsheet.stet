@@ -4,7 +4,7 @@ part of spreadsheet
 // The form and the import give only such names, since a list has meanings for ";" and "?".
 spec fn has_plain_names(walk: Walk) -> Bool {
   (walk.accepted + walk.unsure).all(
-    name => not name.has(';') and not name.has('?') and name.trim() == name
+    name => not name.has(';') and not entry.has_question_mark(name) and name.trim() == name
   )
 }
 

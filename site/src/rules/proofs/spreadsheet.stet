@@ -33,9 +33,12 @@ proof fn names_read_back(walk: Walk) {
 
 proof fn birds_read_back(walk: Walk, written: [Text], list: [Listed], back: Walk) {
   require entry.is_list_of(list, written) and entry.has_birds_of(back, list)
-  require every name in walk.accepted { written.has(name) and not name.has('?') }
+  require every name in walk.accepted { written.has(name) and not entry.has_question_mark(name) }
   require every name in walk.unsure { written.has(doubted(name)) }
-  require every typed in written { typed == "" or typed.has('?') or walk.accepted.has(typed) }
+  require every typed in written {
+    typed == "" or entry.has_question_mark(typed) or walk.accepted.has(typed)
+  }
+
   claim has_same_birds(back, walk)
 
   prove entry.is_nameless("")
@@ -52,10 +55,11 @@ proof fn birds_read_back(walk: Walk, written: [Text], list: [Listed], back: Walk
 proof fn kept_is_listed(list: [Listed], back: Walk, typed: Text) {
   require entry.has_birds_of(back, list) and entry.is_kept_in(list, typed)
   claim has_spelling(back.accepted + back.unsure, typed)
-  claim if not typed.has('?') { has_spelling(back.accepted, typed) }
+  claim if not entry.has_question_mark(typed) { has_spelling(back.accepted, typed) }
 
-  if list.first_where(it => entry.is_spelling_of(it.bird, typed) and (it.is_sure or typed.has('?')))
-      is some(listed) {
+  if list.first_where(
+    it => entry.is_spelling_of(it.bird, typed) and (it.is_sure or entry.has_question_mark(typed))
+  ) is some(listed) {
     prove if listed.is_sure { back.accepted.has(listed.bird) } else { back.unsure.has(listed.bird) }
   }
 }
