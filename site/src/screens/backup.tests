@@ -41,3 +41,27 @@ test "an import can be undone, and a bad one adds nothing" {
   expect tab.is_visible("Nothing was imported. Line 4: That date hasn't come yet.")
   expect tab.is_visible("0 walks, 0 min in all")
 }
+
+test "birds with commas between them aren't taken for one bird unless she says so" {
+  tab = on_walks()
+  text = "date,minutes,complete,birds\n2027-05-08,120,yes,\"Swallow, Swift\"\n"
+  importing(tab, text)
+  expect tab.is_visible("0 walks, 0 min in all")
+  expect tab.has_text(css("dialog"), "On line 2, “Swallow, Swift” would be one bird.")
+  tab.click("Don't import")
+  expect tab.is_visible("0 walks, 0 min in all")
+  importing(tab, text.replace("Swallow, Swift", "Warbler, Willow"))
+  tab.click("Import anyway")
+  expect tab.is_visible("Imported 1 walk.") and tab.is_visible("Warbler, Willow")
+}
+
+test "birds in the cells beside the list, and notes under another heading, aren't dropped unasked" {
+  tab = on_walks()
+  importing(tab, "date,minutes,complete,birds,,Notes\n2027-05-08,120,yes,Swallow,Swift,Windy\n")
+  expect tab.is_visible("0 walks, 0 min in all")
+  expect tab.has_text(css("dialog"), "Column 5 would be left out, with “Swift” on line 2.")
+  expect tab.has_text(
+    css("dialog"),
+    "The column “notes” would be left out, with “Windy” on line 2.",
+  )
+}
