@@ -65,3 +65,25 @@ test "birds in the cells beside the list, and notes under another heading, aren'
     "The column “notes” would be left out, with “Windy” on line 2.",
   )
 }
+
+// The ways in which someone might put three birds in a row, under "birds,note,,more".
+const layouts: List<Text> = [
+  "A; B; C,,,", "\"A;\nB;\r\nC,\",,,", "\"A, B, C\",,,", "\"A; B,C\",,,", "\"A\nB\nC\",,,",
+  "\"A\rB; C\",,,", "A\tB\tC,,,", "A; B,,C,", "A; B,,,C", "A,B,C,",
+]
+
+test "however a row is laid out, either all its birds are imported or she's asked first" {
+  set_time_limit(2m)
+  at = each(0..layouts.size)
+  row = layouts[at].replace("A", "Swift").replace("B", "Osprey").replace("C", "Hobby")
+  tab = on_walks()
+  importing(
+    tab,
+    "{two_walks.replace("\r\n", ",,\r\n").replace("note,,", "note,,more")}2027-05-08,60,yes,{row}\r\n",
+  )
+  is_asked = tab.is_visible("Import anyway")
+  if is_asked { tab.click("Import anyway") }
+  tab.click("Birds")
+  has_them_all = tab.texts(css(".named")) == ["Hobby", "Osprey", "Swallow", "Swift"]
+  expect is_asked == not has_them_all
+}
