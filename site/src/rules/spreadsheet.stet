@@ -256,6 +256,37 @@ fn explain(problem: entry.Problem) -> Str {
   }
 }
 
+// Where `read` may not take a file as she meant it, with the first case of each kind. A bird that
+// fell off a complete list would count as a miss. A file that can't be read has no warnings.
+pub fn warnings(text: Str) -> List<Text> {
+  sheet = sheet_in(text, separator_of(text)) catch csv.ParseError(_) { return [] }
+  found = [sheet.joined_names()] + List.filled_by(sheet.names.size, at => sheet.unread_column(at))
+  found.filter_map(it => it)
+}
+
+// Each of these ends a name in the form. Here a comma may be part of one, as in "Warbler, Willow".
+const breaks = ascii_set(",\t\r\n")
+
+fn Sheet.joined_names(self) -> Text? {
+  for line in @lines {
+    for name in names_in(cell(line, @names, "birds")) {
+      if name.split_in(breaks).count(part => not part.is_blank()) > 1 {
+        return "On line {line.number}, “{name}” would be one bird. Put semicolons between birds."
+      }
+    }
+  }
+
+  none
+}
+
+fn Sheet.unread_column(self, at: Size) -> Text? {
+  name = @names[at]
+  if columns.has(name) { return none }
+  line = try @lines.first_where(it => not it.cells[at].is_blank())
+  column = if name.is_empty() { "Column {at + 1}" } else { "The column “{name}”" }
+  "{column} would be left out, with “{line.cells[at].trim()}” on line {line.number}."
+}
+
 // Leaves out the walks that the diary has already, so that reading a file twice doesn't double her
 // hours. Each of the diary's walks stands for just one of the file's.
 pub fn unseen(incoming: [Walk], existing: [Walk]) -> List<Walk> {

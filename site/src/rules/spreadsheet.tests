@@ -113,7 +113,10 @@ test "a bad file is refused with its line, and a blank is never taken for a comp
   expect refusal("{header}\"oops").starts_with("It isn't a CSV file")
 }
 
-test "no text makes the reader panic" (text: Text) { _ = refusal("{header}{text}") + refusal(text) }
+test "no text makes the reader panic" (text: Text) {
+  _ = refusal("{header}{text}") + refusal(text)
+  _ = warnings("{header}{text}") + warnings(text)
+}
 
 test "walks that the diary has are left out, but a second one just like it is kept" {
   (first, second) = (complete("2026-04-01", 60), complete("2026-04-02", 60))

@@ -3,6 +3,7 @@ import browser
 import icons { Icon }
 import page
 import uploads
+import widgets/dialog
 import widgets/toasts
 import ../notebook
 import ../rules/spreadsheet
@@ -24,6 +25,18 @@ action import_file(file: File) {
   if notebook.is_sample { return refuse("Your own diary is no longer open.") }
   walks = spreadsheet.read(text, notebook.today, notebook.known_names) catch error {
     return refuse(error.reason)
+  }
+
+  warnings = spreadsheet.warnings(text)
+  if not warnings.is_empty() {
+    is_sure = await dialog.confirm(
+      "Is this what you meant?",
+      detail: warnings.join(" "),
+      accept: "Import anyway",
+      decline: "Don't import",
+    )
+
+    if not is_sure { return }
   }
 
   fresh = spreadsheet.unseen(walks, notebook.current.walks.values())
