@@ -86,6 +86,14 @@ test "a doubtful bird stays doubtful, however its name is typed again" {
   }
 }
 
+test "a doubtful bird whose spelling is corrected stays doubtful" {
+  tab = new_walk([])
+  enter(tab, "Swfit?")
+  tab.press("backspace")
+  enter(tab, "Swift")
+  expect listed(tab) == ["Swift"] and tab.count(css(".doubt[aria-pressed=true]")) == 1
+}
+
 // Each of these names is part of another, or has another in it. Kingfisher and Curlew are new to
 // the page, and only her diary knows Curlew Sandpiper.
 table Name           | label: Str {
