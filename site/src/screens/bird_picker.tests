@@ -134,3 +134,19 @@ test "however she types full names, the list has just those birds" {
     expect listed(tab) == names[..=at]
   }
 }
+
+test "however a name is corrected, it's doubtful just if it was or she says so" {
+  set_time_limit(5m)
+  (way, was_doubtful) = (Way.all[each(0..Way.all.size)], each(true, false))
+  tab = new_walk([])
+  enter(tab, "Osprey")
+  enter(tab, if was_doubtful { "Hopoe?" } else { "Hopoe" })
+  for bird in ["Hoopoe", "Swift"] {
+    tab.focus("Birds found")
+    tab.press("backspace")
+    give(tab, bird, way)
+    expect listed(tab) == ["Osprey", bird]
+    expect tab.attribute("Not sure of {bird}", "aria-pressed") == "{was_doubtful or way == :unsure}"
+    expect tab.attribute("Not sure of Osprey", "aria-pressed") == "false"
+  }
+}
