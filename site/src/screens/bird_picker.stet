@@ -32,10 +32,7 @@ pub view BirdPicker(edit draft: Entry) {
 
   fn choose(chosen: [Option]) {
     names = chosen.map(it => Text(it.value.strip_prefix(notice_mark) else it.value))
-    @draft.list.retain(listed => names.has(listed.bird))
-    for name in names {
-      if not @draft.has(name) { @draft.add_if_new(name, notebook.known_names) }
-    }
+    @draft.relist(names, notebook.known_names)
   }
 
   fn toggle(bird: Str) {
