@@ -150,3 +150,9 @@ test "however a name is corrected, it's doubtful just if it was or she says so" 
     expect tab.attribute("Not sure of Osprey", "aria-pressed") == "false"
   }
 }
+
+test "her first Wren isn't logged as her Wrentit, nor a Ruff as her Ruffed Grouse" {
+  tab = new_walk(["Wrentit", "Ruffed Grouse"])
+  for typed in ["Wren", "ruff"] { enter(tab, typed) }
+  expect listed(tab) == ["Wren", "Ruff"]
+}
