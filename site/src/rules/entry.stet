@@ -93,15 +93,22 @@ pub fn Entry.add_if_new(edit self, typed: Str, known: [Text]) {
 // Makes the list these names. If some go as others come, she has corrected a name, and that doesn't
 // make her sure of the bird.
 pub fn Entry.relist(edit self, names: [Text], known: [Text]) {
-  claim every listed in old @list { if names.has(listed.bird) { @list.has(listed) } }
+  claim every listed in old @list {
+    if names.has(listed.bird) { @list.has(listed) }
+  }
+
   claim if (old @list).any(it => not it.is_sure and not names.has(it.bird)) {
-    every listed in @list { if listed.is_sure { (old @list).has(listed) } }
+    every listed in @list {
+      if listed.is_sure { (old @list).has(listed) }
+    }
   }
 
   was_doubtful = @list.any(it => not it.is_sure and not names.has(it.bird))
   @list.retain(it => names.has(it.bird))
   for name in names {
-    if not @has(name) { @add_if_new(if was_doubtful { "{name}?" } else { name }, known) }
+    if not @has(name) {
+      @add_if_new(if was_doubtful { "{name}?" } else { name }, known)
+    }
   }
 }
 

@@ -94,3 +94,16 @@ test "names that differ by more than their marks stay apart" {
 test "a doubt or a stray mark brings up no suggestion for Enter to accept" {
   expect filled.suggestions(each("Swift?", "Swift (?)", "Swift？", ".", "-"), ["Swift"]).is_empty()
 }
+
+test "whatever the start of one of her names is called, Enter lists that and no longer name" {
+  hers: List<Text> = ["Wrentit", "Ruffed Grouse", "Spotted Owlet", "Kakapo", "Curlew Sandpiper"]
+  known = hers + field_guide.names()
+  for name in hers {
+    for size in 1..=name.size {
+      typed = name[..size].trim()
+      best = filled.suggestions(typed.lower_ascii(), known)[0]
+      is_finished = field_guide.names().has(best) and best.starts_with(typed)
+      expect best.lower_ascii() == typed.lower_ascii() or is_finished
+    }
+  }
+}
