@@ -201,7 +201,8 @@ fn name_in(typed: Str) -> Text {
 // unless they stand for the best match. That may be a bird that's already listed.
 pub fn Entry.suggestions(self, typed: Str, known: [Text]) -> List<Text> {
   letters = letters_of(typed)
-  if letters.is_empty() and not typed.is_blank() { return [] }
+  if typed.is_blank() { return copy known }
+  if letters.is_empty() { return [] }
   repeated = @list.map(it => it.bird).filter(name => letters_of(name) == letters)
   var matches =
     repeated + known.filter(name => letters_of(name).contains(letters) and not repeated.has(name))
@@ -216,12 +217,11 @@ pub fn Entry.suggestions(self, typed: Str, known: [Text]) -> List<Text> {
   matches
 }
 
-// The start of a name stands for it, but whole words can be another bird's, as in "Curlew" and
-// "Curlew Sandpiper". No name in the field guide starts with another bird's.
+// The start of one of her own names can be another bird's whole name, as Wren is of Wrentit. No
+// name in the field guide starts with another bird's.
 fn stands_for(letters: Str, name: Text) -> Bool {
   whole = letters_of(name)
-  rest = whole.strip_prefix(letters) else return false
-  not rest.starts_with(" ") or field_guide.names().has(name)
+  whole == letters or (whole.starts_with(letters) and field_guide.names().has(name))
 }
 
 // A question mark isn't among these, so that Enter never takes "Swift?" for the suggestion "Swift".

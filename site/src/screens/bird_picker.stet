@@ -20,6 +20,8 @@ fn options_for(typed: Str, draft: Entry) -> List<Option> {
     options.insert(0, Option { value: notice_mark, label: "Type a name, or choose one below" })
   } else if edit options.first() is some(best) and draft.has(best.value) {
     best = Option { value: "{notice_mark}{best.value}", label: "{best.label} is already listed" }
+  } else if edit options.first() is some(best) and not notebook.known_names.has(best.value) {
+    best.label = "{best.label}, as a new bird"
   }
 
   options

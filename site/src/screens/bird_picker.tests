@@ -53,9 +53,13 @@ test "a listed bird's namesake can be picked on purpose" {
   expect listed(tab) == ["Whitethroat", "Swift", "Lesser Whitethroat", "Chimney Swift"]
 }
 
-test "Enter finishes the start of a name, and never takes it for the middle of another" {
+test "Enter finishes a name in the field guide, and one of her own is a key away" {
   tab = new_walk(["Robin"])
-  for typed in ["rob", "willow", "swal", "swal"] { enter(tab, typed) }
+  tab.type("Birds found", "rob")
+  expect tab.texts(css("[role=option]")) == ["Rob, as a new bird", "Robin"]
+  tab.press("down")
+  tab.press("enter")
+  for typed in ["willow", "swal", "swal"] { enter(tab, typed) }
   expect listed(tab) == ["Robin", "Willow Warbler", "Swallow"]
 }
 
