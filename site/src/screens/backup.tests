@@ -87,3 +87,10 @@ test "however a row is laid out, either all its birds are imported or she's aske
   has_them_all = tab.texts(css(".named")) == ["Hobby", "Osprey", "Swallow", "Swift"]
   expect is_asked == not has_them_all
 }
+
+test "a walk that the diary has isn't doubled because its birds come in another order" {
+  tab = on_walks()
+  importing(tab, "date,minutes,complete,birds\n2027-05-08,20,yes,Swift; Swallow\n")
+  importing(tab, "date,minutes,complete,birds\n2027-05-08,20,yes,Swallow; Swift\n")
+  expect tab.is_visible("1 walk, 20 min in all")
+}
