@@ -228,7 +228,7 @@ fn stands_for(letters: Str, name: Text) -> Bool {
 const punctuation = ascii_set(" \t\r\n-.,:!*()[]\"")
 
 // What two spellings of a name have in common.
-fn letters_of(name: Str) -> Text {
+pub fn letters_of(name: Str) -> Text {
   var letters = ""
   for letter in text_search.fold(name).chars {
     if letter != '\'' and not unicode.is_default_ignorable(letter) { letters.push_char(letter) }

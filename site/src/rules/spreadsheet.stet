@@ -290,26 +290,42 @@ fn Sheet.unread_column(self, at: Size) -> Text? {
 // Leaves out the walks that the diary has already, so that reading a file twice doesn't double her
 // hours. Each of the diary's walks stands for just one of the file's.
 pub fn unseen(incoming: [Walk], existing: [Walk]) -> List<Walk> {
-  claim every walk: Walk {
-    result.count_of(walk) == max(incoming.count_of(walk) - existing.count_of(walk), 0)
+  claim every walk in result { incoming.has(walk) }
+  claim every it: Walk {
+    copies_of(it, result) == max(copies_of(it, incoming) - copies_of(it, existing), 0)
   }
 
   var spare = Map<Walk, Int>(), fresh = List<Walk>()
   for at, walk in existing {
-    invariant every it: Walk { (spare.get(it) else 0) == existing[..at].count_of(it) }
+    invariant every it: Walk { (spare.get(it) else 0) == copies_of(it, existing[..at]) }
 
-    spare.get_or_insert(walk, 0) += 1
+    spare.get_or_insert(gist(walk), 0) += 1
   }
 
   for at, walk in incoming {
     invariant every it: Walk {
-      spec surplus = incoming[..at].count_of(it) - existing.count_of(it)
-      fresh.count_of(it) == max(surplus, 0) and (spare.get(it) else 0) == max(-surplus, 0)
+      spec surplus = copies_of(it, incoming[..at]) - copies_of(it, existing)
+      copies_of(it, fresh) == max(surplus, 0) and (spare.get(it) else 0) == max(-surplus, 0)
     }
 
-    edit copies = spare.get_or_insert(walk, 0)
+    edit copies = spare.get_or_insert(gist(walk), 0)
     if copies > 0 { copies -= 1 } else { fresh.push(walk) }
   }
 
   fresh
+}
+
+spec fn copies_of(wanted: Walk, walks: [Walk]) -> Int { walks.count(it => gist(it) == wanted) }
+
+// A walk, apart from the order and the spelling of its birds.
+fn gist(walk: Walk) -> Walk {
+  claim Walk { ..result, accepted: walk.accepted, unsure: walk.unsure } == walk
+  claim is_permutation(result.accepted, walk.accepted.map(name => entry.letters_of(name)))
+  claim is_permutation(result.unsure, walk.unsure.map(name => entry.letters_of(name)))
+
+  Walk {
+    ..walk,
+    accepted: walk.accepted.map(name => entry.letters_of(name)).sorted(),
+    unsure: walk.unsure.map(name => entry.letters_of(name)).sorted(),
+  }
 }
