@@ -1,4 +1,4 @@
-import test_tabs { BrowserTab, css }
+import test_tabs { BrowserTab, css, open_tab }
 import ../rules/helpers { complete, incomplete }
 import ../steps { fill_diary, lanes, open_own_diary }
 
@@ -61,4 +61,25 @@ test "Undo puts a walk back in her own diary, even from the sample" {
   tab.click("Back to my diary")
   tab.reload()
   expect column(tab, 1) == ["1 May 2027", "2 Apr 2027", "25 Dec 2026"]
+}
+
+fn add_wryneck(tab: BrowserTab) {
+  tab.type("Birds found", "Wryneck")
+  tab.press("enter")
+}
+
+test "an edit doesn't wipe out a bird that another tab has added, unless she says so" {
+  tab = with_three_walks()
+  other = open_tab("/?show=walks")
+  for it in [tab, other] { it.click("Edit the walk of 2 Apr 2027") }
+  add_wryneck(other)
+  other.click("Save walk")
+  tab.type("Note", "Windy")
+  tab.click("Save walk")
+  expect column(other, 4)[1] == "Wryneck"
+  tab.click("Keep writing")
+  expect column(other, 4)[1] == "Wryneck" and tab.value("Note") == "Windy"
+  tab.click("Save walk")
+  tab.click("Replace it")
+  expect column(other, 4)[1] == "Nothing listed Windy"
 }
