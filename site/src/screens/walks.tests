@@ -83,3 +83,20 @@ test "an edit doesn't wipe out a bird that another tab has added, unless she say
   tab.click("Replace it")
   expect column(other, 4)[1] == "Nothing listed Windy"
 }
+
+// What a tab can begin on a walk, and finish later.
+type Job = editing | deleting
+
+test "nothing that a tab began earlier replaces what another has saved since, unasked" {
+  set_time_limit(2m)
+  (job, field) = (each(Job.editing, Job.deleting), each("Birds found", "Minutes out", "Note"))
+  tab = with_three_walks()
+  other = open_tab("/?show=walks")
+  other.click("Edit the walk of 2 Apr 2027")
+  tab.click("{if job == :editing { "Edit" } else { "Delete" }} the walk of 2 Apr 2027")
+  if field == "Birds found" { add_wryneck(other) } else { other.type(field, "25") }
+  other.click("Save walk")
+  saved = other.texts(css("tbody tr"))
+  tab.click(if job == :editing { "Save walk" } else { "Undo" })
+  expect saved.size == 3 and other.texts(css("tbody tr")) == saved
+}
