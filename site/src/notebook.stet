@@ -69,6 +69,11 @@ pub fn save_walk(chosen: Book, id: Str, walk: Walk) {
   }
 }
 
+// Puts back a deleted walk, unless another tab has saved it again since.
+pub fn restore_walk(chosen: Book, id: Str, walk: Walk) {
+  if chosen == :sample or not @saved_walks.all.has(id) { save_walk(chosen, id, walk) }
+}
+
 pub fn remove_walk(chosen: Book, id: Str) {
   match chosen {
     :own => @saved_walks.remove(id)

@@ -9,7 +9,7 @@ import ../rules/walk { Walk }
 import ../words
 import ./bird_picker { BirdPicker }
 
-// `start` is the entry as the dialog opened, which tells whether there's anything to lose.
+// `start` is the entry as the dialog opened, which tells whether it has changed, here or elsewhere.
 data Editing { id: Text, is_new: Bool, start: Entry }
 
 var editing: Editing? = none
@@ -23,7 +23,21 @@ pub fn correct(id: Str) {
   @editing = Editing { id, is_new: false, start: entry.of(walk) }
 }
 
-fn save(target: Editing, walk: Walk) {
+action save(target: Editing, walk: Walk) {
+  skip if running
+
+  if notebook.current.walks.get(target.id) is some(saved) and entry.of(saved) != target.start {
+    is_sure = await dialog.confirm(
+      "Replace what another tab has saved?",
+      detail: "This walk was changed there after you opened it here.",
+      accept: "Replace it",
+      decline: "Keep writing",
+      is_destructive: true,
+    )
+
+    if not is_sure { return }
+  }
+
   firsts = if target.is_new { notebook.current.firsts_on(walk) } else { [] }
   notebook.save_walk(notebook.book, target.id, walk)
   @editing = none

@@ -36,7 +36,7 @@ action delete(id: Text) {
     "Deleted the walk of {words.date_and_year(walk.date)}.",
     "Undo",
   ) {
-    notebook.save_walk(book, id, walk)
+    notebook.restore_walk(book, id, walk)
   }
 }
 
