@@ -91,3 +91,11 @@ test "Enter logs the bird that she typed, and not one with a longer name" {
   log_walk(tab, "2027-01-01", 30, "Complete", ["whitethroat", "kingfisher"])
   expect tab.texts(css(".lane.bird strong")) == ["Kingfisher", "Whitethroat"]
 }
+
+test "the browser asks before a reload loses a half-written walk" {
+  tab = open_own_diary("2027-05-10")
+  tab.click("Log a walk")
+  tab.type("Minutes out", "45")
+  tab.reload()
+  expect tab.browser_messages() == ["Leave site?"]
+}
