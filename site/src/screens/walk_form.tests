@@ -99,3 +99,22 @@ test "the browser asks before a reload loses a half-written walk" {
   tab.reload()
   expect tab.browser_messages() == ["Leave site?"]
 }
+
+test "leaving asks just when some part of a walk is unsaved" {
+  set_time_limit(2m)
+  (part, ending) = (each("Date", "Note", "bird", "kind", "nothing"), each("open", "saved"))
+  tab = open_own_diary("2027-05-10")
+  log_walk(tab, "2027-05-01", 45, "Complete", ["Swift"])
+  tab.click("Walks")
+  tab.click("Edit the walk of 1 May 2027")
+  match part {
+    "bird" => tab.click("Not sure of Swift")
+    "kind" => tab.click("Incomplete list")
+    "nothing" => {}
+    else => tab.type(part, "2027-05-02")
+  }
+
+  if ending == "saved" { tab.click("Save walk") }
+  tab.reload()
+  expect tab.browser_messages().has("Leave site?") == (ending == "open" and part != "nothing")
+}
