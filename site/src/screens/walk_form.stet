@@ -1,5 +1,6 @@
 // The dialog for logging a walk, or correcting one.
 import page
+import router
 import time
 import widgets/dialog
 import widgets/toasts
@@ -72,18 +73,21 @@ view WalkForm(target: Editing) {
   var has_tried = false
 
   live title = if target.is_new { "Log a walk" } else { "Edit this walk" }
+  live has_changes = @draft != target.start
   live problem = if @has_tried { problem_with(@draft, notebook.today) } else { none }
+
+  task guard_the_draft {
+    run while @has_changes
+
+    await router.ask_before_leaving("Leave without saving this walk?")
+  }
 
   fn submit() {
     @has_tried = true
     save(target, @draft.to_walk(notebook.today) catch _ { return })
   }
 
-  <dialog.AlertDialog
-    class="walk-form"
-    aria-label={@title}
-    on.close={give_up(@draft != target.start)}
-  >
+  <dialog.AlertDialog class="walk-form" aria-label={@title} on.close={give_up(@has_changes)}>
     <form novalidate on.submit={submit()}>
       <h2>{@title}</h2>
       if notebook.is_sample {
@@ -103,7 +107,7 @@ view WalkForm(target: Editing) {
       <label>"Note" <input placeholder="Where, and the weather" value={edit @draft.note}/></label>
       if @problem is some(found) { <p class="alert danger" role="alert">{found.message}</p> }
       <footer>
-        <button type="button" on.click={give_up(@draft != target.start)}>"Cancel"</button>
+        <button type="button" on.click={give_up(@has_changes)}>"Cancel"</button>
         <button class="primary">"Save walk"</button>
       </footer>
     </form>
