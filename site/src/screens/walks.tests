@@ -100,3 +100,14 @@ test "nothing that a tab began earlier replaces what another has saved since, un
   tab.click(if job == :editing { "Save walk" } else { "Undo" })
   expect saved.size == 3 and other.texts(css("tbody tr")) == saved
 }
+
+test "adding to a note keeps its lines apart" {
+  tab = open_own_diary("2027-05-10")
+  fill_diary(tab, [Walk { ..complete("2027-05-01", 60), note: "River path\nCold wind" }])
+  tab.click("Walks")
+  tab.click("Edit the walk of 1 May 2027")
+  tab.type("Note", "{tab.value("Note")}, then sun")
+  tab.click("Save walk")
+  tab.click("Export CSV")
+  expect tab.downloads()[0].text().contains("River path\nCold wind, then sun")
+}
