@@ -104,7 +104,12 @@ view WalkForm(target: Editing) {
       </div>
       <BirdPicker draft={edit @draft}/>
       <ListKind is_complete={edit @draft.is_complete}/>
-      <label>"Note" <input placeholder="Where, and the weather" value={edit @draft.note}/></label>
+      // An imported note may have line breaks, which an input would drop.
+      if target.start.note.has('\n') or target.start.note.has('\r') {
+        <label>"Note" <textarea value={edit @draft.note}></textarea></label>
+      } else {
+        <label>"Note" <input placeholder="Where, and the weather" value={edit @draft.note}/></label>
+      }
       if @problem is some(found) { <p class="alert danger" role="alert">{found.message}</p> }
       <footer>
         <button type="button" on.click={give_up(@has_changes)}>"Cancel"</button>
