@@ -49,3 +49,15 @@ test "in the south, spring is the second half of the year" {
   tab.click("This spring")
   expect lanes(tab) == ["Pacific Koel: Arrived by 1 Jul"]
 }
+
+test "a usual date survives unfollowing its bird while the other spring is shown" {
+  tab = open_own_diary("2027-04-18")
+  tab.click("Birds")
+  tab.type("A bird to wait for", "cuckoo")
+  tab.press("enter")
+  tab.type("Cuckoo usually arrives", "About 20 Apr")
+  tab.type("Hemisphere", "south")
+  for _ in 0..2 { tab.click("Follow Cuckoo") }
+  tab.type("Hemisphere", "north")
+  expect tab.value("Cuckoo usually arrives") == "2001-04-20"
+}
