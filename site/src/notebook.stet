@@ -95,6 +95,10 @@ pub fn set_note(bird: Str, note: BirdNote?) {
   }
 }
 
+pub fn follow(bird: Str, is_followed: Bool) {
+  set_note(bird, BirdNote { ..@current.note_on(bird), is_followed })
+}
+
 pub fn set_hemisphere(hemisphere: Hemisphere) {
   match @book {
     :own => @saved_settings.change(it => it.hemisphere = hemisphere)

@@ -73,10 +73,7 @@ view Cell(row: Row, field: Str) {
       role="switch"
       aria-label="Follow {row.bird}"
       checked={row.is_followed}
-      on.change={notebook.set_note(row.bird, BirdNote {
-        is_followed: checked,
-        usual_date: row.usual_date,
-      })}
+      on.change={notebook.follow(row.bird, checked)}
     />
     "usual_date" => if row.is_followed { <UsualDate row={row}/> }
     else => if row.walks == 0 {
@@ -117,7 +114,7 @@ view AddBird() {
 
   fn add(name: Str) {
     bird = entry.spelling(name, notebook.known_names) else return
-    notebook.set_note(bird, BirdNote { ..notebook.current.note_on(bird), is_followed: true })
+    notebook.follow(bird, true)
     @typed = ""
   }
 
