@@ -1,6 +1,7 @@
 import test_tabs { BrowserTab, css, open_tab, wait }
 import ../steps { fill_diary, lanes, log_walk, open_own_diary, three_swift_springs }
 import ../rules/helpers { complete, incomplete }
+import ../rules/walk { Walk }
 
 with test_tabs
 
@@ -128,4 +129,13 @@ test "only a first spring gets the hint about residents and usual dates" {
   expect tab.is_visible("your birds")
   fill_diary(tab, three_swift_springs())
   expect not tab.is_visible("your birds")
+}
+
+test "a spring with only residents and doubtful birds isn't said to have no birds logged" {
+  tab = open_own_diary("2027-03-02")
+  fill_diary(tab, [Walk { ..complete("2027-02-01", 60, ["Wren"]), unsure: ["Chiffchaff"] }])
+  tab.click("Birds")
+  tab.click("Follow Wren")
+  tab.click("This spring")
+  expect tab.texts(css("h1")) == ["No arrivals logged this spring."]
 }
