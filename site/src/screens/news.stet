@@ -36,7 +36,8 @@ pub fn headline(reports: [Report]) -> Text {
     (some(only), none) | (none, some(only)) => result == only
     (none, none) => result.ends_with(" worth a look.")
       or result.ends_with(" back.")
-      or result == "No birds logged this spring."
+      or (result == "No arrivals logged this spring."
+        and not reports.any(it => it.outlook is :arrived(_)))
   }
 
   overdue = sentence(birds_that_are(reports, :overdue), "overdue")
