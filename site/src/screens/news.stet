@@ -46,7 +46,7 @@ pub fn headline(reports: [Report]) -> Text {
   if not urgent.is_empty() { return urgent.join(" ") }
   sentence(birds_that_are(reports, :unsettled), "worth a look")
     else sentence(birds_that_are(reports, :arrived), "back")
-    else "No birds logged this spring."
+    else "No arrivals logged this spring."
 }
 
 // The birds that could be here, the most pressing first, and then the next few to come.
