@@ -188,8 +188,12 @@ pub fn spelling(typed: Str, known: [Text]) -> Text? {
   name = name_in(typed)
   if name.is_empty() { return none }
   if known.has(name) { return name }
-  folded = letters_of(name)
-  known.first_where(other => letters_of(other) == folded) else capitalized(name)
+  (folded, letters) = (text_search.fold(name), letters_of(name))
+
+  // A diary may have a name both with and without stray marks, so the nearer one goes first.
+  known.first_where(other => text_search.fold(other) == folded and letters_of(other) == letters)
+    else known.first_where(other => letters_of(other) == letters)
+    else capitalized(name)
 }
 
 fn name_in(typed: Str) -> Text {
@@ -207,7 +211,9 @@ pub fn Entry.suggestions(self, typed: Str, known: [Text]) -> List<Text> {
   var matches =
     repeated + known.filter(name => letters_of(name).contains(letters) and not repeated.has(name))
   matches.sort_by(name => {
-    (letters_of(name) != letters, not letters_of(name).starts_with(letters), @has(name))
+    is_as_typed = text_search.fold(name) == text_search.fold(typed.trim())
+    whole = letters_of(name)
+    (not is_as_typed, whole != letters, not whole.starts_with(letters), @has(name))
   })
 
   if matches.first() is some(best) and not stands_for(letters, best) {

@@ -107,3 +107,9 @@ test "whatever the start of one of her names is called, Enter lists that and no 
     }
   }
 }
+
+test "a name that was saved with stray marks never takes the place of the plain one" {
+  known: List<Text> = ["(Swift)", "Swift ( )", "Swift"]
+  typed = each("Swift", "swift")
+  expect spelling(typed, known) == "Swift" and filled.suggestions(typed, known)[0] == "Swift"
+}
