@@ -94,3 +94,14 @@ test "a walk that the diary has isn't doubled because its birds come in another 
   importing(tab, "date,minutes,complete,birds\n2027-05-08,20,yes,Swallow; Swift\n")
   expect tab.is_visible("1 walk, 20 min in all")
 }
+
+test "an old backup doesn't bring back a sighting that she has withdrawn, unasked" {
+  tab = on_walks()
+  importing(tab, two_walks)
+  tab.click("Edit the walk of 1 Apr 2026")
+  tab.click("Not sure of Swallow")
+  tab.click("Save walk")
+  importing(tab, two_walks)
+  expect tab.is_visible("2 walks, 1 h 30 min in all")
+  expect tab.has_text(css("dialog"), "a different walk on 1 Apr 2026")
+}
