@@ -105,3 +105,22 @@ test "an old backup doesn't bring back a sighting that she has withdrawn, unaske
   expect tab.is_visible("2 walks, 1 h 30 min in all")
   expect tab.has_text(css("dialog"), "a different walk on 1 Apr 2026")
 }
+
+test "a file asks just when a day's walk differs from the diary's, and not for a further walk" {
+  set_time_limit(2m)
+  (was, now) = each(
+    ("60", "45"),
+    ("yes", "no"),
+    ("Swift?", "Swift"),
+    ("Swallow; ", ""),
+    ("Windy", "Calm"),
+    ("Windy", "Windy"),
+  )
+
+  tab = on_walks()
+  importing(tab, two_walks)
+  importing(tab, "{two_walks.replace(was, now)}2027-04-02,15,yes,,\r\n")
+  expect tab.is_visible("Import anyway") == (was != now)
+  if was != now { tab.click("Import anyway") }
+  expect tab.count(css("tbody tr")) == if was == now { 3 } else { 4 }
+}
