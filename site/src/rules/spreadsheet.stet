@@ -315,6 +315,13 @@ pub fn unseen(incoming: [Walk], existing: [Walk]) -> List<Walk> {
   fresh
 }
 
+// The days on which the file and the diary each have a walk that the other lacks. Those may be one
+// walk, before and after a correction.
+pub fn days_that_differ(incoming: [Walk], existing: [Walk]) -> List<Date> {
+  in_diary = Set.of(unseen(existing, incoming).map(it => it.date))
+  unseen(incoming, existing).map(it => it.date).filter(day => in_diary.has(day))
+}
+
 spec fn copies_of(wanted: Walk, walks: [Walk]) -> Int { walks.count(it => gist(it) == wanted) }
 
 // A walk, apart from the order and the spelling of its birds.

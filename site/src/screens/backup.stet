@@ -7,6 +7,8 @@ import widgets/dialog
 import widgets/toasts
 import ../notebook
 import ../rules/spreadsheet
+import ../rules/walk { Walk }
+import ../words
 
 fn download() {
   text = spreadsheet.write(notebook.current.walks.values())
@@ -18,6 +20,16 @@ fn refuse(reason: Str) {
   toasts.show("Nothing was imported. {reason}", kind: :error, duration: 0s)
 }
 
+fn corrections_in(walks: [Walk]) -> List<Text> {
+  days = spreadsheet.days_that_differ(walks, notebook.current.walks.values())
+  first = days.first() else return []
+  others = Set.of(days).size - 1
+  more = if others == 0 { "" } else { " and on {others.with_noun("other day", "other days")}" }
+  [
+    "Your diary has a different walk on {words.date_and_year(first)}{more}. Both would be kept, even if one is a correction of the other.",
+  ]
+}
+
 action import_file(file: File) {
   overlap if running
 
@@ -27,7 +39,7 @@ action import_file(file: File) {
     return refuse(error.reason)
   }
 
-  warnings = spreadsheet.warnings(text)
+  warnings = spreadsheet.warnings(text) + corrections_in(walks)
   if not warnings.is_empty() {
     is_sure = await dialog.confirm(
       "Is this what you meant?",
