@@ -41,7 +41,7 @@ pub view Method() {
       "Its usual dates then run from seven days before the earliest first date to the latest, by day and month. A spring that wasn't watched gets no window, and reads “by 3 May” if that was its first sighting."
     </p>
     <p>
-      "That's a plain rule and not an estimate. It tells when you've met the bird, which may be well after it came, and one odd date stretches it. Once you have enough misses or give a usual date, every spring gets a window again, and those that weren't watched are rough guesses, which can be weeks too early."
+      "That's a plain rule and not an estimate. It tells when you've met the bird, which may be well after it came, and one odd date stretches it. Once you have enough misses or give a usual date, every spring gets a window again, and those that weren't watched are rough guesses, which can be weeks too early. So can the usual dates, and the bird may then be overdue too soon."
     </p>
     <h2>"What it can't know"</h2>
     <p>
