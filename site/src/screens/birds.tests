@@ -61,3 +61,13 @@ test "a usual date survives unfollowing its bird while the other spring is shown
   tab.type("Hemisphere", "north")
   expect tab.value("Cuckoo usually arrives") == "2001-04-20"
 }
+
+test "a usual date gives the same usual dates in a leap year" {
+  tab = open_own_diary("2028-04-23")
+  tab.click("Birds")
+  tab.type("A bird to wait for", "Swift")
+  tab.press("enter")
+  tab.type("Swift usually arrives", "About 5 May")
+  tab.click("This spring")
+  expect lanes(tab) == ["Swift: On its way · usually 24 Apr – 16 May"]
+}
