@@ -1,4 +1,4 @@
-import ./helpers { complete, date }
+import ./helpers { complete, date, incomplete, swift_notebook }
 
 fn diary_of(walks: [Walk]) -> Diary { Diary { walks: Map.of(walks, it => ("{it.date}", it)) } }
 
@@ -51,4 +51,48 @@ test "a first is a bird that no walk had by that day of that spring" {
   expect diary.firsts_on(complete("2025-04-05", 60, ["Swift", "Swallow", "Cuckoo"]))
     == ["Swift", "Cuckoo"]
   expect diary.firsts_on(complete("2025-09-05", 60, ["Swift"])).is_empty()
+}
+
+fn expecting_swifts(usual_date: Date, walks: [Walk] = []) -> Diary {
+  var diary = diary_of(walks)
+  diary.settings.hemisphere = if usual_date.month <= 6 { :north } else { :south }
+  diary.settings.notes["Swift"] = BirdNote { usual_date }
+  diary
+}
+
+// The day and month on which the swift is likeliest to come, or to have come, in today's spring.
+fn likeliest(diary: Diary, today: Date) -> (Int, Int) {
+  chances = match diary.reports(today)[0].outlook {
+    :awaited(ahead) if ahead.basis is :learned(odds, _) => odds.chances
+    :arrived(came) if came.estimate is some(it) => it.odds.chances
+    else => panic("it has no odds")
+  }
+
+  peak = chances.find_where(it => chances.max() == it) else panic("it has no days")
+  day = spring.latest(today, diary.settings.hemisphere).date_on(peak)
+  (day.month, day.day)
+}
+
+test "any usual date means its day and month in any spring, before and after the bird is seen" {
+  set_time_limit(2m)
+  year = each(2024, 2027, 2028, 2100)
+
+  // The odds are cut off at the ends of a spring, which moves the peak for a date near one.
+  for month in [2, 3, 4, 5, 8, 9, 10, 11] {
+    for day in [5, 25] {
+      given = Date { year: 2001, month, day }
+      last = date(if month <= 6 { "{year}-06-30" } else { "{year}-12-31" })
+      expect likeliest(expecting_swifts(given), last) == (month, day)
+      expect likeliest(expecting_swifts(given, [incomplete("{last}", 5, ["Swift"])]), last)
+        == (month, day)
+    }
+  }
+}
+
+test "a leap year moves no earlier spring's window, and no shift" {
+  watches = [2018, 2020, 2023].map(year => complete("{year}-04-25", 60))
+  diary = expecting_swifts(date("2001-04-10"), swift_notebook(2017) + watches)
+  (before, after) = (diary.reports(date("2027-04-01"))[0], diary.reports(date("2028-04-01"))[0])
+  expect before.shift is not none
+  expect after.arrivals == before.arrivals and after.shift == before.shift
 }
