@@ -65,17 +65,13 @@ spec fn Diary.mentions(self, bird: Text) -> Bool {
   @settings.notes.has(bird) or (any _, walk in @walks { lists(walk, bird) })
 }
 
-pub fn Diary.usual_day(self, bird: Str) -> Day? {
+pub fn Diary.usual_day(self, bird: Str, season: Spring) -> Day? {
   claim match @note_on(bird).usual_date {
-    some(given) => {
-      spec season = Spring { year: given.year, hemisphere: @settings.hemisphere }
-      if result is some(day) { season.date_on(day) == given } else { not season.has(given) }
-    }
+    some(given) => result == season.day_like(given)
     none => result is none
   }
 
-  date = try @note_on(bird).usual_date
-  Spring { year: date.year, hemisphere: @settings.hemisphere }.day_of(date)
+  season.day_like(try @note_on(bird).usual_date)
 }
 
 // A report on each bird that she follows, in the order in which they usually come.
@@ -96,11 +92,14 @@ pub fn Diary.reports(self, today: Date, wants_shift: Bool = true) -> List<Report
   for at, bird in followed {
     invariant reports.map(found => found.bird) == followed[..at]
 
-    question = Question { bird, today, hemisphere, usual_day: @usual_day(bird), wants_shift }
-    reports.push(report.study(walks, question))
+    usual_date = @note_on(bird).usual_date
+    reports.push(report.study(walks, Question { bird, today, hemisphere, usual_date, wants_shift }))
   }
 
-  reports.sorted_by(it => it.typical_day() else @usual_day(it.bird) else spring.most_days - 1)
+  season = spring.latest(today, hemisphere)
+  reports.sorted_by(
+    it => it.typical_day() else @usual_day(it.bird, season) else spring.most_days - 1
+  )
 }
 
 // A report is made from all her walks, the date that's asked about, and her own choices.
@@ -110,7 +109,7 @@ spec fn Diary.gives(self, found: Report, today: Date, wants_shift: Bool) -> Bool
     bird: found.bird,
     today,
     hemisphere: @settings.hemisphere,
-    usual_day: @usual_day(found.bird),
+    usual_date: @note_on(found.bird).usual_date,
     wants_shift,
   }
 

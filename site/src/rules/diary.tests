@@ -26,9 +26,12 @@ test "the springs run without a gap, and an autumn walk starts none" {
 test "a usual date from the other hemisphere's spring is ignored" {
   var diary = Diary {}
   diary.settings.notes["Koel"] = BirdNote { usual_date: date("2025-07-03") }
-  expect diary.usual_day("Koel") is none
+  today = date("2027-07-03")
+  expect diary.usual_day("Koel", spring.latest(today, :north)) is none
+  expect diary.reports(date("2027-04-01"))[0].outlook is :unknown
   diary.settings.hemisphere = :south
-  expect diary.usual_day("Koel") == 2
+  expect diary.usual_day("Koel", spring.latest(today, :south)) == 2
+  expect diary.reports(today)[0].outlook is :awaited(_)
 }
 
 test "her regulars are the birds on the most lists" {

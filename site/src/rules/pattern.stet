@@ -37,7 +37,7 @@ const negligible = 1e-7
 type Scored { year: Int, scores: List<List<F64>> }
   claim @scores.size == spreads.size and @scores.all(row => row.size == most_days)
 
-pub type Pattern { middle_year: F64?, springs: List<Scored>, habits: List<Habit> }
+pub type Pattern { middle_year: F64?, usual_day: Day?, springs: List<Scored>, habits: List<Habit> }
   claim (@middle_year is none) == @springs.is_empty()
 
 pub spec fn Pattern.spring_count(self) -> Int { @springs.size }
@@ -74,9 +74,29 @@ pub fn learn(clues: [Clue], usual_day: Day?) -> Pattern {
   claim never panics
   claim result.spring_count() == clues.size
 
-  var pattern = Pattern { middle_year: middle_year(clues), springs: clues.map(score), habits: [] }
-  pattern.habits = pattern.weigh_habits(usual_day)
+  var pattern = Pattern {
+    middle_year: middle_year(clues),
+    usual_day,
+    springs: clues.map(score),
+    habits: [],
+  }
+
+  pattern.habits = pattern.weigh_habits()
   pattern
+}
+
+// Weighs the same habits by a nearby usual day, which is much quicker than learning them again.
+pub fn Pattern.with_usual_day(take self, usual_day: Day?) -> Pattern {
+  claim never panics
+
+  if usual_day == @usual_day { return self }
+  gains =
+    List.filled_by(most_days, day => prior_for_day(day, usual_day) / prior_for_day(day, @usual_day))
+  Pattern {
+    ..self,
+    usual_day,
+    habits: @habits.map(it => Habit { ..it, weight: it.weight * gains[it.day] }),
+  }
 }
 
 fn middle_year(clues: [Clue]) -> F64? {
@@ -84,10 +104,10 @@ fn middle_year(clues: [Clue]) -> F64? {
   F64(clues.sum(clue => clue.year)) / F64(clues.size)
 }
 
-fn Pattern.weigh_habits(self, usual_day: Day?) -> List<Habit> {
+fn Pattern.weigh_habits(self) -> List<Habit> {
   claim never panics
 
-  day_scores = List.filled_by(most_days, day => prior_for_day(day, usual_day).ln())
+  day_scores = List.filled_by(most_days, day => prior_for_day(day, @usual_day).ln())
   var rows = List<(Slope, Spread, List<F64>)>(), best = F64.min_value()
   for slope in 0..slopes.size {
     invariant rows.all(row => row.2.size == most_days)

@@ -50,3 +50,12 @@ test "a spring's own clue is left out of what's expected of it" {
     expect with_own.chances[day].is_near(without.chances[day], 0.001)
   }
 }
+
+test "moving a usual day by one gives the odds that learning with it would" {
+  clues = on_days([100, 104, 97][..each(0, 1, 3)])
+  moved = Odds(learn(clues, 110).with_usual_day(111).expectation(2016))
+  learned = Odds(learn(clues, 111).expectation(2016))
+  for day in 0..most_days {
+    expect moved.chances[day].is_near(learned.chances[day], 0.00001)
+  }
+}

@@ -25,14 +25,31 @@ pub data Report {
   outlook: Outlook,
 }
 
-// `usual_day` is when she says that the bird usually comes, if she has said. A shift can double
+// `usual_date` is when she says that the bird usually comes, if she has said. A shift can double
 // the work, so a screen that shows none can do without.
 pub data Question {
   bird: Text,
   today: Date,
   hemisphere: Hemisphere,
-  usual_day: Day? = none,
+  usual_date: Date? = none,
   wants_shift: Bool = true,
+}
+
+// Her usual date as a day of the spring that's asked about.
+fn Question.usual_day(self) -> Day? {
+  claim match @usual_date {
+    some(given) => result == spring.latest(@today, @hemisphere).day_like(given)
+    none => result is none
+  }
+
+  spring.latest(@today, @hemisphere).day_like(try @usual_date)
+}
+
+// The earlier springs' windows and the shift count it in the year that it's kept with, so that they
+// don't all move whenever a leap year comes.
+fn Question.fixed_usual_day(self) -> Day? {
+  given = try @usual_date
+  Spring { year: given.year, hemisphere: @hemisphere }.day_of(given)
 }
 
 pub fn study(walks: [Walk], question: Question) -> Report {
@@ -109,13 +126,18 @@ fn from_evidence(known: Evidence, question: Question) -> Report {
   )
 
   springs = known.springs_seen(question.hemisphere)
-  (chances, habits) = learn(known, springs, question.usual_day)
+  (chances, habits) = learn(known, springs, question.fixed_usual_day())
+  habits_now = habits.with_usual_day(question.usual_day())
   only_first_dates = has_only_first_dates(known, chances, question)
-  arrivals = springs.map(it => arrival.estimate(known, chances, habits, it, only_first_dates))
+  arrivals = springs.map(it => {
+    is_now = it == spring.latest(question.today, question.hemisphere)
+    arrival.estimate(known, chances, if is_now { habits_now } else { habits }, it, only_first_dates)
+  })
+
   Report {
     bird: question.bird,
     shift: shift_for(known, habits, arrivals, question),
-    outlook: outlook_for(known, chances, habits, arrivals, only_first_dates, question),
+    outlook: outlook_for(known, chances, habits_now, arrivals, only_first_dates, question),
     detection: chances,
     arrivals,
   }
@@ -143,7 +165,7 @@ fn shift_for(known: Evidence, habits: Pattern, arrivals: [Arrival], question: Qu
   watched = watched_springs(arrivals)
   if not question.wants_shift or watched.size < pattern.springs_for_a_shift { return none }
   if watched.size == arrivals.size { return habits.shift() }
-  (_, watched_habits) = learn(known, watched, question.usual_day)
+  (_, watched_habits) = learn(known, watched, question.fixed_usual_day())
   watched_habits.shift()
 }
 
@@ -158,7 +180,7 @@ fn has_only_first_dates(known: Evidence, chances: Detection, question: Question)
   claim never panics
 
   springs = known.springs_seen(question.hemisphere)
-  if springs.is_empty() or question.usual_day is not none { return false }
+  if springs.is_empty() or question.usual_day() is not none { return false }
   not chances.is_enough(known.minutes_watched_over(springs))
 }
 
@@ -189,7 +211,7 @@ fn outlook_for(
   season = spring.latest(question.today, question.hemisphere)
   if arrivals.first_where(it => it.spring == season) is some(found) { return :arrived(found) }
   today = season.day_of(question.today) else return :not_found
-  if arrivals.is_empty() and question.usual_day is none { return :unknown }
+  if arrivals.is_empty() and question.usual_day() is none { return :unknown }
   if only_first_dates {
     return :awaited(forecast.from_first_dates(known, chances, arrivals, season, today))
   }

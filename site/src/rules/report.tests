@@ -1,9 +1,10 @@
-import ./helpers { complete, date, incomplete }
+import ./helpers { complete, date, incomplete, northern }
 import ./forecast { Stage }
 import ./walk { Minutes }
 
 fn ask(walks: [Walk], today: Str, usual_day: Day? = none) -> Report {
-  study(walks, Question { bird: "Swift", today: date(today), hemisphere: :north, usual_day })
+  usual_date = usual_day.map(day => northern(date(today).year).date_on(day))
+  study(walks, Question { bird: "Swift", today: date(today), hemisphere: :north, usual_date })
 }
 
 // An hour's complete list on each day. The swift is on one in every `period`, or on none if it's 0.

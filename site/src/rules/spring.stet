@@ -84,6 +84,16 @@ pub fn Spring.anniversary_of(self, date: Date) -> Day {
   time.days_between(@first_date(), Date { year: @year, month: date.month, day: 1 }) + date.day - 1
 }
 
+// The same for any date, which has no such day if it's in the other half of the year.
+pub fn Spring.day_like(self, date: Date) -> Day? {
+  claim never panics
+  claim (result is not none) == Spring { ..self, year: date.year }.has(date)
+  claim if result is some(day) { day == @anniversary_of(date) }
+
+  if Spring { ..self, year: date.year }.day_of(date) is none { return none }
+  @anniversary_of(date)
+}
+
 pub spec fn is_later_in_year(date: Date, other: Date) -> Bool {
   date.month > other.month or (date.month == other.month and date.day > other.day)
 }

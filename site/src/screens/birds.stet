@@ -25,7 +25,11 @@ fn row_for(bird: Text) -> Row {
     bird,
     walks: notebook.current.walks.count((_, walk) => walk.outcome(bird) is :found | :unsure),
     is_followed: note.is_followed,
-    usual_date: if notebook.current.usual_day(bird) is none { none } else { note.usual_date },
+    usual_date: if notebook.current.usual_day(bird, notebook.season) is none {
+      none
+    } else {
+      note.usual_date
+    },
   }
 }
 

@@ -63,7 +63,7 @@ spec fn is_known_only_by_first_dates(report: Report, walks: [Walk], question: Qu
   // The sum is always within these bounds, which only let it be passed to code.
   minutes = report.arrivals.sum(found => minutes_watched(walks, question, found))
   not report.arrivals.is_empty()
-    and question.usual_day is none
+    and question.usual_day() is none
     and not (0 <= minutes <= evidence.most_minutes
       and report.detection.chance_of_missing(minutes) <= 0.1)
 }
@@ -96,7 +96,7 @@ spec fn waits_for_first_dates(outlook: Outlook, arrivals: [Arrival], today: Date
 spec fn has_right_kind(outlook: Outlook, arrivals: [Arrival], question: Question) -> Bool {
   is_spring =
     Spring { year: question.today.year, hemisphere: question.hemisphere }.has(question.today)
-  is_expected = not arrivals.is_empty() or question.usual_day is not none
+  is_expected = not arrivals.is_empty() or question.usual_day() is not none
   match outlook {
     :arrived(_) => true
     :awaited(_) => is_spring and is_expected

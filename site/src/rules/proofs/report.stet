@@ -116,8 +116,8 @@ spec fn is_shift_of_watched(
   watched = springs_watched(arrivals)
   known.has_sightings_in(watched)
     and if question.wants_shift and watched.size >= 3 {
-      learn(known, watched, question.usual_day) returns _
-        and identical(shift, learn(known, watched, question.usual_day).1.shift())
+      learn(known, watched, question.fixed_usual_day()) returns _
+        and identical(shift, learn(known, watched, question.fixed_usual_day()).1.shift())
     } else {
       shift is none
     }
@@ -154,8 +154,8 @@ spec fn is_learned_from(
   question: Question,
 ) -> Bool {
   known.has_sightings_in(springs)
-    and learn(known, springs, question.usual_day) returns _
-    and identical(habits, learn(known, springs, question.usual_day).1)
+    and learn(known, springs, question.fixed_usual_day()) returns _
+    and identical(habits, learn(known, springs, question.fixed_usual_day()).1)
 }
 
 proof fn shift_for_uses_watched(
@@ -180,7 +180,11 @@ proof fn from_evidence_uses_watched(known: Evidence, question: Question) {
 
   unfold from_evidence
   if from_evidence(known, question) returns report {
-    if learn(known, known.springs_seen(question.hemisphere), question.usual_day) returns learned {
+    if learn(
+      known,
+      known.springs_seen(question.hemisphere),
+      question.fixed_usual_day(),
+    ) returns learned {
       shift_for_uses_watched(known, learned.1, report.arrivals, question)
     }
   }
@@ -207,8 +211,10 @@ proof fn same_walks_teach_the_same(
     and one.has_sightings_in(springs)
     and other.has_sightings_in(springs)
   claim if applies {
-    if learn(one, springs, question.usual_day) returns first {
-      if learn(other, springs, question.usual_day) returns second { identical(first.1, second.1) }
+    if learn(one, springs, question.fixed_usual_day()) returns first {
+      if learn(other, springs, question.fixed_usual_day()) returns second {
+        identical(first.1, second.1)
+      }
     }
   }
 
@@ -217,6 +223,6 @@ proof fn same_walks_teach_the_same(
       evidence.same_walks_agree(walks, others, question.bird, question.today, season)
     }
 
-    habits_come_from_their_springs(one, other, springs, question.usual_day)
+    habits_come_from_their_springs(one, other, springs, question.fixed_usual_day())
   }
 }
