@@ -5,7 +5,7 @@ import test_tabs { BrowserTab, css, wait }
 import time { Date }
 import ./rules/helpers { date }
 import ./rules/walk { Walk }
-import ./steps { fill_diary, lanes, open_own_diary }
+import ./steps { fill_diary, lanes, open_own_diary, percent_in }
 
 with test_tabs
 
@@ -75,10 +75,6 @@ fn short(day: Date) -> Text { "{day.day} {time.month_names[day.month - 1].first_
 fn end_of(span: Str, days: [Date]) -> Date {
   last = span.replace("by ", "").split_text("–").list().last() else ""
   days.first_where(day => short(day) == last.trim()) else panic("that isn't a day of this spring")
-}
-
-fn percent_in(tab: BrowserTab, part: Text, name: Str) -> F64 {
-  (tab.attribute(css(part), name) else "").replace("%", "").to_float() else panic("it isn't drawn")
 }
 
 // What each bird's lane and card say, in the order of their names.

@@ -37,6 +37,13 @@ pub fn lanes(tab: BrowserTab) -> List<Text> {
   List.filled_by(names.size, at => "{names[at]}: {details[at]}")
 }
 
+// Slides to a day of the northern spring that's shown.
+pub fn look_back(tab: BrowserTab, day: Str) { tab.type("Look back", "{date(day).day_of_year() - 1}") }
+
+pub fn percent_in(tab: BrowserTab, part: Text, name: Str) -> F64 {
+  (tab.attribute(css(part), name) else "").replace("%", "").to_float() else panic("it isn't drawn")
+}
+
 // Saves walks straight into her own diary, as if she had logged them long ago.
 pub fn fill_diary(tab: BrowserTab, walks: [Walk]) {
   for at, walk in walks { tab.store_file("walks/{at}", json.encode(walk).bytes) }

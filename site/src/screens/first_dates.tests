@@ -1,11 +1,9 @@
 // What the screens say of a bird that's known only by first dates.
-import test_tabs { BrowserTab, css }
+import test_tabs { css }
 import ../rules/helpers { complete, date, swift_notebook }
-import ../steps { fill_diary, lanes, open_own_diary }
+import ../steps { fill_diary, lanes, look_back, open_own_diary }
 
 with test_tabs
-
-fn look_back(tab: BrowserTab, day: Str) { tab.type("Look back", "{date(day).day_of_year() - 1}") }
 
 test "a swift from a notebook is due by its first dates, and overdue only after them" {
   set_time_limit(2m)
