@@ -38,7 +38,9 @@ pub fn lanes(tab: BrowserTab) -> List<Text> {
 }
 
 // Slides to a day of the northern spring that's shown.
-pub fn look_back(tab: BrowserTab, day: Str) { tab.type("Look back", "{date(day).day_of_year() - 1}") }
+pub fn look_back(tab: BrowserTab, day: Str) {
+  tab.type("Look back", "{date(day).day_of_year() - 1}")
+}
 
 pub fn percent_in(tab: BrowserTab, part: Text, name: Str) -> F64 {
   (tab.attribute(css(part), name) else "").replace("%", "").to_float() else panic("it isn't drawn")

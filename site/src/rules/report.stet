@@ -75,6 +75,16 @@ pub fn study(walks: [Walk], question: Question) -> Report {
     minutes > 0 and result.detection.chance_of_missing(minutes) <= 0.1
   }
 
+  // No bird is overdue on or before its earliest date.
+  claim if result.outlook is :awaited(ahead) and ahead.stage == :overdue {
+    is_past_earliest_date(walks, question)
+  }
+
+  // Learned usual dates are the middle of the odds, but end no sooner than that date.
+  claim if result.outlook is :awaited(ahead) {
+    waits_for_earliest_date(ahead, result.arrivals, question)
+  }
+
   // Until she sees it, a bird with a past spring or a usual date is awaited all spring.
   claim has_right_kind(result.outlook, result.arrivals, question)
 

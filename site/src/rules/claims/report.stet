@@ -93,6 +93,41 @@ spec fn waits_for_first_dates(outlook: Outlook, arrivals: [Arrival], today: Date
   }
 }
 
+// Today is later, by day and month, than some spring sighting so far or than her usual date.
+spec fn is_past_earliest_date(walks: [Walk], question: Question) -> Bool {
+  opaque
+  (question.usual_date is some(given) and has_passed(given, question))
+    or (any walk in walks {
+      walk.accepted.has(question.bird)
+        and walk.date <= question.today
+        and has_passed(walk.date, question)
+    })
+}
+
+// In a year with no 29 February, that stands for 1 March.
+spec fn has_passed(date: Date, question: Question) -> Bool {
+  year = question.today.year
+  Spring { year: date.year, hemisphere: question.hemisphere }.has(date)
+    and question.today > (Date.of(year, date.month, date.day) else Date { year, month: 3, day: 1 })
+}
+
+spec fn waits_for_earliest_date(ahead: Forecast, arrivals: [Arrival], question: Question) -> Bool {
+  opaque
+  earliest = earliest_day(arrivals, question) else return false
+  :learned(odds, _) = ahead.basis else return earliest <= ahead.window.last
+  ahead.window.first == odds.window().first
+    and ahead.window.last == max(odds.window().last, earliest)
+}
+
+// The earliest of its first sightings and her usual date, as a day of the spring that's asked
+// about.
+spec fn earliest_day(arrivals: [Arrival], question: Question) -> Day? {
+  season = spring.latest(question.today, question.hemisphere)
+  seen = arrivals.filter_map(found => season.day_like(found.first_date())).min()
+  given = question.usual_day() else return seen
+  some(min(given, seen else given))
+}
+
 spec fn has_right_kind(outlook: Outlook, arrivals: [Arrival], question: Question) -> Bool {
   is_spring =
     Spring { year: question.today.year, hemisphere: question.hemisphere }.has(question.today)
