@@ -49,6 +49,12 @@ pub spec fn Forecast.spans_first_dates(self, arrivals: [Arrival], season: Spring
   @basis is :first_dates and spans(@window, anniversaries(arrivals, season))
 }
 
+// Learned dates are the middle of the odds, but end no sooner than the `earliest` day.
+pub spec fn Forecast.runs_on_to(self, earliest: Day) -> Bool {
+  :learned(odds, _) = @basis else return earliest <= @window.last
+  @window.first == odds.window().first and @window.last == max(odds.window().last, earliest)
+}
+
 spec fn spans(window: Window, days: [Day]) -> Bool {
   days.min() is some(earliest)
     and window.first == max(earliest - 7, 0)
@@ -56,21 +62,44 @@ spec fn spans(window: Window, days: [Day]) -> Bool {
     and window.last == latest
 }
 
+// A bird's earliest date is the earliest of its first sightings and her usual day, by day and
+// month.
+pub spec fn is_earliest(day: Day, arrivals: [Arrival], usual_day: Day?, season: Spring) -> Bool {
+  (usual_day == day or (any came in arrivals { season.day_like(came.first_date()) == day }))
+    and day <= (usual_day else day)
+    and (every came in arrivals { day <= (season.day_like(came.first_date()) else day) })
+}
+
+pub fn earliest_day(arrivals: [Arrival], usual_day: Day?, season: Spring) -> Day? {
+  proved require every came in arrivals { came.spring.hemisphere == season.hemisphere }
+  claim never panics
+  claim (result is none) == (arrivals.is_empty() and usual_day is none)
+  claim if result is some(day) { is_earliest(day, arrivals, usual_day, season) }
+
+  seen = anniversaries(arrivals, season).min() else return usual_day
+  some(min(seen, usual_day else seen))
+}
+
+// Thin walks can put the odds weeks too early, so the usual dates run on to the `earliest` day.
 pub fn make(
   evidence: Evidence,
   detection: Detection,
   habits: Pattern,
+  earliest: Day,
   season: Spring,
   today: Day,
 ) -> Forecast {
-  proved require today <= season.last_day()
+  proved require today <= season.last_day() and earliest <= season.last_day()
   claim never panics
+  claim result.runs_on_to(earliest)
 
   expected = habits.expectation(season.year)
   odds = Odds(expected[..=season.last_day()])
   escapes = arrival.chances_of_escape(evidence.minutes_missed(season)[..=today], detection)
   basis = Basis.learned(odds, chance_here(odds, escapes))
-  judge(evidence, detection, odds.window(), basis, season, today)
+  likely = odds.window()
+  window = Window { ..likely, last: max(likely.last, earliest) }
+  judge(evidence, detection, window, basis, season, today)
 }
 
 pub fn from_first_dates(

@@ -81,9 +81,7 @@ pub fn study(walks: [Walk], question: Question) -> Report {
   }
 
   // Learned usual dates are the middle of the odds, but end no sooner than that date.
-  claim if result.outlook is :awaited(ahead) {
-    waits_for_earliest_date(ahead, result.arrivals, question)
-  }
+  claim waits_for_earliest_date(result.outlook, result.arrivals, question)
 
   // Until she sees it, a bird with a past spring or a usual date is awaited all spring.
   claim has_right_kind(result.outlook, result.arrivals, question)
@@ -115,6 +113,7 @@ pub fn study(walks: [Walk], question: Question) -> Report {
   proof arrivals_follow_walks(walks, question, report.arrivals)
   proof first_dates_follow_walks(walks, question, report)
   proof if report.outlook is :awaited(ahead) { searches_add_up(walks, question, ahead.window.last) }
+  proof overdue_follows_earliest_date(walks, question, report)
   report
 }
 
@@ -125,6 +124,7 @@ fn from_evidence(known: Evidence, question: Question) -> Report {
   claim is_fair(result.outlook, known, result.detection, question)
   claim shows_this_spring(result.outlook, result.arrivals, question)
   claim has_right_kind(result.outlook, result.arrivals, question)
+  claim waits_for_earliest_date(result.outlook, result.arrivals, question)
 
   claim every found in result.arrivals { found.was_watched == known.was_watched(found.spring) }
   claim (result.shift is not none)
@@ -208,6 +208,7 @@ fn outlook_for(
   claim is_fair(result, known, chances, question)
   claim shows_this_spring(result, arrivals, question)
   claim has_right_kind(result, arrivals, question)
+  claim waits_for_earliest_date(result, arrivals, question)
   claim if result is :awaited(ahead) {
     if only_first_dates {
       ahead.spans_first_dates(arrivals, spring.latest(question.today, question.hemisphere))
@@ -221,12 +222,12 @@ fn outlook_for(
   season = spring.latest(question.today, question.hemisphere)
   if arrivals.first_where(it => it.spring == season) is some(found) { return :arrived(found) }
   today = season.day_of(question.today) else return :not_found
-  if arrivals.is_empty() and question.usual_day() is none { return :unknown }
+  earliest = forecast.earliest_day(arrivals, question.usual_day(), season) else return :unknown
   if only_first_dates {
     return :awaited(forecast.from_first_dates(known, chances, arrivals, season, today))
   }
 
-  :awaited(forecast.make(known, chances, habits, season, today))
+  :awaited(forecast.make(known, chances, habits, earliest, season, today))
 }
 
 // The median, over the springs, of the day on which it probably came, or else was first seen.

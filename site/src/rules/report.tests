@@ -140,6 +140,29 @@ test "usual dates from first dates go by day and month, and stay within the spri
   expect season.date_on(ahead.window.last) == date(last) and ahead.stage == :due
 }
 
+test "learned dates run on to the earliest date, by day and month, north and south" {
+  set_time_limit(2m)
+  (seen, hemisphere, last) = each(
+    ("2024-05-08", Hemisphere.north, "2025-05-08"),
+    ("2023-05-08", :north, "2024-05-08"),
+    ("2024-02-29", :north, "2025-03-01"),
+    ("2024-06-30", :north, "2025-06-30"),
+    ("2024-11-08", :south, "2025-11-08"),
+    ("2024-12-31", :south, "2025-12-31"),
+  )
+
+  // Five first dates, four years apart, and one long miss on the day before the oldest.
+  firsts = List.filled_by(5, at => Date { ..date(seen), year: date(seen).year - 4 * at })
+  miss = Date.from_day_number(firsts[4].day_number() - 1)
+  walks = firsts.map(day => incomplete("{day}", 60, ["Swift"]))
+    + [complete("{miss}", 480), complete(last, 1440)]
+  ahead = forecast_of(study(walks, Question { bird: "Swift", today: date(last), hemisphere }))
+  :learned(odds, _) = ahead.basis else panic("it has only first dates")
+  expect odds.window().last < ahead.window.last and odds.window().first == ahead.window.first
+  expect spring.latest(date(last), hemisphere).date_on(ahead.window.last) == date(last)
+  expect ahead.stage == :due
+}
+
 type Years = Int where 0 <= it <= 2
 data Entry { years_ago: Years, day: Day, minutes: Minutes, is_complete: Bool, has_swift: Bool }
 

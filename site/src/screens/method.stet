@@ -26,6 +26,9 @@ pub view Method() {
     <p>
       "A bird is due during its usual dates. Once those have passed it needs a look, and it's overdue only when you've since searched for long enough to find it nine times in ten. Staying home never makes a bird overdue."
     </p>
+    <p>
+      "Its usual dates never end before its earliest date, which is the earliest of its first sightings and any usual date that you've given, by day and month. So it's never overdue until after that."
+    </p>
     <h2>"Is it shifting?"</h2>
     <p>
       "A spring is watched if a complete list missed the bird in the 21 days before its first accepted sighting. A shift is worked out from watched springs alone. The others are still drawn, and count toward the trend in first sightings."
@@ -41,7 +44,7 @@ pub view Method() {
       "Its usual dates then run from seven days before the earliest first date to the latest, by day and month. A spring that wasn't watched gets no window, and reads “by 3 May” if that was its first sighting."
     </p>
     <p>
-      "That's a plain rule and not an estimate. It tells when you've met the bird, which may be well after it came, and one odd date stretches it. Once you have enough misses or give a usual date, every spring gets a window again, and those that weren't watched are rough guesses, which can be weeks too early. So can the usual dates, and the bird may then be overdue too soon."
+      "That's a plain rule and not an estimate. It tells when you've met the bird, which may be well after it came, and one odd date stretches it. Once you have enough misses or give a usual date, every spring gets a window again, and those that weren't watched are rough guesses, which can be weeks too early. The usual dates can start weeks too early as well, but they run on at least to the bird's earliest date."
     </p>
     <h2>"What it can't know"</h2>
     <p>

@@ -111,21 +111,14 @@ spec fn has_passed(date: Date, question: Question) -> Bool {
     and question.today > (Date.of(year, date.month, date.day) else Date { year, month: 3, day: 1 })
 }
 
-spec fn waits_for_earliest_date(ahead: Forecast, arrivals: [Arrival], question: Question) -> Bool {
+spec fn waits_for_earliest_date(outlook: Outlook, arrivals: [Arrival], question: Question) -> Bool {
   opaque
-  earliest = earliest_day(arrivals, question) else return false
-  :learned(odds, _) = ahead.basis else return earliest <= ahead.window.last
-  ahead.window.first == odds.window().first
-    and ahead.window.last == max(odds.window().last, earliest)
-}
-
-// The earliest of its first sightings and her usual date, as a day of the spring that's asked
-// about.
-spec fn earliest_day(arrivals: [Arrival], question: Question) -> Day? {
+  :awaited(ahead) = outlook else return true
   season = spring.latest(question.today, question.hemisphere)
-  seen = arrivals.filter_map(found => season.day_like(found.first_date())).min()
-  given = question.usual_day() else return seen
-  some(min(given, seen else given))
+  any earliest: Day {
+    forecast.is_earliest(earliest, arrivals, question.usual_day(), season)
+      and ahead.runs_on_to(earliest)
+  }
 }
 
 spec fn has_right_kind(outlook: Outlook, arrivals: [Arrival], question: Question) -> Bool {

@@ -88,6 +88,16 @@ proof fn first_dates_follow_walks(walks: [Walk], question: Question, report: Rep
   }
 }
 
+proof fn overdue_follows_earliest_date(walks: [Walk], question: Question, report: Report) {
+  require every found in report.arrivals { was_logged(found, walks, question) }
+  require waits_for_earliest_date(report.outlook, report.arrivals, question)
+  require is_fair(report.outlook, known_from(walks, question), report.detection, question)
+  require has_right_kind(report.outlook, report.arrivals, question)
+  claim if report.outlook is :awaited(ahead) and ahead.stage == :overdue {
+    is_past_earliest_date(walks, question)
+  }
+}
+
 proof fn searches_add_up(walks: [Walk], question: Question, since: Int) {
   spec known = evidence.gather(walks, question.bird).through(question.today)
   claim known.minutes_missed_since(spring.latest(question.today, question.hemisphere), since)
