@@ -7,6 +7,7 @@ import widgets/dialog
 import widgets/toasts
 import widgets/tooltips
 import ./notebook
+import ./rules/diary { Diary }
 import ./screens/bird { Bird }
 import ./screens/birds { Birds }
 import ./screens/method { Method }
@@ -16,6 +17,17 @@ import ./screens/walks { Walks }
 import ./screens/years { Years }
 
 const config = site.Config { base: "./" }
+
+// No walk is saved or imported until she has said yes to a question with each of its new names.
+claim before notebook.save_walk(_, _, walk) {
+  any Diary.new_names(_, checked) returned names {
+    checked.has(walk) and every name in names {
+      any dialog.confirm(_, detail) returned true { detail.contains(name) }
+    }
+  }
+}
+
+claim never uses notebook.put_walk except [notebook.save_walk, notebook.restore_walk]
 
 type Screen = spring | years | walks | birds | bird | method
 

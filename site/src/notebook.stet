@@ -62,7 +62,10 @@ pub fn open(chosen: Book) {
   _ = Storage.set(:local, "book", chosen.name)
 }
 
-pub fn save_walk(chosen: Book, id: Str, walk: Walk) {
+// She has to have agreed to any new name on it, as app.stet claims.
+pub fn save_walk(chosen: Book, id: Str, walk: Walk) { put_walk(chosen, id, walk) }
+
+fn put_walk(chosen: Book, id: Str, walk: Walk) {
   match chosen {
     :own => @saved_walks.set(id, walk)
     :sample => @example.diary.walks[id] = walk
@@ -71,7 +74,7 @@ pub fn save_walk(chosen: Book, id: Str, walk: Walk) {
 
 // Puts back a deleted walk, unless another tab has saved it again since.
 pub fn restore_walk(chosen: Book, id: Str, walk: Walk) {
-  if chosen == :sample or not @saved_walks.all.has(id) { save_walk(chosen, id, walk) }
+  if chosen == :sample or not @saved_walks.all.has(id) { put_walk(chosen, id, walk) }
 }
 
 pub fn remove_walk(chosen: Book, id: Str) {

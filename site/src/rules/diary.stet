@@ -2,6 +2,7 @@
 import json { Json }
 import text_search
 import time { Date }
+import ../field_guide
 import ./report { Question, Report }
 import ./spring { Day, Hemisphere, Spring }
 import ./walk { Walk }
@@ -41,9 +42,49 @@ pub fn Diary.birds(self) -> List<Text> {
     add_all(edit birds, walk.unsure)
   }
 
+  alphabetical(birds)
+}
+
+// The names on these walks that are neither in the diary nor in the field guide. A name is given a
+// known one's spelling as it's typed or read, so any that still differs would be another bird.
+pub fn Diary.new_names(self, walks: [Walk]) -> List<Text> {
+  claim every name: Text {
+    result.has(name)
+      == (walks.any(walk => lists(walk, name))
+        and not @mentions(name)
+        and not field_guide.names().has(name))
+  }
+
+  claim is_alphabetical(result)
+
+  var listed = Set<Text>()
+  for at, walk in walks {
+    invariant every name: Text { listed.has(name) == walks[..at].any(it => lists(it, name)) }
+
+    add_all(edit listed, walk.accepted)
+    add_all(edit listed, walk.unsure)
+  }
+
+  known = Set.of(@birds() + field_guide.names())
+  listed.retain(name => not known.has(name))
+  alphabetical(listed)
+}
+
+// No name comes twice, or before one that's earlier without its capitals and accents.
+spec fn is_alphabetical(names: [Text]) -> Bool {
+  names.all_distinct(it => it) and every at in 1..names.size {
+    text_search.fold(names[at - 1]) <= text_search.fold(names[at])
+  }
+}
+
+fn alphabetical(birds: Set<Text>) -> List<Text> {
+  claim every name: Text { result.has(name) == birds.has(name) }
+  claim is_alphabetical(result)
+
   var names = List<Text>()
   for bird in birds {
     invariant every name: Text { names.has(name) == (birds.has(name) and not _rest.has(name)) }
+    invariant names.all_distinct(it => it)
 
     names.push(bird)
   }

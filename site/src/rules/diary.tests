@@ -99,3 +99,18 @@ test "a leap year moves no earlier spring's window, and no shift" {
   expect before.shift is not none
   expect after.arrivals == before.arrivals and after.shift == before.shift
 }
+
+test "a name is new unless a walk, her birds or the field guide has it" {
+  var diary = diary_of([Walk { ..complete("2020-10-01", 60, ["Robin"]), unsure: ["Wren"] }])
+  diary.settings.notes["Hoopoe"] = BirdNote { is_followed: false }
+  walks = [
+    complete("2025-04-01", 60, ["Swifts", "Wren", "Cuckoo", "Avocet"]),
+    Walk {
+      ..complete("2025-04-02", 60, ["Hoopoe", "étourneau"]),
+      unsure: ["Swifts", "Robin", "2 Swift"],
+    },
+  ]
+
+  expect diary.new_names(walks) == ["2 Swift", "Avocet", "étourneau", "Swifts"]
+  expect diary.new_names([]).is_empty()
+}
