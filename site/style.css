@@ -165,6 +165,9 @@ dialog.walk-form { width: min(38rem, 100vw - 1rem); max-width: none }
 .list-kind small { display: block }
 .walk-form .alert { margin: 0 }
 
+/* A question can list any number of names, which scroll between its title and its buttons. */
+dialog:not(.walk-form) p { max-height: 50dvh; overflow-y: auto; overflow-wrap: anywhere; white-space: pre-line }
+
 /* Walks */
 
 .walk-buttons { display: flex; justify-content: end }

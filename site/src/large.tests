@@ -29,6 +29,8 @@ test "twenty springs of daily walks are imported and shown" with test_tabs {
   tab.click("Walks")
   tab.add_file("walks.csv", "text/csv", spreadsheet.write(twenty_springs()).bytes)
   tab.type(css("input[type=file]"), "walks.csv")
+  expect tab.has_text(css("dialog"), "These 40 names")
+  tab.click("Import anyway")
   expect tab.is_visible("2,425 walks, 2425 h in all")
   tab.click("Years")
   expect tab.count(css(".verdict")) == 40

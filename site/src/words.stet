@@ -86,3 +86,22 @@ pub fn slope(days: F64) -> Text {
   size = days.abs().to_fixed(1)
   if size == "0.0" { "0" } else { "{size} {if days < 0.0 { "earlier" } else { "later" }}" }
 }
+
+// The detail of a question about a save. Any new names follow the warnings, each on its own line.
+pub fn with_new_names(warnings: [Text], names: [Text]) -> Text {
+  claim every name in names { result.contains(name) }
+
+  var detail = warnings.join(" ")
+  if names.is_empty() { return detail }
+  if not warnings.is_empty() { detail.add("\n\n") }
+  detail.add(
+    if names.size == 1 {
+      "This name isn't in your diary or the field guide, so it would be a bird of its own:"
+    } else {
+      "These {names.size} names aren't in your diary or the field guide, so each would be a bird of its own:"
+    }
+  )
+
+  for name in names { detail.add("\n{name}") }
+  detail
+}

@@ -40,15 +40,20 @@ action import_file(file: File) {
   }
 
   warnings = spreadsheet.warnings(text) + corrections_in(walks)
-  if not warnings.is_empty() {
+  loop {
+    names = notebook.current.new_names(walks)
+    if warnings.is_empty() and names.is_empty() { break }
     is_sure = await dialog.confirm(
       "Is this what you meant?",
-      detail: warnings.join(" "),
+      detail: words.with_new_names(warnings, names),
       accept: "Import anyway",
       decline: "Don't import",
     )
 
     if not is_sure { return }
+
+    // She is asked again only if another tab has meanwhile taken one of its names out of the diary.
+    if notebook.current.new_names(walks).all(name => names.has(name)) { break }
   }
 
   fresh = spreadsheet.unseen(walks, notebook.current.walks.values())

@@ -82,10 +82,14 @@ test "however a row is laid out, either all its birds are imported or she's aske
     "{two_walks.replace("\r\n", ",,\r\n").replace("note,,", "note,,more")}2027-05-08,60,yes,{row}\r\n",
   )
   is_asked = tab.is_visible("Import anyway")
+
+  // Birds that are joined make a new name too, which would bring up the question by itself.
+  is_warned = is_asked
+    and ["would be one bird.", "would be left out"].any(it => tab.has_text(css("dialog"), it))
   if is_asked { tab.click("Import anyway") }
   tab.click("Birds")
   has_them_all = tab.texts(css(".named")) == ["Hobby", "Osprey", "Swallow", "Swift"]
-  expect is_asked == not has_them_all
+  expect is_asked == not has_them_all and is_warned == is_asked
 }
 
 test "a walk that the diary has isn't doubled because its birds come in another order" {

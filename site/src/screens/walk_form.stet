@@ -24,19 +24,44 @@ pub fn correct(id: Str) {
   @editing = Editing { id, is_new: false, start: entry.of(walk) }
 }
 
-action save(target: Editing, walk: Walk) {
-  skip if running
+fn was_changed_elsewhere(target: Editing) -> Bool {
+  notebook.current.walks.get(target.id) is some(saved) and entry.of(saved) != target.start
+}
 
-  if notebook.current.walks.get(target.id) is some(saved) and entry.of(saved) != target.start {
-    is_sure = await dialog.confirm(
+fn confirm_save(new_names: [Text], is_replacing: Bool) -> Bool {
+  if is_replacing {
+    return await dialog.confirm(
       "Replace what another tab has saved?",
-      detail: "This walk was changed there after you opened it here.",
+      detail: words.with_new_names(
+        ["This walk was changed there after you opened it here."],
+        new_names,
+      ),
       accept: "Replace it",
       decline: "Keep writing",
       is_destructive: true,
     )
+  }
 
-    if not is_sure { return }
+  await dialog.confirm(
+    "Is this what you meant?",
+    detail: words.with_new_names([], new_names),
+    accept: "Save as written",
+    decline: "Keep writing",
+  )
+}
+
+action save(target: Editing, walk: Walk) {
+  skip if running
+
+  walks = [walk]
+  loop {
+    (names, is_replacing) = (notebook.current.new_names(walks), was_changed_elsewhere(target))
+    if names.is_empty() and not is_replacing { break }
+    if not await confirm_save(names, is_replacing) { return }
+
+    // She is asked again only if another tab has meanwhile given her something more to decide.
+    has_more_names = notebook.current.new_names(walks).any(name => not names.has(name))
+    if not has_more_names and (is_replacing or not was_changed_elsewhere(target)) { break }
   }
 
   firsts = if target.is_new { notebook.current.firsts_on(walk) } else { [] }

@@ -6,6 +6,7 @@ with test_tabs
 test "a logged walk shows at once, and is still there after a reload" {
   tab = open_own_diary("2027-05-10")
   log_walk(tab, "2027-01-01", 90, "Complete", ["blackcap", "Hoopoe?"])
+  tab.click("Save as written")
   expect tab.is_visible("Walk saved. First Blackcap of the spring!")
   tab.reload()
   expect lanes(tab) == ["Blackcap: Arrived by 1 Jan", "Hoopoe: No date yet"]
@@ -37,6 +38,7 @@ test "a name that's still in the field is saved with the walk" {
   tab.click("Complete list")
   tab.type("Birds found", "Wryneck")
   tab.click("Save walk")
+  tab.click("Save as written")
   expect tab.texts(css(".lane.bird strong")) == ["Wryneck"]
 }
 
@@ -89,6 +91,7 @@ test "Enter logs the bird that she typed, and not one with a longer name" {
   set_time_limit(2m)
   tab = open_own_diary("2027-05-10")
   log_walk(tab, "2027-01-01", 30, "Complete", ["whitethroat", "kingfisher"])
+  tab.click("Save as written")
   expect tab.texts(css(".lane.bird strong")) == ["Kingfisher", "Whitethroat"]
 }
 

@@ -74,6 +74,7 @@ test "an edit doesn't wipe out a bird that another tab has added, unless she say
   for it in [tab, other] { it.click("Edit the walk of 2 Apr 2027") }
   add_wryneck(other)
   other.click("Save walk")
+  other.click("Save as written")
   tab.type("Note", "Windy")
   tab.click("Save walk")
   expect column(other, 4)[1] == "Wryneck"
@@ -96,6 +97,7 @@ test "nothing that a tab began earlier replaces what another has saved since, un
   tab.click("{if job == :editing { "Edit" } else { "Delete" }} the walk of 2 Apr 2027")
   if field == "Birds found" { add_wryneck(other) } else { other.type(field, "25") }
   other.click("Save walk")
+  if field == "Birds found" { other.click("Save as written") }
   saved = other.texts(css("tbody tr"))
   tab.click(if job == :editing { "Save walk" } else { "Undo" })
   expect saved.size == 3 and other.texts(css("tbody tr")) == saved
