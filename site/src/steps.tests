@@ -15,16 +15,17 @@ pub fn open_own_diary(today: Str) -> BrowserTab {
   tab
 }
 
+pub fn enter(tab: BrowserTab, typed: Str) {
+  tab.type("Birds found", typed)
+  tab.press("enter")
+}
+
 // `kind` is "Complete" or "Incomplete".
 pub fn log_walk(tab: BrowserTab, day: Str, minutes: Int, kind: Str, birds: [Str] = []) {
   tab.click("Log a walk")
   tab.type("Date", day)
   tab.type("Minutes out", "{minutes}")
-  for bird in birds {
-    tab.type("Birds found", bird)
-    tab.press("enter")
-  }
-
+  for bird in birds { enter(tab, bird) }
   tab.focus("Note")
   tab.click("{kind} list")
   tab.click("Save walk")

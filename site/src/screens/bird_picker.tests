@@ -1,6 +1,6 @@
 import test_tabs { BrowserTab, css }
 import ../rules/helpers { complete }
-import ../steps { fill_diary, open_own_diary }
+import ../steps { enter, fill_diary, open_own_diary }
 
 with test_tabs
 
@@ -11,11 +11,6 @@ fn new_walk(regulars: List<Text>) -> BrowserTab {
   tab.click("Walks")
   tab.click("Log a walk")
   tab
-}
-
-fn enter(tab: BrowserTab, typed: Str) {
-  tab.type("Birds found", typed)
-  tab.press("enter")
 }
 
 fn listed(tab: BrowserTab) -> List<Text> {
