@@ -121,3 +121,11 @@ test "leaving asks just when some part of a walk is unsaved" {
   tab.reload()
   expect tab.browser_messages().has("Leave site?") == (ending == "open" and part != "nothing")
 }
+
+test "the browser asks before a reload loses a name that's typed but not entered" {
+  tab = open_own_diary("2027-05-10")
+  tab.click("Log a walk")
+  tab.type("Birds found", "Swift")
+  tab.reload()
+  expect tab.browser_messages() == ["Leave site?"]
+}
