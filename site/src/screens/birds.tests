@@ -71,3 +71,13 @@ test "a usual date gives the same usual dates in a leap year" {
   tab.click("This spring")
   expect lanes(tab) == ["Swift: On its way · usually 24 Apr – 16 May"]
 }
+
+test "the browser asks before a reload just when a bird to wait for is typed but not added" {
+  is_added = each(false, true)
+  tab = open_own_diary("2027-04-18")
+  tab.click("Birds")
+  tab.type("A bird to wait for", "cuckoo")
+  if is_added { tab.press("enter") }
+  tab.reload()
+  expect tab.browser_messages().has("Leave site?") == not is_added
+}

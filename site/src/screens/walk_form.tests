@@ -1,5 +1,6 @@
 import test_tabs { css, open_tab, role }
-import ../steps { lanes, log_walk, open_own_diary }
+import ../rules/helpers { complete }
+import ../steps { enter, fill_diary, lanes, log_walk, open_own_diary }
 
 with test_tabs
 
@@ -128,4 +129,50 @@ test "the browser asks before a reload loses a name that's typed but not entered
   tab.type("Birds found", "Swift")
   tab.reload()
   expect tab.browser_messages() == ["Leave site?"]
+}
+
+// What she has done in the field of birds, in a walk that has a Swift.
+type Typing =
+  | nothing
+  | spaces
+  | a_name
+  | cleared
+  | repeat_entered
+  | chip_opened
+  | chip_changed
+  | chip_put_back
+
+test "however the form is left, she's asked just when the field of birds has unsaved writing" {
+  set_time_limit(3m)
+  (typing, is_reload) = (Typing.all[each(0..Typing.all.size)], each(true, false))
+  tab = open_own_diary("2027-05-10")
+  fill_diary(tab, [complete("2027-05-01", 45, ["Swift"])])
+  tab.click("Walks")
+  tab.click("Edit the walk of 1 May 2027")
+  tab.focus("Birds found")
+  if typing is :chip_opened | :chip_changed | :chip_put_back { tab.press("backspace") }
+  match typing {
+    :nothing | :chip_opened => {}
+    :spaces => tab.type("Birds found", "  ")
+    :a_name | :chip_changed => tab.type("Birds found", "Hob")
+    :cleared => for typed in ["Hob", ""] { tab.type("Birds found", typed) }
+    :repeat_entered => enter(tab, "Swift")
+    :chip_put_back => {
+      tab.type("Birds found", "Hob")
+      while tab.value("Birds found") != "" { tab.press("escape") }
+    }
+  }
+
+  is_unsaved = typing is :a_name | :chip_changed
+  if is_reload {
+    tab.reload()
+    expect tab.browser_messages().has("Leave site?") == is_unsaved
+  } else if typing != :chip_changed {
+    // Escape first closes the list, and puts back a name that's being corrected.
+    for _ in 0..3 {
+      if tab.count(css("dialog")) == 1 { tab.press("escape") }
+    }
+
+    expect tab.count(css("dialog")) == if is_unsaved { 2 } else { 0 }
+  }
 }
