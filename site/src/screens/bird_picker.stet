@@ -27,9 +27,8 @@ fn options_for(typed: Str, draft: Entry) -> List<Option> {
   options
 }
 
-pub view BirdPicker(edit draft: Entry) {
-  var search = ""
-
+// `search` is what she has typed but not yet entered.
+pub view BirdPicker(edit draft: Entry, edit search: Text) {
   live regulars = notebook.current.regulars(most_regulars)
 
   fn choose(chosen: [Option]) {

@@ -1,5 +1,6 @@
 // Her birds: which to follow, when to expect them, and which half of the year is spring.
 import fields
+import router
 import text_search
 import time { Date }
 import extra/data_table
@@ -115,6 +116,12 @@ view AddBird() {
   live matches = notebook.known_names.filter(name => {
     not notebook.birds.has(name) and text_search.contains(name, @typed)
   })
+
+  task guard_the_name {
+    run while not @typed.is_blank()
+
+    await router.ask_before_leaving("Leave without adding this bird?")
+  }
 
   fn add(name: Str) {
     bird = entry.spelling(name, notebook.known_names) else return

@@ -95,10 +95,14 @@ pub view WalkDialog() {
 
 view WalkForm(target: Editing) {
   var draft = target.start
+  var typed_name = ""
   var has_tried = false
 
   live title = if target.is_new { "Log a walk" } else { "Edit this walk" }
-  live has_changes = @draft != target.start
+
+  // A listed name that's put back in the field is no change until she alters it.
+  live has_typed_name = not @typed_name.is_blank() and not @draft.has(@typed_name)
+  live has_changes = @draft != target.start or @has_typed_name
   live problem = if @has_tried { problem_with(@draft, notebook.today) } else { none }
 
   task guard_the_draft {
@@ -127,7 +131,7 @@ view WalkForm(target: Editing) {
           <input inputmode="numeric" autofocus value={edit @draft.minutes}/>
         </label>
       </div>
-      <BirdPicker draft={edit @draft}/>
+      <BirdPicker draft={edit @draft} search={edit @typed_name}/>
       <ListKind is_complete={edit @draft.is_complete}/>
       // An imported note may have line breaks, which an input would drop.
       if target.start.note.has('\n') or target.start.note.has('\r') {
