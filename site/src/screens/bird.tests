@@ -41,6 +41,12 @@ test "the sample marks the true arrivals that have happened" {
   expect tab.count(css(".track .truth")) == 9
 }
 
+test "the sample says in words when the swallow really came" {
+  tab = open_tab("/?show=bird&name=Swallow")
+  expect tab.texts(css(".lane.year .label .truth"))
+    == [8, 14, 10, 10, 10, 8, 8, 11, 8, 12].map(day => "really came {day} Apr")
+}
+
 test "a bird with an awkward name has a page, and an unknown one gets a sentence" {
   tab = open_own_diary("2027-05-10")
   fill_diary(tab, [incomplete("2027-01-01", 5, ["Rüppell's & co #1/2"])])
