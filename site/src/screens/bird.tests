@@ -47,6 +47,16 @@ test "the sample says in words when the swallow really came" {
     == [8, 14, 10, 10, 10, 8, 8, 11, 8, 12].map(day => "really came {day} Apr")
 }
 
+test "each true arrival that's marked is in words too, and none that's still to come" {
+  set_time_limit(2m)
+  tab = open_tab("/?show=bird&name={each("Cuckoo", "Swift", "Grasshopper%20Warbler")}")
+  for year in 2017..=2026 {
+    (lane, mark) = ("[data-year='{year}']", css("[data-year='{year}'] .track .truth"))
+    said = tab.texts(css("{lane} .label .truth")).map(it => it.replace("really", "Really"))
+    expect said.size == tab.count(mark) and said.all(it => tab.attribute(mark, "data-tip") == it)
+  }
+}
+
 test "a bird with an awkward name has a page, and an unknown one gets a sentence" {
   tab = open_own_diary("2027-05-10")
   fill_diary(tab, [incomplete("2027-01-01", 5, ["Rüppell's & co #1/2"])])
