@@ -228,6 +228,7 @@ dialog:not(.walk-form) p { max-height: 50dvh; overflow-y: auto; overflow-wrap: a
 .outcome[data-outcome="unlisted"] { --fill: var(--rule); --edge: var(--rule) }
 .key.outcome { width: 8px; height: 8px; border: 1px solid var(--edge); border-radius: 50%; background: var(--fill) }
 .track .truth { fill: var(--rust); font-size: 10px; text-anchor: middle; cursor: default }
+.lane .label .truth { color: var(--rust) }
 .key.truth { border: solid transparent; border-width: 8px 4px 0; border-top-color: var(--rust) }
 .halves { display: grid; grid-template-columns: repeat(auto-fit, minmax(min(22rem, 100%), 1fr)); gap: 1rem; --chart-height: 11rem }
 .halves .sheet { display: block; margin: 0 }

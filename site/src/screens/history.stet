@@ -43,6 +43,7 @@ view SpringLane(found: Report, axis: Axis) {
   live season = axis.season
   live walks = notebook.current.walks_in(@season).filter(walk => walk.date <= notebook.today)
   live arrival = found.arrivals.first_where(it => it.spring == @season)
+  live true_day = notebook.true_arrival(found.bird, @season)
   live ahead = if @season == notebook.season and found.outlook is :awaited(it) { it } else { none }
 
   <div
@@ -62,13 +63,14 @@ view SpringLane(found: Report, axis: Axis) {
           </strong>
           <small>"searched {words.length(minutes_missed(@walks, found.bird))}"</small>
         }
+        if @true_day is some(day) { <small class="truth">"really came {words.day(@season, day)}"</small> }
       </div>
     </div>
     <Track axis={axis} today={@season.day_of(notebook.today).map(day => Int(day))}>
       if @arrival is some(came) { <Arrived axis={axis} came={came}/> }
       if @ahead is some(it) { <Awaited axis={axis} ahead={it}/> }
       <Outcomes axis={axis} walks={@walks} bird={found.bird}/>
-      if notebook.true_arrival(found.bird, @season) is some(day) {
+      if @true_day is some(day) {
         <text
           class="truth"
           x={place(axis.middle(day))}
