@@ -63,7 +63,9 @@ view SpringLane(found: Report, axis: Axis) {
           </strong>
           <small>"searched {words.length(minutes_missed(@walks, found.bird))}"</small>
         }
-        if @true_day is some(day) { <small class="truth">"really came {words.day(@season, day)}"</small> }
+        if @true_day is some(day) {
+          <small class="truth">"really came {words.day(@season, day)}"</small>
+        }
       </div>
     </div>
     <Track axis={axis} today={@season.day_of(notebook.today).map(day => Int(day))}>
