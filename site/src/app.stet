@@ -27,6 +27,7 @@ claim before notebook.save_walk(_, _, walk) {
   }
 }
 
+// Only undoing a deletion goes round that.
 claim never uses notebook.put_walk except [notebook.save_walk, notebook.restore_walk]
 
 type Screen = spring | years | walks | birds | bird | method

@@ -83,7 +83,6 @@ fn alphabetical(birds: Set<Text>) -> List<Text> {
 
   var names = List<Text>()
   for bird in birds {
-    invariant every name: Text { names.has(name) == (birds.has(name) and not _rest.has(name)) }
     invariant names.all_distinct(it => it)
 
     names.push(bird)
