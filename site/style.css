@@ -77,7 +77,8 @@ h2 { font-family: var(--font-heading); font-size: 1.3rem; font-weight: 600 }
 .lane .label small { display: block; color: var(--muted-foreground) }
 .ruler, .track { display: block; width: 100% }
 .ruler { height: 22px; font-size: 0.75rem; fill: var(--muted-foreground); text-anchor: middle }
-.track { height: 46px }
+/* A track is cut off a little past its ends, which leaves room for a dot on its first or last day. */
+.track { height: 46px; overflow: visible; clip-path: inset(0 -6px) }
 .track .grid { stroke: var(--rule) }
 .track .future { fill: var(--gray); opacity: 0.09 }
 .track .hill { fill: var(--tone); opacity: 0.27 }

@@ -20,7 +20,8 @@ pub view Ruler(axis: Axis) {
 pub view Track(axis: Axis, today: Int? = none, children: view()) {
   <svg class="track" aria-hidden="true">
     if today is some(day) and day <= axis.last {
-      <rect class="future" x={place(max(axis.start(day + 1), 0.0))} width="100%" height="100%"/>
+      start = max(axis.start(day + 1), 0.0)
+      <rect class="future" x={place(start)} width={place(100.0 - start)} height="100%"/>
     }
     for tick in axis.ticks() {
       x = place(axis.middle(tick.day))

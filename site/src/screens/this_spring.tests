@@ -139,3 +139,19 @@ test "a spring with only residents and doubtful birds isn't said to have no bird
   tab.click("This spring")
   expect tab.texts(css("h1")) == ["No arrivals logged this spring."]
 }
+
+test "a dot on the first or last day of spring is drawn whole" {
+  set_time_limit(2m)
+  (bird, side, tip) = each(("Swift", -1.0, "First seen 1 Jan"), ("Hobby", 1.0, "First seen 30 Jun"))
+  tab = open_own_diary("2027-06-30")
+  tab.resize(360, 900)
+  fill_diary(tab, [incomplete("2027-01-01", 5, ["Swift"]), incomplete("2027-06-30", 5, ["Hobby"])])
+  dot = tab.bounding_box(css("[data-bird={bird}] .first-seen"))
+  board = tab.bounding_box(css(".board"))
+
+  // The pointer finds only what's drawn, and this is near the dot's outer edge.
+  (x, y) = (dot.x + dot.width / 2.0 + side * 3.5, dot.y + dot.height / 2.0)
+  tab.point_at(css(".board"), x - board.x, y - board.y)
+  test_tabs.wait(1s)
+  expect tab.is_visible(tip)
+}
