@@ -20,6 +20,13 @@ pub spec fn Arrival.last_date(self) -> Date {
   @spring.date_on(@estimate?.window.last else @first_seen)
 }
 
+// Its window is the middle of the odds, but neither end is before the `start` day.
+pub spec fn Arrival.keeps_to(self, start: Day) -> Bool {
+  it = @estimate else return true
+  it.window.first == max(it.odds.window().first, start)
+    and it.window.last == max(it.odds.window().last, start)
+}
+
 // The first and last days that a drawing needs room for.
 pub fn Arrival.extent(self) -> List<Int> { [@estimate?.window.first else @first_seen, @first_seen] }
 
@@ -65,10 +72,12 @@ pub fn estimate(
   detection: Detection,
   habits: Pattern,
   season: Spring,
+  start: Day,
   has_only_first_dates: Bool,
 ) -> Arrival {
-  proved require evidence.first_seen(season) is not none
+  proved require evidence.first_seen(season) is some(first) and start <= first
   claim never panics
+  claim result.keeps_to(start)
   claim result.spring == season and evidence.first_seen(season) == result.first_seen
   claim result.was_watched == evidence.was_watched(season)
   claim (result.estimate is none) == (has_only_first_dates and not result.was_watched)
@@ -86,7 +95,7 @@ pub fn estimate(
     spring: season,
     first_seen,
     was_watched,
-    estimate: Estimate { odds, window: odds.window() },
+    estimate: Estimate { odds, window: odds.window().no_sooner_than(start) },
   }
 }
 

@@ -42,11 +42,17 @@ pub fn gather(walks: [Walk], bird: Text) -> Evidence {
   }
 }
 
-// What was known by the end of a day.
-pub fn Evidence.through(self, last: Date) -> Evidence {
+// The dates whose walks count for a bird: those up to today, from its start date in each year.
+pub data Period { today: Date, start_date: Date?, hemisphere: Hemisphere }
+
+pub fn Period.has(self, date: Date) -> Bool {
+  date <= @today and not spring.is_before_start(date, @start_date, @hemisphere)
+}
+
+pub fn Evidence.within(self, period: Period) -> Evidence {
   Evidence {
-    sightings: @sightings.filter(date => date <= last),
-    searches: @searches.filter(search => search.date <= last),
+    sightings: @sightings.filter(date => period.has(date)),
+    searches: @searches.filter(search => period.has(search.date)),
   }
 }
 

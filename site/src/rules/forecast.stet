@@ -41,25 +41,32 @@ pub spec fn Forecast.has_right_stage(
   }
 }
 
-// The usual dates run from a week before the earliest first date, or the start of spring, to the
-// latest, by day and month.
-pub spec fn Forecast.spans_first_dates(self, arrivals: [Arrival], season: Spring) -> Bool {
+// The usual dates run from a week before the earliest first date to the latest, by day and month,
+// but neither end is before the `start` day.
+pub spec fn Forecast.spans_first_dates(
+  self,
+  arrivals: [Arrival],
+  season: Spring,
+  start: Day,
+) -> Bool {
   opaque
   if not arrivals.all(came => came.spring.hemisphere == season.hemisphere) { return false }
-  @basis is :first_dates and spans(@window, anniversaries(arrivals, season))
+  @basis is :first_dates and spans(@window, anniversaries(arrivals, season), start)
 }
 
-// Learned dates are the middle of the odds, but end no sooner than the `earliest` day.
-pub spec fn Forecast.runs_on_to(self, earliest: Day) -> Bool {
+// Learned dates are the middle of the odds, but end no sooner than the `earliest` day, and neither
+// end is before the `start` day.
+pub spec fn Forecast.runs_on_to(self, earliest: Day, start: Day) -> Bool {
   :learned(odds, _) = @basis else return earliest <= @window.last
-  @window.first == odds.window().first and @window.last == max(odds.window().last, earliest)
+  @window.first == max(odds.window().first, start)
+    and @window.last == max(max(odds.window().last, earliest), start)
 }
 
-spec fn spans(window: Window, days: [Day]) -> Bool {
+spec fn spans(window: Window, days: [Day], start: Day) -> Bool {
   days.min() is some(earliest)
-    and window.first == max(earliest - 7, 0)
+    and window.first == max(earliest - 7, start)
     and days.max() is some(latest)
-    and window.last == latest
+    and window.last == max(latest, start)
 }
 
 // A bird's earliest date is the earliest of its first sightings and her usual day, by day and
@@ -87,18 +94,20 @@ pub fn make(
   habits: Pattern,
   earliest: Day,
   season: Spring,
+  start: Day,
   today: Day,
 ) -> Forecast {
   proved require today <= season.last_day() and earliest <= season.last_day()
+  proved require start <= season.last_day()
   claim never panics
-  claim result.runs_on_to(earliest)
+  claim result.runs_on_to(earliest, start)
 
   expected = habits.expectation(season.year)
   odds = Odds(expected[..=season.last_day()])
   escapes = arrival.chances_of_escape(evidence.minutes_missed(season)[..=today], detection)
   basis = Basis.learned(odds, chance_here(odds, escapes))
   likely = odds.window()
-  window = Window { ..likely, last: max(likely.last, earliest) }
+  window = Window { ..likely, last: max(likely.last, earliest) }.no_sooner_than(start)
   judge(evidence, detection, window, basis, season, today)
 }
 
@@ -107,24 +116,19 @@ pub fn from_first_dates(
   detection: Detection,
   arrivals: [Arrival],
   season: Spring,
+  start: Day,
   today: Day,
 ) -> Forecast {
   proved require every came in arrivals { came.spring.hemisphere == season.hemisphere }
-  proved require not arrivals.is_empty()
+  proved require not arrivals.is_empty() and start <= season.last_day()
   claim never panics
-  claim result.spans_first_dates(arrivals, season)
+  claim result.spans_first_dates(arrivals, season, start)
   claim every came in arrivals {
     season.anniversary_of(came.first_date()) <= result.window.last
   }
 
-  judge(
-    evidence,
-    detection,
-    window_over(anniversaries(arrivals, season)),
-    :first_dates,
-    season,
-    today,
-  )
+  window = window_over(anniversaries(arrivals, season)).no_sooner_than(start)
+  judge(evidence, detection, window, :first_dates, season, today)
 }
 
 // The days of this spring that have the same day and month as the first sightings.
@@ -141,7 +145,7 @@ fn anniversaries(arrivals: [Arrival], season: Spring) -> List<Day> {
 fn window_over(days: [Day]) -> Window {
   proved require not days.is_empty()
   claim never panics
-  claim spans(result, days)
+  claim spans(result, days, 0)
 
   (some(earliest), some(last)) = (days.min(), days.max()) else panic("it has been seen")
   first = max(earliest - days_before_first_dates, 0)

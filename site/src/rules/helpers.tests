@@ -20,3 +20,12 @@ pub fn swift_notebook(first_year: Int) -> List<Walk> {
   days = [3, 1, 6, 4, 2, 8, 5, 3, 7, 4]
   List.filled_by(days.size, at => incomplete("{first_year + at}-05-0{days[at]}", 60, ["Swift"]))
 }
+
+// An hour's complete list on each day from 1 February to 10 April 2027. A blackcap that stayed the
+// winter is on 10 February, and the migrants are on every day from 2 April.
+pub fn wintering_blackcap() -> List<Walk> {
+  date("2027-02-01").through(date("2027-04-10")).map(day => {
+    is_found = day == date("2027-02-10") or day >= date("2027-04-02")
+    complete("{day}", 60, if is_found { ["Blackcap"] } else { [] })
+  })
+}

@@ -3,6 +3,11 @@
 // The middle four fifths of the odds, as positions in the row.
 pub data Window { first: Size, middle: Size, last: Size } where first <= middle <= last
 
+// Any part of the window that's before `start` moves up to it.
+pub fn Window.no_sooner_than(self, start: Size) -> Window {
+  Window { first: max(@first, start), middle: max(@middle, start), last: max(@last, start) }
+}
+
 pub type Odds { pub readonly chances: List<F64> }
   claim @chances.size > 0
 

@@ -2,7 +2,7 @@
 import time { Date }
 import ./arrival { Arrival }
 import ./detection { Detection }
-import ./evidence { Evidence }
+import ./evidence { Evidence, Period }
 import ./forecast { Forecast }
 import ./line { Line }
 import ./pattern { Pattern, Shift }
@@ -25,14 +25,20 @@ pub data Report {
   outlook: Outlook,
 }
 
-// `usual_date` is when she says that the bird usually comes, if she has said. A shift can double
-// the work, so a screen that shows none can do without.
+// `usual_date` is when she says that the bird usually comes, if she has said, and walks before its
+// `start_date` count for nothing. A shift can double the work, so a screen that shows none can do
+// without.
 pub data Question {
   bird: Text,
   today: Date,
   hemisphere: Hemisphere,
   usual_date: Date? = none,
+  start_date: Date? = none,
   wants_shift: Bool = true,
+}
+
+fn Question.period(self) -> Period {
+  Period { today: @today, start_date: @start_date, hemisphere: @hemisphere }
 }
 
 // Her usual date as a day of the spring that's asked about.
@@ -59,14 +65,29 @@ pub fn study(walks: [Walk], question: Question) -> Report {
   claim result.bird == question.bird
 
   // No window ends after any accepted sighting of that spring.
-  claim every found in result.arrivals { ends_by_every_sighting(found, walks, question.bird) }
+  claim every found in result.arrivals { ends_by_every_sighting(found, walks, question) }
 
-  // Each first sighting is one that she really logged, by today.
+  // Each first sighting is one that she really logged, by today, and isn't a winter sighting.
   claim every found in result.arrivals { was_logged(found, walks, question) }
 
   // Every spring with an accepted sighting has one arrival.
   claim has_every_spring(result.arrivals, walks, question)
   claim result.arrivals.strictly_sorted((a, b) => a.spring.year < b.spring.year)
+
+  // No window and no usual dates begin before its start date.
+  claim every found in result.arrivals {
+    if found.estimate is some(it) {
+      not is_winter(found.spring.date_on(it.window.first), question)
+    }
+  }
+
+  claim if result.outlook is :awaited(ahead) {
+    spec season = spring.latest(question.today, question.hemisphere)
+    not is_winter(season.date_on(ahead.window.first), question)
+  }
+
+  // A window is the middle of its odds, with each end moved up to that date if it would be sooner.
+  claim keep_to_start_date(result.arrivals, question)
 
   // A bird is overdue only if she has searched for it in vain since it should have come, for long
   // enough that she'd have missed it at most one time in ten.
@@ -80,7 +101,8 @@ pub fn study(walks: [Walk], question: Question) -> Report {
     is_past_earliest_date(walks, question)
   }
 
-  // Learned usual dates are the middle of the odds, but end no sooner than that date.
+  // Learned usual dates are the middle of the odds, but end no sooner than that date, and move up
+  // to the start date as a window does.
   claim waits_for_earliest_date(result.outlook, result.arrivals, question)
 
   // Until she sees it, a bird with a past spring or a usual date is awaited all spring.
@@ -109,7 +131,7 @@ pub fn study(walks: [Walk], question: Question) -> Report {
   // such a bird's usual dates are its first dates.
   claim follows_first_dates(result, question, is_known_only_by_first_dates(result, walks, question))
 
-  report = from_evidence(evidence.gather(walks, question.bird).through(question.today), question)
+  report = from_evidence(evidence.gather(walks, question.bird).within(question.period()), question)
   proof arrivals_follow_walks(walks, question, report.arrivals)
   proof first_dates_follow_walks(walks, question, report)
   proof if report.outlook is :awaited(ahead) { searches_add_up(walks, question, ahead.window.last) }
@@ -118,9 +140,11 @@ pub fn study(walks: [Walk], question: Question) -> Report {
 }
 
 fn from_evidence(known: Evidence, question: Question) -> Report {
+  proved require has_no_winter_sighting(known, question)
   claim never panics
   claim result.bird == question.bird
   claim are_springs_seen(result.arrivals, known, question.hemisphere)
+  claim keep_to_start_date(result.arrivals, question)
   claim is_fair(result.outlook, known, result.detection, question)
   claim shows_this_spring(result.outlook, result.arrivals, question)
   claim has_right_kind(result.outlook, result.arrivals, question)
@@ -141,7 +165,15 @@ fn from_evidence(known: Evidence, question: Question) -> Report {
   only_first_dates = has_only_first_dates(known, chances, question)
   arrivals = springs.map(it => {
     is_now = it == spring.latest(question.today, question.hemisphere)
-    arrival.estimate(known, chances, if is_now { habits_now } else { habits }, it, only_first_dates)
+    start = it.start_day(question.start_date)
+    arrival.estimate(
+      known,
+      chances,
+      if is_now { habits_now } else { habits },
+      it,
+      start,
+      only_first_dates,
+    )
   })
 
   Report {
@@ -210,8 +242,9 @@ fn outlook_for(
   claim has_right_kind(result, arrivals, question)
   claim waits_for_earliest_date(result, arrivals, question)
   claim if result is :awaited(ahead) {
+    spec this_spring = spring.latest(question.today, question.hemisphere)
     if only_first_dates {
-      ahead.spans_first_dates(arrivals, spring.latest(question.today, question.hemisphere))
+      ahead.spans_first_dates(arrivals, this_spring, this_spring.start_day(question.start_date))
     } else {
       ahead.basis is :learned(_, _)
     }
@@ -223,11 +256,12 @@ fn outlook_for(
   if arrivals.first_where(it => it.spring == season) is some(found) { return :arrived(found) }
   today = season.day_of(question.today) else return :not_found
   earliest = forecast.earliest_day(arrivals, question.usual_day(), season) else return :unknown
+  start = season.start_day(question.start_date)
   if only_first_dates {
-    return :awaited(forecast.from_first_dates(known, chances, arrivals, season, today))
+    return :awaited(forecast.from_first_dates(known, chances, arrivals, season, start, today))
   }
 
-  :awaited(forecast.make(known, chances, habits, earliest, season, today))
+  :awaited(forecast.make(known, chances, habits, earliest, season, start, today))
 }
 
 // The median, over the springs, of the day on which it probably came, or else was first seen.

@@ -98,6 +98,32 @@ pub spec fn is_later_in_year(date: Date, other: Date) -> Bool {
   date.month > other.month or (date.month == other.month and date.day > other.day)
 }
 
+// A bird's start date goes by its day and month, and has no effect in the other hemisphere.
+pub fn is_before_start(date: Date, start_date: Date?, hemisphere: Hemisphere) -> Bool {
+  claim result
+    == (start_date is some(start)
+      and Spring { year: start.year, hemisphere }.has(start)
+      and is_later_in_year(start, date))
+
+  start = start_date else return false
+  is_in_spring = hemisphere.first_month <= start.month < hemisphere.first_month + 6
+  is_in_spring and (date.month, date.day) < (start.month, start.day)
+}
+
+// The first day of this spring that isn't before a start date.
+pub fn Spring.start_day(self, start_date: Date?) -> Day {
+  claim never panics
+  claim result <= @last_day()
+  claim every day: Day {
+    if day <= @last_day() {
+      (day < result) == is_before_start(@date_on(day), start_date, @hemisphere)
+    }
+  }
+
+  start = start_date else return 0
+  @day_like(start) else 0
+}
+
 // Days of a spring come in the order of their dates, and each has a date of its own.
 pub proof fn days_follow_dates(season: Spring, day: Day, other: Day) {
   claim (day < other) == (season.date_on(day) < season.date_on(other))

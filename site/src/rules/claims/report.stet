@@ -1,10 +1,36 @@
 // The words that the claims on a report use, and the rules that compare two reports.
 part of report
 
-spec fn ends_by_every_sighting(found: Arrival, walks: [Walk], bird: Text) -> Bool {
+// A date is before the bird's start date, by day and month, and that is in her hemisphere's spring.
+spec fn is_winter(date: Date, question: Question) -> Bool {
+  start = question.start_date else return false
+  Spring { year: start.year, hemisphere: question.hemisphere }.has(start)
+    and spring.is_later_in_year(start, date)
+}
+
+// She is sure of the bird on this walk, and it's no winter sighting.
+spec fn is_accepted(walk: Walk, question: Question) -> Bool {
+  walk.accepted.has(question.bird) and not is_winter(walk.date, question)
+}
+
+// This is a complete list without the bird, and not before its start date.
+spec fn is_miss(walk: Walk, question: Question) -> Bool {
+  is_listed = walk.accepted.has(question.bird) or walk.unsure.has(question.bird)
+  walk.is_complete and not is_listed and not is_winter(walk.date, question)
+}
+
+spec fn has_no_winter_sighting(known: Evidence, question: Question) -> Bool {
+  every date in known.sightings { not is_winter(date, question) }
+}
+
+spec fn keep_to_start_date(arrivals: [Arrival], question: Question) -> Bool {
+  every found in arrivals { found.keeps_to(found.spring.start_day(question.start_date)) }
+}
+
+spec fn ends_by_every_sighting(found: Arrival, walks: [Walk], question: Question) -> Bool {
   opaque
   every walk in walks {
-    if walk.accepted.has(bird) and found.spring.has(walk.date) {
+    if is_accepted(walk, question) and found.spring.has(walk.date) {
       found.last_date() <= found.first_date() <= walk.date
     }
   }
@@ -16,7 +42,7 @@ spec fn was_logged(found: Arrival, walks: [Walk], question: Question) -> Bool {
     and found.spring.has(found.first_date())
     and found.first_date() <= question.today
     and (any walk in walks {
-      walk.accepted.has(question.bird) and walk.date == found.first_date()
+      is_accepted(walk, question) and walk.date == found.first_date()
     })
 }
 
@@ -24,7 +50,7 @@ spec fn has_every_spring(arrivals: [Arrival], walks: [Walk], question: Question)
   opaque
   every walk in walks {
     spec season = Spring { year: walk.date.year, hemisphere: question.hemisphere }
-    if walk.accepted.has(question.bird) and walk.date <= question.today and season.has(walk.date) {
+    if is_accepted(walk, question) and walk.date <= question.today and season.has(walk.date) {
       any found in arrivals { found.spring == season }
     }
   }
@@ -47,14 +73,13 @@ spec fn shows_this_spring(outlook: Outlook, arrivals: [Arrival], question: Quest
 // The time on complete lists without the bird in the 21 days before a first sighting.
 spec fn minutes_watched(walks: [Walk], question: Question, found: Arrival) -> Int {
   opaque
-  walks.sum(walk => minutes_on_watch(walk, question.bird, found))
+  walks.sum(walk => minutes_on_watch(walk, question, found))
 }
 
-spec fn minutes_on_watch(walk: Walk, bird: Text, found: Arrival) -> Int {
-  is_listed = walk.accepted.has(bird) or walk.unsure.has(bird)
+spec fn minutes_on_watch(walk: Walk, question: Question, found: Arrival) -> Int {
   is_before =
     found.spring.has(walk.date) and 1 <= time.days_between(walk.date, found.first_date()) <= 21
-  if walk.is_complete and not is_listed and is_before { walk.minutes } else { 0 }
+  if is_miss(walk, question) and is_before { walk.minutes } else { 0 }
 }
 
 spec fn is_known_only_by_first_dates(report: Report, walks: [Walk], question: Question) -> Bool {
@@ -75,7 +100,7 @@ spec fn follows_first_dates(report: Report, question: Question, only_first_dates
   })
     and (if report.outlook is :awaited(ahead) {
       if only_first_dates {
-        ahead.spans_first_dates(report.arrivals, season)
+        ahead.spans_first_dates(report.arrivals, season, season.start_day(question.start_date))
       } else {
         ahead.basis is :learned(_, _)
       }
@@ -98,7 +123,7 @@ spec fn is_past_earliest_date(walks: [Walk], question: Question) -> Bool {
   opaque
   (question.usual_date is some(given) and has_passed(given, question))
     or (any walk in walks {
-      walk.accepted.has(question.bird)
+      is_accepted(walk, question)
         and walk.date <= question.today
         and has_passed(walk.date, question)
     })
@@ -117,7 +142,7 @@ spec fn waits_for_earliest_date(outlook: Outlook, arrivals: [Arrival], question:
   season = spring.latest(question.today, question.hemisphere)
   any earliest: Day {
     forecast.is_earliest(earliest, arrivals, question.usual_day(), season)
-      and ahead.runs_on_to(earliest)
+      and ahead.runs_on_to(earliest, season.start_day(question.start_date))
   }
 }
 
@@ -143,8 +168,7 @@ spec fn is_fair(outlook: Outlook, known: Evidence, chances: Detection, question:
 // How much of a walk was a search in vain this spring, between a day and today.
 spec fn minutes_in_vain(walk: Walk, question: Question, since: Int) -> Int {
   day = spring.latest(question.today, question.hemisphere).day_of(walk.date) else return 0
-  is_listed = walk.accepted.has(question.bird) or walk.unsure.has(question.bird)
-  counts = walk.is_complete and not is_listed and day >= since and walk.date <= question.today
+  counts = is_miss(walk, question) and day >= since and walk.date <= question.today
   if counts { walk.minutes } else { 0 }
 }
 
@@ -174,6 +198,18 @@ pub proof fn unsure_sighting_changes_nothing(walks: [Walk], at: Size, question: 
   evidence.unsure_sighting_is_no_evidence(walks, at, question.bird)
 }
 
+// Nor does any walk before its start date, in any year, whether it found the bird or missed it.
+pub proof fn winter_walk_changes_nothing(walks: [Walk], at: Size, question: Question) {
+  require at < walks.size and is_winter(walks[at].date, question)
+  claim if study(walks, question) returns with_it {
+    if study(walks[..at] + walks[at + 1..], question) returns without_it {
+      identical(with_it, without_it)
+    }
+  }
+
+  evidence.walk_outside_is_no_evidence(walks, at, question.bird, question.period())
+}
+
 // Looking back gives the report that the diary would have given with just the walks up to that day.
 pub proof fn later_walks_change_nothing(walks: [Walk], question: Question) {
   claim if study(walks, question) returns with_them {
@@ -182,7 +218,7 @@ pub proof fn later_walks_change_nothing(walks: [Walk], question: Question) {
     }
   }
 
-  evidence.later_walks_are_unknown(walks, question.bird, question.today)
+  evidence.later_walks_are_unknown(walks, question.bird, question.period())
 }
 
 // Looking back skips the shift, and that changes nothing else.

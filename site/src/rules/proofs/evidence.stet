@@ -46,13 +46,13 @@ proof fn misses_are_in_spring(searches: [Search], season: Spring, day: Int) {
     == searches.filter(it => season.has(it.date)).sum(it => it.minutes_missed_on(season, day))
 }
 
-proof fn searches_join(walks: [Walk], bird: Text, today: Date) {
+proof fn searches_join(walks: [Walk], bird: Text, period: Period) {
   require walks.size > 0
 
   spec last = walks[walks.size - 1]
-  claim gather(walks, bird).through(today).searches
-    == gather(walks[..walks.size - 1], bird).through(today).searches
-      + if last.date <= today and search_on(last, bird) is some(search) { [search] } else { [] }
+  claim gather(walks, bird).within(period).searches
+    == gather(walks[..walks.size - 1], bird).within(period).searches
+      + if period.has(last.date) and search_on(last, bird) is some(search) { [search] } else { [] }
 }
 
 pub spec fn watch_before(searches: [Search], season: Spring, first: Day) -> Int {
@@ -60,53 +60,58 @@ pub spec fn watch_before(searches: [Search], season: Spring, first: Day) -> Int 
   searches.sum(search => search.minutes_watching(season, first))
 }
 
-pub spec fn watch_on(walk: Walk, bird: Text, today: Date, season: Spring, first: Day) -> Int {
+pub spec fn watch_on(walk: Walk, bird: Text, period: Period, season: Spring, first: Day) -> Int {
   search = search_on(walk, bird) else return 0
-  if walk.date <= today { search.minutes_watching(season, first) } else { 0 }
+  if period.has(walk.date) { search.minutes_watching(season, first) } else { 0 }
 }
 
 // This and the next say what the last walk adds to a total, for a proof that goes walk by walk.
-pub proof fn watch_grows(walks: [Walk], bird: Text, today: Date, season: Spring, first: Day) {
+pub proof fn watch_grows(walks: [Walk], bird: Text, period: Period, season: Spring, first: Day) {
   require walks.size > 0
-  claim watch_before(gather(walks, bird).through(today).searches, season, first)
-    == watch_before(gather(walks[..walks.size - 1], bird).through(today).searches, season, first)
-      + watch_on(walks[walks.size - 1], bird, today, season, first)
+  claim watch_before(gather(walks, bird).within(period).searches, season, first)
+    == watch_before(gather(walks[..walks.size - 1], bird).within(period).searches, season, first)
+      + watch_on(walks[walks.size - 1], bird, period, season, first)
 }
 
-pub proof fn misses_grow(walks: [Walk], bird: Text, today: Date, season: Spring, since: Int) {
+pub proof fn misses_grow(walks: [Walk], bird: Text, period: Period, season: Spring, since: Int) {
   require walks.size > 0
 
   spec last = walks[walks.size - 1]
   spec counts = last.outcome(bird) == :missed
-    and last.date <= today
+    and period.has(last.date)
     and season.day_of(last.date) is some(day)
     and day >= since
-  claim gather(walks, bird).through(today).minutes_missed_since(season, since)
-    == gather(walks[..walks.size - 1], bird).through(today).minutes_missed_since(season, since)
+  claim gather(walks, bird).within(period).minutes_missed_since(season, since)
+    == gather(walks[..walks.size - 1], bird).within(period).minutes_missed_since(season, since)
       + if counts { Int(last.minutes) } else { 0 }
 
-  searches_join(walks, bird, today)
+  searches_join(walks, bird, period)
 }
 
-proof fn sightings_join(walks: [Walk], bird: Text, today: Date) {
+proof fn sightings_join(walks: [Walk], bird: Text, period: Period) {
   require walks.size > 0
 
   spec last = walks[walks.size - 1]
-  claim gather(walks, bird).through(today).sightings
-    == gather(walks[..walks.size - 1], bird).through(today).sightings
-      + if last.date <= today and last.accepted.has(bird) { [last.date] } else { [] }
+  claim gather(walks, bird).within(period).sightings
+    == gather(walks[..walks.size - 1], bird).within(period).sightings
+      + if period.has(last.date) and last.accepted.has(bird) { [last.date] } else { [] }
 }
 
-proof fn searches_come_from_their_spring(walks: [Walk], bird: Text, today: Date, season: Spring) {
+proof fn searches_come_from_their_spring(
+  walks: [Walk],
+  bird: Text,
+  period: Period,
+  season: Spring,
+) {
   spec own = walks.filter(it => season.has(it.date))
-  claim gather(walks, bird).through(today).searches.filter(it => season.has(it.date))
-    == gather(own, bird).through(today).searches
+  claim gather(walks, bird).within(period).searches.filter(it => season.has(it.date))
+    == gather(own, bird).within(period).searches
 
   if walks.last() is some(last) {
     spec earlier = walks[..walks.size - 1]
-    searches_come_from_their_spring(earlier, bird, today, season)
-    searches_join(walks, bird, today)
-    if season.has(last.date) { searches_join(own, bird, today) }
+    searches_come_from_their_spring(earlier, bird, period, season)
+    searches_join(walks, bird, period)
+    if season.has(last.date) { searches_join(own, bird, period) }
   }
 }
 
@@ -115,57 +120,65 @@ pub proof fn same_walks_agree(
   walks: [Walk],
   others: [Walk],
   bird: Text,
-  today: Date,
+  period: Period,
   season: Spring,
 ) {
   require walks.filter(it => season.has(it.date)) == others.filter(it => season.has(it.date))
-  claim gather(walks, bird).through(today).agrees_in(gather(others, bird).through(today), season)
+  claim gather(walks, bird).within(period).agrees_in(gather(others, bird).within(period), season)
 
-  searches_come_from_their_spring(walks, bird, today, season)
-  searches_come_from_their_spring(others, bird, today, season)
-  first_sighting_is_shared(walks, others, bird, today, season)
-  first_sighting_is_shared(others, walks, bird, today, season)
+  searches_come_from_their_spring(walks, bird, period, season)
+  searches_come_from_their_spring(others, bird, period, season)
+  first_sighting_is_shared(walks, others, bird, period, season)
+  first_sighting_is_shared(others, walks, bird, period, season)
 }
 
 proof fn first_sighting_is_shared(
   walks: [Walk],
   others: [Walk],
   bird: Text,
-  today: Date,
+  period: Period,
   season: Spring,
 ) {
   require walks.filter(it => season.has(it.date)) == others.filter(it => season.has(it.date))
-  claim if gather(walks, bird).through(today).first_seen(season) is some(first) {
-    gather(others, bird).through(today).first_seen(season) is some(other) and other <= first
+  claim if gather(walks, bird).within(period).first_seen(season) is some(first) {
+    gather(others, bird).within(period).first_seen(season) is some(other) and other <= first
   }
 
-  if gather(walks, bird).through(today).first_seen(season) is some(first) {
+  if gather(walks, bird).within(period).first_seen(season) is some(first) {
     spec date = season.date_on(first)
-    prove gather(walks, bird).sightings.has(date) and date <= today
+    prove gather(walks, bird).sightings.has(date) and period.has(date)
     prove any walk in walks.filter(it => season.has(it.date)) {
       walk.accepted.has(bird) and walk.date == date
     }
 
     prove any walk in others { walk.accepted.has(bird) and walk.date == date }
-    prove gather(others, bird).through(today).sightings.has(date)
+    prove gather(others, bird).within(period).sightings.has(date)
   }
 }
 
-pub proof fn later_walks_are_unknown(walks: [Walk], bird: Text, today: Date) {
+pub proof fn later_walks_are_unknown(walks: [Walk], bird: Text, period: Period) {
   claim identical(
-    gather(walks, bird).through(today),
-    gather(walks.filter(walk => walk.date <= today), bird).through(today),
+    gather(walks, bird).within(period),
+    gather(walks.filter(walk => walk.date <= period.today), bird).within(period),
   )
 
   if walks.last() is some(last) {
     spec earlier = walks[..walks.size - 1]
-    spec kept = walks.filter(walk => walk.date <= today)
-    later_walks_are_unknown(earlier, bird, today)
-    searches_join(walks, bird, today)
-    sightings_join(walks, bird, today)
-    if last.date <= today {
-      searches_join(kept, bird, today)
-      sightings_join(kept, bird, today)
+    spec kept = walks.filter(walk => walk.date <= period.today)
+    later_walks_are_unknown(earlier, bird, period)
+    searches_join(walks, bird, period)
+    sightings_join(walks, bird, period)
+    if last.date <= period.today {
+      searches_join(kept, bird, period)
+      sightings_join(kept, bird, period)
     }
   }
+}
+
+pub proof fn walk_outside_is_no_evidence(walks: [Walk], at: Size, bird: Text, period: Period) {
+  require at < walks.size and not period.has(walks[at].date)
+  claim identical(
+    gather(walks, bird).within(period),
+    gather(walks[..at] + walks[at + 1..], bird).within(period),
+  )
 }

@@ -2,17 +2,17 @@
 part of report
 
 spec fn known_from(walks: [Walk], question: Question) -> Evidence {
-  evidence.gather(walks, question.bird).through(question.today)
+  evidence.gather(walks, question.bird).within(question.period())
 }
 
 proof fn sightings_follow_walks(walks: [Walk], question: Question) {
   claim every date in known_from(walks, question).sightings {
     date <= question.today
-      and (any walk in walks { walk.accepted.has(question.bird) and walk.date == date })
+      and (any walk in walks { is_accepted(walk, question) and walk.date == date })
   }
 
   claim every walk in walks {
-    if walk.accepted.has(question.bird) and walk.date <= question.today {
+    if is_accepted(walk, question) and walk.date <= question.today {
       known_from(walks, question).sightings.has(walk.date)
     }
   }
@@ -22,7 +22,7 @@ proof fn arrival_follows_walks(walks: [Walk], question: Question, found: Arrival
   require found.spring.hemisphere == question.hemisphere
   require known_from(walks, question).first_seen(found.spring) == found.first_seen
   claim was_logged(found, walks, question)
-  claim ends_by_every_sighting(found, walks, question.bird)
+  claim ends_by_every_sighting(found, walks, question)
 
   sightings_follow_walks(walks, question)
   spring.days_follow_dates(
@@ -35,7 +35,7 @@ proof fn arrival_follows_walks(walks: [Walk], question: Question, found: Arrival
 proof fn arrivals_follow_walks(walks: [Walk], question: Question, arrivals: [Arrival]) {
   require are_springs_seen(arrivals, known_from(walks, question), question.hemisphere)
   claim every found in arrivals {
-    was_logged(found, walks, question) and ends_by_every_sighting(found, walks, question.bird)
+    was_logged(found, walks, question) and ends_by_every_sighting(found, walks, question)
   } by {
     arrival_follows_walks(walks, question, found)
   }
@@ -59,15 +59,15 @@ proof fn watch_adds_up(walks: [Walk], question: Question, found: Arrival) {
   if walks.last() is some(last) {
     spec earlier = walks[..walks.size - 1]
     watch_adds_up(earlier, question, found)
-    evidence.watch_grows(walks, question.bird, question.today, found.spring, found.first_seen)
+    evidence.watch_grows(walks, question.bird, question.period(), found.spring, found.first_seen)
     one_watch_follows_its_walk(last, question, found)
   }
 }
 
 proof fn one_watch_follows_its_walk(walk: Walk, question: Question, found: Arrival) {
   require found.first_date() <= question.today
-  claim minutes_on_watch(walk, question.bird, found)
-    == evidence.watch_on(walk, question.bird, question.today, found.spring, found.first_seen)
+  claim minutes_on_watch(walk, question, found)
+    == evidence.watch_on(walk, question.bird, question.period(), found.spring, found.first_seen)
 }
 
 proof fn first_dates_follow_walks(walks: [Walk], question: Question, report: Report) {
@@ -99,7 +99,7 @@ proof fn overdue_follows_earliest_date(walks: [Walk], question: Question, report
 }
 
 proof fn searches_add_up(walks: [Walk], question: Question, since: Int) {
-  spec known = evidence.gather(walks, question.bird).through(question.today)
+  spec known = evidence.gather(walks, question.bird).within(question.period())
   claim known.minutes_missed_since(spring.latest(question.today, question.hemisphere), since)
     == walks.sum(walk => minutes_in_vain(walk, question, since))
 
@@ -109,7 +109,7 @@ proof fn searches_add_up(walks: [Walk], question: Question, since: Int) {
     evidence.misses_grow(
       walks,
       question.bird,
-      question.today,
+      question.period(),
       spring.latest(question.today, question.hemisphere),
       since,
     )
@@ -184,6 +184,7 @@ proof fn shift_for_uses_watched(
 }
 
 proof fn from_evidence_uses_watched(known: Evidence, question: Question) {
+  require has_no_winter_sighting(known, question)
   claim if from_evidence(known, question) returns report {
     is_shift_of_watched(report.shift, report.arrivals, known, question)
   }
@@ -230,7 +231,7 @@ proof fn same_walks_teach_the_same(
 
   if applies {
     prove every season in springs { one.agrees_in(other, season) } by {
-      evidence.same_walks_agree(walks, others, question.bird, question.today, season)
+      evidence.same_walks_agree(walks, others, question.bird, question.period(), season)
     }
 
     habits_come_from_their_springs(one, other, springs, question.fixed_usual_day())
