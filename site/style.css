@@ -24,7 +24,7 @@
 [data-standing="unsettled"] { --tone: var(--violet) }
 [data-standing="due"] { --tone: var(--amber) }
 [data-standing="expected"] { --tone: var(--blue) }
-[data-standing="not_found"], [data-standing="unknown"] { --tone: var(--gray) }
+[data-standing="past"], [data-standing="not_found"], [data-standing="unknown"] { --tone: var(--gray) }
 
 body { background: var(--paper) }
 .shell > header { background: var(--sheet) }

@@ -11,6 +11,9 @@ part proofs/detection
 // sighting say how easy a newly arrived bird is to find.
 pub const learning_days = 42
 
+// A bird that passes through is taken to stay for this many days.
+pub const passage_days = 7
+
 // These are encounters per hour, from one in a hundred hours to one every five minutes.
 const rates = List.filled_by(40, step => 0.01 * 1.2.powi(step))
 
@@ -23,11 +26,11 @@ pub type Detection { weights: List<F64>, pub readonly searches: Int, pub readonl
   claim @weights.size == rates.size
 
 // Learns from just these springs, each of which has a sighting.
-pub fn learn(evidence: Evidence, springs: [Spring]) -> Detection {
+pub fn learn(evidence: Evidence, springs: [Spring], passes_through: Bool) -> Detection {
   proved require evidence.has_sightings_in(springs)
   claim never panics
 
-  fit(searches_once_here(evidence, springs))
+  fit(searches_once_here(evidence, springs, passes_through))
 }
 
 fn fit(searches: [Search]) -> Detection {
@@ -45,25 +48,28 @@ fn fit(searches: [Search]) -> Detection {
 }
 
 // The day of the first sighting is left out, since it was picked for being a find.
-fn searches_once_here(evidence: Evidence, springs: [Spring]) -> List<Search> {
+fn searches_once_here(evidence: Evidence, springs: [Spring], passes_through: Bool) -> List<Search> {
   proved require evidence.has_sightings_in(springs)
   claim never panics
-  claim result == all_once_here(evidence, springs)
+  claim result == all_once_here(evidence, springs, passes_through)
 
   var chosen = List<Search>()
-  for season in springs { chosen += searches_after_first(evidence, season) }
+  for season in springs {
+    chosen += searches_after_first(evidence, season, passes_through)
+  }
+
   chosen
 }
 
-fn searches_after_first(evidence: Evidence, season: Spring) -> List<Search> {
+fn searches_after_first(evidence: Evidence, season: Spring, passes_through: Bool) -> List<Search> {
   proved require evidence.first_seen(season) is not none
   claim never panics
-  claim result == once_here(evidence, season)
+  claim result == once_here(evidence, season, passes_through)
 
   first = evidence.first_seen(season) else panic("it was seen in this spring")
-  evidence.searches_in(season).filter(
-    search => season.day_of(search.date) is some(day) and first < day <= first + learning_days
-  )
+  days = if passes_through { passage_days } else { learning_days }
+  evidence.searches_in(season)
+    .filter(search => season.day_of(search.date) is some(day) and first < day <= first + days)
 }
 
 fn log_prior(rate: F64) -> F64 { -0.5 * ((rate / usual_rate).ln() / usual_log_spread).powi(2) }

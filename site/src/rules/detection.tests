@@ -1,9 +1,9 @@
 import ./helpers { complete, date, incomplete }
 import ./walk { Minutes, Walk }
 
-fn learned_from(walks: [Walk]) -> Detection {
+fn learned_from(walks: [Walk], passes_through: Bool = false) -> Detection {
   known = evidence.gather(walks, "Cuckoo")
-  learn(known, known.springs_seen(:north))
+  learn(known, known.springs_seen(:north), passes_through)
 }
 
 // After a first sighting each April, forty daily walks find the bird on one in every `period`.
@@ -46,6 +46,18 @@ test "only complete lists in the six weeks after the first sighting teach anythi
     complete("2024-04-10", 60),
   ])
 
+  expect (detection.finds, detection.searches) == (1, 2)
+}
+
+test "for a bird that passes through, only the seven days after it do" {
+  walks = [
+    complete("2025-04-01", 60, ["Cuckoo"]),
+    complete("2025-04-02", 60, ["Cuckoo"]),
+    complete("2025-04-08", 60),
+    complete("2025-04-09", 60, ["Cuckoo"]),
+  ]
+
+  detection = learned_from(walks, passes_through: true)
   expect (detection.finds, detection.searches) == (1, 2)
 }
 

@@ -1,14 +1,18 @@
 // Where a bird stands in a spring in which she hasn't yet seen it.
 import time { Date }
 import ./arrival { Arrival }
-import ./detection { Detection }
+import ./detection { Detection, passage_days }
 import ./evidence { Evidence }
 import ./odds { Odds, Window }
 import ./pattern { Pattern }
 import ./spring { Day, Spring }
 
-// A bird is `unsettled` when its usual dates have passed, but she hasn't looked enough to know.
-pub type Stage = expected | due | unsettled | overdue
+// A bird is `unsettled` when its usual dates have passed, but she hasn't looked enough to know. One
+// that passes through is `past` instead, however much she looks, since it may have come and gone.
+pub type Stage = expected | due | unsettled | overdue | past
+
+// What she has said of a bird, in the terms of one spring. `start` is the day of its start date.
+pub data Visit { season: Spring, start: Day, passes_through: Bool } where start <= season.last_day()
 
 // A bird is taken to stay away in one spring for every nine in which it comes. Otherwise a late
 // bird would seem sure to be here, however long she had looked for it.
@@ -16,8 +20,9 @@ const odds_of_staying_away = 1.0 / 9.0
 
 const days_before_first_dates = 7
 
-// What the usual dates rest on. First dates alone give no odds for each day.
-pub type Basis = first_dates | learned(odds: Odds, chance_here: F64)
+// What the usual dates rest on. First dates alone give no odds for each day, and a bird that passes
+// through has no `chance_here`, since the odds don't say when it leaves.
+pub type Basis = first_dates | learned(odds: Odds, chance_here: F64?)
 
 // `window` says when it usually comes. `minutes_searched` is the time that she has spent on
 // complete lists without it since the last day of that window, including that day.
@@ -28,16 +33,19 @@ pub spec fn Forecast.has_right_stage(
   chances: Detection,
   season: Spring,
   today: Date,
+  passes_through: Bool,
 ) -> Bool {
   opaque
   if @window.last > season.last_day() { return false }
   (first, last) = (season.date_on(@window.first), season.date_on(@window.last))
   has_looked_enough = chances.chance_of_missing(@minutes_searched) <= 0.1
+  is_late = if passes_through { time.days_between(last, today) > 7 } else { today > last }
   match @stage {
     :expected => today < first
-    :due => first <= today <= last
-    :unsettled => today > last and not has_looked_enough
-    :overdue => today > last and has_looked_enough and @minutes_searched > 0
+    :due => first <= today and not is_late
+    :unsettled => is_late and not passes_through and not has_looked_enough
+    :overdue => is_late and not passes_through and has_looked_enough and @minutes_searched > 0
+    :past => is_late and passes_through
   }
 }
 
@@ -93,42 +101,40 @@ pub fn make(
   detection: Detection,
   habits: Pattern,
   earliest: Day,
-  season: Spring,
-  start: Day,
+  visit: Visit,
   today: Day,
 ) -> Forecast {
-  proved require today <= season.last_day() and earliest <= season.last_day()
-  proved require start <= season.last_day()
+  proved require today <= visit.season.last_day() and earliest <= visit.season.last_day()
   claim never panics
-  claim result.runs_on_to(earliest, start)
+  claim result.runs_on_to(earliest, visit.start)
 
+  season = visit.season
   expected = habits.expectation(season.year)
   odds = Odds(expected[..=season.last_day()])
   escapes = arrival.chances_of_escape(evidence.minutes_missed(season)[..=today], detection)
-  basis = Basis.learned(odds, chance_here(odds, escapes))
+  basis = Basis.learned(odds, if visit.passes_through { none } else { chance_here(odds, escapes) })
   likely = odds.window()
-  window = Window { ..likely, last: max(likely.last, earliest) }.no_sooner_than(start)
-  judge(evidence, detection, window, basis, season, today)
+  window = Window { ..likely, last: max(likely.last, earliest) }.no_sooner_than(visit.start)
+  judge(evidence, detection, window, basis, visit, today)
 }
 
 pub fn from_first_dates(
   evidence: Evidence,
   detection: Detection,
   arrivals: [Arrival],
-  season: Spring,
-  start: Day,
+  visit: Visit,
   today: Day,
 ) -> Forecast {
-  proved require every came in arrivals { came.spring.hemisphere == season.hemisphere }
-  proved require not arrivals.is_empty() and start <= season.last_day()
+  proved require every came in arrivals { came.spring.hemisphere == visit.season.hemisphere }
+  proved require not arrivals.is_empty()
   claim never panics
-  claim result.spans_first_dates(arrivals, season, start)
+  claim result.spans_first_dates(arrivals, visit.season, visit.start)
   claim every came in arrivals {
-    season.anniversary_of(came.first_date()) <= result.window.last
+    visit.season.anniversary_of(came.first_date()) <= result.window.last
   }
 
-  window = window_over(anniversaries(arrivals, season)).no_sooner_than(start)
-  judge(evidence, detection, window, :first_dates, season, today)
+  window = window_over(anniversaries(arrivals, visit.season)).no_sooner_than(visit.start)
+  judge(evidence, detection, window, :first_dates, visit, today)
 }
 
 // The days of this spring that have the same day and month as the first sightings.
@@ -157,25 +163,38 @@ fn judge(
   detection: Detection,
   window: Window,
   basis: Basis,
-  season: Spring,
+  visit: Visit,
   today: Day,
 ) -> Forecast {
-  proved require window.last <= season.last_day()
-  claim result.window == window and identical(result.basis, basis)
-  claim result.has_right_stage(detection, season, season.date_on(today))
-  claim (result.stage == :expected) == (today < result.window.first)
-  claim (result.stage == :due) == (result.window.first <= today <= result.window.last)
-  claim (result.stage == :overdue)
-    == (today > result.window.last and detection.is_enough(result.minutes_searched))
-  claim result.minutes_searched == evidence.minutes_missed_since(season, result.window.last)
+  spec last_due = window.last + if visit.passes_through { 7 } else { 0 }
 
-  minutes_searched = evidence.minutes_missed_since(season, window.last)
-  stage = stage_on(today, window, detection.is_enough(minutes_searched))
+  proved require window.last <= visit.season.last_day()
+  claim result.window == window and identical(result.basis, basis)
+  claim result.has_right_stage(
+    detection,
+    visit.season,
+    visit.season.date_on(today),
+    visit.passes_through,
+  )
+  claim (result.stage == :expected) == (today < result.window.first)
+  claim (result.stage == :due) == (result.window.first <= today <= last_due)
+  claim (result.stage == :overdue)
+    == (today > last_due
+      and not visit.passes_through
+      and detection.is_enough(result.minutes_searched))
+  claim result.minutes_searched == evidence.minutes_missed_since(visit.season, result.window.last)
+
+  minutes_searched = evidence.minutes_missed_since(visit.season, window.last)
+  stage = stage_on(today, window, visit.passes_through, detection.is_enough(minutes_searched))
   Forecast { window, basis, stage, minutes_searched }
 }
 
-fn stage_on(today: Day, window: Window, has_looked_enough: Bool) -> Stage {
+fn stage_on(today: Day, window: Window, passes_through: Bool, has_looked_enough: Bool) -> Stage {
   if today < window.first { return :expected }
+  if passes_through {
+    return if today <= window.last + passage_days { :due } else { :past }
+  }
+
   if today <= window.last { return :due }
   if has_looked_enough { :overdue } else { :unsettled }
 }

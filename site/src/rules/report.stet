@@ -3,7 +3,7 @@ import time { Date }
 import ./arrival { Arrival }
 import ./detection { Detection }
 import ./evidence { Evidence, Period }
-import ./forecast { Forecast }
+import ./forecast { Forecast, Visit }
 import ./line { Line }
 import ./pattern { Pattern, Shift }
 import ./spring { Day, Hemisphere, Spring }
@@ -34,6 +34,7 @@ pub data Question {
   hemisphere: Hemisphere,
   usual_date: Date? = none,
   start_date: Date? = none,
+  passes_through: Bool = false,
   wants_shift: Bool = true,
 }
 
@@ -96,6 +97,14 @@ pub fn study(walks: [Walk], question: Question) -> Report {
     minutes > 0 and result.detection.chance_of_missing(minutes) <= 0.1
   }
 
+  // A bird that passes through is never overdue, and never needs a look.
+  claim if question.passes_through and result.outlook is :awaited(ahead) {
+    ahead.stage != :overdue and ahead.stage != :unsettled
+  }
+
+  // It alone is given no chance of being here unseen.
+  claim has_right_chance(result.outlook, question)
+
   // No bird is overdue on or before its earliest date.
   claim if result.outlook is :awaited(ahead) and ahead.stage == :overdue {
     is_past_earliest_date(walks, question)
@@ -109,9 +118,10 @@ pub fn study(walks: [Walk], question: Question) -> Report {
   claim has_right_kind(result.outlook, result.arrivals, question)
 
   // It's then due on just its usual dates, and after them overdue as soon as she has looked enough.
+  // One that passes through is due for seven days more, and then past.
   claim if result.outlook is :awaited(ahead) {
     spec season = spring.latest(question.today, question.hemisphere)
-    ahead.has_right_stage(result.detection, season, question.today)
+    ahead.has_right_stage(result.detection, season, question.today, question.passes_through)
       and ahead.minutes_searched
         == walks.sum(walk => minutes_in_vain(walk, question, ahead.window.last))
   }
@@ -148,6 +158,7 @@ fn from_evidence(known: Evidence, question: Question) -> Report {
   claim is_fair(result.outlook, known, result.detection, question)
   claim shows_this_spring(result.outlook, result.arrivals, question)
   claim has_right_kind(result.outlook, result.arrivals, question)
+  claim has_right_chance(result.outlook, question)
   claim waits_for_earliest_date(result.outlook, result.arrivals, question)
 
   claim every found in result.arrivals { found.was_watched == known.was_watched(found.spring) }
@@ -160,7 +171,7 @@ fn from_evidence(known: Evidence, question: Question) -> Report {
   )
 
   springs = known.springs_seen(question.hemisphere)
-  (chances, habits) = learn(known, springs, question.fixed_usual_day())
+  (chances, habits) = learn(known, springs, question.fixed_usual_day(), question.passes_through)
   habits_now = habits.with_usual_day(question.usual_day())
   only_first_dates = has_only_first_dates(known, chances, question)
   arrivals = springs.map(it => {
@@ -185,12 +196,17 @@ fn from_evidence(known: Evidence, question: Question) -> Report {
   }
 }
 
-fn learn(known: Evidence, springs: [Spring], usual_day: Day?) -> (Detection, Pattern) {
+fn learn(
+  known: Evidence,
+  springs: [Spring],
+  usual_day: Day?,
+  passes_through: Bool,
+) -> (Detection, Pattern) {
   proved require known.has_sightings_in(springs)
   claim never panics
   claim result.1.spring_count() == springs.size
 
-  chances = detection.learn(known, springs)
+  chances = detection.learn(known, springs, passes_through)
   clues = springs.map(season => arrival.clue(known, chances, season))
   (chances, pattern.learn(clues, usual_day))
 }
@@ -207,7 +223,7 @@ fn shift_for(known: Evidence, habits: Pattern, arrivals: [Arrival], question: Qu
   watched = watched_springs(arrivals)
   if not question.wants_shift or watched.size < pattern.springs_for_a_shift { return none }
   if watched.size == arrivals.size { return habits.shift() }
-  (_, watched_habits) = learn(known, watched, question.fixed_usual_day())
+  (_, watched_habits) = learn(known, watched, question.fixed_usual_day(), question.passes_through)
   watched_habits.shift()
 }
 
@@ -240,6 +256,7 @@ fn outlook_for(
   claim is_fair(result, known, chances, question)
   claim shows_this_spring(result, arrivals, question)
   claim has_right_kind(result, arrivals, question)
+  claim has_right_chance(result, question)
   claim waits_for_earliest_date(result, arrivals, question)
   claim if result is :awaited(ahead) {
     spec this_spring = spring.latest(question.today, question.hemisphere)
@@ -257,11 +274,12 @@ fn outlook_for(
   today = season.day_of(question.today) else return :not_found
   earliest = forecast.earliest_day(arrivals, question.usual_day(), season) else return :unknown
   start = season.start_day(question.start_date)
+  visit = Visit { season, start, passes_through: question.passes_through }
   if only_first_dates {
-    return :awaited(forecast.from_first_dates(known, chances, arrivals, season, start, today))
+    return :awaited(forecast.from_first_dates(known, chances, arrivals, visit, today))
   }
 
-  :awaited(forecast.make(known, chances, habits, earliest, season, start, today))
+  :awaited(forecast.make(known, chances, habits, earliest, visit, today))
 }
 
 // The median, over the springs, of the day on which it probably came, or else was first seen.

@@ -34,7 +34,7 @@ fn forecast_of(report: Report) -> Forecast {
 }
 
 fn chance_here(report: Report) -> F64 {
-  :learned(_, chance) = forecast_of(report).basis else panic("it has only first dates")
+  :learned(_, some(chance)) = forecast_of(report).basis else panic("it has only first dates")
   chance
 }
 
@@ -180,7 +180,7 @@ test "any diary gives real odds, and windows that end by the first sighting" (en
   walks = entries.map(entry => entry.walk())
   report = ask(walks, "2025-06-30")
   if report.outlook is :awaited(ahead) and ahead.basis is :learned(_, chance) {
-    expect 0.0 <= chance <= 1.0
+    expect chance is some(it) and 0.0 <= it <= 1.0
   }
 
   for found in report.arrivals {

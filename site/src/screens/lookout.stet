@@ -28,7 +28,7 @@ pub view Lookout(reports: List<Report>, season: Spring, today: Day) {
 
 pub view Chances(ahead: Forecast, chances: Detection) {
   <dl class="chances">
-    if ahead.basis is :learned(_, chance_here) {
+    if ahead.basis is :learned(_, some(chance_here)) {
       <Chance label="Here already, unseen" chance={chance_here}/>
     }
     <Chance label="If here, found in an hour" chance={chances.chance_of_finding(60)}/>

@@ -51,14 +51,14 @@ pub fn headline(reports: [Report]) -> Text {
 
 // The birds that could be here, the most pressing first, and then the next few to come.
 pub fn to_look_for(reports: [Report]) -> List<Report> {
-  // Every bird that may be here gets a card, and none that she has seen does.
+  // Every bird that may be here gets a card, and none that she has seen or that's past does.
   claim every found in reports {
-    if found.outlook is :awaited(ahead) and ahead.stage != :expected {
+    if found.outlook is :awaited(ahead) and ahead.stage is (:due | :unsettled | :overdue) {
       result.any(it => identical(it, found))
     }
   }
 
-  claim every found in result { found.outlook is :awaited(_) }
+  claim every found in result { found.outlook is :awaited(ahead) and ahead.stage != :past }
 
   pressing = [Standing.overdue, :due, :unsettled].flat_map(wanted => {
     reports.filter(it => standing.of(it.outlook) == wanted)
@@ -77,6 +77,7 @@ pub fn advice(ahead: Forecast, chances: Detection, season: Spring, today: Day) -
     :expected =>
       "{usual_dates}, so it's due in {(ahead.window.first - today).with_noun("day", "days")}."
     :due => "{usual_dates}."
+    :past => "{usual_dates}, so it may have come and gone."
     :unsettled => {
       more = words.length(chances.minutes_needed() - ahead.minutes_searched)
       "{usually_by}, but you may just have missed it. Another {more} of complete lists would tell."

@@ -9,6 +9,7 @@ pub table Standing | label: Str {
   unsettled        | "Needs a look"
   due              | "Due"
   expected         | "On its way"
+  past             | "Probably past"
   not_found        | "Not found"
   unknown          | "No date yet"
 }
@@ -16,6 +17,7 @@ pub table Standing | label: Str {
 pub fn of(outlook: Outlook) -> Standing {
   claim (result.label == "Overdue") == (outlook is :awaited(ahead) and ahead.stage == :overdue)
   claim (result.label == "Due") == (outlook is :awaited(ahead) and ahead.stage == :due)
+  claim (result.label == "Probably past") == (outlook is :awaited(ahead) and ahead.stage == :past)
   claim (result.label == "Arrived") == (outlook is :arrived(_))
 
   match outlook {
@@ -27,6 +29,7 @@ pub fn of(outlook: Outlook) -> Standing {
       :due => :due
       :unsettled => :unsettled
       :overdue => :overdue
+      :past => :past
     }
   }
 }

@@ -158,10 +158,18 @@ spec fn has_right_kind(outlook: Outlook, arrivals: [Arrival], question: Question
   }
 }
 
+spec fn has_right_chance(outlook: Outlook, question: Question) -> Bool {
+  if outlook is :awaited(ahead) and ahead.basis is :learned(_, chance_here) {
+    (chance_here is none) == question.passes_through
+  } else {
+    true
+  }
+}
+
 spec fn is_fair(outlook: Outlook, known: Evidence, chances: Detection, question: Question) -> Bool {
   :awaited(ahead) = outlook else return true
   season = spring.latest(question.today, question.hemisphere)
-  ahead.has_right_stage(chances, season, question.today)
+  ahead.has_right_stage(chances, season, question.today, question.passes_through)
     and ahead.minutes_searched == known.minutes_missed_since(season, ahead.window.last)
 }
 

@@ -126,8 +126,11 @@ spec fn is_shift_of_watched(
   watched = springs_watched(arrivals)
   known.has_sightings_in(watched)
     and if question.wants_shift and watched.size >= 3 {
-      learn(known, watched, question.fixed_usual_day()) returns _
-        and identical(shift, learn(known, watched, question.fixed_usual_day()).1.shift())
+      learn(known, watched, question.fixed_usual_day(), question.passes_through) returns _
+        and identical(
+          shift,
+          learn(known, watched, question.fixed_usual_day(), question.passes_through).1.shift(),
+        )
     } else {
       shift is none
     }
@@ -138,15 +141,18 @@ proof fn habits_come_from_their_springs(
   other: Evidence,
   springs: [Spring],
   usual_day: Day?,
+  passes_through: Bool,
 ) {
   require one.has_sightings_in(springs) and other.has_sightings_in(springs)
   require every season in springs { one.agrees_in(other, season) }
-  claim if learn(one, springs, usual_day) returns first {
-    if learn(other, springs, usual_day) returns second { identical(first.1, second.1) }
+  claim if learn(one, springs, usual_day, passes_through) returns first {
+    if learn(other, springs, usual_day, passes_through) returns second {
+      identical(first.1, second.1)
+    }
   }
 
-  detection.learns_from_springs_alone(one, other, springs)
-  if detection.learn(one, springs) returns chances {
+  detection.learns_from_springs_alone(one, other, springs, passes_through)
+  if detection.learn(one, springs, passes_through) returns chances {
     prove every season in springs {
       if arrival.clue(one, chances, season) returns first {
         if arrival.clue(other, chances, season) returns second { identical(first, second) }
@@ -164,8 +170,11 @@ spec fn is_learned_from(
   question: Question,
 ) -> Bool {
   known.has_sightings_in(springs)
-    and learn(known, springs, question.fixed_usual_day()) returns _
-    and identical(habits, learn(known, springs, question.fixed_usual_day()).1)
+    and learn(known, springs, question.fixed_usual_day(), question.passes_through) returns _
+    and identical(
+      habits,
+      learn(known, springs, question.fixed_usual_day(), question.passes_through).1,
+    )
 }
 
 proof fn shift_for_uses_watched(
@@ -195,6 +204,7 @@ proof fn from_evidence_uses_watched(known: Evidence, question: Question) {
       known,
       known.springs_seen(question.hemisphere),
       question.fixed_usual_day(),
+      question.passes_through,
     ) returns learned {
       shift_for_uses_watched(known, learned.1, report.arrivals, question)
     }
@@ -222,8 +232,8 @@ proof fn same_walks_teach_the_same(
     and one.has_sightings_in(springs)
     and other.has_sightings_in(springs)
   claim if applies {
-    if learn(one, springs, question.fixed_usual_day()) returns first {
-      if learn(other, springs, question.fixed_usual_day()) returns second {
+    if learn(one, springs, question.fixed_usual_day(), question.passes_through) returns first {
+      if learn(other, springs, question.fixed_usual_day(), question.passes_through) returns second {
         identical(first.1, second.1)
       }
     }
@@ -234,6 +244,12 @@ proof fn same_walks_teach_the_same(
       evidence.same_walks_agree(walks, others, question.bird, question.period(), season)
     }
 
-    habits_come_from_their_springs(one, other, springs, question.fixed_usual_day())
+    habits_come_from_their_springs(
+      one,
+      other,
+      springs,
+      question.fixed_usual_day(),
+      question.passes_through,
+    )
   }
 }
