@@ -4,7 +4,7 @@ import locale
 import storage
 import time { Date }
 import ./field_guide
-import ./rules/diary { BirdNote, Diary, Settings }
+import ./rules/diary { Diary, Kind, Settings }
 import ./rules/sample
 import ./rules/spring { Day, Hemisphere, Spring }
 import ./rules/walk { Walk }
@@ -91,20 +91,27 @@ pub fn true_arrival(bird: Text, year: Spring) -> Day? {
   if year.date_on(day) <= sample.today { day } else { none }
 }
 
-pub fn set_note(bird: Str, note: BirdNote?) {
-  match @book {
-    :own => @saved_settings.change(it => it.set_note(bird, note))
-    :sample => @example.diary.settings.set_note(bird, note)
+fn change_settings(chosen: Book, make_change: pure fn(edit Settings)) {
+  match chosen {
+    :own => @saved_settings.change(make_change)
+    :sample => make_change(edit @example.diary.settings)
   }
 }
 
-pub fn follow(bird: Str, is_followed: Bool) {
-  set_note(bird, BirdNote { ..@current.note_on(bird), is_followed })
+pub fn follow(bird: Str) { change_settings(@book, it => it.follow(bird)) }
+
+pub fn forget(bird: Str) { change_settings(@book, it => it.set_note(bird, none)) }
+
+pub fn set_kind(bird: Str, kind: Kind) { change_settings(@book, it => it.set_kind(bird, kind)) }
+
+pub fn set_start_date(bird: Str, date: Date?) {
+  change_settings(@book, it => it.set_start_date(bird, date))
+}
+
+pub fn set_usual_date(bird: Str, date: Date?) {
+  change_settings(@book, it => it.set_usual_date(bird, date))
 }
 
 pub fn set_hemisphere(hemisphere: Hemisphere) {
-  match @book {
-    :own => @saved_settings.change(it => it.hemisphere = hemisphere)
-    :sample => @example.diary.settings.hemisphere = hemisphere
-  }
+  change_settings(@book, it => it.hemisphere = hemisphere)
 }

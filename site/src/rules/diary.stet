@@ -7,9 +7,35 @@ import ./report { Question, Report }
 import ./spring { Day, Hemisphere, Spring }
 import ./walk { Walk }
 
-// A bird that isn't followed, such as a resident, stays on her lists but gets no estimates. Only
-// the day and month of `usual_date` matter.
-pub data BirdNote { is_followed: Bool = true, usual_date: Date? = none }
+// A bird that isn't followed, such as a resident, stays on her lists but gets no estimates.
+pub table Kind   | label: Str {
+  summer_visitor | "Summer visitor"
+  passes_through | "Passes through"
+  not_followed   | "Not followed"
+}
+
+// Only the day and month of the two dates matter.
+pub data BirdNote {
+  is_followed: Bool = true,
+  usual_date: Date? = none,
+  passes_through: Bool = false,
+  start_date: Date? = none,
+}
+
+// Her dates are kept in a fixed year, so that they still match their options in later ones.
+pub const any_common_year = 2001
+
+pub fn BirdNote.kind(self) -> Kind {
+  if not @is_followed { return :not_followed }
+  if @passes_through { :passes_through } else { :summer_visitor }
+}
+
+pub fn BirdNote.with_kind(self, kind: Kind) -> BirdNote {
+  claim result.kind() == kind
+  claim result.usual_date == @usual_date and result.start_date == @start_date
+
+  BirdNote { ..self, is_followed: kind != :not_followed, passes_through: kind == :passes_through }
+}
 
 pub data Settings { hemisphere: Hemisphere = :north, notes: Map<Text, BirdNote> = Map() }
 
@@ -20,10 +46,30 @@ pub fn Settings.set_note(edit self, bird: Str, note: BirdNote?) {
   if note is some(kept) { @notes[bird] = kept } else { _ = @notes.swap_remove(bird) }
 }
 
+fn Settings.note_on(self, bird: Str) -> BirdNote { @notes.get(bird) else BirdNote {} }
+
+pub fn Settings.set_kind(edit self, bird: Str, kind: Kind) {
+  @notes[bird] = @note_on(bird).with_kind(kind)
+}
+
+pub fn Settings.set_start_date(edit self, bird: Str, start_date: Date?) {
+  @notes[bird] = BirdNote { ..@note_on(bird), start_date }
+}
+
+pub fn Settings.set_usual_date(edit self, bird: Str, usual_date: Date?) {
+  @notes[bird] = BirdNote { ..@note_on(bird), usual_date }
+}
+
+// A bird that she follows already keeps its choices.
+pub fn Settings.follow(edit self, bird: Str) {
+  note = @note_on(bird)
+  if note.is_followed { @notes[bird] = note } else { @set_kind(bird, :summer_visitor) }
+}
+
 // The walks are kept by their ids.
 pub data Diary { walks: Map<Text, Walk> = Map(), settings: Settings = Settings {} }
 
-pub fn Diary.note_on(self, bird: Str) -> BirdNote { @settings.notes.get(bird) else BirdNote {} }
+pub fn Diary.note_on(self, bird: Str) -> BirdNote { @settings.note_on(bird) }
 
 // Every bird that she has listed or has a note on, in alphabetical order.
 pub fn Diary.birds(self) -> List<Text> {
@@ -132,8 +178,18 @@ pub fn Diary.reports(self, today: Date, wants_shift: Bool = true) -> List<Report
   for at, bird in followed {
     invariant reports.map(found => found.bird) == followed[..at]
 
-    usual_date = @note_on(bird).usual_date
-    reports.push(report.study(walks, Question { bird, today, hemisphere, usual_date, wants_shift }))
+    BirdNote { usual_date, start_date, passes_through, .. } = @note_on(bird)
+    question = Question {
+      bird,
+      today,
+      hemisphere,
+      usual_date,
+      start_date,
+      passes_through,
+      wants_shift,
+    }
+
+    reports.push(report.study(walks, question))
   }
 
   season = spring.latest(today, hemisphere)
@@ -150,6 +206,8 @@ spec fn Diary.gives(self, found: Report, today: Date, wants_shift: Bool) -> Bool
     today,
     hemisphere: @settings.hemisphere,
     usual_date: @note_on(found.bird).usual_date,
+    start_date: @note_on(found.bird).start_date,
+    passes_through: @note_on(found.bird).kind() == :passes_through,
     wants_shift,
   }
 

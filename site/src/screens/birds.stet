@@ -2,35 +2,25 @@
 import fields
 import router
 import text_search
-import time { Date }
 import extra/data_table
 import widgets/combobox { Combobox }
 import ../drawing/portrait { Portrait }
 import ../notebook
-import ../rules/diary { BirdNote }
+import ../rules/diary { Kind }
 import ../rules/entry
-import ../rules/spring { Hemisphere, Spring }
-import ../words
+import ../rules/spring { Hemisphere }
 import ./bird_link { BirdLink }
+import ./choices { KindChoice, StartDate, UsualDate }
 
-// A usual date is kept in a fixed year, so that it still matches its option in later ones.
-const any_common_year = 2001
-
-data Row { bird: Text, walks: Int, is_followed: Bool, usual_date: Date? }
+data Row { bird: Text, walks: Int, kind: Kind }
 
 Row is fields.Fields
 
 fn row_for(bird: Text) -> Row {
-  note = notebook.current.note_on(bird)
   Row {
     bird,
     walks: notebook.current.walks.count((_, walk) => walk.outcome(bird) is :found | :unsure),
-    is_followed: note.is_followed,
-    usual_date: if notebook.current.usual_day(bird, notebook.season) is none {
-      none
-    } else {
-      note.usual_date
-    },
+    kind: notebook.current.note_on(bird).kind(),
   }
 }
 
@@ -39,8 +29,9 @@ pub view Birds() {
   live columns = [
     data_table.column("bird", "Bird"),
     data_table.column("walks", "Walks"),
-    data_table.column("is_followed", "Follow"),
-    data_table.column("usual_date", "Usually arrives", sortable: false),
+    data_table.column("kind", "Follow"),
+    data_table.column("start_date", "Start date", sortable: false, has_data: false),
+    data_table.column("usual_date", "Usually arrives", sortable: false, has_data: false),
     data_table.actions_column("Remove"),
   ]
 
@@ -50,7 +41,7 @@ pub view Birds() {
   <hgroup>
     <h1>"Birds"</h1>
     <p>
-      "Stop following a resident or a one-off, and it stays on your lists but gets no estimates. Give a usual date, from a bird report or from memory, and a bird can be due in your very first spring."
+      "Stop following a resident or a one-off, and it stays on your lists but gets no estimates. If a few stay the winter, give a start date, and earlier walks won't count for that bird. Give a usual date, from a bird report or from memory, and a bird can be due in your very first spring."
     </p>
   </hgroup>
   <div class="sheet stack">
@@ -70,44 +61,22 @@ view Cell(row: Row, field: Str) {
   match field {
     "bird" => <span class="named">
       <Portrait bird={row.bird}/>
-      if row.is_followed { <BirdLink bird={row.bird}/> } else { {row.bird} }
+      if row.kind != :not_followed { <BirdLink bird={row.bird}/> } else { {row.bird} }
     </span>
     "walks" => "{row.walks}"
-    "is_followed" => <input
-      type="checkbox"
-      role="switch"
-      aria-label="Follow {row.bird}"
-      checked={row.is_followed}
-      on.change={notebook.follow(row.bird, checked)}
-    />
-    "usual_date" => if row.is_followed { <UsualDate row={row}/> }
+    "kind" => <KindChoice bird={row.bird}/>
+    "start_date" => if row.kind != :not_followed { <StartDate bird={row.bird}/> }
+    "usual_date" => if row.kind != :not_followed { <UsualDate bird={row.bird}/> }
     else => if row.walks == 0 {
       <button
         class="ghost icon"
         aria-label="Remove {row.bird}"
-        on.click={notebook.set_note(row.bird, none)}
+        on.click={notebook.forget(row.bird)}
       >
         "×"
       </button>
     }
   }
-}
-
-// A usual date is a rough one, so a few in each month are enough to choose from.
-view UsualDate(row: Row) {
-  live year = Spring { ..notebook.season, year: any_common_year }
-  live choices = @year.first_date().through(@year.last_date()).filter(it => it.day % 5 == 0)
-
-  <select
-    aria-label="{row.bird} usually arrives"
-    value={row.usual_date}
-    on.change={notebook.set_note(row.bird, BirdNote { usual_date: value })}
-  >
-    <option value="">"Learn from my walks"</option>
-    for date in @choices key "{date}" {
-      <option value="{date}">"About {words.short_date(date)}"</option>
-    }
-  </select>
 }
 
 view AddBird() {
@@ -125,7 +94,7 @@ view AddBird() {
 
   fn add(name: Str) {
     bird = entry.spelling(name, notebook.known_names) else return
-    notebook.follow(bird, true)
+    notebook.follow(bird)
     @typed = ""
   }
 

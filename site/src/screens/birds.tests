@@ -1,5 +1,5 @@
 import test_tabs { css }
-import ../rules/helpers { complete }
+import ../rules/helpers { complete, incomplete }
 import ../steps { fill_diary, lanes, open_own_diary }
 
 with test_tabs
@@ -33,7 +33,7 @@ test "a resident stays on her lists, but leaves the timeline" {
   ])
   tab.click("Birds")
   expect tab.texts(css("tbody td:nth-child(2)")) == ["1", "2"]
-  tab.click("Follow Wren")
+  tab.type("Follow Wren", "Not followed")
   tab.click("This spring")
   expect lanes(tab) == ["Blackcap: Arrived by 1 Jan"]
   tab.click("Walks")
@@ -57,7 +57,7 @@ test "a usual date survives unfollowing its bird while the other spring is shown
   tab.press("enter")
   tab.type("Cuckoo usually arrives", "About 20 Apr")
   tab.type("Hemisphere", "south")
-  for _ in 0..2 { tab.click("Follow Cuckoo") }
+  for kind in ["Not followed", "Summer visitor"] { tab.type("Follow Cuckoo", kind) }
   tab.type("Hemisphere", "north")
   expect tab.value("Cuckoo usually arrives") == "2001-04-20"
 }
@@ -80,4 +80,52 @@ test "the browser asks before a reload just when a bird to wait for is typed but
   if is_added { tab.press("enter") }
   tab.reload()
   expect tab.browser_messages().has("Leave site?") == not is_added
+}
+
+test "a start date is the 1st or 15th of a month of spring, and is kept for its own hemisphere" {
+  tab = open_own_diary("2027-04-18")
+  fill_diary(tab, [
+    incomplete("2027-01-10", 5, ["Blackcap"]),
+    incomplete("2027-04-10", 5, ["Blackcap"]),
+  ])
+  tab.click("Birds")
+  options = css("[aria-label='Blackcap start date'] option")
+  days = ["Jan", "Feb", "Mar", "Apr", "May", "Jun"].flat_map(it => ["1 {it}", "15 {it}"])
+  expect tab.texts(options) == ["None"] + days
+  tab.type("Blackcap start date", "15 Mar")
+  tab.type("Hemisphere", "south")
+  expect tab.value("Blackcap start date") == "" and tab.texts(options)[1..3] == ["1 Jul", "15 Jul"]
+  tab.type("Hemisphere", "north")
+  tab.click("This spring")
+  expect lanes(tab) == ["Blackcap: Arrived by 10 Apr"]
+}
+
+test "each choice leaves the others as they are, and so does adding the bird again" {
+  tab = open_own_diary("2027-04-18")
+  fill_diary(tab, [complete("2027-04-01", 60, ["Wheatear"])])
+  tab.click("Birds")
+  tab.type("Wheatear start date", "1 Mar")
+  tab.type("Follow Wheatear", "Not followed")
+  expect not tab.is_visible("Wheatear start date")
+  tab.type("Follow Wheatear", "Passes through")
+  tab.type("Wheatear usually arrives", "About 20 Mar")
+  tab.type("A bird to wait for", "wheatear")
+  tab.press("enter")
+  tab.reload()
+  expect ["Follow Wheatear", "Wheatear start date", "Wheatear usually arrives"].map(
+    it => tab.value(it)
+  ) == ["passes_through", "2001-03-01", "2001-03-20"]
+}
+
+test "a diary that was saved before there were these choices opens as it was" {
+  tab = open_own_diary("2027-05-01")
+  robin = `"Robin":{"is_followed":false,"usual_date":null}`
+  swift = `"Swift":{"is_followed":true,"usual_date":"2001-05-05"}`
+  tab.store(:local, "settings", `{"hemisphere":"north","notes":{` + "{robin},{swift}" + "}}")
+  fill_diary(tab, [complete("2027-01-10", 60, ["Robin"])])
+  expect lanes(tab) == ["Swift: Due · usually 24 Apr – 16 May"]
+  tab.click("Birds")
+  expect ["Follow Robin", "Follow Swift", "Swift start date", "Swift usually arrives"].map(
+    it => tab.value(it)
+  ) == ["not_followed", "summer_visitor", "", "2001-05-05"]
 }

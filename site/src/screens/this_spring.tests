@@ -135,7 +135,7 @@ test "a spring with only residents and doubtful birds isn't said to have no bird
   tab = open_own_diary("2027-03-02")
   fill_diary(tab, [Walk { ..complete("2027-02-01", 60, ["Wren"]), unsure: ["Chiffchaff"] }])
   tab.click("Birds")
-  tab.click("Follow Wren")
+  tab.type("Follow Wren", "Not followed")
   tab.click("This spring")
   expect tab.texts(css("h1")) == ["No arrivals logged this spring."]
 }
