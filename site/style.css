@@ -217,6 +217,8 @@ dialog:not(.walk-form) p { max-height: 50dvh; overflow-y: auto; overflow-wrap: a
 .introduction > div { flex: 1 1 14rem; min-width: 0 }
 .introduction h1 { margin: 0; overflow-wrap: anywhere }
 .introduction p { margin: 0.25rem 0 0; max-width: 40rem; font-size: 1rem }
+.choices { display: flex; flex-wrap: wrap; gap: 0.5rem 1rem; align-items: end; overflow-wrap: anywhere }
+.choices select { width: auto; justify-self: start }
 .history { --label-width: 13rem }
 .history .track { height: 56px }
 .history .heading { padding-bottom: 0.4rem; align-items: end }

@@ -61,3 +61,10 @@ pub fn three_swift_springs() -> List<Walk> {
     })
   })
 }
+
+// Makes a choice under Birds, such as "Follow Swift", and goes back to this spring.
+pub fn choose(tab: BrowserTab, field: Str, option: Str) {
+  tab.click("Birds")
+  tab.type(field, option)
+  tab.click("This spring")
+}

@@ -4,8 +4,10 @@ import ../drawing/portrait { Portrait }
 import ../drawing/shift_chart { ShiftLegend }
 import ../notebook
 import ../rules/detection { Detection }
+import ../rules/diary { BirdNote }
 import ../rules/report { Report }
 import ../words
+import ./choices { KindChoice, StartDate }
 import ./history { History }
 import ./lookout { Chances }
 import ./news
@@ -13,22 +15,38 @@ import ./standing { Badge }
 import ./years { Shift }
 
 pub view Bird(name: Str) {
+  live report = notebook.reports.first_where(it => it.bird == name)
+
   <title>"{name} · Spring Arrival Diary"</title>
-  if notebook.reports.first_where(it => it.bird == name) is some(found) {
+  if @report is some(found) {
     <Introduction found={found}/>
+  } else {
+    <h1>"This diary doesn't follow that bird."</h1>
+    <p><a href="?show=spring">"See this spring's birds"</a></p>
+  }
+
+  // These stay when she stops following the bird, so that she can change her mind.
+  if notebook.birds.has(name) { <Choices bird={name}/> }
+  if @report is some(found) {
     <History found={found}/>
     <div class="halves">
-      <Finding chances={found.detection}/>
+      <Finding chances={found.detection} note={notebook.current.note_on(name)}/>
       <section class="sheet">
         <h2>"Is it shifting?"</h2>
         <Shift found={found}/>
         if found.notebook_line() is not none { <ShiftLegend arrivals={found.arrivals}/> }
       </section>
     </div>
-  } else {
-    <h1>"This diary doesn't follow that bird."</h1>
-    <p><a href="?show=spring">"See this spring's birds"</a></p>
   }
+}
+
+view Choices(bird: Str) {
+  <div class="choices">
+    <label>"Follow {bird}" <KindChoice bird={bird}/></label>
+    if notebook.current.note_on(bird).is_followed {
+      <label>"Start date" <StartDate bird={bird}/></label>
+    }
+  </div>
 }
 
 view Introduction(found: Report) {
@@ -44,7 +62,7 @@ view Introduction(found: Report) {
   </div>
 }
 
-view Finding(chances: Detection) {
+view Finding(chances: Detection, note: BirdNote) {
   <section class="sheet finding">
     <h2>"How readily you find it"</h2>
     <p>
@@ -55,15 +73,16 @@ view Finding(chances: Detection) {
       " to find it nine times in ten."
     </p>
     <FindingChart chances={chances}/>
-    <small class="muted">{basis(chances)}</small>
+    <small class="muted">{basis(chances, note.passes_through)}</small>
   </section>
 }
 
-fn basis(chances: Detection) -> Text {
+fn basis(chances: Detection, passes_through: Bool) -> Text {
+  span = if passes_through { "seven days" } else { "six weeks" }
   if chances.searches == 0 {
-    return "This is only a starting guess. It's learned from complete lists in the six weeks after a first sighting."
+    return "This is only a starting guess. It's learned from complete lists in the {span} after a first sighting."
   }
 
   lists = chances.searches.with_noun("complete list", "complete lists")
-  "It was on {chances.finds} of {lists} in the six weeks after a first sighting."
+  "It was on {chances.finds} of {lists} in the {span} after a first sighting."
 }

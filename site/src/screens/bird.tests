@@ -92,3 +92,20 @@ test "a bird that has arrived is introduced with its window" {
     == ["Arrived · It probably came 1 May, and you first found it on 1 May."]
   expect tab.count(css(".no-start")) == 0
 }
+
+test "a bird's page shows her choices, and can stop following it and start again" {
+  tab = open_own_diary("2027-05-10")
+  fill_diary(tab, [incomplete("2027-04-01", 5, ["Hobby"])])
+  tab.click("Birds")
+  tab.type("Hobby start date", "15 Mar")
+  tab.click("Hobby")
+  expect tab.value("Follow Hobby") == "summer_visitor"
+    and tab.value("Hobby start date") == "2001-03-15"
+  tab.type("Follow Hobby", "Not followed")
+  expect tab.texts(css("h1")) == ["This diary doesn't follow that bird."]
+  expect tab.is_focused("Follow Hobby") and not tab.is_visible("Hobby start date")
+  tab.type("Follow Hobby", "Passes through")
+  expect tab.texts(css("h1")) == ["Hobby"] and tab.value("Hobby start date") == "2001-03-15"
+  tab.visit("/?show=bird&name=Dodo")
+  expect tab.count(css("select")) == 0
+}
