@@ -229,6 +229,9 @@ dialog:not(.walk-form) p { max-height: 50dvh; overflow-y: auto; overflow-wrap: a
 .outcome[data-outcome="found"] { --fill: var(--green); --edge: var(--green) }
 .outcome[data-outcome="unsure"] { --fill: var(--amber); --edge: var(--amber) }
 .outcome[data-outcome="unlisted"] { --fill: var(--rule); --edge: var(--rule) }
+.outcome[data-outcome="winter"] { --fill: var(--blue); --edge: var(--blue) }
+.outcome[data-outcome="early"] { --edge: var(--rule) }
+.lane .label .winter { color: var(--blue) }
 .key.outcome { width: 8px; height: 8px; border: 1px solid var(--edge); border-radius: 50%; background: var(--fill) }
 .track .truth { fill: var(--rust); font-size: 10px; text-anchor: middle; cursor: default }
 .lane .label .truth { color: var(--rust) }

@@ -160,6 +160,11 @@ pub fn Diary.usual_day(self, bird: Str, season: Spring) -> Day? {
   season.day_like(try @note_on(bird).usual_date)
 }
 
+// Whether a walk on this date counts for nothing for a bird, because of its start date.
+pub fn Diary.is_before_start(self, bird: Str, date: Date) -> Bool {
+  spring.is_before_start(date, @note_on(bird).start_date, @settings.hemisphere)
+}
+
 // A report on each bird that she follows, in the order in which they usually come.
 pub fn Diary.reports(self, today: Date, wants_shift: Bool = true) -> List<Report> {
   claim never panics
@@ -248,10 +253,15 @@ pub fn Diary.regulars(self, count: Size) -> List<Text> {
 
 // The birds that she follows for which a new walk would be the spring's first sighting.
 pub fn Diary.firsts_on(self, walk: Walk) -> List<Text> {
+  // A winter sighting is never a first.
+  claim every bird in result { not @is_before_start(bird, walk.date) }
+
   season = Spring { year: walk.date.year, hemisphere: @settings.hemisphere }
   if season.day_of(walk.date) is none { return [] }
   earlier = @walks_in(season).filter(other => other.date <= walk.date)
   walk.accepted.filter(bird => {
-    @note_on(bird).is_followed and not earlier.any(other => other.accepted.has(bird))
+    @note_on(bird).is_followed
+      and not @is_before_start(bird, walk.date)
+      and not earlier.any(it => it.accepted.has(bird) and not @is_before_start(bird, it.date))
   })
 }

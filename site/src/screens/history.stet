@@ -1,26 +1,52 @@
 // A bird's springs, one above another, each with the walks that its window rests on.
+import time { Date }
 import ../drawing/axis { Axis }
 import ../drawing/track { ArrivalKeys, Arrived, Awaited, Ruler, Track, place }
 import ../notebook
 import ../rules/report { Report }
+import ../rules/spring { Spring }
 import ../rules/walk { Outcome, Walk }
 import ../words
 
-table meaning(outcome: Outcome) -> Str {
-  :found    => "Found"
-  :missed   => "Missed"
-  :unsure   => "Not sure"
-  :unlisted => "Incomplete list"
+const most_winter_dates = 3
+
+// How a walk is drawn. The last two are for those before the bird's start date.
+table Mark | meaning: Str {
+  found    | "Found"
+  unsure   | "Not sure"
+  missed   | "Missed"
+  unlisted | "Incomplete list"
+  winter   | "Winter sighting"
+  early    | "Before its start date"
+}
+
+table mark_for(outcome: Outcome, is_before_start: Bool) -> Mark {
+  :found    | true  => :winter
+  _         | true  => :early
+  :found    | false => :found
+  :unsure   | false => :unsure
+  :missed   | false => :missed
+  :unlisted | false => :unlisted
+}
+
+fn mark_of(walk: Walk, bird: Text) -> Mark {
+  mark_for(walk.outcome(bird), notebook.current.is_before_start(bird, walk.date))
 }
 
 fn axis_for(found: Report) -> Axis {
   var days = found.arrivals.flat_map(it => it.extent())
+  for _, walk in notebook.current.walks {
+    day = Spring { ..notebook.season, year: walk.date.year }.day_of(walk.date) else continue
+    if mark_of(walk, found.bird) == :winter { days.push(day) }
+  }
+
   if found.outlook is :awaited(ahead) { days += [ahead.window.first, ahead.window.last] }
   axis.around(notebook.season, days)
 }
 
 pub view History(found: Report) {
   live shared_axis = axis_for(found)
+  live has_winter = notebook.current.is_before_start(found.bird, notebook.season.first_date())
 
   <section class="timeline history sheet">
     <div class="lane heading"><h2>"Spring by spring"</h2><Ruler axis={@shared_axis}/></div>
@@ -29,8 +55,9 @@ pub view History(found: Report) {
     }
     <ul class="legend">
       <ArrivalKeys arrivals={found.arrivals}/>
-      for outcome in Outcome.all {
-        <li><i class="key outcome" data-outcome={outcome.name}></i>{meaning(outcome)}</li>
+      for mark in Mark.all {
+        if mark is (:winter | :early) and not @has_winter { continue }
+        <li><i class="key outcome" data-outcome={mark.name}></i>{mark.meaning}</li>
       }
       if notebook.is_sample {
         <li><i class="key truth"></i>"True arrival, known only in the sample"</li>
@@ -43,6 +70,7 @@ view SpringLane(found: Report, axis: Axis) {
   live season = axis.season
   live walks = notebook.current.walks_in(@season).filter(walk => walk.date <= notebook.today)
   live arrival = found.arrivals.first_where(it => it.spring == @season)
+  live winter = @walks.filter(walk => mark_of(walk, found.bird) == :winter).map(walk => walk.date)
   live true_day = notebook.true_arrival(found.bird, @season)
   live ahead = if @season == notebook.season and found.outlook is :awaited(it) { it } else { none }
 
@@ -59,10 +87,17 @@ view SpringLane(found: Report, axis: Axis) {
           <small>"first seen {words.day(@season, came.first_seen)}"</small>
         } else {
           <strong>
-            if @ahead is none { "No sighting" } else { "Not seen yet" }
+            if @ahead is not none {
+              "Not seen yet"
+            } else if @winter.is_empty() {
+              "No sighting"
+            } else {
+              "No spring sighting"
+            }
           </strong>
           <small>"searched {words.length(minutes_missed(@walks, found.bird))}"</small>
         }
+        if winter_sightings(@winter) is some(text) { <small class="winter">{text}</small> }
         if @true_day is some(day) {
           <small class="truth">"really came {words.day(@season, day)}"</small>
         }
@@ -87,20 +122,30 @@ view SpringLane(found: Report, axis: Axis) {
 }
 
 fn minutes_missed(walks: [Walk], bird: Text) -> Int {
-  walks.filter(walk => walk.outcome(bird) == :missed).sum(walk => Int(walk.minutes))
+  walks.filter(walk => mark_of(walk, bird) == :missed).sum(walk => Int(walk.minutes))
+}
+
+// The dates are oldest first. Any that aren't written still have their dots.
+fn winter_sightings(dates: [Date]) -> Text? {
+  days = dates.map(words.short_date)
+  (first, last) = (try days.first(), try days.last())
+  if days.size == 1 { return "winter sighting {first}" }
+  if days.size <= most_winter_dates { return "winter sightings {words.list(days)}" }
+  "{days.size} winter sightings, {first} – {last}"
 }
 
 view Outcomes(axis: Axis, walks: List<Walk>, bird: Text) {
   for at, walk in walks key at {
     day = axis.season.day_of(walk.date) else continue
     if not axis.has(day) { continue }
+    mark = mark_of(walk, bird)
     <circle
       class="outcome"
-      data-outcome={walk.outcome(bird).name}
+      data-outcome={mark.name}
       cx={place(axis.middle(day))}
       cy="48"
       r="3"
-      data-tip="{meaning(walk.outcome(bird))}: {words.short_date(walk.date)}, {words.length(walk.minutes)}"
+      data-tip="{mark.meaning}: {words.short_date(walk.date)}, {words.length(walk.minutes)}"
     />
   }
 }
