@@ -37,7 +37,16 @@ pub fn BirdNote.with_kind(self, kind: Kind) -> BirdNote {
   BirdNote { ..self, is_followed: kind != :not_followed, passes_through: kind == :passes_through }
 }
 
-pub data Settings { hemisphere: Hemisphere = :north, notes: Map<Text, BirdNote> = Map() }
+// How she settled a bird's choices: by changing them herself, or by confirming a list of suggestions.
+pub type Settled = by_hand | on_list
+
+// A `settled` bird is never suggested. That isn't part of its note, since a note would keep the
+// bird in the diary after its walks had gone.
+pub data Settings {
+  hemisphere: Hemisphere = :north,
+  notes: Map<Text, BirdNote> = Map(),
+  settled: Map<Text, Settled> = Map(),
+}
 
 pub Settings is Json
 
@@ -46,14 +55,20 @@ pub fn Settings.set_note(edit self, bird: Str, note: BirdNote?) {
   if note is some(kept) { @notes[bird] = kept } else { _ = @notes.swap_remove(bird) }
 }
 
-fn Settings.note_on(self, bird: Str) -> BirdNote { @notes.get(bird) else BirdNote {} }
+pub fn Settings.note_on(self, bird: Str) -> BirdNote { @notes.get(bird) else BirdNote {} }
 
 pub fn Settings.set_kind(edit self, bird: Str, kind: Kind) {
+  claim @note_on(bird).kind() == kind and @settled.get(bird) == :by_hand
+
   @notes[bird] = @note_on(bird).with_kind(kind)
+  @settled[bird] = :by_hand
 }
 
 pub fn Settings.set_start_date(edit self, bird: Str, start_date: Date?) {
+  claim @note_on(bird).start_date == start_date and @settled.get(bird) == :by_hand
+
   @notes[bird] = BirdNote { ..@note_on(bird), start_date }
+  @settled[bird] = :by_hand
 }
 
 pub fn Settings.set_usual_date(edit self, bird: Str, usual_date: Date?) {
@@ -117,13 +132,13 @@ pub fn Diary.new_names(self, walks: [Walk]) -> List<Text> {
 }
 
 // No name comes twice, or before one that's earlier without its capitals and accents.
-spec fn is_alphabetical(names: [Text]) -> Bool {
+pub spec fn is_alphabetical(names: [Text]) -> Bool {
   names.all_distinct(it => it) and every at in 1..names.size {
     text_search.fold(names[at - 1]) <= text_search.fold(names[at])
   }
 }
 
-fn alphabetical(birds: Set<Text>) -> List<Text> {
+pub fn alphabetical(birds: Set<Text>) -> List<Text> {
   claim every name: Text { result.has(name) == birds.has(name) }
   claim is_alphabetical(result)
 
@@ -137,7 +152,7 @@ fn alphabetical(birds: Set<Text>) -> List<Text> {
   names.sorted_by(name => text_search.fold(name))
 }
 
-fn add_all(edit birds: Set<Text>, names: [Text]) {
+pub fn add_all(edit birds: Set<Text>, names: [Text]) {
   claim every bird: Text {
     birds.has(bird) == ((old birds).has(bird) or names.has(bird))
   }
@@ -218,6 +233,19 @@ spec fn Diary.gives(self, found: Report, today: Date, wants_shift: Bool) -> Bool
 
   report.study(@walks.values(), question) returns _
     and identical(found, report.study(@walks.values(), question))
+}
+
+// What she says of one bird never changes another's report.
+pub proof fn other_notes_change_nothing(one: Diary, other: Diary, bird: Text, today: Date) {
+  require identical(one.walks, other.walks) and one.settings.hemisphere == other.settings.hemisphere
+  require one.note_on(bird) == other.note_on(bird)
+  claim if one.reports(today) returns these {
+    if other.reports(today) returns those {
+      every this in these {
+        every that in those { if this.bird == bird and that.bird == bird { identical(this, that) } }
+      }
+    }
+  }
 }
 
 // The walks of one spring, oldest first.

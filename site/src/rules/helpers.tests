@@ -37,3 +37,12 @@ pub fn passing_wheatear() -> List<Walk> {
     complete("{day}", 60, if found.has(day) { ["Wheatear"] } else { [] })
   })
 }
+
+// Four birds are found before March, and a fifth is doubtful.
+pub fn winter_walks() -> List<Walk> {
+  [
+    Walk { ..complete("2027-01-10", 60, ["Robin", "Redwing", "Blackcap"]), unsure: ["Wren"] },
+    complete("2027-02-28", 60, ["Sand Martin"]),
+    complete("2027-03-01", 60, ["Dunnock"]),
+  ]
+}

@@ -1,0 +1,146 @@
+// Sorts out, in one go, the birds that she finds too early for a summer visitor.
+import time { Date }
+import ../field_guide
+import ./diary { BirdNote, Diary, Settings }
+import ./spring { Hemisphere, Spring }
+import ./walk { Walk }
+
+// A spring's first two months are too early.
+const winter_months = 2
+
+spec fn is_winter(date: Date, hemisphere: Hemisphere) -> Bool {
+  match hemisphere {
+    :north => date.month == 1 or date.month == 2
+    :south => date.month == 7 or date.month == 8
+  }
+}
+
+// It's a summer visitor that she has neither settled nor given a date in her hemisphere's spring.
+fn is_undecided(settings: Settings, bird: Str) -> Bool {
+  spec said = settings.note_on(bird)
+  claim result
+    == (said.is_followed
+      and not said.passes_through
+      and not settings.settled.has(bird)
+      and not is_spring_date(said.start_date, settings.hemisphere)
+      and not is_spring_date(said.usual_date, settings.hemisphere))
+
+  note = settings.note_on(bird)
+  season = Spring { year: diary.any_common_year, hemisphere: settings.hemisphere }
+  has_date = (note.start_date is some(start) and season.day_like(start) is not none)
+    or (note.usual_date is some(usual) and season.day_like(usual) is not none)
+  note.kind() == :summer_visitor and not has_date and not settings.settled.has(bird)
+}
+
+spec fn is_spring_date(date: Date?, hemisphere: Hemisphere) -> Bool {
+  date is some(given) and Spring { year: given.year, hemisphere }.has(given)
+}
+
+// The birds that are suggested.
+pub fn birds(current: Diary) -> List<Text> {
+  claim diary.is_alphabetical(result)
+  claim every bird: Text {
+    result.has(bird)
+      == (is_undecided(current.settings, bird)
+        and (any _, walk in current.walks {
+          has_in_winter(walk, bird, current.settings.hemisphere)
+        }))
+  }
+
+  hemisphere = current.settings.hemisphere
+  var found = Set<Text>()
+  for _, walk in current.walks {
+    if 0 <= walk.date.month - hemisphere.first_month < winter_months {
+      diary.add_all(edit found, walk.accepted)
+    }
+  }
+
+  found.retain(bird => is_undecided(current.settings, bird))
+  diary.alphabetical(found)
+}
+
+spec fn has_in_winter(walk: Walk, bird: Text, hemisphere: Hemisphere) -> Bool {
+  walk.accepted.has(bird) and is_winter(walk.date, hemisphere)
+}
+
+// The start date that a suggested bird would get. With none, it would stop being followed.
+pub fn start_date_for(bird: Text, hemisphere: Hemisphere) -> Date? {
+  claim (result is not none) == field_guide.names().has(bird)
+  claim if result is some(date) {
+    date.day == 1 and date.month == if hemisphere == :north { 3 } else { 9 }
+  }
+
+  if not field_guide.names().has(bird) { return none }
+  Date { year: diary.any_common_year, month: hemisphere.first_month + winter_months, day: 1 }
+}
+
+fn suggested_note(settings: Settings, bird: Text) -> BirdNote {
+  match start_date_for(bird, settings.hemisphere) {
+    some(date) => BirdNote { ..settings.note_on(bird), start_date: date }
+    none => BirdNote { ..settings.note_on(bird), is_followed: false }
+  }
+}
+
+// The birds that a confirmation settled, and her settings before it.
+pub data Confirmed { birds: List<Text>, before: Settings }
+
+// A listed bird is passed over if she has decided about it since, as she may have in another tab.
+pub fn confirm(edit settings: Settings, listed: [Text], unticked: Set<Text>) -> Confirmed {
+  claim identical(result.before, old settings) and settings.hemisphere == old settings.hemisphere
+  claim every bird: Text {
+    result.birds.has(bird) == (listed.has(bird) and is_undecided(old settings, bird))
+  }
+
+  // Only the ticked birds' notes change, and each as was suggested.
+  claim every bird: Text {
+    if result.birds.has(bird) and not unticked.has(bird) {
+      settings.notes.get(bird) == suggested_note(old settings, bird)
+    } else {
+      settings.notes.get(bird) == (old settings).notes.get(bird)
+    }
+  }
+
+  // The unticked are settled too, so no listed bird is suggested again.
+  claim every bird: Text {
+    if result.birds.has(bird) {
+      settings.settled.get(bird) == :on_list
+    } else {
+      settings.settled.get(bird) == (old settings).settled.get(bird)
+    }
+  }
+
+  done = Confirmed { birds: listed.filter(bird => is_undecided(settings, bird)), before: settings }
+  for bird in done.birds {
+    settings.settled[bird] = :on_list
+    if not unticked.has(bird) { settings.notes[bird] = suggested_note(done.before, bird) }
+  }
+
+  done
+}
+
+// Takes back a confirmation, but nothing that she has done by hand since.
+pub fn undo(edit settings: Settings, done: Confirmed) {
+  claim settings.hemisphere == old settings.hemisphere
+  claim every bird: Text {
+    if done.birds.has(bird) and (old settings).settled.get(bird) == :on_list {
+      not settings.settled.has(bird)
+        and settings.notes.get(bird)
+          == restored((old settings).notes.get(bird), done.before.notes.get(bird))
+    } else {
+      settings.settled.get(bird) == (old settings).settled.get(bird)
+        and settings.notes.get(bird) == (old settings).notes.get(bird)
+    }
+  }
+
+  for bird in done.birds {
+    if settings.settled.get(bird) != :on_list { continue }
+    _ = settings.settled.swap_remove(bird)
+    settings.set_note(bird, restored(settings.notes.get(bird), done.before.notes.get(bird)))
+  }
+}
+
+// She may since have given the bird a usual date, or removed it.
+fn restored(now: BirdNote?, before: BirdNote?) -> BirdNote? {
+  note = BirdNote { ..(before else BirdNote {}), usual_date: (try now).usual_date }
+  if before is none and note == BirdNote {} { none } else { note }
+}

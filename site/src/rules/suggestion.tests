@@ -1,0 +1,96 @@
+import ./helpers { date, incomplete, winter_walks }
+
+fn diary_of(walks: [Walk]) -> Diary { Diary { walks: Map.of(walks, it => ("{it.date}", it)) } }
+
+const all_four: List<Text> = ["Blackcap", "Redwing", "Robin", "Sand Martin"]
+
+test "a bird is suggested for a sure sighting in a spring's first two months, of any year" {
+  var current = diary_of(winter_walks())
+  expect birds(current) == all_four
+
+  for (day, bird) in [
+    ("1990-06-30", "June"), ("1991-07-01", "July"), ("1992-08-31", "August"),
+    ("1993-09-01", "September"), ("1994-12-31", "December"), ("1996-02-29", "Leap"),
+  ] {
+    current.walks[day] = incomplete(day, 5, [bird])
+  }
+
+  expect birds(current) == ["Blackcap", "Leap", "Redwing", "Robin", "Sand Martin"]
+  current.settings.hemisphere = :south
+  expect birds(current) == ["August", "July"]
+  expect start_date_for("Pacific Koel", :south) == date("2001-09-01")
+}
+
+test "only a summer visitor with neither date in this hemisphere's spring is suggested" {
+  (note, is_suggested) = each(
+    (BirdNote {}, true),
+    (BirdNote { is_followed: false }, false),
+    (BirdNote { passes_through: true }, false),
+    (BirdNote { start_date: date("2001-01-01") }, false),
+    (BirdNote { usual_date: date("2001-04-05") }, false),
+    (BirdNote { usual_date: date("2001-10-05") }, true),
+  )
+
+  var current = diary_of(winter_walks())
+  current.settings.notes["Robin"] = note
+  expect birds(current).has("Robin") == is_suggested
+}
+
+test "a choice that she has changed by hand settles a bird, even if she changes it back" {
+  var current = diary_of(winter_walks())
+  for kind in [diary.Kind.passes_through, :summer_visitor] {
+    current.settings.set_kind("Robin", kind)
+  }
+
+  for start in [some(date("2001-03-01")), none] {
+    current.settings.set_start_date("Redwing", start)
+  }
+
+  for usual in [some(date("2001-03-05")), none] {
+    current.settings.set_usual_date("Blackcap", usual)
+  }
+
+  current.settings.follow("Sand Martin")
+  current.settings.set_note("Robin", none)
+  expect birds(current) == ["Blackcap", "Sand Martin"]
+}
+
+test "confirming changes the ticked birds, and leaves an unticked one without a note" {
+  var current = diary_of(winter_walks())
+  _ = confirm(edit current.settings, all_four, Set.of(["Sand Martin"]))
+  expect current.note_on("Blackcap") == BirdNote { start_date: date("2001-03-01") }
+  expect ["Redwing", "Robin"].all(bird => current.note_on(bird) == BirdNote { is_followed: false })
+  expect current.settings.notes.size == 3 and birds(current).is_empty()
+}
+
+test "confirming passes over a bird that she has decided about since the list was made" {
+  var settings = Settings {}
+  settings.set_kind("Robin", :passes_through)
+  done = confirm(edit settings, ["Redwing", "Robin"], Set())
+  expect done.birds == ["Redwing"] and settings.note_on("Robin").kind() == :passes_through
+}
+
+test "Undo keeps what she has done by hand since" {
+  var current = diary_of(winter_walks())
+  done = confirm(edit current.settings, all_four, Set())
+  current.settings.set_kind("Robin", :passes_through)
+  current.settings.set_usual_date("Blackcap", date("2001-04-05"))
+  undo(edit current.settings, done)
+  expect current.note_on("Robin").kind() == :passes_through
+  expect current.note_on("Blackcap") == BirdNote { usual_date: date("2001-04-05") }
+  expect birds(current) == ["Redwing", "Sand Martin"]
+}
+
+type Pick = Int where 0 <= it < 4
+
+test "Undo puts back any settings" (
+  notes: [(Pick, BirdNote)],
+  unticked: [Pick],
+  hemisphere: Hemisphere,
+) {
+  before = Settings { hemisphere, notes: Map.of(notes, it => (all_four[it.0], it.1)) }
+  var settings = copy before
+  done = confirm(edit settings, all_four, Set.of(unticked.map(at => all_four[at])))
+  undo(edit settings, done)
+  expect settings == before
+}
