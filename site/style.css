@@ -43,7 +43,7 @@ h2 { font-family: var(--font-heading); font-size: 1.3rem; font-weight: 600 }
   min-width: 0;
 }
 
-.sample-notice {
+.sample-notice, .suggestions {
   display: flex;
   flex-wrap: wrap;
   gap: 0.5rem 1rem;
@@ -54,7 +54,8 @@ h2 { font-family: var(--font-heading); font-size: 1.3rem; font-weight: 600 }
   background: color-mix(in srgb, var(--amber) 13%, var(--paper));
 }
 
-.sample-notice p { margin: 0; max-width: none }
+.sample-notice p, .suggestions p { margin: 0; max-width: none }
+.suggestions { background: color-mix(in srgb, var(--blue) 13%, var(--paper)) }
 
 .portrait {
   display: grid;
@@ -168,6 +169,13 @@ dialog.walk-form { width: min(38rem, 100vw - 1rem); max-width: none }
 
 /* A question can list any number of names, which scroll between its title and its buttons. */
 dialog:not(.walk-form) p { max-height: 50dvh; overflow-y: auto; overflow-wrap: anywhere; white-space: pre-line }
+
+/* So does the list of suggestions. */
+dialog.suggestion-list { width: min(30rem, 100vw - 1rem); max-width: none }
+.suggestion-list ul { max-height: 45dvh; margin: 0; padding: 0 0.25rem; overflow-y: auto; list-style: none; border-top: 1px solid var(--rule) }
+.suggestion-list li { margin: 0 }
+.suggestion-list label { padding: 0.5rem 0; overflow-wrap: anywhere }
+.suggestion-list small { display: block; font-weight: 400; color: var(--muted-foreground) }
 
 /* Walks */
 

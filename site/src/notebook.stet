@@ -7,6 +7,7 @@ import ./field_guide
 import ./rules/diary { Diary, Kind, Settings }
 import ./rules/sample
 import ./rules/spring { Day, Hemisphere, Spring }
+import ./rules/suggestion { Confirmed }
 import ./rules/walk { Walk }
 
 pub type Book = own | sample
@@ -91,7 +92,7 @@ pub fn true_arrival(bird: Text, year: Spring) -> Day? {
   if year.date_on(day) <= sample.today { day } else { none }
 }
 
-fn change_settings(chosen: Book, make_change: pure fn(edit Settings)) {
+fn change_settings<R: Owned>(chosen: Book, make_change: pure fn(edit Settings) -> R) -> R {
   match chosen {
     :own => @saved_settings.change(make_change)
     :sample => make_change(edit @example.diary.settings)
@@ -114,4 +115,12 @@ pub fn set_usual_date(bird: Str, date: Date?) {
 
 pub fn set_hemisphere(hemisphere: Hemisphere) {
   change_settings(@book, it => it.hemisphere = hemisphere)
+}
+
+pub fn confirm_suggestions(listed: [Text], unticked: Set<Text>) -> Confirmed {
+  change_settings(@book, it => suggestion.confirm(edit it, listed, unticked))
+}
+
+pub fn undo_suggestions(chosen: Book, done: Confirmed) {
+  change_settings(chosen, it => suggestion.undo(edit it, done))
 }

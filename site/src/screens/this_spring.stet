@@ -7,6 +7,7 @@ import ../rules/spring { Spring }
 import ../words
 import ./lookout { Lookout }
 import ./news
+import ./suggestions { Suggestions }
 import ./timeline { Timeline }
 import ./walk_form
 
@@ -41,6 +42,7 @@ view Board() {
     />
     <h1>{news.headline(@reports)}</h1>
   </div>
+  <Suggestions/>
   <div class="board">
     if @season.day_of(@date) is some(day) and not @to_look_for.is_empty() {
       <Lookout reports={@to_look_for} season={@season} today={day}/>
