@@ -42,6 +42,9 @@ test "the method is a link away from any screen" {
   tab = open_tab("/?show=years")
   tab.click("How it works")
   expect tab.texts(css("h1")) == ["A first sighting isn't an arrival"]
+  for limit in ["Seven days is a plain rule", "can't tell a winterer from an early migrant"] {
+    expect tab.has_text(css(".method"), limit)
+  }
 }
 
 test "every screen fits a phone" {
