@@ -37,7 +37,8 @@ pub fn BirdNote.with_kind(self, kind: Kind) -> BirdNote {
   BirdNote { ..self, is_followed: kind != :not_followed, passes_through: kind == :passes_through }
 }
 
-// How she settled a bird's choices: by changing them herself, or by confirming a list of suggestions.
+// How she settled a bird's choices: by changing them herself, or by confirming a list of
+// suggestions.
 pub type Settled = by_hand | on_list
 
 // A `settled` bird is never suggested. That isn't part of its note, since a note would keep the
@@ -242,7 +243,9 @@ pub proof fn other_notes_change_nothing(one: Diary, other: Diary, bird: Text, to
   claim if one.reports(today) returns these {
     if other.reports(today) returns those {
       every this in these {
-        every that in those { if this.bird == bird and that.bird == bird { identical(this, that) } }
+        every that in those {
+          if this.bird == bird and that.bird == bird { identical(this, that) }
+        }
       }
     }
   }

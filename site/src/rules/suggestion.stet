@@ -50,6 +50,12 @@ pub fn birds(current: Diary) -> List<Text> {
   hemisphere = current.settings.hemisphere
   var found = Set<Text>()
   for _, walk in current.walks {
+    invariant every bird: Text {
+      found.has(bird) == (any id, done in current.walks {
+        not _rest.has(id) and has_in_winter(done, bird, hemisphere)
+      })
+    }
+
     if 0 <= walk.date.month - hemisphere.first_month < winter_months {
       diary.add_all(edit found, walk.accepted)
     }
@@ -141,6 +147,10 @@ pub fn undo(edit settings: Settings, done: Confirmed) {
 
 // She may since have given the bird a usual date, or removed it.
 fn restored(now: BirdNote?, before: BirdNote?) -> BirdNote? {
+  // Otherwise its note is just as it was.
+  claim if now is some(it) and it.usual_date == before?.usual_date { result == before }
+  claim if now is none { result is none }
+
   note = BirdNote { ..(before else BirdNote {}), usual_date: (try now).usual_date }
   if before is none and note == BirdNote {} { none } else { note }
 }

@@ -181,4 +181,14 @@ pub proof fn walk_outside_is_no_evidence(walks: [Walk], at: Size, bird: Text, pe
     gather(walks, bird).within(period),
     gather(walks[..at] + walks[at + 1..], bird).within(period),
   )
+
+  searches_join(walks, bird, period)
+  sightings_join(walks, bird, period)
+  if at < walks.size - 1 {
+    spec (earlier, kept) = (walks[..walks.size - 1], walks[..at] + walks[at + 1..])
+    walk_outside_is_no_evidence(earlier, at, bird, period)
+    prove identical(kept[..kept.size - 1], earlier[..at] + earlier[at + 1..])
+    searches_join(kept, bird, period)
+    sightings_join(kept, bird, period)
+  }
 }
