@@ -183,3 +183,46 @@ test "each bird's badge, card and headline agree with her walks" {
     }
   }
 }
+
+// The date at the start of "1–3 May", "30 Apr – 3 May" or "3 May".
+fn start_of(span: Str, days: [Date]) -> Date {
+  first = span.cut_text("–").0.trim()
+  end_of(if first.has(' ') { first } else { "{first} {span.cut_last(' ').1 else ""}" }, days)
+}
+
+test "walks before a start date change nothing, no dates begin before it, and passers aren't overdue" {
+  set_time_limit(2m)
+  drawn = draw(each(0..4))
+  (month, start) = if drawn.is_southern { (9, "1 Sep") } else { (3, "1 Mar") }
+  tab = open_on_its_day(drawn)
+  tab.click("Birds")
+  for bird in birds { tab.type("{bird} start date", start) }
+  for bird in birds[1..] { tab.type("Follow {bird}", "Passes through") }
+  tab.click("This spring")
+  before = news_of_birds(tab)
+  for bird in birds[1..] {
+    expect tab.texts(css(".lane[data-bird={bird}] .standing"))[0] is not ("Overdue"
+      | "Needs a look")
+  }
+
+  for lane in lanes(tab) {
+    span = (lane.cut_text("usually ").1 else continue).cut(',').0
+    expect start_of(span, drawn.days_of(2028)).month >= month
+  }
+
+  // Each winter walk gets the birds that it lacked, and loses those that it had.
+  fill_quietly(tab, drawn.so_far().map(walk => {
+    if walk.date.month >= month { return walk }
+    Walk { ..walk, accepted: birds.filter(bird => not walk.accepted.has(bird)), unsure: [] }
+  }))
+
+  expect news_of_birds(tab) == before
+  for bird in birds {
+    tab.visit("/?show=bird&name={bird}")
+    for year in years {
+      if tab.count(css("[data-year='{year}'] .first-seen")) == 0 { continue }
+      span = tab.texts(css("[data-year='{year}'] strong"))[0].replace("by ", "")
+      expect start_of(span, drawn.days_of(year)).month >= month
+    }
+  }
+}
