@@ -147,6 +147,8 @@ proof fn first_sighting_is_shared(
   if gather(walks, bird).within(period).first_seen(season) is some(first) {
     spec date = season.date_on(first)
     prove gather(walks, bird).sightings.has(date) and period.has(date)
+
+    // The walk that has it is one of the spring's own, which the two diaries share.
     prove any walk in walks.filter(it => season.has(it.date)) {
       walk.accepted.has(bird) and walk.date == date
     }
@@ -187,7 +189,6 @@ pub proof fn walk_outside_is_no_evidence(walks: [Walk], at: Size, bird: Text, pe
   if at < walks.size - 1 {
     spec (earlier, kept) = (walks[..walks.size - 1], walks[..at] + walks[at + 1..])
     walk_outside_is_no_evidence(earlier, at, bird, period)
-    prove identical(kept[..kept.size - 1], earlier[..at] + earlier[at + 1..])
     searches_join(kept, bird, period)
     sightings_join(kept, bird, period)
   }
