@@ -230,7 +230,7 @@ dialog.suggestion-list { width: min(30rem, 100vw - 1rem); max-width: none }
 .history { --label-width: 13rem }
 .history .track { height: 56px }
 .history .heading { padding-bottom: 0.4rem; align-items: end }
-.history .label b { width: 3rem; font: 600 1.2rem var(--font-heading) }
+.history .label b { flex: none; width: 3rem; font: 600 1.2rem var(--font-heading) }
 .history h2 { margin: 0 }
 .history [data-standing] .window { fill: var(--sheet); stroke: var(--tone); stroke-width: 1.5 }
 .outcome { --fill: transparent; --edge: var(--gray); fill: var(--fill); stroke: var(--edge) }

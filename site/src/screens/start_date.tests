@@ -114,3 +114,13 @@ test "a bird's page marks its winter sightings, and counts no hours before its s
   tab.type("Blackcap start date", "None")
   expect not tab.is_visible("Winter sighting") and tab.count(css("[data-outcome=winter]")) == 0
 }
+
+test "a long line of winter sightings doesn't squeeze its year" {
+  set_time_limit(2m)
+  days = ["2025-04-10", "2026-01-16", "2026-02-12", "2026-02-14"]
+  tab = from_march("2027-03-20", "Blackcap", days.map(day => incomplete(day, 5, ["Blackcap"])))
+  tab.click(css(".lane a"))
+  expect tab.is_visible("winter sightings 16 Jan, 12 Feb and 14 Feb")
+  widths = [2025, 2026].map(year => tab.bounding_box(css("[data-year='{year}'] b")).width)
+  expect widths[0] == widths[1]
+}
