@@ -113,7 +113,7 @@ pub fn Entry.relist(edit self, names: [Text], known: [Text]) {
 }
 
 // The mark is dropped from the name wherever it stands, so it has to count wherever it stands.
-fn is_sure_of(typed: Str) -> Bool { not typed.has('?') and not typed.contains("？") }
+pub fn is_sure_of(typed: Str) -> Bool { not typed.has('?') and not typed.contains("？") }
 
 // A Chinese or Japanese keyboard types the wide one.
 pub spec fn has_question_mark(typed: Str) -> Bool { typed.has('?') or typed.contains("？") }
