@@ -1,7 +1,9 @@
 // Gives a bird another name throughout a diary, and takes that back.
 import unicode
 import ../field_guide
+import ./diary { Diary, Settings }
 import ./entry
+import ./walk { Walk }
 
 pub table Refusal | message: Str {
   blank           | "Type the bird's right name."
@@ -32,4 +34,82 @@ fn with_capital(name: Str) -> Text {
   }
 
   written
+}
+
+// A renaming that's been done. With `is_merger`, the diary had the new name already.
+pub data Renamed { from: Text, to: Text, is_merger: Bool, before: Diary, after: Settings }
+
+pub fn Renamed.walks_changed(self) -> Int { @before.walks.count((_, walk) => walk.lists(@from)) }
+
+pub fn rename(edit current: Diary, from: Text, to: Text) -> Renamed {
+  require from != to
+
+  before = copy current
+  is_merger = current.birds().has(to)
+  for _, edit walk in current.walks { walk = renamed(walk, from, to) }
+  if not is_merger {
+    current.settings.set_note(to, before.settings.notes.get(from))
+
+    // The new name may be settled already, if she once removed a bird of that name.
+    if before.settings.settled.get(from) is some(how) { current.settings.settled[to] = how }
+  }
+
+  current.settings.set_note(from, none)
+  _ = current.settings.settled.swap_remove(from)
+  Renamed { from, to, is_merger, before, after: current.settings }
+}
+
+// If the walk had both names, once for sure is enough.
+fn renamed(walk: Walk, from: Text, to: Text) -> Walk {
+  if not walk.lists(from) { return walk }
+  accepted = replaced(walk.accepted, from, to)
+  unsure = replaced(walk.unsure, from, to).filter(name => name != to or not accepted.has(to))
+  Walk { ..walk, accepted, unsure }
+}
+
+// The bird stands where the first of its two names did.
+fn replaced(names: [Text], from: Text, to: Text) -> List<Text> {
+  var now = List<Text>()
+  for name in names {
+    if name != from and name != to { now.push(name) } else if not now.has(to) { now.push(to) }
+  }
+
+  now
+}
+
+// Takes back a renaming, but nothing that she has done since.
+pub fn undo(edit current: Diary, done: Renamed) {
+  for id, edit walk in current.walks {
+    if done.before.walks.get(id) is some(was) { walk = restored(walk, was, done.from, done.to) }
+  }
+
+  restore_choices(edit current.settings, done.from, done)
+  restore_choices(edit current.settings, done.to, done)
+}
+
+fn restored(now: Walk, was: Walk, from: Text, to: Text) -> Walk {
+  if not was.lists(from) { return now }
+  left = renamed(was, from, to)
+  if now.accepted == left.accepted and now.unsure == left.unsure {
+    return Walk { ..now, accepted: was.accepted, unsure: was.unsure }
+  }
+
+  // She has changed the list since. That's no obstacle if it was only for other birds.
+  if now.lists(from) or now.outcome(to) != left.outcome(to) { return now }
+  pair = [from, to]
+  Walk {
+    ..now,
+    accepted: now.accepted.filter(it => it != to) + was.accepted.filter(it => pair.has(it)),
+    unsure: now.unsure.filter(it => it != to) + was.unsure.filter(it => pair.has(it)),
+  }
+}
+
+fn restore_choices(edit settings: Settings, bird: Text, done: Renamed) {
+  if settings.notes.get(bird) != done.after.notes.get(bird) { return }
+  if settings.settled.get(bird) != done.after.settled.get(bird) { return }
+  settings.set_note(bird, done.before.settings.notes.get(bird))
+  match done.before.settings.settled.get(bird) {
+    some(how) => settings.settled[bird] = how
+    none => _ = settings.settled.swap_remove(bird)
+  }
 }

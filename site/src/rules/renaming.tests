@@ -1,3 +1,7 @@
+import ./diary { BirdNote, Settled }
+import ./helpers { complete, date, winter_walks }
+import ./suggestion
+
 const hers: List<Text> = ["Grey heron", "Rüppell's Warbler", "Swift", "Swifts"]
 const known: List<Text> = hers + field_guide.names().filter(name => not hers.has(name))
 
@@ -34,4 +38,130 @@ test "a blank name, or one with a question mark or semicolon, is refused" {
 test "any name that she gives is logged as that bird from then on" (typed: Text) {
   name = name_for("Swifts", typed, known) catch _ { return }
   expect entry.list_of([name], [name]) == [entry.Listed { bird: name }]
+}
+
+// A walk with birds as she'd write them, such as "Swift?".
+fn walk_with(written: [Text]) -> Walk {
+  Walk {
+    ..complete("2027-05-03", 60, written.filter(it => not it.has('?'))),
+    unsure: written.filter_map(it => Text(try it.strip_suffix("?"))),
+  }
+}
+
+fn diary_of(walks: [Walk]) -> Diary {
+  var made = Diary {}
+  for at, walk in walks { made.walks["{at}"] = walk }
+  made
+}
+
+const lists_renamed: List<(List<Text>, List<Text>)> = [
+  (["Hobby", "Cukoo", "Wren"], ["Hobby", "Cuckoo", "Wren"]),
+  (["Cukoo?", "Wren?"], ["Cuckoo?", "Wren?"]),
+  (["Cukoo", "Wren", "Cuckoo"], ["Cuckoo", "Wren"]),
+  (["Cukoo?", "Cuckoo?"], ["Cuckoo?"]),
+  (["Cukoo", "Cuckoo?"], ["Cuckoo"]),
+  (["Cuckoo", "Cukoo?"], ["Cuckoo"]),
+  (["Cuckoo?", "Cukoos"], ["Cuckoo?", "Cukoos"]),
+]
+
+test "doubt goes with the name, and a walk that had both lists it once, as sure if either was" {
+  var current = diary_of(lists_renamed.map(it => walk_with(it.0)))
+  expect rename(edit current, "Cukoo", "Cuckoo").walks_changed() == 6
+  expect current == diary_of(lists_renamed.map(it => walk_with(it.1)))
+}
+
+test "a bird that's only on a doubtful list is in the diary, so its choices win though unset" {
+  var current = diary_of([walk_with(["Chiff"]), walk_with(["Chiffchaff?"])])
+  current.settings.set_kind("Chiff", :not_followed)
+  expect rename(edit current, "Chiff", "Chiffchaff").is_merger
+  expect current.settings == Settings {}
+}
+
+test "a settled bird isn't suggested under its new name, and nor is a settled name" {
+  var current = diary_of(winter_walks())
+  current.settings.set_kind("Robin", :summer_visitor)
+  current.settings.set_kind("Fieldfare", :summer_visitor)
+  current.settings.set_note("Fieldfare", none)
+  _ = rename(edit current, "Robin", "Redbreast")
+  _ = rename(edit current, "Redwing", "Fieldfare")
+  _ = rename(edit current, "Sand Martin", "Bank Swallow")
+  expect suggestion.birds(current) == ["Bank Swallow", "Blackcap"]
+}
+
+test "Undo keeps what she has done since" {
+  var current = diary_of(List.filled(5, walk_with(["Chiff", "Wren"])))
+  current.settings.set_kind("Chiff", :passes_through)
+  done = rename(edit current, "Chiff", "Chiffchaff")
+  current.walks["0"].minutes = 5
+  current.walks["1"] = walk_with(["Chiffchaff", "Hobby?"])
+  current.walks["2"] = walk_with(["Wren", "Chiffchaff?"])
+  current.walks["3"] = walk_with(["Wren"])
+  _ = current.walks.swap_remove("4")
+  current.walks["5"] = walk_with(["Chiffchaff"])
+  current.settings.set_usual_date("Chiffchaff", date("2001-03-20"))
+  undo(edit current, done)
+  expect current.walks.values() == [
+    Walk { ..walk_with(["Chiff", "Wren"]), minutes: 5 },
+    walk_with(["Chiff", "Hobby?"]),
+    walk_with(["Wren", "Chiffchaff?"]),
+    walk_with(["Wren"]),
+    walk_with(["Chiffchaff"]),
+  ]
+
+  expect current.note_on("Chiff") == BirdNote { passes_through: true }
+  expect current.note_on("Chiffchaff").usual_date == date("2001-03-20")
+}
+
+// With only four names, they often meet on a walk.
+type Name = a | b | c | d
+
+data Drawn {
+  walks: List<(Walk, List<(Name, Bool)>)>,
+  notes: List<(Name, BirdNote)>,
+  settled: List<(Name, Settled)>,
+}
+
+fn Drawn.diary(self) -> Diary {
+  var made = diary_of(@walks.map(((walk, birds)) => {
+    list = Map.of(birds, it => (Text(it.0.name), it.1))
+    Walk {
+      ..walk,
+      accepted: list.filter((_, is_sure) => is_sure).keys(),
+      unsure: list.filter((_, is_sure) => not is_sure).keys(),
+    }
+  }))
+
+  made.settings.notes = Map.of(@notes, it => (Text(it.0.name), it.1))
+  made.settings.settled = Map.of(@settled, it => (Text(it.0.name), it.1))
+  made
+}
+
+test "a renamed walk is the one that she'd have got by writing the right name" (drawn: Drawn) {
+  before = drawn.diary()
+  var current = copy before
+  done = rename(edit current, "a", "b")
+  for id, was in before.walks {
+    written = was.accepted + was.unsure.map(it => "{it}?")
+    expected = entry.list_of(written.map(it => it.replace("a", "b")), ["b", "c", "d"])
+    now = current.walks[id]
+    expect entry.of(now).list.sorted_by(it => it.bird) == expected.sorted_by(it => it.bird)
+    expect Walk { ..now, accepted: was.accepted, unsure: was.unsure } == was
+  }
+
+  expect done.walks_changed() == before.walks.count((id, was) => current.walks[id] != was)
+  expect not current.birds().has("a")
+  expect current.note_on("b") == before.note_on(if before.birds().has("b") { "b" } else { "a" })
+}
+
+test "undoing any renamings, the latest first, puts the diary back" (
+  drawn: Drawn,
+  pairs: [(Name, Name)],
+) {
+  var current = drawn.diary(), history = List<Renamed>()
+  for (from, to) in pairs {
+    if from != to { history.push(rename(edit current, from.name, to.name)) }
+  }
+
+  for done in reverse history { undo(edit current, done) }
+  expect current == drawn.diary() and current.walks.values() == drawn.diary().walks.values()
 }

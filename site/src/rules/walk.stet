@@ -19,6 +19,8 @@ pub data Walk {
 
 pub Walk is Json
 
+pub fn Walk.lists(self, bird: Text) -> Bool { @accepted.has(bird) or @unsure.has(bird) }
+
 // What one walk says about one bird. Only `missed` is a hint that the bird wasn't there.
 pub type Outcome = found | unsure | missed | unlisted
 
