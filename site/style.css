@@ -256,6 +256,16 @@ dialog.suggestion-list { width: min(30rem, 100vw - 1rem); max-width: none }
 .bird-tools form { display: flex; flex: 0 1 22rem; flex-direction: row; gap: 0.5rem }
 .bird-tools select, td select { width: auto }
 .named { display: flex; gap: 0.6rem; align-items: center; font-weight: 600; --portrait-size: 2rem }
+.bird-buttons { display: flex; gap: 0.25rem; align-items: center }
+.bird-buttons button { margin: 0 }
+dialog.rename-form { width: min(30rem, 100vw - 1rem); max-width: none }
+.rename-form h2 { overflow-wrap: anywhere }
+.rename-form .effect { min-height: 2lh; margin: 0 }
+.rename-form .effect.refused { color: var(--rust) }
+
+/* The list of names has its own room under the field, or it would hide the message or the buttons. */
+.rename-form input { margin-bottom: 5.25rem }
+.right-names > * { max-height: 7rem }
 
 /* How it works */
 

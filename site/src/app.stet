@@ -27,8 +27,14 @@ claim before notebook.save_walk(_, _, walk) {
   }
 }
 
-// Only undoing a deletion goes round that.
-claim never uses notebook.put_walk except [notebook.save_walk, notebook.restore_walk]
+// Only undoing a deletion goes round that, and renaming a bird, where the name is what she
+// confirms.
+claim never uses notebook.put_walk except [
+  notebook.save_walk,
+  notebook.restore_walk,
+  notebook.rename,
+  notebook.undo_renaming,
+]
 
 type Screen = spring | years | walks | birds | bird | method
 

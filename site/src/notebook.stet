@@ -5,6 +5,7 @@ import storage
 import time { Date }
 import ./field_guide
 import ./rules/diary { Diary, Kind, Settings }
+import ./rules/renaming { Renamed }
 import ./rules/sample
 import ./rules/spring { Day, Hemisphere, Spring }
 import ./rules/suggestion { Confirmed }
@@ -123,4 +124,29 @@ pub fn confirm_suggestions(listed: [Text], unticked: Set<Text>) -> Confirmed {
 
 pub fn undo_suggestions(chosen: Book, done: Confirmed) {
   change_settings(chosen, it => suggestion.undo(edit it, done))
+}
+
+// Saves the settings, and just those walks that the change alters.
+fn change_diary<R: Owned>(chosen: Book, make_change: pure fn(edit Diary) -> R) -> R {
+  walks = copy (if chosen == :own { @saved_walks.all } else { @example.diary.walks })
+  (outcome, walks_now) = change_settings(chosen, settings => {
+    var draft = Diary { walks, settings }
+    made = make_change(edit draft)
+    settings = draft.settings
+    (made, draft.walks)
+  })
+
+  for id, walk in walks_now {
+    if walks.get(id) != walk { put_walk(chosen, id, walk) }
+  }
+
+  outcome
+}
+
+pub fn rename(from: Text, to: Text) -> Renamed {
+  change_diary(@book, it => renaming.rename(edit it, from, to))
+}
+
+pub fn undo_renaming(chosen: Book, done: Renamed) {
+  change_diary(chosen, it => renaming.undo(edit it, done))
 }

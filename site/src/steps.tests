@@ -68,3 +68,11 @@ pub fn choose(tab: BrowserTab, field: Str, option: Str) {
   tab.type(field, option)
   tab.click("This spring")
 }
+
+// Exports the walks, and goes back to this spring.
+pub fn exported(tab: BrowserTab) -> Text {
+  tab.click("Walks")
+  tab.click("Export CSV")
+  tab.click("This spring")
+  tab.downloads().last()?.text() else panic("nothing was exported")
+}

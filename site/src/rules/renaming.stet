@@ -6,7 +6,7 @@ import ./entry
 import ./walk { Walk }
 
 pub table Refusal | message: Str {
-  blank           | "Type the bird's right name."
+  blank           | "A name can't be blank."
   question_mark   | "A name can't have a question mark, which on a walk means that you weren't sure."
   semicolon       | "A name can't have a semicolon, which separates the birds in an exported file."
 }

@@ -11,6 +11,7 @@ import ../rules/entry
 import ../rules/spring { Hemisphere }
 import ./bird_link { BirdLink }
 import ./choices { KindChoice, StartDate, UsualDate }
+import ./rename_form { RenameForm }
 
 data Row { bird: Text, walks: Int, kind: Kind }
 
@@ -25,6 +26,8 @@ fn row_for(bird: Text) -> Row {
 }
 
 pub view Birds() {
+  var renaming: Text? = none
+
   live rows = notebook.birds.map(row_for)
   live columns = [
     data_table.column("bird", "Bird"),
@@ -32,7 +35,7 @@ pub view Birds() {
     data_table.column("kind", "Follow"),
     data_table.column("start_date", "Start date", sortable: false, has_data: false),
     data_table.column("usual_date", "Usually arrives", sortable: false, has_data: false),
-    data_table.actions_column("Remove"),
+    data_table.actions_column("Rename or remove", width: 140),
   ]
 
   live table = data_table.table(@rows, row => row.bird, @columns)
@@ -51,13 +54,16 @@ pub view Birds() {
       label="Birds"
       empty="No birds yet. Add one that you're waiting for."
     >
-      view cell(row, field) { <Cell row={row} field={field}/> }
+      view cell(row, field) {
+        <Cell row={row} field={field} on.rename={@renaming = row.bird}/>
+      }
     </data_table.Table>
     <data_table.Footer table={@table}/>
   </div>
+  if @renaming is some(bird) { <RenameForm bird={bird} on.close={@renaming = none}/> }
 }
 
-view Cell(row: Row, field: Str) {
+view Cell(row: Row, field: Str, on.rename) {
   match field {
     "bird" => <span class="named">
       <Portrait bird={row.bird}/>
@@ -67,15 +73,18 @@ view Cell(row: Row, field: Str) {
     "kind" => <KindChoice bird={row.bird}/>
     "start_date" => if row.kind != :not_followed { <StartDate bird={row.bird}/> }
     "usual_date" => if row.kind != :not_followed { <UsualDate bird={row.bird}/> }
-    else => if row.walks == 0 {
-      <button
-        class="ghost icon"
-        aria-label="Remove {row.bird}"
-        on.click={notebook.forget(row.bird)}
-      >
-        "×"
-      </button>
-    }
+    else => <div class="bird-buttons">
+      <button class="small" aria-label="Rename {row.bird}" on.click={on.rename()}>"Rename"</button>
+      if row.walks == 0 {
+        <button
+          class="ghost icon"
+          aria-label="Remove {row.bird}"
+          on.click={notebook.forget(row.bird)}
+        >
+          "×"
+        </button>
+      }
+    </div>
   }
 }
 

@@ -1,6 +1,6 @@
 import test_tabs { BrowserTab, css, open_tab }
 import ../rules/helpers { complete, winter_walks }
-import ../steps { choose, fill_diary, lanes, log_walk, open_own_diary }
+import ../steps { choose, exported, fill_diary, lanes, log_walk, open_own_diary }
 
 with test_tabs
 
@@ -30,13 +30,6 @@ fn choices(tab: BrowserTab) -> List<Text> {
 
   tab.click("This spring")
   said
-}
-
-fn exported(tab: BrowserTab) -> Text {
-  tab.click("Walks")
-  tab.click("Export CSV")
-  tab.click("This spring")
-  tab.downloads().last()?.text() else panic("nothing was exported")
 }
 
 test "the list says what would happen to each bird, and cancelling changes nothing" {

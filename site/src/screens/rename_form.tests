@@ -1,0 +1,249 @@
+import test_tabs { BrowserTab, css, open_tab }
+import ../rules/helpers { complete, date, incomplete }
+import ../rules/walk { Walk }
+import ../steps { choose, enter, exported, fill_diary, lanes, log_walk, open_own_diary }
+
+with test_tabs
+
+fn diary_with(walks: [Walk]) -> BrowserTab {
+  tab = open_own_diary("2027-05-25")
+  fill_diary(tab, walks)
+  tab
+}
+
+fn wait_for(tab: BrowserTab, bird: Str) {
+  tab.click("Birds")
+  tab.type("A bird to wait for", bird)
+  tab.press("enter")
+}
+
+fn begin(tab: BrowserTab, bird: Str, typed: Str) {
+  tab.click("Birds")
+  tab.click("Rename {bird}")
+  tab.type("Right name", typed)
+}
+
+// Leaving the field first closes its list, which spares the test a real browser.
+fn answer(tab: BrowserTab, button: Str) {
+  tab.focus(button)
+  tab.click(button)
+}
+
+fn rename_to(tab: BrowserTab, bird: Str, typed: Str) {
+  begin(tab, bird, typed)
+  answer(tab, "Confirm")
+  tab.click("This spring")
+}
+
+fn said(tab: BrowserTab) -> Text { tab.texts(css("dialog .effect"))[0] }
+
+// Each row under Birds, with its choices.
+fn rows(tab: BrowserTab) -> List<Text> {
+  tab.click("Birds")
+  found = tab.texts(css(".named")).map(bird => {
+    fields = ["Follow {bird}", "{bird} start date", "{bird} usually arrives"]
+    "{bird}: {fields.filter(it => tab.is_visible(it)).map(it => tab.value(it)).join(",")}"
+  })
+
+  tab.click("This spring")
+  found
+}
+
+fn everything(tab: BrowserTab) -> List<Text> { rows(tab) + lanes(tab) + [exported(tab)] }
+
+fn swifts_by_mistake() -> BrowserTab {
+  tab = diary_with(date("2027-04-20").through(date("2027-05-25")).map(day => {
+    complete("{day}", 60, if day >= date("2027-05-03") { ["Swifts"] } else { [] })
+  }))
+
+  wait_for(tab, "Swift")
+  choose(tab, "Swift usually arrives", "About 5 May")
+  tab
+}
+
+test "Swifts becomes one with Swift, which keeps its usual date, and is gone for good" {
+  set_time_limit(2m)
+  tab = swifts_by_mistake()
+  file = exported(tab)
+  expect lanes(tab) == ["Swifts: Arrived 3 May", "Swift: Overdue · usually 24 Apr – 16 May"]
+  begin(tab, "Swifts", "swift")
+  expect said(tab)
+    == "Swift is already in your diary, so the two will become one bird, with the choices and usual date of Swift."
+  answer(tab, "Confirm")
+  expect tab.is_visible("Renamed Swifts to Swift. 23 walks changed.")
+  for _ in 0..2 {
+    expect rows(tab) == ["Swift: summer_visitor,,2001-05-05"]
+    expect lanes(tab) == ["Swift: Arrived 3 May"]
+    expect exported(tab) == file.replace("Swifts", "Swift")
+    tab.click("Log a walk")
+    tab.type("Birds found", "swift")
+    expect tab.texts(css("[role=option]")) == ["Swift", "Chimney Swift"]
+    expect tab.texts(css(".regulars button")) == ["Swift"]
+    tab.reload()
+  }
+}
+
+test "Undo, Cancel and Escape each leave both birds as they were" {
+  set_time_limit(2m)
+  tab = swifts_by_mistake()
+  before = everything(tab)
+  begin(tab, "Swifts", "swift")
+  match each("Undo", "Cancel", "Escape") {
+    "Undo" => for button in ["Confirm", "Undo"] { answer(tab, button) }
+    "Cancel" => answer(tab, "Cancel")
+
+    // The first closes the list of names.
+    else => for _ in 0..2 { tab.press("escape") }
+  }
+
+  expect everything(tab) == before
+  tab.reload()
+  expect everything(tab) == before
+}
+
+test "doubt goes with the name, and a walk that had both lists the bird once" {
+  tab = diary_with([
+    Walk { ..incomplete("2027-04-20", 60), unsure: ["Cukoo"] },
+    Walk { ..incomplete("2027-04-25", 45, ["Cukoo", "Cuckoo"]), note: "Cukoo by the weir" },
+  ])
+
+  rename_to(tab, "Cukoo", "Cuckoo")
+  expect tab.is_visible("Renamed Cukoo to Cuckoo. 2 walks changed.")
+  expect lanes(tab) == ["Cuckoo: Arrived by 25 Apr"]
+  expect exported(tab).lines()[1..]
+    == ["2027-04-20,60,no,Cuckoo?,", "2027-04-25,45,no,Cuckoo,Cukoo by the weir"]
+}
+
+fn passing_chiff() -> BrowserTab {
+  tab = diary_with(["2027-02-10", "2027-03-20"].map(day => incomplete(day, 60, ["Chiff"])))
+  choose(tab, "Follow Chiff", "Passes through")
+  choose(tab, "Chiff start date", "1 Mar")
+  tab
+}
+
+test "a bird keeps its own choices under a name that the diary lacked" {
+  tab = passing_chiff()
+  begin(tab, "Chiff", "chiffchaff")
+  expect said(tab) == "Chiff will become Chiffchaff, and keep its choices."
+  tab.press("enter")
+  expect rows(tab) == ["Chiffchaff: passes_through,2001-03-01,"]
+  expect lanes(tab) == ["Chiffchaff: Arrived by 20 Mar"]
+  tab.click(css(".lane a"))
+  expect tab.texts(css(".label .winter")) == ["winter sighting 10 Feb"]
+  tab.click("Undo")
+  expect rows(tab) == ["Chiff: passes_through,2001-03-01,"]
+}
+
+test "it takes the choices of a bird that's already under Birds, though on no walk" {
+  tab = passing_chiff()
+  wait_for(tab, "Chiffchaff")
+  choose(tab, "Chiffchaff start date", "1 Feb")
+  rename_to(tab, "Chiff", "chiffchaff")
+  expect rows(tab) == ["Chiffchaff: summer_visitor,2001-02-01,"]
+  expect lanes(tab) == ["Chiffchaff: Arrived by 10 Feb"]
+}
+
+test "the capitals of a bird that isn't followed can be corrected, out of spring too" {
+  tab = diary_with([complete("2026-10-04", 60, ["Grey heron"])])
+  choose(tab, "Follow Grey heron", "Not followed")
+  begin(tab, "Grey heron", "Grey Heron")
+  expect said(tab)
+    == "Grey heron will become Grey Heron, and keep its choices. That name is new to your diary and the field guide."
+  answer(tab, "Confirm")
+  expect tab.is_visible("Renamed Grey heron to Grey Heron. 1 walk changed.")
+  expect rows(tab) == ["Grey Heron: not_followed"]
+  log_walk(tab, "2027-05-25", 30, "Complete", ["grey heron"])
+  expect exported(tab).lines()[1..]
+    == ["2026-10-04,60,yes,Grey Heron,", "2027-05-25,30,yes,Grey Heron,"]
+}
+
+test "the same name changes nothing, and a bad one is refused with the reason" {
+  tab = diary_with([complete("2027-05-03", 60, ["Swift"])])
+  before = everything(tab)
+  begin(tab, "Swift", "")
+  expect said(tab) == "Type its right name, or pick a known one."
+  for (typed, reason) in [
+    (" ", "be blank"),
+    ("Swallow?", "have a question mark"),
+    ("Swallow; Cuckoo", "have a semicolon"),
+  ] {
+    tab.type("Right name", typed)
+    answer(tab, "Confirm")
+    expect tab.has_text(css("dialog [role=alert]"), "A name can't {reason}")
+  }
+
+  tab.type("Right name", "swift.")
+  expect said(tab) == "That comes out as Swift again, so nothing will change."
+  answer(tab, "Confirm")
+  expect not tab.is_visible("Undo") and everything(tab) == before
+}
+
+test "her other birds and the field guide's are offered, and picking one doesn't yet confirm" {
+  tab = diary_with([complete("2027-05-03", 60, ["Alpine Swift"])])
+  wait_for(tab, "Swifts")
+  begin(tab, "Swifts", "swi")
+  expect tab.texts(css("dialog [role=option]")) == ["Alpine Swift", "Swift", "Chimney Swift"]
+  for key in ["down", "enter"] { tab.press(key) }
+  expect tab.value("Right name") == "Alpine Swift" and said(tab).contains("become one bird")
+  answer(tab, "Confirm")
+  expect tab.is_visible("Renamed Swifts to Alpine Swift. 0 walks changed.")
+  expect rows(tab) == ["Alpine Swift: summer_visitor,,"]
+}
+
+test "the list of names hides neither what will happen nor the buttons" {
+  set_time_limit(2m)
+  tab = diary_with([complete("2027-05-03", 60, ["Grasshopper Warbler", "Warbler", "Gropper"])])
+  for (width, height) in [(1280, 800), (360, 640)] {
+    tab.resize(width, height)
+    begin(tab, "Gropper", "warbler")
+    (message, list) = (tab.bounding_box(css(".effect")), tab.bounding_box(css(".right-names > *")))
+    expect message.y + message.height <= list.y
+    expect list.y + list.height <= tab.bounding_box("Confirm").y
+    expect not tab.overflows_horizontally(css("dialog"))
+    tab.click("Cancel")
+  }
+}
+
+test "the browser asks before a reload just when a right name is typed but not confirmed" {
+  is_confirmed = each(false, true)
+  tab = diary_with([complete("2027-05-03", 60, ["Swifts"])])
+  begin(tab, "Swifts", "Swift")
+  if is_confirmed { answer(tab, "Confirm") }
+  tab.reload()
+  expect tab.browser_messages().has("Leave site?") == not is_confirmed
+}
+
+test "Undo goes to her own diary while the sample is open, and keeps a day's walks in order" {
+  set_time_limit(2m)
+  tab = diary_with([complete("2027-05-03", 5, ["Swifts"]), complete("2027-05-03", 9, ["Wren"])])
+  before = everything(tab)
+  rename_to(tab, "Swifts", "Swift")
+  for button in ["See the sample diary", "Undo"] { tab.click(button) }
+  expect tab.texts(css("h1")) == ["Cuckoo is overdue. Swift is due."]
+  tab.click("Back to my diary")
+  expect everything(tab) == before
+}
+
+test "the dialog keeps up with another tab, and Undo keeps what that has done since" {
+  set_time_limit(2m)
+  tab = diary_with([complete("2027-05-03", 60, ["Swifts"])])
+  other = open_tab("/")
+  begin(tab, "Swifts", "Swift")
+  expect said(tab) == "Swifts will become Swift, and keep its choices."
+  log_walk(other, "2027-05-04", 30, "Complete", ["Swift"])
+  expect said(tab).contains("become one bird")
+  begin(other, "Swifts", "Hobby")
+  answer(tab, "Confirm")
+  answer(other, "Confirm")
+  expect said(other) == "Swifts is no longer in your diary."
+  for button in ["Cancel", css("nav a", text: "Walks"), "Edit the walk of 3 May 2027"] {
+    other.click(button)
+  }
+
+  enter(other, "Swallow")
+  other.type("Minutes out", "90")
+  other.click("Save walk")
+  tab.click("Undo")
+  expect exported(other).lines()[1..]
+    == [`"2027-05-03","90","yes","Swallow; Swifts",""`, "2027-05-04,30,yes,Swift,"]
+}
