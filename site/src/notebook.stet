@@ -144,9 +144,16 @@ fn change_diary<R: Owned>(chosen: Book, make_change: pure fn(edit Diary) -> R) -
 }
 
 pub fn rename(from: Text, to: Text) -> Renamed {
-  change_diary(@book, it => renaming.rename(edit it, from, to))
+  done = change_diary(@book, it => renaming.rename(edit it, from, to))
+  swap_true_arrivals(@book, done)
+  done
 }
 
 pub fn undo_renaming(chosen: Book, done: Renamed) {
   change_diary(chosen, it => renaming.undo(edit it, done))
+  swap_true_arrivals(chosen, done)
+}
+
+fn swap_true_arrivals(chosen: Book, done: Renamed) {
+  if chosen == :sample and not done.is_merger { @example.swap_arrivals(done.from, done.to) }
 }

@@ -60,6 +60,17 @@ pub fn make(seed: Int) -> Sample {
   sample
 }
 
+// A renamed bird takes its true arrivals with it, and a second swap puts them back.
+pub fn Sample.swap_arrivals(edit self, one: Text, other: Text) {
+  var swapped = Map<(Text, Int), Day>()
+  for (bird, year), day in @arrivals {
+    name = if bird == one { other } else if bird == other { one } else { bird }
+    swapped[(name, year)] = day
+  }
+
+  @arrivals = swapped
+}
+
 fn arrival_of(bird: Migrant, year: Int, edit rng: Rng) -> Day {
   // The latest spring's cuckoo is held up, so that there's an overdue bird to show.
   delay = if bird == :cuckoo and year == today.year { 25.0 } else { 0.0 }

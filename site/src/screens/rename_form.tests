@@ -247,3 +247,23 @@ test "the dialog keeps up with another tab, and Undo keeps what that has done si
   expect exported(other).lines()[1..]
     == [`"2027-05-03","90","yes","Swallow; Swifts",""`, "2027-05-04,30,yes,Swift,"]
 }
+
+fn springs_of(tab: BrowserTab, bird: Str) -> List<Text> {
+  tab.click(css(".lane a", text: bird))
+  tab.texts(css(".lane.year .label"))
+}
+
+test "a sample bird keeps its true arrivals under a new name, and her own diary is untouched" {
+  set_time_limit(2m)
+  tab = diary_with([complete("2027-05-03", 60, ["Swallow"])])
+  tab.click("See the sample diary")
+  before = springs_of(tab, "Swallow")
+  expect before.all(it => it.contains("really came"))
+  rename_to(tab, "Swallow", "barn swallow")
+  expect springs_of(tab, "Barn Swallow") == before
+  for button in ["Undo", "This spring"] { tab.click(button) }
+  expect springs_of(tab, "Swallow") == before
+  rename_to(tab, "Swallow", "Swift")
+  tab.click("Back to my diary")
+  expect rows(tab) == ["Swallow: summer_visitor,,"]
+}
