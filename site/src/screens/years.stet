@@ -64,6 +64,10 @@ pub view Shift(found: Report) {
       <small class="muted">
         "A spring is watched if a complete list missed the bird in the {evidence.watch_days} days before you first saw it."
       </small>
+    } else if found.shift is some(shift) and leaning(shift) is some(side) {
+      <small class="muted">
+        "It leans {side.name}, but the odds are short of the 19 to 1 that a clear shift needs."
+      </small>
     }
     <ShiftChart found={found}/>
     if found.notebook_line() is some(naive) {
@@ -83,6 +87,12 @@ pub view Shift(found: Report) {
       </dl>
     }
   </div>
+}
+
+// The range has only four fifths of the odds, so it can be all on one side of an unclear shift.
+fn leaning(shift: pattern.Shift) -> pattern.Direction? {
+  if shift.direction != :unclear { return none }
+  if shift.most < 0.0 { :earlier } else if shift.least > 0.0 { :later } else { none }
 }
 
 fn verdict(found: Report) -> Text {

@@ -1,5 +1,6 @@
 import test_tabs { BrowserTab, css }
 import ../rules/helpers { complete, date, swift_notebook }
+import ../rules/line { Line }
 import ../rules/walk { Walk }
 import ../steps { fill_diary, open_own_diary }
 
@@ -37,6 +38,7 @@ test "a swallow that she missed the day before each sighting is really coming ea
   // So steep a shift from so few springs is toned down. These were worked out by brute force.
   expect tab.texts(css(".verdict")) == ["About 2.0 days earlier each year"]
   expect tab.texts(css(".shift dd")) == ["2.8 earlier to 1.0 earlier", "3.0 earlier"]
+  expect tab.count(css(".shift small")) == 0
   expect tab.texts(css(".time-out b")) == ["24", "24", "24", "24", "24", "24", "0", "0"]
 
   // The chart has the 42 days from day 81, so days 109 and 94 begin 28 and 13 days up it.
@@ -98,4 +100,26 @@ test "three steady springs after a notebook of first dates show no shift" {
   // Of the thirteen springs, one trend starts in the first and the other in the eleventh.
   expect tab.attribute(css("line.notebook"), "x1") == "3.85%"
   expect tab.attribute(css("line.trend"), "x1") == "80.77%"
+}
+
+test "no clear shift says why, just when its range is all on one side" {
+  (first, step, range, side) = each(
+    (19, -2, "2.0 earlier to 0.2 earlier", some("earlier")),
+    (3, 3, "0.1 later to 2.6 later", some("later")),
+    (19, -4, "2.6 earlier to 0.2 later", none),
+  )
+
+  days = List.filled_by(5, at => (2021 + at, first + step * at))
+  tab = years_with(days.flat_map(((year, day)) => april(year, [day - 1], day)))
+  expect tab.texts(css(".verdict")) == ["No clear shift"]
+    and tab.texts(css(".shift dd"))[0] == range
+  expect tab.texts(css(".shift small")).first() == side.map(
+    it => "It leans {it}, but the odds are short of the 19 to 1 that a clear shift needs."
+  )
+}
+
+test "a range that ends at no shift isn't on one side" {
+  (least, most) = each((-1.8, 0.0), (0.0, 1.8))
+  line = Line { year: 2025.0, day: 100.0, slope: (least + most) / 2.0 }
+  expect leaning(pattern.Shift { line, least, most, direction: :unclear }) is none
 }
