@@ -240,6 +240,7 @@ dialog.suggestion-list { width: min(30rem, 100vw - 1rem); max-width: none }
 .outcome[data-outcome="winter"] { --fill: var(--blue); --edge: var(--blue) }
 .outcome[data-outcome="early"] { --edge: var(--rule) }
 .lane .label .winter { color: var(--blue) }
+.lane .label .winter span { white-space: nowrap }
 .key.outcome { width: 8px; height: 8px; border: 1px solid var(--edge); border-radius: 50%; background: var(--fill) }
 .track .truth { fill: var(--rust); font-size: 10px; text-anchor: middle; cursor: default }
 .lane .label .truth { color: var(--rust) }

@@ -97,7 +97,7 @@ view SpringLane(found: Report, axis: Axis) {
           </strong>
           <small>"searched {words.length(minutes_missed(@walks, found.bird))}"</small>
         }
-        if winter_sightings(@winter) is some(text) { <small class="winter">{text}</small> }
+        <WinterSightings dates={@winter}/>
         if @true_day is some(day) {
           <small class="truth">"really came {words.day(@season, day)}"</small>
         }
@@ -125,13 +125,23 @@ fn minutes_missed(walks: [Walk], bird: Text) -> Int {
   walks.filter(walk => mark_of(walk, bird) == :missed).sum(walk => Int(walk.minutes))
 }
 
-// The dates are oldest first. Any that aren't written still have their dots.
-fn winter_sightings(dates: [Date]) -> Text? {
+// The dates are oldest first. Any that aren't written still have their dots. A line never breaks
+// inside a span.
+view WinterSightings(dates: List<Date>) {
   days = dates.map(words.short_date)
-  (first, last) = (try days.first(), try days.last())
-  if days.size == 1 { return "winter sighting {first}" }
-  if days.size <= most_winter_dates { return "winter sightings {words.list(days)}" }
-  "{days.size} winter sightings, {first} – {last}"
+  first = days.first() else return
+  last = days.last() else return
+  <small class="winter">
+    if days.size > most_winter_dates {
+      "{days.size} winter sightings, " <span>"{first} – {last}"</span>
+    } else {
+      if days.size == 1 { "winter sighting " } else { "winter sightings " }
+      for at, day in days key at {
+        if at > 0 { if at == days.size - 1 { " and " } else { ", " } }
+        <span>{day}</span>
+      }
+    }
+  </small>
 }
 
 view Outcomes(axis: Axis, walks: List<Walk>, bird: Text) {

@@ -124,3 +124,16 @@ test "a long line of winter sightings doesn't squeeze its year" {
   widths = [2025, 2026].map(year => tab.bounding_box(css("[data-year='{year}'] b")).width)
   expect widths[0] == widths[1]
 }
+
+test "a line never breaks inside a winter date, or a span of them" {
+  set_time_limit(2m)
+  days = ["01-03", "01-20", "02-01", "02-12"].map(day => "2025-{day}")
+    + ["01-16", "02-12", "02-14"].map(day => "2026-{day}")
+  tab = from_march("2027-03-20", "Blackcap", days.map(day => incomplete(day, 5, ["Blackcap"])))
+  tab.click(css(".lane a"))
+  expect tab.is_visible("4 winter sightings, 3 Jan – 12 Feb")
+  dates = tab.texts(css(".winter span"))
+  expect dates == ["16 Jan", "12 Feb", "14 Feb", "3 Jan – 12 Feb"]
+  one_line = tab.bounding_box(css("[data-year='2027'] small")).height
+  expect dates.all(it => tab.bounding_box(css(".winter span", text: it)).height <= one_line)
+}
