@@ -23,7 +23,8 @@ fn twenty_springs() -> List<Walk> {
   walks
 }
 
-test "twenty springs of daily walks are imported and shown" with test_tabs {
+test "twenty springs of daily walks are imported and shown, and a bird on them renamed"
+    with test_tabs {
   set_time_limit(3m)
   tab = open_own_diary("2027-04-20")
   tab.click("Walks")
@@ -37,4 +38,15 @@ test "twenty springs of daily walks are imported and shown" with test_tabs {
   tab.click("This spring")
   tab.type("Look back", "90")
   expect tab.count(css(".lane.bird")) == 40
+
+  tab.click("Birds")
+  before = tab.texts(css("tbody td:nth-child(-n+2)"))
+  tab.click("Rename Bird 0")
+  tab.type("Right name", "bird 1")
+  tab.press("enter")
+  count = twenty_springs().count(walk => walk.accepted.has("Bird 0"))
+  expect tab.is_visible("Renamed Bird 0 to Bird 1. {count.with_commas()} walks changed.")
+  tab.press("f8")
+  tab.press("enter")
+  expect tab.texts(css("tbody td:nth-child(-n+2)")) == before
 }
