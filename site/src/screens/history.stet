@@ -131,13 +131,16 @@ view WinterSightings(dates: List<Date>) {
   days = dates.map(words.short_date)
   first = days.first() else return
   last = days.last() else return
+
   <small class="winter">
     if days.size > most_winter_dates {
       "{days.size} winter sightings, " <span>"{first} – {last}"</span>
     } else {
       if days.size == 1 { "winter sighting " } else { "winter sightings " }
       for at, day in days key at {
-        if at > 0 { if at == days.size - 1 { " and " } else { ", " } }
+        if at > 0 {
+          if at == days.size - 1 { " and " } else { ", " }
+        }
         <span>{day}</span>
       }
     }
