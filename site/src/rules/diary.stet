@@ -3,6 +3,7 @@ import json { Json }
 import text_search
 import time { Date }
 import ../field_guide
+import ./evidence
 import ./report { Question, Report }
 import ./spring { Day, Hemisphere, Spring }
 import ./walk { Walk }
@@ -163,7 +164,7 @@ pub fn add_all(edit birds: Set<Text>, names: [Text]) {
 
 spec fn lists(walk: Walk, bird: Text) -> Bool { walk.accepted.has(bird) or walk.unsure.has(bird) }
 
-spec fn Diary.mentions(self, bird: Text) -> Bool {
+pub spec fn Diary.mentions(self, bird: Text) -> Bool {
   @settings.notes.has(bird) or (any _, walk in @walks { lists(walk, bird) })
 }
 
@@ -239,6 +240,25 @@ spec fn Diary.gives(self, found: Report, today: Date, wants_shift: Bool) -> Bool
 // What she says of one bird never changes another's report.
 pub proof fn other_notes_change_nothing(one: Diary, other: Diary, bird: Text, today: Date) {
   require identical(one.walks, other.walks) and one.settings.hemisphere == other.settings.hemisphere
+  require one.note_on(bird) == other.note_on(bird)
+  claim if one.reports(today) returns these {
+    if other.reports(today) returns those {
+      every this in these {
+        every that in those {
+          if this.bird == bird and that.bird == bird { identical(this, that) }
+        }
+      }
+    }
+  }
+}
+
+// Nor does anything else on her walks than the evidence of that bird.
+pub proof fn same_evidence_same_report(one: Diary, other: Diary, bird: Text, today: Date) {
+  require identical(
+    evidence.gather(one.walks.values(), bird),
+    evidence.gather(other.walks.values(), bird),
+  )
+  require one.settings.hemisphere == other.settings.hemisphere
   require one.note_on(bird) == other.note_on(bird)
   claim if one.reports(today) returns these {
     if other.reports(today) returns those {

@@ -221,3 +221,16 @@ pub proof fn unsure_sighting_is_no_evidence(walks: [Walk], at: Size, bird: Text)
   require at < walks.size and walks[at].unsure.has(bird) and not walks[at].accepted.has(bird)
   claim identical(gather(walks, bird), gather(walks[..at] + walks[at + 1..], bird))
 }
+
+// Nor does it matter what else the walks list.
+pub proof fn other_birds_are_no_evidence(walks: [Walk], others: [Walk], bird: Text) {
+  require walks.size == others.size
+  require every at, walk in walks {
+    walk.date == others[at].date
+      and walk.minutes == others[at].minutes
+      and walk.is_complete == others[at].is_complete
+      and walk.outcome(bird) == others[at].outcome(bird)
+  }
+
+  claim identical(gather(walks, bird), gather(others, bird))
+}

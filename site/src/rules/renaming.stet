@@ -1,9 +1,14 @@
 // Gives a bird another name throughout a diary, and takes that back.
+import time { Date }
 import unicode
 import ../field_guide
 import ./diary { Diary, Settings }
 import ./entry
+import ./evidence
+import ./report { Report }
 import ./walk { Walk }
+
+part claims/renaming
 
 pub table Refusal | message: Str {
   blank           | "A name can't be blank."
@@ -14,6 +19,8 @@ pub table Refusal | message: Str {
 // The name that a bird would get from what she typed. Its own spelling is no match unless it's the
 // field guide's, or she could never correct its capitals.
 pub fn name_for(bird: Text, typed: Str, known: [Text]) -> Text {
+  claim if entry.has_question_mark(typed) or typed.has(';') or entry.is_nameless(typed) { fails }
+
   if not entry.is_sure_of(typed) { fail Refusal.question_mark }
   if typed.has(';') { fail Refusal.semicolon }
   others = known.filter(name => name != bird or field_guide.names().has(name))
@@ -43,6 +50,24 @@ pub fn Renamed.walks_changed(self) -> Int { @before.walks.count((_, walk) => wal
 
 pub fn rename(edit current: Diary, from: Text, to: Text) -> Renamed {
   require from != to
+  claim result.from == from and result.to == to
+  claim identical(result.before, old current) and identical(result.after, current.settings)
+  claim current.walks.keys() == (old current).walks.keys()
+  claim every id, was in (old current).walks {
+    current.walks.get(id) is some(now) and is_renamed(now, was, from, to)
+  }
+
+  claim every id, was in (old current).walks { current.walks.get(id) == renamed(was, from, to) }
+
+  // The old name leaves the diary, and the bird has the new name's choices if that was in it.
+  claim not current.mentions(from)
+  claim current.note_on(to)
+    == (old current).note_on(if (old current).mentions(to) { to } else { from })
+  claim if (old current).mentions(from) { current.mentions(to) }
+  claim current.settings.hemisphere == old current.settings.hemisphere
+  claim every bird: Text {
+    if bird != from and bird != to { agree_on(current.settings, old current.settings, bird) }
+  }
 
   before = copy current
   is_merger = current.birds().has(to)
@@ -61,6 +86,8 @@ pub fn rename(edit current: Diary, from: Text, to: Text) -> Renamed {
 
 // If the walk had both names, once for sure is enough.
 fn renamed(walk: Walk, from: Text, to: Text) -> Walk {
+  claim if from != to { is_renamed(result, walk, from, to) }
+
   if not walk.lists(from) { return walk }
   accepted = replaced(walk.accepted, from, to)
   unsure = replaced(walk.unsure, from, to).filter(name => name != to or not accepted.has(to))
@@ -69,6 +96,12 @@ fn renamed(walk: Walk, from: Text, to: Text) -> Walk {
 
 // The bird stands where the first of its two names did.
 fn replaced(names: [Text], from: Text, to: Text) -> List<Text> {
+  claim every bird: Text {
+    if bird != to { result.has(bird) == (names.has(bird) and bird != from) }
+  }
+
+  claim result.count(it => it == to) == if names.has(from) or names.has(to) { 1 } else { 0 }
+
   var now = List<Text>()
   for name in names {
     if name != from and name != to { now.push(name) } else if not now.has(to) { now.push(to) }
@@ -79,6 +112,26 @@ fn replaced(names: [Text], from: Text, to: Text) -> List<Text> {
 
 // Takes back a renaming, but nothing that she has done since.
 pub fn undo(edit current: Diary, done: Renamed) {
+  claim current.walks.keys() == (old current).walks.keys()
+  claim every id, left in (old current).walks {
+    current.walks.get(id) is some(now) and differs_only_in(now, left, done.from, done.to)
+  }
+
+  claim every id, left in (old current).walks {
+    if done.before.walks.get(id) is some(was) and left == renamed(was, done.from, done.to) {
+      current.walks.get(id) == was
+    }
+  }
+
+  claim current.settings.hemisphere == old current.settings.hemisphere
+  claim every bird: Text {
+    if (bird == done.from or bird == done.to) and agree_on(old current.settings, done.after, bird) {
+      agree_on(current.settings, done.before.settings, bird)
+    } else {
+      agree_on(current.settings, old current.settings, bird)
+    }
+  }
+
   for id, edit walk in current.walks {
     if done.before.walks.get(id) is some(was) { walk = restored(walk, was, done.from, done.to) }
   }
@@ -88,6 +141,9 @@ pub fn undo(edit current: Diary, done: Renamed) {
 }
 
 fn restored(now: Walk, was: Walk, from: Text, to: Text) -> Walk {
+  claim differs_only_in(result, now, from, to)
+  claim if now == renamed(was, from, to) { result == was }
+
   if not was.lists(from) { return now }
   left = renamed(was, from, to)
   if now.accepted == left.accepted and now.unsure == left.unsure {
