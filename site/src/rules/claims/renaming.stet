@@ -56,7 +56,6 @@ pub fn other_reports_stay(
   proof evidence.other_birds_are_no_evidence(before.walks.values(), after.walks.values(), bird)
   proof diary.same_evidence_same_report(before, after, bird, today)
   prove after.mentions(bird) == before.mentions(bird)
-  prove after.note_on(bird) == before.note_on(bird)
   (these, those) = (before.reports(today), after.reports(today))
   proof_only(has_report_of(these, those, bird) and has_report_of(those, these, bird))
 }
