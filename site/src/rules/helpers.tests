@@ -46,3 +46,18 @@ pub fn winter_walks() -> List<Walk> {
     complete("2027-03-01", 60, ["Dunnock"]),
   ]
 }
+
+// A spring for each of these days of May, from `first_year` on. It has an hour's complete list on
+// every day from 15 April to 31 May, with a swift on each from its day.
+pub fn full_springs(first_year: Int, first_days: [Int]) -> List<Walk> {
+  var walks = List<Walk>()
+  for at, first in first_days {
+    year = first_year + at
+    for day in date("{year}-04-15").through(date("{year}-05-31")) {
+      is_found = day.month == 5 and day.day >= first
+      walks.push(complete("{day}", 60, if is_found { ["Swift"] } else { [] }))
+    }
+  }
+
+  walks
+}
