@@ -42,7 +42,12 @@ test "the method is a link away from any screen" {
   tab = open_tab("/?show=years")
   tab.click("How it works")
   expect tab.texts(css("h1")) == ["A first sighting isn't an arrival"]
-  for limit in ["Seven days is a plain rule", "can't tell a winterer from an early migrant"] {
+  for limit in [
+    "Seven days is a plain rule",
+    "can't tell a winterer from an early migrant",
+    "2027 counts as 2005",
+    "nobody can know what happened in between",
+  ] {
     expect tab.has_text(css(".method"), limit)
   }
 }

@@ -2,6 +2,7 @@
 // varies from spring to spring. Every plausible habit is tried, and weighted by how well it
 // explains the springs in the diary.
 import time { Year }
+import ./gaps
 import ./line { Line }
 import ./odds { Odds }
 import ./spring { Day, most_days }
@@ -33,8 +34,9 @@ const given_date_spread = 5.0
 // A habit that's this much less likely than the best makes no difference to any estimate.
 const negligible = 1e-7
 
-// A clue, with the logarithm of how well each spread and date explains it.
-type Scored { year: Int, scores: List<List<F64>> }
+// A clue, with the logarithm of how well each spread and date explains it. Habits are weighed
+// as if it came from its `counted_year`.
+type Scored { year: Year, counted_year: Year, scores: List<List<F64>> }
   claim @scores.size == spreads.size and @scores.all(row => row.size == most_days)
 
 pub type Pattern { middle_year: F64?, usual_day: Day?, springs: List<Scored>, habits: List<Habit> }
@@ -63,9 +65,10 @@ fn blur(weights: [F64], spread: Spread) -> List<F64> {
   blurred
 }
 
-fn score(clue: Clue) -> Scored {
+fn score(clue: Clue, counted_year: Year) -> Scored {
   Scored {
     year: clue.year,
+    counted_year,
     scores: List.filled_by(spreads.size, spread => blur(clue.fits, spread).map(fit => fit.ln())),
   }
 }
@@ -74,13 +77,15 @@ pub fn learn(clues: [Clue], usual_day: Day?) -> Pattern {
   claim never panics
   claim result.spring_count() == clues.size
 
-  var pattern = Pattern {
-    middle_year: middle_year(clues),
-    usual_day,
-    springs: clues.map(score),
-    habits: [],
-  }
+  years = clues.map(clue => clue.year)
+  weighed(clues.map(clue => score(clue, gaps.counted_year(clue.year, years))), usual_day)
+}
 
+fn weighed(take springs: List<Scored>, usual_day: Day?) -> Pattern {
+  claim never panics
+  claim result.spring_count() == springs.size
+
+  var pattern = Pattern { middle_year: middle_year(springs), usual_day, springs, habits: [] }
   pattern.habits = pattern.weigh_habits()
   pattern
 }
@@ -99,9 +104,9 @@ pub fn Pattern.with_usual_day(take self, usual_day: Day?) -> Pattern {
   }
 }
 
-fn middle_year(clues: [Clue]) -> F64? {
-  if clues.is_empty() { return none }
-  F64(clues.sum(clue => clue.year)) / F64(clues.size)
+fn middle_year(springs: [Scored]) -> F64? {
+  if springs.is_empty() { return none }
+  F64(springs.sum(scored => scored.counted_year)) / F64(springs.size)
 }
 
 fn Pattern.weigh_habits(self) -> List<Habit> {
@@ -148,7 +153,7 @@ fn Pattern.score_days(self, day_scores: [F64], slope: Slope, spread: Spread) -> 
   slope_score = -0.5 * (slopes[slope] / usual_slope_size).powi(2)
   var totals = day_scores.map(day_score => day_score + slope_score)
   for scored in @springs {
-    (scores, drift) = (scored.scores[spread][..], @drift(slope, scored.year))
+    (scores, drift) = (scored.scores[spread][..], @drift(slope, scored.counted_year))
     for day in 0..most_days { totals[day] += scores[within_spring(day + drift)] }
   }
 
@@ -156,23 +161,24 @@ fn Pattern.score_days(self, day_scores: [F64], slope: Slope, spread: Spread) -> 
 }
 
 // How many days a slope has moved a habit's date by this year.
-fn Pattern.drift(self, slope: Slope, year: Int) -> Int {
+fn Pattern.drift(self, slope: Slope, counted_year: Year) -> Int {
   claim -most_days <= result <= most_days
 
   middle = @middle_year else return 0
-  (slopes[slope] * (F64(year) - middle)).round().to_int_clamped(-most_days, most_days)
+  (slopes[slope] * (F64(counted_year) - middle)).round().to_int_clamped(-most_days, most_days)
 }
 
 fn within_spring(day: Int) -> Day { day.clamp(0, most_days - 1) }
 
 // When the other springs say that the bird should come in this one. The year's own clue is divided
 // out, so that it isn't counted twice when the caller applies it.
-pub fn Pattern.expectation(self, year: Int) -> List<F64> {
+pub fn Pattern.expectation(self, year: Year) -> List<F64> {
   claim never panics
   claim result.size == most_days
 
   own = @springs.find_where(scored => scored.year == year)
-  drifts = List.filled_by(slopes.size, slope => @drift(slope, year))
+  counted_year = gaps.counted_year(year, @springs.map(scored => scored.year))
+  drifts = List.filled_by(slopes.size, slope => @drift(slope, counted_year))
   var dates = List.filled(spreads.size, List.filled(most_days, 0.0))
   for habit in @habits {
     day = within_spring(habit.day + drifts[habit.slope])
@@ -192,11 +198,20 @@ pub data Shift { line: Line, least: F64, most: F64, direction: Direction }
 pub const springs_for_a_shift = 3
 const sure_enough = 0.95
 
+// A shift is in days per real year, so after a long gap the habits are weighed again.
 pub fn Pattern.shift(self) -> Shift? {
   claim never panics
   claim (result is not none) == (@spring_count() >= 3)
 
   if @springs.size < springs_for_a_shift { return none }
+  if @springs.all(it => it.counted_year == it.year) { return @shift_as_counted() }
+  weighed(@springs.map(it => Scored { ..it, counted_year: it.year }), @usual_day).shift_as_counted()
+}
+
+fn Pattern.shift_as_counted(self) -> Shift? {
+  claim never panics
+  claim (result is none) == (@spring_count() == 0)
+
   var weights = List.filled(slopes.size, 0.0)
   for habit in @habits { weights[habit.slope] += habit.weight }
   slope_odds = Odds(weights)

@@ -20,6 +20,12 @@ test "a steady advance is found, and carried on to next spring" {
   expect Odds(learn(clues, none).expectation(2021)).window().middle == 109
 }
 
+test "across a long gap, the shift's line is still in real years" {
+  shift = shift_of([1990, 1995, 2000, 2020, 2030].map(it => between(it, 2110 - it, 2110 - it)))
+  expect shift.line.year == 2007.0 and shift.line.slope.is_near(-1.0, 0.05)
+  expect shift.line.day_in(1990).is_near(120.0, 0.5)
+}
+
 test "a retreat is called later, and noise is called nothing" {
   expect shift_of(on_days([90, 93, 94, 96, 99, 100, 103])).direction == :later
   expect shift_of(on_days([100, 104, 97, 103, 98, 102, 99])).direction == :unclear

@@ -36,6 +36,13 @@ pub view Method() {
     <p>
       "A shift needs three watched springs, and is named only when the odds for its direction are 19 to 1. A steep shift from a few springs is toned down, since it's more often luck."
     </p>
+    <h2>"An old notebook?"</h2>
+    <p>
+      "For windows and usual dates, a gap of more than three years from one of a bird's springs to the next counts as three. Its springs are those with an accepted sighting, and the one being shown, so after 2002, 2027 counts as 2005. The shift, the trend in first sightings and the charts keep the real years."
+    </p>
+    <p>
+      "That's a plain rule and not an estimate, since nobody can know what happened in between. If the bird's dates went on moving, the old springs will hold its new ones back, and its windows are no wider for the years that have passed."
+    </p>
     <h2>"Only first dates?"</h2>
     <p>
       "First dates alone can't settle how early a bird came. So the diary adds up your misses in those 21 days, over all the bird's springs. If they aren't enough to find it nine times in ten, and you've given it no usual date, it's known only by first dates."
