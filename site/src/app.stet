@@ -15,6 +15,9 @@ import ./screens/this_spring { ThisSpring }
 import ./screens/walk_form
 import ./screens/walks { Walks }
 import ./screens/years { Years }
+import ./wall_clock { BrowserClock, WallClock }
+
+with WallClock = BrowserClock {}
 
 const config = site.Config { base: "./" }
 

@@ -1,6 +1,5 @@
 // The diary that's open, which is either her own, saved in this browser, or the sample. The sample
 // can be changed too, but only until the page is reloaded.
-import locale
 import storage
 import time { Date }
 import ./field_guide
@@ -10,6 +9,7 @@ import ./rules/sample
 import ./rules/spring { Day, Hemisphere, Spring }
 import ./rules/suggestion { Confirmed }
 import ./rules/walk { Walk }
+import ./wall_clock { WallClock }
 
 pub type Book = own | sample
 
@@ -20,7 +20,7 @@ live saved_settings = storage.slot("settings", Settings {})
 pub var book: Book = if Storage.get(:local, "book") == "own" { :own } else { :sample }
 
 var example = sample.make(sample.usual_seed)
-var real_date = local_date()
+var real_date = WallClock.today()
 
 pub live is_sample = @book == :sample
 pub live is_loading = not @is_sample and @saved_walks.is_loading
@@ -47,15 +47,11 @@ pub live birds = @current.birds()
 pub live known_names = @birds + field_guide.names().filter(name => not @birds.has(name))
 pub live reports = @current.reports(@today)
 
-fn local_date() -> Date {
-  locale.local_date(Clock.now()) else panic("the clock is out of range")
-}
-
 // A page that's left open overnight moves on to the new day.
 task follow_the_date {
   loop {
     await sleep(1m)
-    if local_date() != @real_date { @real_date = local_date() }
+    if WallClock.today() != @real_date { @real_date = WallClock.today() }
   }
 }
 
