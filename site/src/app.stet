@@ -39,6 +39,9 @@ claim never uses notebook.put_walk except [
   notebook.undo_renaming,
 ]
 
+// No walk is saved or imported without a fresh look at the date, since timers stop in a sleep.
+claim before notebook.save_walk(_, _, _) { BrowserClock.today called }
+
 type Screen = spring | years | walks | birds | bird | method
 
 live screen = Screen.from_name(router.query("show") else "") else :spring

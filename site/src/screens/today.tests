@@ -4,6 +4,7 @@ import time { Date }
 import ../rules/helpers { complete, date }
 import ../steps { enter, fill_diary, lanes, open_own_diary }
 import ../wall_clock { WallClock }
+import ../words
 
 with test_tabs, WallClock = SetClock { date: date("2027-05-01") }
 
@@ -74,4 +75,56 @@ test "the sample keeps its own day" {
   WallClock.jump_to("2027-05-08")
   tab.click("Log a walk")
   expect tab.value("Date") == "2026-05-04" and tab.is_visible("Monday 4 May 2026")
+}
+
+// The first thing that she does after the jump.
+type Step =
+  | logs
+  | edits
+  | picks_a_date
+  | saves
+  | agrees_to_save
+  | imports
+  | agrees_to_import
+  | exports
+
+test "whichever way the clock jumps, the first step that needs today moves the page on to it" {
+  set_time_limit(3m)
+  (step, today) = (Step.all[each(0..Step.all.size)], each("2027-04-30", "2027-05-02", "2028-02-29"))
+  tab = open_own_diary("2027-05-01")
+  fill_diary(tab, [complete("2027-04-01", 60, ["Swallow"])])
+  tab.click("Walks")
+  if step is :picks_a_date | :saves | :agrees_to_save {
+    tab.click("Log a walk")
+    tab.type("Date", "2027-04-02")
+    fill_in(tab, if step == :saves { "Swift" } else { "Hoopoe" })
+  }
+
+  if step == :agrees_to_save { tab.click("Save walk") }
+  if step == :agrees_to_import { import_walk(tab, "2027-04-02", "Hoopoe") }
+  WallClock.jump_to(today)
+  match step {
+    :logs => tab.click("Log a walk")
+    :edits => tab.click("Edit the walk of 1 Apr 2027")
+    :picks_a_date => tab.focus("Date")
+    :saves => tab.click("Save walk")
+    :agrees_to_save => tab.click("Save as written")
+    :imports => import_walk(tab, today, "Swift")
+    :agrees_to_import => tab.click("Import anyway")
+    :exports => tab.click("Export CSV")
+  }
+
+  if step == :exports { expect tab.downloads()[0].name == "walks-{today}.csv" }
+  if step is :logs | :edits | :picks_a_date {
+    expect tab.attribute("Date", "max") == today
+    expect tab.value("Date") == match step {
+      :logs => today
+      :edits => "2027-04-01"
+      else => "2027-04-02"
+    }
+  } else {
+    expect tab.count(css("tbody tr")) == if step == :exports { 1 } else { 2 }
+    tab.click("This spring")
+    expect tab.is_visible(words.long_date(date(today)))
+  }
 }
