@@ -47,11 +47,17 @@ pub live birds = @current.birds()
 pub live known_names = @birds + field_guide.names().filter(name => not @birds.has(name))
 pub live reports = @current.reports(@today)
 
+// Timers stop while the computer sleeps, so whatever acts on `today` calls this first.
+pub fn check_the_date() {
+  date = WallClock.today()
+  if date != @real_date { @real_date = date }
+}
+
 // A page that's left open overnight moves on to the new day.
 task follow_the_date {
   loop {
     await sleep(1m)
-    if WallClock.today() != @real_date { @real_date = WallClock.today() }
+    check_the_date()
   }
 }
 

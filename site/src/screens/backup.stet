@@ -11,6 +11,7 @@ import ../rules/walk { Walk }
 import ../words
 
 fn download() {
+  notebook.check_the_date()
   text = spreadsheet.write(notebook.current.walks.values())
   name = if notebook.is_sample { "sample-walks.csv" } else { "walks-{notebook.today}.csv" }
   Files.download(File([text], name))
@@ -35,6 +36,7 @@ action import_file(file: File) {
 
   text = await Files.read_text(file) else return refuse("Save the file as CSV in UTF-8.")
   if notebook.is_sample { return refuse("Your own diary is no longer open.") }
+  notebook.check_the_date()
   walks = spreadsheet.read(text, notebook.today, notebook.known_names) catch error {
     return refuse(error.reason)
   }
@@ -51,6 +53,7 @@ action import_file(file: File) {
     )
 
     if not is_sure { return }
+    notebook.check_the_date()
 
     // She is asked again only if another tab has meanwhile taken one of its names out of the diary.
     if notebook.current.new_names(walks).all(name => names.has(name)) { break }

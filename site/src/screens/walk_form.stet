@@ -16,10 +16,12 @@ data Editing { id: Text, is_new: Bool, start: Entry }
 var editing: Editing? = none
 
 pub fn begin() {
+  notebook.check_the_date()
   @editing = Editing { id: page.uuid(), is_new: true, start: Entry { date: notebook.today } }
 }
 
 pub fn correct(id: Str) {
+  notebook.check_the_date()
   walk = notebook.current.walks.get(id) else return
   @editing = Editing { id, is_new: false, start: entry.of(walk) }
 }
@@ -58,6 +60,7 @@ action save(target: Editing, walk: Walk) {
     (names, is_replacing) = (notebook.current.new_names(walks), was_changed_elsewhere(target))
     if names.is_empty() and not is_replacing { break }
     if not await confirm_save(names, is_replacing) { return }
+    notebook.check_the_date()
 
     // She is asked again only if another tab has meanwhile given her something more to decide.
     has_more_names = notebook.current.new_names(walks).any(name => not names.has(name))
@@ -113,6 +116,7 @@ view WalkForm(target: Editing) {
 
   fn submit() {
     @has_tried = true
+    notebook.check_the_date()
     save(target, @draft.to_walk(notebook.today) catch _ { return })
   }
 
@@ -125,7 +129,15 @@ view WalkForm(target: Editing) {
         </p>
       }
       <div class="pair">
-        <label>"Date" <input type="date" max="{notebook.today}" value={edit @draft.date}/></label>
+        <label>
+          "Date"
+          <input
+            type="date"
+            max="{notebook.today}"
+            value={edit @draft.date}
+            on.focus={notebook.check_the_date()}
+          />
+        </label>
         <label>
           "Minutes out"
           <input inputmode="numeric" autofocus value={edit @draft.minutes}/>
