@@ -51,11 +51,14 @@ fn rows(tab: BrowserTab) -> List<Text> {
 
 fn everything(tab: BrowserTab) -> List<Text> { rows(tab) + lanes(tab) + [exported(tab)] }
 
-fn swifts_by_mistake() -> BrowserTab {
-  tab = diary_with(date("2027-04-20").through(date("2027-05-25")).map(day => {
+fn daily_swifts() -> List<Walk> {
+  date("2027-04-20").through(date("2027-05-25")).map(day => {
     complete("{day}", 60, if day >= date("2027-05-03") { ["Swifts"] } else { [] })
-  }))
+  })
+}
 
+fn swifts_by_mistake() -> BrowserTab {
+  tab = diary_with(daily_swifts())
   wait_for(tab, "Swift")
   choose(tab, "Swift usually arrives", "About 5 May")
   tab
@@ -266,4 +269,50 @@ test "a sample bird keeps its true arrivals under a new name, and her own diary 
   rename_to(tab, "Swallow", "Swift")
   tab.click("Back to my diary")
   expect rows(tab) == ["Swallow: summer_visitor,,"]
+}
+
+fn lists(tab: BrowserTab) -> List<Text> {
+  tab.click(css("nav a", text: "Walks"))
+  tab.texts(css("tbody td:nth-child(4)"))
+}
+
+// Presses the Undo for a renaming, if it's still offered.
+fn undo_if_offered(tab: BrowserTab, renaming: Str) {
+  at = tab.texts(css(".toast")).find_where(it => it.starts_with("Renamed {renaming}.")) else return
+  tab.click(css(".toast:nth-child({at + 1}) button", text: "Undo"))
+}
+
+test "the earlier of two renamings can't be undone, though the later was in another tab" {
+  set_time_limit(2m)
+  tab = diary_with([
+    complete("2027-05-01", 60, ["Swallow", "Swifts"]),
+    complete("2027-05-08", 60, ["Swift"]),
+  ])
+
+  is_same_tab = each(true, false)
+  second = if is_same_tab { tab } else { open_tab("/") }
+  rename_to(tab, "Swallow", "Swift")
+  rename_to(second, "Swifts", "Swift")
+  expect lists(tab) == ["Swift", "Swift"]
+  undo_if_offered(tab, "Swallow to Swift")
+  expect lists(tab) == ["Swift", "Swift"]
+  expect tab.is_visible("Nothing was undone, because another tab has renamed a bird since.")
+    == not is_same_tab
+  second.click("Undo")
+  expect lists(tab) == ["Swift", "Swift, Swifts"]
+}
+
+test "whichever Undos follow a corrected renaming, there's one bird with its walks and date" {
+  set_time_limit(2m)
+  (first, second) = ("Swifts to Swfit", "Swfit to Swift")
+  presses = each([first, first], [first, second], [second, first])
+  tab = diary_with(daily_swifts())
+  choose(tab, "Swifts usually arrives", "About 5 May")
+  rename_to(tab, "Swifts", "Swfit")
+  rename_to(tab, "Swfit", "Swift")
+  for renaming in presses { undo_if_offered(tab, renaming) }
+  name = if presses.has(second) { "Swfit" } else { "Swift" }
+  expect rows(tab) == ["{name}: summer_visitor,,2001-05-05"]
+  expect lanes(tab) == ["{name}: Arrived 3 May"]
+  expect exported(tab).lines().count(line => line.contains(name)) == 23
 }
