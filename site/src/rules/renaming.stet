@@ -123,6 +123,11 @@ pub fn undo(edit current: Diary, done: Renamed) {
     }
   }
 
+  claim every id, left in (old current).walks {
+    current.walks.get(id) is some(now)
+      and keeps_sightings(now, left, done.before.walks.get(id), done)
+  }
+
   claim current.settings.hemisphere == old current.settings.hemisphere
   claim every bird: Text {
     if (bird == done.from or bird == done.to) and agree_on(old current.settings, done.after, bird) {

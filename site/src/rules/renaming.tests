@@ -165,3 +165,32 @@ test "undoing any renamings, the latest first, puts the diary back" (
   for done in reverse history { undo(edit current, done) }
   expect current == drawn.diary() and current.walks.values() == drawn.diary().walks.values()
 }
+
+// An Undo is for the renaming that has this many after it.
+type Step = renames(Name, Name) | undoes(Later)
+type Later = Int where 0 <= it <= 2
+
+test "whichever Undos she presses, the diary is what the renamings that stand make of hers" (
+  drawn: Drawn,
+  steps: [Step],
+) {
+  var current = drawn.diary(), history = List<Renamed>(), undone = Set<Int>()
+  for step in steps {
+    match step {
+      :renames(from, to) => if from != to { history.push(rename(edit current, from.name, to.name)) }
+      :undoes(later) => if history.get(history.size - 1 - later) is some(done) {
+        undo(edit current, done)
+        if later == 0 { undone.add(history.size - 1) }
+      }
+    }
+  }
+
+  var expected = drawn.diary()
+  for at, done in history {
+    if not undone.has(at) { _ = rename(edit expected, done.from, done.to) }
+  }
+
+  expect current.walks.values() == expected.walks.values()
+  expect current.settings.notes == expected.settings.notes
+  expect current.settings.settled == expected.settings.settled
+}

@@ -1,4 +1,4 @@
-// The words that the claims on renaming use, and two rules that are functions only so that they can
+// The words that the claims on renaming use, and the rules that are functions only so that they can
 // edit a diary. The page never calls them.
 part of renaming
 
@@ -27,6 +27,19 @@ spec fn is_renamed(now: Walk, was: Walk, from: Text, to: Text) -> Bool {
     and now.accepted.has(to) == (was.accepted.has(from) or was.accepted.has(to))
 }
 
+// Each sure sighting is still there, unless this renaming alone had put it under that name. Then
+// it's there under its old one.
+spec fn keeps_sightings(now: Walk, left: Walk, logged: Walk?, done: Renamed) -> Bool {
+  every bird in left.accepted {
+    now.accepted.has(bird)
+      or (bird == done.to
+        and logged is some(was)
+        and was.accepted.has(done.from)
+        and not was.accepted.has(bird)
+        and now.accepted.has(done.from))
+  }
+}
+
 // Undo straight after renaming puts the walks and choices back exactly, with the walks in order.
 pub fn undo_puts_all_back(before: Diary, from: Text, to: Text) -> Bool {
   require from != to
@@ -38,6 +51,25 @@ pub fn undo_puts_all_back(before: Diary, from: Text, to: Text) -> Bool {
   prove every id, was in before.walks { current.walks.get(id) == was }
   prove every bird: Text { agree_on(current.settings, before.settings, bird) }
   current == before and current.walks.keys() == before.walks.keys()
+}
+
+// Once there's been another renaming, an earlier Undo changes nothing, even if that one was undone.
+pub fn only_the_latest_is_undone(
+  before: Diary,
+  first: (Text, Text),
+  second: (Text, Text),
+  undoes_second: Bool,
+) -> ProofOnly<Bool> {
+  require first.0 != first.1 and second.0 != second.1
+  claim result
+
+  var current = copy before
+  earlier = rename(edit current, first.0, first.1)
+  later = rename(edit current, second.0, second.1)
+  if undoes_second { undo(edit current, later) }
+  left = copy current
+  undo(edit current, earlier)
+  proof_only(identical(current, left))
 }
 
 // A third bird has just the report that it had, on any day.
