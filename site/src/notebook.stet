@@ -151,9 +151,11 @@ pub fn rename(from: Text, to: Text) -> Renamed {
   done
 }
 
-pub fn undo_renaming(chosen: Book, done: Renamed) {
-  change_diary(chosen, it => renaming.undo(edit it, done))
-  swap_true_arrivals(chosen, done)
+// Returns false, and changes nothing, if that diary has had another renaming since.
+pub fn undo_renaming(chosen: Book, done: Renamed) -> Bool {
+  was_undone = change_diary(chosen, it => renaming.undo(edit it, done))
+  if was_undone { swap_true_arrivals(chosen, done) }
+  was_undone
 }
 
 fn swap_true_arrivals(chosen: Book, done: Renamed) {

@@ -43,11 +43,13 @@ pub fn BirdNote.with_kind(self, kind: Kind) -> BirdNote {
 pub type Settled = by_hand | on_list
 
 // A `settled` bird is never suggested. That isn't part of its note, since a note would keep the
-// bird in the diary after its walks had gone.
+// bird in the diary after its walks had gone. `renamings` counts even those that were undone, so
+// that any tab can tell whether its own is still the latest.
 pub data Settings {
   hemisphere: Hemisphere = :north,
   notes: Map<Text, BirdNote> = Map(),
   settled: Map<Text, Settled> = Map(),
+  renamings: Int = 0,
 }
 
 pub Settings is Json

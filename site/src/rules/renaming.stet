@@ -52,6 +52,7 @@ pub fn rename(edit current: Diary, from: Text, to: Text) -> Renamed {
   require from != to
   claim result.from == from and result.to == to
   claim identical(result.before, old current) and identical(result.after, current.settings)
+  claim current.settings.renamings == old current.settings.renamings + 1
   claim current.walks.keys() == (old current).walks.keys()
   claim every id, was in (old current).walks {
     current.walks.get(id) is some(now) and is_renamed(now, was, from, to)
@@ -81,6 +82,7 @@ pub fn rename(edit current: Diary, from: Text, to: Text) -> Renamed {
 
   current.settings.set_note(from, none)
   _ = current.settings.settled.swap_remove(from)
+  current.settings.renamings += 1
   Renamed { from, to, is_merger, before, after: current.settings }
 }
 
@@ -110,43 +112,52 @@ fn replaced(names: [Text], from: Text, to: Text) -> List<Text> {
   now
 }
 
-// Takes back a renaming, but nothing that she has done since.
-pub fn undo(edit current: Diary, done: Renamed) {
+// Takes back a renaming, but nothing that she has done since. It's refused after another renaming,
+// which may have hidden a second bird under the same name.
+pub fn undo(edit current: Diary, done: Renamed) -> Bool {
+  claim result == (old current.settings.renamings <= done.after.renamings)
+  claim result or identical(current, old current)
+  claim current.settings.renamings == old current.settings.renamings
   claim current.walks.keys() == (old current).walks.keys()
   claim every id, left in (old current).walks {
     current.walks.get(id) is some(now) and differs_only_in(now, left, done.from, done.to)
   }
 
   claim every id, left in (old current).walks {
-    if done.before.walks.get(id) is some(was) and left == renamed(was, done.from, done.to) {
+    if result
+        and done.before.walks.get(id) is some(was)
+        and left == renamed(was, done.from, done.to) {
       current.walks.get(id) == was
     }
   }
 
   claim every id, left in (old current).walks {
     current.walks.get(id) is some(now)
-      and keeps_sightings(now, left, done.before.walks.get(id), done)
+      and keeps_sightings(now, left, done.before.walks.get(id), done.from, done.to)
   }
 
   claim current.settings.hemisphere == old current.settings.hemisphere
   claim every bird: Text {
-    if (bird == done.from or bird == done.to) and agree_on(old current.settings, done.after, bird) {
+    spec is_restored = result and (bird == done.from or bird == done.to)
+    if is_restored and agree_on(old current.settings, done.after, bird) {
       agree_on(current.settings, done.before.settings, bird)
     } else {
       agree_on(current.settings, old current.settings, bird)
     }
   }
 
+  if current.settings.renamings > done.after.renamings { return false }
   for id, edit walk in current.walks {
     if done.before.walks.get(id) is some(was) { walk = restored(walk, was, done.from, done.to) }
   }
 
   restore_choices(edit current.settings, done.from, done)
   restore_choices(edit current.settings, done.to, done)
+  true
 }
 
 fn restored(now: Walk, was: Walk, from: Text, to: Text) -> Walk {
-  claim differs_only_in(result, now, from, to)
+  claim differs_only_in(result, now, from, to) and keeps_sightings(result, now, was, from, to)
   claim if now == renamed(was, from, to) { result == was }
 
   if not was.lists(from) { return now }

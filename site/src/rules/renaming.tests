@@ -67,14 +67,15 @@ const lists_renamed: List<(List<Text>, List<Text>)> = [
 test "doubt goes with the name, and a walk that had both lists it once, as sure if either was" {
   var current = diary_of(lists_renamed.map(it => walk_with(it.0)))
   expect rename(edit current, "Cukoo", "Cuckoo").walks_changed() == 6
-  expect current == diary_of(lists_renamed.map(it => walk_with(it.1)))
+  expect current.walks == diary_of(lists_renamed.map(it => walk_with(it.1))).walks
+  expect current.settings == Settings { renamings: 1 }
 }
 
 test "a bird that's only on a doubtful list is in the diary, so its choices win though unset" {
   var current = diary_of([walk_with(["Chiff"]), walk_with(["Chiffchaff?"])])
   current.settings.set_kind("Chiff", :not_followed)
   expect rename(edit current, "Chiff", "Chiffchaff").is_merger
-  expect current.settings == Settings {}
+  expect current.settings == Settings { renamings: 1 }
 }
 
 test "a settled bird isn't suggested under its new name, and nor is a settled name" {
@@ -99,7 +100,7 @@ test "Undo keeps what she has done since" {
   _ = current.walks.swap_remove("4")
   current.walks["5"] = walk_with(["Chiffchaff"])
   current.settings.set_usual_date("Chiffchaff", date("2001-03-20"))
-  undo(edit current, done)
+  expect undo(edit current, done)
   expect current.walks.values() == [
     Walk { ..walk_with(["Chiff", "Wren"]), minutes: 5 },
     walk_with(["Chiff", "Hobby?"]),
@@ -153,16 +154,17 @@ test "a renamed walk is the one that she'd have got by writing the right name" (
   expect current.note_on("b") == before.note_on(if before.birds().has("b") { "b" } else { "a" })
 }
 
-test "undoing any renamings, the latest first, puts the diary back" (
+test "undoing each of any renamings straight away puts the diary back" (
   drawn: Drawn,
   pairs: [(Name, Name)],
 ) {
-  var current = drawn.diary(), history = List<Renamed>()
-  for (from, to) in pairs {
-    if from != to { history.push(rename(edit current, from.name, to.name)) }
+  var current = drawn.diary()
+  for (from, to) in pairs.filter(it => it.0 != it.1) {
+    done = rename(edit current, from.name, to.name)
+    expect undo(edit current, done)
   }
 
-  for done in reverse history { undo(edit current, done) }
+  current.settings.renamings = 0
   expect current == drawn.diary() and current.walks.values() == drawn.diary().walks.values()
 }
 
@@ -179,7 +181,7 @@ test "whichever Undos she presses, the diary is what the renamings that stand ma
     match step {
       :renames(from, to) => if from != to { history.push(rename(edit current, from.name, to.name)) }
       :undoes(later) => if history.get(history.size - 1 - later) is some(done) {
-        undo(edit current, done)
+        expect undo(edit current, done) == (later == 0)
         if later == 0 { undone.add(history.size - 1) }
       }
     }

@@ -30,15 +30,20 @@ fn describe(effect: Effect, bird: Text) -> Text {
   }
 }
 
-// Undo goes to the diary that the bird was renamed in, even if another is open by then.
+// Undo goes to the diary that the bird was renamed in, even if another is open by then. The next
+// renaming withdraws it.
 action rename(from: Text, to: Text) {
-  overlap if running
+  restart if running
 
   book = copy notebook.book
   done = notebook.rename(from, to)
   walks = done.walks_changed().with_noun("walk", "walks")
-  if await toasts.show_with_button("Renamed {from} to {to}. {walks} changed.", "Undo") {
-    notebook.undo_renaming(book, done)
+  if not await toasts.show_with_button("Renamed {from} to {to}. {walks} changed.", "Undo") {
+    return
+  }
+
+  if not notebook.undo_renaming(book, done) {
+    toasts.show("Nothing was undone, because another tab has renamed a bird since.", kind: :warning)
   }
 }
 

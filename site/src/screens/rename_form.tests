@@ -316,3 +316,28 @@ test "whichever Undos follow a corrected renaming, there's one bird with its wal
   expect lanes(tab) == ["{name}: Arrived 3 May"]
   expect exported(tab).lines().count(line => line.contains(name)) == 23
 }
+
+test "another tab's renaming stops an Undo, though it was undone or this tab hasn't heard of it" {
+  set_time_limit(2m)
+  tab = diary_with([complete("2027-05-01", 60, ["Swallow", "Swifts"])])
+  rename_to(tab, "Swallow", "Swift")
+  if each(true, false) {
+    other = open_tab("/")
+    rename_to(other, "Swifts", "Hobby")
+    other.click("Undo")
+  } else {
+    tab.store(:local, "settings", `{"renamings":2}`, is_heard: false)
+  }
+
+  tab.click("Undo")
+  expect tab.has_text(css(".toast"), "Nothing was undone") and lists(tab) == ["Swift, Swifts"]
+}
+
+test "the latest renaming can be undone though storage is full" {
+  tab = diary_with([complete("2027-05-01", 60, ["Swallow", "Swifts"])])
+  tab.set_storage_full(true)
+  rename_to(tab, "Swallow", "Swift")
+  rename_to(tab, "Swifts", "Swift")
+  tab.click("Undo")
+  expect lists(tab) == ["Swift, Swifts"]
+}

@@ -29,14 +29,15 @@ spec fn is_renamed(now: Walk, was: Walk, from: Text, to: Text) -> Bool {
 
 // Each sure sighting is still there, unless this renaming alone had put it under that name. Then
 // it's there under its old one.
-spec fn keeps_sightings(now: Walk, left: Walk, logged: Walk?, done: Renamed) -> Bool {
+spec fn keeps_sightings(now: Walk, left: Walk, logged: Walk?, from: Text, to: Text) -> Bool {
+  opaque
   every bird in left.accepted {
     now.accepted.has(bird)
-      or (bird == done.to
+      or (bird == to
         and logged is some(was)
-        and was.accepted.has(done.from)
+        and was.accepted.has(from)
         and not was.accepted.has(bird)
-        and now.accepted.has(done.from))
+        and now.accepted.has(from))
   }
 }
 
@@ -47,10 +48,11 @@ pub fn undo_puts_all_back(before: Diary, from: Text, to: Text) -> Bool {
 
   var current = copy before
   done = rename(edit current, from, to)
-  undo(edit current, done)
+  was_undone = undo(edit current, done)
   prove every id, was in before.walks { current.walks.get(id) == was }
   prove every bird: Text { agree_on(current.settings, before.settings, bird) }
-  current == before and current.walks.keys() == before.walks.keys()
+  current.settings.renamings = before.settings.renamings  // This alone isn't put back.
+  was_undone and current == before and current.walks.keys() == before.walks.keys()
 }
 
 // Once there's been another renaming, an earlier Undo changes nothing, even if that one was undone.
@@ -66,10 +68,10 @@ pub fn only_the_latest_is_undone(
   var current = copy before
   earlier = rename(edit current, first.0, first.1)
   later = rename(edit current, second.0, second.1)
-  if undoes_second { undo(edit current, later) }
+  if undoes_second { _ = undo(edit current, later) }
   left = copy current
-  undo(edit current, earlier)
-  proof_only(identical(current, left))
+  was_undone = undo(edit current, earlier)
+  proof_only(not was_undone and identical(current, left))
 }
 
 // A third bird has just the report that it had, on any day.
