@@ -1,5 +1,6 @@
 import test_tabs { BrowserTab, css }
-import ../steps { open_own_diary }
+import ../rules/helpers { complete }
+import ../steps { fill_diary, open_own_diary }
 
 with test_tabs
 
@@ -127,4 +128,47 @@ test "a file asks just when a day's walk differs from the diary's, and not for a
   expect tab.is_visible("Import anyway") == (was != now)
   if was != now { tab.click("Import anyway") }
   expect tab.count(css("tbody tr")) == if was == now { 3 } else { 4 }
+}
+
+const heading = "date,minutes,complete,birds,note\n"
+
+test "a slip that turns a bird or a walk into a note is asked about, with its line" {
+  (rows, warning, as_it_is) = each(
+    (
+      "2027-05-01,60,yes,Swallow, Swift",
+      "On line 2, “Swift” would be a note, and not on the walk's list. Put semicolons between birds.",
+      "Swallow Swift",
+    ),
+    (
+      "2027-05-02,60,yes,Swallow,\"\n2027-05-03,60,yes,Swallow; Swift,\"",
+      "On line 2, the note runs on over a line with the date 2027-05-03, which wouldn't be a walk. Look for a stray quotation mark.",
+      "Swallow 2027-05-03,60,yes,Swallow; Swift,",
+    ),
+  )
+
+  tab = on_walks()
+  importing(tab, "{heading}{rows}\n")
+  expect tab.texts(css("dialog p")) == [warning]
+  tab.click("Don't import")
+  expect tab.is_visible("0 walks, 0 min in all")
+  importing(tab, "{heading}{rows}\n")
+  tab.click("Import anyway")
+  expect tab.texts(css("tbody td:nth-child(4)")) == [as_it_is]
+  expect tab.count(css(".walk-note")) == 1
+}
+
+test "a note that only mentions a bird, or names one on its list, brings no question" {
+  tab = on_walks()
+  importing(tab, "{heading}2027-05-01,60,yes,Swallow,No Swift yet\n2027-05-02,60,yes,Swift,Swift\n")
+  expect tab.is_visible("Imported 2 walks.")
+}
+
+test "a note is checked against her own birds too, as part of the one question" {
+  tab = on_walks()
+  fill_diary(tab, [complete("2027-04-01", 60, ["Robin"])])
+  importing(tab, "{heading}2027-05-01,60,yes,Wren, robin\n")
+  expect tab.has_text(css("dialog"), "On line 2, “robin” would be a note")
+  expect tab.has_text(css("dialog"), "This name isn't in your diary")
+  tab.click("Import anyway")
+  expect tab.is_visible("Imported 1 walk.")
 }
