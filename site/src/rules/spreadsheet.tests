@@ -1,4 +1,5 @@
 import random
+import ../field_guide
 import ./helpers { complete, date, incomplete }
 import ./sample
 import ./walk { Minutes }
@@ -159,4 +160,63 @@ test "a walk is the diary's own in any order or spelling, and new if anything el
   ]
 
   expect unseen(others, [walk]) == others
+}
+
+// Only the file can make a Hoopoe known, and only her diary a Grey Heron.
+const spellings: List<Text> = [
+  "Swift",
+  "swallow.",
+  "Cuckoo?",
+  "lesser  whitethroat",
+  "Grey Heron",
+  "HOOPOE (?)",
+]
+
+type Spelling = Int where 0 <= it < spellings.size
+
+// With `stray_comma`, her last few birds come after a comma, and so stand where the note should.
+type Ending = no_note | remark | ditto | stray_comma(Spelling)
+
+data TypedRow { first: Spelling, others: List<Spelling>, ending: Ending }
+
+fn TypedRow.birds(self) -> List<Text> { Set.of([@first] + @others).map(at => spellings[at]) }
+
+fn TypedRow.cells(self) -> Text {
+  birds = @birds()
+  match @ending {
+    :no_note => "{birds.join("; ")},"
+    :remark => "{birds.join("; ")},No Swift since 2025-08-01"
+    :ditto => "{birds.join("; ")},\""
+    :stray_comma(at) => {
+      kept = at % birds.size
+      "{birds[..kept].join("; ")}, {birds[kept..].join("; ")}"
+    }
+  }
+}
+
+test "a typed file is refused, or read as she meant, or she's told the first line that isn't" (
+  rows: (TypedRow, TypedRow, TypedRow),
+  has_cr: Bool,
+) {
+  known = ["Grey Heron"] + field_guide.names()
+  var lines: List<Text> = ["date,minutes,complete,birds,note"], meant = List<Walk>()
+  for at, row in [rows.0, rows.1, rows.2, TypedRow { first: 5, others: [], ending: :no_note }] {
+    day = "2026-04-0{at + 1}"
+    lines.push("{day},60,yes,{row.cells()}")
+    written = Entry { ..entry.of(complete(day, 60)), list: entry.list_of(row.birds(), known) }
+    meant.push(written.to_walk(sample.today))
+  }
+
+  text = lines.join(if has_cr { "\r\n" } else { "\n" })
+  walks = read(text, sample.today, known) catch _ { return }
+  said = warnings(text)
+  found = walks.map(walk => Walk { ..walk, note: "" })
+  match meant.find_where(walk => not found.has(walk)) {
+    none => expect said.is_empty()
+    some(at) => {
+      // A walk that's gone is in the note of the row before.
+      line = if found.any(walk => walk.date == meant[at].date) { at + 2 } else { at + 1 }
+      expect said.any(warning => warning.starts_with("On line {line},"))
+    }
+  }
 }
