@@ -2,6 +2,7 @@
 import csv
 import time { Date }
 import ./entry { Entry, Listed }
+import ./notes
 import ./walk { Walk }
 
 part claims/spreadsheet
@@ -258,9 +259,10 @@ fn explain(problem: entry.Problem) -> Str {
 
 // Where `read` may not take a file as she meant it, with the first case of each kind. A bird that
 // fell off a complete list would count as a miss. A file that can't be read has no warnings.
-pub fn warnings(text: Str) -> List<Text> {
+pub fn warnings(text: Str, known: [Text]) -> List<Text> {
   sheet = sheet_in(text, separator_of(text)) catch csv.ParseError(_) { return [] }
-  found = [sheet.joined_names()] + List.filled_by(sheet.names.size, at => sheet.unread_column(at))
+  found = [sheet.joined_names(), sheet.birds_in_notes(known), sheet.walks_in_notes()]
+    + List.filled_by(sheet.names.size, at => sheet.unread_column(at))
   found.filter_map(it => it)
 }
 
@@ -277,6 +279,34 @@ fn Sheet.joined_names(self) -> Text? {
   }
 
   none
+}
+
+// A comma in place of a semicolon puts the rest of a list under "note".
+fn Sheet.birds_in_notes(self, known: [Text]) -> Text? {
+  birds = notes.Names(known + @lines.flat_map(line => names_in(cell(line, @names, "birds"))))
+  slips = @lines.filter(line => {
+    row = row_on(line, @names)
+    birds.adds_to_list(row.note, names_in(row.birds))
+  })
+
+  first = try slips.first()
+  note = cell(first, @names, "note")
+  "On line {first.number}, “{note.trim()}” would be a note, and not on the walk's list. Put semicolons between birds.{also_on(slips[1..])}"
+}
+
+// A quotation mark begins a note that takes in every row up to the next one.
+fn Sheet.walks_in_notes(self) -> Text? {
+  slips = @lines.filter(line => notes.date_on_later_line(cell(line, @names, "note")) is not none)
+  first = try slips.first()
+  day = try notes.date_on_later_line(cell(first, @names, "note"))
+  "On line {first.number}, the note runs on over a line with the date {day}, which wouldn't be a walk. Look for a stray quotation mark.{also_on(slips[1..])}"
+}
+
+// The first such note may be just as she meant it, so she's told of the rest too.
+fn also_on(lines: [Line]) -> Text {
+  if lines.is_empty() { return "" }
+  numbers = lines.map(line => "{line.number}").join(", ")
+  " Check {if lines.size == 1 { "line" } else { "lines" }} {numbers} too."
 }
 
 fn Sheet.unread_column(self, at: Size) -> Text? {

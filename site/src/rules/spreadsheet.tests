@@ -117,7 +117,7 @@ test "a bad file is refused with its line, and a blank is never taken for a comp
 
 test "no text makes the reader panic" (text: Text) {
   _ = refusal("{header}{text}") + refusal(text)
-  _ = warnings("{header}{text}") + warnings(text)
+  _ = warnings("{header}{text}", []) + warnings(text, [])
 }
 
 test "walks that the diary has are left out, but a second one just like it is kept" {
@@ -209,7 +209,7 @@ test "a typed file is refused, or read as she meant, or she's told the first lin
 
   text = lines.join(if has_cr { "\r\n" } else { "\n" })
   walks = read(text, sample.today, known) catch _ { return }
-  said = warnings(text)
+  said = warnings(text, known)
   found = walks.map(walk => Walk { ..walk, note: "" })
   match meant.find_where(walk => not found.has(walk)) {
     none => expect said.is_empty()
@@ -219,4 +219,14 @@ test "a typed file is refused, or read as she meant, or she's told the first lin
       expect said.any(warning => warning.starts_with("On line {line},"))
     }
   }
+}
+
+test "every line with such a note is given, counting those that a note runs over" {
+  rows = [
+    "no,,\"\n2026-05-02,60,no,,\"", "no,,Hobby", "no,,\"\n2026-05-09\"", "no,,Hobby", "no,,Hobby",
+  ]
+  text = "date,minutes,complete,birds,note\n" + rows.map(row => "2026-05-01,60,{row}\n").join("")
+  [birds, walks] = warnings(text, ["Hobby"]) else panic("there's one of each kind")
+  expect birds.starts_with("On line 4,") and birds.ends_with(" Check lines 7, 8 too.")
+  expect walks.starts_with("On line 2,") and walks.ends_with(" Check line 5 too.")
 }

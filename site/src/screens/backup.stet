@@ -41,7 +41,7 @@ action import_file(file: File) {
     return refuse(error.reason)
   }
 
-  warnings = spreadsheet.warnings(text) + corrections_in(walks)
+  warnings = spreadsheet.warnings(text, notebook.known_names) + corrections_in(walks)
   loop {
     names = notebook.current.new_names(walks)
     if warnings.is_empty() and names.is_empty() { break }

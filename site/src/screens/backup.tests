@@ -164,8 +164,9 @@ test "a note that only mentions a bird, or names one on its list, brings no ques
 }
 
 test "a note is checked against her own birds too, as part of the one question" {
-  tab = on_walks()
+  tab = open_own_diary("2027-05-10")
   fill_diary(tab, [complete("2027-04-01", 60, ["Robin"])])
+  tab.click("Walks")
   importing(tab, "{heading}2027-05-01,60,yes,Wren, robin\n")
   expect tab.has_text(css("dialog"), "On line 2, “robin” would be a note")
   expect tab.has_text(css("dialog"), "This name isn't in your diary")
