@@ -1,0 +1,92 @@
+// A comma separates birds in the walk form, so no new name may have one.
+import test_tabs { BrowserTab, css, open_tab }
+import ../rules/helpers { complete }
+import ../steps { enter, fill_diary, open_own_diary }
+
+with test_tabs
+
+const comma_reason = "A name can't have a comma, which separates the birds as you log a walk."
+
+const semicolon_reason =
+  "A name can't have a semicolon, which separates the birds in an exported file."
+
+fn diary_with(birds: List<Text>) -> BrowserTab {
+  tab = open_own_diary("2027-05-25")
+  if not birds.is_empty() { fill_diary(tab, [complete("2026-05-01", 60, birds)]) }
+  tab
+}
+
+fn names(tab: BrowserTab) -> List<Text> {
+  tab.click("Birds")
+  tab.texts(css(".named"))
+}
+
+fn try_renaming(tab: BrowserTab, bird: Str, typed: Str) {
+  tab.click("Birds")
+  tab.click("Rename {bird}")
+  tab.type("Right name", typed)
+  tab.press("enter")
+}
+
+fn try_adding(tab: BrowserTab, typed: Str) {
+  tab.click("Birds")
+  tab.type("A bird to wait for", typed)
+  tab.press("enter")
+}
+
+fn try_importing(tab: BrowserTab, birds: Str) {
+  tab.click("Walks")
+  text = "date,minutes,complete,birds,note\n2026-05-02,60,yes,\"{birds}\",\n"
+  tab.add_file("walks.csv", "text/csv", text.bytes)
+  tab.type(css("input[type=file]"), "walks.csv")
+}
+
+fn listed(tab: BrowserTab) -> List<Text> {
+  tab.texts(css(".chip")).map(chip => chip.replace(" ? ×", ""))
+}
+
+test "Rename refuses a name with a comma, with the reason" {
+  tab = diary_with(["Lesser Whitethroat"])
+  try_renaming(tab, "Lesser Whitethroat", "Whitethroat, Lesser")
+  expect tab.texts(css("dialog [role=alert]")) == [comma_reason]
+  tab.click("Cancel")
+  expect names(tab) == ["Lesser Whitethroat"]
+}
+
+test "adding a bird refuses a comma or a semicolon, and leaves the name to be corrected" {
+  (typed, reason) = each(("Warbler, Willow", comma_reason), ("Swallow; Swift", semicolon_reason))
+  tab = diary_with([])
+  try_adding(tab, typed)
+  expect tab.texts(css("main [role=alert]")) == [reason] and tab.count(css(".named")) == 0
+  expect tab.value("A bird to wait for") == typed
+  try_adding(tab, "Hoopoe")
+  expect tab.count(css("main [role=alert]")) == 0 and names(tab) == ["Hoopoe"]
+}
+
+test "an import asks and then leaves the comma out, so that typing the name lists that bird" {
+  tab = diary_with([])
+  try_importing(tab, "Whitethroat, Lesser")
+  expect tab.has_text(css("dialog"), "On line 2, “Whitethroat, Lesser” would be one bird.")
+  tab.click("Import anyway")
+  expect names(tab) == ["Whitethroat Lesser"]
+  tab.click("Log a walk")
+  enter(tab, "Whitethroat Lesser")
+  expect listed(tab) == ["Whitethroat Lesser"]
+  enter(tab, "Swallow, Swift")
+  expect listed(tab) == ["Whitethroat Lesser", "Swallow", "Swift"]
+}
+
+test "a bird that has a comma already keeps it until she renames it" {
+  set_time_limit(2m)
+  tab = diary_with(["Whitethroat, Lesser"])
+  try_importing(tab, "Whitethroat, Lesser")
+  tab.click("Import anyway")
+  tab.click("Log a walk")
+  enter(tab, "whitethroat lesser")
+  expect listed(tab) == ["Whitethroat, Lesser"]
+  tab.type("Minutes out", "60")
+  for button in ["Complete list", "Save walk"] { tab.click(button) }
+  expect tab.texts(css("tbody td:nth-child(4)")) == List.filled(3, "Whitethroat, Lesser")
+  try_renaming(tab, "Whitethroat, Lesser", "Whitethroat Lesser")
+  expect names(tab) == ["Whitethroat Lesser"]
+}
