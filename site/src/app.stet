@@ -30,6 +30,13 @@ claim before notebook.save_walk(_, _, walk) {
   }
 }
 
+// None of those names has a comma in it.
+claim before notebook.save_walk(_, _, walk) {
+  any Diary.new_names(_, checked) returned names {
+    checked.has(walk) and every name in names { not name.has(',') }
+  }
+}
+
 // Only undoing a deletion goes round that, and renaming a bird, where the name is what she
 // confirms.
 claim never uses notebook.put_walk except [

@@ -184,6 +184,7 @@ pub spec fn is_spelling_of(bird: Text, typed: Text) -> Bool {
 pub fn spelling(typed: Str, known: [Text]) -> Text? {
   claim (result is none) == is_nameless(typed)
   claim if result is some(bird) { is_spelling_of(bird, typed) }
+  claim if result is some(bird) { known.has(bird) or not bird.has(',') }
 
   name = name_in(typed)
   if name.is_empty() { return none }

@@ -20,6 +20,7 @@ pub table Refusal | message: Str {
 // field guide's, or she could never correct its capitals.
 pub fn name_for(bird: Text, typed: Str, known: [Text]) -> Text {
   claim if entry.has_question_mark(typed) or typed.has(';') or entry.is_nameless(typed) { fails }
+  claim if succeeds { known.has(result) or not result.has(',') }
 
   if not entry.is_sure_of(typed) { fail Refusal.question_mark }
   if typed.has(';') { fail Refusal.semicolon }

@@ -90,3 +90,35 @@ test "a bird that has a comma already keeps it until she renames it" {
   try_renaming(tab, "Whitethroat, Lesser", "Whitethroat Lesser")
   expect names(tab) == ["Whitethroat Lesser"]
 }
+
+test "a comma in quotes doesn't get into a name from the walk form" {
+  tab = diary_with([])
+  tab.click("Log a walk")
+  tab.paste("Birds found", "\"Warbler, Willow\", Swift,")
+  expect listed(tab) == ["\"Warbler Willow\"", "Swift"]
+}
+
+test "an old name's comma doesn't come back, if another tab renames the bird during a save" {
+  set_time_limit(2m)
+  (is_import, right_name) = (each(true, false), each("Whitethroat Lesser", "Lesser Whitethroat"))
+  tab = diary_with(["Whitethroat, Lesser"])
+  if is_import {
+    try_importing(tab, "Whitethroat, Lesser?")
+  } else {
+    tab.click("Log a walk")
+    tab.type("Minutes out", "60")
+    for button in [css(".regulars button"), "Not sure of Whitethroat, Lesser", "Complete list"] {
+      tab.click(button)
+    }
+  }
+
+  try_renaming(open_tab("/"), "Whitethroat, Lesser", right_name)
+  tab.click(if is_import { "Import anyway" } else { "Save walk" })
+  if right_name != "Whitethroat Lesser" {
+    expect tab.has_text(css("dialog:not(.walk-form)"), "a bird of its own: Whitethroat Lesser")
+    tab.click(if is_import { "Import anyway" } else { "Save as written" })
+  }
+
+  tab.click("Walks")
+  expect tab.texts(css("tbody td:nth-child(4)")) == ["Whitethroat Lesser?", right_name]
+}
