@@ -253,8 +253,9 @@ dialog.suggestion-list { width: min(30rem, 100vw - 1rem); max-width: none }
 
 /* Birds */
 
-.bird-tools { display: flex; flex-wrap: wrap; gap: 0.75rem; justify-content: space-between }
-.bird-tools form { display: flex; flex: 0 1 22rem; flex-direction: row; gap: 0.5rem }
+.bird-tools { display: flex; flex-wrap: wrap; gap: 0.75rem; align-items: start; justify-content: space-between }
+.bird-tools form { display: grid; flex: 0 1 22rem; grid-template-columns: 1fr auto; gap: 0.5rem }
+.bird-tools .refused { grid-column: 1 / -1; margin: 0; color: var(--rust) }
 .bird-tools select, td select { width: auto }
 .named { display: flex; gap: 0.6rem; align-items: center; font-weight: 600; --portrait-size: 2rem }
 .bird-buttons { display: flex; gap: 0.25rem; align-items: center }

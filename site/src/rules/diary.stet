@@ -3,6 +3,7 @@ import json { Json }
 import text_search
 import time { Date }
 import ../field_guide
+import ./entry
 import ./evidence
 import ./report { Question, Report }
 import ./spring { Day, Hemisphere, Spring }
@@ -133,6 +134,18 @@ pub fn Diary.new_names(self, walks: [Walk]) -> List<Text> {
   known = Set.of(@birds() + field_guide.names())
   listed.retain(name => not known.has(name))
   alphabetical(listed)
+}
+
+// The walks as they can be saved now, with a comma only in a name that the diary still has.
+pub fn Diary.without_new_commas(self, walks: [Walk]) -> List<Walk> {
+  claim every walk in result {
+    every name: Text {
+      if lists(walk, name) and name.has(',') { @mentions(name) or field_guide.names().has(name) }
+    }
+  }
+
+  known = @birds() + field_guide.names()
+  walks.map(walk => entry.without_new_commas(walk, known))
 }
 
 // No name comes twice, or before one that's earlier without its capitals and accents.

@@ -27,6 +27,14 @@ pub table Problem | message: Str {
   kind_unsaid     | "Say whether the list is complete."
 }
 
+// Why a name can't be given to a bird under Birds.
+pub table Refusal | message: Str {
+  blank           | "A name can't be blank."
+  question_mark   | "A name can't have a question mark, which on a walk means that you weren't sure."
+  semicolon       | "A name can't have a semicolon, which separates the birds in an exported file."
+  comma           | "A name can't have a comma, which separates the birds as you log a walk."
+}
+
 pub fn of(walk: Walk) -> Entry {
   claim result.is_complete == walk.is_complete
   claim has_birds_of(walk, result.list)
@@ -61,10 +69,14 @@ pub fn Entry.to_walk(self, today: Date) -> Walk {
     date,
     minutes,
     is_complete,
-    accepted: @list.filter(it => it.is_sure).map(it => it.bird),
-    unsure: @list.filter(it => not it.is_sure).map(it => it.bird),
+    accepted: birds_in(@list, are_sure: true),
+    unsure: birds_in(@list, are_sure: false),
     note: @note.trim(),
   }
+}
+
+fn birds_in(list: [Listed], are_sure: Bool) -> List<Text> {
+  list.filter(it => it.is_sure == are_sure).map(it => it.bird)
 }
 
 // The walk's birds are the list's, each as sure as it is there.
@@ -127,6 +139,11 @@ pub fn Entry.add(edit self, typed: Str, known: [Text]) {
   }
 
   claim is_kept_in(@list, typed)
+  claim every listed in @list {
+    not listed.bird.has(',')
+      or known.has(listed.bird)
+      or (old @list).any(it => it.bird == listed.bird)
+  }
 
   bird = spelling(typed, @list.map(it => it.bird) + known) else return
   is_sure = is_sure_of(typed)
@@ -139,9 +156,15 @@ pub fn Entry.add(edit self, typed: Str, known: [Text]) {
 // The list that she gets by writing down each of these birds in turn.
 pub fn list_of(written: [Text], known: [Text]) -> List<Listed> {
   claim is_list_of(result, written)
+  claim every listed in result { known.has(listed.bird) or not listed.bird.has(',') }
 
   var draft = Entry {}
-  for typed in written { draft.add(typed, known) }
+  for typed in written {
+    invariant every listed in draft.list { known.has(listed.bird) or not listed.bird.has(',') }
+
+    draft.add(typed, known)
+  }
+
   draft.list
 }
 
@@ -168,33 +191,60 @@ pub spec fn is_kept_in(list: [Listed], typed: Text) -> Bool {
 
 pub spec fn is_nameless(typed: Text) -> Bool {
   opaque
-  name_in(typed).is_empty()
+  without_commas(name_in(typed)).is_empty()
 }
 
 // The same name, but for its capitals, accents and punctuation.
 pub spec fn is_spelling_of(bird: Text, typed: Text) -> Bool {
   opaque
   name = name_in(typed)
-  bird == name or bird == capitalized(name) or letters_of(bird) == letters_of(name)
+  bird == name or bird == capitalized(without_commas(name)) or letters_of(bird) == letters_of(name)
 }
 
 // Spells a name as it's already known, since "swallow" and "Swallow" as two birds would each look
 // absent from the other's walks. Semicolons and question marks have meanings in a list, so they're
-// dropped.
+// dropped. So is a comma, unless a known name has it.
 pub fn spelling(typed: Str, known: [Text]) -> Text? {
   claim (result is none) == is_nameless(typed)
   claim if result is some(bird) { is_spelling_of(bird, typed) }
   claim if result is some(bird) { known.has(bird) or not bird.has(',') }
 
   name = name_in(typed)
-  if name.is_empty() { return none }
+  plain = without_commas(name)
+  if plain.is_empty() { return none }
   if known.has(name) { return name }
   (folded, letters) = (text_search.fold(name), letters_of(name))
 
   // A diary may have a name both with and without stray marks, so the nearer one goes first.
   known.first_where(other => text_search.fold(other) == folded and letters_of(other) == letters)
     else known.first_where(other => letters_of(other) == letters)
-    else capitalized(name)
+    else capitalized(plain)
+}
+
+fn without_commas(name: Str) -> Text {
+  claim not result.has(',')
+  claim if not name.has(',') { result == name }
+
+  if not name.has(',') { return name }
+  unicode.trim(name.replace(",", " ")).words().list().join(" ")
+}
+
+// A name that's typed by itself isn't split, so it may not have what would split a list.
+pub fn separator_in(typed: Str) -> Refusal? {
+  claim (result is not none) == (typed.has(';') or typed.has(','))
+
+  if typed.has(';') { return :semicolon }
+  if typed.has(',') { :comma } else { none }
+}
+
+// Another tab may have renamed a bird since this walk was written. If its old name had a comma,
+// that would come back in a new name, so the walk's names are spelled again.
+pub fn without_new_commas(walk: Walk, known: [Text]) -> Walk {
+  claim every name in result.accepted + result.unsure { known.has(name) or not name.has(',') }
+
+  if (walk.accepted + walk.unsure).all(name => not name.has(',') or known.has(name)) { return walk }
+  list = list_of(walk.accepted + walk.unsure.map(bird => "{bird}?"), known)
+  Walk { ..walk, accepted: birds_in(list, are_sure: true), unsure: birds_in(list, are_sure: false) }
 }
 
 fn name_in(typed: Str) -> Text {

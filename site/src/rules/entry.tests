@@ -21,6 +21,13 @@ test "a name takes the spelling that's already known" {
   expect spelling(" ?; ", known) is none
 }
 
+test "a new name leaves its commas out, and a known one keeps them" {
+  expect spelling(each("Warbler, Willow", ", warbler,Willow ,"), []) == "Warbler Willow"
+  expect spelling(each("Warbler, Willow", "warbler willow"), ["Warbler, Willow"])
+    == "Warbler, Willow"
+  expect spelling(" , ,", []) is none
+}
+
 test "a bird is listed once, and a question mark makes it unsure" {
   var entry = filled
   for typed in ["hoopoe?", "wryneck ?", "swift", "SWIFT?", "Hoopoe", ""] { entry.add(typed, []) }

@@ -3,27 +3,21 @@ import time { Date }
 import unicode
 import ../field_guide
 import ./diary { Diary, Settings }
-import ./entry
+import ./entry { Refusal }
 import ./evidence
 import ./report { Report }
 import ./walk { Walk }
 
 part claims/renaming
 
-pub table Refusal | message: Str {
-  blank           | "A name can't be blank."
-  question_mark   | "A name can't have a question mark, which on a walk means that you weren't sure."
-  semicolon       | "A name can't have a semicolon, which separates the birds in an exported file."
-}
-
 // The name that a bird would get from what she typed. Its own spelling is no match unless it's the
 // field guide's, or she could never correct its capitals.
 pub fn name_for(bird: Text, typed: Str, known: [Text]) -> Text {
-  claim if entry.has_question_mark(typed) or typed.has(';') or entry.is_nameless(typed) { fails }
-  claim if succeeds { known.has(result) or not result.has(',') }
+  claim if entry.has_question_mark(typed) or entry.is_nameless(typed) { fails }
+  claim if typed.has(';') or typed.has(',') { fails }
 
   if not entry.is_sure_of(typed) { fail Refusal.question_mark }
-  if typed.has(';') { fail Refusal.semicolon }
+  if entry.separator_in(typed) is some(refusal) { fail refusal }
   others = known.filter(name => name != bird or field_guide.names().has(name))
   name = entry.spelling(typed, others) else fail Refusal.blank
   if is_invisible(name) { fail Refusal.blank }

@@ -21,7 +21,7 @@ test "with no match it's kept as typed, with a capital, so capitals and accents 
   expect name_for("Swifts", "swal", known) == "Swal"
 }
 
-test "a blank name, or one with a question mark or semicolon, is refused" {
+test "a blank name, or one with a question mark, semicolon or comma, is refused" {
   for typed in ["", " ", "\t\u{a0}", "\u{200b} \u{feff}"] {
     expect name_for("Swift", typed, known) fails Refusal.blank
   }
@@ -33,11 +33,15 @@ test "a blank name, or one with a question mark or semicolon, is refused" {
   for typed in ["Swallow; Cuckoo", ";"] {
     expect name_for("Swift", typed, known) fails Refusal.semicolon
   }
+
+  for typed in ["Whitethroat, Lesser", "Swallow,", ","] {
+    expect name_for("Swift", typed, known) fails Refusal.comma
+  }
 }
 
 test "any name that she gives is logged as that bird from then on" (typed: Text) {
   name = name_for("Swifts", typed, known) catch _ { return }
-  expect entry.list_of([name], [name]) == [entry.Listed { bird: name }]
+  expect entry.list_of([name], [name]) == [entry.Listed { bird: name }] and not name.has(',')
 }
 
 // A walk with birds as she'd write them, such as "Swift?".

@@ -266,7 +266,7 @@ pub fn warnings(text: Str, known: [Text]) -> List<Text> {
   found.filter_map(it => it)
 }
 
-// Each of these ends a name in the form. Here a comma may be part of one, as in "Warbler, Willow".
+// Each of these ends a name in the form. Here she may mean one bird, as in "Warbler, Willow".
 const breaks = ascii_set(",\t\r\n")
 
 fn Sheet.joined_names(self) -> Text? {

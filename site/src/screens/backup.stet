@@ -37,11 +37,12 @@ action import_file(file: File) {
   text = await Files.read_text(file) else return refuse("Save the file as CSV in UTF-8.")
   if notebook.is_sample { return refuse("Your own diary is no longer open.") }
   notebook.check_the_date()
-  walks = spreadsheet.read(text, notebook.today, notebook.known_names) catch error {
+  written = spreadsheet.read(text, notebook.today, notebook.known_names) catch error {
     return refuse(error.reason)
   }
 
-  warnings = spreadsheet.warnings(text, notebook.known_names) + corrections_in(walks)
+  warnings = spreadsheet.warnings(text, notebook.known_names) + corrections_in(written)
+  var walks = notebook.current.without_new_commas(written)
   loop {
     names = notebook.current.new_names(walks)
     if warnings.is_empty() and names.is_empty() { break }
@@ -54,6 +55,7 @@ action import_file(file: File) {
 
     if not is_sure { return }
     notebook.check_the_date()
+    walks = notebook.current.without_new_commas(walks)
 
     // She is asked again only if another tab has meanwhile taken one of its names out of the diary.
     if notebook.current.new_names(walks).all(name => names.has(name)) { break }

@@ -53,7 +53,7 @@ test "birds with commas between them aren't taken for one bird unless she says s
   expect tab.is_visible("0 walks, 0 min in all")
   importing(tab, text.replace("Swallow, Swift", "Warbler, Willow"))
   tab.click("Import anyway")
-  expect tab.is_visible("Imported 1 walk.") and tab.is_visible("Warbler, Willow")
+  expect tab.is_visible("Imported 1 walk.") and tab.is_visible("Warbler Willow")
 }
 
 test "birds in the cells beside the list, and notes under another heading, aren't dropped unasked" {

@@ -90,6 +90,7 @@ view Cell(row: Row, field: Str, on.rename) {
 
 view AddBird() {
   var typed = ""
+  var refusal: entry.Refusal? = none
 
   live matches = notebook.known_names.filter(name => {
     not notebook.birds.has(name) and text_search.contains(name, @typed)
@@ -102,6 +103,8 @@ view AddBird() {
   }
 
   fn add(name: Str) {
+    @refusal = entry.separator_in(name)
+    if @refusal is not none { return }
     bird = entry.spelling(name, notebook.known_names) else return
     notebook.follow(bird)
     @typed = ""
@@ -114,12 +117,16 @@ view AddBird() {
       no_options=""
       text={@typed}
       options={@matches}
-      on.input={@typed = value}
+      on.input={
+        @typed = value
+        @refusal = none
+      }
       on.pick={add(value)}
     >
       view row(name) { {name} }
     </Combobox>
     <button disabled={@typed.is_blank()}>"Add"</button>
+    if @refusal is some(it) { <p class="refused" role="alert">{it.message}</p> }
   </form>
 }
 

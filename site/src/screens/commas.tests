@@ -115,7 +115,7 @@ test "an old name's comma doesn't come back, if another tab renames the bird dur
   try_renaming(open_tab("/"), "Whitethroat, Lesser", right_name)
   tab.click(if is_import { "Import anyway" } else { "Save walk" })
   if right_name != "Whitethroat Lesser" {
-    expect tab.has_text(css("dialog:not(.walk-form)"), "a bird of its own: Whitethroat Lesser")
+    expect tab.texts(css("dialog:not(.walk-form) p"))[0].ends_with("its own: Whitethroat Lesser")
     tab.click(if is_import { "Import anyway" } else { "Save as written" })
   }
 

@@ -52,21 +52,23 @@ fn confirm_save(new_names: [Text], is_replacing: Bool) -> Bool {
   )
 }
 
-action save(target: Editing, walk: Walk) {
+action save(target: Editing, written: Walk) {
   skip if running
 
-  walks = [walk]
+  var walks = notebook.current.without_new_commas([written])
   loop {
     (names, is_replacing) = (notebook.current.new_names(walks), was_changed_elsewhere(target))
     if names.is_empty() and not is_replacing { break }
     if not await confirm_save(names, is_replacing) { return }
     notebook.check_the_date()
+    walks = notebook.current.without_new_commas(walks)
 
     // She is asked again only if another tab has meanwhile given her something more to decide.
     has_more_names = notebook.current.new_names(walks).any(name => not names.has(name))
     if not has_more_names and (is_replacing or not was_changed_elsewhere(target)) { break }
   }
 
+  walk = walks[0]
   firsts = if target.is_new { notebook.current.firsts_on(walk) } else { [] }
   notebook.save_walk(notebook.book, target.id, walk)
   @editing = none
