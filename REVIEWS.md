@@ -1,5 +1,7 @@
 # Reviews
 
+Each tells of the commit that it names. Since then, the first review's bugs 1 to 3 and both of the second's have been fixed, as have the slips that made a note in a typed file, and adding "Swallow; Swift" under Birds. The first review's bug 4, on punctuation, is still open.
+
 ## 9 January 2027, of bc5be2c
 
 I drove the built page in Chromium, with its clock at 25 May 2027 unless another day is given. Each input starts from an empty diary, and its rows are imported under the heading `date,minutes,complete,birds,note`.
