@@ -3,10 +3,14 @@
 import locale
 import time { Date }
 
-pub port WallClock { today() -> Date }
+pub port WallClock {
+  today() -> Date
+}
 
 pub data BrowserClock {}
 
 pub BrowserClock is WallClock {
-  fn today(self) -> Date { locale.local_date(Clock.now()) else panic("the clock is out of range") }
+  fn today(self) -> Date {
+    locale.local_date(Clock.now()) else panic("the clock is out of range")
+  }
 }
