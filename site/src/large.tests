@@ -4,7 +4,7 @@ import test_tabs { css }
 import ./rules/helpers { complete, date }
 import ./rules/walk { Walk }
 import ./rules/spreadsheet
-import ./steps { open_own_diary }
+import ./steps { import_file, open_own_diary }
 
 // Twenty springs of daily walks, with forty birds that come two days apart.
 fn twenty_springs() -> List<Walk> {
@@ -28,8 +28,7 @@ test "twenty springs of daily walks are imported and shown, and a bird on them r
   set_time_limit(3m)
   tab = open_own_diary("2027-04-20")
   tab.click("Walks")
-  tab.add_file("walks.csv", "text/csv", spreadsheet.write(twenty_springs()).bytes)
-  tab.type(css("input[type=file]"), "walks.csv")
+  import_file(tab, spreadsheet.write(twenty_springs()))
   expect tab.has_text(css("dialog"), "These 40 names")
   tab.click("Import anyway")
   expect tab.is_visible("2,425 walks, 2425 h in all")

@@ -6,12 +6,15 @@ import time
 import ./rules/helpers { complete, date }
 import ./rules/walk { Walk }
 
-// Opens an empty diary of her own, at noon on a date that's after 1 March 2027.
-pub fn open_own_diary(today: Str) -> BrowserTab {
+pub const heading = "date,minutes,complete,birds,note\n"
+
+// Opens a diary of her own with these walks, at noon on a date that's after 1 March 2027.
+pub fn open_own_diary(today: Str, walks: [Walk] = []) -> BrowserTab {
   noon = time.parse("{today}T12:00:00Z") else panic("that isn't a date")
   _ = tasks.sleep(noon - Clock.now())
   tab = open_tab("/")
   tab.click("Start my own diary")
+  if not walks.is_empty() { fill_diary(tab, walks) }
   tab
 }
 
@@ -30,6 +33,14 @@ pub fn log_walk(tab: BrowserTab, day: Str, minutes: Int, kind: Str, birds: [Str]
   tab.click("{kind} list")
   tab.click("Save walk")
 }
+
+// The birds in the walk form.
+pub fn listed(tab: BrowserTab) -> List<Text> {
+  tab.texts(css(".chip")).map(chip => chip.replace(" ? ×", ""))
+}
+
+// Each walk's birds and note, as they're shown under Walks.
+pub fn lists(tab: BrowserTab) -> List<Text> { tab.texts(css("tbody td:nth-child(4)")) }
 
 // What the timeline says under each bird's name.
 pub fn lanes(tab: BrowserTab) -> List<Text> {
@@ -67,6 +78,31 @@ pub fn choose(tab: BrowserTab, field: Str, option: Str) {
   tab.click("Birds")
   tab.type(field, option)
   tab.click("This spring")
+}
+
+// Enters a bird to wait for, under Birds.
+pub fn add_bird(tab: BrowserTab, typed: Str) {
+  tab.click("Birds")
+  tab.type("A bird to wait for", typed)
+  tab.press("enter")
+}
+
+// Types a bird's right name, under Birds, but doesn't confirm it.
+pub fn begin_renaming(tab: BrowserTab, bird: Str, typed: Str) {
+  tab.click("Birds")
+  tab.click("Rename {bird}")
+  tab.type("Right name", typed)
+}
+
+// Gives a file to Import CSV, which has to be showing.
+pub fn import_file(tab: BrowserTab, text: Str) {
+  tab.add_file("walks.csv", "text/csv", text.bytes)
+  tab.type(css("input[type=file]"), "walks.csv")
+}
+
+// The same, for a file with no column for notes.
+pub fn import_rows(tab: BrowserTab, rows: Str) {
+  import_file(tab, "date,minutes,complete,birds\n{rows}\n")
 }
 
 // Exports the walks, and goes back to this spring.

@@ -1,20 +1,15 @@
 import test_tabs { BrowserTab, css }
 import ../rules/helpers { complete }
-import ../steps { enter, fill_diary, open_own_diary }
+import ../steps { enter, listed, lists, open_own_diary }
 
 with test_tabs
 
 // Begins a walk in a diary whose one earlier walk has these birds.
 fn new_walk(regulars: List<Text>) -> BrowserTab {
-  tab = open_own_diary("2027-03-02")
-  fill_diary(tab, [complete("2026-09-01", 60, regulars)])
+  tab = open_own_diary("2027-03-02", [complete("2026-09-01", 60, regulars)])
   tab.click("Walks")
   tab.click("Log a walk")
   tab
-}
-
-fn listed(tab: BrowserTab) -> List<Text> {
-  tab.texts(css(".chip")).map(chip => chip.replace(" ? ×", ""))
 }
 
 test "a name that's entered twice is listed once, and its namesake can still be typed" {
@@ -33,7 +28,7 @@ test "a regular that's tapped and then typed is saved alone" {
   tab.type("Minutes out", "30")
   tab.click("Complete list")
   tab.click("Save walk")
-  expect tab.texts(css("tbody td:nth-child(4)")) == ["Swallow", "Swallow"]
+  expect lists(tab) == ["Swallow", "Swallow"]
 }
 
 test "a listed bird's namesake can be picked on purpose" {

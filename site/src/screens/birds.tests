@@ -1,14 +1,12 @@
 import test_tabs { css }
 import ../rules/helpers { complete, incomplete }
-import ../steps { fill_diary, lanes, open_own_diary }
+import ../steps { add_bird, fill_diary, lanes, open_own_diary }
 
 with test_tabs
 
 test "a usual date makes a bird due in her first spring" {
   tab = open_own_diary("2027-04-18")
-  tab.click("Birds")
-  tab.type("A bird to wait for", "cuckoo")
-  tab.press("enter")
+  add_bird(tab, "cuckoo")
   tab.type("Cuckoo usually arrives", "About 20 Apr")
   tab.reload()
   expect tab.value("Cuckoo usually arrives") == "2001-04-20"
@@ -52,9 +50,7 @@ test "in the south, spring is the second half of the year" {
 
 test "a usual date survives unfollowing its bird while the other spring is shown" {
   tab = open_own_diary("2027-04-18")
-  tab.click("Birds")
-  tab.type("A bird to wait for", "cuckoo")
-  tab.press("enter")
+  add_bird(tab, "cuckoo")
   tab.type("Cuckoo usually arrives", "About 20 Apr")
   tab.type("Hemisphere", "south")
   for kind in ["Not followed", "Summer visitor"] { tab.type("Follow Cuckoo", kind) }
@@ -64,9 +60,7 @@ test "a usual date survives unfollowing its bird while the other spring is shown
 
 test "a usual date gives the same usual dates in a leap year" {
   tab = open_own_diary("2028-04-23")
-  tab.click("Birds")
-  tab.type("A bird to wait for", "Swift")
-  tab.press("enter")
+  add_bird(tab, "Swift")
   tab.type("Swift usually arrives", "About 5 May")
   tab.click("This spring")
   expect lanes(tab) == ["Swift: On its way · usually 24 Apr – 16 May"]

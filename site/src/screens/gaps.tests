@@ -2,15 +2,9 @@
 import test_tabs { BrowserTab, css }
 import ../rules/helpers { complete, full_springs, incomplete }
 import ../rules/walk { Walk }
-import ../steps { choose, fill_diary, lanes, open_own_diary }
+import ../steps { choose, lanes, open_own_diary }
 
 with test_tabs
-
-fn diary_on(today: Str, walks: [Walk]) -> BrowserTab {
-  tab = open_own_diary(today)
-  fill_diary(tab, walks)
-  tab
-}
 
 fn shift(tab: BrowserTab) -> List<Text> {
   tab.click("Years")
@@ -21,14 +15,14 @@ test "an old notebook's trend isn't carried on for twenty-five years to this spr
   set_time_limit(2m)
   (first_year, window) = each((1995, "25 Apr – 3 May"), (2017, "26 Apr – 4 May"))
   notebook = full_springs(first_year, [10, 8, 8, 7, 4, 5, 3, 2])
-  tab = diary_on("2027-05-20", notebook + [complete("2027-05-06", 60, ["Swift"])])
+  tab = open_own_diary("2027-05-20", notebook + [complete("2027-05-06", 60, ["Swift"])])
   expect lanes(tab) == ["Swift: Arrived {window}"]
   expect shift(tab) == ["About 1.0 days earlier each year"]
 }
 
 test "nor to this spring's usual dates, with or without one that she gives" {
   set_time_limit(2m)
-  tab = diary_on("2027-05-20", full_springs(1995, [2, 3, 5, 4, 7, 8, 8, 10]))
+  tab = open_own_diary("2027-05-20", full_springs(1995, [2, 3, 5, 4, 7, 8, 8, 10]))
   expect lanes(tab) == ["Swift: Needs a look · usually 8–17 May"]
   choose(tab, "Swift usually arrives", "About 5 May")
   expect lanes(tab) == ["Swift: Needs a look · usually 8–17 May"]
@@ -36,13 +30,16 @@ test "nor to this spring's usual dates, with or without one that she gives" {
 
 test "a gap between two notebooks is short for the usual dates, and real for the shift" {
   set_time_limit(2m)
-  tab = diary_on("2027-04-01", full_springs(2000, [14, 14, 14]) + full_springs(2024, [2, 2, 2]))
+  tab = open_own_diary(
+    "2027-04-01",
+    full_springs(2000, [14, 14, 14]) + full_springs(2024, [2, 2, 2]),
+  )
   expect lanes(tab) == ["Swift: On its way · usually 25 Apr – 5 May"]
   expect shift(tab) == ["About 0.5 days earlier each year"]
 }
 
 test "one sighting long ago doesn't spread her usual date over three months" {
-  tab = diary_on("2027-04-01", [incomplete("1990-05-05", 60, ["Swift"])])
+  tab = open_own_diary("2027-04-01", [incomplete("1990-05-05", 60, ["Swift"])])
   choose(tab, "Swift usually arrives", "About 5 May")
   expect lanes(tab) == ["Swift: On its way · usually 21 Apr – 12 May"]
 }

@@ -1,12 +1,11 @@
 import test_tabs { BrowserTab, css, open_tab }
 import ../rules/helpers { complete }
-import ../steps { enter, fill_diary, open_own_diary }
+import ../steps { add_bird, enter, import_rows, lists, open_own_diary }
 
 with test_tabs
 
 fn with_one_walk() -> BrowserTab {
-  tab = open_own_diary("2027-05-10")
-  fill_diary(tab, [complete("2027-05-01", 60, ["Robin", "Swallow"])])
+  tab = open_own_diary("2027-05-10", [complete("2027-05-01", 60, ["Robin", "Swallow"])])
   tab.click("Walks")
   tab
 }
@@ -18,19 +17,12 @@ fn begin_walk(tab: BrowserTab, birds: [Str]) {
   for bird in birds { enter(tab, bird) }
 }
 
-fn importing(tab: BrowserTab, rows: Str) {
-  tab.add_file("walks.csv", "text/csv", "date,minutes,complete,birds\n{rows}\n".bytes)
-  tab.type(css("input[type=file]"), "walks.csv")
-}
-
 // The names at the end of the question, with a space between them. It's none if none is asked
 // about.
 fn asked(tab: BrowserTab) -> Text? {
   said = try tab.texts(css("dialog:not(.walk-form) p")).first()
   (try said.cut_text("would be a bird of its own:").1).words().list().join(" ")
 }
-
-fn lists(tab: BrowserTab) -> List<Text> { tab.texts(css("tbody td:nth-child(4)")) }
 
 test "half-typed names aren't saved as birds unless she goes on" {
   tab = with_one_walk()
@@ -61,12 +53,12 @@ test "an import asks once about its new names, and they're known from then on" {
   set_time_limit(2m)
   tab = with_one_walk()
   rows = "2027-05-02,60,yes,Swifts; robin.\n2027-05-03,60,yes,2 Swift?; Cuckoo; swifts"
-  importing(tab, rows)
+  import_rows(tab, rows)
   expect lists(tab) == ["Robin, Swallow"] and asked(tab) == "2 Swift Swifts"
   tab.click("Don't import")
   expect lists(tab) == ["Robin, Swallow"]
 
-  importing(tab, rows)
+  import_rows(tab, rows)
   tab.click("Import anyway")
   expect lists(tab) == ["Cuckoo, Swifts, 2 Swift?", "Swifts, Robin", "Robin, Swallow"]
   begin_walk(tab, ["swifts"])
@@ -76,9 +68,7 @@ test "an import asks once about its new names, and they're known from then on" {
 
 test "an edit asks about a doubtful new name, and not about the walk's own or one under Birds" {
   tab = with_one_walk()
-  tab.click("Birds")
-  tab.type("A bird to wait for", "Hoopoe")
-  tab.press("enter")
+  add_bird(tab, "Hoopoe")
   tab.visit("/?show=walks")
   tab.click("Edit the walk of 1 May 2027")
   for bird in ["hoopoe", "Wryneck?"] { enter(tab, bird) }
@@ -93,7 +83,7 @@ test "an edit asks about a doubtful new name, and not about the walk's own or on
 
 test "new names share one question with an import's other warnings" {
   tab = with_one_walk()
-  importing(tab, "2027-05-01,60,yes,Swallows")
+  import_rows(tab, "2027-05-01,60,yes,Swallows")
   expect tab.has_text(css("dialog"), "a different walk on 1 May 2027") and asked(tab) == "Swallows"
   tab.click("Import anyway")
   expect lists(tab).size == 2 and tab.count(css("dialog")) == 0
@@ -104,7 +94,7 @@ test "all of 150 new names are listed, and the question still fits a phone" {
   names = List.filled_by(150, at => "Bird {at.zero_pad(3)}")
   tab = with_one_walk()
   tab.resize(360, 640)
-  importing(tab, "2027-05-02,60,yes,{names.reversed().join("; ")}")
+  import_rows(tab, "2027-05-02,60,yes,{names.reversed().join("; ")}")
   expect asked(tab) == names.join(" ") and not tab.overflows_horizontally(css("dialog"))
   for part in [css("dialog h2"), "Don't import", "Import anyway"] {
     box = tab.bounding_box(part)
@@ -118,7 +108,7 @@ test "a name that another tab takes out of the diary while she answers is asked 
   tab = with_one_walk()
   other = open_tab("/?show=walks")
   if is_import {
-    importing(tab, "2027-05-10,30,yes,Robin; Wren")
+    import_rows(tab, "2027-05-10,30,yes,Robin; Wren")
   } else {
     begin_walk(tab, ["Robin", "Wren"])
     tab.click("Save walk")

@@ -1,7 +1,7 @@
 // What the screens say of a bird that passes through.
 import test_tabs { BrowserTab, css }
 import ../rules/helpers { complete, date, passing_wheatear }
-import ../steps { choose, fill_diary, lanes, log_walk, look_back, open_own_diary }
+import ../steps { add_bird, choose, fill_diary, lanes, log_walk, look_back, open_own_diary }
 
 with test_tabs
 
@@ -22,11 +22,11 @@ test "a wheatear that passes through is easier to find, and so has a shorter win
 
 // She has looked for a whinchat in vain for 90 minutes a day since its usual dates ended.
 fn awaiting_whinchats(today: Str) -> BrowserTab {
-  tab = open_own_diary(today)
-  fill_diary(tab, date("2027-05-16").through(date(today)).map(day => complete("{day}", 90)))
-  tab.click("Birds")
-  tab.type("A bird to wait for", "Whinchat")
-  tab.press("enter")
+  tab = open_own_diary(
+    today,
+    date("2027-05-16").through(date(today)).map(day => complete("{day}", 90)),
+  )
+  add_bird(tab, "Whinchat")
   choose(tab, "Whinchat usually arrives", "About 5 May")
   tab
 }

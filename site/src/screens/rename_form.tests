@@ -1,27 +1,13 @@
 import test_tabs { BrowserTab, css, open_tab }
 import ../rules/helpers { complete, date, incomplete }
 import ../rules/walk { Walk }
-import ../steps { choose, enter, exported, fill_diary, lanes, log_walk, open_own_diary }
+import ../steps {
+  add_bird, begin_renaming, choose, enter, exported, lanes, lists, log_walk, open_own_diary,
+}
 
 with test_tabs
 
-fn diary_with(walks: [Walk]) -> BrowserTab {
-  tab = open_own_diary("2027-05-25")
-  fill_diary(tab, walks)
-  tab
-}
-
-fn wait_for(tab: BrowserTab, bird: Str) {
-  tab.click("Birds")
-  tab.type("A bird to wait for", bird)
-  tab.press("enter")
-}
-
-fn begin(tab: BrowserTab, bird: Str, typed: Str) {
-  tab.click("Birds")
-  tab.click("Rename {bird}")
-  tab.type("Right name", typed)
-}
+const today = "2027-05-25"
 
 // Leaving the field first closes its list, which spares the test a real browser.
 fn answer(tab: BrowserTab, button: Str) {
@@ -30,7 +16,7 @@ fn answer(tab: BrowserTab, button: Str) {
 }
 
 fn rename_to(tab: BrowserTab, bird: Str, typed: Str) {
-  begin(tab, bird, typed)
+  begin_renaming(tab, bird, typed)
   answer(tab, "Confirm")
   tab.click("This spring")
 }
@@ -58,8 +44,8 @@ fn daily_swifts() -> List<Walk> {
 }
 
 fn swifts_by_mistake() -> BrowserTab {
-  tab = diary_with(daily_swifts())
-  wait_for(tab, "Swift")
+  tab = open_own_diary(today, daily_swifts())
+  add_bird(tab, "Swift")
   choose(tab, "Swift usually arrives", "About 5 May")
   tab
 }
@@ -69,7 +55,7 @@ test "Swifts becomes one with Swift, which keeps its usual date, and is gone for
   tab = swifts_by_mistake()
   file = exported(tab)
   expect lanes(tab) == ["Swifts: Arrived 3 May", "Swift: Overdue · usually 24 Apr – 16 May"]
-  begin(tab, "Swifts", "swift")
+  begin_renaming(tab, "Swifts", "swift")
   expect said(tab)
     == "Swift is already in your diary, so the two will become one bird, with the choices and usual date of Swift."
   answer(tab, "Confirm")
@@ -90,7 +76,7 @@ test "Undo, Cancel and Escape each leave both birds as they were" {
   set_time_limit(2m)
   tab = swifts_by_mistake()
   before = everything(tab)
-  begin(tab, "Swifts", "swift")
+  begin_renaming(tab, "Swifts", "swift")
   match each("Undo", "Cancel", "Escape") {
     "Undo" => for button in ["Confirm", "Undo"] { answer(tab, button) }
     "Cancel" => answer(tab, "Cancel")
@@ -105,7 +91,7 @@ test "Undo, Cancel and Escape each leave both birds as they were" {
 }
 
 test "doubt goes with the name, and a walk that had both lists the bird once" {
-  tab = diary_with([
+  tab = open_own_diary(today, [
     Walk { ..incomplete("2027-04-20", 60), unsure: ["Cukoo"] },
     Walk { ..incomplete("2027-04-25", 45, ["Cukoo", "Cuckoo"]), note: "Cukoo by the weir" },
   ])
@@ -118,7 +104,8 @@ test "doubt goes with the name, and a walk that had both lists the bird once" {
 }
 
 fn passing_chiff() -> BrowserTab {
-  tab = diary_with(["2027-02-10", "2027-03-20"].map(day => incomplete(day, 60, ["Chiff"])))
+  walks = ["2027-02-10", "2027-03-20"].map(day => incomplete(day, 60, ["Chiff"]))
+  tab = open_own_diary(today, walks)
   choose(tab, "Follow Chiff", "Passes through")
   choose(tab, "Chiff start date", "1 Mar")
   tab
@@ -126,7 +113,7 @@ fn passing_chiff() -> BrowserTab {
 
 test "a bird keeps its own choices under a name that the diary lacked" {
   tab = passing_chiff()
-  begin(tab, "Chiff", "chiffchaff")
+  begin_renaming(tab, "Chiff", "chiffchaff")
   expect said(tab) == "Chiff will become Chiffchaff, and keep its choices."
   tab.press("enter")
   expect rows(tab) == ["Chiffchaff: passes_through,2001-03-01,"]
@@ -139,7 +126,7 @@ test "a bird keeps its own choices under a name that the diary lacked" {
 
 test "it takes the choices of a bird that's already under Birds, though on no walk" {
   tab = passing_chiff()
-  wait_for(tab, "Chiffchaff")
+  add_bird(tab, "Chiffchaff")
   choose(tab, "Chiffchaff start date", "1 Feb")
   rename_to(tab, "Chiff", "chiffchaff")
   expect rows(tab) == ["Chiffchaff: summer_visitor,2001-02-01,"]
@@ -147,9 +134,9 @@ test "it takes the choices of a bird that's already under Birds, though on no wa
 }
 
 test "the capitals of a bird that isn't followed can be corrected, out of spring too" {
-  tab = diary_with([complete("2026-10-04", 60, ["Grey heron"])])
+  tab = open_own_diary(today, [complete("2026-10-04", 60, ["Grey heron"])])
   choose(tab, "Follow Grey heron", "Not followed")
-  begin(tab, "Grey heron", "Grey Heron")
+  begin_renaming(tab, "Grey heron", "Grey Heron")
   expect said(tab)
     == "Grey heron will become Grey Heron, and keep its choices. That name is new to your diary and the field guide."
   answer(tab, "Confirm")
@@ -161,9 +148,9 @@ test "the capitals of a bird that isn't followed can be corrected, out of spring
 }
 
 test "the same name changes nothing, and a bad one is refused with the reason" {
-  tab = diary_with([complete("2027-05-03", 60, ["Swift"])])
+  tab = open_own_diary(today, [complete("2027-05-03", 60, ["Swift"])])
   before = everything(tab)
-  begin(tab, "Swift", "")
+  begin_renaming(tab, "Swift", "")
   expect said(tab) == "Type its right name, or pick a known one."
   for (typed, reason) in [
     (" ", "be blank"),
@@ -182,9 +169,9 @@ test "the same name changes nothing, and a bad one is refused with the reason" {
 }
 
 test "her other birds and the field guide's are offered, and picking one doesn't yet confirm" {
-  tab = diary_with([complete("2027-05-03", 60, ["Alpine Swift"])])
-  wait_for(tab, "Swifts")
-  begin(tab, "Swifts", "swi")
+  tab = open_own_diary(today, [complete("2027-05-03", 60, ["Alpine Swift"])])
+  add_bird(tab, "Swifts")
+  begin_renaming(tab, "Swifts", "swi")
   expect tab.texts(css("dialog [role=option]")) == ["Alpine Swift", "Swift", "Chimney Swift"]
   for key in ["down", "enter"] { tab.press(key) }
   expect tab.value("Right name") == "Alpine Swift" and said(tab).contains("become one bird")
@@ -195,10 +182,12 @@ test "her other birds and the field guide's are offered, and picking one doesn't
 
 test "the list of names hides neither what will happen nor the buttons" {
   set_time_limit(2m)
-  tab = diary_with([complete("2027-05-03", 60, ["Grasshopper Warbler", "Warbler", "Gropper"])])
+  tab = open_own_diary(today, [
+    complete("2027-05-03", 60, ["Grasshopper Warbler", "Warbler", "Gropper"]),
+  ])
   for (width, height) in [(1280, 800), (360, 640)] {
     tab.resize(width, height)
-    begin(tab, "Gropper", "warbler")
+    begin_renaming(tab, "Gropper", "warbler")
     (message, list) = (tab.bounding_box(css(".effect")), tab.bounding_box(css(".right-names > *")))
     expect message.y + message.height <= list.y
     expect list.y + list.height <= tab.bounding_box("Confirm").y
@@ -209,8 +198,8 @@ test "the list of names hides neither what will happen nor the buttons" {
 
 test "the browser asks before a reload just when a right name is typed but not confirmed" {
   is_confirmed = each(false, true)
-  tab = diary_with([complete("2027-05-03", 60, ["Swifts"])])
-  begin(tab, "Swifts", "Swift")
+  tab = open_own_diary(today, [complete("2027-05-03", 60, ["Swifts"])])
+  begin_renaming(tab, "Swifts", "Swift")
   if is_confirmed { answer(tab, "Confirm") }
   tab.reload()
   expect tab.browser_messages().has("Leave site?") == not is_confirmed
@@ -218,7 +207,10 @@ test "the browser asks before a reload just when a right name is typed but not c
 
 test "Undo goes to her own diary while the sample is open, and keeps a day's walks in order" {
   set_time_limit(2m)
-  tab = diary_with([complete("2027-05-03", 5, ["Swifts"]), complete("2027-05-03", 9, ["Wren"])])
+  tab = open_own_diary(today, [
+    complete("2027-05-03", 5, ["Swifts"]),
+    complete("2027-05-03", 9, ["Wren"]),
+  ])
   before = everything(tab)
   rename_to(tab, "Swifts", "Swift")
   for button in ["See the sample diary", "Undo"] { tab.click(button) }
@@ -229,13 +221,13 @@ test "Undo goes to her own diary while the sample is open, and keeps a day's wal
 
 test "the dialog keeps up with another tab, and Undo keeps what that has done since" {
   set_time_limit(2m)
-  tab = diary_with([complete("2027-05-03", 60, ["Swifts"])])
+  tab = open_own_diary(today, [complete("2027-05-03", 60, ["Swifts"])])
   other = open_tab("/")
-  begin(tab, "Swifts", "Swift")
+  begin_renaming(tab, "Swifts", "Swift")
   expect said(tab) == "Swifts will become Swift, and keep its choices."
   log_walk(other, "2027-05-04", 30, "Complete", ["Swift"])
   expect said(tab).contains("become one bird")
-  begin(other, "Swifts", "Hobby")
+  begin_renaming(other, "Swifts", "Hobby")
   answer(tab, "Confirm")
   answer(other, "Confirm")
   expect said(other) == "Swifts is no longer in your diary."
@@ -258,7 +250,7 @@ fn springs_of(tab: BrowserTab, bird: Str) -> List<Text> {
 
 test "a sample bird keeps its true arrivals under a new name, and her own diary is untouched" {
   set_time_limit(2m)
-  tab = diary_with([complete("2027-05-03", 60, ["Swallow"])])
+  tab = open_own_diary(today, [complete("2027-05-03", 60, ["Swallow"])])
   tab.click("See the sample diary")
   before = springs_of(tab, "Swallow")
   expect before.all(it => it.contains("really came"))
@@ -271,11 +263,6 @@ test "a sample bird keeps its true arrivals under a new name, and her own diary 
   expect rows(tab) == ["Swallow: summer_visitor,,"]
 }
 
-fn lists(tab: BrowserTab) -> List<Text> {
-  tab.click(css("nav a", text: "Walks"))
-  tab.texts(css("tbody td:nth-child(4)"))
-}
-
 // Presses the Undo for a renaming, if it's still offered.
 fn undo_if_offered(tab: BrowserTab, renaming: Str) {
   at = tab.texts(css(".toast")).find_where(it => it.starts_with("Renamed {renaming}.")) else return
@@ -284,7 +271,7 @@ fn undo_if_offered(tab: BrowserTab, renaming: Str) {
 
 test "the earlier of two renamings can't be undone, though the later was in another tab" {
   set_time_limit(2m)
-  tab = diary_with([
+  tab = open_own_diary(today, [
     complete("2027-05-01", 60, ["Swallow", "Swifts"]),
     complete("2027-05-08", 60, ["Swift"]),
   ])
@@ -293,6 +280,7 @@ test "the earlier of two renamings can't be undone, though the later was in anot
   second = if is_same_tab { tab } else { open_tab("/") }
   rename_to(tab, "Swallow", "Swift")
   rename_to(second, "Swifts", "Swift")
+  tab.click("Walks")
   expect lists(tab) == ["Swift", "Swift"]
   undo_if_offered(tab, "Swallow to Swift")
   expect lists(tab) == ["Swift", "Swift"]
@@ -306,7 +294,7 @@ test "whichever Undos follow a corrected renaming, there's one bird with its wal
   set_time_limit(2m)
   (first, second) = ("Swifts to Swfit", "Swfit to Swift")
   presses = each([first, first], [first, second], [second, first])
-  tab = diary_with(daily_swifts())
+  tab = open_own_diary(today, daily_swifts())
   choose(tab, "Swifts usually arrives", "About 5 May")
   rename_to(tab, "Swifts", "Swfit")
   rename_to(tab, "Swfit", "Swift")
@@ -319,7 +307,7 @@ test "whichever Undos follow a corrected renaming, there's one bird with its wal
 
 test "another tab's renaming stops an Undo, though it was undone or this tab hasn't heard of it" {
   set_time_limit(2m)
-  tab = diary_with([complete("2027-05-01", 60, ["Swallow", "Swifts"])])
+  tab = open_own_diary(today, [complete("2027-05-01", 60, ["Swallow", "Swifts"])])
   rename_to(tab, "Swallow", "Swift")
   if each(true, false) {
     other = open_tab("/")
@@ -329,15 +317,15 @@ test "another tab's renaming stops an Undo, though it was undone or this tab has
     tab.store(:local, "settings", `{"renamings":2}`, is_heard: false)
   }
 
-  tab.click("Undo")
+  for button in ["Undo", "Walks"] { tab.click(button) }
   expect tab.has_text(css(".toast"), "Nothing was undone") and lists(tab) == ["Swift, Swifts"]
 }
 
 test "the latest renaming can be undone though storage is full" {
-  tab = diary_with([complete("2027-05-01", 60, ["Swallow", "Swifts"])])
+  tab = open_own_diary(today, [complete("2027-05-01", 60, ["Swallow", "Swifts"])])
   tab.set_storage_full(true)
   rename_to(tab, "Swallow", "Swift")
   rename_to(tab, "Swifts", "Swift")
-  tab.click("Undo")
+  for button in ["Undo", "Walks"] { tab.click(button) }
   expect lists(tab) == ["Swift, Swifts"]
 }

@@ -2,16 +2,15 @@
 import test_tabs { BrowserTab, css }
 import ../rules/helpers { complete, date, incomplete, wintering_blackcap }
 import ../rules/walk { Walk }
-import ../steps { choose, fill_diary, lanes, log_walk, look_back, open_own_diary, percent_in }
+import ../steps {
+  add_bird, choose, fill_diary, lanes, log_walk, look_back, open_own_diary, percent_in,
+}
 
 with test_tabs
 
 fn from_march(today: Str, bird: Str, walks: [Walk]) -> BrowserTab {
-  tab = open_own_diary(today)
-  fill_diary(tab, walks)
-  tab.click("Birds")
-  tab.type("A bird to wait for", bird)
-  tab.press("enter")
+  tab = open_own_diary(today, walks)
+  add_bird(tab, bird)
   choose(tab, "{bird} start date", "1 Mar")
   tab
 }

@@ -4,11 +4,7 @@ import ../steps { choose, exported, fill_diary, lanes, log_walk, open_own_diary 
 
 with test_tabs
 
-fn after_a_winter() -> BrowserTab {
-  tab = open_own_diary("2027-03-10")
-  fill_diary(tab, winter_walks())
-  tab
-}
+fn after_a_winter() -> BrowserTab { open_own_diary("2027-03-10", winter_walks()) }
 
 fn notice(tab: BrowserTab) -> List<Text> { tab.texts(css(".suggestions strong")) }
 

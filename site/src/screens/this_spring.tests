@@ -6,11 +6,7 @@ import ../rules/walk { Walk }
 with test_tabs
 
 // The figures for these swifts were worked out separately, by brute force over the same model.
-fn awaiting_swifts(today: Str) -> BrowserTab {
-  tab = open_own_diary(today)
-  fill_diary(tab, three_swift_springs())
-  tab
-}
+fn awaiting_swifts(today: Str) -> BrowserTab { open_own_diary(today, three_swift_springs()) }
 
 test "an empty diary says how to begin" {
   tab = open_own_diary("2027-05-10")

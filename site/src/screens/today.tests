@@ -2,7 +2,7 @@
 import test_tabs { BrowserTab, css, open_tab, role, wait }
 import time { Date }
 import ../rules/helpers { complete, date }
-import ../steps { enter, fill_diary, lanes, open_own_diary }
+import ../steps { enter, fill_diary, import_rows, lanes, open_own_diary }
 import ../wall_clock { WallClock }
 import ../words
 
@@ -22,11 +22,6 @@ fn fill_in(tab: BrowserTab, bird: Str) {
   enter(tab, bird)
   tab.focus("Note")
   tab.click("Complete list")
-}
-
-fn import_walk(tab: BrowserTab, day: Str, bird: Str) {
-  tab.add_file("walks.csv", "text/csv", "date,minutes,complete,birds\n{day},60,yes,{bird}\n".bytes)
-  tab.type(css("input[type=file]"), "walks.csv")
 }
 
 test "left alone, the page moves on within a minute" {
@@ -66,7 +61,7 @@ test "a file with a walk on the new day imports straight after waking" {
   tab = open_own_diary("2027-05-01")
   tab.click("Walks")
   WallClock.jump_to("2027-05-08")
-  import_walk(tab, "2027-05-08", "Swift")
+  import_rows(tab, "2027-05-08,60,yes,Swift")
   expect tab.is_visible("Imported 1 walk.")
 }
 
@@ -101,7 +96,7 @@ test "whichever way the clock jumps, the first step that needs today moves the p
   }
 
   if step == :agrees_to_save { tab.click("Save walk") }
-  if step == :agrees_to_import { import_walk(tab, "2027-04-02", "Hoopoe") }
+  if step == :agrees_to_import { import_rows(tab, "2027-04-02,60,yes,Hoopoe") }
   WallClock.jump_to(today)
   match step {
     :logs => tab.click("Log a walk")
@@ -109,7 +104,7 @@ test "whichever way the clock jumps, the first step that needs today moves the p
     :picks_a_date => tab.focus("Date")
     :saves => tab.click("Save walk")
     :agrees_to_save => tab.click("Save as written")
-    :imports => import_walk(tab, today, "Swift")
+    :imports => import_rows(tab, "{today},60,yes,Swift")
     :agrees_to_import => tab.click("Import anyway")
     :exports => tab.click("Export CSV")
   }

@@ -1,12 +1,11 @@
 import test_tabs { BrowserTab, css, open_tab }
 import ../rules/helpers { complete, incomplete }
-import ../steps { fill_diary, lanes, open_own_diary }
+import ../steps { enter, fill_diary, lanes, open_own_diary }
 
 with test_tabs
 
 fn with_three_walks() -> BrowserTab {
-  tab = open_own_diary("2027-05-10")
-  fill_diary(tab, [
+  tab = open_own_diary("2027-05-10", [
     complete("2027-04-02", 90),
     Walk { ..incomplete("2027-05-01", 20, ["Swift"]), unsure: ["Hobby"], note: "At dusk" },
     complete("2026-12-25", 60, ["Wren", "Robin"]),
@@ -63,16 +62,11 @@ test "Undo puts a walk back in her own diary, even from the sample" {
   expect column(tab, 1) == ["1 May 2027", "2 Apr 2027", "25 Dec 2026"]
 }
 
-fn add_wryneck(tab: BrowserTab) {
-  tab.type("Birds found", "Wryneck")
-  tab.press("enter")
-}
-
 test "an edit doesn't wipe out a bird that another tab has added, unless she says so" {
   tab = with_three_walks()
   other = open_tab("/?show=walks")
   for it in [tab, other] { it.click("Edit the walk of 2 Apr 2027") }
-  add_wryneck(other)
+  enter(other, "Wryneck")
   other.click("Save walk")
   other.click("Save as written")
   tab.type("Note", "Windy")
@@ -95,7 +89,7 @@ test "nothing that a tab began earlier replaces what another has saved since, un
   other = open_tab("/?show=walks")
   other.click("Edit the walk of 2 Apr 2027")
   tab.click("{if job == :editing { "Edit" } else { "Delete" }} the walk of 2 Apr 2027")
-  if field == "Birds found" { add_wryneck(other) } else { other.type(field, "25") }
+  if field == "Birds found" { enter(other, "Wryneck") } else { other.type(field, "25") }
   other.click("Save walk")
   if field == "Birds found" { other.click("Save as written") }
   saved = other.texts(css("tbody tr"))

@@ -1,10 +1,12 @@
-import test_tabs { BrowserTab, css }
+import test_tabs { css }
 import ../rules/helpers { complete, date, swift_notebook }
 import ../rules/line { Line }
 import ../rules/walk { Walk }
-import ../steps { fill_diary, open_own_diary }
+import ../steps { fill_diary, open_own_diary, percent_in }
 
 with test_tabs
+
+const today = "2027-03-10"
 
 // She is out for two hours on the given days of April, and then on the ten days that follow her
 // first swallow.
@@ -15,24 +17,12 @@ fn april(year: Int, days_out: [Int], first_swallow: Int) -> List<Walk> {
     ]))
 }
 
-fn years_with(walks: [Walk]) -> BrowserTab {
-  tab = open_own_diary("2027-03-10")
-  fill_diary(tab, walks)
-  tab.click("Years")
-  tab
-}
-
-// How far down the chart a part of it is, as a percentage.
-fn depth(tab: BrowserTab, selector: Str, attribute: Str) -> F64 {
-  place = tab.attribute(css(selector), attribute) else panic("it isn't drawn")
-  place.replace("%", "").to_float() else panic("that isn't a number")
-}
-
 // Each year's first swallow is three days sooner, counting from 1 January.
 const firsts = [(2020, 19), (2021, 17), (2022, 14), (2023, 11), (2024, 7), (2025, 5)]
 
 test "a swallow that she missed the day before each sighting is really coming earlier" {
-  tab = years_with(firsts.flat_map(((year, day)) => april(year, [day - 1], day)))
+  tab = open_own_diary(today, firsts.flat_map(((year, day)) => april(year, [day - 1], day)))
+  tab.click("Years")
   expect tab.texts(css("h1")) == ["Swallow is coming earlier."]
 
   // So steep a shift from so few springs is toned down. These were worked out by brute force.
@@ -49,21 +39,23 @@ test "a swallow that she missed the day before each sighting is really coming ea
   expect tab.attribute(css("line.notebook"), "y2") == "67.86%"
 
   // Two days a year, for five years, is ten of the 42 days.
-  fall = depth(tab, "line.trend", "y2") - depth(tab, "line.trend", "y1")
+  fall = percent_in(tab, "line.trend", "y2") - percent_in(tab, "line.trend", "y1")
   expect fall.is_near(100.0 * 10.0 / 42.0, 0.2)
 }
 
 test "the same sightings show no shift if she was simply at home before them" {
-  tab = years_with(firsts.flat_map(((year, day)) => april(year, [1], day)))
+  tab = open_own_diary(today, firsts.flat_map(((year, day)) => april(year, [1], day)))
+  tab.click("Years")
   expect tab.texts(css("h1")) == ["No bird has clearly shifted."]
   expect tab.texts(css(".verdict")) == ["No clear shift"]
-  expect depth(tab, "g[data-tip^='2020'] .window", "y2")
-    > depth(tab, "g[data-tip^='2020'] circle", "cy")
+  expect percent_in(tab, "g[data-tip^='2020'] .window", "y2")
+    > percent_in(tab, "g[data-tip^='2020'] circle", "cy")
   expect tab.texts(css(".shift dd"))[1] == "3.0 earlier"
 }
 
 test "a young diary says what it's waiting for" {
-  tab = years_with([])
+  tab = open_own_diary(today)
+  tab.click("Years")
   expect tab.texts(css("h1")) == ["It takes three watched springs to show a shift."]
   fill_diary(tab, april(2026, [], 10))
   expect tab.texts(css(".verdict")) == ["Needs 3 more watched springs to show a shift"]
@@ -73,7 +65,8 @@ test "a young diary says what it's waiting for" {
 }
 
 test "a notebook of first dates has its own trend, but no shift" {
-  tab = years_with(swift_notebook(2017))
+  tab = open_own_diary(today, swift_notebook(2017))
+  tab.click("Years")
   expect tab.texts(css("h1")) == ["It takes three watched springs to show a shift."]
   expect tab.texts(css(".verdict")) == ["Needs 3 more watched springs to show a shift"]
   expect tab.has_text(css(".shift"), "if a complete list missed the bird in the 21 days before")
@@ -110,7 +103,8 @@ test "no clear shift says why, just when its range is all on one side" {
   )
 
   days = List.filled_by(5, at => (2021 + at, first + step * at))
-  tab = years_with(days.flat_map(((year, day)) => april(year, [day - 1], day)))
+  tab = open_own_diary(today, days.flat_map(((year, day)) => april(year, [day - 1], day)))
+  tab.click("Years")
   expect tab.texts(css(".verdict")) == ["No clear shift"]
     and tab.texts(css(".shift dd"))[0] == range
   expect tab.texts(css(".shift small")).first() == side.map(
