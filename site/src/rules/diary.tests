@@ -1,6 +1,4 @@
-import ./helpers { complete, date, incomplete, swift_notebook }
-
-fn diary_of(walks: [Walk]) -> Diary { Diary { walks: Map.of(walks, it => ("{it.date}", it)) } }
+import ./helpers { complete, date, diary_of, incomplete, swift_notebook }
 
 test "birds are reported in the order in which they come, and residents are left out" {
   var diary = diary_of([

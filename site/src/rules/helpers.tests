@@ -1,6 +1,9 @@
-// Short ways to write a diary in a test.
+// Short ways to write a diary in a test, and to read a report.
 import time { Date }
-import ./spring { Spring }
+import ./diary { Diary }
+import ./forecast { Forecast }
+import ./report { Report }
+import ./spring { Day, Hemisphere, Spring }
 import ./walk { Minutes, Walk }
 
 pub fn date(text: Str) -> Date { Date.parse(text) else panic("that isn't a date") }
@@ -13,6 +16,38 @@ pub fn complete(day: Str, minutes: Minutes, accepted: List<Text> = []) -> Walk {
 
 pub fn incomplete(day: Str, minutes: Minutes, accepted: List<Text> = []) -> Walk {
   Walk { date: date(day), minutes, is_complete: false, accepted }
+}
+
+// The walks' ids count from "0".
+pub fn diary_of(walks: [Walk]) -> Diary {
+  var made = Diary {}
+  for at, walk in walks { made.walks["{at}"] = walk }
+  made
+}
+
+pub fn forecast_of(report: Report) -> Forecast {
+  :awaited(ahead) = report.outlook else panic("it isn't awaited")
+  ahead
+}
+
+type Years = Int where 0 <= it <= 2
+
+// A walk for a test to draw, in one of the three springs up to 2025.
+pub data DrawnWalk {
+  years_ago: Years,
+  day: Day,
+  minutes: Minutes,
+  is_complete: Bool,
+  is_found: Bool,
+}
+
+pub fn DrawnWalk.walk(self, bird: Text, hemisphere: Hemisphere = :north) -> Walk {
+  Walk {
+    date: Spring { year: 2025 - @years_ago, hemisphere }.date_on(@day),
+    minutes: @minutes,
+    is_complete: @is_complete,
+    accepted: if @is_found { [bird] } else { [] },
+  }
 }
 
 // An old notebook's first swifts, as one incomplete list a year for ten years.

@@ -1,7 +1,7 @@
 // What passing through does to a bird's report.
 import time
 import ./forecast { Stage }
-import ./helpers { complete, date, incomplete, passing_wheatear }
+import ./helpers { complete, date, forecast_of, incomplete, passing_wheatear }
 import ./report { Question, study }
 import ./walk { Walk }
 
@@ -9,10 +9,7 @@ fn passing(today: Str) -> Question {
   Question { bird: "Wheatear", today: date(today), hemisphere: :north, passes_through: true }
 }
 
-fn stage(walks: [Walk], question: Question) -> Stage {
-  :awaited(ahead) = study(walks, question).outlook else panic("it isn't awaited")
-  ahead.stage
-}
+fn stage(walks: [Walk], question: Question) -> Stage { forecast_of(study(walks, question)).stage }
 
 test "the weeks after it has moved on don't make it seem hard to find" {
   found = study(passing_wheatear(), passing("2027-05-10"))

@@ -1,5 +1,5 @@
 import ./diary { BirdNote, Settled }
-import ./helpers { complete, date, winter_walks }
+import ./helpers { complete, date, diary_of, winter_walks }
 import ./suggestion
 
 const hers: List<Text> = ["Grey heron", "Rüppell's Warbler", "Swift", "Swifts"]
@@ -50,12 +50,6 @@ fn walk_with(written: [Text]) -> Walk {
     ..complete("2027-05-03", 60, written.filter(it => not it.has('?'))),
     unsure: written.filter_map(it => Text(try it.strip_suffix("?"))),
   }
-}
-
-fn diary_of(walks: [Walk]) -> Diary {
-  var made = Diary {}
-  for at, walk in walks { made.walks["{at}"] = walk }
-  made
 }
 
 const lists_renamed: List<(List<Text>, List<Text>)> = [

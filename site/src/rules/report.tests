@@ -1,6 +1,5 @@
-import ./helpers { complete, date, incomplete, northern }
+import ./helpers { DrawnWalk, DrawnWalk, complete, date, forecast_of, incomplete, northern }
 import ./forecast { Stage }
-import ./walk { Minutes }
 
 fn ask(walks: [Walk], today: Str, usual_day: Day? = none) -> Report {
   usual_date = usual_day.map(day => northern(date(today).year).date_on(day))
@@ -26,11 +25,6 @@ fn latest_dates(report: Report) -> (Text, Text) {
   last = report.arrivals.last() else panic("it was never seen")
   window = last.estimate?.window else panic("it has no window")
   ("{last.spring.date_on(window.first)}", "{last.spring.date_on(window.last)}")
-}
-
-fn forecast_of(report: Report) -> Forecast {
-  :awaited(ahead) = report.outlook else panic("it isn't awaited")
-  ahead
 }
 
 fn chance_here(report: Report) -> F64 {
@@ -163,21 +157,9 @@ test "learned dates run on to the earliest date, by day and month, north and sou
   expect ahead.stage == :due
 }
 
-type Years = Int where 0 <= it <= 2
-data Entry { years_ago: Years, day: Day, minutes: Minutes, is_complete: Bool, has_swift: Bool }
-
-fn Entry.walk(self) -> Walk {
-  Walk {
-    date: Spring { year: 2025 - @years_ago, hemisphere: :north }.date_on(@day),
-    minutes: @minutes,
-    is_complete: @is_complete,
-    accepted: if @has_swift { ["Swift"] } else { [] },
-  }
-}
-
-test "any diary gives real odds, and windows that end by the first sighting" (entries: [Entry]) {
+test "any diary gives real odds, and windows that end by the first sighting" (drawn: [DrawnWalk]) {
   set_time_limit(120s)
-  walks = entries.map(entry => entry.walk())
+  walks = drawn.map(it => it.walk("Swift"))
   report = ask(walks, "2025-06-30")
   if report.outlook is :awaited(ahead) and ahead.basis is :learned(_, chance) {
     expect chance is some(it) and 0.0 <= it <= 1.0
@@ -193,24 +175,23 @@ test "any diary gives real odds, and windows that end by the first sighting" (en
   }
 }
 
-test "walks in the other half of the year count for nothing" (entries: [Entry], others: [Entry]) {
+test "walks in the other half of the year count for nothing" (
+  drawn: [DrawnWalk],
+  others: [DrawnWalk],
+) {
   set_time_limit(120s)
-  walks = entries.map(entry => entry.walk())
+  walks = drawn.map(it => it.walk("Swift"))
   (spring_walks, today) =
     (walks.filter(walk => walk.date.month <= 6), each("2025-06-30", "2025-12-31"))
-  autumn = others.map(entry => Walk {
-    ..entry.walk(),
-    date: Spring { year: 2025 - entry.years_ago, hemisphere: :south }.date_on(entry.day),
-  })
-
+  autumn = others.map(it => it.walk("Swift", :south))
   expect ask(autumn + walks, today) == ask(spring_walks, today)
 }
 
 // The proofs take the usual dates and the chance of a miss as they come, so this shows that neither
 // puts being overdue out of reach. The shyest bird is met once in 100 hours, and takes 231.
-test "any bird can be made overdue by looking for it" (entries: [Entry]) {
+test "any bird can be made overdue by looking for it" (drawn: [DrawnWalk]) {
   set_time_limit(120s)
-  past = [incomplete("2025-03-01", 60, ["Swift"])] + entries.map(entry => entry.walk())
+  past = [incomplete("2025-03-01", 60, ["Swift"])] + drawn.map(it => it.walk("Swift"))
   at_home = forecast_of(ask(past, "2026-06-30"))
   season = spring.latest(date("2026-06-30"), :north)
   last = season.date_on(at_home.window.last)

@@ -1,10 +1,11 @@
 // What a start date does to a bird's report.
-import ./helpers { complete, date, incomplete, wintering_blackcap }
-import ./forecast { Forecast }
+import ./helpers {
+  DrawnWalk, DrawnWalk, complete, date, forecast_of, incomplete, wintering_blackcap,
+}
+import ./forecast
 import ./odds { Window }
 import ./report { Question, Report, study }
-import ./spring { Day, Hemisphere, Spring }
-import ./walk { Minutes, Walk }
+import ./spring { Hemisphere, Spring }
 
 fn from_march(today: Str) -> Question {
   Question {
@@ -22,11 +23,6 @@ fn span(season: Spring, days: Window) -> Text {
 fn latest_window(found: Report) -> Text {
   came = found.arrivals.last() else panic("it was never seen")
   span(came.spring, came.estimate?.window else panic("it has no window"))
-}
-
-fn forecast_of(found: Report) -> Forecast {
-  :awaited(ahead) = found.outlook else panic("it isn't awaited")
-  ahead
 }
 
 test "a winter sighting isn't the arrival, and the winter's walks teach nothing" {
@@ -68,23 +64,11 @@ test "usual dates that were all before the start date move to it, and searches c
   expect ahead.stage == stage and ahead.minutes_searched == searched
 }
 
-type Years = Int where 0 <= it <= 2
-data Entry { years_ago: Years, day: Day, minutes: Minutes, is_complete: Bool, is_found: Bool }
-
-fn Entry.walk(self, hemisphere: Hemisphere) -> Walk {
-  Walk {
-    date: Spring { year: 2025 - @years_ago, hemisphere }.date_on(@day),
-    minutes: @minutes,
-    is_complete: @is_complete,
-    accepted: if @is_found { ["Blackcap"] } else { [] },
-  }
-}
-
-test "a start date from the other hemisphere's spring has no effect" (entries: [Entry]) {
+test "a start date from the other hemisphere's spring has no effect" (drawn: [DrawnWalk]) {
   set_time_limit(2m)
   (hemisphere, today, start) =
     each((Hemisphere.north, "2025-06-30", "2001-09-01"), (:south, "2025-12-31", "2001-03-01"))
-  walks = entries.map(entry => entry.walk(hemisphere))
+  walks = drawn.map(it => it.walk("Blackcap", hemisphere))
   question = Question { bird: "Blackcap", today: date(today), hemisphere }
   expect study(walks, Question { ..question, start_date: date(start) }) == study(walks, question)
 }

@@ -1,6 +1,4 @@
-import ./helpers { date, incomplete, winter_walks }
-
-fn diary_of(walks: [Walk]) -> Diary { Diary { walks: Map.of(walks, it => ("{it.date}", it)) } }
+import ./helpers { date, diary_of, incomplete, winter_walks }
 
 const all_four: List<Text> = ["Blackcap", "Redwing", "Robin", "Sand Martin"]
 

@@ -1,7 +1,7 @@
 // These draw diaries in which some springs were watched and some weren't, and compare the reports
 // with the rules as README.md words them.
 import time { Date }
-import ./helpers { complete, date, northern }
+import ./helpers { complete, date, forecast_of, northern }
 import ./report { Question, Report }
 import ./walk { Walk }
 
@@ -76,7 +76,7 @@ test "a bird known only by first dates is due from a week before them to the las
     days.count(day => (day.month, day.day) < (first.month, first.day))
   })
 
-  :awaited(ahead) = found.outlook else panic("it isn't awaited")
+  ahead = forecast_of(found)
   expect places.min() == ahead.window.first + 7 and places.max() == ahead.window.last
   if places.any(place => today <= place) { expect ahead.stage is :expected | :due }
 }
