@@ -2,7 +2,7 @@
 // can be changed too, but only until the page is reloaded.
 import storage
 import time { Date }
-import ./field_guide
+import ./rules/bird_names
 import ./rules/diary { Diary, Kind, Settings }
 import ./rules/renaming { Renamed }
 import ./rules/sample
@@ -44,7 +44,7 @@ pub live current = if @is_sample { @example.diary } else { @own_diary }
 pub live today = if @is_sample { sample.today } else { @real_date }
 pub live season = spring.latest(@today, @current.settings.hemisphere)
 pub live birds = @current.birds()
-pub live known_names = @birds + field_guide.names().filter(name => not @birds.has(name))
+pub live known_names = bird_names.known(@birds)
 pub live reports = @current.reports(@today)
 
 // Timers stop while the computer sleeps, so whatever acts on `today` calls this first.

@@ -1,8 +1,8 @@
 // A whole diary: her walks, and what she has said about her birds.
 import json { Json }
-import text_search
 import time { Date }
 import ../field_guide
+import ./bird_names
 import ./entry
 import ./evidence
 import ./report { Question, Report }
@@ -108,7 +108,7 @@ pub fn Diary.birds(self) -> List<Text> {
     add_all(edit birds, walk.unsure)
   }
 
-  alphabetical(birds)
+  bird_names.alphabetical(birds)
 }
 
 // The names on these walks that are neither in the diary nor in the field guide. A name is given a
@@ -121,7 +121,7 @@ pub fn Diary.new_names(self, walks: [Walk]) -> List<Text> {
         and not field_guide.names().has(name))
   }
 
-  claim is_alphabetical(result)
+  claim bird_names.is_alphabetical(result)
 
   var listed = Set<Text>()
   for at, walk in walks {
@@ -131,9 +131,9 @@ pub fn Diary.new_names(self, walks: [Walk]) -> List<Text> {
     add_all(edit listed, walk.unsure)
   }
 
-  known = Set.of(@birds() + field_guide.names())
+  known = Set.of(bird_names.known(@birds()))
   listed.retain(name => not known.has(name))
-  alphabetical(listed)
+  bird_names.alphabetical(listed)
 }
 
 // The walks as they can be saved now, with a comma only in a name that the diary still has.
@@ -144,29 +144,8 @@ pub fn Diary.without_new_commas(self, walks: [Walk]) -> List<Walk> {
     }
   }
 
-  known = @birds() + field_guide.names()
+  known = bird_names.known(@birds())
   walks.map(walk => entry.without_new_commas(walk, known))
-}
-
-// No name comes twice, or before one that's earlier without its capitals and accents.
-pub spec fn is_alphabetical(names: [Text]) -> Bool {
-  names.all_distinct(it => it) and every at in 1..names.size {
-    text_search.fold(names[at - 1]) <= text_search.fold(names[at])
-  }
-}
-
-pub fn alphabetical(birds: Set<Text>) -> List<Text> {
-  claim every name: Text { result.has(name) == birds.has(name) }
-  claim is_alphabetical(result)
-
-  var names = List<Text>()
-  for bird in birds {
-    invariant names.all_distinct(it => it)
-
-    names.push(bird)
-  }
-
-  names.sorted_by(name => text_search.fold(name))
 }
 
 pub fn add_all(edit birds: Set<Text>, names: [Text]) {
@@ -314,7 +293,7 @@ pub fn Diary.regulars(self, count: Size) -> List<Text> {
 
   var birds = @birds().sorted_by(bird => -(times.get(bird) else 0))
   birds.truncate(count)
-  birds.sorted_by(name => text_search.fold(name))
+  bird_names.alphabetical(Set.of(birds))
 }
 
 // The birds that she follows for which a new walk would be the spring's first sighting.

@@ -1,8 +1,6 @@
 // A walk as it's being written down or read from a file, before it has been checked.
-import text_search
 import time { Date }
-import unicode
-import ../field_guide
+import ./bird_names { has_question_mark, is_nameless, is_spelling_of, is_sure_of, spelling }
 import ./walk { Minutes, Walk }
 
 pub const earliest_year = 1900
@@ -25,14 +23,6 @@ pub table Problem | message: Str {
   in_future       | "That date hasn't come yet."
   bad_length      | "Give the walk's length as a whole number of minutes, from 1 to 1440."
   kind_unsaid     | "Say whether the list is complete."
-}
-
-// Why a name can't be given to a bird under Birds.
-pub table Refusal | message: Str {
-  blank           | "A name can't be blank."
-  question_mark   | "A name can't have a question mark, which on a walk means that you weren't sure."
-  semicolon       | "A name can't have a semicolon, which separates the birds in an exported file."
-  comma           | "A name can't have a comma, which separates the birds as you log a walk."
 }
 
 pub fn of(walk: Walk) -> Entry {
@@ -87,6 +77,8 @@ pub spec fn has_birds_of(walk: Walk, list: [Listed]) -> Bool {
   }
 }
 
+pub fn Entry.birds(self) -> List<Text> { @list.map(it => it.bird) }
+
 pub fn Entry.has(self, bird: Str) -> Bool { @list.any(it => it.bird == bird) }
 
 pub fn Entry.remove(edit self, bird: Str) { @list.retain(it => it.bird != bird) }
@@ -123,12 +115,6 @@ pub fn Entry.relist(edit self, names: [Text], known: [Text]) {
     }
   }
 }
-
-// The mark is dropped from the name wherever it stands, so it has to count wherever it stands.
-pub fn is_sure_of(typed: Str) -> Bool { not typed.has('?') and not typed.contains("？") }
-
-// A Chinese or Japanese keyboard types the wide one.
-pub spec fn has_question_mark(typed: Str) -> Bool { typed.has('?') or typed.contains("？") }
 
 // Adds a bird as she typed it, where a question mark means that she isn't sure. If it's given
 // twice, once for sure is enough.
@@ -189,54 +175,6 @@ pub spec fn is_kept_in(list: [Listed], typed: Text) -> Bool {
     })
 }
 
-pub spec fn is_nameless(typed: Text) -> Bool {
-  opaque
-  without_commas(name_in(typed)).is_empty()
-}
-
-// The same name, but for its capitals, accents and punctuation.
-pub spec fn is_spelling_of(bird: Text, typed: Text) -> Bool {
-  opaque
-  name = name_in(typed)
-  bird == name or bird == capitalized(without_commas(name)) or letters_of(bird) == letters_of(name)
-}
-
-// Spells a name as it's already known, since "swallow" and "Swallow" as two birds would each look
-// absent from the other's walks. Semicolons and question marks have meanings in a list, so they're
-// dropped. So is a comma, unless a known name has it.
-pub fn spelling(typed: Str, known: [Text]) -> Text? {
-  claim (result is none) == is_nameless(typed)
-  claim if result is some(bird) { is_spelling_of(bird, typed) }
-  claim if result is some(bird) { known.has(bird) or not bird.has(',') }
-
-  name = name_in(typed)
-  plain = without_commas(name)
-  if plain.is_empty() { return none }
-  if known.has(name) { return name }
-  (folded, letters) = (text_search.fold(name), letters_of(name))
-
-  // A diary may have a name both with and without stray marks, so the nearer one goes first.
-  known.first_where(other => text_search.fold(other) == folded and letters_of(other) == letters)
-    else known.first_where(other => letters_of(other) == letters)
-    else capitalized(plain)
-}
-
-fn without_commas(name: Str) -> Text {
-  claim not result.has(',')
-  claim if not name.has(',') { result == name }
-
-  if not name.has(',') { return name }
-  unicode.trim(name.replace(",", " ")).words().list().join(" ")
-}
-
-// A name that's typed by itself isn't split, so it may not have what would split a list.
-pub fn separator_in(typed: Str) -> Refusal? {
-  claim (result is not none) == (typed.has(';') or typed.has(','))
-
-  if typed.has(';') { return :semicolon }
-  if typed.has(',') { :comma } else { none }
-}
-
 // Another tab may have renamed a bird since this walk was written. If its old name had a comma,
 // that would come back in a new name, so the walk's names are spelled again.
 pub fn without_new_commas(walk: Walk, known: [Text]) -> Walk {
@@ -245,56 +183,4 @@ pub fn without_new_commas(walk: Walk, known: [Text]) -> Walk {
   if (walk.accepted + walk.unsure).all(name => not name.has(',') or known.has(name)) { return walk }
   list = list_of(walk.accepted + walk.unsure.map(bird => "{bird}?"), known)
   Walk { ..walk, accepted: birds_in(list, are_sure: true), unsure: birds_in(list, are_sure: false) }
-}
-
-fn name_in(typed: Str) -> Text {
-  unmarked = typed.replace("？", "?").replace("(?)", " ").replace("[?]", " ").replace("?", " ")
-  unicode.trim(unmarked.replace(";", " ")).words().list().join(" ")
-}
-
-// The known names that have what she has typed. Enter picks the first, so her own words go there
-// unless they stand for the best match. That may be a bird that's already listed.
-pub fn Entry.suggestions(self, typed: Str, known: [Text]) -> List<Text> {
-  letters = letters_of(typed)
-  if typed.is_blank() { return copy known }
-  if letters.is_empty() { return [] }
-  repeated = @list.map(it => it.bird).filter(name => letters_of(name) == letters)
-  var matches =
-    repeated + known.filter(name => letters_of(name).contains(letters) and not repeated.has(name))
-  matches.sort_by(name => {
-    is_as_typed = text_search.fold(name) == text_search.fold(typed.trim())
-    whole = letters_of(name)
-    (not is_as_typed, whole != letters, not whole.starts_with(letters), @has(name))
-  })
-
-  if matches.first() is some(best) and not stands_for(letters, best) {
-    matches.insert(0, capitalized(typed.trim()))
-  }
-
-  matches
-}
-
-// The start of one of her own names can be another bird's whole name, as Wren is of Wrentit. No
-// name in the field guide starts with another bird's.
-fn stands_for(letters: Str, name: Text) -> Bool {
-  whole = letters_of(name)
-  whole == letters or (whole.starts_with(letters) and field_guide.names().has(name))
-}
-
-// A question mark isn't among these, so that Enter never takes "Swift?" for the suggestion "Swift".
-const punctuation = ascii_set(" \t\r\n-.,:!*()[]\"")
-
-// What two spellings of a name have in common.
-pub fn letters_of(name: Str) -> Text {
-  var letters = ""
-  for letter in text_search.fold(name).chars {
-    if letter != '\'' and not unicode.is_default_ignorable(letter) { letters.push_char(letter) }
-  }
-
-  letters.split_in(punctuation).filter(word => not word.is_empty()).join(" ")
-}
-
-fn capitalized(name: Str) -> Text {
-  initial = name.first_bytes(1)
-  initial.upper_ascii() + name[initial.size..]
 }

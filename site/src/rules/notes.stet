@@ -1,32 +1,23 @@
 // Spots a note in a typed file that was probably meant as birds, or as further walks.
-import ./entry
+import ./bird_names { words_of }
 
 // No name runs on past one of these. An old one may have a comma.
 const list_breaks = ascii_set(";\t\r\n")
-
-// These may mark a doubt or stand between names, and a name may have some of them too.
-const marks = ascii_set(" ?/|&+")
-
-// What a name has in common with its spellings in a note, with a space after each word.
-fn key_of(name: Str) -> Text {
-  letters = entry.letters_of(name.replace("？", "?"))
-  letters.split_in(marks).filter(word => not word.is_empty()).map(word => "{word} ").join("")
-}
 
 // The names to look for in notes.
 pub type Names { keys: Set<Text> }
 
 pub fn Names.new(written: [Text]) -> Names {
   Names {
-    keys: Set.of(Set.of(written).map(name => key_of(name)).filter(key => not key.is_empty())),
+    keys: Set.of(Set.of(written).map(name => words_of(name)).filter(key => not key.is_empty())),
   }
 }
 
 // Whether a note is nothing but these names, and the walk's list lacks one of them.
 pub fn Names.adds_to_list(self, note: Str, listed: [Text]) -> Bool {
   var named = List<Text>()
-  for part in note.split_in(list_breaks) { named += @keys_making(key_of(part)) else return false }
-  named.any(key => not listed.any(name => key_of(name) == key))
+  for part in note.split_in(list_breaks) { named += @keys_making(words_of(part)) else return false }
+  named.any(key => not listed.any(name => words_of(name) == key))
 }
 
 // The names that make up all of these words, if any do. A Curlew Sandpiper is taken for one bird,

@@ -1,42 +1,11 @@
 // Gives a bird another name throughout a diary, and takes that back.
 import time { Date }
-import unicode
-import ../field_guide
 import ./diary { Diary, Settings }
-import ./entry { Refusal }
 import ./evidence
 import ./report { Report }
 import ./walk { Walk }
 
 part claims/renaming
-
-// The name that a bird would get from what she typed. Its own spelling is no match unless it's the
-// field guide's, or she could never correct its capitals.
-pub fn name_for(bird: Text, typed: Str, known: [Text]) -> Text {
-  claim if entry.has_question_mark(typed) or entry.is_nameless(typed) { fails }
-  claim if typed.has(';') or typed.has(',') { fails }
-
-  if not entry.is_sure_of(typed) { fail Refusal.question_mark }
-  if entry.separator_in(typed) is some(refusal) { fail refusal }
-  others = known.filter(name => name != bird or field_guide.names().has(name))
-  name = entry.spelling(typed, others) else fail Refusal.blank
-  if is_invisible(name) { fail Refusal.blank }
-  if others.has(name) { name } else { with_capital(name) }
-}
-
-fn is_invisible(name: Str) -> Bool {
-  unicode.words(name).join("").chars.all(unicode.is_default_ignorable)
-}
-
-// `entry.spelling` gives a capital only to a letter with no accent.
-fn with_capital(name: Str) -> Text {
-  var written = ""
-  for letter in name.chars {
-    written.push_char(if written.is_empty() { unicode.title_char(letter) } else { letter })
-  }
-
-  written
-}
 
 // A renaming that's been done. With `is_merger`, the diary had the new name already.
 pub data Renamed { from: Text, to: Text, is_merger: Bool, before: Diary, after: Settings }

@@ -1,6 +1,7 @@
 // Walks as a CSV file, for a backup or for typing in old notebooks.
 import csv
 import time { Date }
+import ./bird_names
 import ./entry { Entry, Listed }
 import ./notes
 import ./walk { Walk }
@@ -357,12 +358,12 @@ spec fn copies_of(wanted: Walk, walks: [Walk]) -> Int { walks.count(it => gist(i
 // A walk, apart from the order and the spelling of its birds.
 fn gist(walk: Walk) -> Walk {
   claim Walk { ..result, accepted: walk.accepted, unsure: walk.unsure } == walk
-  claim is_permutation(result.accepted, walk.accepted.map(name => entry.letters_of(name)))
-  claim is_permutation(result.unsure, walk.unsure.map(name => entry.letters_of(name)))
+  claim is_permutation(result.accepted, walk.accepted.map(name => bird_names.letters_of(name)))
+  claim is_permutation(result.unsure, walk.unsure.map(name => bird_names.letters_of(name)))
 
   Walk {
     ..walk,
-    accepted: walk.accepted.map(name => entry.letters_of(name)).sorted(),
-    unsure: walk.unsure.map(name => entry.letters_of(name)).sorted(),
+    accepted: walk.accepted.map(name => bird_names.letters_of(name)).sorted(),
+    unsure: walk.unsure.map(name => bird_names.letters_of(name)).sorted(),
   }
 }

@@ -1,6 +1,7 @@
 // Sorts out, in one go, the birds that she finds too early for a summer visitor.
 import time { Date }
 import ../field_guide
+import ./bird_names
 import ./diary { BirdNote, Diary, Settings }
 import ./spring { Hemisphere, Spring }
 import ./walk { Walk }
@@ -38,7 +39,7 @@ spec fn is_spring_date(date: Date?, hemisphere: Hemisphere) -> Bool {
 
 // The birds that are suggested.
 pub fn birds(current: Diary) -> List<Text> {
-  claim diary.is_alphabetical(result)
+  claim bird_names.is_alphabetical(result)
   claim every bird: Text {
     result.has(bird)
       == (is_undecided(current.settings, bird)
@@ -62,7 +63,7 @@ pub fn birds(current: Diary) -> List<Text> {
   }
 
   found.retain(bird => is_undecided(current.settings, bird))
-  diary.alphabetical(found)
+  bird_names.alphabetical(found)
 }
 
 spec fn has_in_winter(walk: Walk, bird: Text, hemisphere: Hemisphere) -> Bool {

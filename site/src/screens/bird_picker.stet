@@ -1,10 +1,11 @@
 // The part of the walk form that lists the birds.
 import widgets/combobox { MultiSelect, Option }
 import ../notebook
+import ../rules/bird_names
 import ../rules/entry { Entry }
 
 const most_regulars = 18
-const most_suggestions = 30
+const most_options = 30
 
 fn option(bird: Str) -> Option { Option { value: bird, label: bird } }
 
@@ -14,8 +15,8 @@ const notice_mark = ";"
 // Enter picks the first option, and the field hides those that are chosen. So where Enter should
 // add no bird, the first is a notice, which is marked to keep it from being hidden.
 fn options_for(typed: Str, draft: Entry) -> List<Option> {
-  var options = draft.suggestions(typed, notebook.known_names).map(option)
-  options.truncate(most_suggestions)
+  var options = bird_names.offered_for(typed, draft.birds(), notebook.known_names).map(option)
+  options.truncate(most_options)
   if typed.is_blank() {
     options.insert(0, Option { value: notice_mark, label: "Type a name, or choose one below" })
   } else if edit options.first() is some(best) and draft.has(best.value) {

@@ -6,8 +6,8 @@ import extra/data_table
 import widgets/combobox { Combobox }
 import ../drawing/portrait { Portrait }
 import ../notebook
+import ../rules/bird_names
 import ../rules/diary { Kind }
-import ../rules/entry
 import ../rules/spring { Hemisphere }
 import ./bird_link { BirdLink }
 import ./choices { KindChoice, StartDate, UsualDate }
@@ -90,7 +90,7 @@ view Cell(row: Row, field: Str, on.rename) {
 
 view AddBird() {
   var typed = ""
-  var refusal: entry.Refusal? = none
+  var refusal: bird_names.Refusal? = none
 
   live matches = notebook.known_names.filter(name => {
     not notebook.birds.has(name) and text_search.contains(name, @typed)
@@ -103,9 +103,9 @@ view AddBird() {
   }
 
   fn add(name: Str) {
-    @refusal = entry.separator_in(name)
+    @refusal = bird_names.separator_in(name)
     if @refusal is not none { return }
-    bird = entry.spelling(name, notebook.known_names) else return
+    bird = bird_names.spelling(name, notebook.known_names) else return
     notebook.follow(bird)
     @typed = ""
   }

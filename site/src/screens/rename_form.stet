@@ -6,14 +6,14 @@ import widgets/dialog
 import widgets/toasts
 import ../field_guide
 import ../notebook
-import ../rules/renaming
+import ../rules/bird_names
 
 // What confirming would do. Another tab can change that while the dialog is open.
 type Effect = refused(reason: Text) | nothing | renamed(to: Text)
 
 fn effect_of(bird: Text, typed: Str) -> Effect {
   if not notebook.birds.has(bird) { return :refused("{bird} is no longer in your diary.") }
-  to = renaming.name_for(bird, typed, notebook.known_names) catch refusal {
+  to = bird_names.right_name(bird, typed, notebook.known_names) catch refusal {
     return :refused(refusal.message)
   }
 

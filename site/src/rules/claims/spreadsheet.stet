@@ -4,7 +4,7 @@ part of spreadsheet
 // The form and the import give only such names, since a list has meanings for ";" and "?".
 spec fn has_plain_names(walk: Walk) -> Bool {
   (walk.accepted + walk.unsure).all(
-    name => not name.has(';') and not entry.has_question_mark(name) and name.trim() == name
+    name => not name.has(';') and not bird_names.has_question_mark(name) and name.trim() == name
   )
 }
 
@@ -12,14 +12,14 @@ spec fn has_plain_names(walk: Walk) -> Bool {
 spec fn has_same_birds(back: Walk, walk: Walk) -> Bool {
   opaque
   (every bird in back.accepted {
-    any name in walk.accepted { entry.is_spelling_of(bird, name) }
+    any name in walk.accepted { bird_names.is_spelling_of(bird, name) }
   })
     and (every name in walk.accepted { has_spelling(back.accepted, name) })
     and (every name in walk.unsure { has_spelling(back.accepted + back.unsure, doubted(name)) })
 }
 
 spec fn has_spelling(birds: [Text], name: Text) -> Bool {
-  entry.is_nameless(name) or (any bird in birds { entry.is_spelling_of(bird, name) })
+  bird_names.is_nameless(name) or (any bird in birds { bird_names.is_spelling_of(bird, name) })
 }
 
 spec fn is_same_walk(back: Walk, walk: Walk) -> Bool {

@@ -33,15 +33,18 @@ proof fn names_read_back(walk: Walk) {
 
 proof fn birds_read_back(walk: Walk, written: [Text], list: [Listed], back: Walk) {
   require entry.is_list_of(list, written) and entry.has_birds_of(back, list)
-  require every name in walk.accepted { written.has(name) and not entry.has_question_mark(name) }
+  require every name in walk.accepted {
+    written.has(name) and not bird_names.has_question_mark(name)
+  }
+
   require every name in walk.unsure { written.has(doubted(name)) }
   require every typed in written {
-    typed == "" or entry.has_question_mark(typed) or walk.accepted.has(typed)
+    typed == "" or bird_names.has_question_mark(typed) or walk.accepted.has(typed)
   }
 
   claim has_same_birds(back, walk)
 
-  prove entry.is_nameless("")
+  prove bird_names.is_nameless("")
 
   prove every name in walk.accepted { has_spelling(back.accepted, name) } by {
     kept_is_listed(list, back, name)
@@ -55,10 +58,11 @@ proof fn birds_read_back(walk: Walk, written: [Text], list: [Listed], back: Walk
 proof fn kept_is_listed(list: [Listed], back: Walk, typed: Text) {
   require entry.has_birds_of(back, list) and entry.is_kept_in(list, typed)
   claim has_spelling(back.accepted + back.unsure, typed)
-  claim if not entry.has_question_mark(typed) { has_spelling(back.accepted, typed) }
+  claim if not bird_names.has_question_mark(typed) { has_spelling(back.accepted, typed) }
 
   if list.first_where(
-    it => entry.is_spelling_of(it.bird, typed) and (it.is_sure or entry.has_question_mark(typed))
+    it => bird_names.is_spelling_of(it.bird, typed)
+      and (it.is_sure or bird_names.has_question_mark(typed))
   ) is some(listed) {
     prove if listed.is_sure { back.accepted.has(listed.bird) } else { back.unsure.has(listed.bird) }
   }
