@@ -1,4 +1,4 @@
-import ./entry
+import ./bird_list
 
 test "a name takes the spelling that's already known" {
   known: List<Text> = ["Rainbow Bee-eater", "Rüppell's Warbler"]
@@ -108,5 +108,6 @@ test "a blank name, or one with a question mark, semicolon or comma, is refused"
 
 test "any name that she gives is logged as that bird from then on" (typed: Text) {
   name = right_name("Swifts", typed, all_known) catch _ { return }
-  expect entry.list_of([name], [name]) == [entry.Listed { bird: name }] and not name.has(',')
+  expect bird_list.from_typed([name], [name]) == [bird_list.Listed { bird: name }]
+    and not name.has(',')
 }

@@ -2,8 +2,8 @@
 import json { Json }
 import time { Date }
 import ../field_guide
+import ./bird_list
 import ./bird_names
-import ./entry
 import ./evidence
 import ./report { Question, Report }
 import ./spring { Day, Hemisphere, Spring }
@@ -145,7 +145,7 @@ pub fn Diary.without_new_commas(self, walks: [Walk]) -> List<Walk> {
   }
 
   known = bird_names.known(@birds())
-  walks.map(walk => entry.without_new_commas(walk, known))
+  walks.map(walk => bird_list.without_new_commas(walk, known))
 }
 
 pub fn add_all(edit birds: Set<Text>, names: [Text]) {

@@ -1,5 +1,5 @@
+import ./bird_list
 import ./diary { BirdNote, Settled }
-import ./entry
 import ./helpers { complete, date, diary_of, winter_walks }
 import ./suggestion
 
@@ -100,9 +100,9 @@ test "a renamed walk is the one that she'd have got by writing the right name" (
   done = rename(edit current, "a", "b")
   for id, was in before.walks {
     written = was.accepted + was.unsure.map(it => "{it}?")
-    expected = entry.list_of(written.map(it => it.replace("a", "b")), ["b", "c", "d"])
+    expected = bird_list.from_typed(written.map(it => it.replace("a", "b")), ["b", "c", "d"])
     now = current.walks[id]
-    expect entry.of(now).list.sorted_by(it => it.bird) == expected.sorted_by(it => it.bird)
+    expect bird_list.of(now).sorted_by(it => it.bird) == expected.sorted_by(it => it.bird)
     expect Walk { ..now, accepted: was.accepted, unsure: was.unsure } == was
   }
 

@@ -1,8 +1,9 @@
 // Walks as a CSV file, for a backup or for typing in old notebooks.
 import csv
 import time { Date }
+import ./bird_list { Listed }
 import ./bird_names
-import ./entry { Entry, Listed }
+import ./entry { Entry }
 import ./notes
 import ./walk { Walk }
 
@@ -224,13 +225,13 @@ fn entry_on(row: Row, known: [Text]) -> Entry {
     ["yes", "y", "true", "1"].has(row.complete.trim().lower_ascii())
   }
 
-  claim entry.is_list_of(result.list, names_in(row.birds))
+  claim bird_list.is_list_of(result.list, names_in(row.birds))
 
   Entry {
     date: Date.parse(row.date.trim()),
     minutes: row.minutes.trim().to_int(),
     is_complete: yes_or_no(row.complete.trim()),
-    list: entry.list_of(names_in(row.birds), known),
+    list: bird_list.from_typed(names_in(row.birds), known),
     note: row.note.trim(),
   }
 }

@@ -203,7 +203,11 @@ test "a typed file is refused, or read as she meant, or she's told the first lin
   for at, row in [rows.0, rows.1, rows.2, TypedRow { first: 5, others: [], ending: :no_note }] {
     day = "2026-04-0{at + 1}"
     lines.push("{day},60,yes,{row.cells()}")
-    written = Entry { ..entry.of(complete(day, 60)), list: entry.list_of(row.birds(), known) }
+    written = Entry {
+      ..entry.of(complete(day, 60)),
+      list: bird_list.from_typed(row.birds(), known),
+    }
+
     meant.push(written.to_walk(sample.today))
   }
 

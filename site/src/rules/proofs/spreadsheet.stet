@@ -32,7 +32,7 @@ proof fn names_read_back(walk: Walk) {
 }
 
 proof fn birds_read_back(walk: Walk, written: [Text], list: [Listed], back: Walk) {
-  require entry.is_list_of(list, written) and entry.has_birds_of(back, list)
+  require bird_list.is_list_of(list, written) and bird_list.has_birds_of(back, list)
   require every name in walk.accepted {
     written.has(name) and not bird_names.has_question_mark(name)
   }
@@ -56,7 +56,7 @@ proof fn birds_read_back(walk: Walk, written: [Text], list: [Listed], back: Walk
 }
 
 proof fn kept_is_listed(list: [Listed], back: Walk, typed: Text) {
-  require entry.has_birds_of(back, list) and entry.is_kept_in(list, typed)
+  require bird_list.has_birds_of(back, list) and bird_list.is_kept_in(list, typed)
   claim has_spelling(back.accepted + back.unsure, typed)
   claim if not bird_names.has_question_mark(typed) { has_spelling(back.accepted, typed) }
 
