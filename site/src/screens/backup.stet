@@ -3,12 +3,12 @@ import browser
 import icons { Icon }
 import page
 import uploads
-import widgets/dialog
 import widgets/toasts
 import ../notebook
 import ../rules/spreadsheet
 import ../rules/walk { Walk }
 import ../words
+import ./before_saving { Prompt }
 
 fn download() {
   notebook.check_the_date()
@@ -42,25 +42,8 @@ action import_file(file: File) {
   }
 
   warnings = spreadsheet.warnings(text, notebook.known_names) + corrections_in(written)
-  var walks = notebook.current.without_new_commas(written)
-  loop {
-    names = notebook.current.new_names(walks)
-    if warnings.is_empty() and names.is_empty() { break }
-    is_sure = await dialog.confirm(
-      "Is this what you meant?",
-      detail: words.with_new_names(warnings, names),
-      accept: "Import anyway",
-      decline: "Don't import",
-    )
-
-    if not is_sure { return }
-    notebook.check_the_date()
-    walks = notebook.current.without_new_commas(walks)
-
-    // She is asked again only if another tab has meanwhile taken one of its names out of the diary.
-    if notebook.current.new_names(walks).all(name => names.has(name)) { break }
-  }
-
+  prompt = Prompt { warnings, accept: "Import anyway", decline: "Don't import" }
+  walks = await before_saving.agree(written, () => prompt) else return
   fresh = spreadsheet.unseen(walks, notebook.current.walks.values())
   if fresh.is_empty() {
     return toasts.show("That file has no walks that are new to your diary.")

@@ -8,6 +8,7 @@ import ../notebook
 import ../rules/entry { Entry, Problem }
 import ../rules/walk { Walk }
 import ../words
+import ./before_saving { Prompt }
 import ./bird_picker { BirdPicker }
 
 // `start` is the entry as the dialog opened, which tells whether it has changed, here or elsewhere.
@@ -30,44 +31,24 @@ fn was_changed_elsewhere(target: Editing) -> Bool {
   notebook.current.walks.get(target.id) is some(saved) and entry.of(saved) != target.start
 }
 
-fn confirm_save(new_names: [Text], is_replacing: Bool) -> Bool {
-  if is_replacing {
-    return await dialog.confirm(
-      "Replace what another tab has saved?",
-      detail: words.with_new_names(
-        ["This walk was changed there after you opened it here."],
-        new_names,
-      ),
-      accept: "Replace it",
-      decline: "Keep writing",
-      is_destructive: true,
-    )
+fn prompt_for(target: Editing) -> Prompt {
+  if not was_changed_elsewhere(target) {
+    return Prompt { accept: "Save as written", decline: "Keep writing" }
   }
 
-  await dialog.confirm(
-    "Is this what you meant?",
-    detail: words.with_new_names([], new_names),
-    accept: "Save as written",
+  Prompt {
+    title: "Replace what another tab has saved?",
+    warnings: ["This walk was changed there after you opened it here."],
+    accept: "Replace it",
     decline: "Keep writing",
-  )
+    is_destructive: true,
+  }
 }
 
 action save(target: Editing, written: Walk) {
   skip if running
 
-  var walks = notebook.current.without_new_commas([written])
-  loop {
-    (names, is_replacing) = (notebook.current.new_names(walks), was_changed_elsewhere(target))
-    if names.is_empty() and not is_replacing { break }
-    if not await confirm_save(names, is_replacing) { return }
-    notebook.check_the_date()
-    walks = notebook.current.without_new_commas(walks)
-
-    // She is asked again only if another tab has meanwhile given her something more to decide.
-    has_more_names = notebook.current.new_names(walks).any(name => not names.has(name))
-    if not has_more_names and (is_replacing or not was_changed_elsewhere(target)) { break }
-  }
-
+  walks = await before_saving.agree([written], () => prompt_for(target)) else return
   walk = walks[0]
   firsts = if target.is_new { notebook.current.firsts_on(walk) } else { [] }
   notebook.save_walk(notebook.book, target.id, walk)
