@@ -1,5 +1,4 @@
-import random
-import ../field_guide
+import ./duplicates
 import ./helpers { complete, date, incomplete }
 import ./sample
 import ./walk { Minutes }
@@ -85,7 +84,7 @@ test "whatever she typed, a file reads back exactly, in her own diary or a new o
       and name.trim() == name
   )
   expect read(write(walks), sample.today, []) == walks
-  expect unseen(read(write(walks), sample.today, names), walks).is_empty()
+  expect duplicates.unseen(read(write(walks), sample.today, names), walks).is_empty()
 }
 
 test "a file that's typed by hand is read kindly" {
@@ -115,15 +114,7 @@ test "a bad file is refused with its line, and a blank is never taken for a comp
   expect refusal("{header}\"oops").starts_with("It isn't a CSV file")
 }
 
-test "no text makes the reader panic" (text: Text) {
-  _ = refusal("{header}{text}") + refusal(text)
-  _ = warnings("{header}{text}", []) + warnings(text, [])
-}
-
-test "walks that the diary has are left out, but a second one just like it is kept" {
-  (first, second) = (complete("2026-04-01", 60), complete("2026-04-02", 60))
-  expect unseen([first, first, second], [first]) == [first, second]
-}
+test "no text makes the reader panic" (text: Text) { _ = refusal("{header}{text}") + refusal(text) }
 
 test "“Swift (?)” is a doubtful swift, and not a list without one" {
   expect read("{header}2026-05-01,60,yes,Swift (?); Hoopoe [?]\n", sample.today, ["Swift"])
@@ -133,104 +124,4 @@ test "“Swift (?)” is a doubtful swift, and not a list without one" {
 test "a full stop at the end of a list doesn't make another bird" {
   expect read("{header}2026-05-01,60,yes,Swallow; Swift.\n", sample.today, ["Swift"])
     == [complete("2026-05-01", 60, ["Swallow", "Swift"])]
-}
-
-test "a walk is the diary's own in any order or spelling, and new if anything else differs" (
-  seed: Int,
-) {
-  walk = Walk {
-    ..complete("2026-04-01", 60, ["Swift", "Hobby", "Bee-eater", "Osprey"]),
-    unsure: ["Cuckoo", "Wryneck"],
-  }
-
-  var rng = random.new(seed), again = walk
-  rng.shuffle(edit again.accepted)
-  rng.shuffle(edit again.unsure)
-  again.accepted[0] = again.accepted[0].upper_ascii()
-  expect unseen([again], [walk]).is_empty() and unseen([walk, again], [walk]) == [again]
-
-  others = [
-    Walk { ..again, date: date("2026-04-02") },
-    Walk { ..again, minutes: 61 },
-    Walk { ..again, is_complete: false },
-    Walk { ..again, note: "Second lap" },
-    Walk { ..again, accepted: again.accepted[1..] },
-    Walk { ..again, unsure: again.unsure[1..] },
-    Walk { ..again, accepted: again.unsure, unsure: again.accepted },
-  ]
-
-  expect unseen(others, [walk]) == others
-}
-
-// Only the file can make a Hoopoe known, and only her diary a Grey Heron.
-const spellings: List<Text> = [
-  "Swift",
-  "swallow.",
-  "Cuckoo?",
-  "lesser  whitethroat",
-  "Grey Heron",
-  "HOOPOE (?)",
-]
-
-type Spelling = Int where 0 <= it < spellings.size
-
-// With `stray_comma`, her last few birds come after a comma, and so stand where the note should.
-type Ending = no_note | remark | ditto | stray_comma(Spelling)
-
-data TypedRow { first: Spelling, others: List<Spelling>, ending: Ending }
-
-fn TypedRow.birds(self) -> List<Text> { Set.of([@first] + @others).map(at => spellings[at]) }
-
-fn TypedRow.cells(self) -> Text {
-  birds = @birds()
-  match @ending {
-    :no_note => "{birds.join("; ")},"
-    :remark => "{birds.join("; ")},No Swift since 2025-08-01"
-    :ditto => "{birds.join("; ")},\""
-    :stray_comma(at) => {
-      kept = at % birds.size
-      "{birds[..kept].join("; ")}, {birds[kept..].join("; ")}"
-    }
-  }
-}
-
-test "a typed file is refused, or read as she meant, or she's told the first line that isn't" (
-  rows: (TypedRow, TypedRow, TypedRow),
-  has_cr: Bool,
-) {
-  known = ["Grey Heron"] + field_guide.names()
-  var lines: List<Text> = ["date,minutes,complete,birds,note"], meant = List<Walk>()
-  for at, row in [rows.0, rows.1, rows.2, TypedRow { first: 5, others: [], ending: :no_note }] {
-    day = "2026-04-0{at + 1}"
-    lines.push("{day},60,yes,{row.cells()}")
-    written = Entry {
-      ..entry.of(complete(day, 60)),
-      list: bird_list.from_typed(row.birds(), known),
-    }
-
-    meant.push(written.to_walk(sample.today))
-  }
-
-  text = lines.join(if has_cr { "\r\n" } else { "\n" })
-  walks = read(text, sample.today, known) catch _ { return }
-  said = warnings(text, known)
-  found = walks.map(walk => Walk { ..walk, note: "" })
-  match meant.find_where(walk => not found.has(walk)) {
-    none => expect said.is_empty()
-    some(at) => {
-      // A walk that's gone is in the note of the row before.
-      line = if found.any(walk => walk.date == meant[at].date) { at + 2 } else { at + 1 }
-      expect said.any(warning => warning.starts_with("On line {line},"))
-    }
-  }
-}
-
-test "every line with such a note is given, counting those that a note runs over" {
-  rows = [
-    "no,,\"\n2026-05-02,60,no,,\"", "no,,Hobby", "no,,\"\n2026-05-09\"", "no,,Hobby", "no,,Hobby",
-  ]
-  text = "date,minutes,complete,birds,note\n" + rows.map(row => "2026-05-01,60,{row}\n").join("")
-  [birds, walks] = warnings(text, ["Hobby"]) else panic("there's one of each kind")
-  expect birds.starts_with("On line 4,") and birds.ends_with(" Check lines 7, 8 too.")
-  expect walks.starts_with("On line 2,") and walks.ends_with(" Check line 5 too.")
 }

@@ -5,9 +5,9 @@ import page
 import uploads
 import widgets/toasts
 import ../notebook
+import ../rules/duplicates
+import ../rules/import_warnings
 import ../rules/spreadsheet
-import ../rules/walk { Walk }
-import ../words
 import ./before_saving { Prompt }
 
 fn download() {
@@ -21,16 +21,6 @@ fn refuse(reason: Str) {
   toasts.show("Nothing was imported. {reason}", kind: :error, duration: 0s)
 }
 
-fn corrections_in(walks: [Walk]) -> List<Text> {
-  days = spreadsheet.days_that_differ(walks, notebook.current.walks.values())
-  first = days.first() else return []
-  others = Set.of(days).size - 1
-  more = if others == 0 { "" } else { " and on {others.with_noun("other day", "other days")}" }
-  [
-    "Your diary has a different walk on {words.date_and_year(first)}{more}. Both would be kept, even if one is a correction of the other.",
-  ]
-}
-
 action import_file(file: File) {
   overlap if running
 
@@ -41,10 +31,11 @@ action import_file(file: File) {
     return refuse(error.reason)
   }
 
-  warnings = spreadsheet.warnings(text, notebook.known_names) + corrections_in(written)
+  warnings =
+    import_warnings.about(text, written, notebook.current.walks.values(), notebook.known_names)
   prompt = Prompt { warnings, accept: "Import anyway", decline: "Don't import" }
   walks = await before_saving.agree(written, () => prompt) else return
-  fresh = spreadsheet.unseen(walks, notebook.current.walks.values())
+  fresh = duplicates.unseen(walks, notebook.current.walks.values())
   if fresh.is_empty() {
     return toasts.show("That file has no walks that are new to your diary.")
   }
