@@ -5,6 +5,7 @@ import ./evidence { Evidence }
 import ./odds { Odds, Window }
 import ./pattern { Clue, Pattern }
 import ./spring { Day, Spring }
+import ./visit { Visit }
 
 // `odds` has a chance for each day up to the first sighting, and none for any day after it.
 pub data Estimate { odds: Odds, window: Window }
@@ -67,36 +68,33 @@ pub fn clue(evidence: Evidence, detection: Detection, season: Spring) -> Clue {
   Clue { year: season.year, fits: chances_of_escape(missed, detection) }
 }
 
+// All that's certain of a spring, which is that the bird had come by its first sighting.
+pub fn by_first_sighting(evidence: Evidence, season: Spring) -> Arrival {
+  proved require evidence.first_seen(season) is not none
+  claim never panics
+  claim result.spring == season and evidence.first_seen(season) == result.first_seen
+  claim result.was_watched == evidence.was_watched(season) and result.estimate is none
+
+  first_seen = evidence.first_seen(season) else panic("it was seen in this spring")
+  Arrival { spring: season, first_seen, was_watched: evidence.was_watched(season), estimate: none }
+}
+
+// Weighs each day up to the first sighting by the bird's habits, and by that spring's misses.
 pub fn estimate(
   evidence: Evidence,
   detection: Detection,
   habits: Pattern,
-  season: Spring,
-  start: Day,
-  has_only_first_dates: Bool,
-) -> Arrival {
-  proved require evidence.first_seen(season) is some(first) and start <= first
+  visit: Visit,
+) -> Estimate {
+  proved require evidence.first_seen(visit.season) is some(first) and visit.start <= first
   claim never panics
-  claim result.keeps_to(start)
-  claim result.spring == season and evidence.first_seen(season) == result.first_seen
-  claim result.was_watched == evidence.was_watched(season)
-  claim (result.estimate is none) == (has_only_first_dates and not result.was_watched)
+  claim evidence.first_seen(visit.season) is some(first) and result.window.last <= first
+  claim result.window == result.odds.window().no_sooner_than(visit.start)
 
-  first_seen = evidence.first_seen(season) else panic("it was seen in this spring")
-  was_watched = evidence.was_watched(season)
-  if has_only_first_dates and not was_watched {
-    return Arrival { spring: season, first_seen, was_watched, estimate: none }
-  }
-
-  fits = clue(evidence, detection, season).fits
-  expected = habits.expectation(season.year)
-  odds = Odds(List.filled_by(first_seen + 1, day => expected[day] * fits[day]))
-  Arrival {
-    spring: season,
-    first_seen,
-    was_watched,
-    estimate: Estimate { odds, window: odds.window().no_sooner_than(start) },
-  }
+  fits = clue(evidence, detection, visit.season).fits
+  expected = habits.expectation(visit.season.year, visit.usual_day)
+  odds = Odds(List.filled_by(fits.size, day => expected[day] * fits[day]))
+  Estimate { odds, window: odds.window().no_sooner_than(visit.start) }
 }
 
 pub proof fn clue_comes_from_its_spring(

@@ -6,13 +6,11 @@ import ./evidence { Evidence }
 import ./odds { Odds, Window }
 import ./pattern { Pattern }
 import ./spring { Day, Spring }
+import ./visit { Visit }
 
 // A bird is `unsettled` when its usual dates have passed, but she hasn't looked enough to know. One
 // that passes through is `past` instead, however much she looks, since it may have come and gone.
 pub type Stage = expected | due | unsettled | overdue | past
-
-// What she has said of a bird, in the terms of one spring. `start` is the day of its start date.
-pub data Visit { season: Spring, start: Day, passes_through: Bool } where start <= season.last_day()
 
 // A bird is taken to stay away in one spring for every nine in which it comes. Otherwise a late
 // bird would seem sure to be here, however long she had looked for it.
@@ -109,7 +107,7 @@ pub fn make(
   claim result.runs_on_to(earliest, visit.start)
 
   season = visit.season
-  expected = habits.expectation(season.year)
+  expected = habits.expectation(season.year, visit.usual_day)
   odds = Odds(expected[..=season.last_day()])
   escapes = arrival.chances_of_escape(evidence.minutes_missed(season)[..=today], detection)
   basis = Basis.learned(odds, if visit.passes_through { none } else { chance_here(odds, escapes) })

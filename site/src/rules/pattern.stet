@@ -90,20 +90,6 @@ fn weighed(take springs: List<Scored>, usual_day: Day?) -> Pattern {
   pattern
 }
 
-// Weighs the same habits by a nearby usual day, which is much quicker than learning them again.
-pub fn Pattern.with_usual_day(take self, usual_day: Day?) -> Pattern {
-  claim never panics
-
-  if usual_day == @usual_day { return self }
-  gains =
-    List.filled_by(most_days, day => prior_for_day(day, usual_day) / prior_for_day(day, @usual_day))
-  Pattern {
-    ..self,
-    usual_day,
-    habits: @habits.map(it => Habit { ..it, weight: it.weight * gains[it.day] }),
-  }
-}
-
 fn middle_year(springs: [Scored]) -> F64? {
   if springs.is_empty() { return none }
   F64(springs.sum(scored => scored.counted_year)) / F64(springs.size)
@@ -172,22 +158,33 @@ fn within_spring(day: Int) -> Day { day.clamp(0, most_days - 1) }
 
 // When the other springs say that the bird should come in this one. The year's own clue is divided
 // out, so that it isn't counted twice when the caller applies it.
-pub fn Pattern.expectation(self, year: Year) -> List<F64> {
+pub fn Pattern.expectation(self, year: Year, usual_day: Day?) -> List<F64> {
   claim never panics
   claim result.size == most_days
 
   own = @springs.find_where(scored => scored.year == year)
   counted_year = gaps.counted_year(year, @springs.map(scored => scored.year))
   drifts = List.filled_by(slopes.size, slope => @drift(slope, counted_year))
+  gains = @gains_from(usual_day)
   var dates = List.filled(spreads.size, List.filled(most_days, 0.0))
   for habit in @habits {
     day = within_spring(habit.day + drifts[habit.slope])
     own_fit = if own is some(at) { @springs[at].scores[habit.spread][day].exp() } else { 1.0 }
-    dates[habit.spread][day] += habit.weight / own_fit
+    dates[habit.spread][day] += habit.weight * gains[habit.day] / own_fit
   }
 
   blurred = List.filled_by(spreads.size, spread => blur(dates[spread], spread))
   List.filled_by(most_days, day => blurred.sum(weights => weights[day]))
+}
+
+// How much likelier each day's habits are with a nearby usual day than with the one that they were
+// learned with. That's much quicker than learning them again.
+fn Pattern.gains_from(self, usual_day: Day?) -> List<F64> {
+  claim never panics
+  claim result.size == most_days
+
+  if usual_day == @usual_day { return List.filled(most_days, 1.0) }
+  List.filled_by(most_days, day => prior_for_day(day, usual_day) / prior_for_day(day, @usual_day))
 }
 
 pub type Direction = earlier | later | unclear

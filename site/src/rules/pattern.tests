@@ -17,7 +17,7 @@ test "a steady advance is found, and carried on to next spring" {
   expect shift.direction == :earlier and -1.0 <= shift.line.slope <= -0.94
   expect shift.least < -1.0 < shift.most
   expect shift.line.day_in(2010).is_near(120.0, 0.5)
-  expect Odds(learn(clues, none).expectation(2021)).window().middle == 109
+  expect Odds(learn(clues, none).expectation(2021, none)).window().middle == 109
 }
 
 test "across a long gap, the shift's line is still in real years" {
@@ -39,19 +39,20 @@ test "first sightings that get earlier only because she went out sooner make no 
 }
 
 test "one bird in January doesn't move the usual date" {
-  window = Odds(learn(on_days([100, 101, 99, 10, 100, 101, 99]), none).expectation(2017)).window()
+  window =
+    Odds(learn(on_days([100, 101, 99, 10, 100, 101, 99]), none).expectation(2017, none)).window()
   expect 98 <= window.middle <= 101 and window.first >= 90
 }
 
 test "a date that she gives stands in for past springs" {
-  window = Odds(learn([], 80).expectation(2030)).window()
+  window = Odds(learn([], 80).expectation(2030, 80)).window()
   expect window.middle == 80 and 65 <= window.first <= 72 and window.last == 160 - window.first
 }
 
 test "a spring's own clue is left out of what's expected of it" {
   others = [between(2010, 100, 100), between(2012, 100, 100)]
-  with_own = Odds(learn(others + [between(2011, 106, 106)], none).expectation(2011))
-  without = Odds(learn(others, none).expectation(2011))
+  with_own = Odds(learn(others + [between(2011, 106, 106)], none).expectation(2011, none))
+  without = Odds(learn(others, none).expectation(2011, none))
   for day in 0..most_days {
     expect with_own.chances[day].is_near(without.chances[day], 0.001)
   }
@@ -59,8 +60,8 @@ test "a spring's own clue is left out of what's expected of it" {
 
 test "moving a usual day by one gives the odds that learning with it would" {
   clues = on_days([100, 104, 97][..each(0, 1, 3)])
-  moved = Odds(learn(clues, 110).with_usual_day(111).expectation(2016))
-  learned = Odds(learn(clues, 111).expectation(2016))
+  moved = Odds(learn(clues, 110).expectation(2016, 111))
+  learned = Odds(learn(clues, 111).expectation(2016, 111))
   for day in 0..most_days {
     expect moved.chances[day].is_near(learned.chances[day], 0.00001)
   }

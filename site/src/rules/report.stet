@@ -3,10 +3,11 @@ import time { Date }
 import ./arrival { Arrival }
 import ./detection { Detection }
 import ./evidence { Evidence, Period }
-import ./forecast { Forecast, Visit }
+import ./forecast { Forecast }
 import ./line { Line }
 import ./pattern { Pattern, Shift }
 import ./spring { Day, Hemisphere, Spring }
+import ./visit { Visit }
 import ./walk { Walk }
 
 part claims/report
@@ -42,18 +43,29 @@ fn Question.period(self) -> Period {
   Period { today: @today, start_date: @start_date, hemisphere: @hemisphere }
 }
 
-// Her usual date as a day of the spring that's asked about.
-fn Question.usual_day(self) -> Day? {
-  claim match @usual_date {
-    some(given) => result == spring.latest(@today, @hemisphere).day_like(given)
-    none => result is none
-  }
+// The spring that's asked about, in which her usual date means its day and month.
+fn Question.this_spring(self) -> Visit {
+  claim never panics
+  claim is_this_spring(result, self)
 
-  spring.latest(@today, @hemisphere).day_like(try @usual_date)
+  season = spring.latest(@today, @hemisphere)
+  usual_day = if @usual_date is some(given) { season.day_like(given) } else { none }
+  Visit { season, start: season.start_day(@start_date), usual_day, passes_through: @passes_through }
 }
 
-// The earlier springs' windows and the shift count it in the year that it's kept with, so that they
-// don't all move whenever a leap year comes.
+// Any of the bird's springs, whether it's this one or an earlier one.
+fn Question.visit_in(self, season: Spring, this_spring: Visit) -> Visit {
+  proved require this_spring.start == this_spring.season.start_day(@start_date)
+  claim never panics
+  claim result.season == season and result.start == season.start_day(@start_date)
+
+  if season == this_spring.season { return this_spring }
+  start = season.start_day(@start_date)
+  Visit { season, start, usual_day: @fixed_usual_day(), passes_through: @passes_through }
+}
+
+// The earlier springs' windows and the shift count her usual date in the year that it's kept with,
+// so that they don't all move whenever a leap year comes.
 fn Question.fixed_usual_day(self) -> Day? {
   given = try @usual_date
   Spring { year: given.year, hemisphere: @hemisphere }.day_of(given)
@@ -149,6 +161,16 @@ pub fn study(walks: [Walk], question: Question) -> Report {
   report
 }
 
+// What has been learned of a bird. With `has_only_first_dates`, its habits are too little known to
+// give usual dates, or a window for a spring that wasn't watched.
+data Model {
+  known: read Evidence,
+  detection: Detection,
+  habits: Pattern,
+  has_only_first_dates: Bool,
+}
+
+// The method, step by step.
 fn from_evidence(known: Evidence, question: Question) -> Report {
   proved require has_no_winter_sighting(known, question)
   claim never panics
@@ -167,33 +189,32 @@ fn from_evidence(known: Evidence, question: Question) -> Report {
   claim follows_first_dates(
     result,
     question,
-    has_only_first_dates(known, result.detection, question),
+    has_only_first_dates(known, result.detection, question.this_spring()),
   )
 
+  this_spring = question.this_spring()
   springs = known.springs_seen(question.hemisphere)
-  (chances, habits) = learn(known, springs, question.fixed_usual_day(), question.passes_through)
-  habits_now = habits.with_usual_day(question.usual_day())
-  only_first_dates = has_only_first_dates(known, chances, question)
-  arrivals = springs.map(it => {
-    is_now = it == spring.latest(question.today, question.hemisphere)
-    start = it.start_day(question.start_date)
-    arrival.estimate(
-      known,
-      chances,
-      if is_now { habits_now } else { habits },
-      it,
-      start,
-      only_first_dates,
-    )
-  })
 
-  Report {
-    bird: question.bird,
-    shift: shift_for(known, habits, arrivals, question),
-    outlook: outlook_for(known, chances, habits_now, arrivals, only_first_dates, question),
-    detection: chances,
-    arrivals,
+  // 1. Learn how readily she finds the bird, and from that, when it tends to come.
+  (detection, habits) = learn(known, springs, question.fixed_usual_day(), question.passes_through)
+
+  // 2. Judge whether she has watched enough for those habits to be trusted.
+  model = Model {
+    known,
+    has_only_first_dates: has_only_first_dates(known, detection, this_spring),
+    detection,
+    habits,
   }
+
+  // 3. Work out when it came in each spring in which she saw it.
+  arrivals = model.arrivals_in(springs, this_spring, question)
+
+  // 4. Look for a shift over the springs that were watched.
+  shift = shift_for(known, model.habits, arrivals, question)
+
+  // 5. Say where it stands this spring.
+  outlook = model.outlook_in(this_spring, arrivals, question)
+  Report { bird: question.bird, detection: model.detection, arrivals, shift, outlook }
 }
 
 fn learn(
@@ -209,6 +230,47 @@ fn learn(
   chances = detection.learn(known, springs, passes_through)
   clues = springs.map(season => arrival.clue(known, chances, season))
   (chances, pattern.learn(clues, usual_day))
+}
+
+// Whether she has looked too little before her first sightings to tell how early the bird comes.
+fn has_only_first_dates(known: Evidence, chances: Detection, this_spring: Visit) -> Bool {
+  claim never panics
+
+  springs = known.springs_seen(this_spring.season.hemisphere)
+  if springs.is_empty() or this_spring.usual_day is not none { return false }
+  not chances.is_enough(known.minutes_watched_over(springs))
+}
+
+fn Model.arrivals_in(
+  self,
+  springs: [Spring],
+  this_spring: Visit,
+  question: Question,
+) -> List<Arrival> {
+  proved require springs == @known.springs_seen(question.hemisphere)
+  proved require is_this_spring(this_spring, question) and has_no_winter_sighting(@known, question)
+  claim never panics
+  claim are_springs_seen(result, @known, question.hemisphere)
+  claim keep_to_start_date(result, question)
+  claim every came in result {
+    came.was_watched == @known.was_watched(came.spring)
+      and (came.estimate is none) == (@has_only_first_dates and not came.was_watched)
+  }
+
+  springs.map(season => @arrival_in(question.visit_in(season, this_spring)))
+}
+
+fn Model.arrival_in(self, visit: Visit) -> Arrival {
+  proved require @known.first_seen(visit.season) is some(first) and visit.start <= first
+  claim never panics
+  claim result.keeps_to(visit.start)
+  claim result.spring == visit.season and @known.first_seen(visit.season) == result.first_seen
+  claim result.was_watched == @known.was_watched(visit.season)
+  claim (result.estimate is none) == (@has_only_first_dates and not result.was_watched)
+
+  came = arrival.by_first_sighting(@known, visit.season)
+  if @has_only_first_dates and not came.was_watched { return came }
+  Arrival { ..came, estimate: arrival.estimate(@known, @detection, @habits, visit) }
 }
 
 // `habits` was learned from every spring. If any wasn't watched, all is learned again without it,
@@ -233,53 +295,35 @@ fn watched_springs(arrivals: [Arrival]) -> List<Spring> {
   arrivals.filter(it => it.was_watched).map(it => it.spring)
 }
 
-// Whether she has looked too little before her first sightings to tell how early the bird comes.
-fn has_only_first_dates(known: Evidence, chances: Detection, question: Question) -> Bool {
-  claim never panics
-
-  springs = known.springs_seen(question.hemisphere)
-  if springs.is_empty() or question.usual_day() is not none { return false }
-  not chances.is_enough(known.minutes_watched_over(springs))
-}
-
-fn outlook_for(
-  known: Evidence,
-  chances: Detection,
-  habits: Pattern,
-  arrivals: [Arrival],
-  only_first_dates: Bool,
-  question: Question,
-) -> Outlook {
+fn Model.outlook_in(self, visit: Visit, arrivals: [Arrival], question: Question) -> Outlook {
+  proved require is_this_spring(visit, question)
   proved require every found in arrivals { found.spring.hemisphere == question.hemisphere }
-  proved require if only_first_dates { not arrivals.is_empty() }
+  proved require if @has_only_first_dates { not arrivals.is_empty() }
   claim never panics
-  claim is_fair(result, known, chances, question)
+  claim is_fair(result, @known, @detection, question)
   claim shows_this_spring(result, arrivals, question)
   claim has_right_kind(result, arrivals, question)
   claim has_right_chance(result, question)
   claim waits_for_earliest_date(result, arrivals, question)
   claim if result is :awaited(ahead) {
-    spec this_spring = spring.latest(question.today, question.hemisphere)
-    if only_first_dates {
-      ahead.spans_first_dates(arrivals, this_spring, this_spring.start_day(question.start_date))
+    spec season = spring.latest(question.today, question.hemisphere)
+    if @has_only_first_dates {
+      ahead.spans_first_dates(arrivals, season, season.start_day(question.start_date))
     } else {
       ahead.basis is :learned(_, _)
     }
   }
 
-  claim if only_first_dates { waits_for_first_dates(result, arrivals, question.today) }
+  claim if @has_only_first_dates { waits_for_first_dates(result, arrivals, question.today) }
 
-  season = spring.latest(question.today, question.hemisphere)
-  if arrivals.first_where(it => it.spring == season) is some(found) { return :arrived(found) }
-  today = season.day_of(question.today) else return :not_found
-  earliest = forecast.earliest_day(arrivals, question.usual_day(), season) else return :unknown
-  start = season.start_day(question.start_date)
-  visit = Visit { season, start, passes_through: question.passes_through }
-  if only_first_dates {
-    return :awaited(forecast.from_first_dates(known, chances, arrivals, visit, today))
+  if arrivals.first_where(it => it.spring == visit.season) is some(came) { return :arrived(came) }
+  today = visit.season.day_of(question.today) else return :not_found
+  earliest = forecast.earliest_day(arrivals, visit.usual_day, visit.season) else return :unknown
+  if @has_only_first_dates {
+    return :awaited(forecast.from_first_dates(@known, @detection, arrivals, visit, today))
   }
 
-  :awaited(forecast.make(known, chances, habits, earliest, visit, today))
+  :awaited(forecast.make(@known, @detection, @habits, earliest, visit, today))
 }
 
 // The median, over the springs, of the day on which it probably came, or else was first seen.

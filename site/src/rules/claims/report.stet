@@ -8,6 +8,19 @@ spec fn is_winter(date: Date, question: Question) -> Bool {
     and spring.is_later_in_year(start, date)
 }
 
+// Her usual date as a day of the spring that's asked about.
+spec fn Question.usual_day(self) -> Day? {
+  given = @usual_date else return none
+  spring.latest(@today, @hemisphere).day_like(given)
+}
+
+spec fn is_this_spring(visit: Visit, question: Question) -> Bool {
+  visit.season == spring.latest(question.today, question.hemisphere)
+    and visit.start == visit.season.start_day(question.start_date)
+    and visit.usual_day == question.usual_day()
+    and visit.passes_through == question.passes_through
+}
+
 // She is sure of the bird on this walk, and it's no winter sighting.
 spec fn is_accepted(walk: Walk, question: Question) -> Bool {
   walk.accepted.has(question.bird) and not is_winter(walk.date, question)

@@ -81,7 +81,7 @@ proof fn first_dates_follow_walks(walks: [Walk], question: Question, report: Rep
     watch_follows_walks(walks, question, found)
   }
 
-  claim has_only_first_dates(known, report.detection, question)
+  claim has_only_first_dates(known, report.detection, question.this_spring())
       == is_known_only_by_first_dates(report, walks, question) by {
     prove known.springs_seen(question.hemisphere).sum(season => known.minutes_watched(season))
       == report.arrivals.sum(found => known.minutes_watched(found.spring))
