@@ -104,7 +104,7 @@ fn change_settings<R: Owned>(chosen: Book, make_change: pure fn(edit Settings) -
 
 pub fn follow(bird: Str) { change_settings(@book, it => it.follow(bird)) }
 
-pub fn forget(bird: Str) { change_settings(@book, it => it.set_note(bird, none)) }
+pub fn forget(bird: Str) { change_settings(@book, it => it.set_choices(bird, none)) }
 
 pub fn set_kind(bird: Str, kind: Kind) { change_settings(@book, it => it.set_kind(bird, kind)) }
 

@@ -16,8 +16,8 @@ pub table Kind   | label: Str {
   not_followed   | "Not followed"
 }
 
-// Only the day and month of the two dates matter.
-pub data BirdNote {
+// What she has said of one bird. Only the day and month of the two dates matter.
+pub data BirdChoices {
   is_followed: Bool = true,
   usual_date: Date? = none,
   passes_through: Bool = false,
@@ -27,80 +27,87 @@ pub data BirdNote {
 // Her dates are kept in a fixed year, so that they still match their options in later ones.
 pub const any_common_year = 2001
 
-pub fn BirdNote.kind(self) -> Kind {
+pub fn BirdChoices.kind(self) -> Kind {
   if not @is_followed { return :not_followed }
   if @passes_through { :passes_through } else { :summer_visitor }
 }
 
-pub fn BirdNote.with_kind(self, kind: Kind) -> BirdNote {
+pub fn BirdChoices.with_kind(self, kind: Kind) -> BirdChoices {
   claim result.kind() == kind
   claim result.usual_date == @usual_date and result.start_date == @start_date
 
-  BirdNote { ..self, is_followed: kind != :not_followed, passes_through: kind == :passes_through }
+  BirdChoices {
+    ..self,
+    is_followed: kind != :not_followed,
+    passes_through: kind == :passes_through,
+  }
 }
 
 // How she settled a bird's choices: by changing them herself, or by confirming a list of
 // suggestions.
 pub type Settled = by_hand | on_list
 
-// A `settled` bird is never suggested. That isn't part of its note, since a note would keep the
+// A `settled` bird is never suggested. That isn't part of its choices, since those would keep the
 // bird in the diary after its walks had gone. `renamings` counts even those that were undone, so
 // that any tab can tell whether its own is still the latest.
 pub data Settings {
   hemisphere: Hemisphere = :north,
-  notes: Map<Text, BirdNote> = Map(),
+  choices: Map<Text, BirdChoices> = Map(),
   settled: Map<Text, Settled> = Map(),
   renamings: Int = 0,
 }
 
-pub Settings is Json
+// Saved diaries have the choices under their old name.
+pub Settings is Json { choices as "notes" }
 
 // With none, the bird is forgotten unless a walk lists it.
-pub fn Settings.set_note(edit self, bird: Str, note: BirdNote?) {
-  if note is some(kept) { @notes[bird] = kept } else { _ = @notes.swap_remove(bird) }
+pub fn Settings.set_choices(edit self, bird: Str, choices: BirdChoices?) {
+  if choices is some(kept) { @choices[bird] = kept } else { _ = @choices.swap_remove(bird) }
 }
 
-pub fn Settings.note_on(self, bird: Str) -> BirdNote { @notes.get(bird) else BirdNote {} }
+pub fn Settings.choices_for(self, bird: Str) -> BirdChoices {
+  @choices.get(bird) else BirdChoices {}
+}
 
 pub fn Settings.set_kind(edit self, bird: Str, kind: Kind) {
-  claim @note_on(bird).kind() == kind and @settled.get(bird) == :by_hand
+  claim @choices_for(bird).kind() == kind and @settled.get(bird) == :by_hand
 
-  @notes[bird] = @note_on(bird).with_kind(kind)
+  @choices[bird] = @choices_for(bird).with_kind(kind)
   @settled[bird] = :by_hand
 }
 
 pub fn Settings.set_start_date(edit self, bird: Str, start_date: Date?) {
-  claim @note_on(bird).start_date == start_date and @settled.get(bird) == :by_hand
+  claim @choices_for(bird).start_date == start_date and @settled.get(bird) == :by_hand
 
-  @notes[bird] = BirdNote { ..@note_on(bird), start_date }
+  @choices[bird] = BirdChoices { ..@choices_for(bird), start_date }
   @settled[bird] = :by_hand
 }
 
 pub fn Settings.set_usual_date(edit self, bird: Str, usual_date: Date?) {
-  @notes[bird] = BirdNote { ..@note_on(bird), usual_date }
+  @choices[bird] = BirdChoices { ..@choices_for(bird), usual_date }
 }
 
 // A bird that she follows already keeps its choices.
 pub fn Settings.follow(edit self, bird: Str) {
-  note = @note_on(bird)
-  if note.is_followed { @notes[bird] = note } else { @set_kind(bird, :summer_visitor) }
+  choices = @choices_for(bird)
+  if choices.is_followed { @choices[bird] = choices } else { @set_kind(bird, :summer_visitor) }
 }
 
 // The walks are kept by their ids.
 pub data Diary { walks: Map<Text, Walk> = Map(), settings: Settings = Settings {} }
 
-pub fn Diary.note_on(self, bird: Str) -> BirdNote { @settings.note_on(bird) }
+pub fn Diary.choices_for(self, bird: Str) -> BirdChoices { @settings.choices_for(bird) }
 
-// Every bird that she has listed or has a note on, in alphabetical order.
+// Every bird that she has listed or has made choices for, in alphabetical order.
 pub fn Diary.birds(self) -> List<Text> {
   claim never panics
   claim every bird: Text { result.has(bird) == @mentions(bird) }
 
-  var birds = Set.of(@settings.notes.keys())
+  var birds = Set.of(@settings.choices.keys())
   for _, walk in @walks {
     invariant every bird: Text {
       birds.has(bird)
-        == (@settings.notes.has(bird)
+        == (@settings.choices.has(bird)
           or (any id, done in @walks { not _rest.has(id) and lists(done, bird) }))
     }
 
@@ -159,21 +166,21 @@ pub fn add_all(edit birds: Set<Text>, names: [Text]) {
 spec fn lists(walk: Walk, bird: Text) -> Bool { walk.accepted.has(bird) or walk.unsure.has(bird) }
 
 pub spec fn Diary.mentions(self, bird: Text) -> Bool {
-  @settings.notes.has(bird) or (any _, walk in @walks { lists(walk, bird) })
+  @settings.choices.has(bird) or (any _, walk in @walks { lists(walk, bird) })
 }
 
 pub fn Diary.usual_day(self, bird: Str, season: Spring) -> Day? {
-  claim match @note_on(bird).usual_date {
+  claim match @choices_for(bird).usual_date {
     some(given) => result == season.day_like(given)
     none => result is none
   }
 
-  season.day_like(try @note_on(bird).usual_date)
+  season.day_like(try @choices_for(bird).usual_date)
 }
 
 // Whether a walk on this date counts for nothing for a bird, because of its start date.
 pub fn Diary.is_before_start(self, bird: Str, date: Date) -> Bool {
-  spring.is_before_start(date, @note_on(bird).start_date, @settings.hemisphere)
+  spring.is_before_start(date, @choices_for(bird).start_date, @settings.hemisphere)
 }
 
 // A report on each bird that she follows, in the order in which they usually come.
@@ -184,17 +191,18 @@ pub fn Diary.reports(self, today: Date, wants_shift: Bool = true) -> List<Report
 
   // There's a report on each bird that she follows, and on no other.
   claim every bird: Text {
-    (any found in result { found.bird == bird }) == (@mentions(bird) and @note_on(bird).is_followed)
+    (any found in result { found.bird == bird })
+      == (@mentions(bird) and @choices_for(bird).is_followed)
   }
 
   walks = @walks.values()
-  followed = @birds().filter(bird => @note_on(bird).is_followed)
+  followed = @birds().filter(bird => @choices_for(bird).is_followed)
   hemisphere = @settings.hemisphere
   var reports = List<Report>()
   for at, bird in followed {
     invariant reports.map(found => found.bird) == followed[..at]
 
-    BirdNote { usual_date, start_date, passes_through, .. } = @note_on(bird)
+    BirdChoices { usual_date, start_date, passes_through, .. } = @choices_for(bird)
     question = Question {
       bird,
       today,
@@ -221,9 +229,9 @@ spec fn Diary.gives(self, found: Report, today: Date, wants_shift: Bool) -> Bool
     bird: found.bird,
     today,
     hemisphere: @settings.hemisphere,
-    usual_date: @note_on(found.bird).usual_date,
-    start_date: @note_on(found.bird).start_date,
-    passes_through: @note_on(found.bird).kind() == :passes_through,
+    usual_date: @choices_for(found.bird).usual_date,
+    start_date: @choices_for(found.bird).start_date,
+    passes_through: @choices_for(found.bird).kind() == :passes_through,
     wants_shift,
   }
 
@@ -232,9 +240,9 @@ spec fn Diary.gives(self, found: Report, today: Date, wants_shift: Bool) -> Bool
 }
 
 // What she says of one bird never changes another's report.
-pub proof fn other_notes_change_nothing(one: Diary, other: Diary, bird: Text, today: Date) {
+pub proof fn other_choices_change_nothing(one: Diary, other: Diary, bird: Text, today: Date) {
   require identical(one.walks, other.walks) and one.settings.hemisphere == other.settings.hemisphere
-  require one.note_on(bird) == other.note_on(bird)
+  require one.choices_for(bird) == other.choices_for(bird)
   claim if one.reports(today) returns these {
     if other.reports(today) returns those {
       every this in these {
@@ -253,7 +261,7 @@ pub proof fn same_evidence_same_report(one: Diary, other: Diary, bird: Text, tod
     evidence.gather(other.walks.values(), bird),
   )
   require one.settings.hemisphere == other.settings.hemisphere
-  require one.note_on(bird) == other.note_on(bird)
+  require one.choices_for(bird) == other.choices_for(bird)
   claim if one.reports(today) returns these {
     if other.reports(today) returns those {
       every this in these {
@@ -305,7 +313,7 @@ pub fn Diary.firsts_on(self, walk: Walk) -> List<Text> {
   if season.day_of(walk.date) is none { return [] }
   earlier = @walks_in(season).filter(other => other.date <= walk.date)
   walk.accepted.filter(bird => {
-    @note_on(bird).is_followed
+    @choices_for(bird).is_followed
       and not @is_before_start(bird, walk.date)
       and not earlier.any(it => it.accepted.has(bird) and not @is_before_start(bird, it.date))
   })

@@ -8,8 +8,8 @@ test "birds are reported in the order in which they come, and residents are left
     Walk { ..complete("2025-05-01", 600, ["Swift", "Wheatear"]), unsure: ["hoopoe"] },
   ])
 
-  diary.settings.notes["Wren"] = BirdNote { is_followed: false }
-  diary.settings.notes["Cuckoo"] = BirdNote { usual_date: date("2020-04-05") }
+  diary.settings.choices["Wren"] = BirdChoices { is_followed: false }
+  diary.settings.choices["Cuckoo"] = BirdChoices { usual_date: date("2020-04-05") }
   expect diary.birds() == ["Cuckoo", "hoopoe", "Swift", "Wheatear", "Wren"]
   expect diary.reports(date("2025-05-02")).map(it => it.bird)
     == ["Wheatear", "Cuckoo", "Swift", "hoopoe"]
@@ -23,7 +23,7 @@ test "the springs run without a gap, and an autumn walk starts none" {
 
 test "a usual date from the other hemisphere's spring is ignored" {
   var diary = Diary {}
-  diary.settings.notes["Koel"] = BirdNote { usual_date: date("2025-07-03") }
+  diary.settings.choices["Koel"] = BirdChoices { usual_date: date("2025-07-03") }
   today = date("2027-07-03")
   expect diary.usual_day("Koel", spring.latest(today, :north)) is none
   expect diary.reports(date("2027-04-01"))[0].outlook is :unknown
@@ -57,7 +57,7 @@ test "a first is a bird that no walk had by that day of that spring" {
 fn expecting_swifts(usual_date: Date, walks: [Walk] = []) -> Diary {
   var diary = diary_of(walks)
   diary.settings.hemisphere = if usual_date.month <= 6 { :north } else { :south }
-  diary.settings.notes["Swift"] = BirdNote { usual_date }
+  diary.settings.choices["Swift"] = BirdChoices { usual_date }
   diary
 }
 
@@ -100,7 +100,7 @@ test "a leap year moves no earlier spring's window, and no shift" {
 
 test "a name is new unless a walk, her birds or the field guide has it" {
   var diary = diary_of([Walk { ..complete("2020-10-01", 60, ["Robin"]), unsure: ["Wren"] }])
-  diary.settings.notes["Hoopoe"] = BirdNote { is_followed: false }
+  diary.settings.choices["Hoopoe"] = BirdChoices { is_followed: false }
   walks = [
     complete("2025-04-01", 60, ["Swifts", "Wren", "Cuckoo", "Avocet"]),
     Walk {

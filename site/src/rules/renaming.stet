@@ -26,8 +26,8 @@ pub fn rename(edit current: Diary, from: Text, to: Text) -> Renamed {
 
   // The old name leaves the diary, and the bird has the new name's choices if that was in it.
   claim not current.mentions(from)
-  claim current.note_on(to)
-    == (old current).note_on(if (old current).mentions(to) { to } else { from })
+  claim current.choices_for(to)
+    == (old current).choices_for(if (old current).mentions(to) { to } else { from })
   claim if (old current).mentions(from) { current.mentions(to) }
   claim current.settings.hemisphere == old current.settings.hemisphere
   claim every bird: Text {
@@ -38,13 +38,13 @@ pub fn rename(edit current: Diary, from: Text, to: Text) -> Renamed {
   is_merger = current.birds().has(to)
   for _, edit walk in current.walks { walk = renamed(walk, from, to) }
   if not is_merger {
-    current.settings.set_note(to, before.settings.notes.get(from))
+    current.settings.set_choices(to, before.settings.choices.get(from))
 
     // The new name may be settled already, if she once removed a bird of that name.
     if before.settings.settled.get(from) is some(how) { current.settings.settled[to] = how }
   }
 
-  current.settings.set_note(from, none)
+  current.settings.set_choices(from, none)
   _ = current.settings.settled.swap_remove(from)
   current.settings.renamings += 1
   Renamed { from, to, is_merger, before, after: current.settings }
@@ -141,9 +141,9 @@ fn restored(now: Walk, was: Walk, from: Text, to: Text) -> Walk {
 }
 
 fn restore_choices(edit settings: Settings, bird: Text, done: Renamed) {
-  if settings.notes.get(bird) != done.after.notes.get(bird) { return }
+  if settings.choices.get(bird) != done.after.choices.get(bird) { return }
   if settings.settled.get(bird) != done.after.settled.get(bird) { return }
-  settings.set_note(bird, done.before.settings.notes.get(bird))
+  settings.set_choices(bird, done.before.settings.choices.get(bird))
   match done.before.settings.settled.get(bird) {
     some(how) => settings.settled[bird] = how
     none => _ = settings.settled.swap_remove(bird)

@@ -1,5 +1,5 @@
 import ./bird_list
-import ./diary { BirdNote, Settled }
+import ./diary { BirdChoices, Settled }
 import ./helpers { complete, date, diary_of, winter_walks }
 import ./suggestion
 
@@ -39,7 +39,7 @@ test "a settled bird isn't suggested under its new name, and nor is a settled na
   var current = diary_of(winter_walks())
   current.settings.set_kind("Robin", :summer_visitor)
   current.settings.set_kind("Fieldfare", :summer_visitor)
-  current.settings.set_note("Fieldfare", none)
+  current.settings.set_choices("Fieldfare", none)
   _ = rename(edit current, "Robin", "Redbreast")
   _ = rename(edit current, "Redwing", "Fieldfare")
   _ = rename(edit current, "Sand Martin", "Bank Swallow")
@@ -66,8 +66,8 @@ test "Undo keeps what she has done since" {
     walk_with(["Chiffchaff"]),
   ]
 
-  expect current.note_on("Chiff") == BirdNote { passes_through: true }
-  expect current.note_on("Chiffchaff").usual_date == date("2001-03-20")
+  expect current.choices_for("Chiff") == BirdChoices { passes_through: true }
+  expect current.choices_for("Chiffchaff").usual_date == date("2001-03-20")
 }
 
 // With only four names, they often meet on a walk.
@@ -75,7 +75,7 @@ type Name = a | b | c | d
 
 data Drawn {
   walks: List<(Walk, List<(Name, Bool)>)>,
-  notes: List<(Name, BirdNote)>,
+  choices: List<(Name, BirdChoices)>,
   settled: List<(Name, Settled)>,
 }
 
@@ -89,7 +89,7 @@ fn Drawn.diary(self) -> Diary {
     }
   }))
 
-  made.settings.notes = Map.of(@notes, it => (Text(it.0.name), it.1))
+  made.settings.choices = Map.of(@choices, it => (Text(it.0.name), it.1))
   made.settings.settled = Map.of(@settled, it => (Text(it.0.name), it.1))
   made
 }
@@ -108,7 +108,8 @@ test "a renamed walk is the one that she'd have got by writing the right name" (
 
   expect done.walks_changed() == before.walks.count((id, was) => current.walks[id] != was)
   expect not current.birds().has("a")
-  expect current.note_on("b") == before.note_on(if before.birds().has("b") { "b" } else { "a" })
+  expect current.choices_for("b")
+    == before.choices_for(if before.birds().has("b") { "b" } else { "a" })
 }
 
 test "undoing each of any renamings straight away puts the diary back" (
@@ -150,6 +151,6 @@ test "whichever Undos she presses, the diary is what the renamings that stand ma
   }
 
   expect current.walks.values() == expected.walks.values()
-  expect current.settings.notes == expected.settings.notes
+  expect current.settings.choices == expected.settings.choices
   expect current.settings.settled == expected.settings.settled
 }

@@ -2,7 +2,7 @@
 import time { Date }
 import ../field_guide
 import ./bird_names
-import ./diary { BirdNote, Diary, Settings }
+import ./diary { BirdChoices, Diary, Settings }
 import ./spring { Hemisphere, Spring }
 import ./walk { Walk }
 
@@ -18,7 +18,7 @@ spec fn is_winter(date: Date, hemisphere: Hemisphere) -> Bool {
 
 // It's a summer visitor that she has neither settled nor given a date in her hemisphere's spring.
 fn is_undecided(settings: Settings, bird: Str) -> Bool {
-  spec said = settings.note_on(bird)
+  spec said = settings.choices_for(bird)
   claim result
     == (said.is_followed
       and not said.passes_through
@@ -26,11 +26,11 @@ fn is_undecided(settings: Settings, bird: Str) -> Bool {
       and not is_spring_date(said.start_date, settings.hemisphere)
       and not is_spring_date(said.usual_date, settings.hemisphere))
 
-  note = settings.note_on(bird)
+  choices = settings.choices_for(bird)
   season = Spring { year: diary.any_common_year, hemisphere: settings.hemisphere }
-  has_date = (note.start_date is some(start) and season.day_like(start) is not none)
-    or (note.usual_date is some(usual) and season.day_like(usual) is not none)
-  note.kind() == :summer_visitor and not has_date and not settings.settled.has(bird)
+  has_date = (choices.start_date is some(start) and season.day_like(start) is not none)
+    or (choices.usual_date is some(usual) and season.day_like(usual) is not none)
+  choices.kind() == :summer_visitor and not has_date and not settings.settled.has(bird)
 }
 
 spec fn is_spring_date(date: Date?, hemisphere: Hemisphere) -> Bool {
@@ -81,10 +81,10 @@ pub fn start_date_for(bird: Text, hemisphere: Hemisphere) -> Date? {
   Date { year: diary.any_common_year, month: hemisphere.first_month + winter_months, day: 1 }
 }
 
-fn suggested_note(settings: Settings, bird: Text) -> BirdNote {
+fn suggested_choices(settings: Settings, bird: Text) -> BirdChoices {
   match start_date_for(bird, settings.hemisphere) {
-    some(date) => BirdNote { ..settings.note_on(bird), start_date: date }
-    none => BirdNote { ..settings.note_on(bird), is_followed: false }
+    some(date) => BirdChoices { ..settings.choices_for(bird), start_date: date }
+    none => BirdChoices { ..settings.choices_for(bird), is_followed: false }
   }
 }
 
@@ -98,12 +98,12 @@ pub fn confirm(edit settings: Settings, listed: [Text], unticked: Set<Text>) -> 
     result.birds.has(bird) == (listed.has(bird) and is_undecided(old settings, bird))
   }
 
-  // Only the ticked birds' notes change, and each as was suggested.
+  // Only the ticked birds' choices change, and each as was suggested.
   claim every bird: Text {
     if result.birds.has(bird) and not unticked.has(bird) {
-      settings.notes.get(bird) == suggested_note(old settings, bird)
+      settings.choices.get(bird) == suggested_choices(old settings, bird)
     } else {
-      settings.notes.get(bird) == (old settings).notes.get(bird)
+      settings.choices.get(bird) == (old settings).choices.get(bird)
     }
   }
 
@@ -119,7 +119,9 @@ pub fn confirm(edit settings: Settings, listed: [Text], unticked: Set<Text>) -> 
   done = Confirmed { birds: listed.filter(bird => is_undecided(settings, bird)), before: settings }
   for bird in done.birds {
     settings.settled[bird] = :on_list
-    if not unticked.has(bird) { settings.notes[bird] = suggested_note(done.before, bird) }
+    if not unticked.has(bird) {
+      settings.choices[bird] = suggested_choices(done.before, bird)
+    }
   }
 
   done
@@ -131,27 +133,27 @@ pub fn undo(edit settings: Settings, done: Confirmed) {
   claim every bird: Text {
     if done.birds.has(bird) and (old settings).settled.get(bird) == :on_list {
       not settings.settled.has(bird)
-        and settings.notes.get(bird)
-          == restored((old settings).notes.get(bird), done.before.notes.get(bird))
+        and settings.choices.get(bird)
+          == restored((old settings).choices.get(bird), done.before.choices.get(bird))
     } else {
       settings.settled.get(bird) == (old settings).settled.get(bird)
-        and settings.notes.get(bird) == (old settings).notes.get(bird)
+        and settings.choices.get(bird) == (old settings).choices.get(bird)
     }
   }
 
   for bird in done.birds {
     if settings.settled.get(bird) != :on_list { continue }
     _ = settings.settled.swap_remove(bird)
-    settings.set_note(bird, restored(settings.notes.get(bird), done.before.notes.get(bird)))
+    settings.set_choices(bird, restored(settings.choices.get(bird), done.before.choices.get(bird)))
   }
 }
 
 // She may since have given the bird a usual date, or removed it.
-fn restored(now: BirdNote?, before: BirdNote?) -> BirdNote? {
-  // Otherwise its note is just as it was.
+fn restored(now: BirdChoices?, before: BirdChoices?) -> BirdChoices? {
+  // Otherwise its choices are just as they were.
   claim if now is some(it) and it.usual_date == before?.usual_date { result == before }
   claim if now is none { result is none }
 
-  note = BirdNote { ..(before else BirdNote {}), usual_date: (try now).usual_date }
-  if before is none and note == BirdNote {} { none } else { note }
+  choices = BirdChoices { ..(before else BirdChoices {}), usual_date: (try now).usual_date }
+  if before is none and choices == BirdChoices {} { none } else { choices }
 }

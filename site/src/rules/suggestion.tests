@@ -20,17 +20,17 @@ test "a bird is suggested for a sure sighting in a spring's first two months, of
 }
 
 test "only a summer visitor with neither date in this hemisphere's spring is suggested" {
-  (note, is_suggested) = each(
-    (BirdNote {}, true),
-    (BirdNote { is_followed: false }, false),
-    (BirdNote { passes_through: true }, false),
-    (BirdNote { start_date: date("2001-01-01") }, false),
-    (BirdNote { usual_date: date("2001-04-05") }, false),
-    (BirdNote { usual_date: date("2001-10-05") }, true),
+  (choices, is_suggested) = each(
+    (BirdChoices {}, true),
+    (BirdChoices { is_followed: false }, false),
+    (BirdChoices { passes_through: true }, false),
+    (BirdChoices { start_date: date("2001-01-01") }, false),
+    (BirdChoices { usual_date: date("2001-04-05") }, false),
+    (BirdChoices { usual_date: date("2001-10-05") }, true),
   )
 
   var current = diary_of(winter_walks())
-  current.settings.notes["Robin"] = note
+  current.settings.choices["Robin"] = choices
   expect birds(current).has("Robin") == is_suggested
 }
 
@@ -49,23 +49,25 @@ test "a choice that she has changed by hand settles a bird, even if she changes 
   }
 
   current.settings.follow("Sand Martin")
-  current.settings.set_note("Robin", none)
+  current.settings.set_choices("Robin", none)
   expect birds(current) == ["Blackcap", "Sand Martin"]
 }
 
-test "confirming changes the ticked birds, and leaves an unticked one without a note" {
+test "confirming changes the ticked birds, and leaves an unticked one with no choices" {
   var current = diary_of(winter_walks())
   _ = confirm(edit current.settings, all_four, Set.of(["Sand Martin"]))
-  expect current.note_on("Blackcap") == BirdNote { start_date: date("2001-03-01") }
-  expect ["Redwing", "Robin"].all(bird => current.note_on(bird) == BirdNote { is_followed: false })
-  expect current.settings.notes.size == 3 and birds(current).is_empty()
+  expect current.choices_for("Blackcap") == BirdChoices { start_date: date("2001-03-01") }
+  expect ["Redwing", "Robin"].all(
+    bird => current.choices_for(bird) == BirdChoices { is_followed: false }
+  )
+  expect current.settings.choices.size == 3 and birds(current).is_empty()
 }
 
 test "confirming passes over a bird that she has decided about since the list was made" {
   var settings = Settings {}
   settings.set_kind("Robin", :passes_through)
   done = confirm(edit settings, ["Redwing", "Robin"], Set())
-  expect done.birds == ["Redwing"] and settings.note_on("Robin").kind() == :passes_through
+  expect done.birds == ["Redwing"] and settings.choices_for("Robin").kind() == :passes_through
 }
 
 test "Undo keeps what she has done by hand since" {
@@ -74,19 +76,19 @@ test "Undo keeps what she has done by hand since" {
   current.settings.set_kind("Robin", :passes_through)
   current.settings.set_usual_date("Blackcap", date("2001-04-05"))
   undo(edit current.settings, done)
-  expect current.note_on("Robin").kind() == :passes_through
-  expect current.note_on("Blackcap") == BirdNote { usual_date: date("2001-04-05") }
+  expect current.choices_for("Robin").kind() == :passes_through
+  expect current.choices_for("Blackcap") == BirdChoices { usual_date: date("2001-04-05") }
   expect birds(current) == ["Redwing", "Sand Martin"]
 }
 
 type Pick = Int where 0 <= it < 4
 
 test "Undo puts back any settings" (
-  notes: [(Pick, BirdNote)],
+  choices: [(Pick, BirdChoices)],
   unticked: [Pick],
   hemisphere: Hemisphere,
 ) {
-  before = Settings { hemisphere, notes: Map.of(notes, it => (all_four[it.0], it.1)) }
+  before = Settings { hemisphere, choices: Map.of(choices, it => (all_four[it.0], it.1)) }
   var settings = copy before
   done = confirm(edit settings, all_four, Set.of(unticked.map(at => all_four[at])))
   undo(edit settings, done)

@@ -4,7 +4,7 @@ import ../drawing/portrait { Portrait }
 import ../drawing/shift_chart { ShiftLegend }
 import ../notebook
 import ../rules/detection { Detection }
-import ../rules/diary { BirdNote }
+import ../rules/diary { BirdChoices }
 import ../rules/report { Report }
 import ../words
 import ./choices { KindChoice, StartDate }
@@ -30,7 +30,7 @@ pub view Bird(name: Str) {
   if @report is some(found) {
     <History found={found}/>
     <div class="halves">
-      <Finding chances={found.detection} note={notebook.current.note_on(name)}/>
+      <Finding chances={found.detection} choices={notebook.current.choices_for(name)}/>
       <section class="sheet">
         <h2>"Is it shifting?"</h2>
         <Shift found={found}/>
@@ -43,7 +43,7 @@ pub view Bird(name: Str) {
 view Choices(bird: Str) {
   <div class="choices">
     <label>"Follow {bird}" <KindChoice bird={bird}/></label>
-    if notebook.current.note_on(bird).is_followed {
+    if notebook.current.choices_for(bird).is_followed {
       <label>"Start date" <StartDate bird={bird}/></label>
     }
   </div>
@@ -62,7 +62,7 @@ view Introduction(found: Report) {
   </div>
 }
 
-view Finding(chances: Detection, note: BirdNote) {
+view Finding(chances: Detection, choices: BirdChoices) {
   <section class="sheet finding">
     <h2>"How readily you find it"</h2>
     <p>
@@ -73,7 +73,7 @@ view Finding(chances: Detection, note: BirdNote) {
       " to find it nine times in ten."
     </p>
     <FindingChart chances={chances}/>
-    <small class="muted">{basis(chances, note.passes_through)}</small>
+    <small class="muted">{basis(chances, choices.passes_through)}</small>
   </section>
 }
 

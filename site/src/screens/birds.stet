@@ -21,7 +21,7 @@ fn row_for(bird: Text) -> Row {
   Row {
     bird,
     walks: notebook.current.walks.count((_, walk) => walk.outcome(bird) is :found | :unsure),
-    kind: notebook.current.note_on(bird).kind(),
+    kind: notebook.current.choices_for(bird).kind(),
   }
 }
 

@@ -16,7 +16,7 @@ fn shown(date: Date?) -> Date? {
 pub view KindChoice(bird: Str) {
   <select
     aria-label="Follow {bird}"
-    value={notebook.current.note_on(bird).kind()}
+    value={notebook.current.choices_for(bird).kind()}
     on.change={notebook.set_kind(bird, value)}
   >
     for kind in Kind.all {
@@ -28,7 +28,7 @@ pub view KindChoice(bird: Str) {
 pub view StartDate(bird: Str) {
   <select
     aria-label="{bird} start date"
-    value={shown(notebook.current.note_on(bird).start_date)}
+    value={shown(notebook.current.choices_for(bird).start_date)}
     on.change={notebook.set_start_date(bird, value)}
   >
     <option value="">"None"</option>
@@ -42,7 +42,7 @@ pub view StartDate(bird: Str) {
 pub view UsualDate(bird: Str) {
   <select
     aria-label="{bird} usually arrives"
-    value={shown(notebook.current.note_on(bird).usual_date)}
+    value={shown(notebook.current.choices_for(bird).usual_date)}
     on.change={notebook.set_usual_date(bird, value)}
   >
     <option value="">"Learn from my walks"</option>

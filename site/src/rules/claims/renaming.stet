@@ -3,7 +3,8 @@
 part of renaming
 
 spec fn agree_on(one: Settings, other: Settings, bird: Text) -> Bool {
-  one.notes.get(bird) == other.notes.get(bird) and one.settled.get(bird) == other.settled.get(bird)
+  one.choices.get(bird) == other.choices.get(bird)
+    and one.settled.get(bird) == other.settled.get(bird)
 }
 
 // The walks have the same date, length, note and kind, and say the same of every third bird.
