@@ -1,5 +1,10 @@
-// Some well-known migrants, to suggest as she types and to color their portraits. She can list any
-// other bird too, and no estimate depends on this table.
+// Some well-known migrants. She can list any other bird too, but adding or removing a row changes
+// more than a portrait:
+// - These names are never new. They're offered as she types, give their spelling to what she types,
+//   imports or renames, and are looked for in an imported walk's note (rules/bird_names.stet).
+// - Enter finishes the start of only these names, so none may start with another bird's whole name.
+// - A suggested bird gets a start date if it's here, and otherwise stops being followed
+//   (rules/suggestion.stet).
 
 pub type Pose = perched | flying
 

@@ -27,13 +27,13 @@ fn frame_for(arrivals: [Arrival]) -> Frame? {
   }
 }
 
-pub view ShiftChart(found: Report) {
-  frame = frame_for(found.arrivals) else return
+pub view ShiftChart(report: Report) {
+  frame = frame_for(report.arrivals) else return
 
   <div class="chart">
     <svg
       role="img"
-      aria-label="Arrivals of {found.bird} from {frame.first_year} to {frame.last_year}"
+      aria-label="Arrivals of {report.bird} from {frame.first_year} to {frame.last_year}"
     >
       for tick in frame.dates.ticks() {
         y = frame.y(F64(tick.day))
@@ -45,15 +45,15 @@ pub view ShiftChart(found: Report) {
       }
       // This inner drawing cuts off a line that runs out of the chart.
       <svg>
-        if found.notebook_line() is some(naive) {
-          <Trend frame={frame} line={naive} over={found.arrivals} class="notebook"/>
+        if report.notebook_line() is some(naive) {
+          <Trend frame={frame} line={naive} over={report.arrivals} class="notebook"/>
         }
-        if found.shift is some(shift) {
-          watched = found.arrivals.filter(it => it.was_watched)
+        if report.shift is some(shift) {
+          watched = report.arrivals.filter(it => it.was_watched)
           <Trend frame={frame} line={shift.line} over={watched} class="trend"/>
         }
       </svg>
-      for arrival in found.arrivals key arrival.spring.year {
+      for arrival in report.arrivals key arrival.spring.year {
         <Year frame={frame} came={arrival}/>
       }
     </svg>

@@ -100,12 +100,12 @@ pub fn estimate(
 pub proof fn clue_comes_from_its_spring(
   one: Evidence,
   other: Evidence,
-  chances: Detection,
+  detection: Detection,
   season: Spring,
 ) {
   require one.agrees_in(other, season) and one.first_seen(season) is not none
-  claim if clue(one, chances, season) returns first {
-    if clue(other, chances, season) returns second { identical(first, second) }
+  claim if clue(one, detection, season) returns first {
+    if clue(other, detection, season) returns second { identical(first, second) }
   }
 
   evidence.same_misses(one, other, season)

@@ -5,7 +5,7 @@ import ../field_guide
 import ./bird_list
 import ./bird_names
 import ./evidence
-import ./report { Question, Report }
+import ./report { Question, Report, study }
 import ./spring { Day, Hemisphere, Spring }
 import ./walk { Walk }
 
@@ -187,11 +187,11 @@ pub fn Diary.is_before_start(self, bird: Str, date: Date) -> Bool {
 pub fn Diary.reports(self, today: Date, wants_shift: Bool = true) -> List<Report> {
   claim never panics
 
-  claim every found in result { @gives(found, today, wants_shift) }
+  claim every report in result { @gives(report, today, wants_shift) }
 
   // There's a report on each bird that she follows, and on no other.
   claim every bird: Text {
-    (any found in result { found.bird == bird })
+    (any report in result { report.bird == bird })
       == (@mentions(bird) and @choices_for(bird).is_followed)
   }
 
@@ -200,7 +200,7 @@ pub fn Diary.reports(self, today: Date, wants_shift: Bool = true) -> List<Report
   hemisphere = @settings.hemisphere
   var reports = List<Report>()
   for at, bird in followed {
-    invariant reports.map(found => found.bird) == followed[..at]
+    invariant reports.map(report => report.bird) == followed[..at]
 
     BirdChoices { usual_date, start_date, passes_through, .. } = @choices_for(bird)
     question = Question {
@@ -213,7 +213,7 @@ pub fn Diary.reports(self, today: Date, wants_shift: Bool = true) -> List<Report
       wants_shift,
     }
 
-    reports.push(report.study(walks, question))
+    reports.push(study(walks, question))
   }
 
   season = spring.latest(today, hemisphere)
@@ -223,20 +223,19 @@ pub fn Diary.reports(self, today: Date, wants_shift: Bool = true) -> List<Report
 }
 
 // A report is made from all her walks, the date that's asked about, and her own choices.
-spec fn Diary.gives(self, found: Report, today: Date, wants_shift: Bool) -> Bool {
+spec fn Diary.gives(self, report: Report, today: Date, wants_shift: Bool) -> Bool {
   opaque
   question = Question {
-    bird: found.bird,
+    bird: report.bird,
     today,
     hemisphere: @settings.hemisphere,
-    usual_date: @choices_for(found.bird).usual_date,
-    start_date: @choices_for(found.bird).start_date,
-    passes_through: @choices_for(found.bird).kind() == :passes_through,
+    usual_date: @choices_for(report.bird).usual_date,
+    start_date: @choices_for(report.bird).start_date,
+    passes_through: @choices_for(report.bird).kind() == :passes_through,
     wants_shift,
   }
 
-  report.study(@walks.values(), question) returns _
-    and identical(found, report.study(@walks.values(), question))
+  study(@walks.values(), question) returns _ and identical(report, study(@walks.values(), question))
 }
 
 // What she says of one bird never changes another's report.

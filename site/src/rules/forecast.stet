@@ -28,7 +28,7 @@ pub data Forecast { window: Window, basis: Basis, stage: Stage, minutes_searched
 
 pub spec fn Forecast.has_right_stage(
   self,
-  chances: Detection,
+  detection: Detection,
   season: Spring,
   today: Date,
   passes_through: Bool,
@@ -36,7 +36,7 @@ pub spec fn Forecast.has_right_stage(
   opaque
   if @window.last > season.last_day() { return false }
   (first, last) = (season.date_on(@window.first), season.date_on(@window.last))
-  has_looked_enough = chances.chance_of_missing(@minutes_searched) <= 0.1
+  has_looked_enough = detection.chance_of_missing(@minutes_searched) <= 0.1
   is_late = if passes_through { time.days_between(last, today) > 7 } else { today > last }
   match @stage {
     :expected => today < first

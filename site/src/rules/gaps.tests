@@ -1,7 +1,7 @@
 // However long a long gap between a bird's springs is, its windows and usual dates are the same.
 import ./helpers { complete }
 import ./odds { Window }
-import ./report { Question }
+import ./report { Question, study }
 import ./spring { Day, Hemisphere, Spring }
 import ./walk { Walk }
 
@@ -22,9 +22,9 @@ data Drawn {
 
 fn walks_in(season: Spring, first: Day, was_watched: Bool) -> List<Walk> {
   day = min(first, season.last_day())
-  found = complete("{season.date_on(day)}", 60, ["Swift"])
-  if not was_watched or day == 0 { return [found] }
-  [complete("{season.date_on(day - 1)}", 480), found]
+  sighting = complete("{season.date_on(day)}", 60, ["Swift"])
+  if not was_watched or day == 0 { return [sighting] }
+  [complete("{season.date_on(day - 1)}", 480), sighting]
 }
 
 // Each spring's window, and then any usual dates. Every gap of three years is made longer by
@@ -44,9 +44,9 @@ fn Drawn.dates(self, step: Int) -> List<Window?> {
     usual_date: @usual_day.map(day => Spring { ..season, year: 2001 }.date_on(day)),
   }
 
-  found = report.study(walks, question)
-  usual: Window? = if found.outlook is :awaited(ahead) { ahead.window } else { none }
-  found.arrivals.map(it => it.estimate?.window) + [usual]
+  report = study(walks, question)
+  usual: Window? = if report.outlook is :awaited(ahead) { ahead.window } else { none }
+  report.arrivals.map(it => it.estimate?.window) + [usual]
 }
 
 test "beyond three years, a gap's length never moves a bird's windows or usual dates" (

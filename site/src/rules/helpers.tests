@@ -67,9 +67,9 @@ pub fn wintering_blackcap() -> List<Walk> {
 
 // An hour's complete list on each day from 10 March to 10 May 2027, with a wheatear for one week.
 pub fn passing_wheatear() -> List<Walk> {
-  found = ["03-25", "03-26", "03-28", "03-30", "04-01"].map(day => date("2027-{day}"))
+  days_found = ["03-25", "03-26", "03-28", "03-30", "04-01"].map(day => date("2027-{day}"))
   date("2027-03-10").through(date("2027-05-10")).map(day => {
-    complete("{day}", 60, if found.has(day) { ["Wheatear"] } else { [] })
+    complete("{day}", 60, if days_found.has(day) { ["Wheatear"] } else { [] })
   })
 }
 

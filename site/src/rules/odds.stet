@@ -1,6 +1,7 @@
 // How likely each of a row of choices is, such as each day on which a bird may have arrived.
 
-// The middle four fifths of the odds, as positions in the row.
+// A stretch of positions in a row, such as the days of a spring. It may come from odds, or from a
+// bird's first dates, and either end may since have been moved.
 pub data Window { first: Size, middle: Size, last: Size } where first <= middle <= last
 
 // Any part of the window that's before `start` moves up to it.
@@ -20,6 +21,7 @@ pub fn Odds.new(weights: [F64]) -> Odds {
   Odds { chances: weights.map(weight => weight / total) }
 }
 
+// The middle four fifths of the odds.
 pub fn Odds.window(self) -> Window {
   claim result.last < @chances.size
 

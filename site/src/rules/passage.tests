@@ -12,10 +12,10 @@ fn passing(today: Str) -> Question {
 fn stage(walks: [Walk], question: Question) -> Stage { forecast_of(study(walks, question)).stage }
 
 test "the weeks after it has moved on don't make it seem hard to find" {
-  found = study(passing_wheatear(), passing("2027-05-10"))
-  expect (found.detection.finds, found.detection.searches) == (4, 7)
-  window = found.arrivals[0].estimate?.window else panic("it has no window")
-  expect found.arrivals[0].spring.date_on(window.first) == date("2027-03-21")
+  report = study(passing_wheatear(), passing("2027-05-10"))
+  expect (report.detection.finds, report.detection.searches) == (4, 7)
+  window = report.arrivals[0].estimate?.window else panic("it has no window")
+  expect report.arrivals[0].spring.date_on(window.first) == date("2027-03-21")
 }
 
 test "it's due until seven days after its usual dates, whether or not she looks" {

@@ -78,25 +78,25 @@ pub fn study(walks: [Walk], question: Question) -> Report {
   claim result.bird == question.bird
 
   // No window ends after any accepted sighting of that spring.
-  claim every found in result.arrivals { ends_by_every_sighting(found, walks, question) }
+  claim every came in result.arrivals { ends_by_every_sighting(came, walks, question) }
 
   // Each first sighting is one that she really logged, by today, and isn't a winter sighting.
-  claim every found in result.arrivals { was_logged(found, walks, question) }
+  claim every came in result.arrivals { was_logged(came, walks, question) }
 
   // Every spring with an accepted sighting has one arrival.
   claim has_every_spring(result.arrivals, walks, question)
   claim result.arrivals.strictly_sorted((a, b) => a.spring.year < b.spring.year)
 
   // No window and no usual dates begin before its start date.
-  claim every found in result.arrivals {
-    if found.estimate is some(it) {
-      not is_winter(found.spring.date_on(it.window.first), question)
+  claim every came in result.arrivals {
+    if came.estimate is some(it) {
+      not is_before_start_date(came.spring.date_on(it.window.first), question)
     }
   }
 
   claim if result.outlook is :awaited(ahead) {
     spec season = spring.latest(question.today, question.hemisphere)
-    not is_winter(season.date_on(ahead.window.first), question)
+    not is_before_start_date(season.date_on(ahead.window.first), question)
   }
 
   // A window is the middle of its odds, with each end moved up to that date if it would be sooner.
@@ -142,12 +142,12 @@ pub fn study(walks: [Walk], question: Question) -> Report {
   claim shows_this_spring(result.outlook, result.arrivals, question)
 
   // A spring is watched just when the walks say so, and a shift takes three such.
-  claim every found in result.arrivals {
-    found.was_watched == (minutes_watched(walks, question, found) > 0)
+  claim every came in result.arrivals {
+    came.was_watched == (minutes_watched(walks, question, came) > 0)
   }
 
   claim (result.shift is not none)
-    == (question.wants_shift and result.arrivals.count(found => found.was_watched) >= 3)
+    == (question.wants_shift and result.arrivals.count(came => came.was_watched) >= 3)
 
   // Only the unwatched springs of a bird that's known only by first dates lack a window, and only
   // such a bird's usual dates are its first dates.
@@ -183,9 +183,9 @@ fn from_evidence(known: Evidence, question: Question) -> Report {
   claim has_right_chance(result.outlook, question)
   claim waits_for_earliest_date(result.outlook, result.arrivals, question)
 
-  claim every found in result.arrivals { found.was_watched == known.was_watched(found.spring) }
+  claim every came in result.arrivals { came.was_watched == known.was_watched(came.spring) }
   claim (result.shift is not none)
-    == (question.wants_shift and result.arrivals.count(found => found.was_watched) >= 3)
+    == (question.wants_shift and result.arrivals.count(came => came.was_watched) >= 3)
   claim follows_first_dates(
     result,
     question,
@@ -227,18 +227,18 @@ fn learn(
   claim never panics
   claim result.1.spring_count() == springs.size
 
-  chances = detection.learn(known, springs, passes_through)
-  clues = springs.map(season => arrival.clue(known, chances, season))
-  (chances, pattern.learn(clues, usual_day))
+  detection = detection.learn(known, springs, passes_through)
+  clues = springs.map(season => arrival.clue(known, detection, season))
+  (detection, pattern.learn(clues, usual_day))
 }
 
 // Whether she has looked too little before her first sightings to tell how early the bird comes.
-fn has_only_first_dates(known: Evidence, chances: Detection, this_spring: Visit) -> Bool {
+fn has_only_first_dates(known: Evidence, detection: Detection, this_spring: Visit) -> Bool {
   claim never panics
 
   springs = known.springs_seen(this_spring.season.hemisphere)
   if springs.is_empty() or this_spring.usual_day is not none { return false }
-  not chances.is_enough(known.minutes_watched_over(springs))
+  not detection.is_enough(known.minutes_watched_over(springs))
 }
 
 fn Model.arrivals_in(
@@ -280,7 +280,7 @@ fn shift_for(known: Evidence, habits: Pattern, arrivals: [Arrival], question: Qu
   proved require habits.spring_count() == arrivals.size
   claim never panics
   claim (result is not none)
-    == (question.wants_shift and arrivals.count(found => found.was_watched) >= 3)
+    == (question.wants_shift and arrivals.count(came => came.was_watched) >= 3)
 
   watched = watched_springs(arrivals)
   if not question.wants_shift or watched.size < pattern.springs_for_a_shift { return none }
@@ -297,7 +297,7 @@ fn watched_springs(arrivals: [Arrival]) -> List<Spring> {
 
 fn Model.outlook_in(self, visit: Visit, arrivals: [Arrival], question: Question) -> Outlook {
   proved require is_this_spring(visit, question)
-  proved require every found in arrivals { found.spring.hemisphere == question.hemisphere }
+  proved require every came in arrivals { came.spring.hemisphere == question.hemisphere }
   proved require if @has_only_first_dates { not arrivals.is_empty() }
   claim never panics
   claim is_fair(result, @known, @detection, question)

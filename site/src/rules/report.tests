@@ -165,12 +165,12 @@ test "any diary gives real odds, and windows that end by the first sighting" (dr
     expect chance is some(it) and 0.0 <= it <= 1.0
   }
 
-  for found in report.arrivals {
-    if found.estimate is some(it) { expect it.odds.chances.sum().is_near(1.0, 0.000001) }
-    last = found.estimate?.window.last else found.first_seen
+  for came in report.arrivals {
+    if came.estimate is some(it) { expect it.odds.chances.sum().is_near(1.0, 0.000001) }
+    last = came.estimate?.window.last else came.first_seen
     for walk in walks {
-      if walk.accepted.is_empty() or walk.date.year != found.spring.year { continue }
-      expect found.spring.date_on(last) <= walk.date
+      if walk.accepted.is_empty() or walk.date.year != came.spring.year { continue }
+      expect came.spring.date_on(last) <= walk.date
     }
   }
 }

@@ -5,16 +5,16 @@ import ./report { Report }
 fn for_each_report(check: fn(Sample, Report)) {
   for seed in 100..112 {
     sample = make(seed)
-    for found in sample.diary.reports(today) { check(sample, found) }
+    for report in sample.diary.reports(today) { check(sample, report) }
   }
 }
 
 test "at least four windows in five hold the true day, and they beat the first sighting" {
   set_time_limit(120s)
   var springs = 0, held = 0, estimate_error = 0, sighting_error = 0
-  for_each_report((sample, found) => {
-    for arrival in found.arrivals {
-      truth = sample.arrivals.get((found.bird, arrival.spring.year)) else panic("it has no truth")
+  for_each_report((sample, report) => {
+    for arrival in report.arrivals {
+      truth = sample.arrivals.get((report.bird, arrival.spring.year)) else panic("it has no truth")
       window = arrival.estimate?.window else panic("it has no window")
       springs += 1
       if window.first <= truth <= window.last { held += 1 }
@@ -30,13 +30,13 @@ test "at least four windows in five hold the true day, and they beat the first s
 test "going out more often seldom passes for a shift, and a strong shift is mostly found" {
   set_time_limit(120s)
   var steady = 0, false_shifts = 0, strong = 0, strong_found = 0, notebook_slopes = 0.0
-  for_each_report((_, found) => {
-    bird = Migrant.all.first_where(it => it.label == found.bird) else panic("it isn't a migrant")
-    direction = found.shift?.direction else :unclear
+  for_each_report((_, report) => {
+    bird = Migrant.all.first_where(it => it.label == report.bird) else panic("it isn't a migrant")
+    direction = report.shift?.direction else :unclear
     if bird.slope == 0.0 {
       steady += 1
       if direction != :unclear { false_shifts += 1 }
-      notebook_slopes += found.notebook_line()?.slope else 0.0
+      notebook_slopes += report.notebook_line()?.slope else 0.0
     } else if bird.slope <= -1.5 {
       strong += 1
       if direction == :earlier { strong_found += 1 }

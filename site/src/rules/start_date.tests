@@ -20,17 +20,17 @@ fn span(season: Spring, days: Window) -> Text {
   "{season.date_on(days.first)} to {season.date_on(days.last)}"
 }
 
-fn latest_window(found: Report) -> Text {
-  came = found.arrivals.last() else panic("it was never seen")
+fn latest_window(report: Report) -> Text {
+  came = report.arrivals.last() else panic("it was never seen")
   span(came.spring, came.estimate?.window else panic("it has no window"))
 }
 
 test "a winter sighting isn't the arrival, and the winter's walks teach nothing" {
   (walks, question) = (wintering_blackcap(), from_march("2027-04-10"))
-  found = study(walks, question)
-  expect latest_window(found) == "2027-04-02 to 2027-04-02"
-  expect (found.detection.finds, found.detection.searches) == (8, 8)
-  expect study(walks.filter(walk => walk.date.month > 2), question) == found
+  report = study(walks, question)
+  expect latest_window(report) == "2027-04-02 to 2027-04-02"
+  expect (report.detection.finds, report.detection.searches) == (8, 8)
+  expect study(walks.filter(walk => walk.date.month > 2), question) == report
   expect latest_window(study(walks, Question { ..question, start_date: none }))
     == "2027-01-11 to 2027-02-09"
 }

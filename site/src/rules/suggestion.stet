@@ -7,9 +7,9 @@ import ./spring { Hemisphere, Spring }
 import ./walk { Walk }
 
 // A spring's first two months are too early.
-const winter_months = 2
+const opening_months = 2
 
-spec fn is_winter(date: Date, hemisphere: Hemisphere) -> Bool {
+spec fn is_in_opening_months(date: Date, hemisphere: Hemisphere) -> Bool {
   match hemisphere {
     :north => date.month == 1 or date.month == 2
     :south => date.month == 7 or date.month == 8
@@ -44,30 +44,30 @@ pub fn birds(current: Diary) -> List<Text> {
     result.has(bird)
       == (is_undecided(current.settings, bird)
         and (any _, walk in current.walks {
-          has_in_winter(walk, bird, current.settings.hemisphere)
+          has_in_opening_months(walk, bird, current.settings.hemisphere)
         }))
   }
 
   hemisphere = current.settings.hemisphere
-  var found = Set<Text>()
+  var suggested = Set<Text>()
   for _, walk in current.walks {
     invariant every bird: Text {
-      found.has(bird) == (any id, done in current.walks {
-        not _rest.has(id) and has_in_winter(done, bird, hemisphere)
+      suggested.has(bird) == (any id, done in current.walks {
+        not _rest.has(id) and has_in_opening_months(done, bird, hemisphere)
       })
     }
 
-    if 0 <= walk.date.month - hemisphere.first_month < winter_months {
-      diary.add_all(edit found, walk.accepted)
+    if 0 <= walk.date.month - hemisphere.first_month < opening_months {
+      diary.add_all(edit suggested, walk.accepted)
     }
   }
 
-  found.retain(bird => is_undecided(current.settings, bird))
-  bird_names.alphabetical(found)
+  suggested.retain(bird => is_undecided(current.settings, bird))
+  bird_names.alphabetical(suggested)
 }
 
-spec fn has_in_winter(walk: Walk, bird: Text, hemisphere: Hemisphere) -> Bool {
-  walk.accepted.has(bird) and is_winter(walk.date, hemisphere)
+spec fn has_in_opening_months(walk: Walk, bird: Text, hemisphere: Hemisphere) -> Bool {
+  walk.accepted.has(bird) and is_in_opening_months(walk.date, hemisphere)
 }
 
 // The start date that a suggested bird would get. With none, it would stop being followed.
@@ -78,7 +78,7 @@ pub fn start_date_for(bird: Text, hemisphere: Hemisphere) -> Date? {
   }
 
   if not field_guide.names().has(bird) { return none }
-  Date { year: diary.any_common_year, month: hemisphere.first_month + winter_months, day: 1 }
+  Date { year: diary.any_common_year, month: hemisphere.first_month + opening_months, day: 1 }
 }
 
 fn suggested_choices(settings: Settings, bird: Text) -> BirdChoices {

@@ -2,7 +2,7 @@
 // with the rules as README.md words them.
 import time { Date }
 import ./helpers { complete, date, forecast_of, northern }
-import ./report { Question, Report }
+import ./report { Question, Report, study }
 import ./walk { Walk }
 
 type Year = Int where 2019 <= it <= 2024
@@ -24,7 +24,7 @@ fn Outing.walk(self) -> Walk {
 }
 
 fn ask(walks: [Walk], today: Date) -> Report {
-  report.study(walks, Question { bird: "Swift", today, hemisphere: :north })
+  study(walks, Question { bird: "Swift", today, hemisphere: :north })
 }
 
 fn first_date(walks: [Walk], year: Int) -> Date? {
@@ -53,9 +53,9 @@ test "a shift takes three watched springs, and is the same without the rest" (ou
 
 const years = List.filled_by(6, at => 2019 + at)
 
-fn is_known_only_by_first_dates(walks: [Walk], found: Report) -> Bool {
+fn is_known_only_by_first_dates(walks: [Walk], report: Report) -> Bool {
   minutes = years.sum(year => minutes_watched(walks, year))
-  walks.any(it => not it.accepted.is_empty()) and found.detection.chance_of_missing(minutes) > 0.1
+  walks.any(it => not it.accepted.is_empty()) and report.detection.chance_of_missing(minutes) > 0.1
 }
 
 test "a bird known only by first dates is due from a week before them to the last" (
@@ -68,15 +68,15 @@ test "a bird known only by first dates is due from a week before them to the las
   days = season.first_date().through(season.last_date())
   walks = outings.map(it => it.walk()) + days.map(day => complete("{day}", 1440))
   today = 35 + offset
-  found = ask(walks, days[today])
-  if not is_known_only_by_first_dates(walks, found) { return }
+  report = ask(walks, days[today])
+  if not is_known_only_by_first_dates(walks, report) { return }
 
   // Each first date's place in this spring is the number of days that come before it.
   places = years.filter_map(year => first_date(walks, year)).map(first => {
     days.count(day => (day.month, day.day) < (first.month, first.day))
   })
 
-  ahead = forecast_of(found)
+  ahead = forecast_of(report)
   expect places.min() == ahead.window.first + 7 and places.max() == ahead.window.last
   if places.any(place => today <= place) { expect ahead.stage is :expected | :due }
 }
@@ -87,11 +87,12 @@ test "only the unwatched springs of a bird known only by first dates lack a wind
 ) {
   set_time_limit(120s)
   today = last.walk().date
-  found = ask(outings.map(it => it.walk()), today)
+  report = ask(outings.map(it => it.walk()), today)
   so_far = outings.map(it => it.walk()).filter(it => it.date <= today)
-  for came in found.arrivals {
+  for came in report.arrivals {
     is_unwatched = minutes_watched(so_far, came.spring.year) == 0
-    expect (came.estimate is none) == (is_unwatched and is_known_only_by_first_dates(so_far, found))
+    expect (came.estimate is none)
+      == (is_unwatched and is_known_only_by_first_dates(so_far, report))
     expect first_date(so_far, came.spring.year) == came.spring.date_on(came.first_seen)
   }
 }

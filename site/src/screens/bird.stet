@@ -18,8 +18,8 @@ pub view Bird(name: Str) {
   live report = notebook.reports.first_where(it => it.bird == name)
 
   <title>"{name} · Spring Arrival Diary"</title>
-  if @report is some(found) {
-    <Introduction found={found}/>
+  if @report is some(report) {
+    <Introduction report={report}/>
   } else {
     <h1>"This diary doesn't follow that bird."</h1>
     <p><a href="?show=spring">"See this spring's birds"</a></p>
@@ -27,14 +27,14 @@ pub view Bird(name: Str) {
 
   // These stay when she stops following the bird, so that she can change her mind.
   if notebook.birds.has(name) { <Choices bird={name}/> }
-  if @report is some(found) {
-    <History found={found}/>
+  if @report is some(report) {
+    <History report={report}/>
     <div class="halves">
-      <Finding chances={found.detection} choices={notebook.current.choices_for(name)}/>
+      <Finding detection={report.detection} choices={notebook.current.choices_for(name)}/>
       <section class="sheet">
         <h2>"Is it shifting?"</h2>
-        <Shift found={found}/>
-        if found.notebook_line() is not none { <ShiftLegend arrivals={found.arrivals}/> }
+        <Shift report={report}/>
+        if report.notebook_line() is not none { <ShiftLegend arrivals={report.arrivals}/> }
       </section>
     </div>
   }
@@ -49,40 +49,41 @@ view Choices(bird: Str) {
   </div>
 }
 
-view Introduction(found: Report) {
-  <div class="introduction" data-standing={standing.of(found.outlook).name}>
-    <Portrait bird={found.bird}/>
+view Introduction(report: Report) {
+  <div class="introduction" data-standing={standing.of(report.outlook).name}>
+    <Portrait bird={report.bird}/>
     <div>
-      <h1>{found.bird}</h1>
+      <h1>{report.bird}</h1>
       <p>
-        <Badge outlook={found.outlook}/>" · {news.summary(found, notebook.season, notebook.today)}"
+        <Badge outlook={report.outlook}/>
+        " · {news.summary(report, notebook.season, notebook.today)}"
       </p>
     </div>
-    if found.outlook is :awaited(ahead) { <Chances ahead={ahead} chances={found.detection}/> }
+    if report.outlook is :awaited(ahead) { <Chances ahead={ahead} detection={report.detection}/> }
   </div>
 }
 
-view Finding(chances: Detection, choices: BirdChoices) {
+view Finding(detection: Detection, choices: BirdChoices) {
   <section class="sheet finding">
     <h2>"How readily you find it"</h2>
     <p>
       "Once it's here, an hour's walk has a chance of "
-      <strong>{words.percent(chances.chance_of_finding(60))}</strong>
+      <strong>{words.percent(detection.chance_of_finding(60))}</strong>
       ". It takes "
-      <strong>{words.length(chances.minutes_needed())}</strong>
+      <strong>{words.length(detection.minutes_needed())}</strong>
       " to find it nine times in ten."
     </p>
-    <FindingChart chances={chances}/>
-    <small class="muted">{basis(chances, choices.passes_through)}</small>
+    <FindingChart detection={detection}/>
+    <small class="muted">{basis(detection, choices.passes_through)}</small>
   </section>
 }
 
-fn basis(chances: Detection, passes_through: Bool) -> Text {
+fn basis(detection: Detection, passes_through: Bool) -> Text {
   span = if passes_through { "seven days" } else { "six weeks" }
-  if chances.searches == 0 {
+  if detection.searches == 0 {
     return "This is only a starting guess. It's learned from complete lists in the {span} after a first sighting."
   }
 
-  lists = chances.searches.with_noun("complete list", "complete lists")
-  "It was on {chances.finds} of {lists} in the {span} after a first sighting."
+  lists = detection.searches.with_noun("complete list", "complete lists")
+  "It was on {detection.finds} of {lists} in the {span} after a first sighting."
 }

@@ -33,28 +33,28 @@ fn mark_of(walk: Walk, bird: Text) -> Mark {
   mark_for(walk.outcome(bird), notebook.current.is_before_start(bird, walk.date))
 }
 
-fn axis_for(found: Report) -> Axis {
-  var days = found.arrivals.flat_map(it => it.extent())
+fn axis_for(report: Report) -> Axis {
+  var days = report.arrivals.flat_map(it => it.extent())
   for _, walk in notebook.current.walks {
     day = Spring { ..notebook.season, year: walk.date.year }.day_of(walk.date) else continue
-    if mark_of(walk, found.bird) == :winter { days.push(day) }
+    if mark_of(walk, report.bird) == :winter { days.push(day) }
   }
 
-  if found.outlook is :awaited(ahead) { days += [ahead.window.first, ahead.window.last] }
+  if report.outlook is :awaited(ahead) { days += [ahead.window.first, ahead.window.last] }
   axis.around(notebook.season, days)
 }
 
-pub view History(found: Report) {
-  live shared_axis = axis_for(found)
-  live has_winter = notebook.current.is_before_start(found.bird, notebook.season.first_date())
+pub view History(report: Report) {
+  live shared_axis = axis_for(report)
+  live has_winter = notebook.current.is_before_start(report.bird, notebook.season.first_date())
 
   <section class="timeline history sheet">
     <div class="lane heading"><h2>"Spring by spring"</h2><Ruler axis={@shared_axis}/></div>
     for season in notebook.current.springs(notebook.today).reversed() key season.year {
-      <SpringLane found={found} axis={Axis { ..@shared_axis, season }}/>
+      <SpringLane report={report} axis={Axis { ..@shared_axis, season }}/>
     }
     <ul class="legend">
-      <ArrivalKeys arrivals={found.arrivals}/>
+      <ArrivalKeys arrivals={report.arrivals}/>
       for mark in Mark.all {
         if mark is (:winter | :early) and not @has_winter { continue }
         <li><i class="key outcome" data-outcome={mark.name}></i>{mark.meaning}</li>
@@ -66,13 +66,13 @@ pub view History(found: Report) {
   </section>
 }
 
-view SpringLane(found: Report, axis: Axis) {
+view SpringLane(report: Report, axis: Axis) {
   live season = axis.season
   live walks = notebook.current.walks_in(@season).filter(walk => walk.date <= notebook.today)
-  live arrival = found.arrivals.first_where(it => it.spring == @season)
-  live winter = @walks.filter(walk => mark_of(walk, found.bird) == :winter).map(walk => walk.date)
-  live true_day = notebook.true_arrival(found.bird, @season)
-  live ahead = if @season == notebook.season and found.outlook is :awaited(it) { it } else { none }
+  live arrival = report.arrivals.first_where(it => it.spring == @season)
+  live winter = @walks.filter(walk => mark_of(walk, report.bird) == :winter).map(walk => walk.date)
+  live true_day = notebook.true_arrival(report.bird, @season)
+  live ahead = if @season == notebook.season and report.outlook is :awaited(it) { it } else { none }
 
   <div
     class="lane year"
@@ -95,7 +95,7 @@ view SpringLane(found: Report, axis: Axis) {
               "No spring sighting"
             }
           </strong>
-          <small>"searched {words.length(minutes_missed(@walks, found.bird))}"</small>
+          <small>"searched {words.length(minutes_missed(@walks, report.bird))}"</small>
         }
         <WinterSightings dates={@winter}/>
         if @true_day is some(day) {
@@ -106,7 +106,7 @@ view SpringLane(found: Report, axis: Axis) {
     <Track axis={axis} today={@season.day_of(notebook.today).map(day => Int(day))}>
       if @arrival is some(came) { <Arrived axis={axis} came={came}/> }
       if @ahead is some(it) { <Awaited axis={axis} ahead={it}/> }
-      <Outcomes axis={axis} walks={@walks} bird={found.bird}/>
+      <Outcomes axis={axis} walks={@walks} bird={report.bird}/>
       if @true_day is some(day) {
         <text
           class="truth"

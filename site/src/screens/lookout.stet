@@ -11,27 +11,31 @@ import ./standing { Badge }
 
 pub view Lookout(reports: List<Report>, season: Spring, today: Day) {
   <section class="lookout" aria-label="Birds to look out for">
-    for found in reports {
-      :awaited(ahead) = found.outlook else continue
-      <article class="sheet" data-bird={found.bird} data-standing={standing.of(found.outlook).name}>
+    for report in reports {
+      :awaited(ahead) = report.outlook else continue
+      <article
+        class="sheet"
+        data-bird={report.bird}
+        data-standing={standing.of(report.outlook).name}
+      >
         <header>
-          <Portrait bird={found.bird}/>
-          <h2><BirdLink bird={found.bird}/></h2>
-          <Badge outlook={found.outlook}/>
+          <Portrait bird={report.bird}/>
+          <h2><BirdLink bird={report.bird}/></h2>
+          <Badge outlook={report.outlook}/>
         </header>
-        <p>{news.advice(ahead, found.detection, season, today)}</p>
-        <Chances ahead={ahead} chances={found.detection}/>
+        <p>{news.advice(ahead, report.detection, season, today)}</p>
+        <Chances ahead={ahead} detection={report.detection}/>
       </article>
     }
   </section>
 }
 
-pub view Chances(ahead: Forecast, chances: Detection) {
+pub view Chances(ahead: Forecast, detection: Detection) {
   <dl class="chances">
     if ahead.basis is :learned(_, some(chance_here)) {
       <Chance label="Here already, unseen" chance={chance_here}/>
     }
-    <Chance label="If here, found in an hour" chance={chances.chance_of_finding(60)}/>
+    <Chance label="If here, found in an hour" chance={detection.chance_of_finding(60)}/>
   </dl>
 }
 

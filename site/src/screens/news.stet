@@ -52,13 +52,13 @@ pub fn headline(reports: [Report]) -> Text {
 // The birds that could be here, the most pressing first, and then the next few to come.
 pub fn to_look_for(reports: [Report]) -> List<Report> {
   // Every bird that may be here gets a card, and none that she has seen or that's past does.
-  claim every found in reports {
-    if found.outlook is :awaited(ahead) and ahead.stage is (:due | :unsettled | :overdue) {
-      result.any(it => identical(it, found))
+  claim every report in reports {
+    if report.outlook is :awaited(ahead) and ahead.stage is (:due | :unsettled | :overdue) {
+      result.any(it => identical(it, report))
     }
   }
 
-  claim every found in result { found.outlook is :awaited(ahead) and ahead.stage != :past }
+  claim every report in result { report.outlook is :awaited(ahead) and ahead.stage != :past }
 
   pressing = [Standing.overdue, :due, :unsettled].flat_map(wanted => {
     reports.filter(it => standing.of(it.outlook) == wanted)
@@ -70,7 +70,7 @@ pub fn to_look_for(reports: [Report]) -> List<Report> {
   pressing + coming
 }
 
-pub fn advice(ahead: Forecast, chances: Detection, season: Spring, today: Day) -> Text {
+pub fn advice(ahead: Forecast, detection: Detection, season: Spring, today: Day) -> Text {
   usually_by = "Usually here by {words.day(season, ahead.window.last)}"
   usual_dates = "Usually comes {words.window(season, ahead.window)}"
   news = match ahead.stage {
@@ -79,12 +79,12 @@ pub fn advice(ahead: Forecast, chances: Detection, season: Spring, today: Day) -
     :due => "{usual_dates}."
     :past => "{usual_dates}, so it may have come and gone."
     :unsettled => {
-      more = words.length(chances.minutes_needed() - ahead.minutes_searched)
+      more = words.length(detection.minutes_needed() - ahead.minutes_searched)
       "{usually_by}, but you may just have missed it. Another {more} of complete lists would tell."
     }
     :overdue => {
       searched = words.length(ahead.minutes_searched)
-      needed = words.length(chances.minutes_needed_of(ahead.minutes_searched))
+      needed = words.length(detection.minutes_needed_of(ahead.minutes_searched))
       "{usually_by}. You've searched {searched} since, and {needed} would find it nine times in ten."
     }
   }
@@ -109,8 +109,8 @@ pub fn shift_headline(reports: [Report]) -> Text {
   if sentences.is_empty() { "No bird has clearly shifted." } else { sentences.join(" ") }
 }
 
-pub fn summary(found: Report, season: Spring, today: Date) -> Text {
-  match found.outlook {
+pub fn summary(report: Report, season: Spring, today: Date) -> Text {
+  match report.outlook {
     :arrived(came) => {
       first_seen = words.day(season, came.first_seen)
       if came.estimate is none {
@@ -120,7 +120,7 @@ pub fn summary(found: Report, season: Spring, today: Date) -> Text {
       "It probably came {words.when_it_came(came)}, and you first found it on {first_seen}."
     }
     :awaited(ahead) => {
-      advice(ahead, found.detection, season, season.day_of(today) else panic("it's still spring"))
+      advice(ahead, report.detection, season, season.day_of(today) else panic("it's still spring"))
     }
     :not_found => "You had no sure sighting in the spring of {season.year}."
     :unknown => "It needs a past spring, or a usual date from you, before it can be due."

@@ -26,13 +26,13 @@ fn said(tab: BrowserTab) -> Text { tab.texts(css("dialog .effect"))[0] }
 // Each row under Birds, with its choices.
 fn rows(tab: BrowserTab) -> List<Text> {
   tab.click("Birds")
-  found = tab.texts(css(".named")).map(bird => {
+  shown = tab.texts(css(".named")).map(bird => {
     fields = ["Follow {bird}", "{bird} start date", "{bird} usually arrives"]
     "{bird}: {fields.filter(it => tab.is_visible(it)).map(it => tab.value(it)).join(",")}"
   })
 
   tab.click("This spring")
-  found
+  shown
 }
 
 fn everything(tab: BrowserTab) -> List<Text> { rows(tab) + lanes(tab) + [exported(tab)] }

@@ -8,7 +8,7 @@ import ../words
 
 live suggested = suggestion.birds(notebook.current)
 
-table winter_months(hemisphere: Hemisphere) -> Str {
+table opening_months(hemisphere: Hemisphere) -> Str {
   :north => "January or February"
   :south => "July or August"
 }
@@ -32,7 +32,7 @@ pub view Suggestions() {
     <aside class="suggestions">
       <p>
         <strong>"{@suggested.size.with_noun("bird", "birds")} may be here in winter."</strong>
-        " You've found {if @suggested.size == 1 { "it" } else { "them" }} in {winter_months(notebook.season.hemisphere)}."
+        " You've found {if @suggested.size == 1 { "it" } else { "them" }} in {opening_months(notebook.season.hemisphere)}."
       </p>
       <button class="small" on.click={@is_open = true}>"See suggestions"</button>
     </aside>

@@ -14,8 +14,8 @@ import ./standing { Badge }
 // An axis with room for this spring's windows and sightings, and for each bird's usual day.
 pub fn axis_for(season: Spring, reports: [Report]) -> Axis {
   var days = reports.filter_map(it => it.typical_day()).map(day => Int(day))
-  for found in reports {
-    match found.outlook {
+  for report in reports {
+    match report.outlook {
       :arrived(arrival) => days += arrival.extent()
       :awaited(ahead) => days += [ahead.window.first, ahead.window.last]
       :not_found | :unknown => {}
@@ -44,7 +44,7 @@ pub view Timeline(reports: List<Report>, axis: Axis, today: Date) {
       </div>
       <Track axis={axis} today={@day}><Effort axis={axis} walks={@walks}/></Track>
     </div>
-    for found in reports { <BirdLane found={found} axis={axis} today={@day}/> }
+    for report in reports { <BirdLane report={report} axis={axis} today={@day}/> }
     <ul class="legend">
       <ArrivalKeys arrivals={@arrivals}/>
       <li><i class="key forecast"></i>"Usual dates"</li>
@@ -54,19 +54,19 @@ pub view Timeline(reports: List<Report>, axis: Axis, today: Date) {
   </section>
 }
 
-view BirdLane(found: Report, axis: Axis, today: Int?) {
-  <div class="lane bird" data-bird={found.bird} data-standing={standing.of(found.outlook).name}>
+view BirdLane(report: Report, axis: Axis, today: Int?) {
+  <div class="lane bird" data-bird={report.bird} data-standing={standing.of(report.outlook).name}>
     <div class="label">
-      <Portrait bird={found.bird}/>
+      <Portrait bird={report.bird}/>
       <div>
-        <strong><BirdLink bird={found.bird}/></strong>
+        <strong><BirdLink bird={report.bird}/></strong>
         <small>
-          <Badge outlook={found.outlook}/>" {standing.dates(found.outlook, axis.season)}"
+          <Badge outlook={report.outlook}/>" {standing.dates(report.outlook, axis.season)}"
         </small>
       </div>
     </div>
     <Track axis={axis} today={today}>
-      match found.outlook {
+      match report.outlook {
         :arrived(arrival) => <Arrived axis={axis} came={arrival}/>
         :awaited(ahead) => <Awaited axis={axis} ahead={ahead}/>
         :not_found | :unknown => {}

@@ -134,7 +134,7 @@ view WalkForm(target: Editing) {
       } else {
         <label>"Note" <input placeholder="Where, and the weather" value={edit @draft.note}/></label>
       }
-      if @problem is some(found) { <p class="alert danger" role="alert">{found.message}</p> }
+      if @problem is some(problem) { <p class="alert danger" role="alert">{problem.message}</p> }
       <footer>
         <button type="button" on.click={give_up(@has_changes)}>"Cancel"</button>
         <button class="primary">"Save walk"</button>

@@ -23,10 +23,10 @@ pub view Years() {
     <TimeOut/>
     <ShiftLegend arrivals={@seen.flat_map(it => it.arrivals)}/>
     <div class="shifts">
-      for found in @seen {
-        <article class="sheet" data-bird={found.bird}>
-          <header><Portrait bird={found.bird}/><h2><BirdLink bird={found.bird}/></h2></header>
-          <Shift found={found}/>
+      for report in @seen {
+        <article class="sheet" data-bird={report.bird}>
+          <header><Portrait bird={report.bird}/><h2><BirdLink bird={report.bird}/></h2></header>
+          <Shift report={report}/>
         </article>
       }
     </div>
@@ -57,22 +57,22 @@ view TimeOut() {
   </section>
 }
 
-pub view Shift(found: Report) {
-  <div class="shift" data-direction={found.shift?.direction.name}>
-    <p class="verdict">{verdict(found)}</p>
-    if found.shift is none {
+pub view Shift(report: Report) {
+  <div class="shift" data-direction={report.shift?.direction.name}>
+    <p class="verdict">{verdict(report)}</p>
+    if report.shift is none {
       <small class="muted">
         "A spring is watched if a complete list missed the bird in the {evidence.watch_days} days before you first saw it."
       </small>
-    } else if found.shift is some(shift) and leaning(shift) is some(side) {
+    } else if report.shift is some(shift) and leaning(shift) is some(side) {
       <small class="muted">
         "It leans {side.name}, but the odds are short of the 19 to 1 that a clear shift needs."
       </small>
     }
-    <ShiftChart found={found}/>
-    if found.notebook_line() is some(naive) {
+    <ShiftChart report={report}/>
+    if report.notebook_line() is some(naive) {
       <dl>
-        if found.shift is some(shift) {
+        if report.shift is some(shift) {
           <div>
             <dt>"Arrivals, days a year"</dt>
             <dd>"{words.slope(shift.least)} to {words.slope(shift.most)}"</dd>
@@ -80,7 +80,7 @@ pub view Shift(found: Report) {
         }
         <div>
           <dt>
-            "First sightings alone" if found.shift is none { ", days a year" }
+            "First sightings alone" if report.shift is none { ", days a year" }
           </dt>
           <dd>{words.slope(naive.slope)}</dd>
         </div>
@@ -95,9 +95,9 @@ fn leaning(shift: pattern.Shift) -> pattern.Direction? {
   if shift.most < 0.0 { :earlier } else if shift.least > 0.0 { :later } else { none }
 }
 
-fn verdict(found: Report) -> Text {
-  missing = pattern.springs_for_a_shift - found.arrivals.count(it => it.was_watched)
-  shift = found.shift
+fn verdict(report: Report) -> Text {
+  missing = pattern.springs_for_a_shift - report.arrivals.count(it => it.was_watched)
+  shift = report.shift
     else return "Needs {missing.with_noun("more watched spring", "more watched springs")} to show a shift"
   if shift.direction == :unclear { return "No clear shift" }
   "About {shift.line.slope.abs().to_fixed(1)} days {shift.direction.name} each year"

@@ -2,7 +2,7 @@
 part of report
 
 // A date is before the bird's start date, by day and month, and that is in her hemisphere's spring.
-spec fn is_winter(date: Date, question: Question) -> Bool {
+spec fn is_before_start_date(date: Date, question: Question) -> Bool {
   start = question.start_date else return false
   Spring { year: start.year, hemisphere: question.hemisphere }.has(start)
     and spring.is_later_in_year(start, date)
@@ -23,39 +23,39 @@ spec fn is_this_spring(visit: Visit, question: Question) -> Bool {
 
 // She is sure of the bird on this walk, and it's no winter sighting.
 spec fn is_accepted(walk: Walk, question: Question) -> Bool {
-  walk.accepted.has(question.bird) and not is_winter(walk.date, question)
+  walk.accepted.has(question.bird) and not is_before_start_date(walk.date, question)
 }
 
 // This is a complete list without the bird, and not before its start date.
 spec fn is_miss(walk: Walk, question: Question) -> Bool {
   is_listed = walk.accepted.has(question.bird) or walk.unsure.has(question.bird)
-  walk.is_complete and not is_listed and not is_winter(walk.date, question)
+  walk.is_complete and not is_listed and not is_before_start_date(walk.date, question)
 }
 
 spec fn has_no_winter_sighting(known: Evidence, question: Question) -> Bool {
-  every date in known.sightings { not is_winter(date, question) }
+  every date in known.sightings { not is_before_start_date(date, question) }
 }
 
 spec fn keep_to_start_date(arrivals: [Arrival], question: Question) -> Bool {
-  every found in arrivals { found.keeps_to(found.spring.start_day(question.start_date)) }
+  every came in arrivals { came.keeps_to(came.spring.start_day(question.start_date)) }
 }
 
-spec fn ends_by_every_sighting(found: Arrival, walks: [Walk], question: Question) -> Bool {
+spec fn ends_by_every_sighting(came: Arrival, walks: [Walk], question: Question) -> Bool {
   opaque
   every walk in walks {
-    if is_accepted(walk, question) and found.spring.has(walk.date) {
-      found.last_date() <= found.first_date() <= walk.date
+    if is_accepted(walk, question) and came.spring.has(walk.date) {
+      came.last_date() <= came.first_date() <= walk.date
     }
   }
 }
 
-spec fn was_logged(found: Arrival, walks: [Walk], question: Question) -> Bool {
+spec fn was_logged(came: Arrival, walks: [Walk], question: Question) -> Bool {
   opaque
-  found.spring.hemisphere == question.hemisphere
-    and found.spring.has(found.first_date())
-    and found.first_date() <= question.today
+  came.spring.hemisphere == question.hemisphere
+    and came.spring.has(came.first_date())
+    and came.first_date() <= question.today
     and (any walk in walks {
-      is_accepted(walk, question) and walk.date == found.first_date()
+      is_accepted(walk, question) and walk.date == came.first_date()
     })
 }
 
@@ -64,34 +64,34 @@ spec fn has_every_spring(arrivals: [Arrival], walks: [Walk], question: Question)
   every walk in walks {
     spec season = Spring { year: walk.date.year, hemisphere: question.hemisphere }
     if is_accepted(walk, question) and walk.date <= question.today and season.has(walk.date) {
-      any found in arrivals { found.spring == season }
+      any came in arrivals { came.spring == season }
     }
   }
 }
 
 spec fn are_springs_seen(arrivals: [Arrival], known: Evidence, hemisphere: Hemisphere) -> Bool {
-  arrivals.map(found => found.spring) == known.springs_seen(hemisphere)
-    and every found in arrivals { known.first_seen(found.spring) == found.first_seen }
+  arrivals.map(came => came.spring) == known.springs_seen(hemisphere)
+    and every came in arrivals { known.first_seen(came.spring) == came.first_seen }
 }
 
 spec fn shows_this_spring(outlook: Outlook, arrivals: [Arrival], question: Question) -> Bool {
   this_spring = spring.latest(question.today, question.hemisphere)
   if outlook is :arrived(shown) {
-    shown.spring == this_spring and (any found in arrivals { identical(found, shown) })
+    shown.spring == this_spring and (any came in arrivals { identical(came, shown) })
   } else {
-    every found in arrivals { found.spring != this_spring }
+    every came in arrivals { came.spring != this_spring }
   }
 }
 
 // The time on complete lists without the bird in the 21 days before a first sighting.
-spec fn minutes_watched(walks: [Walk], question: Question, found: Arrival) -> Int {
+spec fn minutes_watched(walks: [Walk], question: Question, came: Arrival) -> Int {
   opaque
-  walks.sum(walk => minutes_on_watch(walk, question, found))
+  walks.sum(walk => minutes_on_watch(walk, question, came))
 }
 
-spec fn minutes_on_watch(walk: Walk, question: Question, found: Arrival) -> Int {
+spec fn minutes_on_watch(walk: Walk, question: Question, came: Arrival) -> Int {
   is_before =
-    found.spring.has(walk.date) and 1 <= time.days_between(walk.date, found.first_date()) <= 21
+    came.spring.has(walk.date) and 1 <= time.days_between(walk.date, came.first_date()) <= 21
   if is_miss(walk, question) and is_before { walk.minutes } else { 0 }
 }
 
@@ -99,7 +99,7 @@ spec fn is_known_only_by_first_dates(report: Report, walks: [Walk], question: Qu
   opaque
 
   // The sum is always within these bounds, which only let it be passed to code.
-  minutes = report.arrivals.sum(found => minutes_watched(walks, question, found))
+  minutes = report.arrivals.sum(came => minutes_watched(walks, question, came))
   not report.arrivals.is_empty()
     and question.usual_day() is none
     and not (0 <= minutes <= evidence.most_minutes
@@ -108,8 +108,8 @@ spec fn is_known_only_by_first_dates(report: Report, walks: [Walk], question: Qu
 
 spec fn follows_first_dates(report: Report, question: Question, only_first_dates: Bool) -> Bool {
   season = spring.latest(question.today, question.hemisphere)
-  (every found in report.arrivals {
-    (found.estimate is none) == (only_first_dates and not found.was_watched)
+  (every came in report.arrivals {
+    (came.estimate is none) == (only_first_dates and not came.was_watched)
   })
     and (if report.outlook is :awaited(ahead) {
       if only_first_dates {
@@ -125,7 +125,7 @@ spec fn follows_first_dates(report: Report, question: Question, only_first_dates
 
 spec fn waits_for_first_dates(outlook: Outlook, arrivals: [Arrival], today: Date) -> Bool {
   if outlook is :awaited(ahead) and ahead.stage == :overdue {
-    arrivals.all(found => spring.is_later_in_year(today, found.first_date()))
+    arrivals.all(came => spring.is_later_in_year(today, came.first_date()))
   } else {
     true
   }
@@ -220,8 +220,8 @@ pub proof fn unsure_sighting_changes_nothing(walks: [Walk], at: Size, question: 
 }
 
 // Nor does any walk before its start date, in any year, whether it found the bird or missed it.
-pub proof fn winter_walk_changes_nothing(walks: [Walk], at: Size, question: Question) {
-  require at < walks.size and is_winter(walks[at].date, question)
+pub proof fn walk_before_start_changes_nothing(walks: [Walk], at: Size, question: Question) {
+  require at < walks.size and is_before_start_date(walks[at].date, question)
   claim if study(walks, question) returns with_it {
     if study(walks[..at] + walks[at + 1..], question) returns without_it {
       identical(with_it, without_it)
@@ -272,7 +272,7 @@ pub proof fn only_watched_springs_sway_a_shift(walks: [Walk], others: [Walk], qu
 
 spec fn springs_watched(arrivals: [Arrival]) -> [Spring] {
   opaque
-  arrivals.filter(found => found.was_watched).map(found => found.spring)
+  arrivals.filter(came => came.was_watched).map(came => came.spring)
 }
 
 spec fn have_same_walks(walks: [Walk], others: [Walk], springs: [Spring]) -> Bool {

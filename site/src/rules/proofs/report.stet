@@ -18,56 +18,56 @@ proof fn sightings_follow_walks(walks: [Walk], question: Question) {
   }
 }
 
-proof fn arrival_follows_walks(walks: [Walk], question: Question, found: Arrival) {
-  require found.spring.hemisphere == question.hemisphere
-  require known_from(walks, question).first_seen(found.spring) == found.first_seen
-  claim was_logged(found, walks, question)
-  claim ends_by_every_sighting(found, walks, question)
+proof fn arrival_follows_walks(walks: [Walk], question: Question, came: Arrival) {
+  require came.spring.hemisphere == question.hemisphere
+  require known_from(walks, question).first_seen(came.spring) == came.first_seen
+  claim was_logged(came, walks, question)
+  claim ends_by_every_sighting(came, walks, question)
 
   sightings_follow_walks(walks, question)
   spring.days_follow_dates(
-    found.spring,
-    found.first_seen,
-    found.estimate?.window.last else found.first_seen,
+    came.spring,
+    came.first_seen,
+    came.estimate?.window.last else came.first_seen,
   )
 }
 
 proof fn arrivals_follow_walks(walks: [Walk], question: Question, arrivals: [Arrival]) {
   require are_springs_seen(arrivals, known_from(walks, question), question.hemisphere)
-  claim every found in arrivals {
-    was_logged(found, walks, question) and ends_by_every_sighting(found, walks, question)
+  claim every came in arrivals {
+    was_logged(came, walks, question) and ends_by_every_sighting(came, walks, question)
   } by {
-    arrival_follows_walks(walks, question, found)
+    arrival_follows_walks(walks, question, came)
   }
 
   claim has_every_spring(arrivals, walks, question) by { sightings_follow_walks(walks, question) }
 }
 
-proof fn watch_follows_walks(walks: [Walk], question: Question, found: Arrival) {
-  require known_from(walks, question).first_seen(found.spring) == found.first_seen
-  claim known_from(walks, question).minutes_watched(found.spring)
-    == minutes_watched(walks, question, found)
+proof fn watch_follows_walks(walks: [Walk], question: Question, came: Arrival) {
+  require known_from(walks, question).first_seen(came.spring) == came.first_seen
+  claim known_from(walks, question).minutes_watched(came.spring)
+    == minutes_watched(walks, question, came)
 
-  watch_adds_up(walks, question, found)
+  watch_adds_up(walks, question, came)
 }
 
-proof fn watch_adds_up(walks: [Walk], question: Question, found: Arrival) {
-  require found.first_date() <= question.today
-  claim evidence.watch_before(known_from(walks, question).searches, found.spring, found.first_seen)
-    == minutes_watched(walks, question, found)
+proof fn watch_adds_up(walks: [Walk], question: Question, came: Arrival) {
+  require came.first_date() <= question.today
+  claim evidence.watch_before(known_from(walks, question).searches, came.spring, came.first_seen)
+    == minutes_watched(walks, question, came)
 
   if walks.last() is some(last) {
     spec earlier = walks[..walks.size - 1]
-    watch_adds_up(earlier, question, found)
-    evidence.watch_grows(walks, question.bird, question.period(), found.spring, found.first_seen)
-    one_watch_follows_its_walk(last, question, found)
+    watch_adds_up(earlier, question, came)
+    evidence.watch_grows(walks, question.bird, question.period(), came.spring, came.first_seen)
+    one_watch_follows_its_walk(last, question, came)
   }
 }
 
-proof fn one_watch_follows_its_walk(walk: Walk, question: Question, found: Arrival) {
-  require found.first_date() <= question.today
-  claim minutes_on_watch(walk, question, found)
-    == evidence.watch_on(walk, question.bird, question.period(), found.spring, found.first_seen)
+proof fn one_watch_follows_its_walk(walk: Walk, question: Question, came: Arrival) {
+  require came.first_date() <= question.today
+  claim minutes_on_watch(walk, question, came)
+    == evidence.watch_on(walk, question.bird, question.period(), came.spring, came.first_seen)
 }
 
 proof fn first_dates_follow_walks(walks: [Walk], question: Question, report: Report) {
@@ -75,21 +75,21 @@ proof fn first_dates_follow_walks(walks: [Walk], question: Question, report: Rep
 
   require are_springs_seen(report.arrivals, known, question.hemisphere)
 
-  claim every found in report.arrivals {
-    known.minutes_watched(found.spring) == minutes_watched(walks, question, found)
+  claim every came in report.arrivals {
+    known.minutes_watched(came.spring) == minutes_watched(walks, question, came)
   } by {
-    watch_follows_walks(walks, question, found)
+    watch_follows_walks(walks, question, came)
   }
 
   claim has_only_first_dates(known, report.detection, question.this_spring())
       == is_known_only_by_first_dates(report, walks, question) by {
     prove known.springs_seen(question.hemisphere).sum(season => known.minutes_watched(season))
-      == report.arrivals.sum(found => known.minutes_watched(found.spring))
+      == report.arrivals.sum(came => known.minutes_watched(came.spring))
   }
 }
 
 proof fn overdue_follows_earliest_date(walks: [Walk], question: Question, report: Report) {
-  require every found in report.arrivals { was_logged(found, walks, question) }
+  require every came in report.arrivals { was_logged(came, walks, question) }
   require waits_for_earliest_date(report.outlook, report.arrivals, question)
   require is_fair(report.outlook, known_from(walks, question), report.detection, question)
   require has_right_kind(report.outlook, report.arrivals, question)
@@ -152,13 +152,13 @@ proof fn habits_come_from_their_springs(
   }
 
   detection.learns_from_springs_alone(one, other, springs, passes_through)
-  if detection.learn(one, springs, passes_through) returns chances {
+  if detection.learn(one, springs, passes_through) returns detection {
     prove every season in springs {
-      if arrival.clue(one, chances, season) returns first {
-        if arrival.clue(other, chances, season) returns second { identical(first, second) }
+      if arrival.clue(one, detection, season) returns first {
+        if arrival.clue(other, detection, season) returns second { identical(first, second) }
       }
     } by {
-      arrival.clue_comes_from_its_spring(one, other, chances, season)
+      arrival.clue_comes_from_its_spring(one, other, detection, season)
     }
   }
 }

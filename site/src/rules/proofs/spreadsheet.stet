@@ -70,25 +70,26 @@ proof fn kept_is_listed(list: [Listed], back: Walk, typed: Text) {
 
 spec fn holds_table(text: Str, table: [List<Text>]) -> Bool {
   opaque
-  found = csv.table_of(csv.without_bom(text, true), ',')
+  parsed = csv.table_of(csv.without_bom(text, true), ',')
   csv.is_table(csv.without_bom(text, true), ',', Size.largest())
-    and found.size == table.size
-    and every at, cells in table { holds_cells(found[at], cells) }
+    and parsed.size == table.size
+    and every at, cells in table { holds_cells(parsed[at], cells) }
 }
 
-spec fn holds_cells(found: [[u8]], cells: [Text]) -> Bool {
-  found.size == cells.size and every at, cell in cells { csv.reads_back_as(found[at], cell, true) }
+spec fn holds_cells(parsed: [[u8]], cells: [Text]) -> Bool {
+  parsed.size == cells.size
+    and every at, cell in cells { csv.reads_back_as(parsed[at], cell, true) }
 }
 
-spec fn is_heading(names: [Text], found: [[u8]]) -> Bool {
+spec fn is_heading(names: [Text], parsed: [[u8]]) -> Bool {
   opaque
-  if holds_cells(found, columns) { names == columns } else { true }
+  if holds_cells(parsed, columns) { names == columns } else { true }
 }
 
-spec fn is_unescaped(cells: [Text], found: [[u8]]) -> Bool {
+spec fn is_unescaped(cells: [Text], parsed: [[u8]]) -> Bool {
   opaque
   every written: List<Text> {
-    if holds_cells(found, written) { cells == written }
+    if holds_cells(parsed, written) { cells == written }
   }
 }
 
@@ -117,19 +118,19 @@ proof fn a_row_is_read(row: Row, today: Date, known: [Text]) {
 
 spec fn has_own_heading(text: Str, separator: u8) -> Bool {
   opaque
-  found = csv.table_of(csv.without_bom(text, true), separator)
+  parsed = csv.table_of(csv.without_bom(text, true), separator)
   separator == ','
     and csv.is_table(csv.without_bom(text, true), separator, Size.largest())
-    and found.size > 0
-    and holds_cells(found[0], columns)
+    and parsed.size > 0
+    and holds_cells(parsed[0], columns)
 }
 
-spec fn is_sheet_of(sheet: Sheet, found: [[[u8]]]) -> Bool {
+spec fn is_sheet_of(sheet: Sheet, parsed: [[[u8]]]) -> Bool {
   opaque
-  if found.size == 0 { return true }
-  is_heading(sheet.names, found[0])
-    and sheet.lines.size == found.size - 1
-    and every at, line in sheet.lines { is_unescaped(line.cells, found[at + 1]) }
+  if parsed.size == 0 { return true }
+  is_heading(sheet.names, parsed[0])
+    and sheet.lines.size == parsed.size - 1
+    and every at, line in sheet.lines { is_unescaped(line.cells, parsed[at + 1]) }
 }
 
 proof fn sheet_has_the_table(text: Str, sheet: Sheet, table: List<List<Text>>) {
