@@ -1,5 +1,5 @@
 import test_tabs { css, open_tab }
-import ./steps { fill_diary, lanes, log_walk, open_own_diary, three_swift_springs }
+import ./steps { fill_diary, import_file, lanes, log_walk, open_own_diary, three_swift_springs }
 
 with test_tabs
 
@@ -25,6 +25,29 @@ test "the sample has dates for all twelve of its birds" {
     "Swift: Due · usually 24 Apr – 12 May",
     "Spotted Flycatcher: On its way · usually 13–25 May",
   ]
+}
+
+test "the example in README.md runs as shown, in any later year" {
+  tab = open_own_diary(each("2027-03-02", "2032-08-01"))
+  tab.click("Walks")
+  import_file(tab, """
+    date,minutes,complete,birds,note
+    2026-04-05,120,yes,,
+    2026-04-12,120,yes,,
+    2026-04-15,20,no,,On the way to work
+    2026-04-25,60,yes,Swallow,First sunny weekend
+    2026-04-26,30,yes,Swallow,
+    2026-04-28,30,yes,Swallow,
+    2026-05-02,30,yes,Swallow,
+    2026-05-03,30,yes,Swallow,
+    """)
+
+  for link in ["Birds", "Swallow"] { tab.click(link) }
+  row = css("[data-year='2026'] .label")
+  expect tab.texts(row) == ["2026 14–24 Apr first seen 25 Apr"]
+  expect tab.texts(css(".finding strong"))[0] == "92%"
+  log_walk(tab, "2026-04-22", 120, "Complete")
+  expect tab.texts(row) == ["2026 23–25 Apr first seen 25 Apr"]
 }
 
 test "moving between screens keeps what was changed in the sample, and a reload forgets it" {
